@@ -1,0 +1,3 @@
+# The Last Order of Spares
+
+An HTTP service on Postgres that sizes the final purchase of a discontinued phone part.

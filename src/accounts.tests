@@ -1,0 +1,16 @@
+import keys
+import server/scenarios { anonymous }
+import ./scene { manager, new_account, test_keys, with_server }
+
+with scenarios
+with Keys, keys.KeyChecks = test_keys()
+
+test "only managers hand out tokens, and a new token ends the last one" {
+  with_server(() => {
+    ann = new_account("ann")
+    expect anonymous().post("/accounts/2/token", "").status() == 401
+    expect ann.post("/accounts/2/token", "").status() == 403
+    expect manager().post("/accounts/2/token", "").status() == 201
+    expect ann.post("/accounts/2/token", "").status() == 401
+  })
+}
