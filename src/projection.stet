@@ -1,0 +1,73 @@
+// Projects one part's stock month by month. Months are numbered from 0, which is the current one.
+// Repairs take the spares that expire first, and a repair that finds no spare isn't carried over.
+
+// Thousandths of a part, since the failures expected in a month are seldom a whole number.
+pub type Amount = Int where it >= 0
+pub const one_part = 1000
+
+// Spares that expire together. `expires` is the first month in which they don't count.
+pub data Batch { amount: Amount, expires: Int }
+
+// The arrivals are on the shelf from the start of the month.
+pub data Month { demand: Amount, arrivals: List<Batch> = [] }
+
+// The terms of the last order: the size of a pack, and the months in which it arrives and expires.
+pub data Offer { pack: Amount, arrives: Int, expires: Int } where pack >= 1
+
+// All that a projection depends on, apart from how many packs are bought.
+pub data Outlook { months: List<Month>, offer: Offer? = none }
+
+pub data Balance {
+  arrived: Amount,
+  expired: Amount,
+  available: Amount,
+  used: Amount,
+  shortage: Amount,
+}
+
+// `lasting[n]` is how much of the stock would still be good in month n.
+pub type Shelf { lasting: List<Amount> }
+
+pub fn Shelf.new(months: Size) -> Shelf { Shelf { lasting: List.filled(months, 0) } }
+
+pub fn Shelf.good_in(self, month: Int) -> Amount { @lasting[month] }
+
+pub fn Shelf.receive(edit self, batches: [Batch]) {
+  for month in 0..@lasting.size {
+    @lasting[month] += batches.sum(batch => if month < batch.expires { batch.amount } else { 0 })
+  }
+}
+
+// The spares that expire first are taken first, so those that are left are the longest lasting.
+pub fn Shelf.serve(edit self, month: Int, demand: Amount) {
+  left = max(@lasting[month] - demand, 0)
+  for later in 0..@lasting.size { @lasting[later] = min(@lasting[later], left) }
+}
+
+// What reaches the shelf in this month, if that many packs are bought.
+pub fn Outlook.arrivals(self, packs: Size, month: Int) -> List<Batch> {
+  var batches = copy @months[month].arrivals
+  if @offer is some(offer) and offer.arrives == month {
+    batches.push(Batch { amount: packs * offer.pack, expires: offer.expires })
+  }
+
+  batches
+}
+
+pub fn project(outlook: Outlook, packs: Size) -> List<Balance> {
+  var shelf = Shelf(outlook.months.size), balances = List<Balance>(), carried = 0
+  for number, month in outlook.months {
+    arrivals = outlook.arrivals(packs, number)
+    arrived = arrivals.sum(batch => batch.amount)
+    shelf.receive(arrivals)
+    available = shelf.good_in(number)
+    shelf.serve(number, month.demand)
+
+    used = min(available, month.demand)
+    expired = carried + arrived - available
+    balances.push(Balance { arrived, expired, available, used, shortage: month.demand - used })
+    carried = available - used
+  }
+
+  balances
+}

@@ -1,0 +1,19 @@
+import ./samples { Few, Sample, spare_by_spare }
+
+expect project(Outlook { months: [] }, 3) == []
+
+test "the spares that expire first are used first" {
+  arrivals: List<Batch> = [Batch { amount: 2, expires: 9 }, Batch { amount: 2, expires: 1 }]
+  outlook = Outlook { months: [Month { demand: 2, arrivals }, Month { demand: 2 }] }
+  expect project(outlook, 0).map(month => (month.expired, month.shortage)) == [(0, 0), (0, 0)]
+}
+
+test "expired spares leave a shortage, however many there are" {
+  arrivals: List<Batch> = [Batch { amount: 100, expires: 1 }]
+  outlook = Outlook { months: [Month { demand: 1, arrivals }, Month { demand: 1 }] }
+  expect project(outlook, 0).map(month => (month.expired, month.shortage)) == [(0, 0), (99, 1)]
+}
+
+test "matches a projection that follows each spare" (sample: Sample, packs: Few) {
+  expect project(sample.outlook(), packs) == spare_by_spare(sample.outlook(), packs)
+}

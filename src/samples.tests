@@ -1,0 +1,42 @@
+// Small outlooks for generated tests, and a slow projection to compare the real one with.
+import ./projection { Balance, Batch, Month, Offer, Outlook }
+
+pub type Few = Int where 0 <= it <= 7
+pub data Sample { months: List<(Few, List<(Few, Few)>)>, pack: Few, arrives: Few, life: Few }
+
+pub fn Sample.outlook(self) -> Outlook {
+  var months = List<Month>()
+  for number, (demand, batches) in @months {
+    arrivals =
+      batches.first_items(2).map(((amount, life)) => Batch { amount, expires: number + life - 1 })
+    months.push(Month { demand, arrivals })
+  }
+
+  Outlook { months, offer: Offer { pack: @pack + 1, arrives: @arrives, expires: @arrives + @life } }
+}
+
+// Keeps each spare by itself, as the month in which it expires.
+pub fn spare_by_spare(outlook: Outlook, packs: Int) -> List<Balance> {
+  var spares = List<Int>(), balances = List<Balance>()
+  for number, month in outlook.months {
+    carried = spares.size
+    for batch in month.arrivals { spares.grow_by(batch.amount, batch.expires) }
+    if outlook.offer is some(offer) and offer.arrives == number {
+      for _ in 0..packs { spares.grow_by(offer.pack, offer.expires) }
+    }
+
+    arrived = spares.size - carried
+    expired = spares.count(expires => expires <= number)
+    spares.retain(expires => expires > number)
+    spares.sort_by(expires => -expires)
+    available = spares.size
+    var used = 0, shortage = 0
+    for _ in 0..month.demand {
+      if spares.pop() is none { shortage += 1 } else { used += 1 }
+    }
+
+    balances.push(Balance { arrived, expired, available, used, shortage })
+  }
+
+  balances
+}
