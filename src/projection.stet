@@ -33,6 +33,11 @@ pub fn Shelf.new(months: Size) -> Shelf { Shelf { lasting: List.filled(months, 0
 pub fn Shelf.good_in(self, month: Int) -> Amount { @lasting[month] }
 
 pub fn Shelf.receive(edit self, batches: [Batch]) {
+  claim @lasting.size == (old @lasting).size
+  claim every month in 0..@lasting.size {
+    @lasting[month] == (old @lasting)[month] + unexpired(batches, month)
+  }
+
   for month in 0..@lasting.size {
     @lasting[month] += batches.sum(batch => if month < batch.expires { batch.amount } else { 0 })
   }
@@ -40,12 +45,21 @@ pub fn Shelf.receive(edit self, batches: [Batch]) {
 
 // The spares that expire first are taken first, so those that are left are the longest lasting.
 pub fn Shelf.serve(edit self, month: Int, demand: Amount) {
+  claim @lasting.size == (old @lasting).size
+  claim every later in 0..@lasting.size {
+    @lasting[later] == min((old @lasting)[later], max((old @lasting)[month] - demand, 0))
+  }
+
   left = max(@lasting[month] - demand, 0)
   for later in 0..@lasting.size { @lasting[later] = min(@lasting[later], left) }
 }
 
 // What reaches the shelf in this month, if that many packs are bought.
 pub fn Outlook.arrivals(self, packs: Size, month: Int) -> List<Batch> {
+  claim every later: Int {
+    unexpired(result, later) == arriving(self, packs, month, later)
+  }
+
   var batches = copy @months[month].arrivals
   if @offer is some(offer) and offer.arrives == month {
     batches.push(Batch { amount: packs * offer.pack, expires: offer.expires })
@@ -55,8 +69,24 @@ pub fn Outlook.arrivals(self, packs: Size, month: Int) -> List<Batch> {
 }
 
 pub fn project(outlook: Outlook, packs: Size) -> List<Balance> {
+  claim result.size == outlook.months.size
+  claim every month in 0..result.size { result[month].shortage == shortage(outlook, packs, month) }
+  claim every month in 0..result.size {
+    result[month].used + result[month].shortage == outlook.months[month].demand
+  }
+
   var shelf = Shelf(outlook.months.size), balances = List<Balance>(), carried = 0
   for number, month in outlook.months {
+    invariant balances.size == number and shelf.lasting.size == outlook.months.size
+    invariant every later in 0..shelf.lasting.size {
+      shelf.lasting[later] == carried_into(outlook, packs, number, later)
+    }
+
+    invariant every done in 0..number {
+      balances[done].shortage == shortage(outlook, packs, done)
+        and balances[done].used + balances[done].shortage == outlook.months[done].demand
+    }
+
     arrivals = outlook.arrivals(packs, number)
     arrived = arrivals.sum(batch => batch.amount)
     shelf.receive(arrivals)
@@ -70,4 +100,46 @@ pub fn project(outlook: Outlook, packs: Size) -> List<Balance> {
   }
 
   balances
+}
+
+// ## What the claims mean by a shortage
+
+pub spec fn unexpired(batches: [Batch], month: Int) -> Int {
+  claim result >= 0
+
+  batches.sum(batch => if month < batch.expires { batch.amount } else { 0 })
+}
+
+pub spec fn demand_in(outlook: Outlook, month: Int) -> Int {
+  if 0 <= month < outlook.months.size { outlook.months[month].demand } else { 0 }
+}
+
+// What arrives in `month` and is still good in `later`.
+pub spec fn arriving(outlook: Outlook, packs: Int, month: Int, later: Int) -> Int {
+  if not (0 <= month < outlook.months.size) { return 0 }
+  others = unexpired(outlook.months[month].arrivals, later)
+  offer = outlook.offer else return others
+  if offer.arrives == month and later < offer.expires {
+    others + packs * offer.pack
+  } else {
+    others
+  }
+}
+
+// What's left from before `month` and is still good in `later`.
+pub spec fn carried_into(outlook: Outlook, packs: Int, month: Int, later: Int) -> Int {
+  if month <= 0 { return 0 }
+  last = month - 1
+  available = carried_into(outlook, packs, last, last) + arriving(outlook, packs, last, last)
+  lasting = carried_into(outlook, packs, last, later) + arriving(outlook, packs, last, later)
+  min(lasting, max(available - demand_in(outlook, last), 0))
+}
+
+// What's on the shelf in `month`, before its repairs, and is still good in `later`.
+pub spec fn stock(outlook: Outlook, packs: Int, month: Int, later: Int) -> Int {
+  carried_into(outlook, packs, month, later) + arriving(outlook, packs, month, later)
+}
+
+pub spec fn shortage(outlook: Outlook, packs: Int, month: Int) -> Int {
+  max(demand_in(outlook, month) - stock(outlook, packs, month, month), 0)
 }
