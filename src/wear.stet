@@ -1,0 +1,65 @@
+// Derives a part's failure rate for each year of a handset's age. Ages are in days.
+
+pub const days_in_year = 365
+
+// With less history than this, one repair more or less would swing a year's rate wildly.
+const enough_days = 30 * days_in_year
+
+// Repairs for each handset in a year.
+pub type Rate = Decimal(6)
+
+// The ages at which a handset was watched, from the first up to but not including `end`.
+pub data Ages { first: Size, end: Size }
+
+pub data Year { handset_days: Size = 0, repairs: Size = 0, rate: Rate = 0 }
+
+// Handsets that are older than any on record fail at the last year's rate.
+pub type Rates { pub readonly years: List<Year> } where years.size >= 1
+
+pub fn Rates.new(watched: [Ages], repair_ages: [Size]) -> Rates {
+  var years: List<Year> = [Year {}]
+  for ages in watched {
+    for year in ages.first / days_in_year..ages.end.ceil_div(days_in_year) {
+      years.grow_to(year + 1, Year {})
+      years[year].handset_days += ages.days_in(year)
+    }
+  }
+
+  for age in repair_ages {
+    years.grow_to(age / days_in_year + 1, Year {})
+    years[age / days_in_year].repairs += 1
+  }
+
+  all_days = max(years.sum(year => year.handset_days), 1)
+  var assumed = Rate.from_ratio(repair_ages.size * days_in_year, all_days, :up)
+    else panic("no history that fits in memory has that many repairs")
+  for edit year in years {
+    assumed = year.blended_with(assumed)
+    year.rate = assumed
+  }
+
+  Rates { years }
+}
+
+fn Ages.days_in(self, year: Int) -> Size {
+  max(min(@end, (year + 1) * days_in_year) - max(@first, year * days_in_year), 0)
+}
+
+// A year that has too little history is topped up with days at the assumed rate. That's the rate of
+// the year before, or for the first year, of all ages together.
+fn Year.blended_with(self, assumed: Rate) -> Rate {
+  missing_days = max(enough_days - @handset_days, 0)
+  one: Rate = 1
+  (one * (@repairs * days_in_year) + assumed * missing_days).div(@handset_days + missing_days, :up)
+}
+
+// Adds up the yearly rate of each of these days. Divide by `days_in_year` for the expected repairs,
+// but only after adding up the fleet, so that nothing is rounded for each handset.
+pub fn Rates.sum_over(self, ages: Ages) -> Rate {
+  var total: Rate = 0
+  for year in ages.first / days_in_year..ages.end.ceil_div(days_in_year) {
+    total += @years[min(year, @years.size - 1)].rate * ages.days_in(year)
+  }
+
+  total
+}

@@ -1,0 +1,55 @@
+fn watched(handsets: Size, first: Size, end: Size) -> List<Ages> {
+  List.filled(handsets, Ages { first, end })
+}
+
+fn repairs(count: Size, age: Size) -> List<Size> { List.filled(count, age) }
+
+fn Rates.each_year(self) -> List<Rate> { @years.map(year => year.rate) }
+
+expect Rates([], []).each_year() == [0]
+
+test "each year of age has its own rate" {
+  rates = Rates(watched(100, 0, 730), repairs(5, 364) + repairs(20, 365))
+  expect rates.each_year() == [0.05, 0.2]
+  expect rates.sum_over(Ages { first: 355, end: 375 }) == 2.5
+  expect rates.sum_over(Ages { first: 5000, end: 5010 }) == 2
+}
+
+test "a handset counts only for the days that it was watched" {
+  rates = Rates(watched(40, 0, 365) + watched(50, 292, 365), repairs(5, 300))
+  expect rates.years == [Year { handset_days: 50 * 365, repairs: 5, rate: 0.1 }]
+}
+
+test "a few days at a new age neither erase the rate nor inflate it" {
+  fleet = watched(99, 0, 365) + watched(1, 0, 367)
+  expect Rates(fleet, repairs(10, 0)).each_year() == [0.1, 0.099982]
+  expect Rates(fleet, repairs(10, 0) + repairs(1, 366)).each_year() == [0.1, 0.133316]
+}
+
+test "ages that are younger than any on record get the overall rate" {
+  expect Rates(watched(100, 730, 1095), repairs(30, 800)).each_year() == [0.3, 0.3, 0.3]
+}
+
+type Age = Int where 0 <= it <= 2000
+
+test "matches counting a day at a time" (
+  spans: List<(Age, Age)>,
+  repaired: List<Age>,
+  first: Age,
+  end: Age,
+) {
+  fleet = spans.map(span => Ages { first: span.0, end: span.1 })
+  rates = Rates(fleet, repaired.map(age => Size(age)))
+  var days = List.filled(rates.years.size, 0), total: Rate = 0
+  for ages in fleet {
+    for age in ages.first..ages.end { days[age / 365] += 1 }
+  }
+
+  for age in first..end {
+    total += rates.years[min(age / 365, rates.years.size - 1)].rate
+  }
+
+  expect rates.years.map(year => Int(year.handset_days)) == days
+  expect rates.years.sum(year => year.repairs) == repaired.size
+  expect rates.sum_over(Ages { first, end }) == total
+}
