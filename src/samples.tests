@@ -1,5 +1,8 @@
-// Small outlooks for generated tests, and a slow projection to compare the real one with.
+// Inputs for tests of the planning code, and a slow projection to compare the real one with.
+import time { Date }
+import ./forecast { Phone }
 import ./projection { Balance, Batch, Month, Offer, Outlook }
+import ./wear { Ages, Rates }
 
 pub type Few = Int where 0 <= it <= 7
 pub data Sample { months: List<(Few, List<(Few, Few)>)>, pack: Few, arrives: Few, life: Few }
@@ -39,4 +42,17 @@ pub fn spare_by_spare(outlook: Outlook, packs: Int) -> List<Balance> {
   }
 
   balances
+}
+
+pub fn on(date: Str) -> Date { Date.parse(date) else panic("the test's date is valid") }
+
+// A handset of any age needs a hundredth of a part each day.
+pub fn steady_rates() -> Rates { Rates([Ages { first: 0, end: 100 }], [0]) }
+
+pub fn phones_until(retire_on: [Str]) -> List<Phone> {
+  List.filled_by(retire_on.size, id => Phone {
+    id,
+    in_service_on: on("2026-01-01"),
+    retire_on: on(retire_on[id]),
+  })
 }

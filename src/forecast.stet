@@ -1,0 +1,153 @@
+// Turns the fleet, its retirement plan and the stock, which go by dates, into a projection's
+// numbered months. Whatever has to be rounded is rounded toward a shortage.
+import json { Json }
+import sql { Row }
+import time { Date, YearMonth }
+import ./projection { Amount, Batch, Month, Offer, Outlook, one_part }
+import ./wear { Ages, Rate, Rates, days_in_year }
+
+pub type Life = Int where 1 <= it <= 1200
+pub type Percent = Int where 0 <= it <= 100
+pub type Margin = Int where 0 <= it <= 1000
+
+// What the manager says about a part, which the history can't.
+pub data Assumptions {
+  shelf_life_months: Life? = none,    // From delivery. With none, the part doesn't age.
+  salvage_life_months: Life? = none,  // From the donor's retirement, if it's not the shelf life.
+  salvage_percent: Percent = 0,       // How many of the retiring handsets will yield a usable part.
+  margin_percent: Margin = 0,         // Added to the expected failures.
+}
+
+pub Assumptions is Json { writes_null = true }
+pub Assumptions is Row
+
+pub fn Assumptions.salvage_life(self) -> Life? { @salvage_life_months else @shelf_life_months }
+
+// The last day on which a spare may be fitted, or none if it doesn't age.
+pub fn use_by(aging_from: Date, life: Life?) -> Date? {
+  some(aging_from.plus_months(try life) else panic("the service takes no date near the year 9999"))
+}
+
+// A handset in service. `retire_on` is the last day of service in the plan.
+pub data Phone is Row { id: Int, in_service_on: Date, retire_on: Date }
+pub data Spares is Row { quantity: Size, use_by: Date? }
+
+pub data FleetMonth { in_service: Size = 0, retiring: Size = 0, summed_rates: Rate = 0 }
+
+// It runs from the rest of this month to the month in which the last phone retires.
+pub type Forecast {
+  today: Date,
+  assumptions: Assumptions,
+  rates: Rates,
+  stock: List<Spares>,
+  pub readonly months: List<YearMonth>,
+  pub readonly fleet: List<FleetMonth>,
+}
+
+pub fn Forecast.new(
+  today: Date,
+  assumptions: Assumptions,
+  rates: Rates,
+  phones: [Phone],
+  stock: [Spares],
+) -> Forecast {
+  last_day = phones.map(phone => phone.last_day(today)).max() else today
+  months = today.year_month().through(last_day.year_month())
+  fleet = List.filled(months.size, FleetMonth {})
+  var forecast = Forecast { today, assumptions, rates, stock, months, fleet }
+  for phone in phones { forecast.count(phone, 1) }
+  forecast
+}
+
+// A phone that has outstayed its plan is taken to retire at the end of this month.
+pub fn Phone.last_day(self, today: Date) -> Date {
+  if @retire_on < today { today.year_month().last_day() } else { @retire_on }
+}
+
+// Adds a phone's share to each month, or with a `sign` of -1 takes it away.
+fn Forecast.count(edit self, phone: Phone, sign: Int) {
+  last_day = phone.last_day(@today)
+  last_month = month_number(@today, last_day)
+  final_age = time.days_between(phone.in_service_on, last_day)
+  var age = time.days_between(phone.in_service_on, @today)
+  for month in 0..=last_month {
+    end = min(time.days_between(phone.in_service_on, @months[month].last_day()), final_age) + 1
+    @fleet[month].in_service += sign
+    @fleet[month].summed_rates += @rates.sum_over(Ages { first: age, end }) * sign
+    age = end
+  }
+
+  @fleet[last_month].retiring += sign
+}
+
+pub fn Forecast.demand(self, month: Int) -> Amount {
+  parts = @fleet[month].summed_rates.mul_div(
+    100 + @assumptions.margin_percent,
+    100 * days_in_year,
+    :up,
+  ) else panic("the fraction is less than one")
+  (parts * one_part).to_int(:up)
+}
+
+// This month has the stock on hand. Each later one has the salvage from the month before.
+pub fn Forecast.arrivals(self, month: Int) -> List<Batch> {
+  if month == 0 {
+    return @stock.map(spares => Batch {
+      amount: spares.quantity * one_part,
+      expires: @expiry(spares.use_by),
+    })
+  }
+
+  amount = @fleet[month - 1].retiring * one_part * @assumptions.salvage_percent / 100
+  earliest_use_by = use_by(@months[month - 1].first_day(), @assumptions.salvage_life())
+  [Batch { amount, expires: @expiry(earliest_use_by) }]
+}
+
+pub fn Forecast.offer(self, pack_size: Int, delivery_on: Date) -> Offer {
+  Offer {
+    pack: pack_size * one_part,
+    arrives: first_month_after_delivery(@today, delivery_on),
+    expires: @expiry(use_by(delivery_on, @assumptions.shelf_life_months)),
+  }
+}
+
+pub fn Forecast.outlook(self, offer: Offer?) -> Outlook {
+  months = List.filled_by(@months.size, month => Month {
+    demand: @demand(month),
+    arrivals: @arrivals(month),
+  })
+
+  Outlook { months, offer }
+}
+
+fn Forecast.expiry(self, last_good_day: Date?) -> Int {
+  first_expired_month(@today, last_good_day else return @months.size)
+}
+
+fn month_number(today: Date, day: Date) -> Int { today.year_month().months_until(day.year_month()) }
+
+// A spare counts in a month only if it's good through all of it.
+fn first_expired_month(today: Date, last_good_day: Date) -> Int {
+  claim every day: Date {
+    if day > last_good_day { month_number(today, day) >= result }
+  }
+
+  claim result >= month_number(today, last_good_day)
+
+  month = month_number(today, last_good_day)
+  if last_good_day == last_good_day.year_month().last_day() { month + 1 } else { month }
+}
+
+// An order counts in a month only if it's there for all that's left of it. One that's overdue is
+// expected by next month.
+fn first_month_after_delivery(today: Date, delivery_on: Date) -> Int {
+  claim every day: Date {
+    if today <= day < delivery_on { month_number(today, day) < result }
+  }
+
+  claim 0 <= result <= max(month_number(today, delivery_on), 0) + 1
+
+  if delivery_on < today { return 1 }
+  month = month_number(today, delivery_on)
+  if delivery_on == today or delivery_on.day == 1 { month } else { month + 1 }
+}

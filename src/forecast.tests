@@ -1,0 +1,52 @@
+import ./samples { on, phones_until, steady_rates }
+
+fn forecast_of(
+  retire_on: [Str],
+  assumptions: Assumptions = Assumptions {},
+  stock: [Spares] = [],
+) -> Forecast {
+  Forecast(on("2027-03-22"), assumptions, steady_rates(), phones_until(retire_on), stock)
+}
+
+fn Forecast.demands(self) -> List<Amount> { @outlook(none).months.map(month => month.demand) }
+
+test "demand covers each day from today to a phone's retirement" {
+  plan: List<Str> = ["2027-04-30", "2027-05-03"]
+  expect forecast_of(plan).demands() == [200, 600, 30]
+  expect forecast_of(plan).fleet.map(month => (month.in_service, month.retiring))
+    == [(2, 0), (2, 1), (1, 1)]
+  expect forecast_of(plan, Assumptions { margin_percent: 15 }).demands() == [230, 690, 35]
+  expect forecast_of([]).demands() == [0]
+}
+
+test "a phone that has outstayed its plan serves to the end of this month" {
+  expect forecast_of(["2026-12-31"]).demands() == [100]
+}
+
+test "demand rises on the day that a phone reaches a worse age" {
+  rates = Rates(List.filled(100, Ages { first: 0, end: 730 }), List.filled(365, Size(400)))
+  phone = Phone { id: 1, in_service_on: on("2026-04-21"), retire_on: on("2027-05-31") }
+  expect Forecast(on("2027-03-22"), Assumptions {}, rates, [phone], []).demands() == [0, 100, 310]
+}
+
+test "salvage is expected once, in the month after the retirement, and ages from the retirement" {
+  assumptions = Assumptions { salvage_percent: 60, shelf_life_months: 24, salvage_life_months: 2 }
+  months = forecast_of(["2027-04-10", "2027-06-30"], assumptions).outlook(none).months
+  expect months.map(month => month.arrivals.sum(batch => batch.amount)) == [0, 0, 600, 0]
+  expect months[2].arrivals[0].expires == 3
+}
+
+test "stock counts only in the months that it's good through" {
+  dates: List<Date?> = [on("2027-02-01"), on("2027-04-29"), on("2027-04-30"), none]
+  stock = dates.map(date => Spares { quantity: 1, use_by: date })
+  expect forecast_of(["2027-07-01"], stock: stock).arrivals(0).map(batch => batch.expires)
+    == [-1, 1, 2, 5]
+}
+
+test "an order counts from its first whole month, and ages from its delivery" {
+  forecast = forecast_of(["2028-12-31"], Assumptions { shelf_life_months: 12 })
+  expect forecast.offer(5, on("2027-05-01")) == Offer { pack: 5000, arrives: 2, expires: 14 }
+  expect forecast.offer(5, on("2027-05-02")) == Offer { pack: 5000, arrives: 3, expires: 14 }
+  expect forecast.offer(5, on("2027-03-22")).arrives == 0
+  expect forecast.offer(5, on("2027-01-01")).arrives == 1
+}
