@@ -64,20 +64,37 @@ pub fn Phone.last_day(self, today: Date) -> Date {
   if @retire_on < today { today.year_month().last_day() } else { @retire_on }
 }
 
+// Whether `month` would be better off if this phone retired just before it.
+pub fn Forecast.gains_by_retiring(self, phone: Phone, month: Int) -> Bool {
+  if month > month_number(@today, phone.last_day(@today)) { return false }
+  salvage = @salvage(1, month - 1)
+  (salvage.amount > 0 and month < salvage.expires) or @rates.sum_over(@ages(phone, month)) > 0
+}
+
+// Changes the plan for a phone that's in this forecast.
+pub fn Forecast.retire_early(edit self, phone: Phone, retire_on: Date) {
+  require @today <= retire_on < phone.last_day(@today)
+
+  @count(phone, -1)
+  @count(Phone { ..phone, retire_on }, 1)
+}
+
 // Adds a phone's share to each month, or with a `sign` of -1 takes it away.
 fn Forecast.count(edit self, phone: Phone, sign: Int) {
-  last_day = phone.last_day(@today)
-  last_month = month_number(@today, last_day)
-  final_age = time.days_between(phone.in_service_on, last_day)
-  var age = time.days_between(phone.in_service_on, @today)
+  last_month = month_number(@today, phone.last_day(@today))
   for month in 0..=last_month {
-    end = min(time.days_between(phone.in_service_on, @months[month].last_day()), final_age) + 1
     @fleet[month].in_service += sign
-    @fleet[month].summed_rates += @rates.sum_over(Ages { first: age, end }) * sign
-    age = end
+    @fleet[month].summed_rates += @rates.sum_over(@ages(phone, month)) * sign
   }
 
   @fleet[last_month].retiring += sign
+}
+
+// The phone's ages on the days of this month that it has yet to serve.
+fn Forecast.ages(self, phone: Phone, month: Int) -> Ages {
+  first_day = max(@months[month].first_day(), @today)
+  last_day = min(@months[month].last_day(), phone.last_day(@today))
+  Ages.between(phone.in_service_on, first_day, last_day)
 }
 
 pub fn Forecast.demand(self, month: Int) -> Amount {
@@ -98,9 +115,13 @@ pub fn Forecast.arrivals(self, month: Int) -> List<Batch> {
     })
   }
 
-  amount = @fleet[month - 1].retiring * one_part * @assumptions.salvage_percent / 100
-  earliest_use_by = use_by(@months[month - 1].first_day(), @assumptions.salvage_life())
-  [Batch { amount, expires: @expiry(earliest_use_by) }]
+  [@salvage(@fleet[month - 1].retiring, month - 1)]
+}
+
+fn Forecast.salvage(self, donors: Size, retired_in: Int) -> Batch {
+  amount = donors * one_part * @assumptions.salvage_percent / 100
+  earliest_use_by = use_by(@months[retired_in].first_day(), @assumptions.salvage_life())
+  Batch { amount, expires: @expiry(earliest_use_by) }
 }
 
 pub fn Forecast.offer(self, pack_size: Int, delivery_on: Date) -> Offer {

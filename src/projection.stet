@@ -14,6 +14,10 @@ pub data Month { demand: Amount, arrivals: List<Batch> = [] }
 // The terms of the last order: the size of a pack, and the months in which it arrives and expires.
 pub data Offer { pack: Amount, arrives: Int, expires: Int } where pack >= 1
 
+pub fn Offer.batch(self, packs: Size) -> Batch {
+  Batch { amount: packs * @pack, expires: @expires }
+}
+
 // All that a projection depends on, apart from how many packs are bought.
 pub data Outlook { months: List<Month>, offer: Offer? = none }
 
@@ -23,6 +27,10 @@ pub data Balance {
   available: Amount,
   used: Amount,
   shortage: Amount,
+}
+
+pub fn good_in(batches: [Batch], month: Int) -> Amount {
+  batches.sum(batch => if month < batch.expires { batch.amount } else { 0 })
 }
 
 // `lasting[n]` is how much of the stock would still be good in month n.
@@ -38,9 +46,7 @@ pub fn Shelf.receive(edit self, batches: [Batch]) {
     @lasting[month] == (old @lasting)[month] + unexpired(batches, month)
   }
 
-  for month in 0..@lasting.size {
-    @lasting[month] += batches.sum(batch => if month < batch.expires { batch.amount } else { 0 })
-  }
+  for month in 0..@lasting.size { @lasting[month] += good_in(batches, month) }
 }
 
 // The spares that expire first are taken first, so those that are left are the longest lasting.
@@ -61,9 +67,7 @@ pub fn Outlook.arrivals(self, packs: Size, month: Int) -> List<Batch> {
   }
 
   var batches = copy @months[month].arrivals
-  if @offer is some(offer) and offer.arrives == month {
-    batches.push(Batch { amount: packs * offer.pack, expires: offer.expires })
-  }
+  if @offer is some(offer) and offer.arrives == month { batches.push(offer.batch(packs)) }
 
   batches
 }

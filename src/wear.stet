@@ -1,4 +1,5 @@
 // Derives a part's failure rate for each year of a handset's age. Ages are in days.
+import time { Date }
 
 pub const days_in_year = 365
 
@@ -8,8 +9,16 @@ const enough_days = 30 * days_in_year
 // Repairs for each handset in a year.
 pub type Rate = Decimal(6)
 
-// The ages at which a handset was watched, from the first up to but not including `end`.
+// A run of a handset's ages, from `first` up to but not including `end`.
 pub data Ages { first: Size, end: Size }
+
+// Both of the days are included.
+pub fn Ages.between(in_service_on: Date, first_day: Date, last_day: Date) -> Ages {
+  Ages {
+    first: time.days_between(in_service_on, first_day),
+    end: time.days_between(in_service_on, last_day) + 1,
+  }
+}
 
 pub data Year { handset_days: Size = 0, repairs: Size = 0, rate: Rate = 0 }
 
