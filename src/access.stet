@@ -1,11 +1,12 @@
 // Who is calling, and which rows they may reach. A statement takes each table from one of these
-// functions, which ask for the caller who may use it.
+// functions, and those that allow a write ask for the caller who may make it.
 
 import json { Json }
 import keys
 import sql { Row }
 import server/auth
 import server/http { SignedIn, Staff }
+import server/row_ids
 import server/tables
 
 // ## Callers
@@ -41,6 +42,9 @@ pub fn sign_in(request: http.SignInRequest, admin_token: keys.Key) -> auth.SignI
 }
 
 // ## Tables
+// They are all one company's, so roles differ in what they may change, and not in what they see.
+
+pub type Writable<T> = sql.Writable<T, sql.Everyone>
 
 pub type Accounts {}
 
@@ -49,6 +53,30 @@ Accounts is tables.OfMember {
   member_column = "id"
 }
 
-pub fn accounts(manager: Manager) -> sql.Writable<Accounts, sql.Everyone> {
-  Accounts.whole().for_staff(manager)
+pub fn accounts(manager: Manager) -> Writable<Accounts> { Accounts.whole().for_staff(manager) }
+
+pub type Models {}
+Models is tables.Shared { name = "model" }
+
+pub Models is row_ids.Table {
+  Key = Int
+  fn column() -> row_ids.Column { Models.whole().ids_in("id") }
 }
+
+pub fn models() -> sql.Rows<Models> { Models.rows().read_only() }
+pub fn models_to_change(_: Manager) -> Writable<Models> { Models.rows() }
+
+pub type Parts {}
+
+Parts is tables.Shared {
+  name = "part"
+  fixed = ["model_id"]
+}
+
+pub Parts is row_ids.Table {
+  Key = Int
+  fn column() -> row_ids.Column { Parts.whole().ids_in("id") }
+}
+
+pub fn parts() -> sql.Rows<Parts> { Parts.rows().read_only() }
+pub fn parts_to_change(_: Manager) -> Writable<Parts> { Parts.rows() }

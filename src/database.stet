@@ -23,5 +23,21 @@ pub Migrations is db.Schema {
         insert into account (name, role) values ('admin', 'manager')
         """,
     ),
+    db.step(
+      "create_catalog",
+      """
+        create table model (id bigserial primary key, name text not null unique);
+        create table part (
+          id bigserial primary key,
+          model_id bigint not null references model,
+          name text not null,
+          history_from date,
+          shelf_life_months bigint check (shelf_life_months > 0),
+          salvage_life_months bigint check (salvage_life_months > 0),
+          salvage_percent bigint not null check (salvage_percent between 0 and 100),
+          margin_percent bigint not null check (margin_percent >= 0),
+          unique (model_id, name))
+        """,
+    ),
   ]
 }

@@ -3,7 +3,7 @@
 import json
 import keys { FakeKeys }
 import server/db { Schema }
-import server/scenarios { TestClient, as_user }
+import server/scenarios { Reply, TestClient, as_user }
 import server/test_db
 import ./access { Role }
 import ./database
@@ -28,4 +28,29 @@ pub fn new_account(name: Str, role: Role = :technician) -> TestClient {
   body = json.object().text("name", name).text("role", role.name).finish()
   id = manager().post("/accounts", body).int_at("id")
   with_token(name, manager().post("/accounts/{id}/token", "").text_at("token"))
+}
+
+pub fn added(reply: Reply) { expect reply.status() == 201 }
+
+pub fn conflict(reply: Reply) -> Text {
+  expect reply.status() == 409
+  reply.text_at("code")
+}
+
+pub fn bad_field(reply: Reply) -> Text {
+  expect reply.status() == 400
+  reply.text_at("field")
+}
+
+// Model 1 has a screen, which is part 1, and a battery, which is part 2. Model 2 has part 3.
+pub fn with_catalog(scene: fn()) {
+  with_server(() => {
+    added(manager().post("/models", `{"name":"Finch"}`))
+    added(manager().post("/models/1/parts", `{"name":"screen"}`))
+    lives = `{"shelf_life_months":12,"salvage_life_months":3}`
+    added(manager().post("/models/1/parts", `{"name":"battery","assumptions":` + lives + "}"))
+    added(manager().post("/models", `{"name":"Heron"}`))
+    added(manager().post("/models/2/parts", `{"name":"screen"}`))
+    scene()
+  })
 }
