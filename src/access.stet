@@ -4,9 +4,11 @@
 import json { Json }
 import keys
 import sql { Row }
+import time { Date }
 import server/auth
+import server/db { Tx }
 import server/http { SignedIn, Staff }
-import server/row_ids
+import server/row_ids { Id }
 import server/tables
 
 // ## Callers
@@ -80,3 +82,23 @@ pub Parts is row_ids.Table {
 
 pub fn parts() -> sql.Rows<Parts> { Parts.rows().read_only() }
 pub fn parts_to_change(_: Manager) -> Writable<Parts> { Parts.rows() }
+
+pub type Handsets {}
+
+Handsets is tables.Shared {
+  name = "handset"
+  fixed = ["model_id", "serial", "in_service_on"]
+}
+
+pub Handsets is row_ids.Table {
+  Key = Int
+  fn column() -> row_ids.Column { Handsets.whole().ids_in("id") }
+}
+
+pub fn handsets() -> sql.Rows<Handsets> { Handsets.rows().read_only() }
+pub fn handsets_to_change(_: Manager) -> Writable<Handsets> { Handsets.rows() }
+
+// The one change to a handset that a technician may make.
+pub fn mark_retired(_: User, edit tx: Tx, id: Id<Handsets>, day: Date) {
+  tx.must_change("update {Handsets.rows()} set retired_on = {day} where id = {id}")
+}

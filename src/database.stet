@@ -39,5 +39,18 @@ pub Migrations is db.Schema {
           unique (model_id, name))
         """,
     ),
+    db.step(
+      "create_handset",
+      """
+        create table handset (
+          id bigserial primary key,
+          model_id bigint not null references model,
+          serial text not null unique,
+          in_service_on date not null,
+          planned_retirement date not null check (planned_retirement >= in_service_on),
+          retired_on date check (retired_on >= in_service_on));
+        create index handset_by_model on handset (model_id, id)
+        """,
+    ),
   ]
 }

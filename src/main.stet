@@ -12,10 +12,12 @@ import ./access { Role }
 import ./accounts
 import ./catalog
 import ./database
+import ./handsets
 
 fn add_routes(edit router: http.Router<Text>) {
   accounts.add_routes(edit router)
   catalog.add_routes(edit router)
+  handsets.add_routes(edit router)
   router.health("/healthz", () => true)
 }
 

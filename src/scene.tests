@@ -54,3 +54,13 @@ pub fn with_catalog(scene: fn()) {
     scene()
   })
 }
+
+// A handset of model 1.
+pub fn add_handset(serial: Str, since: Str = "2026-03-02", until: Str = "2028-02-29") -> Reply {
+  body = json.object().int("model_id", 1).text("serial", serial).text("in_service_on", since)
+  manager().post("/handsets", body.text("planned_retirement", until).finish())
+}
+
+pub fn retire_on(id: Int, day: Str) -> Reply {
+  manager().post("/handsets/{id}/retirement", json.object().text("retired_on", day).finish())
+}
