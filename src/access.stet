@@ -102,3 +102,18 @@ pub fn handsets_to_change(_: Manager) -> Writable<Handsets> { Handsets.rows() }
 pub fn mark_retired(_: User, edit tx: Tx, id: Id<Handsets>, day: Date) {
   tx.must_change("update {Handsets.rows()} set retired_on = {day} where id = {id}")
 }
+
+pub type Lots {}
+
+Lots is tables.Shared {
+  name = "lot"
+  fixed = ["part_id", "donor_id", "quantity"]
+}
+
+pub Lots is row_ids.Table {
+  Key = Int
+  fn column() -> row_ids.Column { Lots.whole().ids_in("id") }
+}
+
+pub fn lots() -> sql.Rows<Lots> { Lots.rows().read_only() }
+pub fn lots_to_change(_: User) -> Writable<Lots> { Lots.rows() }

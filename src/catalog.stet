@@ -51,6 +51,8 @@ pub PartDetails is Row
 
 pub data Part is Json, Row { id: Id<Parts>, model_id: Id<Models>, details: Flat<PartDetails> }
 
+pub fn Part.assumptions(self) -> Assumptions { @details.value.assumptions }
+
 pub fn find_part(edit tx: Tx, id: Id<Parts>) -> Part {
   error.found(tx.find<Part>(access.parts(), id))
 }

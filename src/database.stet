@@ -1,5 +1,6 @@
 // The tables, and the rules that the database keeps for every route.
 import server/db
+import server/db_rules
 import server/idempotency_sql
 
 pub type Migrations {}
@@ -51,6 +52,33 @@ pub Migrations is db.Schema {
           retired_on date check (retired_on >= in_service_on));
         create index handset_by_model on handset (model_id, id)
         """,
+    ),
+    db.step(
+      "create_lot",
+      """
+        create table lot (
+          id bigserial primary key,
+          part_id bigint not null references part,
+          donor_id bigint references handset,
+          received_on date not null,
+          use_by date,
+          quantity bigint not null check (quantity > 0),
+          written_off bigint not null default 0 check (written_off >= 0),
+          remaining bigint not null check (remaining >= 0),
+          constraint salvaged_once unique (donor_id, part_id),
+          constraint salvaged_singly check (donor_id is null or quantity = 1));
+        create index lot_by_part on lot (part_id, id)
+        """,
+    ),
+    db_rules.always(
+      "donor_is_retired",
+      "lot",
+      """
+        donor_id is null or exists (
+          select 1 from handset
+          where handset.id = lot.donor_id and handset.retired_on <= lot.received_on)
+        """,
+      message: "A handset has to stay retired once a part has been salvaged from it.",
     ),
   ]
 }

@@ -7,8 +7,8 @@ import server/db { Page, Tx }
 import server/http { Created }
 import server/row_ids { Id }
 import server/verbs { Verbs }
-import ./access { Handsets, Manager, Models, User }
-import ./catalog
+import ./access { Handsets, Manager, Models, Parts, User }
+import ./catalog { Part }
 import ./inputs { Day, Paging }
 
 pub fn add_routes(edit router: http.Router<Text>) {
@@ -41,6 +41,17 @@ pub Handset is Row
 
 pub fn find(edit tx: Tx, id: Id<Handsets>) -> Handset {
   error.found(tx.find<Handset>(access.handsets(), id))
+}
+
+// Fails unless the handset has such a part.
+pub fn find_with_part(edit tx: Tx, id: Id<Handsets>, part_id: Id<Parts>) -> (Handset, Part) {
+  handset = find(edit tx, id)
+  part = catalog.find_part(edit tx, part_id)
+  if part.model_id != handset.model_id {
+    fail error.conflict("That part belongs to another model.", code: "wrong_model")
+  }
+
+  (handset, part)
 }
 
 fn show_handset(_: User, edit tx: Tx, id: Id<Handsets>) -> Handset { find(edit tx, id) }
@@ -109,6 +120,7 @@ fn already_retired() -> error.Error {
   error.conflict("The handset has already been retired.", code: "already_retired")
 }
 
+// The database refuses this once a part has been salvaged from the handset.
 fn return_to_service(manager: Manager, edit tx: Tx, id: Id<Handsets>) {
   tx.must_change(
     "update {access.handsets_to_change(manager)} set retired_on = null where id = {id}"

@@ -13,11 +13,13 @@ import ./accounts
 import ./catalog
 import ./database
 import ./handsets
+import ./stock
 
 fn add_routes(edit router: http.Router<Text>) {
   accounts.add_routes(edit router)
   catalog.add_routes(edit router)
   handsets.add_routes(edit router)
+  stock.add_routes(edit router)
   router.health("/healthz", () => true)
 }
 

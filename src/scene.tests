@@ -2,6 +2,7 @@
 // clock. The clock starts on 2027-03-01.
 import json
 import keys { FakeKeys }
+import sql
 import server/db { Schema }
 import server/scenarios { Reply, TestClient, as_user }
 import server/test_db
@@ -63,4 +64,23 @@ pub fn add_handset(serial: Str, since: Str = "2026-03-02", until: Str = "2028-02
 
 pub fn retire_on(id: Int, day: Str) -> Reply {
   manager().post("/handsets/{id}/retirement", json.object().text("retired_on", day).finish())
+}
+
+pub fn salvage_from(handset_id: Int, part_id: Int, day: Str = "2027-03-01") -> Reply {
+  body = json.object().int("part_id", part_id).text("salvaged_on", day).finish()
+  manager().post("/handsets/{handset_id}/salvage", body)
+}
+
+pub fn buy(part_id: Int, quantity: Int, day: Str = "2027-03-01") -> Reply {
+  body = json.object().int("quantity", quantity).text("received_on", day).finish()
+  manager().post("/parts/{part_id}/lots", body)
+}
+
+// Whether the database itself refuses a write that goes around the routes.
+pub fn database_refuses(write: sql.Statement) -> Bool {
+  with db.Pool = db.new_pool(), db.Db = test_db.of_scene() {
+    db.transaction(tx => tx.execute(write)) catch _ { return true }
+  }
+
+  false
 }

@@ -1,0 +1,82 @@
+import keys
+import tasks
+import server/scenarios
+import ./scene {
+  add_handset, added, bad_field, buy, conflict, database_refuses, manager, retire_on, salvage_from,
+  test_keys, with_catalog,
+}
+
+with scenarios
+with Keys, keys.KeyChecks = test_keys()
+
+test "a handset yields each part once, and only after it has been retired" {
+  with_catalog(() => {
+    added(add_handset("A"))
+    expect conflict(salvage_from(1, 1)) == "not_retired"
+    added(retire_on(1, "2027-02-10"))
+    expect conflict(salvage_from(1, 1, "2027-02-09")) == "not_retired"
+    expect conflict(salvage_from(1, 3)) == "wrong_model"
+    added(salvage_from(1, 1, "2027-02-10"))
+    expect salvage_from(1, 2).text_at("use_by") == "2027-05-10"
+
+    // Nothing wipes the slate clean.
+    expect manager().post("/lots/1/write-offs", `{"quantity":1}`).int_at("remaining") == 0
+    expect manager().delete("/handsets/1/retirement").status() == 409
+    expect manager().delete("/handsets/1").status() == 409
+    expect conflict(salvage_from(1, 1)) == "already_salvaged"
+  })
+}
+
+test "when several technicians salvage a part at once, only one gets it" {
+  with_catalog(() => {
+    added(add_handset("A"))
+    added(retire_on(1, "2027-03-01"))
+    expect tasks.map_index(3, _ => salvage_from(1, 1).status()).sorted() == [201, 409, 409]
+  })
+}
+
+test "a handset can't be stripped and returned to service at once" {
+  with_catalog(() => {
+    added(add_handset("A"))
+    added(retire_on(1, "2027-03-01"))
+    replies = tasks.map_index(2, turn => {
+      if turn == 0 { salvage_from(1, 1) } else { manager().delete("/handsets/1/retirement") }
+    })
+
+    statuses = replies.map(reply => reply.status())
+    expect statuses == [201, 409] or statuses == [409, 204]
+  })
+}
+
+fn refuses_salvage(donor_id: Int, quantity: Int) -> Bool {
+  database_refuses("""
+    insert into lot (part_id, donor_id, received_on, quantity, remaining)
+    values (1, {donor_id}, '2027-03-01', {quantity}, {quantity})
+    """)
+}
+
+test "the database keeps the rules of salvage by itself" {
+  with_catalog(() => {
+    added(add_handset("A"))
+    expect refuses_salvage(1, 1)
+    added(retire_on(1, "2027-03-01"))
+    expect refuses_salvage(1, 2)
+    expect not refuses_salvage(1, 1)
+    expect refuses_salvage(1, 1)
+  })
+}
+
+test "bought spares age from their delivery, and can be written off" {
+  with_catalog(() => {
+    expect buy(1, 5).json_at("use_by") == "null"
+    expect buy(2, 5, "2026-02-28").text_at("use_by") == "2027-02-28"
+    expect buy(2, 5, "2026-03-01").text_at("use_by") == "2027-03-01"
+    expect bad_field(buy(2, 0)) == "quantity"
+    expect manager().get("/parts/2/lots?usable=true").int_at("items.size") == 1
+    expect manager().put("/lots/2/use-by", `{"use_by":"2027-06-30"}`).status() == 200
+    expect manager().get("/parts/2/lots?usable=true").int_at("items.size") == 2
+
+    expect manager().post("/lots/1/write-offs", `{"quantity":3}`).int_at("remaining") == 2
+    expect conflict(manager().post("/lots/1/write-offs", `{"quantity":3}`)) == "out_of_stock"
+  })
+}
