@@ -117,3 +117,9 @@ pub Lots is row_ids.Table {
 
 pub fn lots() -> sql.Rows<Lots> { Lots.rows().read_only() }
 pub fn lots_to_change(_: User) -> Writable<Lots> { Lots.rows() }
+
+pub type Repairs {}
+Repairs is tables.Shared { name = "repair" }
+
+pub fn repairs() -> sql.Rows<Repairs> { Repairs.rows().read_only() }
+pub fn repairs_to_change(_: User) -> Writable<Repairs> { Repairs.rows() }

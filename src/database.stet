@@ -80,5 +80,47 @@ pub Migrations is db.Schema {
         """,
       message: "A handset has to stay retired once a part has been salvaged from it.",
     ),
+    db.step(
+      "create_repair",
+      """
+        create table repair (
+          id bigserial primary key,
+          handset_id bigint not null references handset,
+          part_id bigint not null references part,
+          lot_id bigint references lot,
+          fitted_on date not null);
+        create index repair_by_handset on repair (handset_id, id);
+        create index repair_by_part on repair (part_id, id);
+        create index repair_by_lot on repair (lot_id)
+        """,
+    ),
+    db_rules.always(
+      "lot_adds_up",
+      "lot",
+      "remaining = quantity - written_off - (select count(*) from repair where lot_id = lot.id)",
+    ),
+    db_rules.always(
+      "spare_was_good",
+      "repair",
+      """
+        lot_id is null or exists (
+          select 1 from lot
+          where lot.id = repair.lot_id and lot.part_id = repair.part_id
+            and lot.received_on <= repair.fitted_on
+            and (lot.use_by is null or repair.fitted_on <= lot.use_by))
+        """,
+      message: "A spare from that lot was fitted after that day.",
+    ),
+    db_rules.always(
+      "repaired_in_service",
+      "repair",
+      """
+        exists (
+          select 1 from handset
+          where handset.id = repair.handset_id and handset.in_service_on <= repair.fitted_on
+            and (handset.retired_on is null or repair.fitted_on <= handset.retired_on))
+        """,
+      message: "The handset was repaired after that day.",
+    ),
   ]
 }

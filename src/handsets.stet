@@ -39,6 +39,10 @@ pub data Handset {
 pub Handset is Json { writes_null = true }
 pub Handset is Row
 
+pub fn Handset.was_in_service(self, day: Date) -> Bool {
+  @in_service_on <= day <= (@retired_on else day)
+}
+
 pub fn find(edit tx: Tx, id: Id<Handsets>) -> Handset {
   error.found(tx.find<Handset>(access.handsets(), id))
 }

@@ -13,6 +13,7 @@ import ./accounts
 import ./catalog
 import ./database
 import ./handsets
+import ./repairs
 import ./stock
 
 fn add_routes(edit router: http.Router<Text>) {
@@ -20,6 +21,7 @@ fn add_routes(edit router: http.Router<Text>) {
   catalog.add_routes(edit router)
   handsets.add_routes(edit router)
   stock.add_routes(edit router)
+  repairs.add_routes(edit router)
   router.health("/healthz", () => true)
 }
 

@@ -84,3 +84,12 @@ pub fn database_refuses(write: sql.Statement) -> Bool {
 
   false
 }
+
+pub fn repair_body(part_id: Int, lot_id: Int?, day: Str = "2027-03-01") -> Text {
+  lot = lot_id.map(id => "{id}") else "null"
+  "\{\"part_id\":{part_id},\"lot_id\":{lot},\"fitted_on\":\"{day}\"}"
+}
+
+pub fn fit(handset_id: Int, part_id: Int, lot_id: Int?, day: Str = "2027-03-01") -> Reply {
+  manager().post("/handsets/{handset_id}/repairs", repair_body(part_id, lot_id, day))
+}

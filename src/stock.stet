@@ -90,6 +90,33 @@ fn salvage(user: User, edit tx: Tx, id: Id<Handsets>, new: NewSalvage) -> Create
   )
 }
 
+// Fails unless the lot had a good spare of this part on that day, and still has it.
+pub fn take_spare(user: User, edit tx: Tx, id: Id<Lots>, part_id: Id<Parts>, day: Date) {
+  lot = find_lot(edit tx, id)
+  if lot.part_id != part_id {
+    fail error.conflict("That lot is of another part.", code: "wrong_part")
+  }
+
+  if day < lot.received_on {
+    fail error.conflict("The lot hadn't arrived by that day.", code: "not_received")
+  }
+
+  if lot.use_by is some(use_by) and day > use_by {
+    fail error.conflict("The lot had expired by that day.", code: "expired")
+  }
+
+  if lot.remaining == 0 {
+    fail error.conflict("The lot has none left.", code: "out_of_stock")
+  }
+
+  tx.save(access.lots_to_change(user), lot, Lot { ..lot, remaining: lot.remaining - 1 })
+}
+
+pub fn put_back_spare(user: User, edit tx: Tx, id: Id<Lots>) {
+  lot = find_lot(edit tx, id)
+  tx.save(access.lots_to_change(user), lot, Lot { ..lot, remaining: lot.remaining + 1 })
+}
+
 data WriteOff is Json { quantity: Quantity }
 
 // For spares that are broken or lost, or were entered by mistake.

@@ -1,0 +1,77 @@
+import keys
+import tasks
+import server/scenarios
+import ./scene {
+  add_handset, added, bad_field, buy, conflict, database_refuses, fit, manager, repair_body,
+  retire_on, test_keys, with_catalog,
+}
+
+with scenarios
+with Keys, keys.KeyChecks = test_keys()
+
+// Lot 1 has two batteries, which are good from 2026-02-01 through 2027-02-01.
+fn with_batteries(scene: fn()) {
+  with_catalog(() => {
+    added(add_handset("A", since: "2026-01-01"))
+    added(buy(2, 2, "2026-02-01"))
+    scene()
+  })
+}
+
+fn batteries_left() -> Int { manager().get("/parts/2/lots").int_at("items.0.remaining") }
+
+test "a spare is fitted only while it's good" {
+  with_batteries(() => {
+    expect conflict(fit(1, 2, 1, "2026-01-31")) == "not_received"
+    expect conflict(fit(1, 2, 1, "2027-02-02")) == "expired"
+    expect conflict(fit(1, 1, 1, "2027-02-01")) == "wrong_part"
+    added(fit(1, 2, 1, "2027-02-01"))
+    expect batteries_left() == 1
+    expect manager().put("/lots/1/use-by", `{"use_by":"2027-01-31"}`).status() == 409
+  })
+}
+
+test "a handset is repaired only while it's in service" {
+  with_batteries(() => {
+    expect conflict(fit(1, 1, none, "2025-12-31")) == "not_in_service"
+    expect conflict(fit(1, 3, none)) == "wrong_model"
+    expect bad_field(manager().post("/handsets/1/repairs", `{"part_id":1}`)) == "lot_id"
+    added(fit(1, 1, none, "2026-06-01"))
+    expect retire_on(1, "2026-05-31").status() == 409
+    added(retire_on(1, "2026-06-01"))
+    expect conflict(fit(1, 1, none, "2026-06-02")) == "not_in_service"
+  })
+}
+
+test "removing a repair puts its spare back, once" {
+  with_batteries(() => {
+    added(fit(1, 2, 1, "2026-06-01"))
+    expect tasks.map_index(2, _ => manager().delete("/repairs/1").status()).sorted() == [204, 404]
+    expect batteries_left() == 2
+  })
+}
+
+test "three repairs at once can't share two spares" {
+  with_batteries(() => {
+    expect tasks.map_index(3, _ => fit(1, 2, 1, "2026-06-01").status()).sorted() == [201, 201, 409]
+    expect batteries_left() == 0
+  })
+}
+
+test "a retry doesn't use a second spare, even if a reply is lost" {
+  with_batteries(() => {
+    (client, body) =
+      (manager().with_header("idempotency-key", "k"), repair_body(2, 1, "2026-06-01"))
+    _ = simulate(only: [:lost_reply], () => client.post("/handsets/1/repairs", body))
+    added(client.post("/handsets/1/repairs", body))
+    expect manager().get("/repairs?handset_id=1&part_id=2").int_at("items.size") == 1
+    expect batteries_left() == 1
+  })
+}
+
+test "the database refuses stock that doesn't add up" {
+  with_batteries(() => {
+    expect database_refuses("update lot set remaining = 1")
+    expect not database_refuses("update lot set remaining = 1, written_off = 1")
+  })
+}
