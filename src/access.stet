@@ -123,3 +123,18 @@ Repairs is tables.Shared { name = "repair" }
 
 pub fn repairs() -> sql.Rows<Repairs> { Repairs.rows().read_only() }
 pub fn repairs_to_change(_: User) -> Writable<Repairs> { Repairs.rows() }
+
+pub type Orders {}
+
+Orders is tables.Shared {
+  name = "last_order"
+  fixed = ["part_id"]
+}
+
+pub fn orders() -> sql.Rows<Orders> { Orders.rows().read_only() }
+pub fn orders_to_change(_: Manager) -> Writable<Orders> { Orders.rows() }
+
+// The one change to an order that a technician may make.
+pub fn mark_delivered(_: User, edit tx: Tx, part_id: Id<Parts>, lot_id: Id<Lots>) {
+  tx.must_change("update {Orders.rows()} set lot_id = {lot_id} where part_id = {part_id}")
+}

@@ -122,5 +122,17 @@ pub Migrations is db.Schema {
         """,
       message: "The handset was repaired after that day.",
     ),
+    db.step(
+      "create_last_order",
+      """
+        create table last_order (
+          part_id bigint primary key references part,
+          deadline date not null,
+          delivery_on date not null,
+          pack_size bigint not null check (pack_size > 0),
+          packs bigint check (packs >= 0),
+          lot_id bigint unique references lot)
+        """,
+    ),
   ]
 }

@@ -9,7 +9,8 @@ pub type Name = Text
 // A date outside these years is a typing mistake.
 pub type Day = Date where 1980 <= it.year <= 2199, "must be in the years 1980 to 2199"
 
-pub type Quantity = Int where 1 <= it <= 1_000_000
+pub const max_quantity = 1_000_000
+pub type Quantity = Int where 1 <= it <= max_quantity
 
 // A list's `after` and `limit`.
 pub type Paging = owned.Wanted<200>

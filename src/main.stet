@@ -13,6 +13,7 @@ import ./accounts
 import ./catalog
 import ./database
 import ./handsets
+import ./orders
 import ./repairs
 import ./stock
 
@@ -22,6 +23,7 @@ fn add_routes(edit router: http.Router<Text>) {
   handsets.add_routes(edit router)
   stock.add_routes(edit router)
   repairs.add_routes(edit router)
+  orders.add_routes(edit router)
   router.health("/healthz", () => true)
 }
 

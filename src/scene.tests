@@ -93,3 +93,25 @@ pub fn repair_body(part_id: Int, lot_id: Int?, day: Str = "2027-03-01") -> Text 
 pub fn fit(handset_id: Int, part_id: Int, lot_id: Int?, day: Str = "2027-03-01") -> Reply {
   manager().post("/handsets/{handset_id}/repairs", repair_body(part_id, lot_id, day))
 }
+
+// The deadline is 2027-03-15.
+pub fn discontinue(part_id: Int, pack_size: Int, delivery_on: Str = "2027-04-01") -> Reply {
+  terms = json.object().text("deadline", "2027-03-15").text("delivery_on", delivery_on)
+  manager().put("/parts/{part_id}/last-order", terms.int("pack_size", pack_size).finish())
+}
+
+pub fn order_packs(part_id: Int, packs: Int) -> Reply {
+  manager().put("/parts/{part_id}/last-order/packs", json.object().int("packs", packs).finish())
+}
+
+pub fn take_delivery(part_id: Int, quantity: Int) -> Reply {
+  body = json.object().int("quantity", quantity).finish()
+  manager().post("/parts/{part_id}/last-order/delivery", body)
+}
+
+// Time passes quickest while the server is off.
+pub fn let_days_pass(days: Int) {
+  scenarios.kill()
+  scenarios.wait(scenarios.day * days)
+  scenarios.start([])
+}
