@@ -36,8 +36,8 @@ pub data FleetMonth { in_service: Size = 0, retiring: Size = 0, summed_rates: Ra
 
 // It runs from the rest of this month to the month in which the last phone retires.
 pub type Forecast {
-  today: Date,
-  assumptions: Assumptions,
+  pub readonly today: Date,
+  pub readonly assumptions: Assumptions,
   rates: Rates,
   stock: List<Spares>,
   pub readonly months: List<YearMonth>,

@@ -14,6 +14,7 @@ import ./catalog
 import ./database
 import ./handsets
 import ./orders
+import ./planning
 import ./repairs
 import ./stock
 
@@ -24,6 +25,7 @@ fn add_routes(edit router: http.Router<Text>) {
   stock.add_routes(edit router)
   repairs.add_routes(edit router)
   orders.add_routes(edit router)
+  planning.add_routes(edit router)
   router.health("/healthz", () => true)
 }
 

@@ -1,0 +1,37 @@
+// The routes that look ahead. Each reads its records at one moment, and gives its connection back
+// before it computes.
+import server/db
+import server/http
+import server/row_ids { Id }
+import server/verbs { Verbs }
+import ./access { Parts, User }
+import ./catalog
+import ./orders { Packs }
+import ./records { Fleet, PartRecords }
+import ./reports { FailureRates, Projection }
+
+pub fn add_routes(edit router: http.Router<Text>) {
+  router.with(http.Options { cpu: 10s }, group => {
+    group.read("GET /parts/:id/failure-rates", show_failure_rates)
+    group.read("GET /parts/:id/projection", show_projection)
+  })
+}
+
+fn read_records(id: Id<Parts>) -> (Fleet, PartRecords) {
+  db.snapshot(tx => {
+    part = catalog.find_part(edit tx, id)
+    (records.read_fleet(edit tx, part.model_id), records.read_part(edit tx, part))
+  })
+}
+
+fn show_failure_rates(_: User, request: http.Request, id: Id<Parts>) -> FailureRates {
+  (fleet, known) = read_records(id)
+  request.compute(() => reports.failure_rates(fleet, known))
+}
+
+data Trial is http.Query { packs: Packs? = none }
+
+fn show_projection(_: User, request: http.Request, id: Id<Parts>, trial: Trial) -> Projection {
+  (fleet, known) = read_records(id)
+  request.compute(() => reports.stock_projection(fleet, known, trial.packs))
+}

@@ -1,0 +1,80 @@
+import json
+import keys
+import server/scenarios { Reply }
+import ./scene {
+  add_handset, added, buy, conflict, discontinue, fit, manager, order_packs, retire_on,
+  salvage_from, take_delivery, test_keys, with_catalog,
+}
+
+with scenarios
+with Keys, keys.KeyChecks = test_keys()
+
+// Two phones have each served 100 days, and needed 5 batteries. So each needs one every 20 days
+// until it retires, which is 3.1 in March, 3 in April, 1.55 in May and 1.5 in June, or 9.15 in all.
+fn with_fleet(scene: fn()) {
+  with_catalog(() => {
+    added(add_handset("A", since: "2026-11-22", until: "2027-04-30"))
+    added(add_handset("B", since: "2026-11-22", until: "2027-06-30"))
+    for repair in 0..10 { added(fit(1 + repair % 2, 2, none, "2027-01-{10 + repair}")) }
+    scene()
+  })
+}
+
+fn change_battery(patch: Str) { expect manager().patch("/parts/2", patch).status() == 200 }
+
+fn projected(column: Str, query: Str = "") -> List<F64> {
+  reply = json.parse(manager().get("/parts/2/projection{query}").body)
+  reply.at("months").items().map(month => month.at(column).float())
+}
+
+fn first_year() -> Text { manager().get("/parts/2/failure-rates").json_at("rates.0") }
+
+test "a failure rate counts the part's own repairs, over the days that have been recorded" {
+  with_fleet(() => {
+    added(fit(2, 1, none))
+    expect first_year()
+      == `{"age_years":0,"handset_days":200,"repairs":10,"repairs_per_handset_year":18.250000}`
+
+    added(retire_on(1, "2027-02-19"))
+    change_battery(`{"history_from":"2027-01-11"}`)
+    expect first_year()
+      == `{"age_years":0,"handset_days":90,"repairs":9,"repairs_per_handset_year":36.500000}`
+  })
+}
+
+test "the projection follows the plan, the salvage and the aging of the stock" {
+  with_fleet(() => {
+    change_battery(`{"assumptions":{"salvage_percent":50}}`)
+    added(buy(2, 100, "2026-01-01"))
+    added(buy(2, 8, "2026-05-15"))
+    expect projected("in_service") == [2, 2, 1, 1]
+    expect projected("demand") == [3.1, 3, 1.55, 1.5]
+    expect projected("arrived") == [108, 0, 0.5, 0]
+    expect projected("expired") == [100, 0, 1.9, 0]
+    expect projected("used") == [3.1, 3, 0.5, 0]
+    expect projected("shortage") == [0, 0, 1.05, 1.5]
+    expect projected("left") == [4.9, 1.9, 0, 0]
+  })
+}
+
+test "a retired phone's part counts once it's salvaged, and isn't expected again" {
+  with_fleet(() => {
+    change_battery(`{"assumptions":{"salvage_percent":100}}`)
+    added(retire_on(1, "2027-03-01"))
+    expect projected("arrived") == [0, 0, 0, 0]
+    added(salvage_from(1, 2))
+    expect projected("arrived") == [1, 0, 0, 0]
+  })
+}
+
+test "an order counts until it's delivered, and then only what arrived does" {
+  with_fleet(() => {
+    expect conflict(manager().get("/parts/2/projection?packs=1")) == "no_offer"
+    _ = discontinue(2, 3)
+    _ = order_packs(2, 2)
+    expect projected("arrived") == [0, 6, 0, 0]
+    expect projected("arrived", "?packs=5") == [0, 15, 0, 0]
+    added(take_delivery(2, 5))
+    expect projected("arrived") == [5, 0, 0, 0]
+  })
+}

@@ -1,0 +1,90 @@
+// Reads what's known about a part, and gives it to the planning code.
+import sql { Row }
+import time { Date }
+import server/db { Tx }
+import server/row_ids { Id }
+import ./access { Models }
+import ./catalog { Part }
+import ./forecast { Forecast, Phone, Spares }
+import ./inputs
+import ./orders { LastOrder }
+import ./projection { Offer }
+import ./wear { Ages, Rates }
+
+data Career is Row { id: Int, in_service_on: Date, planned_retirement: Date, retired_on: Date? }
+
+// Every handset of one model, including the retired ones.
+pub type Fleet { pub readonly today: Date, careers: List<Career> }
+
+pub fn read_fleet(edit tx: Tx, model_id: Id<Models>) -> Fleet {
+  careers = tx.all<Career>("""
+    select id, in_service_on, planned_retirement, retired_on
+    from {access.handsets()} where model_id = {model_id}
+    """)
+
+  // Around midnight, another copy of the server may have begun the next day before this one.
+  today = inputs.today()
+  latest = careers.map(career => career.in_service_on).max() else today
+  Fleet { today: max(today, latest), careers }
+}
+
+pub fn Fleet.in_service(self) -> List<Phone> {
+  @careers.filter(career => career.retired_on is none).map(career => {
+    Phone {
+      id: career.id,
+      in_service_on: career.in_service_on,
+      retire_on: career.planned_retirement,
+    }
+  })
+}
+
+pub type PartRecords {
+  pub readonly part: Part,
+  pub readonly order: LastOrder?,
+  repair_ages: List<Size>,
+  stock: List<Spares>,
+}
+
+pub fn read_part(edit tx: Tx, part: Part) -> PartRecords {
+  var repairs = access.repairs().where("part_id = {part.id}")
+  if part.history_from() is some(day) { repairs = repairs.where("fitted_on >= {day}") }
+  repair_ages = tx.all<Size>("""
+    select repair.fitted_on - handset.in_service_on
+    from {repairs} join {access.handsets()} on handset.id = repair.handset_id
+    """)
+  stock = tx.all<Spares>("""
+    select sum(remaining)::bigint as quantity, use_by
+    from {access.lots()} where part_id = {part.id} and remaining > 0 group by use_by
+    """)
+  PartRecords { part, order: orders.find(edit tx, part.id), repair_ages, stock }
+}
+
+pub fn PartRecords.rates(self, fleet: Fleet) -> Rates {
+  watched =
+    fleet.careers.filter_map(career => career.ages_watched(@part.history_from(), fleet.today))
+  Rates(watched, @repair_ages)
+}
+
+// Days from before repairs were recorded would make the part look better than it is.
+fn Career.ages_watched(self, history_from: Date?, today: Date) -> Ages? {
+  first_day = max(@in_service_on, history_from else @in_service_on)
+  last_day = @retired_on else today
+  if last_day < first_day { return none }
+  Ages.between(@in_service_on, first_day, last_day)
+}
+
+pub fn PartRecords.forecast(self, fleet: Fleet) -> Forecast {
+  Forecast(fleet.today, @part.assumptions(), @rates(fleet), fleet.in_service(), @stock)
+}
+
+// An order that has been delivered is in the stock, and mustn't be counted again.
+pub fn PartRecords.undelivered_order(self) -> LastOrder? {
+  order = try @order
+  if order.is_delivered() { none } else { order }
+}
+
+pub fn PartRecords.packs_on_order(self) -> Size { @undelivered_order()?.packs else 0 }
+
+pub fn PartRecords.offer(self, ahead: Forecast) -> Offer? {
+  @undelivered_order().map(order => ahead.offer(order.pack_size, order.delivery_on))
+}
