@@ -2,8 +2,8 @@ import json
 import keys
 import server/scenarios { Reply }
 import ./scene {
-  add_handset, added, buy, conflict, discontinue, fit, manager, order_packs, retire_on,
-  salvage_from, take_delivery, test_keys, with_catalog,
+  add_handset, added, buy, conflict, discontinue, fit, let_days_pass, manager, order_packs,
+  retire_on, salvage_from, take_delivery, test_keys, with_catalog,
 }
 
 with scenarios
@@ -76,5 +76,46 @@ test "an order counts until it's delivered, and then only what arrived does" {
     expect projected("arrived", "?packs=5") == [0, 15, 0, 0]
     added(take_delivery(2, 5))
     expect projected("arrived") == [5, 0, 0, 0]
+  })
+}
+
+fn recommended() -> Reply { manager().get("/parts/2/recommendation") }
+
+test "the recommendation avoids a shortage, and one pack fewer doesn't" {
+  with_fleet(() => {
+    added(buy(2, 6))
+    _ = discontinue(2, 3)
+    expect recommended().int_at("packs") == 2 and recommended().int_at("quantity") == 6
+    expect recommended().json_at("projection") == manager().get("/parts/2/projection?packs=2").body
+    expect projected("shortage", "?packs=2") == [0, 0, 0, 0]
+    expect projected("shortage", "?packs=1") == [0, 0, 0, 0.15]
+
+    _ = order_packs(2, 7)
+    expect recommended().int_at("packs") == 2
+    change_battery(`{"assumptions":{"salvage_percent":15}}`)
+    expect recommended().int_at("packs") == 1
+    added(buy(2, 3))
+    expect recommended().int_at("packs") == 0
+  })
+}
+
+test "nothing is recommended if the batteries would expire before the last phone retires" {
+  with_fleet(() => {
+    added(buy(2, 4))
+    change_battery(`{"assumptions":{"shelf_life_months":2}}`)
+    _ = discontinue(2, 1)
+    reply = recommended()
+    expect reply.json_at("packs") == "null" and reply.text_at("first_shortage") == "2027-06"
+    expect reply.int_at("projection.packs") == 5
+  })
+}
+
+test "a recommendation needs some history and an offer that's still open" {
+  with_fleet(() => {
+    expect conflict(recommended()) == "no_offer"
+    for part_id in [1, 2] { _ = discontinue(part_id, 3) }
+    expect conflict(manager().get("/parts/1/recommendation")) == "no_history"
+    let_days_pass(15)
+    expect conflict(recommended()) == "too_late"
   })
 }

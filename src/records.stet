@@ -59,6 +59,8 @@ pub fn read_part(edit tx: Tx, part: Part) -> PartRecords {
   PartRecords { part, order: orders.find(edit tx, part.id), repair_ages, stock }
 }
 
+pub fn PartRecords.has_history(self) -> Bool { not @repair_ages.is_empty() }
+
 pub fn PartRecords.rates(self, fleet: Fleet) -> Rates {
   watched =
     fleet.careers.filter_map(career => career.ages_watched(@part.history_from(), fleet.today))

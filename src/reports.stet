@@ -5,6 +5,7 @@ import time { Date, YearMonth }
 import ./forecast { Assumptions, Forecast }
 import ./projection { Amount, Balance, project }
 import ./records { Fleet, PartRecords }
+import ./sizing
 import ./wear { Rate }
 
 pub data YearOfAge {
@@ -80,4 +81,40 @@ fn tabulate(ahead: Forecast, packs: Int, balances: [Balance]) -> Projection {
   }
 
   Projection { as_of: ahead.today, assumptions: ahead.assumptions, packs, months }
+}
+
+// If no number of packs avoids a shortage, `packs` and `quantity` are none. The projection then has
+// the fewest packs that do all that buying can.
+pub data Recommendation {
+  packs: Int?,
+  quantity: Int?,
+  first_shortage: YearMonth?,
+  projection: Projection,
+}
+
+pub Recommendation is Json { writes_null = true }
+
+// Sizes the whole order, so it's in place of any packs that are already on order.
+pub fn recommendation(fleet: Fleet, known: PartRecords) -> Recommendation {
+  order = known.order else fail no_offer()
+  order.check_open(fleet.today)
+
+  // "Buy none" would be the worst answer to give someone who has yet to enter the history.
+  if not known.has_history() {
+    fail error.conflict("No repair of this part has been recorded.", code: "no_history")
+  }
+
+  ahead = known.forecast(fleet)
+  sized = sizing.size_order(ahead.outlook(known.offer(ahead)))
+  packs: Int? = if sized.avoids_shortage { sized.packs } else { none }
+  Recommendation {
+    packs,
+    quantity: packs.map(count => count * order.pack_size),
+    first_shortage: first_shortage(ahead, sized.balances),
+    projection: tabulate(ahead, sized.packs, sized.balances),
+  }
+}
+
+fn first_shortage(ahead: Forecast, balances: [Balance]) -> YearMonth? {
+  ahead.months[try balances.find_where(month => month.shortage > 0)]
 }
