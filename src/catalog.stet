@@ -51,6 +51,7 @@ pub PartDetails is Row
 
 pub data Part is Json, Row { id: Id<Parts>, model_id: Id<Models>, details: Flat<PartDetails> }
 
+pub fn Part.name(self) -> Text { @details.value.name }
 pub fn Part.history_from(self) -> Day? { @details.value.history_from }
 pub fn Part.assumptions(self) -> Assumptions { @details.value.assumptions }
 

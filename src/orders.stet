@@ -36,10 +36,12 @@ pub LastOrder is Row { keyed_by = ["part_id"] }
 
 pub fn LastOrder.is_delivered(self) -> Bool { @lot_id is not none }
 
-// Fails unless the order can still be placed or changed on that day.
+// Whether the order can still be placed or changed on that day.
+pub fn LastOrder.is_open(self, day: Date) -> Bool { not @is_delivered() and day <= @deadline }
+
 pub fn LastOrder.check_open(self, day: Date) {
   if @is_delivered() { fail already_delivered() }
-  if day > @deadline {
+  if not @is_open(day) {
     fail error.conflict("The supplier's deadline has passed.", code: "too_late")
   }
 }

@@ -1,20 +1,22 @@
 // The routes that look ahead. Each reads its records at one moment, and gives its connection back
 // before it computes.
+import json { Json }
 import server/db
 import server/http
 import server/row_ids { Id }
 import server/verbs { Verbs }
-import ./access { Parts, User }
+import ./access { Models, Parts, User }
 import ./catalog
 import ./orders { Packs }
 import ./records { Fleet, PartRecords }
-import ./reports { FailureRates, Projection, Recommendation }
+import ./reports { FailureRates, Projection, Recommendation, Warning }
 
 pub fn add_routes(edit router: http.Router<Text>) {
   router.with(http.Options { cpu: 10s }, group => {
     group.read("GET /parts/:id/failure-rates", show_failure_rates)
     group.read("GET /parts/:id/projection", show_projection)
     group.read("GET /parts/:id/recommendation", show_recommendation)
+    group.read("GET /models/:id/warnings", show_warnings)
   })
 }
 
@@ -40,4 +42,17 @@ fn show_projection(_: User, request: http.Request, id: Id<Parts>, trial: Trial) 
 fn show_recommendation(_: User, request: http.Request, id: Id<Parts>) -> Recommendation {
   (fleet, known) = read_records(id)
   request.compute(() => reports.recommendation(fleet, known))
+}
+
+data Warnings is Json { warnings: List<Warning> }
+
+fn show_warnings(_: User, request: http.Request, id: Id<Models>) -> Warnings {
+  (fleet, parts) = db.snapshot(tx => {
+    model = catalog.find_model(edit tx, id)
+    (records.read_fleet(edit tx, model.id), records.read_discontinued_parts(edit tx, model.id))
+  })
+
+  request.compute(() => Warnings {
+    warnings: parts.filter_map(known => reports.warning(fleet, known)),
+  })
 }

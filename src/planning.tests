@@ -119,3 +119,46 @@ test "a recommendation needs some history and an offer that's still open" {
     expect conflict(recommended()) == "too_late"
   })
 }
+
+fn warnings() -> Reply { manager().get("/models/1/warnings") }
+
+test "losing spares brings a warning, and following its advice ends it" {
+  with_fleet(() => {
+    _ = discontinue(2, 5)
+    _ = order_packs(2, 2)
+    added(take_delivery(2, 10))
+    expect warnings().int_at("warnings.size") == 0
+
+    _ = manager().post("/lots/1/write-offs", `{"quantity":2}`)
+    reply = warnings()
+    retirements = reply.json_at("warnings.0.retirements")
+    expect reply.text_at("warnings.0.first_shortage") == "2027-06"
+    expect reply.json_at("warnings.0.shortage") == "1.150"
+    expect reply.json_at("warnings.0.can_still_order") == "false"
+    expect retirements == `[{"handset_id":2,"retire_on":"2027-05-31","instead_of":"2027-06-30"}]`
+
+    expect manager().patch("/retirement-plan", `{"retirements":` + retirements + "}").status()
+      == 204
+    expect warnings().int_at("warnings.size") == 0
+  })
+}
+
+test "a deadline that passes with no order brings a warning" {
+  with_fleet(() => {
+    _ = discontinue(2, 5)
+    expect warnings().int_at("warnings.size") == 0
+    let_days_pass(15)
+    expect warnings().int_at("warnings.0.retirements.size") == 2
+  })
+}
+
+test "a gap before the delivery is warned of, but costs no phones" {
+  with_fleet(() => {
+    _ = discontinue(2, 5, delivery_on: "2027-05-01")
+    _ = order_packs(2, 1)
+    reply = warnings()
+    expect reply.json_at("warnings.0.unavoidable_shortage") == "6.100"
+    expect reply.json_at("warnings.0.can_still_order") == "true"
+    expect reply.int_at("warnings.0.retirements.size") == 0
+  })
+}

@@ -59,6 +59,14 @@ pub fn read_part(edit tx: Tx, part: Part) -> PartRecords {
   PartRecords { part, order: orders.find(edit tx, part.id), repair_ages, stock }
 }
 
+pub fn read_discontinued_parts(edit tx: Tx, model_id: Id<Models>) -> List<PartRecords> {
+  parts = tx.all<Part>("""
+    select part.* from {access.parts()} join {access.orders()} on last_order.part_id = part.id
+    where part.model_id = {model_id} order by part.id
+    """)
+  parts.map(part => read_part(edit tx, part))
+}
+
 pub fn PartRecords.has_history(self) -> Bool { not @repair_ages.is_empty() }
 
 pub fn PartRecords.rates(self, fleet: Fleet) -> Rates {

@@ -2,6 +2,7 @@
 import error
 import json { Json }
 import time { Date, YearMonth }
+import ./early_retirement { Retirement }
 import ./forecast { Assumptions, Forecast }
 import ./projection { Amount, Balance, project }
 import ./records { Fleet, PartRecords }
@@ -117,4 +118,34 @@ pub fn recommendation(fleet: Fleet, known: PartRecords) -> Recommendation {
 
 fn first_shortage(ahead: Forecast, balances: [Balance]) -> YearMonth? {
   ahead.months[try balances.find_where(month => month.shortage > 0)]
+}
+
+pub data Warning is Json {
+  part_id: Int,
+  part: Text,
+  first_shortage: YearMonth,
+  shortage: PartCount,
+  unavoidable_shortage: PartCount,  // What falls in this month, or before the order arrives.
+  can_still_order: Bool,
+  retirements: List<Retirement>,
+}
+
+// Until the last order is settled, a shortage calls for a purchase and not for a warning.
+pub fn warning(fleet: Fleet, known: PartRecords) -> Warning? {
+  order = try known.order
+  if order.packs is none and order.is_open(fleet.today) { return none }
+
+  ahead = known.forecast(fleet)
+  (offer, packs) = (known.offer(ahead), known.packs_on_order())
+  balances = project(ahead.outlook(offer), packs)
+  too_soon = balances.first_items(early_retirement.first_month_to_mend(offer, packs))
+  Warning {
+    part_id: known.part.id.value,
+    part: known.part.name(),
+    first_shortage: try first_shortage(ahead, balances),
+    shortage: in_parts(balances.sum(month => month.shortage)),
+    unavoidable_shortage: in_parts(too_soon.sum(month => month.shortage)),
+    can_still_order: order.is_open(fleet.today),
+    retirements: early_retirement.choose(ahead, fleet.in_service(), offer, packs),
+  }
 }
