@@ -2,20 +2,27 @@
 import json { Json }
 import sql { Row }
 import server/auth
-import server/db { Tx }
+import server/db { Page, Tx }
 import server/http { Created }
 import server/row
 import server/verbs { Verbs }
 import ./access { Manager, Role }
+import ./inputs { Name, Paging }
 
 pub fn add_routes(edit router: http.Router<Text>) {
+  router.read("GET /accounts", list_accounts)
   router.change("POST /accounts", add_account)
+  router.change("DELETE /accounts/:id/token", revoke_token)
 
   // A token is never stored, so a retry can't be sent the same one. It gets a new one.
   router.change("POST /accounts/:id/token", replace_token, key: :ignored)
 }
 
-type Name = Text where 1 <= it.char_count() <= 100
+data Account is Json, Row { id: Int, name: Text, role: Role }
+
+fn list_accounts(manager: Manager, paging: Paging) -> Page<Account> {
+  db.page<Account>(access.accounts(manager), "id", paging.page())
+}
 
 data NewAccount is Json { name: Name, role: Role }
 data Added is Json, Row { id: Int }
@@ -32,4 +39,8 @@ fn replace_token(manager: Manager, edit tx: Tx, id: Int) -> http.Response {
   token = auth.new_token()
   tx.must_change("update {access.accounts(manager)} set token_hash = {token.hash} where id = {id}")
   http.json_with_token(201, "token", token)
+}
+
+fn revoke_token(manager: Manager, edit tx: Tx, id: Int) {
+  tx.must_change("update {access.accounts(manager)} set token_hash = null where id = {id}")
 }

@@ -14,3 +14,13 @@ test "only managers hand out tokens, and a new token ends the last one" {
     expect ann.post("/accounts/2/token", "").status() == 401
   })
 }
+
+test "a manager can find someone who has left, and shut them out" {
+  with_server(() => {
+    ann = new_account("ann")
+    expect ann.get("/models").status() == 200
+    id = manager().get("/accounts").int_at("items.1.id")
+    expect manager().delete("/accounts/{id}/token").status() == 204
+    expect ann.get("/models").status() == 401
+  })
+}
