@@ -1,0 +1,70 @@
+// These tests find every route by themselves, including any that's added later.
+import json
+import keys
+import server/access_test { Customer }
+import server/request_search
+import server/scenarios { TestClient }
+import server/test_db
+import ./scene { added, new_account, repair_body, test_keys, with_server }
+
+with scenarios
+with Keys, keys.KeyChecks = test_keys()
+
+fn register(boss: TestClient, model_id: Int, serial: Str) -> Int {
+  phone = json.object()
+    .int("model_id", model_id)
+    .text("serial", serial)
+    .text("in_service_on", "2027-01-01")
+    .text("planned_retirement", "2028-01-31")
+  boss.post("/handsets", phone.finish()).int_at("id")
+}
+
+// Takes a part from its first repair to a last order that's too small.
+fn set_up_team(name: Str) -> Customer {
+  (boss, technician) = (new_account("{name} boss", :manager), new_account(name))
+  named = json.object().text("name", name).finish()
+  model = boss.post("/models", named).int_at("id")
+  part = boss.post("/models/{model}/parts", named).int_at("id")
+  (phone, donor) = (register(boss, model, "{name}1"), register(boss, model, "{name}2"))
+  expect boss.delete("/handsets/{register(boss, model, "{name}3")}").status() == 204
+
+  moves = [phone, donor].map(id => `{"retire_on":"2027-12-31","handset_id":` + "{id}}")
+  expect boss.patch("/retirement-plan", `{"retirements":[` + moves.join(",") + "]}").status() == 204
+
+  lot = technician.post("/parts/{part}/lots", `{"quantity":3}`).int_at("id")
+  for _ in 0..2 {
+    added(technician.post("/handsets/{phone}/repairs", repair_body(part, lot)))
+  }
+
+  added(technician.post("/handsets/{donor}/retirement", `{"retired_on":"2027-03-01"}`))
+  added(technician.post("/handsets/{donor}/salvage", json.object().int("part_id", part).finish()))
+
+  terms = `{"deadline":"2027-03-15","delivery_on":"2027-04-01","pack_size":2}`
+  expect boss.put("/parts/{part}/last-order", terms).status() == 200
+  expect boss.put("/parts/{part}/last-order/packs", `{"packs":1}`).status() == 200
+
+  for list in ["/repairs", "/parts/{part}/lots"] {
+    _ = boss.get("{list}?after={boss.get("{list}?limit=1").text_at("next")}")
+  }
+
+  Customer {
+    people: [boss, technician],
+    never_changes: [
+      ([technician], "select id, role, token_hash::text from account"),
+      ([technician], "select * from model"),
+      ([technician], "select * from part"),
+      ([technician], "select id, planned_retirement from handset"),
+      ([technician], "select part_id, deadline, delivery_on, pack_size, packs from last_order"),
+    ],
+  }
+}
+
+test "no route lets a technician change the plan, the assumptions or the order" {
+  set_time_limit(5m)
+  access_test.run(with_server, set_up_team, [:shared("/*")], read_rows: test_db.rows)
+}
+
+test "no sequence of requests breaks a rule or gets a 500" (seed: request_search.Seed) {
+  set_time_limit(5m)
+  request_search.run(with_server, seed, set_up_team)
+}
