@@ -18,7 +18,9 @@ pub fn add_routes(edit router: http.Router<Text>) {
   router.change("DELETE /handsets/:id", remove_handset)
   router.change("POST /handsets/:id/retirement", retire)
   router.change("DELETE /handsets/:id/retirement", return_to_service)
-  router.with(http.Options { max_body: 2_000_000, cpu: 2s }, group => {
+
+  // There's room for a warning's advice about 100,000 phones.
+  router.with(http.Options { max_body: 10_000_000, cpu: 10s }, group => {
     group.change("PATCH /retirement-plan", change_plan)
   })
 }

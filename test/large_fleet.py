@@ -1,0 +1,85 @@
+#!/usr/bin/env python3
+"""Runs the built server on a large fleet, whose plan is as long as a plan may be."""
+import datetime
+import json
+import os
+import subprocess
+import time
+import urllib.request
+
+HANDSETS = 100_000
+TOKEN = "the-admin-token-for-this-script"
+TODAY = datetime.datetime.now(datetime.timezone.utc).date()
+
+
+def call(method, path, body=None):
+    request = urllib.request.Request(
+        os.environ["URL"] + path,
+        method=method,
+        data=None if body is None else json.dumps(body).encode(),
+        headers={"authorization": f"Bearer {TOKEN}", "content-type": "application/json"},
+    )
+    started = time.monotonic()
+    with urllib.request.urlopen(request, timeout=60) as reply:
+        text = reply.read()
+    print(f"{method} {path}: {len(text)} bytes in {time.monotonic() - started:.2f} s")
+    return json.loads(text) if text else None
+
+
+def wait_until_up():
+    for _ in range(600):
+        try:
+            return call("GET", "/models")
+        except OSError:
+            time.sleep(0.1)
+    raise SystemExit("the server didn't start")
+
+
+def load_history():
+    """Adds phones of every age up to ten years, and one repair for each."""
+    statements = f"""
+        insert into handset (model_id, serial, in_service_on, planned_retirement)
+        select 1, 'S' || n, date '{TODAY}' - n % 3650, date '{TODAY}' + n * 7 % 7300
+        from generate_series(1, {HANDSETS}) n;
+        insert into repair (handset_id, part_id, fitted_on)
+        select id, 1, in_service_on + (id * 31 % (date '{TODAY}' - in_service_on + 1))::int
+        from handset;
+        analyze handset, repair"""
+    subprocess.run(["psql", os.environ["DATABASE_URL"], "-qc", statements], check=True)
+
+
+def is_short(projection):
+    return any(month["shortage"] > 0 for month in projection["months"])
+
+
+def check():
+    call("POST", "/models", {"name": "Finch"})
+    assumptions = {"salvage_percent": 10, "salvage_life_months": 6}
+    call("POST", "/models/1/parts", {"name": "screen", "assumptions": assumptions})
+    load_history()
+    rates = call("GET", "/parts/1/failure-rates")["rates"]
+    assert sum(year["repairs"] for year in rates) == HANDSETS
+
+    soon = str(TODAY + datetime.timedelta(days=7))
+    call("POST", "/parts/1/lots", {"quantity": HANDSETS // 10})
+    call("PUT", "/parts/1/last-order", {"deadline": soon, "delivery_on": soon, "pack_size": 1})
+    advice = call("GET", "/parts/1/recommendation")
+    packs, enough = advice["packs"], advice["projection"]
+    fewer = call("GET", f"/parts/1/projection?packs={packs - 1}")
+    assert not is_short(enough)
+    if fewer["as_of"] == enough["as_of"]:  # They can't be compared across midnight.
+        assert is_short(fewer)
+
+    call("PUT", "/parts/1/last-order/packs", {"packs": packs // 2})
+    [warning] = call("GET", "/models/1/warnings")["warnings"]
+    call("PATCH", "/retirement-plan", {"retirements": warning["retirements"]})
+    assert call("GET", "/models/1/warnings")["warnings"] == []
+
+
+server = subprocess.Popen([os.environ["PROGRAM"]], env={**os.environ, "ADMIN_TOKEN": TOKEN})
+try:
+    wait_until_up()
+    check()
+finally:
+    server.terminate()
+    server.wait()
