@@ -5,6 +5,8 @@
 - **What if no quantity avoids a shortage?** Batteries may expire before the last phones retire, and
   stock may run out before the order arrives. The service then recommends nothing, says so, and
   gives the fewest packs that prevent every shortage that buying can prevent.
+- **Does a repair wait for a spare?** It's assumed not to. A month's shortage isn't carried into the
+  next, so the order doesn't cover repairs that fall short before it arrives.
 - **Is it one company's service?** It's assumed so: every account sees the whole fleet.
 
 ## Rules that must always hold
@@ -16,5 +18,47 @@
    projection that comes with it.
 5. No spare is used twice: the stock is what came in, less what was fitted or written off.
 6. Once the order is settled, a coming shortage is warned of, and retiring the phones that the
-   warning names prevents it.
+   warning names prevents it, unless it falls in this month or before the order arrives.
 7. Only a manager changes the retirement plan, the assumptions or the order.
+
+## Other rules
+
+Records:
+
+- Days are in UTC. Something that happened is dated today unless the request says otherwise, and
+  never in the future.
+- A handset has one of each of its model's parts. It's in service on its first and last days.
+- A serial has only letters and digits, and its case is ignored.
+- A retirement can't be undone once a part has been salvaged.
+- A spare may be fitted on its use-by date. Changing a part's shelf life doesn't redate its lots.
+- An order can be changed through its deadline, until it's delivered. It's delivered once, and any
+  later shipment is an ordinary lot.
+- A change to the plan is made wholly or not at all, and is refused if an `instead_of` is out of date.
+- Dates are in 1980 to 2199, a plan ends within 20 years of this one, and a lot or an order has at
+  most a million spares.
+
+Failure rates:
+
+- A year of age is 365 days. Its rate is its repairs over the time that handsets, including retired
+  ones, have spent at that age.
+- A year with under 30 handset-years of history is topped up to 30 at the rate of the year before, or
+  for the first year, at the rate of all ages together. Ages past the record keep the last rate.
+- There's no recommendation until some repair of the part has been recorded.
+
+The projection:
+
+- It runs from today to the last planned retirement, in thousandths of a part, with demand rounded up.
+  A shortage of any size counts.
+- The spares that expire first are used first. A spare counts in a month only if it's there and good
+  for all that's left of that month. An overdue order counts from next month.
+- A phone that has outstayed its plan is taken to retire at the end of this month.
+- Salvage is expected in the month after a planned retirement. Once a phone has retired, only what's
+  recorded as salvaged from it counts.
+- A recommendation sizes the whole order, in place of any packs that are already on order.
+
+Warnings:
+
+- They start once the packs have been decided or the deadline has passed.
+- Phones go at the end of the month before a shortage, beginning with those that were due to go
+  soonest. That may not be the fewest phones possible.
+- Each part is advised on by itself, so ask again after changing the plan.

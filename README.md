@@ -1,3 +1,97 @@
 # The Last Order of Spares
 
-An HTTP service on Postgres that sizes the final purchase of a discontinued phone part.
+An HTTP service on Postgres that sizes the final purchase of a discontinued phone part. Technicians
+record parts fitted, phones retired and pieces salvaged. The service derives failure rates by handset
+age, projects the stock month by month against the retirement plan, recommends how many packs to buy,
+and later names the phones to retire early if the spares won't last. NOTES.md says how it counts.
+
+## Running it
+
+Postgres 14 or later has to be installed.
+
+    export ADMIN_TOKEN=$(openssl rand -hex 16)
+    stet build
+    kit/bin/with-database tmp/main
+
+That serves http://127.0.0.1:8080 on a development database. Set `DATABASE_URL` to use your own,
+`HOST` and `PORT` to listen elsewhere, and `HOSTS` to the names that it's called by. `ADMIN_TOKEN` is
+the first manager's bearer token. With the same token in another shell (and GNU `date`):
+
+    api() { curl -s -X "$1" "127.0.0.1:8080$2" -H "Authorization: Bearer $ADMIN_TOKEN" ${3:+--json "$3"}; echo; }
+    on() { date -u -d "$1" '+"%F"'; }
+
+    api POST /models '{"name": "Finch 4"}'
+    api POST /models/1/parts '{"name": "battery", "assumptions": {"shelf_life_months": 24}}'
+    api POST /handsets '{"model_id": 1, "serial": "F001", "in_service_on": '$(on '-6 months')', "planned_retirement": '$(on '+20 months')'}'
+    api POST /parts/1/lots '{"quantity": 2}'
+    api POST /handsets/1/repairs '{"part_id": 1, "lot_id": 1}'
+    api PUT /parts/1/last-order '{"deadline": '$(on '+1 week')', "delivery_on": '$(on '+1 month')', "pack_size": 2}'
+    api GET /parts/1/recommendation                     # 2 packs, and the projection behind that
+    api PUT /parts/1/last-order/packs '{"packs": 1}'
+    api GET /models/1/warnings                          # so F001 should retire early
+
+## Routes
+
+Bodies are JSON, and `?` marks an optional field. Anyone with an account may use a route unless it's
+marked **M**, for managers. A list takes `limit`, and `after` from the last page's `next`. A write that
+repeats an `Idempotency-Key` header isn't done twice.
+
+| Route | Takes or gives |
+|-|-|
+| `GET`, `POST /accounts` **M** | `name`, `role` (`technician` or `manager`) |
+| `POST`, `DELETE /accounts/:id/token` **M** | Issues or revokes the account's token |
+| `GET /models`, `POST` **M** | `name` |
+| `GET /models/:id/parts`, `POST` **M** | `name`, `history_from?`, `assumptions?` |
+| `GET /parts/:id`, `PATCH` **M** | Any of the same |
+| `POST /handsets` **M** | `model_id`, `serial`, `in_service_on`, `planned_retirement` |
+| `GET /handsets` | Filters by `model_id`, `serial` or `retired` |
+| `GET /handsets/:id`, `DELETE` **M** | Only one with no repairs or salvage can be deleted |
+| `PATCH /retirement-plan` **M** | `retirements`: a list of `handset_id`, `retire_on`, `instead_of?` |
+| `POST /handsets/:id/retirement`, `DELETE` **M** | `retired_on?` |
+| `POST /handsets/:id/salvage` | `part_id`, `salvaged_on?`. Gives a lot of one |
+| `POST /handsets/:id/repairs` | `part_id`, `lot_id` (null if the spare wasn't from stock), `fitted_on?` |
+| `GET /repairs`, `DELETE /repairs/:id` | Filters by `handset_id` or `part_id`. Deleting puts the spare back |
+| `GET`, `POST /parts/:id/lots` | `quantity`, `received_on?`, `use_by?`. Filters by `usable` |
+| `POST /lots/:id/write-offs` | `quantity` |
+| `PUT /lots/:id/use-by` | `use_by` |
+| `GET /parts/:id/last-order`, `PUT` **M** | The supplier's `deadline`, `delivery_on` and `pack_size` |
+| `PUT /parts/:id/last-order/packs` **M** | `packs`, `ordered_on?` |
+| `POST /parts/:id/last-order/delivery` | What arrived, as for a lot |
+| `GET /parts/:id/failure-rates` | Gives repairs per handset-year, for each year of age |
+| `GET /parts/:id/projection` | Gives each month's demand and stock. `?packs=3` tries another order |
+| `GET /parts/:id/recommendation` | Gives `packs`, `quantity` and their `projection` |
+| `GET /models/:id/warnings` | Gives each part that will run short, with `retirements` to send to the plan |
+
+If no order avoids a shortage, the recommendation's `packs` is null, `first_shortage` says when it
+comes, and `projection.packs` is the fewest that do all that buying can.
+
+Set a part's `history_from` if its repairs have only been recorded since some date. Its `assumptions`:
+
+| Assumption | Meaning | Default |
+|-|-|-|
+| `shelf_life_months` | How long a bought spare keeps, from delivery. **Set this for batteries** | It doesn't age |
+| `salvage_life_months` | How long a salvaged one keeps, from its donor's retirement | The shelf life |
+| `salvage_percent` | How many retiring phones will yield a usable part | 0 |
+| `margin_percent` | Added to the expected failures. With none, an order covers only average luck | 0 |
+
+## How sure it is
+
+**Proved,** for any monthly demand and supply:
+
+- If some number of packs avoids a shortage, the number found does, and no smaller one does. If none
+  does, no other number does better in any month, and each smaller one does worse in some month
+  (src/sizing.stet).
+- In any run of months, a projection serves no more repairs than there are spares which arrive by its
+  end and haven't expired at its start (src/laws.stet).
+- When a date is turned into months, a spare gets no month that has a day past its use-by date, and an
+  order gets none that has a day still to come before its delivery (src/forecast.stet).
+
+Working out that demand and supply from the records, and writing the replies, are only tested.
+
+**Checked by the database on every write** (src/database.stet): a handset yields each part at most
+once, and only after it has been retired; no spare is fitted after its use-by date; and each lot's
+stock is what came in, less what was fitted or written off.
+
+**Only tested:** the failure rates; that following a warning ends the shortage; who may do what; and
+races and retries. test/large_fleet.py, which needs Python and `psql`, plans 20 years for 100,000
+phones, where a recommendation or a warning takes about a second.
