@@ -97,11 +97,6 @@ proof fn plenty_lasts(outlook: Outlook, packs: Int, month: Int, sooner: Int, lat
   stock_only_expires(outlook, packs, month - 1, sooner, later)
   if order_reaches(outlook, month - 1, sooner) {
     plenty_lasts(outlook, packs, month - 1, sooner, later)
-    stock_only_expires(outlook, packs, month - 1, month - 1, sooner)
-    prove demand_from(outlook, month - 1)
-      == demand_in(outlook, month - 1) + demand_from(outlook, month)
-  } else {
-    prove demand_from(outlook, month) <= outlook.months.sum(each => each.demand)
   }
 }
 
@@ -116,7 +111,6 @@ proof fn other_stock_is_the_same(outlook: Outlook, packs: Int, more: Int, month:
     if order_reaches(outlook, last, last) {
       plenty_lasts(outlook, packs, last, last, later)
       plenty_lasts(outlook, more, last, last, later)
-      prove demand_from(outlook, last) >= demand_in(outlook, last)
     } else {
       other_stock_is_the_same(outlook, packs, more, last, last)
     }

@@ -61,6 +61,7 @@ fn fewest_packs(outlook: Outlook) -> Size {
     no_better(outlook, most, other)
   }
 
+  // One pack fewer falls short, and no smaller number does better than that.
   prove every fewer in 0..high { does_as_well(outlook, high - 1, fewer) } by {
     no_better(outlook, high - 1, fewer)
   }
