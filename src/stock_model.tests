@@ -1,0 +1,259 @@
+// Enters a part's records and assumptions in any order, and compares the service with a plain model
+// that remembers only what was entered, and not when.
+import json { Json }
+import keys
+import time { Date }
+import server/scenarios
+import ./samples { on }
+import ./scene {
+  add_handset, added, conflict, discontinue, fit, manager, order_packs, retire_on, salvage_from,
+  take_delivery, test_keys, with_catalog,
+}
+
+with scenarios
+with Keys, keys.KeyChecks = test_keys()
+
+// These days and lives make dates that tie, land in shorter months and fall on both sides of today.
+table Day    | text: Str {
+  leap_day   | "2024-02-29"
+  long_ago   | "2025-08-31"
+  february   | "2026-02-28"
+  a_year_ago | "2026-03-01"
+  august     | "2026-08-31"
+  december   | "2026-12-31"
+  today      | "2027-03-01"
+}
+
+table Life | months: Int? {
+  short    | 6
+  year     | 12
+  long     | 18
+  endless  | none
+}
+
+fn Day.date(self) -> Date { on(@text) }
+fn Life.after(self, day: Date) -> Date? { day.plus_months(try @months) }
+
+// Counts round the lots or the repairs that there are.
+type Pick = Int where 0 <= it <= 5
+
+// A bought lot's date is stated, as that long after its receipt, unless the life is endless.
+type Arrival = bought(Day, Life) | delivered(Day, Life) | salvaged(Day, Day)
+
+type Step =
+  | assume(Life, Life)
+  | receive(Arrival)
+  | correct(Pick, Day)
+  | write_off(Pick)
+  | fit(Pick, Day)
+  | remove_repair(Pick)
+
+type Steps = List<Step> where it.size <= 24
+
+data Lot {
+  is_salvaged: Bool = false,
+  ages_from: Date,
+  received_on: Date,
+  stated: Date? = none,
+  remaining: Int,
+}
+
+data Repair { id: Int, lot: Int, day: Date }
+
+// A lot's id is one more than its place in `lots`.
+data Model {
+  shelf_life: Life = :endless,
+  salvage_life: Life = :endless,
+  lots: List<Lot> = [],
+  repairs: List<Repair> = [],
+  is_delivered: Bool = false,
+}
+
+fn Model.use_by(self, at: Int) -> Date? {
+  lot = @lots[at]
+  if lot.stated is some(stated) { return stated }
+  life = if lot.is_salvaged and @salvage_life != :endless { @salvage_life } else { @shelf_life }
+  var last_day = try life.after(lot.ages_from)
+  for repair in @repairs {
+    if repair.lot == at and repair.day > last_day { last_day = repair.day }
+  }
+
+  last_day
+}
+
+data Lives { shelf_life_months: Int?, salvage_life_months: Int? }
+Lives is Json { writes_null = true }
+
+fn Model.part_body(self, name: Str) -> Text {
+  lives = Lives { shelf_life_months: @shelf_life.months, salvage_life_months: @salvage_life.months }
+  json.object().text("name", name).put("assumptions", lives).finish()
+}
+
+data NewLot is Json { quantity: Int, received_on: Date, use_by: Date? }
+
+fn Model.receive(edit self, arrival: Arrival) {
+  match arrival {
+    :bought(day, life) | :delivered(day, life) => {
+      is_last_order = arrival is :delivered(_, _) and not @is_delivered
+      new = NewLot { quantity: 3, received_on: day.date(), use_by: life.after(day.date()) }
+      route = if is_last_order { "last-order/delivery" } else { "lots" }
+      added(manager().post("/parts/1/{route}", json.encode(new)))
+      @is_delivered = @is_delivered or is_last_order
+      @lots.push(Lot {
+        ages_from: day.date(),
+        received_on: day.date(),
+        stated: new.use_by,
+        remaining: 3,
+      })
+    }
+    :salvaged(one_day, another) => {
+      (retired_on, day) = (min(one_day.date(), another.date()), max(one_day.date(), another.date()))
+      donor = add_handset("D{@lots.size}", since: "2024-01-01").int_at("id")
+      added(retire_on(donor, "{retired_on}"))
+      added(salvage_from(donor, 1, "{day}"))
+      @lots.push(Lot { is_salvaged: true, ages_from: retired_on, received_on: day, remaining: 1 })
+    }
+  }
+}
+
+fn Model.fit(edit self, at: Int, day: Date) {
+  reply = fit(1, 1, at + 1, "{day}")
+  if day < @lots[at].received_on {
+    expect conflict(reply) == "not_received"
+  } else if @use_by(at) is some(last_day) and day > last_day {
+    expect conflict(reply) == "expired"
+  } else if @lots[at].remaining == 0 {
+    expect conflict(reply) == "out_of_stock"
+  } else {
+    @repairs.push(Repair { id: reply.int_at("id"), lot: at, day })
+    @lots[at].remaining -= 1
+  }
+}
+
+// Takes the step on part 1 of the service too.
+fn Model.apply(edit self, step: Step) {
+  match step {
+    :assume(shelf_life, salvage_life) => {
+      @shelf_life = shelf_life
+      @salvage_life = salvage_life
+      expect manager().patch("/parts/1", @part_body("screen")).status() == 200
+    }
+    :receive(arrival) => @receive(arrival)
+    :correct(pick, day) => {
+      at = pick % @lots.size
+      reply =
+        manager().put("/lots/{at + 1}/use-by", json.object().text("use_by", day.text).finish())
+      is_too_early = @repairs.any(repair => repair.lot == at and repair.day > day.date())
+      expect reply.status() == if is_too_early { 409 } else { 200 }
+      if not is_too_early { @lots[at].stated = day.date() }
+    }
+    :write_off(pick) => {
+      at = pick % @lots.size
+      reply = manager().post("/lots/{at + 1}/write-offs", `{"quantity":1}`)
+      expect reply.status() == if @lots[at].remaining > 0 { 200 } else { 409 }
+      if @lots[at].remaining > 0 { @lots[at].remaining -= 1 }
+    }
+    :fit(pick, day) => @fit(pick % @lots.size, day.date())
+    :remove_repair(pick) => if not @repairs.is_empty() {
+      repair = @repairs.remove(pick % @repairs.size)
+      expect manager().delete("/repairs/{repair.id}").status() == 204
+      @lots[repair.lot].remaining += 1
+    }
+  }
+}
+
+data ListedLot is Json { id: Int, use_by: Date?, remaining: Int }
+data ListedRepair is Json { id: Int, lot_id: Int, fitted_on: Date }
+
+fn listed_lots(query: Str) -> List<ListedLot> {
+  json.decode<List<ListedLot>>(manager().get("/parts/1/lots{query}").json_at("items"))
+}
+
+fn Model.check_lists(self) {
+  lots = List.filled_by(@lots.size, at => ListedLot {
+    id: at + 1,
+    use_by: @use_by(at),
+    remaining: @lots[at].remaining,
+  })
+
+  today = Day.today.date()
+  expect listed_lots("") == lots
+  expect listed_lots("?usable=true")
+    == lots.filter(lot => lot.remaining > 0 and (lot.use_by else today) >= today)
+
+  repairs = @repairs.map(repair => ListedRepair {
+    id: repair.id,
+    lot_id: repair.lot + 1,
+    fitted_on: repair.day,
+  })
+
+  expect json.decode<List<ListedRepair>>(manager().get("/repairs?handset_id=1").json_at("items"))
+    == repairs
+}
+
+// Gives the part some history, and an order that's small enough to be warned of.
+fn begin_last_order(part_id: Int) {
+  for _ in 0..4 { added(fit(2, part_id, none)) }
+  expect discontinue(part_id, 1, delivery_on: "2027-03-01").status() == 200
+  expect order_packs(part_id, 1).status() == 200
+}
+
+// Adds a part that has had the assumptions from the start, and has the model's dates stated.
+fn Model.add_twin(self) -> Int {
+  twin = manager().post("/models/1/parts", @part_body("twin")).int_at("id")
+  begin_last_order(twin)
+  if @is_delivered {
+    // What arrived is among the lots below.
+    lot_id = take_delivery(twin, 1).int_at("id")
+    expect manager().post("/lots/{lot_id}/write-offs", `{"quantity":1}`).status() == 200
+  }
+
+  for at, lot in @lots {
+    if lot.remaining == 0 { continue }
+    new = NewLot { quantity: lot.remaining, received_on: lot.received_on, use_by: @use_by(at) }
+    added(manager().post("/parts/{twin}/lots", json.encode(new)))
+  }
+
+  for repair in @repairs { added(fit(1, twin, none, "{repair.day}")) }
+  twin
+}
+
+// The part's projection, its recommendation or the reason for none, and any warning.
+fn advice(part_id: Int) -> List<Text> {
+  reply = manager().get("/parts/{part_id}/recommendation")
+  var said: List<Text> = [
+    manager().get("/parts/{part_id}/projection").json_at("months"),
+    if reply.status() == 200 { reply.body } else { conflict(reply) },
+  ]
+  warnings = json.parse(manager().get("/models/1/warnings").body)
+  for warning in warnings.at("warnings").items() {
+    if warning.at("part_id").int() != part_id { continue }
+    for field in ["first_shortage", "shortage", "retirements"] {
+      said.push(warning.at(field).json())
+    }
+  }
+
+  said
+}
+
+test "the stock and the advice go by what was entered, and not by its order" (
+  bought_on: Day,
+  retired_on: Day,
+  steps: Steps,
+) {
+  with_catalog(() => {
+    added(add_handset("A", since: "2024-01-01"))
+    added(add_handset("B"))
+    begin_last_order(1)
+    var model = Model {}
+    model.receive(:bought(bought_on, :endless))
+    model.receive(:salvaged(retired_on, :august))
+    for step in steps {
+      model.apply(step)
+      model.check_lists()
+    }
+
+    twin = model.add_twin()
+    expect advice(1) == advice(twin)
+  })
+}
