@@ -2,40 +2,48 @@
 
 ## Open questions
 
-- **What if no quantity avoids a shortage?** Batteries may expire before the last phones retire, and
-  stock may run out before the order arrives. The service then recommends nothing, says so, and
-  gives the fewest packs that prevent every shortage that buying can prevent.
-- **Does a repair wait for a spare?** It's assumed not to. A month's shortage isn't carried into the
-  next, so the order doesn't cover repairs that fall short before it arrives.
-- **Is it one company's service?** It's assumed so: every account sees the whole fleet.
+- **Is the rest of a lot good until a late fitting?** It's assumed so: the day of that fitting is the
+  lot's date for every purpose. So another repair can be recorded on or before it, and if it's today,
+  the lot is usable until today ends.
 
 ## Rules that must always hold
 
 1. A handset gives up each of its parts at most once.
 2. Nothing is salvaged from a handset until it has been retired.
-3. An expired spare is never fitted, and never counts toward a future repair.
+3. An expired spare is never fitted, and never counts toward a future repair, whenever its shelf life
+   was entered.
 4. The recommendation is the smallest whole number of packs that avoids a shortage in the
    projection that comes with it.
 5. No spare is used twice: the stock is what came in, less what was fitted or written off.
 6. Once the order is settled, a coming shortage is warned of, and retiring the phones that the
    warning names prevents it, unless it falls in this month or before the order arrives.
 7. Only a manager changes the retirement plan, the assumptions or the order.
+8. The same records and assumptions give the same recommendation, whichever were entered first.
+9. Changing the assumptions alters no stated date, no quantity and no recorded repair, and no repair
+   blocks it.
 
 ## Other rules
 
 Records:
 
+- It serves one company: every account sees the whole fleet.
 - Days are in UTC. Something that happened is dated today unless the request says otherwise, and
   never in the future.
 - A handset has one of each of its model's parts. It's in service on its first and last days.
 - A serial has only letters and digits, and its case is ignored.
 - A retirement can't be undone once a part has been salvaged.
-- A spare may be fitted on its use-by date. Changing a part's shelf life doesn't redate its lots.
 - An order can be changed through its deadline, until it's delivered. It's delivered once, and any
   later shipment is an ordinary lot.
 - A change to the plan is made wholly or not at all, and is refused if an `instead_of` is out of date.
 - Dates are in 1980 to 2199, a plan ends within 20 years of this one, and a lot or an order has at
   most a million spares.
+
+Use-by dates:
+
+- A spare may be fitted on its use-by date.
+- A life that ends in a month too short for its day ends on that month's last day.
+- Correcting a lot states its date, even if that's the date it had. It's refused if a spare was fitted
+  after it. A stated date can be corrected again, but not withdrawn.
 
 Failure rates:
 
@@ -48,7 +56,7 @@ Failure rates:
 The projection:
 
 - It runs from today to the last planned retirement, in thousandths of a part, with demand rounded up.
-  A shortage of any size counts.
+  A shortage of any size counts, and isn't carried into the next month.
 - The spares that expire first are used first. A spare counts in a month only if it's there and good
   for all that's left of that month. An overdue order counts from next month.
 - A phone that has outstayed its plan is taken to retire at the end of this month.

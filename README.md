@@ -74,6 +74,22 @@ Set a part's `history_from` if its repairs have only been recorded since some da
 | `salvage_percent` | How many retiring phones will yield a usable part | 0 |
 | `margin_percent` | Added to the expected failures. With none, an order covers only average luck | 0 |
 
+A lot's `use_by` never moves with the assumptions if somebody stated it, on receipt or by correcting
+the lot. Every other lot's date follows the part's current assumptions, and is null if they give it
+no life. Recorded repairs stand, so if a spare was fitted after the date that the assumptions give,
+its lot's date is the day of its latest fitting.
+
+## Upgrading
+
+Earlier builds dated a lot once, and didn't record whether its date was stated. So of the lots that
+they saved, one with no date, or with just the date that its part's assumptions give at the upgrade,
+follows the assumptions from then on, even if somebody did state that date. Any other is taken as
+stated, even if it came from a shelf life that had since been corrected. **Check those lots,** and mend
+a wrong date with `PUT /lots/:id/use-by`.
+
+Stop every copy of such a build before you start this one, which upgrades the database. It won't run
+on that database again.
+
 ## How sure it is
 
 **Proved,** for any monthly demand and supply:
@@ -89,9 +105,13 @@ Set a part's `history_from` if its repairs have only been recorded since some da
 Working out that demand and supply from the records, and writing the replies, are only tested.
 
 **Checked by the database on every write** (src/database.stet): a handset yields each part at most
-once, and only after it has been retired; no spare is fitted after its use-by date; and each lot's
-stock is what came in, less what was fitted or written off.
+once, and only after it has been retired; no repair is added that's later than its lot's use-by date,
+and no date is stated that's earlier than a repair; and each lot's stock is what came in, less what
+was fitted or written off.
 
-**Only tested:** the failure rates; that following a warning ends the shortage; who may do what; and
-races and retries. test/large_fleet.py, which needs Python and `psql`, plans 20 years for 100,000
+**Only tested:** that lots follow the assumptions in whatever order things are entered, against a
+plain model (src/stock_model.tests); the upgrade; the failure rates; that following a warning ends
+the shortage; who may do what; and races and retries.
+
+test/large_fleet.py, which needs Python and `psql`, plans 20 years for 100,000
 phones, where a recommendation or a warning takes about a second.

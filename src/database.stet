@@ -134,5 +134,61 @@ pub Migrations is db.Schema {
           lot_id bigint unique references lot)
         """,
     ),
+    // From here on a lot stores only a date that somebody stated, and stock.dated_lots works out
+    // the rest. An older build would take those for lots that never expire, so it must not start.
+    db_rules.drop("spare_was_good").block_rollback(),
+    db.step(
+      "keep_only_stated_use_by",
+      """
+        alter table lot rename column use_by to stated_use_by;
+        update lot set stated_use_by = null
+        from part
+        where part.id = lot.part_id and donor_id is null
+          and stated_use_by = received_on + shelf_life_months * interval '1 month';
+        update lot set stated_use_by = null
+        from part, handset
+        where part.id = lot.part_id and handset.id = lot.donor_id
+          and stated_use_by =
+            retired_on + coalesce(salvage_life_months, shelf_life_months) * interval '1 month'
+        """,
+    ),
+    db.step(
+      "index_repair_by_lot_and_day",
+      "create index repair_by_lot_and_day on repair (lot_id, fitted_on); drop index repair_by_lot",
+    ),
+    db_rules.always(
+      "spare_was_good_as_stated",
+      "repair",
+      """
+        lot_id is null or exists (
+          select 1 from lot
+          where lot.id = repair.lot_id and lot.part_id = repair.part_id
+            and lot.received_on <= repair.fitted_on
+            and (lot.stated_use_by is null or repair.fitted_on <= lot.stated_use_by))
+        """,
+      message: "A spare from that lot was fitted after that day.",
+    ),
+    // This is only asked of a new repair, so that none blocks a change of the assumptions.
+    db_rules.on_insert(
+      "spare_was_good_as_assumed",
+      "repair",
+      """
+        new.lot_id is null
+        or not exists (
+          select 1 from lot
+          join part on part.id = lot.part_id
+          left join handset on handset.id = lot.donor_id
+          where lot.id = new.lot_id and lot.stated_use_by is null and new.fitted_on > case
+            when lot.donor_id is null
+              then lot.received_on + part.shelf_life_months * interval '1 month'
+            else handset.retired_on
+              + coalesce(part.salvage_life_months, part.shelf_life_months) * interval '1 month'
+          end)
+        or exists (
+          select 1 from repair
+          where lot_id = new.lot_id and id < new.id and fitted_on >= new.fitted_on)
+        """,
+      message: "The lot had expired by that day.",
+    ),
   ]
 }

@@ -21,10 +21,10 @@ pub data Assumptions {
 pub Assumptions is Json { writes_null = true }
 pub Assumptions is Row
 
-pub fn Assumptions.salvage_life(self) -> Life? { @salvage_life_months else @shelf_life_months }
+fn Assumptions.salvage_life(self) -> Life? { @salvage_life_months else @shelf_life_months }
 
-// The last day on which a spare may be fitted, or none if it doesn't age.
-pub fn use_by(aging_from: Date, life: Life?) -> Date? {
+// The last day on which a spare that's yet to come may be fitted, or none if it doesn't age.
+fn use_by(aging_from: Date, life: Life?) -> Date? {
   some(aging_from.plus_months(try life) else panic("the service takes no date near the year 9999"))
 }
 

@@ -101,7 +101,7 @@ test "the recommendation avoids a shortage, and one pack fewer doesn't" {
 
 test "nothing is recommended if the batteries would expire before the last phone retires" {
   with_fleet(() => {
-    added(buy(2, 4))
+    added(manager().post("/parts/2/lots", `{"quantity":4,"use_by":"2028-03-01"}`))
     change_battery(`{"assumptions":{"shelf_life_months":2}}`)
     _ = discontinue(2, 1)
     reply = recommended()

@@ -9,6 +9,7 @@ import ./forecast { Forecast, Phone, Spares }
 import ./inputs
 import ./orders { LastOrder }
 import ./projection { Offer }
+import ./stock { dated_lots }
 import ./wear { Ages, Rates }
 
 data Career is Row { id: Int, in_service_on: Date, planned_retirement: Date, retired_on: Date? }
@@ -54,7 +55,7 @@ pub fn read_part(edit tx: Tx, part: Part) -> PartRecords {
     """)
   stock = tx.all<Spares>("""
     select sum(remaining)::bigint as quantity, use_by
-    from {access.lots()} where part_id = {part.id} and remaining > 0 group by use_by
+    from {dated_lots()} where part_id = {part.id} and remaining > 0 group by use_by
     """)
   PartRecords { part, order: orders.find(edit tx, part.id), repair_ages, stock }
 }

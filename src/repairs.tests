@@ -1,9 +1,10 @@
 import keys
 import tasks
 import server/scenarios
+import ./samples { on }
 import ./scene {
   add_handset, added, bad_field, buy, conflict, database_refuses, fit, manager, repair_body,
-  retire_on, test_keys, with_catalog,
+  retire_on, salvage_from, test_keys, with_catalog,
 }
 
 with scenarios
@@ -73,5 +74,31 @@ test "the database refuses stock that doesn't add up" {
   with_batteries(() => {
     expect database_refuses("update lot set remaining = 1")
     expect not database_refuses("update lot set remaining = 1, written_off = 1")
+  })
+}
+
+fn refuses_fitting(lot_id: Int, day: Str) -> Bool {
+  database_refuses("""
+    with taken as (update lot set remaining = remaining - 1 where id = {lot_id})
+    insert into repair (handset_id, part_id, lot_id, fitted_on) values (1, 2, {lot_id}, {on(day)})
+    """)
+}
+
+test "the database refuses an expired spare by itself, whether its date is stated or assumed" {
+  with_batteries(() => {
+    expect refuses_fitting(1, "2027-02-02") and not refuses_fitting(1, "2027-02-01")
+
+    added(add_handset("B"))
+    added(retire_on(2, "2026-06-10"))
+    added(salvage_from(2, 2, "2026-07-01"))
+    expect refuses_fitting(2, "2026-09-11") and not refuses_fitting(2, "2026-09-10")
+
+    added(buy(2, 1, "2026-02-01"))
+    expect manager().put("/lots/3/use-by", `{"use_by":"2027-02-10"}`).status() == 200
+    expect refuses_fitting(3, "2027-02-11") and not refuses_fitting(3, "2027-02-10")
+
+    // This leaves lot 1 with the date of its fitting.
+    expect manager().patch("/parts/2", `{"assumptions":{"shelf_life_months":6}}`).status() == 200
+    expect refuses_fitting(1, "2027-02-02") and not refuses_fitting(1, "2027-02-01")
   })
 }

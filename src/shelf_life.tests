@@ -1,7 +1,12 @@
 // How a lot's use-by date follows its part's assumptions, in every route that goes by it.
 import json
 import keys
+import sql
+import server/db { Schema }
 import server/scenarios
+import server/test_db
+import ./database
+import ./main
 import ./scene { add_handset, added, buy, conflict, fit, manager, test_keys, with_catalog }
 
 with scenarios
@@ -15,15 +20,16 @@ fn with_handset(scene: fn()) {
   })
 }
 
-fn assume(name: Str, months: Int?) {
+fn assume(name: Str, months: Int?, part_id: Int = 1) {
   value = months.map(count => "{count}") else "null"
-  expect manager().patch("/parts/1", "\{\"assumptions\":\{\"{name}\":{value}}}").status() == 200
+  expect manager().patch("/parts/{part_id}", "\{\"assumptions\":\{\"{name}\":{value}}}").status()
+    == 200
 }
 
 fn set_shelf_life(months: Int?) { assume("shelf_life_months", months) }
 
-fn use_by_dates() -> List<Text> {
-  lots = json.parse(manager().get("/parts/1/lots").body)
+fn use_by_dates(part_id: Int = 1) -> List<Text> {
+  lots = json.parse(manager().get("/parts/{part_id}/lots").body)
   lots.at("items").items().map(lot => lot.at("use_by").opt_text() else "null")
 }
 
@@ -50,5 +56,41 @@ test "dead batteries don't count, whenever their shelf life was entered" {
     expect use_by_dates() == ["2025-10-13"]
     expect manager().get("/parts/1/lots?usable=true").int_at("items.size") == 0
     expect conflict(fit(1, 1, 1)) == "expired"
+  })
+}
+
+// As they were saved when a lot was dated once, on receipt.
+const old_rows: Sql = """
+  insert into model (name) values ('Finch');
+  insert into part
+    (model_id, name, shelf_life_months, salvage_life_months, salvage_percent, margin_percent)
+  values (1, 'battery', 18, null, 0, 0), (1, 'seal', 18, 6, 0, 0), (1, 'screen', null, null, 0, 0);
+  insert into handset (model_id, serial, in_service_on, planned_retirement, retired_on)
+  values (1, 'A', '2026-01-09', '2027-12-31', null),
+    (1, 'B', '2026-01-09', '2027-12-31', '2026-06-10'),
+    (1, 'C', '2026-01-09', '2027-12-31', '2026-08-31');
+  with fitted as (
+    insert into repair (handset_id, part_id, lot_id, fitted_on) values (1, 1, 4, '2026-03-01'))
+  insert into lot (part_id, donor_id, received_on, use_by, quantity, remaining)
+  values (1, null, '2024-04-13', null, 5, 5),
+    (1, null, '2024-04-13', '2025-10-13', 5, 5),
+    (1, null, '2024-04-13', '2029-04-13', 5, 5),
+    (1, null, '2024-04-13', null, 5, 4),
+    (1, 2, '2026-09-01', '2027-12-10', 1, 1),
+    (2, 2, '2026-09-01', '2028-03-01', 1, 1),
+    (2, 3, '2026-09-01', '2027-02-28', 1, 1),
+    (3, null, '2024-04-13', '2025-10-13', 5, 5)
+  """
+
+test "after the upgrade, a lot follows the assumptions if it had no date, or just theirs" {
+  test_db.run(main.main, database.Migrations.steps[..12], inserts: [old_rows], () => {
+    expect use_by_dates() == ["2025-10-13", "2025-10-13", "2029-04-13", "2026-03-01", "2027-12-10"]
+    set_shelf_life(12)
+    expect use_by_dates() == ["2025-04-13", "2025-04-13", "2029-04-13", "2026-03-01", "2027-06-10"]
+
+    assume("salvage_life_months", 3, part_id: 2)
+    expect use_by_dates(2) == ["2028-03-01", "2026-11-30"]
+    assume("shelf_life_months", 12, part_id: 3)
+    expect use_by_dates(3) == ["2025-10-13"]
   })
 }

@@ -10,7 +10,6 @@ import server/row_ids { Id }
 import server/verbs { Verbs }
 import ./access { Handsets, Lots, Parts, User }
 import ./catalog { Part }
-import ./forecast
 import ./handsets
 import ./inputs { Day, Paging, Quantity }
 
@@ -36,13 +35,37 @@ pub data Lot {
 pub Lot is Json { writes_null = true }
 pub Lot is Row
 
-pub fn find_lot(edit tx: Tx, id: Id<Lots>) -> Lot { error.found(tx.find<Lot>(access.lots(), id)) }
+// The lots, each with its use-by date. Only a stated date is stored, so no other can go stale.
+// Salvage ages from its donor's retirement, since a battery ages in a drawer of retired phones just
+// as it does on the shelf. Recorded repairs stand, so no assumed date comes before a fitting.
+pub fn dated_lots() -> sql.Rows<Lot> {
+  """
+    select lot.id, lot.part_id, donor_id, received_on, quantity, written_off, remaining,
+      case
+        when stated_use_by is not null then stated_use_by
+        when life.months is null then null
+        else greatest(
+          (coalesce(handset.retired_on, received_on) + life.months * interval '1 month')::date,
+          (select max(fitted_on) from {access.repairs()} where repair.lot_id = lot.id))
+      end as use_by
+    from {access.lots()}
+    join {access.parts()} on part.id = lot.part_id
+    left join {access.handsets()} on handset.id = lot.donor_id
+    cross join lateral (
+      select case
+        when lot.donor_id is null then part.shelf_life_months
+        else coalesce(part.salvage_life_months, part.shelf_life_months)
+      end as months) life
+    """
+}
+
+pub fn find_lot(edit tx: Tx, id: Id<Lots>) -> Lot { error.found(tx.find<Lot>(dated_lots(), id)) }
 
 data Filter is http.Query { usable: Bool? = none }
 
 fn list_lots(_: User, edit tx: Tx, id: Id<Parts>, filter: Filter, paging: Paging) -> Page<Lot> {
   part = catalog.find_part(edit tx, id)
-  var rows = access.lots().where("part_id = {part.id}")
+  var rows = dated_lots().where("part_id = {part.id}")
   if filter.usable is some(usable) {
     rows =
       rows.where("(remaining > 0 and (use_by is null or use_by >= {inputs.today()})) = {usable}")
@@ -60,12 +83,13 @@ fn add_lot(user: User, edit tx: Tx, id: Id<Parts>, new: NewLot) -> Created<Lot> 
 
 pub fn receive(user: User, edit tx: Tx, part: Part, new: NewLot) -> Lot {
   received_on = inputs.past_day("received_on", new.received_on)
-  use_by = new.use_by else forecast.use_by(received_on, part.assumptions().shelf_life_months)
-  row.required(tx.execute_one<Lot>("""
-    insert into {access.lots_to_change(user)} (part_id, received_on, use_by, quantity, remaining)
-    values ({part.id}, {received_on}, {use_by}, {new.quantity}, {new.quantity})
-    returning *
+  id = row.required(tx.execute_one<Id<Lots>>("""
+    insert into {access.lots_to_change(user)}
+      (part_id, received_on, stated_use_by, quantity, remaining)
+    values ({part.id}, {received_on}, {new.use_by}, {new.quantity}, {new.quantity})
+    returning id
     """))
+  find_lot(edit tx, id)
 }
 
 data NewSalvage is Json { part_id: Id<Parts>, salvaged_on: Day? = none }
@@ -77,17 +101,14 @@ fn salvage(user: User, edit tx: Tx, id: Id<Handsets>, new: NewSalvage) -> Create
   retired_on = donor.retired_on else fail not_retired
   if day < retired_on { fail not_retired }
 
-  // A battery ages in a drawer of retired phones just as it does on the shelf.
-  use_by = forecast.use_by(retired_on, part.assumptions().salvage_life())
-  added = tx.execute_one<Lot>("""
-    insert into {access.lots_to_change(user)}
-      (part_id, donor_id, received_on, use_by, quantity, remaining)
-    values ({part.id}, {donor.id}, {day}, {use_by}, 1, 1)
-    on conflict (donor_id, part_id) do nothing returning *
+  added = tx.execute_one<Id<Lots>>("""
+    insert into {access.lots_to_change(user)} (part_id, donor_id, received_on, quantity, remaining)
+    values ({part.id}, {donor.id}, {day}, 1, 1)
+    on conflict (donor_id, part_id) do nothing returning id
     """)
-  Created(
+  lot_id =
     added else fail error.conflict("That part has already been taken.", code: "already_salvaged")
-  )
+  Created(find_lot(edit tx, lot_id))
 }
 
 // Fails unless the lot had a good spare of this part on that day, and still has it.
@@ -109,12 +130,15 @@ pub fn take_spare(user: User, edit tx: Tx, id: Id<Lots>, part_id: Id<Parts>, day
     fail error.conflict("The lot has none left.", code: "out_of_stock")
   }
 
-  tx.save(access.lots_to_change(user), lot, Lot { ..lot, remaining: lot.remaining - 1 })
+  tx.must_change(
+    "update {access.lots_to_change(user)} set remaining = remaining - 1 where id = {id}"
+  )
 }
 
 pub fn put_back_spare(user: User, edit tx: Tx, id: Id<Lots>) {
-  lot = find_lot(edit tx, id)
-  tx.save(access.lots_to_change(user), lot, Lot { ..lot, remaining: lot.remaining + 1 })
+  tx.must_change(
+    "update {access.lots_to_change(user)} set remaining = remaining + 1 where id = {id}"
+  )
 }
 
 data WriteOff is Json { quantity: Quantity }
@@ -126,21 +150,19 @@ fn write_off(user: User, edit tx: Tx, id: Id<Lots>, lost: WriteOff) -> Lot {
     fail error.conflict("The lot has only {lot.remaining} left.", code: "out_of_stock")
   }
 
-  changed = Lot {
-    ..lot,
-    written_off: lot.written_off + lost.quantity,
-    remaining: lot.remaining - lost.quantity,
-  }
-
-  tx.save(access.lots_to_change(user), lot, changed)
-  changed
+  tx.must_change("""
+    update {access.lots_to_change(user)}
+    set written_off = written_off + {lost.quantity}, remaining = remaining - {lost.quantity}
+    where id = {id}
+    """)
+  find_lot(edit tx, id)
 }
 
 data UseBy is Json { use_by: Day }
 
 fn correct_use_by(user: User, edit tx: Tx, id: Id<Lots>, new: UseBy) -> Lot {
-  lot = find_lot(edit tx, id)
-  changed = Lot { ..lot, use_by: new.use_by }
-  tx.save(access.lots_to_change(user), lot, changed)
-  changed
+  tx.must_change(
+    "update {access.lots_to_change(user)} set stated_use_by = {new.use_by} where id = {id}"
+  )
+  find_lot(edit tx, id)
 }
