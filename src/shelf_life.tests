@@ -2,12 +2,15 @@
 import json
 import keys
 import sql
+import tasks
 import server/db { Schema }
 import server/scenarios
 import server/test_db
 import ./database
 import ./main
-import ./scene { add_handset, added, buy, conflict, fit, manager, test_keys, with_catalog }
+import ./scene {
+  add_handset, added, buy, conflict, fit, manager, retire_on, salvage_from, test_keys, with_catalog,
+}
 
 with scenarios
 with Keys, keys.KeyChecks = test_keys()
@@ -56,6 +59,104 @@ test "dead batteries don't count, whenever their shelf life was entered" {
     expect use_by_dates() == ["2025-10-13"]
     expect manager().get("/parts/1/lots?usable=true").int_at("items.size") == 0
     expect conflict(fit(1, 1, 1)) == "expired"
+  })
+}
+
+fn correct(lot_id: Int, day: Str) -> Int {
+  manager().put("/lots/{lot_id}/use-by", json.object().text("use_by", day).finish()).status()
+}
+
+test "a stated date never moves, and the rest follow as the shelf life is cut, raised or cleared" {
+  with_handset(() => {
+    set_shelf_life(24)
+    added(buy(1, 5, "2026-08-31"))
+    stated = `{"quantity":5,"received_on":"2026-08-31","use_by":"2028-08-31"}`
+    added(manager().post("/parts/1/lots", stated))
+    added(buy(1, 5, "2026-08-31"))
+    expect correct(3, "2027-09-15") == 200
+
+    set_shelf_life(6)
+    expect use_by_dates() == ["2027-02-28", "2028-08-31", "2027-09-15"]
+    set_shelf_life(36)
+    expect use_by_dates() == ["2029-08-31", "2028-08-31", "2027-09-15"]
+    set_shelf_life(none)
+    expect use_by_dates() == ["null", "2028-08-31", "2027-09-15"]
+  })
+}
+
+test "correcting a lot to the date that it already has states that date" {
+  with_handset(() => {
+    set_shelf_life(24)
+    expect correct(1, "2028-08-31") == 404
+    expect buy(1, 5, "2026-08-31").text_at("use_by") == "2028-08-31"
+    expect correct(1, "2028-08-31") == 200
+    set_shelf_life(6)
+    expect use_by_dates() == ["2028-08-31"]
+  })
+}
+
+test "salvage ages from the retirement, by the salvage life or else the shelf life" {
+  with_handset(() => {
+    added(add_handset("B"))
+    added(retire_on(2, "2026-06-10"))
+    added(salvage_from(2, 1, "2026-09-01"))
+    set_shelf_life(18)
+    expect use_by_dates() == ["2027-12-10"]
+    assume("salvage_life_months", 6)
+    expect use_by_dates() == ["2026-12-10"]
+    set_shelf_life(24)
+    expect use_by_dates() == ["2026-12-10"]
+  })
+}
+
+fn remaining() -> Int { manager().get("/parts/1/lots").int_at("items.0.remaining") }
+
+test "a late fitting stands, and dates its lot until it's deleted" {
+  with_handset(() => {
+    added(buy(1, 10, "2024-04-13"))
+    repair = fit(1, 1, 1, "2026-03-01").body
+    set_shelf_life(18)
+    expect manager().get("/repairs").json_at("items") == "[{repair}]"
+    expect remaining() == 9 and use_by_dates() == ["2026-03-01"]
+    expect conflict(fit(1, 1, 1, "2026-03-02")) == "expired"
+
+    expect manager().delete("/repairs/1").status() == 204
+    expect remaining() == 10 and use_by_dates() == ["2025-10-13"]
+  })
+}
+
+test "a repair that races a shorter shelf life either stands or is refused" {
+  with_handset(() => {
+    added(buy(1, 10, "2024-04-13"))
+    replies = tasks.map_index(2, turn => {
+      if turn == 0 { return fit(1, 1, 1, "2026-03-01") }
+      manager().patch("/parts/1", `{"assumptions":{"shelf_life_months":18}}`)
+    })
+
+    expect replies[1].status() == 200
+    was_fitted = replies[0].status() == 201
+    expect was_fitted or conflict(replies[0]) == "expired"
+    expect remaining() == if was_fitted { 9 } else { 10 }
+    expect use_by_dates() == [if was_fitted { "2026-03-01" } else { "2025-10-13" }]
+  })
+}
+
+test "a shelf life that's entered after the last order's delivery brings a warning" {
+  with_handset(() => {
+    record_four_repairs()
+    offer_packs_of_five("2026-12-31")
+    placing = `{"packs":2,"ordered_on":"2026-12-01"}`
+    expect manager().put("/parts/1/last-order/packs", placing).status() == 200
+    arrived = `{"quantity":10,"received_on":"2026-12-31"}`
+    added(manager().post("/parts/1/last-order/delivery", arrived))
+    expect manager().get("/models/1/warnings").int_at("warnings.size") == 0
+
+    set_shelf_life(6)
+    expect use_by_dates() == ["2027-06-30"]
+    reply = manager().get("/models/1/warnings")
+    expect reply.text_at("warnings.0.first_shortage") == "2027-07"
+    expect reply.json_at("warnings.0.retirements")
+      == `[{"handset_id":1,"retire_on":"2027-06-30","instead_of":"2027-12-31"}]`
   })
 }
 
