@@ -28,8 +28,12 @@ fn read_records(id: Id<Parts>) -> (Fleet, PartRecords) {
 }
 
 fn show_failure_rates(_: User, request: http.Request, id: Id<Parts>) -> FailureRates {
-  (fleet, known) = read_records(id)
-  request.compute(() => reports.failure_rates(fleet, known))
+  (fleet, history) = db.snapshot(tx => {
+    part = catalog.find_part(edit tx, id)
+    (records.read_fleet(edit tx, part.model_id), records.read_history(edit tx, part))
+  })
+
+  request.compute(() => reports.failure_rates(fleet, history))
 }
 
 data Trial is http.Query { packs: Packs? = none }

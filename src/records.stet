@@ -39,25 +39,33 @@ pub fn Fleet.in_service(self) -> List<Phone> {
   })
 }
 
-pub type PartRecords {
-  pub readonly part: Part,
-  pub readonly order: LastOrder?,
-  repair_ages: List<Size>,
-  stock: List<Spares>,
-}
+// A part's repairs, which have been recorded `since` that day, or with none, from the start.
+pub type History { since: Date?, repair_ages: List<Size> }
 
-pub fn read_part(edit tx: Tx, part: Part) -> PartRecords {
+pub fn read_history(edit tx: Tx, part: Part) -> History {
   var repairs = access.repairs().where("part_id = {part.id}")
   if part.history_from() is some(day) { repairs = repairs.where("fitted_on >= {day}") }
   repair_ages = tx.all<Size>("""
     select repair.fitted_on - handset.in_service_on
     from {repairs} join {access.handsets()} on handset.id = repair.handset_id
     """)
+  History { since: part.history_from(), repair_ages }
+}
+
+pub type PartRecords {
+  pub readonly part: Part,
+  pub readonly order: LastOrder?,
+  history: History,
+  stock: List<Spares>,
+}
+
+pub fn read_part(edit tx: Tx, part: Part) -> PartRecords {
+  history = read_history(edit tx, part)
   stock = tx.all<Spares>("""
     select sum(remaining)::bigint as quantity, use_by
     from {dated_lots()} where part_id = {part.id} and remaining > 0 group by use_by
     """)
-  PartRecords { part, order: orders.find(edit tx, part.id), repair_ages, stock }
+  PartRecords { part, order: orders.find(edit tx, part.id), history, stock }
 }
 
 pub fn read_discontinued_parts(edit tx: Tx, model_id: Id<Models>) -> List<PartRecords> {
@@ -68,11 +76,10 @@ pub fn read_discontinued_parts(edit tx: Tx, model_id: Id<Models>) -> List<PartRe
   parts.map(part => read_part(edit tx, part))
 }
 
-pub fn PartRecords.has_history(self) -> Bool { not @repair_ages.is_empty() }
+pub fn PartRecords.has_history(self) -> Bool { not @history.repair_ages.is_empty() }
 
-pub fn PartRecords.rates(self, fleet: Fleet) -> Rates {
-  watched =
-    fleet.careers.filter_map(career => career.ages_watched(@part.history_from(), fleet.today))
+pub fn History.rates(self, fleet: Fleet) -> Rates {
+  watched = fleet.careers.filter_map(career => career.ages_watched(@since, fleet.today))
   Rates(watched, @repair_ages)
 }
 
@@ -85,7 +92,7 @@ fn Career.ages_watched(self, history_from: Date?, today: Date) -> Ages? {
 }
 
 pub fn PartRecords.forecast(self, fleet: Fleet) -> Forecast {
-  Forecast(fleet.today, @part.assumptions(), @rates(fleet), fleet.in_service(), @stock)
+  Forecast(fleet.today, @part.assumptions(), @history.rates(fleet), fleet.in_service(), @stock)
 }
 
 // An order that has been delivered is in the stock, and mustn't be counted again.

@@ -5,7 +5,7 @@ import time { Date, YearMonth }
 import ./early_retirement { Retirement }
 import ./forecast { Assumptions, Forecast }
 import ./projection { Amount, Balance, project }
-import ./records { Fleet, PartRecords }
+import ./records { Fleet, History, PartRecords }
 import ./sizing
 import ./wear { Rate }
 
@@ -18,9 +18,9 @@ pub data YearOfAge {
 
 pub data FailureRates is Json { as_of: Date, rates: List<YearOfAge> }
 
-pub fn failure_rates(fleet: Fleet, known: PartRecords) -> FailureRates {
+pub fn failure_rates(fleet: Fleet, history: History) -> FailureRates {
   var rates = List<YearOfAge>()
-  for age_years, year in known.rates(fleet).years {
+  for age_years, year in history.rates(fleet).years {
     wear.Year { handset_days, repairs, rate } = year
     rates.push(YearOfAge { age_years, handset_days, repairs, repairs_per_handset_year: rate })
   }
