@@ -87,8 +87,8 @@ follows the assumptions from then on, even if somebody did state that date. Any 
 stated, even if it came from a shelf life that had since been corrected. **Check those lots,** and mend
 a wrong date with `PUT /lots/:id/use-by`.
 
-Stop every copy of such a build before you start this one, which upgrades the database. It won't run
-on that database again.
+Stop every copy of such a build before you start this one, which upgrades the database. An earlier
+build won't start on it again.
 
 ## How sure it is
 
@@ -113,5 +113,5 @@ was fitted or written off.
 plain model (src/stock_model.tests); the upgrade; the failure rates; that following a warning ends
 the shortage; who may do what; and races and retries.
 
-test/large_fleet.py, which needs Python and `psql`, plans 20 years for 100,000
-phones, where a recommendation or a warning takes about a second.
+test/large_fleet.py, which needs Python and `psql`, plans 20 years for 100,000 phones, where a
+recommendation or a warning takes about a second. It then changes the life of 20,000 salvaged lots.

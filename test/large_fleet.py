@@ -8,6 +8,7 @@ import time
 import urllib.request
 
 HANDSETS = 100_000
+DONORS = 20_000
 TOKEN = "the-admin-token-for-this-script"
 TODAY = datetime.datetime.now(datetime.timezone.utc).date()
 
@@ -35,6 +36,10 @@ def wait_until_up():
     raise SystemExit("the server didn't start")
 
 
+def run_sql(statements):
+    subprocess.run(["psql", os.environ["DATABASE_URL"], "-qc", statements], check=True)
+
+
 def load_history():
     """Adds phones of every age up to ten years, and one repair for each."""
     statements = f"""
@@ -45,7 +50,7 @@ def load_history():
         select id, 1, in_service_on + (id * 31 % (date '{TODAY}' - in_service_on + 1))::int
         from handset;
         analyze handset, repair"""
-    subprocess.run(["psql", os.environ["DATABASE_URL"], "-qc", statements], check=True)
+    run_sql(statements)
 
 
 def is_short(projection):
@@ -76,10 +81,28 @@ def check():
     assert call("GET", "/models/1/warnings")["warnings"] == []
 
 
+def check_redating():
+    """Salvages some more phones, and then lengthens the life of all those lots at once."""
+    run_sql(f"""
+        insert into handset (model_id, serial, in_service_on, planned_retirement, retired_on)
+        select 1, 'D' || n, date '{TODAY}' - 800, date '{TODAY}', date '{TODAY}' - 365 - n % 365
+        from generate_series(1, {DONORS}) n;
+        insert into lot (part_id, donor_id, received_on, quantity, remaining)
+        select 1, id, retired_on, 1, 1 from handset where retired_on is not null;
+        analyze handset, lot""")
+    assert call("GET", "/parts/1/projection")["months"][0]["expired"] == DONORS
+    assert len(call("GET", "/parts/1/lots?usable=true")["items"]) == 1
+
+    call("PATCH", "/parts/1", {"assumptions": {"salvage_life_months": 1200}})
+    assert call("GET", "/parts/1/projection")["months"][0]["expired"] == 0
+    assert call("GET", "/parts/1/lots?usable=false")["items"] == []
+
+
 server = subprocess.Popen([os.environ["PROGRAM"]], env={**os.environ, "ADMIN_TOKEN": TOKEN})
 try:
     wait_until_up()
     check()
+    check_redating()
 finally:
     server.terminate()
     server.wait()
