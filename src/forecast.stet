@@ -24,7 +24,8 @@ pub Assumptions is Row
 fn Assumptions.salvage_life(self) -> Life? { @salvage_life_months else @shelf_life_months }
 
 // The last day on which a spare that's yet to come may be fitted, or none if it doesn't age.
-fn use_by(aging_from: Date, life: Life?) -> Date? {
+// Once it has come, stock.dated_lots and a rule of the database have to give it the same day.
+pub fn use_by(aging_from: Date, life: Life?) -> Date? {
   some(aging_from.plus_months(try life) else panic("the service takes no date near the year 9999"))
 }
 

@@ -46,6 +46,23 @@ pub fn spare_by_spare(outlook: Outlook, packs: Int) -> List<Balance> {
 
 pub fn on(date: Str) -> Date { Date.parse(date) else panic("the test's date is valid") }
 
+pub fn next_day(day: Date) -> Date { day.plus_days(1) else panic("the test's date is near") }
+
+// Turns the calendar's pages, and goes back to the last day that the month has.
+pub fn months_after(day: Date, months: Int) -> Date {
+  var year = Int(day.year), month = day.month + months
+  while month > 12 {
+    year += 1
+    month -= 12
+  }
+
+  for number in reverse 1..=day.day {
+    if Date.of(year, month, number) is some(date) { return date }
+  }
+
+  panic("every month has a first day")
+}
+
 // A handset of any age needs a hundredth of a part each day.
 pub fn steady_rates() -> Rates { Rates([Ages { first: 0, end: 100 }], [0]) }
 

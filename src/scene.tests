@@ -3,6 +3,7 @@
 import json
 import keys { FakeKeys }
 import sql
+import time { Date }
 import server/db { Schema }
 import server/scenarios { Reply, TestClient, as_user }
 import server/test_db
@@ -85,6 +86,9 @@ pub fn database_refuses(write: sql.Statement) -> Bool {
   false
 }
 
+// For more rows than are worth a request each.
+pub fn write_directly(write: sql.Statement) { expect not database_refuses(write) }
+
 pub fn repair_body(part_id: Int, lot_id: Int?, day: Str = "2027-03-01") -> Text {
   lot = lot_id.map(id => "{id}") else "null"
   "\{\"part_id\":{part_id},\"lot_id\":{lot},\"fitted_on\":\"{day}\"}"
@@ -114,4 +118,9 @@ pub fn let_days_pass(days: Int) {
   scenarios.kill()
   scenarios.wait(scenarios.day * days)
   scenarios.start([])
+}
+
+// For a scene in which no time has passed yet.
+pub fn set_today(day: Date) {
+  scenarios.move_clock(scenarios.day * time.days_between(Date.of(2027, 3, 1) else never, day))
 }
