@@ -48,7 +48,7 @@ Use-by dates:
 Failure rates:
 
 - A year of age is 365 days. Its rate is its repairs over the time that handsets, including retired
-  ones, have spent at that age.
+  ones, have spent at that age, rounded up to a millionth.
 - A year with under 30 handset-years of history is topped up to 30 at the rate of the year before, or
   for the first year, at the rate of all ages together. Ages past the record keep the last rate.
 - There's no recommendation until some repair of the part has been recorded.
@@ -58,10 +58,12 @@ The projection:
 - It runs from today to the last planned retirement, in thousandths of a part, with demand rounded up.
   A shortage of any size counts, and isn't carried into the next month.
 - The spares that expire first are used first. A spare counts in a month only if it's there and good
-  for all that's left of that month. An overdue order counts from next month.
+  for all that's left of that month. An overdue order counts from next month, and ages from the day
+  that it was due.
 - A phone that has outstayed its plan is taken to retire at the end of this month.
-- Salvage is expected in the month after a planned retirement. Once a phone has retired, only what's
-  recorded as salvaged from it counts.
+- Salvage is expected in the month after a planned retirement, and is taken to age from the first day
+  of the retirement's month. So it may gain a month once it's recorded. Once a phone has retired, only
+  what's recorded as salvaged from it counts.
 - A recommendation sizes the whole order, in place of any packs that are already on order.
 
 Warnings:

@@ -1,0 +1,145 @@
+// A slow, plain model of the planning routes, written from NOTES.md. It goes by dates, a day at a
+// time, and calls none of the service's code.
+import json { Json }
+import time { Date, YearMonth }
+import ./samples { months_after, next_day }
+
+pub data Phone is Json { id: Int, model_id: Int, since: Date, planned: Date, retired_on: Date? }
+pub data Repair { phone: Phone, day: Date }
+
+// An amount is in thousandths of a part, and a rate is in millionths.
+pub data Pile { amount: Int, use_by: Date? }
+
+pub data Order { deadline: Date, delivery_on: Date, pack_size: Int, packs: Int?, has_come: Bool }
+
+pub data Part {
+  id: Int,
+  model_id: Int,
+  history_from: Date?,
+  shelf_life: Int?,
+  salvage_life: Int?,
+  salvage_percent: Int,
+  margin_percent: Int,
+  repairs: List<Repair> = [],
+  stock: List<Pile> = [],
+  order: Order? = none,
+}
+
+pub data Company { today: Date, phones: List<Phone>, parts: List<Part> = [] }
+
+pub fn aged(day: Date, life: Int?) -> Date? { months_after(day, try life) }
+
+pub fn Part.aged_as_salvage(self, day: Date) -> Date? { aged(day, @salvage_life else @shelf_life) }
+
+fn Part.was_watched(self, day: Date) -> Bool { day >= (@history_from else day) }
+
+pub fn Part.has_history(self) -> Bool { @repairs.any(repair => @was_watched(repair.day)) }
+
+pub fn Part.packs_to_come(self) -> Int {
+  if @order is some(order) and not order.has_come { order.packs else 0 } else { 0 }
+}
+
+pub data Year { days: Int = 0, repairs: Int = 0, rate: Int = 0 }
+
+pub fn Company.years_of_age(self, part: Part) -> List<Year> {
+  var years: List<Year> = [Year {}]
+  for phone in @phones.filter(phone => phone.model_id == part.model_id) {
+    for age, day in phone.since.through(phone.retired_on else @today) {
+      if not part.was_watched(day) { continue }
+      years.grow_to(age / 365 + 1, Year {})
+      years[age / 365].days += 1
+    }
+  }
+
+  for repair in part.repairs.filter(repair => part.was_watched(repair.day)) {
+    years[time.days_between(repair.phone.since, repair.day) / 365].repairs += 1
+  }
+
+  (days, repairs) = (years.sum(year => year.days), years.sum(year => year.repairs))
+  var before = if days == 0 { 0 } else { (repairs * 365_000_000).ceil_div(days) }
+  for edit year in years {
+    top_up = max(30 * 365 - year.days, 0)
+    year.rate = (year.repairs * 365_000_000 + before * top_up).ceil_div(year.days + top_up)
+    before = year.rate
+  }
+
+  years
+}
+
+pub data Need { month: YearMonth, in_service: Int, retiring: Int, demand: Int }
+
+pub fn Company.needs(self, part: Part) -> List<Need> {
+  years = @years_of_age(part)
+  phones = @phones
+    .filter(phone => phone.model_id == part.model_id and phone.retired_on is none)
+    .map(phone => Phone {
+      ..phone,
+      planned: if phone.planned < @today { @today.year_month().last_day() } else { phone.planned },
+    })
+
+  last_day = phones.map(phone => phone.planned).max() else @today
+  @today.year_month().through(last_day.year_month()).map(month => {
+    var rates = 0
+    for day in month.first_day().through(month.last_day()) {
+      for phone in phones {
+        if not (@today <= day <= phone.planned) { continue }
+        rates += years[min(time.days_between(phone.since, day) / 365, years.size - 1)].rate
+      }
+    }
+
+    Need {
+      month,
+      in_service: phones.count(phone => phone.planned >= month.first_day()),
+      retiring: phones.count(phone => phone.planned.year_month() == month),
+      demand: (rates * (100 + part.margin_percent)).ceil_div(100 * 365 * 1000),
+    }
+  })
+}
+
+// The first day on which the order can be counted on.
+pub fn Order.due(self, today: Date) -> Date {
+  if @delivery_on < today { next_day(today.year_month().last_day()) } else { @delivery_on }
+}
+
+pub data Line { need: Need, arrived: Int, expired: Int, used: Int, shortage: Int, left: Int }
+
+pub fn Company.project(self, part: Part, needs: [Need], packs: Int) -> List<Line> {
+  var shelf = List<Pile>(), lines = List<Line>(), arrivals = copy part.stock
+  var awaited = part.order
+  for need in needs {
+    if awaited is some(order) and order.due(@today) <= max(need.month.first_day(), @today) {
+      amount = 1000 * packs * order.pack_size
+      arrivals.push(Pile { amount, use_by: aged(order.delivery_on, part.shelf_life) })
+      awaited = none
+    }
+
+    shelf.extend(arrivals)
+    last_day = need.month.last_day()
+    expired = shelf.sum(pile => if (pile.use_by else last_day) < last_day { pile.amount } else { 0 })
+    shelf.retain(pile => (pile.use_by else last_day) >= last_day)
+    shelf.sort_by(pile => (pile.use_by is none, pile.use_by else last_day))
+    var shortage = need.demand
+    for edit pile in shelf {
+      taken = min(pile.amount, shortage)
+      pile.amount -= taken
+      shortage -= taken
+    }
+
+    (arrived, left) = (arrivals.sum(pile => pile.amount), shelf.sum(pile => pile.amount))
+    lines.push(Line { need, arrived, expired, used: need.demand - shortage, shortage, left })
+
+    amount = 10 * need.retiring * part.salvage_percent
+    arrivals = [Pile { amount, use_by: part.aged_as_salvage(need.month.first_day()) }]
+  }
+
+  lines
+}
+
+// Tries every number of packs, up to one that's more than all of the demand.
+pub fn Company.fewest_packs(self, part: Part, needs: [Need]) -> Int {
+  shortages = List.filled_by(needs.sum(need => need.demand) / 1000 + 2, packs => {
+    @project(part, needs, packs).sum(line => line.shortage)
+  })
+
+  shortages.find_min_by(shortage => shortage) else panic("some number was tried")
+}
