@@ -3,6 +3,7 @@ import keys
 import server/scenarios
 import ./companies { enter_company }
 import ./plain_plan { Company, Line, Need, Part }
+import ./samples { next_day }
 import ./scene { conflict, manager, test_keys, with_catalog }
 
 with scenarios
@@ -91,6 +92,99 @@ test "the rates, the projection and the recommendation are the plain model's" (s
       check_rates(company, part)
       check_projection(company, part, needs)
       check_recommendation(company, part, needs)
+    }
+  })
+}
+
+// ## Warnings
+
+fn Part.is_settled(self, today: Date) -> Bool {
+  @order is some(order) and (order.packs is not none or today > order.deadline)
+}
+
+fn Company.lines(self, part: Part) -> List<Line> {
+  @project(part, @needs(part), part.packs_to_come())
+}
+
+// What falls in this month, or before the order arrives.
+fn Company.unavoidable_shortage(self, part: Part, lines: [Line]) -> Int {
+  due = if part.order is some(order) and part.packs_to_come() > 0 {
+    order.due(@today)
+  } else {
+    @today
+  }
+
+  too_soon =
+    lines.filter(line => line.need.month.first_day() <= @today or line.need.month.first_day() < due)
+  too_soon.sum(line => line.shortage)
+}
+
+fn Company.following(self, retirements: [Retirement]) -> Company {
+  var company = copy self
+  for early in retirements {
+    company.phones[early.handset_id - 1].planned = early.retire_on
+  }
+
+  company
+}
+
+fn check_retirements(company: Company, part: Part, retirements: [Retirement], unavoidable: Int) {
+  after = company.following(retirements).lines(part)
+  expect after.sum(line => line.shortage) == unavoidable
+  expect company.unavoidable_shortage(part, after) == unavoidable
+  expect retirements.map(early => (early.retire_on, early.instead_of)).is_sorted()
+
+  for at, early in retirements {
+    phone = company.phones[early.handset_id - 1]
+    expect phone.model_id == part.model_id and early.instead_of == phone.planned
+    expect company.today <= early.retire_on < phone.planned
+    expect early.retire_on == early.retire_on.year_month().last_day()
+
+    // The month after would still be short without the last phone that goes for it.
+    if retirements.get(at + 1)?.retire_on != early.retire_on {
+      month = next_day(early.retire_on).year_month()
+      lines = company.following(retirements[..at]).lines(part)
+      expect lines.any(line => line.need.month == month and line.shortage > 0)
+    }
+  }
+}
+
+// Returns the retirements that each of the model's warnings asks for.
+fn check_warnings(company: Company, model_id: Int) -> List<List<Retirement>> {
+  warnings =
+    json.decode<List<Warning>>(manager().get("/models/{model_id}/warnings").json_at("warnings"))
+  short_parts = company.parts.filter(part => {
+    part.model_id == model_id
+      and part.is_settled(company.today)
+      and first_short_month(company.lines(part)) is not none
+  })
+
+  expect warnings.map(warning => warning.part_id) == short_parts.map(part => part.id)
+  for at, warning in warnings {
+    part = short_parts[at]
+    lines = company.lines(part)
+    expect first_short_month(lines) == "{warning.first_shortage}"
+    expect warning.shortage.units == lines.sum(line => line.shortage)
+    expect warning.unavoidable_shortage.units == company.unavoidable_shortage(part, lines)
+    expect warning.can_still_order
+      == (refusal(company, part) is none or refusal(company, part) == "no_history")
+    check_retirements(company, part, warning.retirements, warning.unavoidable_shortage.units)
+  }
+
+  warnings.map(warning => warning.retirements)
+}
+
+test "following one part's warning after another ends every shortage that can be" (seed: u32) {
+  with_catalog(() => {
+    var company = enter_company(seed)
+    for model_id in [1, 2] {
+      // Each round brings some retirements forward, so this ends.
+      while check_warnings(company, model_id).first_where(asked => not asked.is_empty())
+          is some(asked) {
+        body = json.object().put("retirements", asked).finish()
+        expect manager().patch("/retirement-plan", body).status() == 204
+        company = company.following(asked)
+      }
     }
   })
 }
