@@ -87,7 +87,8 @@ fn add_history(edit rng: Rng, edit part: Part, phones: [Phone], today: Date) {
     }
   }
 
-  (ids, days) = (part.repairs.map(repair => repair.phone.id), part.repairs.map(repair => repair.day))
+  (ids, days) =
+    (part.repairs.map(repair => repair.phone.id), part.repairs.map(repair => repair.day))
   write_directly("""
     insert into repair (handset_id, part_id, fitted_on)
     select id, {part.id}, day from unnest({ids}::bigint[], {days}::date[]) as made (id, day)
@@ -147,7 +148,10 @@ fn add_order(edit rng: Rng, edit part: Part, phones: [Phone], today: Date) {
   }
 
   has_come = (packs else 0) > 0 and rng.below(4) == 0
-  if has_come { receive(edit rng, edit part, "last-order/delivery", phones, today) }
+  if has_come {
+    receive(edit rng, edit part, "last-order/delivery", phones, today)
+  }
+
   part.order = Order { deadline, delivery_on, pack_size, packs, has_come }
 }
 
@@ -157,7 +161,11 @@ pub fn enter_company(seed: u32) -> Company {
   today = day_between(edit rng, on("2027-03-01"), on("2028-03-31"))
   set_today(today)
   size = one_of(edit rng, [1, 4, 12, 25, 60])
-  var company = Company { today, phones: List.filled_by(size, at => new_phone(edit rng, at + 1, today)) }
+  var company = Company {
+    today,
+    phones: List.filled_by(size, at => new_phone(edit rng, at + 1, today)),
+  }
+
   add_phones(company.phones)
   for (id, model_id) in [(1, 1), (2, 1), (3, 2)] {
     phones = company.phones.filter(phone => phone.model_id == model_id)

@@ -115,7 +115,8 @@ pub fn Company.project(self, part: Part, needs: [Need], packs: Int) -> List<Line
 
     shelf.extend(arrivals)
     last_day = need.month.last_day()
-    expired = shelf.sum(pile => if (pile.use_by else last_day) < last_day { pile.amount } else { 0 })
+    expired =
+      shelf.sum(pile => if (pile.use_by else last_day) < last_day { pile.amount } else { 0 })
     shelf.retain(pile => (pile.use_by else last_day) >= last_day)
     shelf.sort_by(pile => (pile.use_by is none, pile.use_by else last_day))
     var shortage = need.demand
