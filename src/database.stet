@@ -190,5 +190,18 @@ pub Migrations is db.Schema {
         """,
       message: "The lot had expired by that day.",
     ),
+    // No route does what these three refuse. One that did would get around the rule above, or
+    // around salvaged_once.
+    db_rules.on_update(
+      "repair_keeps_its_spare",
+      "repair",
+      "new.lot_id is null or (new.lot_id = old.lot_id and new.fitted_on <= old.fitted_on)",
+    ),
+    db_rules.on_update(
+      "salvage_keeps_its_donor",
+      "lot",
+      "old.donor_id is null or (new.donor_id = old.donor_id and new.part_id = old.part_id)",
+    ),
+    db_rules.on_delete("salvage_stays_on_record", "lot", "old.donor_id is null"),
   ]
 }

@@ -74,6 +74,12 @@ test "the database refuses stock that doesn't add up" {
   with_batteries(() => {
     expect database_refuses("update lot set remaining = 1")
     expect not database_refuses("update lot set remaining = 1, written_off = 1")
+    expect database_refuses(
+      "insert into repair (handset_id, part_id, lot_id, fitted_on) values (1, 2, 1, '2026-06-01')"
+    )
+
+    added(fit(1, 2, 1, "2026-06-01"))
+    expect database_refuses("delete from repair")
   })
 }
 
@@ -100,5 +106,18 @@ test "the database refuses an expired spare by itself, whether its date is state
     // This leaves lot 1 with the date of its fitting.
     expect manager().patch("/parts/2", `{"assumptions":{"shelf_life_months":6}}`).status() == 200
     expect refuses_fitting(1, "2027-02-02") and not refuses_fitting(1, "2027-02-01")
+  })
+}
+
+test "the database doesn't let a repair be edited into one with an expired spare" {
+  with_batteries(() => {
+    added(fit(1, 2, 1, "2027-02-01"))
+    expect database_refuses("update repair set fitted_on = '2027-02-02'")
+    expect not database_refuses("update repair set fitted_on = '2027-01-31'")
+
+    added(fit(1, 2, none, "2027-02-02"))
+    expect database_refuses("""
+      with taken as (update lot set remaining = 0) update repair set lot_id = 1 where id = 2
+      """)
   })
 }

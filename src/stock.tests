@@ -66,6 +66,24 @@ test "the database keeps the rules of salvage by itself" {
   })
 }
 
+test "the database doesn't let a salvage be forgotten, so that the part could be taken again" {
+  with_catalog(() => {
+    for id, serial in ["A", "B"] {
+      added(add_handset(serial))
+      added(retire_on(id + 1, "2027-03-01"))
+    }
+
+    added(salvage_from(1, 1))
+    expect database_refuses("delete from lot")
+    expect database_refuses("update lot set donor_id = null")
+    expect database_refuses("update lot set donor_id = 2")
+    expect database_refuses("update lot set part_id = 2")
+
+    added(buy(1, 1))
+    expect not database_refuses("delete from lot where id = 2")
+  })
+}
+
 test "bought spares age from their delivery, and can be written off" {
   with_catalog(() => {
     expect buy(1, 5).json_at("use_by") == "null"
