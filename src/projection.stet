@@ -66,6 +66,8 @@ pub fn Outlook.arrivals(self, packs: Size, month: Int) -> List<Batch> {
     unexpired(result, later) == arriving(self, packs, month, later)
   }
 
+  claim result.sum(batch => batch.amount) == all_arriving(self, packs, month)
+
   var batches = copy @months[month].arrivals
   if @offer is some(offer) and offer.arrives == month { batches.push(offer.batch(packs)) }
 
@@ -74,9 +76,12 @@ pub fn Outlook.arrivals(self, packs: Size, month: Int) -> List<Batch> {
 
 pub fn project(outlook: Outlook, packs: Size) -> List<Balance> {
   claim result.size == outlook.months.size
-  claim every month in 0..result.size { result[month].shortage == shortage(outlook, packs, month) }
+  claim every month in 0..result.size { is_balance_of(result[month], outlook, packs, month) }
+
+  // Nothing appears or vanishes between one month and the next.
   claim every month in 0..result.size {
-    result[month].used + result[month].shortage == outlook.months[month].demand
+    result[month].available
+      == left_before(result, month) + result[month].arrived - result[month].expired
   }
 
   var shelf = Shelf(outlook.months.size), balances = List<Balance>(), carried = 0
@@ -86,9 +91,12 @@ pub fn project(outlook: Outlook, packs: Size) -> List<Balance> {
       shelf.lasting[later] == carried_into(outlook, packs, number, later)
     }
 
+    invariant carried == carried_into(outlook, packs, number, number - 1)
+    invariant carried == left_before(balances, number)
+    invariant every done in 0..number { is_balance_of(balances[done], outlook, packs, done) }
     invariant every done in 0..number {
-      balances[done].shortage == shortage(outlook, packs, done)
-        and balances[done].used + balances[done].shortage == outlook.months[done].demand
+      balances[done].available
+        == left_before(balances, done) + balances[done].arrived - balances[done].expired
     }
 
     arrivals = outlook.arrivals(packs, number)
@@ -106,7 +114,7 @@ pub fn project(outlook: Outlook, packs: Size) -> List<Balance> {
   balances
 }
 
-// ## What the claims mean by a shortage
+// ## What the claims mean by each figure
 
 pub spec fn unexpired(batches: [Batch], month: Int) -> Int {
   claim result >= 0
@@ -116,6 +124,17 @@ pub spec fn unexpired(batches: [Batch], month: Int) -> Int {
 
 pub spec fn demand_in(outlook: Outlook, month: Int) -> Int {
   if 0 <= month < outlook.months.size { outlook.months[month].demand } else { 0 }
+}
+
+// All that arrives in `month`, even if it has expired.
+pub spec fn all_arriving(outlook: Outlook, packs: Int, month: Int) -> Int {
+  if not (0 <= month < outlook.months.size) { return 0 }
+  others = outlook.months[month].arrivals.sum(batch => batch.amount)
+  if outlook.offer is some(offer) and offer.arrives == month {
+    others + packs * offer.pack
+  } else {
+    others
+  }
 }
 
 // What arrives in `month` and is still good in `later`.
@@ -146,4 +165,27 @@ pub spec fn stock(outlook: Outlook, packs: Int, month: Int, later: Int) -> Int {
 
 pub spec fn shortage(outlook: Outlook, packs: Int, month: Int) -> Int {
   max(demand_in(outlook, month) - stock(outlook, packs, month, month), 0)
+}
+
+// What was left in the month before and is no longer good, and what was no good when it arrived.
+pub spec fn expiring(outlook: Outlook, packs: Int, month: Int) -> Int {
+  on_shelf =
+    carried_into(outlook, packs, month, month - 1) - carried_into(outlook, packs, month, month)
+  on_shelf + all_arriving(outlook, packs, month) - arriving(outlook, packs, month, month)
+}
+
+pub spec fn is_balance_of(balance: Balance, outlook: Outlook, packs: Int, month: Int) -> Bool {
+  balance.arrived == all_arriving(outlook, packs, month)
+    and balance.expired == expiring(outlook, packs, month)
+    and balance.available == stock(outlook, packs, month, month)
+    and balance.shortage == shortage(outlook, packs, month)
+    and balance.used + balance.shortage == demand_in(outlook, month)
+}
+
+spec fn left_before(balances: [Balance], month: Int) -> Int {
+  if 0 < month <= balances.size {
+    balances[month - 1].available - balances[month - 1].used
+  } else {
+    0
+  }
 }

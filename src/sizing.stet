@@ -1,6 +1,6 @@
 // Finds how many packs to buy.
 import ./laws { is_plenty }
-import ./projection { Balance, Outlook, project, shortage }
+import ./projection { Balance, Outlook, is_balance_of, project, shortage }
 
 pub data Sizing {
   packs: Size,  // The fewest that prevent every shortage that buying can prevent.
@@ -32,7 +32,7 @@ pub fn size_order(outlook: Outlook) -> Sizing {
   // The projection that's shown is the one that was judged.
   claim result.balances.size == outlook.months.size
   claim every month in 0..outlook.months.size {
-    result.balances[month].shortage == shortage(outlook, result.packs, month)
+    is_balance_of(result.balances[month], outlook, result.packs, month)
   }
 
   packs = fewest_packs(outlook)
