@@ -8,20 +8,15 @@ import ./projection { Offer, Shelf }
 pub data Retirement is Json { handset_id: Int, retire_on: Date, instead_of: Date }
 
 // Goes through the months, and retires phones on the eve of each one that's short, until it isn't.
-// Those that were due to go soonest go first, since they lose the least service. `phones` are the
-// forecast's own, and `packs` of the offer are on their way.
-pub fn choose(
-  take forecast: Forecast,
-  phones: [Phone],
-  offer: Offer?,
-  packs: Size,
-) -> List<Retirement> {
-  var kept = phones.sorted_by(phone => (phone.retire_on, phone.in_service_on, phone.id))
+// Those that were due to go soonest go first, since they lose the least service. `packs` of the
+// offer are on their way.
+pub fn choose(take forecast: Forecast, offer: Offer?, packs: Size) -> List<Retirement> {
+  queue = in_order_of_retirement(forecast.phones)
   var shelf = Shelf(forecast.months.size), chosen = List<Retirement>()
   for month in 0..forecast.months.size {
     if offer is some(order) and order.arrives == month { shelf.receive([order.batch(packs)]) }
     if month >= first_month_to_mend(offer, packs) {
-      chosen.append(mend_month(edit forecast, edit kept, month, shelf.good_in(month)))
+      chosen.append(mend_month(edit forecast, queue, month, shelf.good_in(month)))
     }
 
     shelf.receive(forecast.arrivals(month))
@@ -36,27 +31,32 @@ pub fn first_month_to_mend(offer: Offer?, packs: Size) -> Int {
   if offer is some(order) and packs > 0 { max(order.arrives, 1) } else { 1 }
 }
 
+// Returns their places in `phones`.
+fn in_order_of_retirement(phones: [Phone]) -> List<Int> {
+  var queue = List.filled_by(phones.size, at => at)
+  queue.sort_by(at => (phones[at].retire_on, phones[at].in_service_on, phones[at].id))
+  queue
+}
+
 fn mend_month(
   edit forecast: Forecast,
-  edit kept: List<Phone>,
+  queue: [Int],
   month: Int,
   on_shelf: Int,
 ) -> List<Retirement> {
   eve = forecast.months[month - 1].last_day()
   var chosen = List<Retirement>()
-  var others = List<Phone>()
   var needed = needed_from_shelf(forecast, month)
-  for phone in kept {
-    if needed > on_shelf and forecast.gains_by_retiring(phone, month) {
-      forecast.retire_early(phone, eve)
+  for at in queue {
+    if needed <= on_shelf { break }
+    phone = forecast.phones[at]
+    if forecast.gains_by_retiring(phone, month) {
+      forecast.retire_early(at, eve)
       chosen.push(Retirement { handset_id: phone.id, retire_on: eve, instead_of: phone.retire_on })
       needed = needed_from_shelf(forecast, month)
-    } else {
-      others.push(phone)
     }
   }
 
-  kept = others
   chosen
 }
 

@@ -7,7 +7,7 @@ fn chosen_with(spares: Size, plan: [Str], salvage_percent: forecast.Percent = 0)
   phones = phones_until(plan)
   stock = [Spares { quantity: spares, use_by: none }]
   ahead = Forecast(on("2027-03-01"), Assumptions { salvage_percent }, steady_rates(), phones, stock)
-  choose(ahead, phones, none, 0).map(early => "{early.handset_id} on {early.retire_on}")
+  choose(ahead, none, 0).map(early => "{early.handset_id} on {early.retire_on}")
 }
 
 test "phones go as late as they can, and those that were nearly due go first" {
@@ -24,7 +24,7 @@ test "a donor's part keeps other phones going" {
 test "no phone is given up over a wait for a delivery" {
   phones = phones_until(["2027-12-31"])
   ahead = Forecast(on("2027-03-01"), Assumptions {}, steady_rates(), phones, [])
-  expect choose(ahead, phones, ahead.offer(5, on("2027-06-01")), 1) == []
+  expect choose(ahead, ahead.offer(5, on("2027-06-01")), 1) == []
 }
 
 test "a phone that neither needs nor yields the part is kept" {
@@ -32,7 +32,7 @@ test "a phone that neither needs nor yields the part is kept" {
   young = Phone { id: 1, in_service_on: on("2027-01-01"), retire_on: on("2027-04-10") }
   phones = phones_until(["2027-04-30"]) + [young]
   ahead = Forecast(on("2027-03-01"), Assumptions {}, rates, phones, [])
-  expect choose(ahead, phones, none, 0).map(early => early.handset_id) == [0]
+  expect choose(ahead, none, 0).map(early => early.handset_id) == [0]
 }
 
 type Weeks = Int where 0 <= it <= 60
@@ -64,7 +64,7 @@ test "following the advice leaves no shortage" (
 
   before = Forecast(today, assumptions, rates, phones, stock)
   offer = before.offer(1, weeks_ahead(delivery - 4))
-  chosen = choose(before, phones, offer, packs)
+  chosen = choose(before, offer, packs)
   for early in chosen { phones[early.handset_id].retire_on = early.retire_on }
 
   expect chosen.all(early => today <= early.retire_on < early.instead_of)

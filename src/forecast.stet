@@ -3,6 +3,7 @@
 import json { Json }
 import sql { Row }
 import time { Date, YearMonth }
+import ./meaning { Facts, calendar_month, last_month, month_of, wear_in }
 import ./projection { Amount, Batch, Month, Offer, Outlook, one_part }
 import ./wear { Ages, Rate, Rates, days_in_year }
 
@@ -40,9 +41,36 @@ pub type Forecast {
   pub readonly today: Date,
   pub readonly assumptions: Assumptions,
   rates: Rates,
+  pub readonly phones: List<Phone>,
   stock: List<Spares>,
   pub readonly months: List<YearMonth>,
   pub readonly fleet: List<FleetMonth>,
+}
+  claim @fleet.size == @months.size and are_months_from(@today, @months)
+  claim every phone in @phones { last_month(@today, phone) < @months.size }
+
+  // The totals never fall out of step with the plan.
+  claim every month in 0..@fleet.size { adds_up(@fleet[month], @today, @rates, @phones, month) }
+
+pub spec fn Forecast.facts(self) -> Facts {
+  Facts { today: @today, assumptions: @assumptions, rates: @rates, phones: @phones, stock: @stock }
+}
+
+spec fn are_months_from(today: Date, months: [YearMonth]) -> Bool {
+  months.size >= 1
+    and every month in 0..months.size { calendar_month(today, month) == months[month] }
+}
+
+spec fn adds_up(
+  totals: FleetMonth,
+  today: Date,
+  rates: Rates,
+  phones: [Phone],
+  month: Int,
+) -> Bool {
+  totals.in_service == phones.count(phone => month <= last_month(today, phone))
+    and totals.retiring == phones.count(phone => month == last_month(today, phone))
+    and totals.summed_rates.units == phones.sum(phone => wear_in(today, rates, phone, month))
 }
 
 pub fn Forecast.new(
@@ -52,12 +80,30 @@ pub fn Forecast.new(
   phones: [Phone],
   stock: [Spares],
 ) -> Forecast {
+  claim result.facts() == Facts { today, assumptions, rates, phones, stock }
+
   last_day = phones.map(phone => phone.last_day(today)).max() else today
-  months = today.year_month().through(last_day.year_month())
-  fleet = List.filled(months.size, FleetMonth {})
-  var forecast = Forecast { today, assumptions, rates, stock, months, fleet }
-  for phone in phones { forecast.count(phone, 1) }
-  forecast
+  months = months_through(today, last_day)
+  var fleet = List.filled(months.size, FleetMonth {})
+  for at, phone in phones {
+    invariant fleet.size == months.size
+    invariant every month in 0..fleet.size {
+      adds_up(fleet[month], today, rates, phones[..at], month)
+    }
+
+    count(edit fleet, today, months, rates, phone, 1)
+  }
+
+  Forecast { today, assumptions, rates, phones, stock, months, fleet }
+}
+
+fn months_through(today: Date, last_day: Date) -> List<YearMonth> {
+  require today <= last_day
+  claim result.size == month_of(today, last_day) + 1 and are_months_from(today, result)
+
+  List.filled_by(month_number(today, last_day) + 1, month => {
+    today.year_month().plus_months(month) else panic("it's no later than the last day")
+  })
 }
 
 // A phone that has outstayed its plan is taken to retire at the end of this month.
@@ -69,36 +115,66 @@ pub fn Phone.last_day(self, today: Date) -> Date {
 pub fn Forecast.gains_by_retiring(self, phone: Phone, month: Int) -> Bool {
   if month > month_number(@today, phone.last_day(@today)) { return false }
   salvage = @salvage(1, month - 1)
-  (salvage.amount > 0 and month < salvage.expires) or @rates.sum_over(@ages(phone, month)) > 0
+  (salvage.amount > 0 and month < salvage.expires)
+    or @rates.sum_over(phone.ages_in(@months[month], @today)) > 0
 }
 
-// Changes the plan for a phone that's in this forecast.
-pub fn Forecast.retire_early(edit self, phone: Phone, retire_on: Date) {
-  require @today <= retire_on < phone.last_day(@today)
+// Changes the plan for `phones[at]`.
+pub fn Forecast.retire_early(edit self, at: Int, retire_on: Date) {
+  require 0 <= at < @phones.size, @today <= retire_on < @phones[at].last_day(@today)
+  claim @facts() == Facts {
+    ..(old self).facts(),
+    phones: (old @phones).with_item_at(at, Phone { ..(old @phones)[at], retire_on }),
+  }
 
-  @count(phone, -1)
-  @count(Phone { ..phone, retire_on }, 1)
+  claim @months == old @months
+
+  count(edit @fleet, @today, @months, @rates, @phones[at], -1)
+  @phones[at].retire_on = retire_on
+  count(edit @fleet, @today, @months, @rates, @phones[at], 1)
 }
 
 // Adds a phone's share to each month, or with a `sign` of -1 takes it away.
-fn Forecast.count(edit self, phone: Phone, sign: Int) {
-  last_month = month_number(@today, phone.last_day(@today))
-  for month in 0..=last_month {
-    @fleet[month].in_service += sign
-    @fleet[month].summed_rates += @rates.sum_over(@ages(phone, month)) * sign
+fn count(
+  edit fleet: List<FleetMonth>,
+  today: Date,
+  months: [YearMonth],
+  rates: Rates,
+  phone: Phone,
+  sign: Int,
+) {
+  proved require fleet.size == months.size and are_months_from(today, months)
+  proved require sign == 1 or sign == -1
+  spec last = last_month(today, phone)
+  claim fleet.size == months.size and last < months.size
+  claim every month in 0..fleet.size {
+    fleet[month].in_service
+        == (old fleet)[month].in_service + (if month <= last { sign } else { 0 })
+      and fleet[month].retiring
+        == (old fleet)[month].retiring + (if month == last { sign } else { 0 })
+      and fleet[month].summed_rates.units
+        == (old fleet)[month].summed_rates.units + wear_in(today, rates, phone, month) * sign
   }
 
-  @fleet[last_month].retiring += sign
+  retires_in = month_number(today, phone.last_day(today))
+  for month in 0..retires_in + 1 {
+    fleet[month].in_service += sign
+    fleet[month].summed_rates += rates.sum_over(phone.ages_in(months[month], today)) * sign
+  }
+
+  fleet[retires_in].retiring += sign
 }
 
 // The phone's ages on the days of this month that it has yet to serve.
-fn Forecast.ages(self, phone: Phone, month: Int) -> Ages {
-  first_day = max(@months[month].first_day(), @today)
-  last_day = min(@months[month].last_day(), phone.last_day(@today))
-  Ages.between(phone.in_service_on, first_day, last_day)
+fn Phone.ages_in(self, month: YearMonth, today: Date) -> Ages {
+  first_day = max(month.first_day(), today)
+  last_day = min(month.last_day(), @last_day(today))
+  Ages.between(@in_service_on, first_day, last_day)
 }
 
 pub fn Forecast.demand(self, month: Int) -> Amount {
+  claim result == @facts().demand(month)
+
   parts = @fleet[month].summed_rates.mul_div(
     100 + @assumptions.margin_percent,
     100 * days_in_year,

@@ -146,6 +146,6 @@ pub fn warning(fleet: Fleet, known: PartRecords) -> Warning? {
     shortage: in_parts(balances.sum(month => month.shortage)),
     unavoidable_shortage: in_parts(too_soon.sum(month => month.shortage)),
     can_still_order: order.is_open(fleet.today),
-    retirements: early_retirement.choose(ahead, fleet.in_service(), offer, packs),
+    retirements: early_retirement.choose(ahead, offer, packs),
   }
 }

@@ -65,10 +65,37 @@ fn Year.blended_with(self, assumed: Rate) -> Rate {
 // Adds up the yearly rate of each of these days. Divide by `days_in_year` for the expected repairs,
 // but only after adding up the fleet, so that nothing is rounded for each handset.
 pub fn Rates.sum_over(self, ages: Ages) -> Rate {
+  claim result.units == @added_up(ages.first, ages.end)
+
   var total: Rate = 0
   for year in ages.first / days_in_year..ages.end.ceil_div(days_in_year) {
+    invariant total.units == @added_up(ages.first, min(year * 365, ages.end))
+
+    proof one_year_more(self, ages.first, year, min((year + 1) * 365, ages.end))
     total += @years[min(year, @years.size - 1)].rate * ages.days_in(year)
   }
 
   total
+}
+
+// In millionths, a day at a time.
+pub spec fn Rates.added_up(self, first_age: Int, end: Int) -> Int {
+  decreases max(end - first_age, 0)
+
+  if end <= first_age { return 0 }
+  year = min(max(end - 1, 0) / 365, @years.size - 1)
+  @added_up(first_age, end - 1) + @years[year].rate.units
+}
+
+proof fn one_year_more(rates: Rates, first_age: Int, year: Int, end: Int) {
+  require year >= 0, year * 365 <= end <= (year + 1) * 365
+  claim rates.added_up(first_age, end)
+    == rates.added_up(first_age, year * 365)
+      + rates.years[min(year, rates.years.size - 1)].rate.units * max(
+        end - max(first_age, year * 365),
+        0,
+      )
+  decreases end - year * 365
+
+  if end > year * 365 { one_year_more(rates, first_age, year, end - 1) }
 }
