@@ -3,8 +3,8 @@
 import json { Json }
 import sql { Row }
 import time { Date, YearMonth }
-import ./meaning { Facts, calendar_month, last_month, month_of, wear_in }
-import ./projection { Amount, Batch, Month, Offer, Outlook, one_part }
+import ./meaning { Facts, Purchase, calendar_month, last_month, month_of, wear_in }
+import ./projection { Amount, Batch, Month, Offer, Outlook, one_part, unexpired }
 import ./wear { Ages, Rate, Rates, days_in_year }
 
 pub type Life = Int where 1 <= it <= 1200
@@ -185,6 +185,9 @@ pub fn Forecast.demand(self, month: Int) -> Amount {
 
 // This month has the stock on hand. Each later one has the salvage from the month before.
 pub fn Forecast.arrivals(self, month: Int) -> List<Batch> {
+  claim result.sum(batch => batch.amount) == @facts().all_supply(month)
+  claim every later: Int { unexpired(result, later) == @facts().supply(month, later) }
+
   if month == 0 {
     return @stock.map(spares => Batch {
       amount: spares.quantity * one_part,
@@ -196,12 +199,19 @@ pub fn Forecast.arrivals(self, month: Int) -> List<Batch> {
 }
 
 fn Forecast.salvage(self, donors: Size, retired_in: Int) -> Batch {
+  claim result.amount == 10 * @assumptions.salvage_percent * donors
+  claim result.expires == @facts().salvage_expiry(retired_in)
+
   amount = donors * one_part * @assumptions.salvage_percent / 100
   earliest_use_by = use_by(@months[retired_in].first_day(), @assumptions.salvage_life())
   Batch { amount, expires: @expiry(earliest_use_by) }
 }
 
 pub fn Forecast.offer(self, pack_size: Int, delivery_on: Date) -> Offer {
+  claim every packs: Size {
+    purchase_of(result, packs) == @facts().purchase(packs, pack_size, delivery_on)
+  }
+
   Offer {
     pack: pack_size * one_part,
     arrives: first_month_after_delivery(@today, delivery_on),
@@ -209,7 +219,25 @@ pub fn Forecast.offer(self, pack_size: Int, delivery_on: Date) -> Offer {
   }
 }
 
+pub spec fn purchase_of(offer: Offer?, packs: Int) -> Purchase {
+  terms = offer else return Purchase { amount: 0, arrives: 0, expires: 0 }
+  Purchase { amount: packs * terms.pack, arrives: terms.arrives, expires: terms.expires }
+}
+
+pub spec fn is_outlook_of(outlook: Outlook, facts: Facts) -> Bool {
+  every number, month in outlook.months {
+    month.demand == facts.demand(number)
+      and month.arrivals.sum(batch => batch.amount) == facts.all_supply(number)
+      and every later: Int {
+        unexpired(month.arrivals, later) == facts.supply(number, later)
+      }
+  }
+}
+
 pub fn Forecast.outlook(self, offer: Offer?) -> Outlook {
+  claim result.months.size == @months.size and result.offer == offer
+  claim is_outlook_of(result, @facts())
+
   months = List.filled_by(@months.size, month => Month {
     demand: @demand(month),
     arrivals: @arrivals(month),
@@ -218,8 +246,13 @@ pub fn Forecast.outlook(self, offer: Offer?) -> Outlook {
   Outlook { months, offer }
 }
 
+// It's later than any month of the calendar.
+pub const no_expiry = 12 * 10_000
+
 fn Forecast.expiry(self, last_good_day: Date?) -> Int {
-  first_expired_month(@today, last_good_day else return @months.size)
+  claim result == meaning.expiry(@today, last_good_day)
+
+  first_expired_month(@today, last_good_day else return no_expiry)
 }
 
 fn month_number(today: Date, day: Date) -> Int { today.year_month().months_until(day.year_month()) }
@@ -227,10 +260,10 @@ fn month_number(today: Date, day: Date) -> Int { today.year_month().months_until
 // A spare counts in a month only if it's good through all of it.
 fn first_expired_month(today: Date, last_good_day: Date) -> Int {
   claim every day: Date {
-    if day > last_good_day { month_number(today, day) >= result }
+    if day > last_good_day { month_of(today, day) >= result }
   }
 
-  claim result >= month_number(today, last_good_day)
+  claim result >= month_of(today, last_good_day)
 
   month = month_number(today, last_good_day)
   if last_good_day == last_good_day.year_month().last_day() { month + 1 } else { month }
@@ -240,10 +273,10 @@ fn first_expired_month(today: Date, last_good_day: Date) -> Int {
 // expected by next month.
 fn first_month_after_delivery(today: Date, delivery_on: Date) -> Int {
   claim every day: Date {
-    if today <= day < delivery_on { month_number(today, day) < result }
+    if today <= day < delivery_on { month_of(today, day) < result }
   }
 
-  claim 0 <= result <= max(month_number(today, delivery_on), 0) + 1
+  claim 0 <= result <= max(month_of(today, delivery_on), 0) + 1
 
   if delivery_on < today { return 1 }
   month = month_number(today, delivery_on)

@@ -40,7 +40,7 @@ test "stock counts only in the months that it's good through" {
   dates: List<Date?> = [on("2027-02-01"), on("2027-04-29"), on("2027-04-30"), none]
   stock = dates.map(date => Spares { quantity: 1, use_by: date })
   expect forecast_of(["2027-07-01"], stock: stock).arrivals(0).map(batch => batch.expires)
-    == [-1, 1, 2, 5]
+    == [-1, 1, 2, no_expiry]
 }
 
 test "an order counts from its first whole month, and ages from its delivery" {

@@ -2,8 +2,8 @@
 // the reports are in these terms. Nothing here runs, and it calls none of the service's code.
 //
 // Months are numbered from 0, which is today's. Amounts are in thousandths of a part.
-import time { Date, YearMonth, epoch_day }
-import ./forecast { Assumptions, Phone, Spares }
+import time { Date, YearMonth, epoch_day, month_length }
+import ./forecast { Assumptions, Life, Phone, Spares, no_expiry }
 import ./wear { Rates }
 
 pub spec data Facts {
@@ -57,4 +57,88 @@ pub spec fn Facts.wear(self, month: Int) -> Int {
 
 pub spec fn Facts.demand(self, month: Int) -> Int {
   (@wear(month) * (100 + @assumptions.margin_percent)).ceil_div(100 * 365 * 1000)
+}
+
+// ## Supply
+
+// The first month that a spare isn't good through.
+pub spec fn expiry(today: Date, use_by: Date?) -> Int {
+  day = use_by else return no_expiry
+  month_of(today, day) + if day.day == month_length(day.year, day.month) { 1 } else { 0 }
+}
+
+spec fn Facts.salvage_life(self) -> Life? {
+  @assumptions.salvage_life_months else @assumptions.shelf_life_months
+}
+
+// Expected salvage ages from the first day of the month in which its donors retire.
+pub spec fn Facts.salvage_expiry(self, retired_in: Int) -> Int {
+  life = @salvage_life() else return no_expiry
+  retired_in + life
+}
+
+// All that comes in `month` apart from the order, even if it has expired.
+pub spec fn Facts.all_supply(self, month: Int) -> Int {
+  if month == 0 { return @stock.sum(spares => 1000 * spares.quantity) }
+  10 * @assumptions.salvage_percent * @retiring(month - 1)
+}
+
+// What comes in `month` apart from the order, and is still good in `later`.
+pub spec fn Facts.supply(self, month: Int, later: Int) -> Int {
+  if month == 0 {
+    @stock.sum(spares => if later < expiry(@today, spares.use_by) {
+      1000 * spares.quantity
+    } else {
+      0
+    })
+  } else if later < @salvage_expiry(month - 1) {
+    @all_supply(month)
+  } else {
+    0
+  }
+}
+
+// Some packs of the last order.
+pub spec data Purchase { amount: Int, arrives: Int, expires: Int }
+
+pub spec fn Facts.purchase(self, packs: Int, pack_size: Int, delivery_on: Date) -> Purchase {
+  Purchase {
+    amount: 1000 * packs * pack_size,
+    arrives: if delivery_on < @today {
+      1
+    } else if delivery_on == @today or delivery_on.day == 1 {
+      month_of(@today, delivery_on)
+    } else {
+      month_of(@today, delivery_on) + 1
+    },
+    expires: if @assumptions.shelf_life_months is some(life) {
+      expiry(@today, delivery_on.plus_months(life))
+    } else {
+      no_expiry
+    },
+  }
+}
+
+// ## That those months are the right ones
+
+// A spare counts in a month just if it may be fitted on each of that month's days.
+pub proof fn counts_only_while_good(today: Date, use_by: Date, day: Date) {
+  claim (month_of(today, day) < expiry(today, use_by)) == (day.year_month().last_day() <= use_by)
+  claim if day > use_by { month_of(today, day) >= expiry(today, use_by) }
+}
+
+// An order that isn't overdue counts in a month just if it's there for all that's left of it.
+pub proof fn counts_only_once_delivered(facts: Facts, delivery_on: Date, day: Date) {
+  require facts.today <= delivery_on, facts.today <= day
+  claim (month_of(facts.today, day) >= facts.purchase(1, 1, delivery_on).arrives)
+    == (delivery_on <= max(day.year_month().first_day(), facts.today))
+}
+
+// Whichever day of the month the donor retires on, its part isn't counted on for longer than it
+// will keep, and at most one month of its life goes unused.
+pub proof fn salvage_keeps_as_long_as_expected(facts: Facts, retired_on: Date, use_by: Date) {
+  require facts.salvage_life() is some(life) and retired_on.plus_months(life) == use_by
+
+  spec expected = facts.salvage_expiry(month_of(facts.today, retired_on))
+  claim expected <= expiry(facts.today, use_by) <= expected + 1
 }
