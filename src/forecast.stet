@@ -3,7 +3,7 @@
 import json { Json }
 import sql { Row }
 import time { Date, YearMonth }
-import ./meaning { Facts, Purchase, calendar_month, last_month, month_of, wear_in }
+import ./meaning { Facts, Terms, calendar_month, last_month, month_of, wear_in }
 import ./projection { Amount, Batch, Month, Offer, Outlook, one_part, unexpired }
 import ./wear { Ages, Rate, Rates, days_in_year }
 
@@ -81,6 +81,7 @@ pub fn Forecast.new(
   stock: [Spares],
 ) -> Forecast {
   claim result.facts() == Facts { today, assumptions, rates, phones, stock }
+  claim result.months.size == 1 or not result.facts().is_over_by(result.months.size - 1)
 
   last_day = phones.map(phone => phone.last_day(today)).max() else today
   months = months_through(today, last_day)
@@ -208,9 +209,7 @@ fn Forecast.salvage(self, donors: Size, retired_in: Int) -> Batch {
 }
 
 pub fn Forecast.offer(self, pack_size: Int, delivery_on: Date) -> Offer {
-  claim every packs: Size {
-    purchase_of(result, packs) == @facts().purchase(packs, pack_size, delivery_on)
-  }
+  claim terms_of(result) == @facts().terms(pack_size, delivery_on)
 
   Offer {
     pack: pack_size * one_part,
@@ -219,9 +218,9 @@ pub fn Forecast.offer(self, pack_size: Int, delivery_on: Date) -> Offer {
   }
 }
 
-pub spec fn purchase_of(offer: Offer?, packs: Int) -> Purchase {
-  terms = offer else return Purchase { amount: 0, arrives: 0, expires: 0 }
-  Purchase { amount: packs * terms.pack, arrives: terms.arrives, expires: terms.expires }
+pub spec fn terms_of(offer: Offer?) -> Terms {
+  terms = offer else return meaning.no_terms()
+  Terms { pack: terms.pack, arrives: terms.arrives, expires: terms.expires }
 }
 
 pub spec fn is_outlook_of(outlook: Outlook, facts: Facts) -> Bool {

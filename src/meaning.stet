@@ -51,6 +51,11 @@ pub spec fn Facts.retiring(self, month: Int) -> Int {
   @phones.count(phone => month == last_month(@today, phone))
 }
 
+// Whether every phone has retired before `month`.
+pub spec fn Facts.is_over_by(self, month: Int) -> Bool {
+  every phone in @phones { last_month(@today, phone) < month }
+}
+
 pub spec fn Facts.wear(self, month: Int) -> Int {
   @phones.sum(phone => wear_in(@today, @rates, phone, month))
 }
@@ -98,12 +103,14 @@ pub spec fn Facts.supply(self, month: Int, later: Int) -> Int {
   }
 }
 
-// Some packs of the last order.
-pub spec data Purchase { amount: Int, arrives: Int, expires: Int }
+// The last order's terms: the size of a pack, and the months in which it arrives and expires.
+pub spec data Terms { pack: Int, arrives: Int, expires: Int }
 
-pub spec fn Facts.purchase(self, packs: Int, pack_size: Int, delivery_on: Date) -> Purchase {
-  Purchase {
-    amount: 1000 * packs * pack_size,
+pub spec fn no_terms() -> Terms { Terms { pack: 0, arrives: 0, expires: 0 } }
+
+pub spec fn Facts.terms(self, pack_size: Int, delivery_on: Date) -> Terms {
+  Terms {
+    pack: 1000 * pack_size,
     arrives: if delivery_on < @today {
       1
     } else if delivery_on == @today or delivery_on.day == 1 {
@@ -119,6 +126,56 @@ pub spec fn Facts.purchase(self, packs: Int, pack_size: Int, delivery_on: Date) 
   }
 }
 
+// ## The shelf, if that many packs are bought
+// These are projection.stet's figures, with no end to the months.
+
+pub spec data Plan { facts: Facts, terms: Terms }
+
+// What comes in `month`, and is still good in `later`.
+pub spec fn Plan.arriving(self, packs: Int, month: Int, later: Int) -> Int {
+  has_order = month == @terms.arrives and later < @terms.expires
+  @facts.supply(month, later) + if has_order { packs * @terms.pack } else { 0 }
+}
+
+// What's left from before `month`, and is still good in `later`. Those that expire first go first.
+pub spec fn Plan.carried_into(self, packs: Int, month: Int, later: Int) -> Int {
+  if month <= 0 { return 0 }
+  last = month - 1
+  available = @carried_into(packs, last, last) + @arriving(packs, last, last)
+  lasting = @carried_into(packs, last, later) + @arriving(packs, last, later)
+  min(lasting, max(available - @facts.demand(last), 0))
+}
+
+pub spec fn Plan.available(self, packs: Int, month: Int) -> Int {
+  @carried_into(packs, month, month) + @arriving(packs, month, month)
+}
+
+pub spec fn Plan.arrived(self, packs: Int, month: Int) -> Int {
+  @facts.all_supply(month) + if month == @terms.arrives { packs * @terms.pack } else { 0 }
+}
+
+pub spec fn Plan.expired(self, packs: Int, month: Int) -> Int {
+  @carried_into(packs, month, month - 1) + @arrived(packs, month) - @available(packs, month)
+}
+
+pub spec fn Plan.shortage(self, packs: Int, month: Int) -> Int {
+  max(@facts.demand(month) - @available(packs, month), 0)
+}
+
+pub spec fn Plan.is_enough(self, packs: Int) -> Bool {
+  every month: Size { @shortage(packs, month) == 0 }
+}
+
+pub spec fn Plan.does_as_well(self, packs: Int, other: Int) -> Bool {
+  every month: Size { @shortage(packs, month) <= @shortage(other, month) }
+}
+
+// No number does better in any month, and each smaller one does worse in some month.
+pub spec fn Plan.is_best_buy(self, packs: Int) -> Bool {
+  (every other: Size { @does_as_well(packs, other) })
+    and every fewer in 0..packs { not @does_as_well(fewer, packs) }
+}
+
 // ## That those months are the right ones
 
 // A spare counts in a month just if it may be fitted on each of that month's days.
@@ -130,7 +187,7 @@ pub proof fn counts_only_while_good(today: Date, use_by: Date, day: Date) {
 // An order that isn't overdue counts in a month just if it's there for all that's left of it.
 pub proof fn counts_only_once_delivered(facts: Facts, delivery_on: Date, day: Date) {
   require facts.today <= delivery_on, facts.today <= day
-  claim (month_of(facts.today, day) >= facts.purchase(1, 1, delivery_on).arrives)
+  claim (month_of(facts.today, day) >= facts.terms(1, delivery_on).arrives)
     == (delivery_on <= max(day.year_month().first_day(), facts.today))
 }
 

@@ -5,8 +5,9 @@ import server/db { Tx }
 import server/row_ids { Id }
 import ./access { Models }
 import ./catalog { Part }
-import ./forecast { Forecast, Phone, Spares }
+import ./forecast { Forecast, Phone, Spares, terms_of }
 import ./inputs
+import ./meaning { Facts, Plan, Terms }
 import ./orders { LastOrder }
 import ./projection { Offer }
 import ./stock { dated_lots }
@@ -91,8 +92,12 @@ fn Career.ages_watched(self, history_from: Date?, today: Date) -> Ages? {
   Ages.between(@in_service_on, first_day, last_day)
 }
 
+pub fn PartRecords.rates(self, fleet: Fleet) -> Rates { @history.rates(fleet) }
+
 pub fn PartRecords.forecast(self, fleet: Fleet) -> Forecast {
-  Forecast(fleet.today, @part.assumptions(), @history.rates(fleet), fleet.in_service(), @stock)
+  claim result.facts() == @plan(fleet, @rates(fleet)).facts
+
+  Forecast(fleet.today, @part.assumptions(), @rates(fleet), fleet.in_service(), @stock)
 }
 
 // An order that has been delivered is in the stock, and mustn't be counted again.
@@ -104,5 +109,34 @@ pub fn PartRecords.undelivered_order(self) -> LastOrder? {
 pub fn PartRecords.packs_on_order(self) -> Size { @undelivered_order()?.packs else 0 }
 
 pub fn PartRecords.offer(self, ahead: Forecast) -> Offer? {
+  claim terms_of(result) == @terms(ahead.facts())
+
   @undelivered_order().map(order => ahead.offer(order.pack_size, order.delivery_on))
 }
+
+// ## What the claims mean by these records
+
+pub spec fn PartRecords.plan(self, fleet: Fleet, rates: Rates) -> Plan {
+  phones = fleet.careers.filter(career => career.retired_on is none).map(career => {
+    Phone {
+      id: career.id,
+      in_service_on: career.in_service_on,
+      retire_on: career.planned_retirement,
+    }
+  })
+
+  assumptions = @part.details.value.assumptions
+  facts = Facts { today: fleet.today, assumptions, rates, phones, stock: @stock }
+  Plan { facts, terms: @terms(facts) }
+}
+
+spec fn PartRecords.terms(self, facts: Facts) -> Terms {
+  order = @awaited() else return meaning.no_terms()
+  facts.terms(order.pack_size, order.delivery_on)
+}
+
+pub spec fn PartRecords.awaited(self) -> LastOrder? {
+  if @order is some(order) and order.lot_id is none { order } else { none }
+}
+
+pub spec fn PartRecords.packs_awaited(self) -> Int { @awaited()?.packs else 0 }

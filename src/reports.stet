@@ -2,8 +2,10 @@
 import error
 import json { Json }
 import time { Date, YearMonth }
+import ./bridge
 import ./early_retirement { Retirement }
 import ./forecast { Assumptions, Forecast }
+import ./meaning { Facts, Plan, calendar_month, month_of }
 import ./projection { Amount, Balance, project }
 import ./records { Fleet, History, PartRecords }
 import ./sizing
@@ -55,10 +57,18 @@ pub data Projection is Json {
 
 // Projects with the packs that are on order, or with `trial_packs` in their place.
 pub fn stock_projection(fleet: Fleet, known: PartRecords, trial_packs: Size?) -> Projection {
+  spec plan = known.plan(fleet, known.rates(fleet))
+  claim fails == (trial_packs is not none and known.awaited() is none)
+  claim if succeeds {
+    result.packs == (trial_packs else known.packs_awaited()) and shows(result, plan)
+  }
+
   if trial_packs is not none and known.undelivered_order() is none { fail no_offer() }
   packs = trial_packs else known.packs_on_order()
   ahead = known.forecast(fleet)
-  tabulate(ahead, packs, project(ahead.outlook(known.offer(ahead)), packs))
+  outlook = ahead.outlook(known.offer(ahead))
+  proof bridge.figures_agree(outlook, plan, packs)
+  tabulate(ahead, packs, project(outlook, packs))
 }
 
 fn no_offer() -> error.Error {
@@ -66,8 +76,21 @@ fn no_offer() -> error.Error {
 }
 
 fn tabulate(ahead: Forecast, packs: Int, balances: [Balance]) -> Projection {
+  claim result.as_of == ahead.today
+    and result.assumptions == ahead.assumptions
+    and result.packs == packs
+  claim result.months.size == balances.size
+  claim every month in 0..balances.size {
+    is_line_of(result.months[month], ahead.facts(), month, balances[month])
+  }
+
   var months = List<MonthLine>()
   for number, balance in balances {
+    invariant months.size == number
+    invariant every done in 0..number {
+      is_line_of(months[done], ahead.facts(), done, balances[done])
+    }
+
     months.push(MonthLine {
       month: ahead.months[number],
       in_service: ahead.fleet[number].in_service,
@@ -97,6 +120,33 @@ pub Recommendation is Json { writes_null = true }
 
 // Sizes the whole order, so it's in place of any packs that are already on order.
 pub fn recommendation(fleet: Fleet, known: PartRecords) -> Recommendation {
+  spec plan = known.plan(fleet, known.rates(fleet))
+  claim succeeds
+    == (known.awaited() is some(terms) and fleet.today <= terms.deadline and known.has_history())
+  claim if succeeds { shows(result.projection, plan) }
+  claim if succeeds {
+    is_first_shortage(result.first_shortage, plan, result.projection.packs)
+  }
+
+  // It's enough whenever any number is, and no smaller number is.
+  claim if succeeds and result.packs is some(count) {
+    count == result.projection.packs and plan.is_enough(count)
+  }
+
+  claim every other: Size {
+    if succeeds and plan.is_enough(other) { result.packs is some(count) and count <= other }
+  }
+
+  // Even if no number is enough, the projection's does all that buying can, and no pack is wasted.
+  claim if succeeds { plan.is_best_buy(result.projection.packs) }
+  claim if succeeds and known.order is some(terms) {
+    if result.packs is some(count) {
+      result.quantity == count * terms.pack_size
+    } else {
+      result.quantity is none
+    }
+  }
+
   order = known.order else fail no_offer()
   order.check_open(fleet.today)
 
@@ -106,7 +156,10 @@ pub fn recommendation(fleet: Fleet, known: PartRecords) -> Recommendation {
   }
 
   ahead = known.forecast(fleet)
-  sized = sizing.size_order(ahead.outlook(known.offer(ahead)))
+  outlook = ahead.outlook(known.offer(ahead))
+  sized = sizing.size_order(outlook)
+  proof bridge.figures_agree(outlook, plan, sized.packs)
+  proof bridge.sizes_agree(outlook, plan, sized.packs)
   packs: Int? = if sized.avoids_shortage { sized.packs } else { none }
   Recommendation {
     packs,
@@ -117,6 +170,14 @@ pub fn recommendation(fleet: Fleet, known: PartRecords) -> Recommendation {
 }
 
 fn first_shortage(ahead: Forecast, balances: [Balance]) -> YearMonth? {
+  claim (result is none) == balances.all(month => month.shortage == 0)
+  claim if result is some(named) {
+    first = month_of(ahead.today, named.first_day())
+    0 <= first < balances.size
+      and balances[first].shortage > 0
+      and every month in 0..first { balances[month].shortage == 0 }
+  }
+
   ahead.months[try balances.find_where(month => month.shortage > 0)]
 }
 
@@ -148,4 +209,47 @@ pub fn warning(fleet: Fleet, known: PartRecords) -> Warning? {
     can_still_order: order.is_open(fleet.today),
     retirements: early_retirement.choose(ahead, offer, packs),
   }
+}
+
+// ## What the claims mean
+
+// Every figure is the one that the records call for, and the months end with the last retirement.
+spec fn shows(shown: Projection, plan: Plan) -> Bool {
+  (facts, packs, end) = (plan.facts, shown.packs, shown.months.size)
+  shown.as_of == facts.today
+    and shown.assumptions == facts.assumptions
+    and facts.is_over_by(end)
+    and (end == 1 or not facts.is_over_by(end - 1))
+    and every month, line in shown.months {
+      is_fleet_of(line, facts, month)
+        and line.arrived.units == plan.arrived(packs, month)
+        and line.expired.units == plan.expired(packs, month)
+        and line.shortage.units == plan.shortage(packs, month)
+        and line.used.units == facts.demand(month) - plan.shortage(packs, month)
+        and line.left.units == plan.available(packs, month) - line.used.units
+    }
+}
+
+spec fn is_fleet_of(line: MonthLine, facts: Facts, month: Int) -> Bool {
+  calendar_month(facts.today, month) == line.month
+    and line.in_service == facts.in_service(month)
+    and line.retiring == facts.retiring(month)
+    and line.demand.units == facts.demand(month)
+}
+
+spec fn is_line_of(line: MonthLine, facts: Facts, month: Int, balance: Balance) -> Bool {
+  is_fleet_of(line, facts, month)
+    and line.arrived.units == balance.arrived
+    and line.expired.units == balance.expired
+    and line.shortage.units == balance.shortage
+    and line.used.units == balance.used
+    and line.left.units == balance.available - balance.used
+}
+
+spec fn is_first_shortage(named: YearMonth?, plan: Plan, packs: Int) -> Bool {
+  calendar = named else return plan.is_enough(packs)
+  first = month_of(plan.facts.today, calendar.first_day())
+  first >= 0
+    and plan.shortage(packs, first) > 0
+    and every month in 0..first { plan.shortage(packs, month) == 0 }
 }

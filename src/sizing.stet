@@ -8,11 +8,11 @@ pub data Sizing {
   balances: List<Balance>,  // The projection with that many packs.
 }
 
-spec fn is_enough(outlook: Outlook, packs: Int) -> Bool {
+pub spec fn is_enough(outlook: Outlook, packs: Int) -> Bool {
   every month in 0..outlook.months.size { shortage(outlook, packs, month) == 0 }
 }
 
-spec fn does_as_well(outlook: Outlook, packs: Int, other: Int) -> Bool {
+pub spec fn does_as_well(outlook: Outlook, packs: Int, other: Int) -> Bool {
   every month in 0..outlook.months.size {
     shortage(outlook, packs, month) <= shortage(outlook, other, month)
   }
