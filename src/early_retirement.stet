@@ -1,9 +1,15 @@
 // Chooses phones to retire early, when a part's spares won't last. A phone that goes needs no more
 // repairs, and may give its part to another.
+part proofs/early_retirement
+
 import json { Json }
 import time { Date }
-import ./forecast { Forecast, Phone }
-import ./projection { Offer, Shelf }
+import ./bridge
+import ./forecast { Forecast, Phone, terms_of }
+import ./meaning {
+  Facts, Plan, calendar_month, has_unique_ids, last_month, month_of, replanned, wear_in,
+}
+import ./projection { Amount, Offer, Shelf }
 
 pub data Retirement is Json { handset_id: Int, retire_on: Date, instead_of: Date }
 
@@ -11,18 +17,44 @@ pub data Retirement is Json { handset_id: Int, retire_on: Date, instead_of: Date
 // Those that were due to go soonest go first, since they lose the least service. `packs` of the
 // offer are on their way.
 pub fn choose(take forecast: Forecast, offer: Offer?, packs: Size) -> List<Retirement> {
+  spec before = Plan { facts: (old forecast).facts(), terms: terms_of(offer) }
+  claim if has_unique_ids(before.facts.phones) { before.is_mended_by(packs, result) }
+  claim result.is_empty() or before.needs_mending(packs)
+
   queue = in_order_of_retirement(forecast.phones)
   var shelf = Shelf(forecast.months.size), chosen = List<Retirement>()
   for month in 0..forecast.months.size {
-    if offer is some(order) and order.arrives == month { shelf.receive([order.batch(packs)]) }
-    if month >= first_month_to_mend(offer, packs) {
-      chosen.append(mend_month(edit forecast, queue, month, shelf.good_in(month)))
+    invariant forecast.months.size == (old forecast).months.size
+    invariant has_followed(before.facts, forecast.facts(), chosen, month)
+    invariant is_mended_until(before, forecast.facts(), packs, chosen, month)
+    invariant shelf.lasting.size == forecast.months.size
+    invariant every later, amount in shelf.lasting {
+      amount == Plan { ..before, facts: forecast.facts() }.carried_into(packs, month, later)
     }
 
+    spec was = Plan { ..before, facts: forecast.facts() }
+    spec had_chosen = chosen
+    if offer is some(order) and order.arrives == month { shelf.receive([order.batch(packs)]) }
+    prove every later, amount in shelf.lasting {
+      amount == before_salvage(was, packs, month, later)
+    }
+
+    if month >= first_month_to_mend(offer, packs) {
+      on_shelf = shelf.good_in(month)
+      mend_month(edit forecast, edit chosen, queue, month, on_shelf, proof_only(before.facts))
+    }
+
+    spec now = Plan { ..before, facts: forecast.facts() }
+    proof one_month_more(before, was, now, packs, had_chosen, chosen, month)
     shelf.receive(forecast.arrivals(month))
+    prove every later, amount in shelf.lasting {
+      amount == now.carried_into(packs, month, later) + now.arriving(packs, month, later)
+    }
+
     shelf.serve(month, forecast.demand(month))
   }
 
+  proof mended_for_good(before, forecast.facts(), packs, chosen, forecast.months.size)
   chosen
 }
 
@@ -33,6 +65,8 @@ pub fn first_month_to_mend(offer: Offer?, packs: Size) -> Int {
 
 // Returns their places in `phones`.
 fn in_order_of_retirement(phones: [Phone]) -> List<Int> {
+  claim every at in 0..phones.size { result.has(at) }
+
   var queue = List.filled_by(phones.size, at => at)
   queue.sort_by(at => (phones[at].retire_on, phones[at].in_service_on, phones[at].id))
   queue
@@ -40,26 +74,55 @@ fn in_order_of_retirement(phones: [Phone]) -> List<Int> {
 
 fn mend_month(
   edit forecast: Forecast,
+  edit chosen: List<Retirement>,
   queue: [Int],
   month: Int,
-  on_shelf: Int,
-) -> List<Retirement> {
+  on_shelf: Amount,
+  original: ProofOnly<Facts>,
+) {
+  spec start = (old forecast).facts()
+  proved require every at in 0..forecast.phones.size { queue.has(at) }
+  proved require has_followed(original, forecast.facts(), chosen, month)
+  claim has_followed(original, forecast.facts(), chosen, month)
+  claim forecast.months == (old forecast).months
+  claim is_retiring_for(month, on_shelf, start, forecast.facts(), chosen.size - (old chosen).size)
+  claim need(forecast.facts(), month) <= on_shelf
+
   eve = forecast.months[month - 1].last_day()
-  var chosen = List<Retirement>()
   var needed = needed_from_shelf(forecast, month)
-  for at in queue {
-    if needed <= on_shelf { break }
+  for turn, at in queue {
+    invariant has_followed(original, forecast.facts(), chosen, month)
+    invariant forecast.months == (old forecast).months
+    invariant is_retiring_for(
+      month,
+      on_shelf,
+      start,
+      forecast.facts(),
+      chosen.size - (old chosen).size,
+    )
+    invariant needed == need(forecast.facts(), month)
+    invariant every place, phone in forecast.phones {
+      if queue[..turn].has(place) { forecast.facts().is_spared(phone, month) }
+    }
+
+    if needed <= on_shelf { return }
     phone = forecast.phones[at]
     if forecast.gains_by_retiring(phone, month) {
+      spec was = forecast.facts()
+      early = Retirement { handset_id: phone.id, retire_on: eve, instead_of: phone.retire_on }
       forecast.retire_early(at, eve)
-      chosen.push(Retirement { handset_id: phone.id, retire_on: eve, instead_of: phone.retire_on })
+      proof earlier_months_stand(was, forecast.facts(), at, eve, month)
+      proof one_more_followed(original, was, forecast.facts(), chosen, at, early, month)
+      chosen.push(early)
       needed = needed_from_shelf(forecast, month)
     }
   }
 
-  chosen
+  proof no_need_once_spared(forecast.facts(), month)
 }
 
 fn needed_from_shelf(forecast: Forecast, month: Int) -> Int {
+  claim result == need(forecast.facts(), month)
+
   forecast.demand(month) - projection.good_in(forecast.arrivals(month), month)
 }

@@ -114,6 +114,8 @@ pub fn Phone.last_day(self, today: Date) -> Date {
 
 // Whether `month` would be better off if this phone retired just before it.
 pub fn Forecast.gains_by_retiring(self, phone: Phone, month: Int) -> Bool {
+  claim if result { month <= last_month(@today, phone) } else { @facts().is_spared(phone, month) }
+
   if month > month_number(@today, phone.last_day(@today)) { return false }
   salvage = @salvage(1, month - 1)
   (salvage.amount > 0 and month < salvage.expires)

@@ -3,6 +3,7 @@
 //
 // Months are numbered from 0, which is today's. Amounts are in thousandths of a part.
 import time { Date, YearMonth, epoch_day, month_length }
+import ./early_retirement { Retirement }
 import ./forecast { Assumptions, Life, Phone, Spares, no_expiry }
 import ./wear { Rates }
 
@@ -58,6 +59,10 @@ pub spec fn Facts.is_over_by(self, month: Int) -> Bool {
 
 pub spec fn Facts.wear(self, month: Int) -> Int {
   @phones.sum(phone => wear_in(@today, @rates, phone, month))
+}
+
+pub spec fn Facts.is_spared(self, phone: Phone, month: Int) -> Bool {
+  wear_in(@today, @rates, phone, month) <= 0
 }
 
 pub spec fn Facts.demand(self, month: Int) -> Int {
@@ -174,6 +179,54 @@ pub spec fn Plan.does_as_well(self, packs: Int, other: Int) -> Bool {
 pub spec fn Plan.is_best_buy(self, packs: Int) -> Bool {
   (every other: Size { @does_as_well(packs, other) })
     and every fewer in 0..packs { not @does_as_well(fewer, packs) }
+}
+
+// ## Retiring phones early
+
+// A shortage before this month is put up with: it's in this month, or before the order arrives.
+pub spec fn Plan.first_avoidable(self, packs: Int) -> Int {
+  if packs > 0 { max(@terms.arrives, 1) } else { 1 }
+}
+
+pub spec fn has_unique_ids(phones: [Phone]) -> Bool {
+  every at in 0..phones.size {
+    every other in 0..at { phones[other].id != phones[at].id }
+  }
+}
+
+// What a change to the plan has to be: it names each phone once, with the date that it has now.
+pub spec fn Facts.can_follow(self, retirements: [Retirement]) -> Bool {
+  every at, early in retirements {
+    @today <= early.retire_on < early.instead_of
+      and (any phone in @phones {
+        phone.id == early.handset_id and phone.retire_on == early.instead_of
+      })
+      and every other in 0..at { retirements[other].handset_id != early.handset_id }
+  }
+}
+
+pub spec fn replanned(phone: Phone, retirements: [Retirement]) -> Phone {
+  early = retirements.first_where(each => each.handset_id == phone.id) else return phone
+  Phone { ..phone, retire_on: early.retire_on }
+}
+
+pub spec fn Plan.following(self, retirements: [Retirement]) -> Plan {
+  phones = @facts.phones.map(phone => replanned(phone, retirements))
+  Plan { ..self, facts: Facts { ..@facts, phones } }
+}
+
+// No shortage that can be avoided is left, and the others are no worse.
+pub spec fn Plan.is_mended_by(self, packs: Int, retirements: [Retirement]) -> Bool {
+  @facts.can_follow(retirements) and every month: Size {
+    @following(retirements).shortage(packs, month)
+      == if month < @first_avoidable(packs) { @shortage(packs, month) } else { 0 }
+  }
+}
+
+pub spec fn Plan.needs_mending(self, packs: Int) -> Bool {
+  any month: Size {
+    month >= @first_avoidable(packs) and @shortage(packs, month) > 0
+  }
 }
 
 // ## That those months are the right ones

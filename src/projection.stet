@@ -34,7 +34,7 @@ pub fn good_in(batches: [Batch], month: Int) -> Amount {
 }
 
 // `lasting[n]` is how much of the stock would still be good in month n.
-pub type Shelf { lasting: List<Amount> }
+pub type Shelf { pub readonly lasting: List<Amount> }
 
 pub fn Shelf.new(months: Size) -> Shelf { Shelf { lasting: List.filled(months, 0) } }
 
