@@ -1,7 +1,7 @@
 // Carries what's proved of a projection's numbered months over to the records. Nothing here runs.
-import ./forecast { is_outlook_of, terms_of }
-import ./meaning { Plan, wear_in }
-import ./projection { Outlook, all_arriving, carried_into, expiring, shortage, stock }
+import ./forecast { Phone, Spares, is_outlook_of, terms_of }
+import ./meaning { Facts, Plan, wear_in }
+import ./projection { Balance, Outlook, all_arriving, carried_into, expiring, shortage, stock }
 import ./sizing { does_as_well, is_enough }
 
 pub spec fn stands_for(outlook: Outlook, plan: Plan) -> Bool {
@@ -69,6 +69,17 @@ proof fn verdicts_agree(outlook: Outlook, plan: Plan, packs: Size, other: Size) 
   figures_agree(outlook, plan, other)
 }
 
+pub proof fn totals_agree(balances: [Balance], plan: Plan, packs: Size, end: Size) {
+  require every month: Size {
+    plan.shortage(packs, month) == if month < balances.size { balances[month].shortage } else { 0 }
+  }
+
+  claim balances[..min(end, balances.size)].sum(month => month.shortage)
+    == plan.shortage_before(packs, end)
+
+  if end > 0 { totals_agree(balances, plan, packs, end - 1) }
+}
+
 proof fn shelves_agree(outlook: Outlook, plan: Plan, packs: Size, month: Int, later: Int) {
   require stands_for(outlook, plan),
     month <= outlook.months.size,
@@ -95,4 +106,38 @@ pub proof fn never_below_nothing(plan: Plan, packs: Size, month: Int, later: Int
   claim plan.carried_into(packs, month, later) >= 0 and plan.arriving(packs, month, later) >= 0
 
   if month > 0 { never_below_nothing(plan, packs, month - 1, later) }
+}
+
+pub spec fn agree_before(one: Facts, other: Facts, end: Int) -> Bool {
+  every month in 0..end {
+    one.demand(month) == other.demand(month)
+      and every later: Int { one.supply(month, later) == other.supply(month, later) }
+  }
+}
+
+pub proof fn same_until(one: Plan, other: Plan, packs: Int, month: Size) {
+  require one.terms == other.terms, agree_before(one.facts, other.facts, month)
+  claim every later: Int {
+    one.carried_into(packs, month, later) == other.carried_into(packs, month, later)
+  }
+
+  claim every done in 0..month { one.shortage(packs, done) == other.shortage(packs, done) }
+
+  if month > 0 { same_until(one, other, packs, month - 1) }
+}
+
+// The database gives the phones and the stock in no particular order.
+pub proof fn order_of_rows_is_ignored(
+  plan: Plan,
+  phones: List<Phone>,
+  spares: List<Spares>,
+  packs: Size,
+  month: u32,
+) {
+  require is_permutation(phones, plan.facts.phones), is_permutation(spares, plan.facts.stock)
+
+  spec other = Plan { ..plan, facts: Facts { ..plan.facts, phones, stock: spares } }
+  claim other.shortage(packs, month) == plan.shortage(packs, month)
+
+  same_until(plan, other, packs, month + 1)
 }

@@ -4,7 +4,7 @@ part proofs/early_retirement
 
 import json { Json }
 import time { Date }
-import ./bridge
+import ./bridge { agree_before }
 import ./forecast { Forecast, Phone, terms_of }
 import ./meaning {
   Facts, Plan, calendar_month, has_unique_ids, last_month, month_of, replanned, wear_in,

@@ -57,7 +57,7 @@ pub spec fn Forecast.facts(self) -> Facts {
 }
 
 spec fn are_months_from(today: Date, months: [YearMonth]) -> Bool {
-  months.size >= 1
+  1 <= months.size <= no_expiry
     and every month in 0..months.size { calendar_month(today, month) == months[month] }
 }
 

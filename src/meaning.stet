@@ -167,6 +167,10 @@ pub spec fn Plan.shortage(self, packs: Int, month: Int) -> Int {
   max(@facts.demand(month) - @available(packs, month), 0)
 }
 
+pub spec fn Plan.shortage_before(self, packs: Int, end: Int) -> Int {
+  if end <= 0 { 0 } else { @shortage_before(packs, end - 1) + @shortage(packs, end - 1) }
+}
+
 pub spec fn Plan.is_enough(self, packs: Int) -> Bool {
   every month: Size { @shortage(packs, month) == 0 }
 }

@@ -5,7 +5,7 @@ import time { Date, YearMonth }
 import ./bridge
 import ./early_retirement { Retirement }
 import ./forecast { Assumptions, Forecast }
-import ./meaning { Facts, Plan, calendar_month, month_of }
+import ./meaning { Facts, Plan, calendar_month, has_unique_ids, month_of }
 import ./projection { Amount, Balance, project }
 import ./records { Fleet, History, PartRecords }
 import ./sizing
@@ -193,12 +193,39 @@ pub data Warning is Json {
 
 // Until the last order is settled, a shortage calls for a purchase and not for a warning.
 pub fn warning(fleet: Fleet, known: PartRecords) -> Warning? {
+  spec plan = known.plan(fleet, known.rates(fleet))
+  spec awaited = known.packs_awaited()
+  spec is_settled = known.order is some(terms)
+    and (terms.packs is not none or terms.lot_id is not none or fleet.today > terms.deadline)
+  claim (result is not none) == (is_settled and not plan.is_enough(awaited))
+  claim if result is some(warned) {
+    warned.part_id == known.part.id.value
+      and is_first_shortage(warned.first_shortage, plan, awaited)
+  }
+
+  claim if result is some(warned) {
+    warned.unavoidable_shortage.units
+        == plan.shortage_before(awaited, plan.first_avoidable(awaited))
+      and warned.shortage.units == plan.shortage_before(awaited, forecast.no_expiry)
+  }
+
+  // Following it ends the shortage, and no phone is given up if that wouldn't help.
+  claim if result is some(warned) and has_unique_ids(plan.facts.phones) {
+    plan.is_mended_by(awaited, warned.retirements)
+  }
+
+  claim if result is some(warned) { warned.retirements.is_empty() or plan.needs_mending(awaited) }
+
   order = try known.order
   if order.packs is none and order.is_open(fleet.today) { return none }
 
   ahead = known.forecast(fleet)
   (offer, packs) = (known.offer(ahead), known.packs_on_order())
-  balances = project(ahead.outlook(offer), packs)
+  outlook = ahead.outlook(offer)
+  proof bridge.figures_agree(outlook, plan, packs)
+  balances = project(outlook, packs)
+  proof bridge.totals_agree(balances, plan, packs, plan.first_avoidable(packs))
+  proof bridge.totals_agree(balances, plan, packs, forecast.no_expiry)
   too_soon = balances.first_items(early_retirement.first_month_to_mend(offer, packs))
   Warning {
     part_id: known.part.id.value,

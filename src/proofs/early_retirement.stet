@@ -30,13 +30,6 @@ spec fn moves_one(was: Facts, now: Facts, at: Int, eve: Date, month: Int) -> Boo
     }
 }
 
-spec fn agree_before(one: Facts, other: Facts, end: Int) -> Bool {
-  every month in 0..end {
-    one.demand(month) == other.demand(month)
-      and every later: Int { one.supply(month, later) == other.supply(month, later) }
-  }
-}
-
 proof fn one_more_followed(
   original: Facts,
   was: Facts,
@@ -123,19 +116,8 @@ proof fn one_month_more(
     before_salvage(now, packs, month, later) == before_salvage(was, packs, month, later)
   }
 
-  same_until(was, now, packs, month)
+  bridge.same_until(was, now, packs, month)
   prove if chosen.size > had_chosen.size { was.shortage(packs, month) > 0 }
-}
-
-proof fn same_until(one: Plan, other: Plan, packs: Int, month: Size) {
-  require one.terms == other.terms, agree_before(one.facts, other.facts, month)
-  claim every later: Int {
-    one.carried_into(packs, month, later) == other.carried_into(packs, month, later)
-  }
-
-  claim every done in 0..month { one.shortage(packs, done) == other.shortage(packs, done) }
-
-  if month > 0 { same_until(one, other, packs, month - 1) }
 }
 
 // ## Every month
