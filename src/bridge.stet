@@ -1,6 +1,6 @@
 // Carries what's proved of a projection's numbered months over to the records. Nothing here runs.
 import ./forecast { Phone, Spares, is_outlook_of, terms_of }
-import ./meaning { Facts, Plan, wear_in }
+import ./meaning { Facts, Plan }
 import ./projection { Balance, Outlook, all_arriving, carried_into, expiring, shortage, stock }
 import ./sizing { does_as_well, is_enough }
 
@@ -26,7 +26,6 @@ pub proof fn figures_agree(outlook: Outlook, plan: Plan, packs: Size) {
         == plan.carried_into(packs, month, month - 1)
   } by {
     shelves_agree(outlook, plan, packs, month, month)
-    shelves_agree(outlook, plan, packs, month, month - 1)
   }
 
   prove every month: Size {
@@ -96,8 +95,6 @@ pub proof fn no_shortage_once_over(plan: Plan, packs: Size, month: Int) {
   require plan.facts.is_over_by(month), plan.terms.pack >= 0
   claim plan.shortage(packs, month) == 0
 
-  facts = plan.facts
-  sum_bounds(facts.phones, phone => wear_in(facts.today, facts.rates, phone, month), 0, 0)
   never_below_nothing(plan, packs, month, month)
 }
 

@@ -6,9 +6,7 @@ import json { Json }
 import time { Date }
 import ./bridge { agree_before }
 import ./forecast { Forecast, Phone, terms_of }
-import ./meaning {
-  Facts, Plan, calendar_month, has_unique_ids, last_month, month_of, replanned, wear_in,
-}
+import ./meaning { Facts, Plan, calendar_month, has_unique_ids, last_month, month_of, replanned }
 import ./projection { Amount, Offer, Shelf }
 
 pub data Retirement is Json { handset_id: Int, retire_on: Date, instead_of: Date }
@@ -24,10 +22,9 @@ pub fn choose(take forecast: Forecast, offer: Offer?, packs: Size) -> List<Retir
   queue = in_order_of_retirement(forecast.phones)
   var shelf = Shelf(forecast.months.size), chosen = List<Retirement>()
   for month in 0..forecast.months.size {
-    invariant forecast.months.size == (old forecast).months.size
+    // The forecast follows the retirements so far, and they have mended each month before this one.
     invariant has_followed(before.facts, forecast.facts(), chosen, month)
     invariant is_mended_until(before, forecast.facts(), packs, chosen, month)
-    invariant shelf.lasting.size == forecast.months.size
     invariant every later, amount in shelf.lasting {
       amount == Plan { ..before, facts: forecast.facts() }.carried_into(packs, month, later)
     }
@@ -47,10 +44,6 @@ pub fn choose(take forecast: Forecast, offer: Offer?, packs: Size) -> List<Retir
     spec now = Plan { ..before, facts: forecast.facts() }
     proof one_month_more(before, was, now, packs, had_chosen, chosen, month)
     shelf.receive(forecast.arrivals(month))
-    prove every later, amount in shelf.lasting {
-      amount == now.carried_into(packs, month, later) + now.arriving(packs, month, later)
-    }
-
     shelf.serve(month, forecast.demand(month))
   }
 
@@ -91,8 +84,6 @@ fn mend_month(
   eve = forecast.months[month - 1].last_day()
   var needed = needed_from_shelf(forecast, month)
   for turn, at in queue {
-    invariant has_followed(original, forecast.facts(), chosen, month)
-    invariant forecast.months == (old forecast).months
     invariant is_retiring_for(
       month,
       on_shelf,

@@ -87,7 +87,6 @@ pub fn Forecast.new(
   months = months_through(today, last_day)
   var fleet = List.filled(months.size, FleetMonth {})
   for at, phone in phones {
-    invariant fleet.size == months.size
     invariant every month in 0..fleet.size {
       adds_up(fleet[month], today, rates, phones[..at], month)
     }

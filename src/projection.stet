@@ -91,9 +91,9 @@ pub fn project(outlook: Outlook, packs: Size) -> List<Balance> {
       shelf.lasting[later] == carried_into(outlook, packs, number, later)
     }
 
-    invariant carried == carried_into(outlook, packs, number, number - 1)
-    invariant carried == left_before(balances, number)
+    // The months so far are as claimed, and `carried` is what the last of them left.
     invariant every done in 0..number { is_balance_of(balances[done], outlook, packs, done) }
+    invariant carried == carried_into(outlook, packs, number, number - 1)
     invariant every done in 0..number {
       balances[done].available
         == left_before(balances, done) + balances[done].arrived - balances[done].expired

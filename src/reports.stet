@@ -87,9 +87,6 @@ fn tabulate(ahead: Forecast, packs: Int, balances: [Balance]) -> Projection {
   var months = List<MonthLine>()
   for number, balance in balances {
     invariant months.size == number
-    invariant every done in 0..number {
-      is_line_of(months[done], ahead.facts(), done, balances[done])
-    }
 
     months.push(MonthLine {
       month: ahead.months[number],

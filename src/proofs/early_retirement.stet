@@ -53,8 +53,6 @@ proof fn earlier_months_stand(was: Facts, now: Facts, at: Int, eve: Date, month:
 proof fn no_need_once_spared(facts: Facts, month: Int) {
   require every phone in facts.phones { facts.is_spared(phone, month) }
   claim need(facts, month) <= 0
-
-  sum_le(facts.phones, phone => wear_in(facts.today, facts.rates, phone, month), _ => 0)
 }
 
 // ## One month
@@ -117,7 +115,6 @@ proof fn one_month_more(
   }
 
   bridge.same_until(was, now, packs, month)
-  prove if chosen.size > had_chosen.size { was.shortage(packs, month) > 0 }
 }
 
 // ## Every month
