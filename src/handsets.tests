@@ -32,6 +32,7 @@ test "a technician retires a phone once, and a manager can undo it" {
     expect retired.text_at("retired_on") == "2027-03-01"
     expect conflict(retire_on(1, "2027-02-01")) == "already_retired"
     expect manager().get("/handsets?retired=false").int_at("items.size") == 0
+    expect new_account("bo").delete("/handsets/1/retirement").status() == 403
     expect manager().delete("/handsets/1/retirement").status() == 204
     expect manager().get("/handsets?retired=false").int_at("items.size") == 1
   })
