@@ -62,8 +62,8 @@ The projection:
   that it was due.
 - A phone that has outstayed its plan is taken to retire at the end of this month.
 - Salvage is expected in the month after a planned retirement, and is taken to age from the first day
-  of the retirement's month. So it may gain a month once it's recorded. Once a phone has retired, only
-  what's recorded as salvaged from it counts.
+  of the retirement's month. So it may gain a month once it's recorded. Once a phone has retired,
+  only what's recorded as salvaged from it counts.
 - A recommendation sizes the whole order, in place of any packs that are already on order.
 
 Warnings:

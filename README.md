@@ -92,26 +92,46 @@ build won't start on it again.
 
 ## How sure it is
 
-**Proved,** for any monthly demand and supply:
+**Proved,** for any phones, stock, order, assumptions and failure rates. The claims are in
+src/reports.stet, and src/meaning.stet says what their terms mean.
 
-- If some number of packs avoids a shortage, the number found does, and no smaller one does. If none
-  does, no other number does better in any month, and each smaller one does worse in some month
-  (src/sizing.stet).
-- In any run of months, a projection serves no more repairs than there are spares which arrive by its
-  end and haven't expired at its start (src/laws.stet).
-- When a date is turned into months, a spare gets no month that has a day past its use-by date, and an
-  order gets none that has a day still to come before its delivery (src/forecast.stet).
+- Every figure of a projection is the one that those call for, from this month to the last planned
+  retirement.
+- A spare counts only in months that it's good through, and an order only once it's due. Expected
+  salvage isn't counted on for longer than it will keep. In any run of months, no more repairs are
+  served than there are spares which arrive by its end and haven't expired at its start
+  (src/laws.stet).
+- If some number of packs avoids a shortage, the recommended number does, and no smaller one does.
+  If none does, no other number does better than the projection's in any month, and each smaller one
+  does worse in some month. A recommendation is refused only if there's no open order or no history.
+- There's a warning just when the order is settled and a shortage is coming, and it has the right
+  month and amounts. Retiring the phones that it names ends that part's shortage, except for what
+  falls in this month or before the order arrives, which stays as it was. It names none if that's
+  all there is. What it does to other parts isn't proved.
 
-Working out that demand and supply from the records, and writing the replies, are only tested.
+The proofs start from the rows that were read, and end at the reply before it's written as JSON.
+They take each handset's id to be unique, and say nothing of a request that panics or runs out of
+time.
 
 **Checked by the database on every write** (src/database.stet): a handset yields each part at most
-once, and only after it has been retired; no repair is added that's later than its lot's use-by date,
-and no date is stated that's earlier than a repair; and each lot's stock is what came in, less what
-was fitted or written off.
+once, and only after it has been retired, and that record can't be deleted or moved; no repair is
+added that's later than its lot's use-by date, and none from stock is moved to another lot or a
+later day; no date is stated that's earlier than a repair; and each lot's stock is what came in,
+less what was fitted or written off.
 
-**Only tested:** that lots follow the assumptions in whatever order things are entered, against a
-plain model (src/stock_model.tests); the upgrade; the failure rates; that following a warning ends
-the shortage; who may do what; and races and retries.
+**Only tested:**
+
+- Reading the records, deriving the failure rates and writing the JSON. For made-up companies of up
+  to 60 phones, the planning routes are compared with a plain model that goes a day at a time
+  (src/reports.tests).
+- On those companies, that the plan accepts a warning's retirements, that following one part's after
+  another comes to an end, that the phones due soonest go first, and that no more go once a month is
+  covered.
+- That the forecast, the list of lots and the database give a spare the same last day, including in
+  short months, and before and after an order's delivery (src/use_by.tests).
+- That lots follow the assumptions in whatever order things are entered (src/stock_model.tests).
+- The upgrade, who may do what, and races and retries.
 
 test/large_fleet.py, which needs Python and `psql`, plans 20 years for 100,000 phones, where a
-recommendation or a warning takes about a second. It then changes the life of 20,000 salvaged lots.
+recommendation takes a second or two, and a warning up to five. It then changes the life of 20,000
+salvaged lots.
