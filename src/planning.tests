@@ -3,7 +3,7 @@ import keys
 import server/scenarios { Reply }
 import ./scene {
   add_handset, added, buy, conflict, discontinue, fit, let_days_pass, manager, order_packs,
-  retire_on, salvage_from, take_delivery, test_keys, with_catalog,
+  retire_on, salvage_from, take_delivery, test_keys, with_catalog, write_directly,
 }
 
 with scenarios
@@ -117,6 +117,30 @@ test "a recommendation needs some history and an offer that's still open" {
     expect conflict(manager().get("/parts/1/recommendation")) == "no_history"
     let_days_pass(15)
     expect conflict(recommended()) == "too_late"
+  })
+}
+
+// A thousand phones were bought together, and have needed 60 batteries in each of their two years.
+// They have 23 months to go. Eleven days pass without a repair about one time in six.
+test "a few quiet days after a fleet's birthday don't cancel its last order" {
+  with_catalog(() => {
+    write_directly("""
+      insert into handset (model_id, serial, in_service_on, planned_retirement)
+      select 1, 'S' || n, '2025-03-02', '2029-01-31' from generate_series(1, 1000) n
+      """)
+    write_directly("""
+      insert into repair (handset_id, part_id, fitted_on)
+      select id, 2, in_service_on + 6 * id::int + 3 from handset where id <= 120
+      """)
+    change_battery(`{"assumptions":{"shelf_life_months":36}}`)
+    added(buy(2, 10))
+    _ = discontinue(2, 10)
+    expect recommended().int_at("packs") == 11
+
+    let_days_pass(11)
+    expect recommended().int_at("packs") >= 8
+    _ = order_packs(2, 1)
+    expect warnings().int_at("warnings.size") == 1
   })
 }
 
