@@ -24,6 +24,15 @@ pub data Year { handset_days: Size = 0, repairs: Size = 0, rate: Rate = 0 }
 
 // Handsets that are older than any on record fail at the last year's rate.
 pub type Rates { pub readonly years: List<Year> } where years.size >= 1
+  claim every age in 1..@years.size { outlasts_luck(@years[age - 1].rate, @years[age]) }
+
+// Where fewer than three repairs were to be expected, seeing none is ordinary luck. So a history
+// that short takes at most a third off the rate of the year before.
+spec fn outlasts_luck(before: Rate, year: Year) -> Bool {
+  if before.units * year.handset_days < 3 * 365 * 1_000_000 {
+    3 * year.rate.units >= 2 * before.units
+  }
+}
 
 pub fn Rates.new(watched: [Ages], repair_ages: [Size]) -> Rates {
   var years: List<Year> = [Year {}]
