@@ -2,6 +2,11 @@
 
 ## Open questions
 
+- **How much history should it take to lower a failure rate?** It's assumed to be enough to expect ten
+  repairs, and a rise takes only 30 handset-years. Either way the oldest age on record sets the rate for
+  all later ones, and it usually has the least history. So luck can still move an order by a third or
+  more, and wear that hasn't begun isn't foreseen. A larger number would be steadier, and would buy more
+  of a part whose failures really are falling.
 - **Is the rest of a lot good until a late fitting?** It's assumed so: the day of that fitting is the
   lot's date for every purpose. So another repair can be recorded on or before it, and if it's today,
   the lot is usable until today ends.
@@ -51,6 +56,9 @@ Failure rates:
   ones, have spent at that age, rounded up to a millionth.
 - A year with under 30 handset-years of history is topped up to 30 at the rate of the year before, or
   for the first year, at the rate of all ages together. Ages past the record keep the last rate.
+- If a year's own rate is lower than the one that it would be topped up at, it also needs enough
+  history to expect ten repairs at that rate, and is topped up to that. So a quiet spell lowers a rate
+  only slowly.
 - There's no recommendation until some repair of the part has been recorded.
 
 The projection:

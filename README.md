@@ -109,6 +109,10 @@ src/reports.stet, and src/meaning.stet says what their terms mean.
   falls in this month or before the order arrives, which stays as it was. It names none if that's
   all there is. What it does to other parts isn't proved.
 
+Of the failure rates themselves, one thing is proved (src/wear.stet): if a year of age has so little
+history that fewer than three repairs were to be expected, its rate is at least two thirds of the
+year before's.
+
 The proofs start from the rows that were read, and end at the reply before it's written as JSON.
 They take each handset's id to be unique, and say nothing of a request that panics or runs out of
 time.

@@ -79,8 +79,11 @@ fn assume(edit rng: Rng, id: Int, model_id: Int, today: Date) -> Part {
   part
 }
 
+// One part in four seldom fails, so that a fall in its rate may be only luck.
 fn add_history(edit rng: Rng, edit part: Part, phones: [Phone], today: Date) {
+  is_sturdy = rng.below(4) == 0
   for phone in phones {
+    if is_sturdy and rng.below(8) > 0 { continue }
     for _ in 0..rng.below(4) {
       day = day_between(edit rng, phone.since, phone.retired_on else today)
       part.repairs.push(Repair { phone, day })

@@ -28,7 +28,7 @@ test "no phone is given up over a wait for a delivery" {
 }
 
 test "a phone that neither needs nor yields the part is kept" {
-  rates = Rates(List.filled(100, Ages { first: 0, end: 730 }), [400])
+  rates = Rates(List.filled(100, Ages { first: 0, end: 730 }), List.filled(20, 400))
   young = Phone { id: 1, in_service_on: on("2027-01-01"), retire_on: on("2027-04-10") }
   phones = phones_until(["2027-04-30"]) + [young]
   ahead = Forecast(on("2027-03-01"), Assumptions {}, rates, phones, [])

@@ -41,6 +41,11 @@ pub fn Part.packs_to_come(self) -> Int {
 
 pub data Year { days: Int = 0, repairs: Int = 0, rate: Int = 0 }
 
+fn Year.topped_up(self, days: Int, rate: Int) -> Int {
+  top_up = max(days - @days, 0)
+  (@repairs * 365_000_000 + rate * top_up).ceil_div(@days + top_up)
+}
+
 pub fn Company.years_of_age(self, part: Part) -> List<Year> {
   var years: List<Year> = [Year {}]
   for phone in @phones.filter(phone => phone.model_id == part.model_id) {
@@ -58,8 +63,9 @@ pub fn Company.years_of_age(self, part: Part) -> List<Year> {
   (days, repairs) = (years.sum(year => year.days), years.sum(year => year.repairs))
   var before = if days == 0 { 0 } else { (repairs * 365_000_000).ceil_div(days) }
   for edit year in years {
-    top_up = max(30 * 365 - year.days, 0)
-    year.rate = (year.repairs * 365_000_000 + before * top_up).ceil_div(year.days + top_up)
+    days_for_ten = if before == 0 { 0 } else { (10 * 365_000_000).ceil_div(before) }
+    lowest = min(before, year.topped_up(max(30 * 365, days_for_ten), before))
+    year.rate = max(year.topped_up(30 * 365, before), lowest)
     before = year.rate
   }
 

@@ -6,6 +6,9 @@ pub const days_in_year = 365
 // With less history than this, one repair more or less would swing a year's rate wildly.
 const enough_days = 30 * days_in_year
 
+// Where fewer repairs than this were to be expected, a lower rate may be only luck.
+const enough_repairs = 10
+
 // Repairs for each handset in a year.
 pub type Rate = Decimal(6)
 
@@ -51,9 +54,12 @@ pub fn Rates.new(watched: [Ages], repair_ages: [Size]) -> Rates {
   all_days = max(years.sum(year => year.handset_days), 1)
   var assumed = Rate.from_ratio(repair_ages.size * days_in_year, all_days, :up)
     else panic("no history that fits in memory has that many repairs")
-  for edit year in years {
-    assumed = year.blended_with(assumed)
-    year.rate = assumed
+  for age in 0..years.size {
+    invariant age == 0 or assumed == years[age - 1].rate
+    invariant every done in 1..age { outlasts_luck(years[done - 1].rate, years[done]) }
+
+    assumed = years[age].blended_with(assumed)
+    years[age].rate = assumed
   }
 
   Rates { years }
@@ -66,9 +72,20 @@ fn Ages.days_in(self, year: Int) -> Size {
 // A year that has too little history is topped up with days at the assumed rate. That's the rate of
 // the year before, or for the first year, of all ages together.
 fn Year.blended_with(self, assumed: Rate) -> Rate {
-  missing_days = max(enough_days - @handset_days, 0)
+  require assumed >= 0
+  claim outlasts_luck(assumed, Year { ..self, rate: result })
+
+  missing_days = max(@days_needed(assumed) - @handset_days, 0)
   one: Rate = 1
   (one * (@repairs * days_in_year) + assumed * missing_days).div(@handset_days + missing_days, :up)
+}
+
+// A fall needs more history than a rise, since spares that weren't bought can't be had later.
+fn Year.days_needed(self, assumed: Rate) -> Int {
+  one: Rate = 1
+  is_falling = one * (@repairs * days_in_year) < assumed * @handset_days
+  if not is_falling { return enough_days }
+  max(enough_days, (one * (enough_repairs * days_in_year)).units.ceil_div(assumed.units))
 }
 
 // Adds up the yearly rate of each of these days. Divide by `days_in_year` for the expected repairs,

@@ -22,8 +22,15 @@ test "a handset counts only for the days that it was watched" {
 
 test "a few days at a new age neither erase the rate nor inflate it" {
   fleet = watched(99, 0, 365) + watched(1, 0, 367)
-  expect Rates(fleet, repairs(10, 0)).each_year() == [0.1, 0.099982]
+  expect Rates(fleet, repairs(10, 0)).each_year() == [0.1, 0.099995]
   expect Rates(fleet, repairs(10, 0) + repairs(1, 366)).each_year() == [0.1, 0.133316]
+}
+
+test "a rate falls only as the quiet goes on, but rises as soon as there's history for it" {
+  (days, count, rate): (Size, Size, Rate) =
+    each((0, 0, 0.05), (73, 0, 0.04), (146, 0, 0.03), (365, 0, 0), (365, 4, 0.02), (73, 20, 0.5))
+  fleet = watched(200, 0, 365) + watched(200, 365, 365 + days)
+  expect Rates(fleet, repairs(10, 0) + repairs(count, 365)).each_year().last() == rate
 }
 
 test "ages that are younger than any on record get the overall rate" {
