@@ -1,6 +1,6 @@
 import keys
 import server/scenarios { anonymous }
-import ./scene { manager, new_account, test_keys, with_server }
+import ./scene { conflict, manager, new_account, test_keys, with_server }
 
 with scenarios
 with Keys, keys.KeyChecks = test_keys()
@@ -22,5 +22,13 @@ test "a manager can find someone who has left, and shut them out" {
     id = manager().get("/accounts").int_at("items.1.id")
     expect manager().delete("/accounts/{id}/token").status() == 204
     expect ann.get("/models").status() == 401
+  })
+}
+
+test "the admin's token isn't said to be revoked or replaced while it still works" {
+  with_server(() => {
+    expect conflict(manager().delete("/accounts/1/token")) == "token_is_a_setting"
+    expect conflict(manager().post("/accounts/1/token", "")) == "token_is_a_setting"
+    expect manager().get("/accounts").status() == 200
   })
 }
