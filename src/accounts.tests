@@ -1,6 +1,6 @@
 import keys
-import server/scenarios { anonymous }
-import ./scene { conflict, manager, new_account, test_keys, with_server }
+import server/scenarios { TestClient, anonymous }
+import ./scene { conflict, manager, new_account, test_keys, with_server, with_token }
 
 with scenarios
 with Keys, keys.KeyChecks = test_keys()
@@ -30,5 +30,41 @@ test "the admin's token isn't said to be revoked or replaced while it still work
     expect conflict(manager().delete("/accounts/1/token")) == "token_is_a_setting"
     expect conflict(manager().post("/accounts/1/token", "")) == "token_is_a_setting"
     expect manager().get("/accounts").status() == 200
+  })
+}
+
+// The admin, a technician and another manager.
+type Holder = Int where 1 <= it <= 3
+type Change = issue | revoke
+type Changes = List<(Change, Holder)> where it.size <= 8
+
+data Token { holder: Int, client: TestClient, is_ended: Bool = false }
+
+test "a token works until a reply says that it's been revoked or replaced" (changes: Changes) {
+  with_server(() => {
+    var tokens: List<Token> = [
+      Token { holder: 1, client: manager() },
+      Token { holder: 2, client: new_account("ann") },
+      Token { holder: 3, client: new_account("bo", :manager) },
+    ]
+
+    boss = new_account("cy", :manager)
+    for (change, holder) in changes {
+      path = "/accounts/{holder}/token"
+      reply = if change == :issue { boss.post(path, "") } else { boss.delete(path) }
+      is_done = reply.status() == if change == :issue { 201 } else { 204 }
+      expect is_done or (holder == 1 and reply.status() == 409)
+      for edit token in tokens {
+        if is_done and token.holder == holder { token.is_ended = true }
+      }
+
+      if is_done and change == :issue {
+        tokens.push(Token { holder, client: with_token("holder", reply.text_at("token")) })
+      }
+
+      for token in tokens {
+        expect token.client.get("/models").status() == if token.is_ended { 401 } else { 200 }
+      }
+    }
   })
 }
