@@ -26,6 +26,7 @@
 8. The same records and assumptions give the same recommendation, whichever were entered first.
 9. Changing the assumptions alters no stated date, no quantity and no recorded repair, and no repair
    blocks it.
+10. A token stops working once a reply says that it has been revoked or replaced.
 
 ## Other rules
 

@@ -15,7 +15,8 @@ Postgres 14 or later has to be installed.
 
 That serves http://127.0.0.1:8080 on a development database. Set `DATABASE_URL` to use your own,
 `HOST` and `PORT` to listen elsewhere, and `HOSTS` to the names that it's called by. `ADMIN_TOKEN` is
-the first manager's bearer token. With the same token in another shell (and GNU `date`):
+the bearer token of account 1, the first manager. It can't be revoked, so to end it, change the
+setting and restart. With the same token in another shell (and GNU `date`):
 
     api() { curl -s -X "$1" "127.0.0.1:8080$2" -H "Authorization: Bearer $ADMIN_TOKEN" ${3:+--json "$3"}; echo; }
     on() { date -u -d "$1" '+"%F"'; }
@@ -39,7 +40,7 @@ repeats an `Idempotency-Key` header isn't done twice.
 | Route | Takes or gives |
 |-|-|
 | `GET`, `POST /accounts` **M** | `name`, `role` (`technician` or `manager`) |
-| `POST`, `DELETE /accounts/:id/token` **M** | Issues or revokes the account's token |
+| `POST`, `DELETE /accounts/:id/token` **M** | Issues or revokes the account's token, except account 1's |
 | `GET /models`, `POST` **M** | `name` |
 | `GET /models/:id/parts`, `POST` **M** | `name`, `history_from?`, `assumptions?` |
 | `GET /parts/:id`, `PATCH` **M** | Any of the same |
@@ -90,6 +91,9 @@ a wrong date with `PUT /lots/:id/use-by`.
 Stop every copy of such a build before you start this one, which upgrades the database. An earlier
 build won't start on it again.
 
+If a token was issued to account 1 through the API, the upgrade ends it. Use `ADMIN_TOKEN`, or add
+another manager.
+
 ## How sure it is
 
 **Proved,** for any phones, stock, order, assumptions and failure rates. The claims are in
@@ -134,7 +138,7 @@ less what was fitted or written off.
 - That the forecast, the list of lots and the database give a spare the same last day, including in
   short months, and before and after an order's delivery (src/use_by.tests).
 - That lots follow the assumptions in whatever order things are entered (src/stock_model.tests).
-- The upgrade, who may do what, and races and retries.
+- The upgrades, who may do what, that a revoked token stops working, and races and retries.
 
 test/large_fleet.py, which needs Python and `psql`, plans 20 years for 100,000 phones, where a
 recommendation takes a second or two, and a warning up to five. It then changes the life of 20,000

@@ -1,6 +1,12 @@
 import keys
+import server/db { Schema }
 import server/scenarios { TestClient, anonymous }
-import ./scene { conflict, manager, new_account, test_keys, with_server, with_token }
+import server/test_db
+import ./database
+import ./main
+import ./scene {
+  conflict, database_refuses, manager, new_account, test_keys, with_server, with_token,
+}
 
 with scenarios
 with Keys, keys.KeyChecks = test_keys()
@@ -30,6 +36,18 @@ test "the admin's token isn't said to be revoked or replaced while it still work
     expect conflict(manager().delete("/accounts/1/token")) == "token_is_a_setting"
     expect conflict(manager().post("/accounts/1/token", "")) == "token_is_a_setting"
     expect manager().get("/accounts").status() == 200
+    expect database_refuses("update account set token_hash = 'a' where id = 1")
+  })
+}
+
+const old_tokens: Sql = """
+  update account set token_hash = 'a' where id = 1;
+  insert into account (name, role, token_hash) values ('ann', 'technician', 'b')
+  """
+
+test "the upgrade ends a token that was issued to the admin, and no other" {
+  test_db.run(main.main, database.Migrations.steps[..20], inserts: [old_tokens], () => {
+    expect test_db.rows("select name from account where token_hash is not null") == [["ann"]]
   })
 }
 

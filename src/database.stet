@@ -203,5 +203,14 @@ pub Migrations is db.Schema {
       "old.donor_id is null or (new.donor_id = old.donor_id and new.part_id = old.part_id)",
     ),
     db_rules.on_delete("salvage_stays_on_record", "lot", "old.donor_id is null"),
+    // The admin's only token is ADMIN_TOKEN, so that changing it shuts out whoever had the last
+    // one.
+    db.step(
+      "store_no_admin_token",
+      """
+        update account set token_hash = null where id = 1;
+        alter table account add constraint admin_token_is_a_setting check (id <> 1 or token_hash is null)
+        """,
+    ),
   ]
 }
