@@ -35,7 +35,8 @@ setting and restart. With the same token in another shell (and GNU `date`):
 
 Bodies are JSON, and `?` marks an optional field. Anyone with an account may use a route unless it's
 marked **M**, for managers. A list takes `limit`, and `after` from the last page's `next`. A write that
-repeats an `Idempotency-Key` header isn't done twice.
+repeats an `Idempotency-Key` header within a day isn't done twice, except that issuing a token always
+makes a new one.
 
 | Route | Takes or gives |
 |-|-|
@@ -101,17 +102,17 @@ src/reports.stet, and src/meaning.stet says what their terms mean.
 
 - Every figure of a projection is the one that those call for, from this month to the last planned
   retirement.
-- A spare counts only in months that it's good through, and an order only once it's due. Expected
-  salvage isn't counted on for longer than it will keep. In any run of months, no more repairs are
-  served than there are spares which arrive by its end and haven't expired at its start
-  (src/laws.stet).
+- A spare counts only in months that it's good through, and an order only once it's due, though an
+  overdue one still counts. If a phone retires when planned, its salvage isn't counted on for longer
+  than it will keep. In any run of months, no more repairs are served than there are spares which
+  arrive by its end and haven't expired at its start (src/laws.stet).
 - If some number of packs avoids a shortage, the recommended number does, and no smaller one does.
   If none does, no other number does better than the projection's in any month, and each smaller one
   does worse in some month. A recommendation is refused only if there's no open order or no history.
 - There's a warning just when the order is settled and a shortage is coming, and it has the right
   month and amounts. Retiring the phones that it names ends that part's shortage, except for what
   falls in this month or before the order arrives, which stays as it was. It names none if that's
-  all there is. What it does to other parts isn't proved.
+  all there is. It isn't proved that every phone it names has to go, or what that does to other parts.
 
 Of the failure rates themselves, one thing is proved (src/wear.stet): if a year of age has so little
 history that fewer than three repairs were to be expected, its rate is at least two thirds of the
@@ -141,5 +142,5 @@ less what was fitted or written off.
 - The upgrades, who may do what, that a revoked token stops working, and races and retries.
 
 test/large_fleet.py, which needs Python and `psql`, plans 20 years for 100,000 phones, where a
-recommendation takes a second or two, and a warning up to five. It then changes the life of 20,000
-salvaged lots.
+recommendation takes a second or two, and warnings up to five for each part. It then changes the life
+of 20,000 salvaged lots.

@@ -206,7 +206,7 @@ pub fn warning(fleet: Fleet, known: PartRecords) -> Warning? {
       and warned.shortage.units == plan.shortage_before(awaited, forecast.no_expiry)
   }
 
-  // Following it ends the shortage, and no phone is given up if that wouldn't help.
+  // Following it ends the shortage, and it names no phone if none of that can be avoided.
   claim if result is some(warned) and has_unique_ids(plan.facts.phones) {
     plan.is_mended_by(awaited, warned.retirements)
   }
