@@ -10,6 +10,23 @@
 - **Is the rest of a lot good until a late fitting?** It's assumed so: the day of that fitting is the
   lot's date for every purpose. So another repair can be recorded on or before it, and if it's today,
   the lot is usable until today ends.
+- **Do phones that have outstayed their plan really go this month?** It's assumed so. If 1,000 phones
+  that need five parts a month are a day overdue, five spares bring no warning, however long the phones
+  stay. The alternative is to withhold advice until the plan has been brought up to date.
+- **How long does an overdue order count?** Until it's delivered or changed. One that's a year late is
+  still expected next month, so there's no warning until the shelf can't cover this one. It could be
+  warned of, or dropped after some time.
+- **Should a part with no recorded repairs bring a warning?** It doesn't, even with no spares and the
+  deadline past, since its demand is zero. Only the recommendation says that there's no history.
+- **Should retired phones that haven't been stripped count?** They don't. With 500 of them in a drawer,
+  70 spares may still be recommended. They could count at `salvage_percent`.
+- **Should a warning name as few phones as it can?** It retires them as late as it can. So a shortage
+  of five parts moves 999 of 1,000 phones forward by up to six weeks, where retiring 160 now would do.
+- **Who may undo or override a record?** Nobody can undo a delivery, so a technician who records one by
+  mistake closes the order and ends its recommendations, even before the deadline. Any technician can
+  also give an expired lot a later date. Either could be left to managers.
+- **Are "battery" and "Battery" one part?** They're two, so a model that has both splits its history
+  between them, and a handset can yield both. Names could be compared as serials are.
 
 ## Rules that must always hold
 
