@@ -22,8 +22,10 @@ pub fn choose(take forecast: Forecast, offer: Offer?, packs: Size) -> List<Retir
   queue = in_order_of_retirement(forecast.phones)
   var shelf = Shelf(forecast.months.size), chosen = List<Retirement>()
   for month in 0..forecast.months.size {
-    // The forecast follows the retirements so far, and they have mended each month before this one.
+    // The forecast follows the retirements so far.
     invariant has_followed(before.facts, forecast.facts(), chosen, month)
+
+    // They have mended each month before this one.
     invariant is_mended_until(before, forecast.facts(), packs, chosen, month)
     invariant every later, amount in shelf.lasting {
       amount == Plan { ..before, facts: forecast.facts() }.carried_into(packs, month, later)
