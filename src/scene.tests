@@ -10,6 +10,7 @@ import server/test_db
 import ./access { Role }
 import ./database
 import ./main
+import ./samples { on }
 
 const admin_token: Str = "the admin's token for tests"
 
@@ -123,4 +124,25 @@ pub fn let_days_pass(days: Int) {
 // For a scene in which no time has passed yet.
 pub fn set_today(day: Date) {
   scenarios.move_clock(scenarios.day * time.days_between(Date.of(2027, 3, 1) else never, day))
+}
+
+pub fn set_terms(part_id: Int, deadline: Str, delivery_on: Str) {
+  terms = json.object().text("deadline", deadline).text("delivery_on", delivery_on)
+  expect manager().put("/parts/{part_id}/last-order", terms.int("pack_size", 5).finish()).status()
+    == 200
+}
+
+// Model 1 has just a battery, and one handset, which needs four of them a year until December. The
+// last order is open, for delivery today in packs of 5. The scene is given today's date.
+pub fn with_open_order(scene: fn(Str)) {
+  today = each("2027-01-08", "2027-03-01")
+  with_server(() => {
+    set_today(on(today))
+    added(manager().post("/models", `{"name":"Finch 4"}`))
+    added(manager().post("/models/1/parts", `{"name":"battery"}`))
+    added(add_handset("A", since: "2026-01-09", until: "2027-12-31"))
+    for month in ["03", "06", "09", "12"] { added(fit(1, 1, none, "2026-{month}-01")) }
+    set_terms(1, deadline: "2027-03-01", delivery_on: today)
+    scene(today)
+  })
 }

@@ -1,0 +1,101 @@
+// Advice that rests on stale or missing records has to say so.
+import json
+import keys
+import server/scenarios
+import ./scene {
+  add_handset, added, buy, manager, retire_on, set_terms, test_keys, with_open_order,
+}
+
+with scenarios
+with Keys, keys.KeyChecks = test_keys()
+
+fn cautions_at(path: Str) -> Text { manager().get(path).json_at("cautions") }
+
+fn recommendation_cautions() -> Text {
+  manager().get("/parts/1/recommendation").json_at("projection.cautions")
+}
+
+fn plan_first_handset(day: Str) {
+  change = json.object().int("handset_id", 1).text("retire_on", day).finish()
+  expect manager().patch("/retirement-plan", `{"retirements":[` + change + "]}").status() == 204
+}
+
+fn listed_handsets(query: Str) -> List<Int> {
+  json.parse(manager().get("/handsets?{query}").body)
+    .at("items")
+    .items()
+    .map(handset => { handset.at("id").int() })
+}
+
+const one_overdue: Str = `{"code":"plan_overdue","handsets":1}`
+const order_overdue: Str = `{"code":"order_overdue","part_id":1}`
+
+fn no_history(part_id: Int) -> Text { `{"code":"no_history","part_id":` + "{part_id}}" }
+
+test "a phone that has outstayed its plan brings a caution, and can be found" {
+  with_open_order(today => {
+    added(buy(1, 1, today))
+    plan_first_handset("2027-01-07")
+    added(add_handset("B", until: "2027-01-07"))
+    added(retire_on(2, "2027-01-07"))
+    added(add_handset("C", until: today))
+
+    expect cautions_at("/parts/1/projection") == "[{one_overdue}]"
+    expect recommendation_cautions() == "[{one_overdue}]"
+    expect cautions_at("/models/1/warnings") == "[{one_overdue}]"
+    expect listed_handsets("overdue=true") == [1]
+    expect listed_handsets("overdue=false") == [2, 3]
+    expect listed_handsets("overdue=false&retired=false") == [3]
+    expect listed_handsets("overdue=true&serial=b").is_empty()
+
+    plan_first_handset("2027-12-31")
+    expect cautions_at("/parts/1/projection") == "[]"
+    expect recommendation_cautions() == "[]"
+    expect cautions_at("/models/1/warnings") == "[]"
+  })
+}
+
+test "an overdue order brings a caution wherever a pack of it is counted" {
+  with_open_order(today => {
+    added(buy(1, 1, today))
+    set_terms(1, deadline: "2025-12-01", delivery_on: "2026-01-08")
+    placing = `{"packs":2,"ordered_on":"2025-12-01"}`
+    expect manager().put("/parts/1/last-order/packs", placing).status() == 200
+
+    expect manager().get("/models/1/warnings").json_at("warnings") == "[]"
+    expect cautions_at("/models/1/warnings") == "[{order_overdue}]"
+    expect cautions_at("/parts/1/projection") == "[{order_overdue}]"
+    expect cautions_at("/parts/1/projection?packs=0") == "[]"
+
+    set_terms(1, deadline: "2025-12-01", delivery_on: today)
+    expect cautions_at("/models/1/warnings") == "[]"
+    expect cautions_at("/parts/1/projection") == "[]"
+  })
+}
+
+test "a recommendation's caution goes by the packs that it recommends, and not those on order" {
+  with_open_order(today => {
+    added(buy(1, 1, today))
+    set_terms(1, deadline: "2027-03-01", delivery_on: "2027-01-07")
+    expect recommendation_cautions() == "[{order_overdue}]"
+    expect cautions_at("/parts/1/projection") == "[]"
+
+    expect scene.order_packs(1, 2).status() == 200
+    added(buy(1, 5, today))
+    expect recommendation_cautions() == "[]"
+  })
+}
+
+test "a part with no history brings a caution, after the plan's and in order of id" {
+  with_open_order(today => {
+    plan_first_handset("2027-01-07")
+    added(manager().post("/models/1/parts", `{"name":"screen"}`))
+    added(manager().post("/models/1/parts", `{"name":"camera"}`))
+    set_terms(2, deadline: "2027-03-01", delivery_on: today)
+    expect cautions_at("/models/1/warnings") == "[{one_overdue},{no_history(2)}]"
+    expect cautions_at("/parts/3/projection") == "[{one_overdue},{no_history(3)}]"
+
+    expect manager().patch("/parts/1", `{"history_from":"2026-12-02"}`).status() == 200
+    expect cautions_at("/models/1/warnings") == "[{one_overdue},{no_history(1)},{no_history(2)}]"
+  })
+}
