@@ -150,3 +150,27 @@ pub fn Company.fewest_packs(self, part: Part, needs: [Need]) -> Int {
 
   shortages.find_min_by(shortage => shortage) else panic("some number was tried")
 }
+
+pub data Caution is Json { code: Text, handsets: Int? = none, part_id: Int? = none }
+
+pub fn Company.overdue_phones(self, model_id: Int) -> List<Phone> {
+  @phones.filter(phone => {
+    phone.model_id == model_id and phone.retired_on is none and phone.planned < @today
+  })
+}
+
+// Each part comes with the undelivered packs that its figures count.
+pub fn Company.cautions(self, model_id: Int, parts: [(Part, Int)]) -> List<Caution> {
+  var cautions = List<Caution>()
+  handsets = @overdue_phones(model_id).size
+  if handsets > 0 { cautions.push(Caution { code: "plan_overdue", handsets }) }
+  for (part, packs) in parts {
+    if packs >= 1 and part.order is some(order) and order.delivery_on < @today {
+      cautions.push(Caution { code: "order_overdue", part_id: part.id })
+    }
+
+    if not part.has_history() { cautions.push(Caution { code: "no_history", part_id: part.id }) }
+  }
+
+  cautions
+}

@@ -1,6 +1,5 @@
 // The routes that look ahead. Each reads its records at one moment, and gives its connection back
 // before it computes.
-import json { Json }
 import server/db
 import server/http
 import server/row_ids { Id }
@@ -9,7 +8,7 @@ import ./access { Models, Parts, User }
 import ./catalog
 import ./orders { Packs }
 import ./records { Fleet, PartRecords }
-import ./reports { FailureRates, Projection, Recommendation, Warning }
+import ./reports { FailureRates, Projection, Recommendation, Warnings }
 
 pub fn add_routes(edit router: http.Router<Text>) {
   router.with(http.Options { cpu: 10s }, group => {
@@ -48,15 +47,11 @@ fn show_recommendation(_: User, request: http.Request, id: Id<Parts>) -> Recomme
   request.compute(() => reports.recommendation(fleet, known))
 }
 
-data Warnings is Json { warnings: List<Warning> }
-
 fn show_warnings(_: User, request: http.Request, id: Id<Models>) -> Warnings {
   (fleet, parts) = db.snapshot(tx => {
     model = catalog.find_model(edit tx, id)
     (records.read_fleet(edit tx, model.id), records.read_discontinued_parts(edit tx, model.id))
   })
 
-  request.compute(() => Warnings {
-    warnings: parts.filter_map(known => reports.warning(fleet, known)),
-  })
+  request.compute(() => reports.warnings(fleet, parts))
 }

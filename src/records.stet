@@ -140,3 +140,9 @@ pub spec fn PartRecords.awaited(self) -> LastOrder? {
 }
 
 pub spec fn PartRecords.packs_awaited(self) -> Int { @awaited()?.packs else 0 }
+
+pub spec fn PartRecords.repairs_counted(self) -> Int { @history.repair_ages.size }
+
+pub spec fn Fleet.phones_overdue(self) -> Int {
+  @careers.count(career => career.retired_on is none and career.planned_retirement < @today)
+}

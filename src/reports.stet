@@ -3,6 +3,7 @@ import error
 import json { Json }
 import time { Date, YearMonth }
 import ./bridge
+import ./cautions { Caution }
 import ./early_retirement { Retirement }
 import ./forecast { Assumptions, Forecast }
 import ./meaning { Facts, Plan, calendar_month, has_unique_ids, month_of }
@@ -52,6 +53,7 @@ pub data Projection is Json {
   as_of: Date,
   assumptions: Assumptions,
   packs: Int,
+  cautions: List<Caution>,
   months: List<MonthLine>,
 }
 
@@ -62,6 +64,8 @@ pub fn stock_projection(fleet: Fleet, known: PartRecords, trial_packs: Size?) ->
   claim if succeeds {
     result.packs == (trial_packs else known.packs_awaited()) and shows(result, plan)
   }
+
+  claim if succeeds { is_candid(result, fleet, known) }
 
   if trial_packs is not none and known.undelivered_order() is none { fail no_offer() }
   packs = trial_packs else known.packs_on_order()
@@ -101,7 +105,7 @@ fn tabulate(ahead: Forecast, packs: Int, balances: [Balance]) -> Projection {
     })
   }
 
-  Projection { as_of: ahead.today, assumptions: ahead.assumptions, packs, months }
+  Projection { as_of: ahead.today, assumptions: ahead.assumptions, packs, cautions: [], months }
 }
 
 // If no number of packs avoids a shortage, `packs` and `quantity` are none. The projection then has
@@ -121,6 +125,7 @@ pub fn recommendation(fleet: Fleet, known: PartRecords) -> Recommendation {
   claim succeeds
     == (known.awaited() is some(terms) and fleet.today <= terms.deadline and known.has_history())
   claim if succeeds { shows(result.projection, plan) }
+  claim if succeeds { is_candid(result.projection, fleet, known) }
   claim if succeeds {
     is_first_shortage(result.first_shortage, plan, result.projection.packs)
   }
@@ -188,8 +193,22 @@ pub data Warning is Json {
   retirements: List<Retirement>,
 }
 
+pub data Warnings is Json { warnings: List<Warning>, cautions: List<Caution> }
+
+// A part that isn't warned of still has its cautions, since silence is advice too.
+pub fn warnings(fleet: Fleet, parts: [PartRecords]) -> Warnings {
+  claim every caution: Caution {
+    result.cautions.has(caution)
+      == (caution.is_true_of_plan(fleet) or any known in parts {
+        caution.is_true_of_part(fleet.today, known, known.packs_awaited())
+      })
+  }
+
+  Warnings { warnings: parts.filter_map(known => warning(fleet, known)), cautions: [] }
+}
+
 // Until the last order is settled, a shortage calls for a purchase and not for a warning.
-pub fn warning(fleet: Fleet, known: PartRecords) -> Warning? {
+fn warning(fleet: Fleet, known: PartRecords) -> Warning? {
   spec plan = known.plan(fleet, known.rates(fleet))
   spec awaited = known.packs_awaited()
   spec is_settled = known.order is some(terms)
@@ -252,6 +271,15 @@ spec fn shows(shown: Projection, plan: Plan) -> Bool {
         and line.used.units == facts.demand(month) - plan.shortage(packs, month)
         and line.left.units == plan.available(packs, month) - line.used.units
     }
+}
+
+// It has each caution that applies, and no other.
+spec fn is_candid(shown: Projection, fleet: Fleet, known: PartRecords) -> Bool {
+  every caution: Caution {
+    shown.cautions.has(caution)
+      == (caution.is_true_of_plan(fleet)
+        or caution.is_true_of_part(fleet.today, known, shown.packs))
+  }
 }
 
 spec fn is_fleet_of(line: MonthLine, facts: Facts, month: Int) -> Bool {

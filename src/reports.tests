@@ -27,6 +27,10 @@ fn lines_in(projection: json.Node) -> List<Line> {
   })
 }
 
+fn cautions_in(reply: json.Node) -> List<plain_plan.Caution> {
+  reply.at("cautions").decode<List<plain_plan.Caution>>()
+}
+
 fn check_rates(company: Company, part: Part) {
   reply = json.parse(manager().get("/parts/{part.id}/failure-rates").body)
   years = reply.at("rates").items().map(year => plain_plan.Year {
@@ -43,10 +47,14 @@ fn check_projection(company: Company, part: Part, needs: [Need]) {
   expect reply.at("as_of").text() == "{company.today}"
   expect reply.at("packs").int() == part.packs_to_come()
   expect lines_in(reply.root()) == company.project(part, needs, part.packs_to_come())
+  expect cautions_in(reply.root())
+    == company.cautions(part.model_id, [(part, part.packs_to_come())])
 
   trial = manager().get("/parts/{part.id}/projection?packs=5")
   if part.order is some(order) and not order.has_come {
-    expect lines_in(json.parse(trial.body).root()) == company.project(part, needs, 5)
+    tried = json.parse(trial.body)
+    expect lines_in(tried.root()) == company.project(part, needs, 5)
+    expect cautions_in(tried.root()) == company.cautions(part.model_id, [(part, 5)])
   } else {
     expect conflict(trial) == "no_offer"
   }
@@ -75,6 +83,7 @@ fn check_recommendation(company: Company, part: Part, needs: [Need]) {
   lines = company.project(part, needs, packs)
   expect reply.at("projection").at("packs").int() == packs
   expect lines_in(reply.at("projection")) == lines
+  expect cautions_in(reply.at("projection")) == company.cautions(part.model_id, [(part, packs)])
   expect reply.at("first_shortage").opt_text() == first_short_month(lines)
   if first_short_month(lines) is none {
     expect reply.at("packs").int() == packs
@@ -151,8 +160,16 @@ fn check_retirements(company: Company, part: Part, retirements: [Retirement], un
 
 // Returns the retirements that each of the model's warnings asks for.
 fn check_warnings(company: Company, model_id: Int) -> List<List<Retirement>> {
-  warnings =
-    json.decode<List<Warning>>(manager().get("/models/{model_id}/warnings").json_at("warnings"))
+  reply = json.parse(manager().get("/models/{model_id}/warnings").body)
+  discontinued = company.parts.filter(part => part.model_id == model_id and part.order is not none)
+  expect cautions_in(reply.root())
+    == company.cautions(model_id, discontinued.map(part => (part, part.packs_to_come())))
+
+  listed = json.parse(manager().get("/handsets?overdue=true&model_id={model_id}&limit=200").body)
+  expect listed.at("items").items().map(handset => handset.at("id").int())
+    == company.overdue_phones(model_id).map(phone => phone.id)
+
+  warnings = reply.at("warnings").decode<List<Warning>>()
   short_parts = company.parts.filter(part => {
     part.model_id == model_id
       and part.is_settled(company.today)
