@@ -10,14 +10,6 @@
 - **Is the rest of a lot good until a late fitting?** It's assumed so: the day of that fitting is the
   lot's date for every purpose. So another repair can be recorded on or before it, and if it's today,
   the lot is usable until today ends.
-- **Do phones that have outstayed their plan really go this month?** It's assumed so. If 1,000 phones
-  that need five parts a month are a day overdue, five spares bring no warning, however long the phones
-  stay. The alternative is to withhold advice until the plan has been brought up to date.
-- **How long does an overdue order count?** Until it's delivered or changed. One that's a year late is
-  still expected next month, so there's no warning until the shelf can't cover this one. It could be
-  warned of, or dropped after some time.
-- **Should a part with no recorded repairs bring a warning?** It doesn't, even with no spares and the
-  deadline past, since its demand is zero. Only the recommendation says that there's no history.
 - **Should retired phones that haven't been stripped count?** They don't. With 500 of them in a drawer,
   70 spares may still be recommended. They could count at `salvage_percent`.
 - **Should a warning name as few phones as it can?** It retires them as late as it can. So a shortage
@@ -44,6 +36,7 @@
 9. Changing the assumptions alters no stated date, no quantity and no recorded repair, and no repair
    blocks it.
 10. A token stops working once a reply says that it has been revoked or replaced.
+11. Advice never rests on an overdue phone, an overdue order or missing history without saying so.
 
 ## Other rules
 
@@ -85,7 +78,8 @@ The projection:
   A shortage of any size counts, and isn't carried into the next month.
 - The spares that expire first are used first. A spare counts in a month only if it's there and good
   for all that's left of that month. An overdue order counts from next month, and ages from the day
-  that it was due.
+  that it was due. It has its caution whenever the projection has a pack, even if every phone retires
+  before next month.
 - A phone that has outstayed its plan is taken to retire at the end of this month.
 - Salvage is expected in the month after a planned retirement, and is taken to age from the first day
   of the retirement's month. So it may gain a month once it's recorded. Once a phone has retired,

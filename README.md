@@ -46,7 +46,7 @@ makes a new one.
 | `GET /models/:id/parts`, `POST` **M** | `name`, `history_from?`, `assumptions?` |
 | `GET /parts/:id`, `PATCH` **M** | Any of the same |
 | `POST /handsets` **M** | `model_id`, `serial`, `in_service_on`, `planned_retirement` |
-| `GET /handsets` | Filters by `model_id`, `serial` or `retired` |
+| `GET /handsets` | Filters by `model_id`, `serial`, `retired` or `overdue` |
 | `GET /handsets/:id`, `DELETE` **M** | Only one with no repairs or salvage can be deleted |
 | `PATCH /retirement-plan` **M** | `retirements`: a list of `handset_id`, `retire_on`, `instead_of?` |
 | `POST /handsets/:id/retirement`, `DELETE` **M** | `retired_on?` |
@@ -60,9 +60,9 @@ makes a new one.
 | `PUT /parts/:id/last-order/packs` **M** | `packs`, `ordered_on?` |
 | `POST /parts/:id/last-order/delivery` | What arrived, as for a lot |
 | `GET /parts/:id/failure-rates` | Gives repairs per handset-year, for each year of age |
-| `GET /parts/:id/projection` | Gives each month's demand and stock. `?packs=3` tries another order |
+| `GET /parts/:id/projection` | Gives each month's demand and stock, and `cautions`. `?packs=3` tries another order |
 | `GET /parts/:id/recommendation` | Gives `packs`, `quantity` and their `projection` |
-| `GET /models/:id/warnings` | Gives each part that will run short, with `retirements` to send to the plan |
+| `GET /models/:id/warnings` | Gives each part that will run short, with `retirements` to send to the plan, and `cautions` |
 
 If no order avoids a shortage, the recommendation's `packs` is null, `first_shortage` says when it
 comes, and `projection.packs` is the fewest that do all that buying can.
@@ -80,6 +80,21 @@ A lot's `use_by` never moves with the assumptions if somebody stated it, on rece
 the lot. Every other lot's date follows the part's current assumptions, and is null if they give it
 no life. Recorded repairs stand, so if a spare was fitted after the date that the assumptions give,
 its lot's date is the day of its latest fitting.
+
+## Cautions
+
+Every projection, including a recommendation's, and the warnings reply have a list, `cautions`. Each
+names records that can't settle what will happen. The figures still go by those records, so **don't
+take "0 packs" or "no warnings" as an all-clear until the list is empty.**
+
+| `code` | Meaning | What to do |
+|-|-|-|
+| `plan_overdue` | That many `handsets` of the model haven't retired, and were planned to before today. The figures have them go at the end of this month | List them with `GET /handsets?model_id=1&overdue=true`. Record the retirement of those that have gone, and give the rest their real dates with `PATCH /retirement-plan` |
+| `order_overdue` | The figures count undelivered packs of `part_id` that were due before today, and expect them next month | If they've come, record the delivery. If they're late, give the new `delivery_on` with `PUT /parts/:id/last-order`. If they'll never come, set `packs` to 0, with an `ordered_on` no later than the deadline. `?packs=0` shows the projection without them |
+| `no_history` | No recorded repair counts toward the rates of `part_id`, so its demand is zero | Record its past repairs, with a null `lot_id`, and check that `history_from` doesn't leave them all out. If it really has never failed, judge its stock yourself |
+
+The plan's caution comes first, and then each part's by id, in the table's order. The warnings reply
+covers every part that has a last order, whether or not it's warned of.
 
 ## Upgrading
 
@@ -113,6 +128,8 @@ src/reports.stet, and src/meaning.stet says what their terms mean.
   month and amounts. Retiring the phones that it names ends that part's shortage, except for what
   falls in this month or before the order arrives, which stays as it was. It names none if that's
   all there is. It isn't proved that every phone it names has to go, or what that does to other parts.
+- A projection, a recommendation's projection and the warnings reply each have every caution that
+  applies, with the right count or part, and no other (src/cautions.stet).
 
 Of the failure rates themselves, one thing is proved (src/wear.stet): if a year of age has so little
 history that fewer than three repairs were to be expected, its rate is at least two thirds of the
@@ -132,7 +149,8 @@ less what was fitted or written off.
 
 - Reading the records, deriving the failure rates and writing the JSON. For made-up companies of up
   to 60 phones, the planning routes are compared with a plain model that goes a day at a time
-  (src/reports.tests).
+  (src/reports.tests). That covers which repairs count as history, which parts the warnings reply
+  covers, the order of the cautions and that none is repeated, and the list of overdue phones.
 - On those companies, that the plan accepts a warning's retirements, that following one part's after
   another comes to an end, that the phones due soonest go first, and that no more go once a month is
   covered.

@@ -8,13 +8,35 @@ pub data OverduePlan { handsets: Int }
 pub data AboutPart { part_id: Int }
 pub Caution is Json { tag = :member("code") }
 
+pub fn about_plan(fleet: Fleet) -> List<Caution> {
+  claim every caution: Caution { result.has(caution) == caution.is_true_of_plan(fleet) }
+
+  handsets = fleet.in_service().count(phone => phone.retire_on < fleet.today)
+  if handsets > 0 { [:plan_overdue(OverduePlan { handsets })] } else { [] }
+}
+
+// For figures that count that many `packs` of the part's last order.
+pub fn about_part(today: Date, known: PartRecords, packs: Int) -> List<Caution> {
+  claim every caution: Caution {
+    result.has(caution) == caution.is_true_of_part(today, known, packs)
+  }
+
+  part = AboutPart { part_id: known.part.id.value }
+  var found = List<Caution>()
+  if packs > 0 and known.undelivered_order() is some(order) and order.delivery_on < today {
+    found.push(:order_overdue(part))
+  }
+
+  if not known.has_history() { found.push(:no_history(part)) }
+  found
+}
+
 // ## What the claims mean
 
 pub spec fn Caution.is_true_of_plan(self, fleet: Fleet) -> Bool {
   self is :plan_overdue(plan) and plan.handsets > 0 and plan.handsets == fleet.phones_overdue()
 }
 
-// The figures count that many `packs` of the part's last order.
 pub spec fn Caution.is_true_of_part(self, today: Date, known: PartRecords, packs: Int) -> Bool {
   match self {
     :plan_overdue(_) => false

@@ -73,6 +73,19 @@ test "an overdue order brings a caution wherever a pack of it is counted" {
   })
 }
 
+test "an order that will never come can be set to no packs after its deadline" {
+  with_open_order(_ => {
+    set_terms(1, deadline: "2025-12-01", delivery_on: "2026-01-08")
+    for packs in [2, 0] {
+      placing = json.object().int("packs", packs).text("ordered_on", "2025-12-01").finish()
+      expect manager().put("/parts/1/last-order/packs", placing).status() == 200
+    }
+
+    expect cautions_at("/models/1/warnings") == "[]"
+    expect manager().get("/models/1/warnings").int_at("warnings.0.retirements.size") == 1
+  })
+}
+
 test "a recommendation's caution goes by the packs that it recommends, and not those on order" {
   with_open_order(today => {
     added(buy(1, 1, today))

@@ -67,13 +67,22 @@ type Serial = Text
   where 1 <= it.size <= 64 and it.bytes.all(byte => byte.is_letter() or byte.is_digit()),
     "must have 1 to 64 letters and digits"
 
-data Filter is http.Query { model_id: Int? = none, serial: Serial? = none, retired: Bool? = none }
+data Filter is http.Query {
+  model_id: Int? = none,
+  serial: Serial? = none,
+  retired: Bool? = none,
+  overdue: Bool? = none,
+}
 
 fn list_handsets(_: User, filter: Filter, paging: Paging) -> Page<Handset> {
   var rows = access.handsets()
   if filter.model_id is some(model_id) { rows = rows.where("model_id = {model_id}") }
   if filter.serial is some(serial) { rows = rows.where("serial = {serial.upper_ascii()}") }
   if filter.retired is some(retired) { rows = rows.where("(retired_on is not null) = {retired}") }
+  if filter.overdue is some(overdue) {
+    rows = rows.where("(retired_on is null and planned_retirement < {inputs.today()}) = {overdue}")
+  }
+
   db.page<Handset>(rows, "id", paging.page())
 }
 

@@ -169,7 +169,9 @@ pub fn Company.cautions(self, model_id: Int, parts: [(Part, Int)]) -> List<Cauti
       cautions.push(Caution { code: "order_overdue", part_id: part.id })
     }
 
-    if not part.has_history() { cautions.push(Caution { code: "no_history", part_id: part.id }) }
+    if not part.has_history() {
+      cautions.push(Caution { code: "no_history", part_id: part.id })
+    }
   }
 
   cautions

@@ -72,17 +72,27 @@ pub fn stock_projection(fleet: Fleet, known: PartRecords, trial_packs: Size?) ->
   ahead = known.forecast(fleet)
   outlook = ahead.outlook(known.offer(ahead))
   proof bridge.figures_agree(outlook, plan, packs)
-  tabulate(ahead, packs, project(outlook, packs))
+  tabulate(ahead, packs, project(outlook, packs), cautions_for(fleet, known, packs))
 }
 
 fn no_offer() -> error.Error {
   error.conflict("The part has no last order to come.", code: "no_offer")
 }
 
-fn tabulate(ahead: Forecast, packs: Int, balances: [Balance]) -> Projection {
+fn cautions_for(fleet: Fleet, known: PartRecords, packs: Int) -> List<Caution> {
+  cautions.about_plan(fleet) + cautions.about_part(fleet.today, known, packs)
+}
+
+fn tabulate(
+  ahead: Forecast,
+  packs: Int,
+  balances: [Balance],
+  take noted: List<Caution>,
+) -> Projection {
   claim result.as_of == ahead.today
     and result.assumptions == ahead.assumptions
     and result.packs == packs
+    and result.cautions == noted
   claim result.months.size == balances.size
   claim every month in 0..balances.size {
     is_line_of(result.months[month], ahead.facts(), month, balances[month])
@@ -105,7 +115,7 @@ fn tabulate(ahead: Forecast, packs: Int, balances: [Balance]) -> Projection {
     })
   }
 
-  Projection { as_of: ahead.today, assumptions: ahead.assumptions, packs, cautions: [], months }
+  Projection { as_of: ahead.today, assumptions: ahead.assumptions, packs, cautions: noted, months }
 }
 
 // If no number of packs avoids a shortage, `packs` and `quantity` are none. The projection then has
@@ -167,7 +177,12 @@ pub fn recommendation(fleet: Fleet, known: PartRecords) -> Recommendation {
     packs,
     quantity: packs.map(count => count * order.pack_size),
     first_shortage: first_shortage(ahead, sized.balances),
-    projection: tabulate(ahead, sized.packs, sized.balances),
+    projection: tabulate(
+      ahead,
+      sized.packs,
+      sized.balances,
+      cautions_for(fleet, known, sized.packs),
+    ),
   }
 }
 
@@ -204,7 +219,11 @@ pub fn warnings(fleet: Fleet, parts: [PartRecords]) -> Warnings {
       })
   }
 
-  Warnings { warnings: parts.filter_map(known => warning(fleet, known)), cautions: [] }
+  Warnings {
+    warnings: parts.filter_map(known => warning(fleet, known)),
+    cautions: cautions.about_plan(fleet)
+      + parts.flat_map(known => cautions.about_part(fleet.today, known, known.packs_on_order())),
+  }
 }
 
 // Until the last order is settled, a shortage calls for a purchase and not for a warning.
