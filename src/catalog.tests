@@ -1,6 +1,14 @@
+import json
 import keys
-import server/scenarios
-import ./scene { bad_field, conflict, manager, test_keys, with_catalog }
+import sql
+import server/db { Schema }
+import server/scenarios { Reply }
+import server/test_db
+import ./database
+import ./main
+import ./scene {
+  add_handset, added, bad_field, conflict, fit, manager, test_keys, with_catalog, with_open_order,
+}
 
 with scenarios
 with Keys, keys.KeyChecks = test_keys()
@@ -26,5 +34,62 @@ test "changing one assumption keeps the others" {
     too_many = manager().patch("/parts/2", `{"assumptions":{"salvage_percent":101}}`)
     expect bad_field(too_many) == "assumptions.salvage_percent"
     expect bad_field(manager().patch("/parts/2", `{"history_from":"2027-03-02"}`)) == "history_from"
+  })
+}
+
+// ## Names that differ only in how they're typed
+
+fn named(name: Str) -> Text { json.object().text("name", name).finish() }
+fn add_named(path: Str, name: Str) -> Reply { manager().post(path, named(name)) }
+fn rename(part_id: Int, name: Str) -> Reply { manager().patch("/parts/{part_id}", named(name)) }
+
+fn names_at(path: Str) -> List<Text> {
+  json.parse(manager().get(path).body).at("items").items().map(item => item.at("name").text())
+}
+
+test "a name is taken whatever its case or spacing, and is shown as it was typed" {
+  with_open_order(_ => {
+    for name in ["Écran", "back glass"] { added(add_named("/models/1/parts", name)) }
+    for name in ["Battery", " battery ", "écran", "back  glass"] {
+      expect conflict(add_named("/models/1/parts", name)) == "name_taken"
+    }
+
+    expect conflict(rename(2, "BATTERY")) == "name_taken"
+    expect rename(1, "Battery").text_at("name") == "Battery"
+    expect names_at("/models/1/parts") == ["Battery", "Écran", "back glass"]
+
+    expect conflict(add_named("/models", "finch 4 ")) == "name_taken"
+    other = add_named("/models", "Finch 5").int_at("id")
+    added(add_named("/models/{other}/parts", "battery"))
+  })
+}
+
+// As they were saved when names were compared exactly.
+const old_pairs: Sql = """
+  insert into model (name) values ('Finch 4'), ('finch 4');
+  insert into part (model_id, name, salvage_percent, margin_percent)
+  values (1, 'battery', 0, 0), (1, 'Battery', 0, 0)
+  """
+
+test "pairs of names that were saved earlier stay, and keep working" {
+  test_db.run(main.main, database.Migrations.steps[..21], inserts: [old_pairs], () => {
+    expect names_at("/models") == ["Finch 4", "finch 4"]
+    expect names_at("/models/1/parts") == ["battery", "Battery"]
+
+    added(add_handset("A"))
+    for at, name in ["battery", "Battery"] {
+      part = manager().patch("/parts/{at + 1}", `{"assumptions":{"shelf_life_months":18}}`)
+      expect part.int_at("assumptions.shelf_life_months") == 18
+      added(fit(1, at + 1, none))
+
+      // A client may send a part back whole, with the name that it already has.
+      expect rename(at + 1, name).status() == 200
+    }
+
+    expect conflict(add_named("/models/1/parts", "BATTERY")) == "name_taken"
+    expect conflict(add_named("/models", "FINCH 4")) == "name_taken"
+    expect conflict(rename(2, "BATTERY")) == "name_taken"
+    expect rename(2, "old battery").status() == 200
+    expect conflict(rename(2, "Battery")) == "name_taken"
   })
 }
