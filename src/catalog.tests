@@ -1,13 +1,16 @@
 import json
 import keys
 import sql
+import tasks
+import unicode
 import server/db { Schema }
 import server/scenarios { Reply }
 import server/test_db
 import ./database
 import ./main
 import ./scene {
-  add_handset, added, bad_field, conflict, fit, manager, test_keys, with_catalog, with_open_order,
+  add_handset, added, bad_field, conflict, fit, manager, retire_on, salvage_from, test_keys,
+  with_catalog, with_open_order,
 }
 
 with scenarios
@@ -91,5 +94,110 @@ test "pairs of names that were saved earlier stay, and keep working" {
     expect conflict(rename(2, "BATTERY")) == "name_taken"
     expect rename(2, "old battery").status() == 200
     expect conflict(rename(2, "Battery")) == "name_taken"
+  })
+}
+
+// Each is a name of its own, so an accent, or a space between words, still counts.
+table Thing  | lower: Str      | upper: Str {
+  back_glass | "back glass"    | "BACK GLASS"
+  backglass  | "backglass"     | "BACKGLASS"
+  screen     | "écran tactile" | "ÉCRAN TACTILE"
+  unaccented | "ecran tactile" | "ECRAN TACTILE"
+  bumper     | "stoß leiste"   | "STOSS LEISTE"
+  greek      | "πίσω φακός"    | "ΠΊΣΩ ΦΑΚΌΣ"
+}
+
+table Gap  | text: Str {
+  single   | " "
+  repeated | "   "
+  tab      | "\t"
+  no_break | "\u{a0} "
+}
+
+data Typed {
+  thing: Thing,
+  is_upper: Bool,
+  has_loose_accents: Bool,
+  before: Gap?,
+  between: Gap,
+  after: Gap?,
+}
+
+fn Typed.text(self) -> Text {
+  cased = if @is_upper { @thing.upper } else { @thing.lower }
+  letters = if @has_loose_accents { unicode.nfd(cased) } else { copy cased }
+  "{@before?.text else ""}{letters.replace(" ", @between.text)}{@after?.text else ""}"
+}
+
+type Pick = Int where 0 <= it <= 5
+type Naming = add_model(Typed) | add_part(Typed) | rename_part(Pick, Typed)
+type Namings = List<Naming> where it.size <= 16
+
+// Adds it to `saved` too, unless that already has the same thing.
+fn try_adding(path: Str, edit saved: List<Typed>, name: Typed) {
+  reply = add_named(path, name.text())
+  if saved.any(other => other.thing == name.thing) {
+    expect conflict(reply) == "name_taken"
+  } else {
+    added(reply)
+    saved.push(name)
+  }
+}
+
+test "a handset yields each thing once, however its model's parts are named and renamed" (
+  first_model: Typed,
+  first_part: Typed,
+  namings: Namings,
+) {
+  scene.with_server(() => {
+    var models = List<Typed>(), parts = List<Typed>()
+    try_adding("/models", edit models, first_model)
+    try_adding("/models/1/parts", edit parts, first_part)
+    for naming in namings {
+      match naming {
+        :add_model(name) => try_adding("/models", edit models, name)
+        :add_part(name) => try_adding("/models/1/parts", edit parts, name)
+        :rename_part(pick, name) => {
+          at = pick % parts.size
+          reply = rename(manager().get("/models/1/parts").int_at("items.{at}.id"), name.text())
+          if name.thing != parts[at].thing and parts.any(other => other.thing == name.thing) {
+            expect conflict(reply) == "name_taken"
+          } else {
+            expect reply.status() == 200
+            parts[at] = name
+          }
+        }
+      }
+    }
+
+    expect names_at("/models") == models.map(name => name.text())
+    expect names_at("/models/1/parts") == parts.map(name => name.text())
+
+    added(add_handset("A"))
+    added(retire_on(1, "2027-03-01"))
+    var yielded = Set<Thing>()
+    for at, part in json.parse(manager().get("/models/1/parts").body).at("items").items() {
+      added(salvage_from(1, part.at("id").int()))
+      expect yielded.add(parts[at].thing)
+    }
+  })
+}
+
+test "when several managers claim a name at once, only one gets it" {
+  spellings = ["back glass", "Back Glass", "BACK  GLASS", " back glass"]
+  with_catalog(() => {
+    models = tasks.map(spellings, name => add_named("/models", name))
+    parts = tasks.map_index(4, turn => {
+      if turn < 2 {
+        rename(turn + 1, spellings[turn])
+      } else {
+        add_named("/models/1/parts", spellings[turn])
+      }
+    })
+
+    for replies in [models, parts] {
+      refusals = replies.filter(reply => reply.status() >= 300).map(reply => conflict(reply))
+      expect refusals == ["name_taken", "name_taken", "name_taken"]
+    }
   })
 }
