@@ -17,12 +17,11 @@
 - **Who may undo or override a record?** Nobody can undo a delivery, so a technician who records one by
   mistake closes the order and ends its recommendations, even before the deadline. Any technician can
   also give an expired lot a later date. Either could be left to managers.
-- **Are "battery" and "Battery" one part?** They're two, so a model that has both splits its history
-  between them, and a handset can yield both. Names could be compared as serials are.
 
 ## Rules that must always hold
 
-1. A handset gives up each of its parts at most once.
+1. A handset gives up each of its parts at most once, whatever case or spacing a new part's name is
+   typed in.
 2. Nothing is salvaged from a handset until it has been retired.
 3. An expired spare is never fitted, and never counts toward a future repair, whenever its shelf life
    was entered.
@@ -47,6 +46,10 @@ Records:
   never in the future.
 - A handset has one of each of its model's parts. It's in service on its first and last days.
 - A serial has only letters and digits, and its case is ignored.
+- In a name, a tab or a no-break space counts as a space, and "ß" is "ss" in another case. Accents count,
+  so "ecran" and "écran" are two names.
+- Changing only the case or spacing of a part's name is a renaming, so it's refused for either of a pair
+  that an earlier build saved.
 - A retirement can't be undone once a part has been salvaged.
 - An order can be changed through its deadline, until it's delivered. It's delivered once, and any
   later shipment is an ordinary lot.

@@ -64,6 +64,10 @@ makes a new one.
 | `GET /parts/:id/recommendation` | Gives `packs`, `quantity` and their `projection` |
 | `GET /models/:id/warnings` | Gives each part that will run short, with `retirements` to send to the plan, and `cautions` |
 
+No two models may have the same name, nor any two parts of one model, ignoring case, spaces at the ends
+and repeated spaces. Such a name gets 409 `name_taken`. Names are shown as they were typed. Pairs that
+were already saved are the exception (see Upgrading).
+
 If no order avoids a shortage, the recommendation's `packs` is null, `first_shortage` says when it
 comes, and `projection.packs` is the fewest that do all that buying can.
 
@@ -109,6 +113,11 @@ build won't start on it again.
 
 If a token was issued to account 1 through the API, the upgrade ends it. Use `ADMIN_TOKEN`, or add
 another manager.
+
+Earlier builds compared names exactly, so a model may have both "battery" and "Battery". Such pairs of
+parts or models stay, and keep working. **They're still two parts:** each has its own history, stock and
+order, and one handset can yield both. Nothing merges them, so pick one to use, and rename the other,
+say to "old battery". A model can't be renamed.
 
 ## How sure it is
 
@@ -157,6 +166,8 @@ less what was fitted or written off.
 - That the forecast, the list of lots and the database give a spare the same last day, including in
   short months, and before and after an order's delivery (src/use_by.tests).
 - That lots follow the assumptions in whatever order things are entered (src/stock_model.tests).
+- That a name is refused if it's another's in a different case or spacing, so that a handset can't yield
+  one part under two spellings (src/catalog.tests). The routes check that, and the database doesn't.
 - The upgrades, who may do what, that a revoked token stops working, and races and retries.
 
 test/large_fleet.py, which needs Python and `psql`, plans 20 years for 100,000 phones, where a

@@ -3,8 +3,10 @@ import error
 import format { Flat }
 import json { Json }
 import sql { Row }
+import unicode
 import server/db { Page, Tx }
 import server/http { Created }
+import server/row
 import server/row_ids { Id }
 import server/verbs { Verbs }
 import ./access { Manager, Models, Parts, User }
@@ -20,6 +22,15 @@ pub fn add_routes(edit router: http.Router<Text>) {
   router.change("PATCH /parts/:id", change_part)
 }
 
+// Two names are the same if they differ only in case or spacing. This isn't left to the database,
+// since what its `lower` does to an accented letter depends on its locale.
+fn name_key(name: Str) -> Text { unicode.name_key(unicode.words(name).join(" ")) }
+
+fn is_taken(name: Str, others: [Text]) -> Bool {
+  key = name_key(name)
+  others.any(other => name_key(other) == key)
+}
+
 pub data Model is Json, Row { id: Id<Models>, name: Text }
 data NewModel is Json { name: Name }
 
@@ -32,11 +43,13 @@ fn list_models(_: User, paging: Paging) -> Page<Model> {
 }
 
 fn add_model(manager: Manager, edit tx: Tx, new: NewModel) -> Created<Model> {
-  added = tx.execute_one<Model>("""
-    insert into {access.models_to_change(manager)} (name) values ({new.name})
-    on conflict (name) do nothing returning *
-    """)
-  Created(added else fail error.conflict("A model has that name.", code: "name_taken"))
+  if is_taken(new.name, tx.all<Text>("select name from {access.models()}")) {
+    fail error.conflict("A model has that name.", code: "name_taken")
+  }
+
+  Created(row.required(tx.execute_one<Model>("""
+    insert into {access.models_to_change(manager)} (name) values ({new.name}) returning *
+    """)))
 }
 
 // Repairs of the part have been recorded since `history_from`, or with none, from the start.
@@ -66,19 +79,29 @@ fn list_parts(_: User, edit tx: Tx, id: Id<Models>, paging: Paging) -> Page<Part
   tx.page<Part>(access.parts().where("model_id = {model.id}"), "id", paging.page())
 }
 
+// A handset yields each part once, so a part that got in under two spellings could be taken twice.
+fn check_part_name(edit tx: Tx, model_id: Id<Models>, name: Str, except: Id<Parts>? = none) {
+  others = tx.all<Text>("""
+    select name from {access.parts()} where model_id = {model_id} and id is distinct from {except}
+    """)
+  if is_taken(name, others) {
+    fail error.conflict("The model has a part of that name.", code: "name_taken")
+  }
+}
+
 fn add_part(manager: Manager, edit tx: Tx, id: Id<Models>, new: PartDetails) -> Created<Part> {
   model = find_model(edit tx, id)
   _ = inputs.past_day("history_from", new.history_from)
+  check_part_name(edit tx, model.id, new.name)
   Assumptions { shelf_life_months, salvage_life_months, salvage_percent, margin_percent } =
     new.assumptions
-  added = tx.execute_one<Part>("""
+  Created(row.required(tx.execute_one<Part>("""
     insert into {access.parts_to_change(manager)} (model_id, name, history_from,
       shelf_life_months, salvage_life_months, salvage_percent, margin_percent)
     values ({model.id}, {new.name}, {new.history_from},
       {shelf_life_months}, {salvage_life_months}, {salvage_percent}, {margin_percent})
-    on conflict (model_id, name) do nothing returning *
-    """)
-  Created(added else fail error.conflict("The model has a part of that name.", code: "name_taken"))
+    returning *
+    """)))
 }
 
 fn change_part(
@@ -90,6 +113,12 @@ fn change_part(
   part = find_part(edit tx, id)
   details = patch.applied_to(part.details.value)
   _ = inputs.past_day("history_from", details.history_from)
+
+  // Only a new name is checked, since an earlier build may have saved two that are the same.
+  if details.name != part.name() {
+    check_part_name(edit tx, part.model_id, details.name, except: id)
+  }
+
   changed = Part { id, model_id: part.model_id, details: Flat(details) }
   tx.save(access.parts_to_change(manager), part, changed)
   changed

@@ -23,7 +23,7 @@ test "a model lists its own parts, and names aren't repeated" {
     expect manager().get("/models/9/parts").status() == 404
     expect conflict(manager().post("/models", `{"name":"Finch"}`)) == "name_taken"
     expect conflict(manager().post("/models/1/parts", `{"name":"screen"}`)) == "name_taken"
-    expect manager().patch("/parts/2", `{"name":"screen"}`).status() == 409
+    expect conflict(manager().patch("/parts/2", `{"name":"screen"}`)) == "name_taken"
   })
 }
 
@@ -184,7 +184,10 @@ test "a handset yields each thing once, however its model's parts are named and 
 }
 
 test "when several managers claim a name at once, only one gets it" {
-  spellings = ["back glass", "Back Glass", "BACK  GLASS", " back glass"]
+  is_typed_alike = each(false, true)
+  spellings = ["back glass", "Back Glass", "BACK  GLASS", " back glass"].map(
+    name => if is_typed_alike { "back glass" } else { name }
+  )
   with_catalog(() => {
     models = tasks.map(spellings, name => add_named("/models", name))
     parts = tasks.map_index(4, turn => {
