@@ -1,9 +1,10 @@
+import json
 import keys
 import tasks
-import server/scenarios
+import server/scenarios { Reply }
 import ./scene {
-  bad_field, conflict, discontinue, let_days_pass, manager, order_packs, take_delivery, test_keys,
-  with_catalog,
+  added, bad_field, conflict, discontinue, fit, let_days_pass, manager, new_account, order_packs,
+  take_delivery, test_keys, with_catalog, with_open_order,
 }
 
 with scenarios
@@ -38,5 +39,71 @@ test "an order is delivered once, even if two people record it at once" {
     expect manager().get("/parts/2/last-order").int_at("lot_id") == lots.int_at("items.0.id")
     expect conflict(order_packs(2, 4)) == "already_delivered"
     expect conflict(discontinue(2, 10)) == "already_delivered"
+  })
+}
+
+// ## Undoing a delivery
+
+const delivery: Str = "/parts/1/last-order/delivery"
+
+fn undo() -> Reply { manager().delete(delivery) }
+
+fn remaining_in_lots() -> List<Int> {
+  json.parse(manager().get("/parts/1/lots").body)
+    .at("items")
+    .items()
+    .map(lot => lot.at("remaining").int())
+}
+
+test "a manager can undo a mistaken delivery, and the order is then as it was" {
+  with_open_order(_ => {
+    ann = new_account("ann")
+    awaited = order_packs(1, 2).body
+    added(ann.post(delivery, `{"quantity":10}`))
+    expect ann.post("/lots/1/write-offs", `{"quantity":3}`).status() == 200
+    expect ann.delete(delivery).status() == 403
+    expect undo().status() == 204
+
+    expect remaining_in_lots().is_empty()
+    order = manager().get("/parts/1/last-order")
+    expect order.int_at("packs") == 2
+      and order.json_at("lot_id") == "null"
+      and order.body == awaited
+    expect manager().get("/parts/1/recommendation").int_at("packs") == 1
+    expect conflict(undo()) == "not_delivered"
+
+    expect order_packs(1, 1).status() == 200
+    added(take_delivery(1, 5))
+    expect remaining_in_lots() == [5]
+  })
+}
+
+test "a delivery can't be undone while a repair has one of its spares" {
+  with_open_order(today => {
+    expect order_packs(1, 2).status() == 200
+    added(take_delivery(1, 10))
+    repair = fit(1, 1, 1, today).int_at("id")
+    expect conflict(undo()) == "lot_in_use"
+    expect remaining_in_lots() == [9]
+    expect manager().delete("/repairs/{repair}").status() == 204
+    expect undo().status() == 204
+  })
+}
+
+test "an undo takes only the order's own lot, and doesn't extend the deadline" {
+  with_catalog(() => {
+    expect undo().status() == 404
+    _ = discontinue(1, 5)
+    _ = order_packs(1, 2)
+    added(scene.add_handset("A"))
+    added(scene.buy(1, 3))
+    added(fit(1, 1, 1))
+    added(take_delivery(1, 10))
+
+    let_days_pass(15)
+    expect undo().status() == 204
+    expect remaining_in_lots() == [2]
+    expect conflict(order_packs(1, 1)) == "too_late"
+    added(take_delivery(1, 10))
   })
 }
