@@ -212,5 +212,11 @@ pub Migrations is db.Schema {
         alter table account add constraint admin_token_is_a_setting check (id <> 1 or token_hash is null)
         """,
     ),
+    // An order that let go of a lot which stayed would be counted both as awaited and as stock.
+    db_rules.on_update(
+      "order_is_counted_once",
+      "last_order",
+      "new.lot_id = old.lot_id or not exists (select 1 from lot where id = old.lot_id)",
+    ),
   ]
 }

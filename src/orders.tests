@@ -3,8 +3,8 @@ import keys
 import tasks
 import server/scenarios { Reply }
 import ./scene {
-  added, bad_field, conflict, discontinue, fit, let_days_pass, manager, new_account, order_packs,
-  take_delivery, test_keys, with_catalog, with_open_order,
+  added, bad_field, conflict, database_refuses, discontinue, fit, let_days_pass, manager,
+  new_account, order_packs, take_delivery, test_keys, with_catalog, with_open_order,
 }
 
 with scenarios
@@ -105,5 +105,20 @@ test "an undo takes only the order's own lot, and doesn't extend the deadline" {
     expect remaining_in_lots() == [2]
     expect conflict(order_packs(1, 1)) == "too_late"
     added(take_delivery(1, 10))
+  })
+}
+
+test "the database doesn't let a delivered order be counted twice, or not at all" {
+  with_catalog(() => {
+    _ = discontinue(1, 5)
+    _ = order_packs(1, 2)
+    added(take_delivery(1, 10))
+    added(scene.buy(1, 3))
+    expect database_refuses("update last_order set lot_id = null")
+    expect database_refuses("update last_order set lot_id = 2")
+    expect database_refuses("delete from lot where id = 1")
+    expect not database_refuses(
+      "with awaited as (update last_order set lot_id = null) delete from lot where id = 1"
+    )
   })
 }
