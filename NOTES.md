@@ -14,9 +14,8 @@
   70 spares may still be recommended. They could count at `salvage_percent`.
 - **Should a warning name as few phones as it can?** It retires them as late as it can. So a shortage
   of five parts moves 999 of 1,000 phones forward by up to six weeks, where retiring 160 now would do.
-- **Who may undo or override a record?** Nobody can undo a delivery, so a technician who records one by
-  mistake closes the order and ends its recommendations, even before the deadline. Any technician can
-  also give an expired lot a later date. Either could be left to managers.
+- **Who may override a lot's date?** Any technician can give an expired lot a later date. That could be
+  left to managers.
 
 ## Rules that must always hold
 
@@ -30,12 +29,14 @@
 5. No spare is used twice: the stock is what came in, less what was fitted or written off.
 6. Once the order is settled, a coming shortage is warned of, and retiring the phones that the
    warning names prevents it, unless it falls in this month or before the order arrives.
-7. Only a manager changes the retirement plan, the assumptions or the order.
+7. Only a manager changes the retirement plan, the assumptions or the order, or undoes a delivery.
 8. The same records and assumptions give the same recommendation, whichever were entered first.
 9. Changing the assumptions alters no stated date, no quantity and no recorded repair, and no repair
    blocks it.
 10. A token stops working once a reply says that it has been revoked or replaced.
 11. Advice never rests on an overdue phone, an overdue order or missing history without saying so.
+12. The last order is counted once, either as awaited or as its lot, even when an undo races a repair or
+    a delivery.
 
 ## Other rules
 
@@ -51,8 +52,9 @@ Records:
 - Changing only the case or spacing of a part's name is a renaming, so it's refused for either of a pair
   that an earlier build saved.
 - A retirement can't be undone once a part has been salvaged.
-- An order can be changed through its deadline, until it's delivered. It's delivered once, and any
-  later shipment is an ordinary lot.
+- An order can be changed through its deadline, until it's delivered. It has one delivery at a time,
+  and any later shipment is an ordinary lot.
+- A delivery can be undone after the deadline too. For a part with no last order, an undo gets 404.
 - A change to the plan is made wholly or not at all, and is refused if an `instead_of` is out of date.
 - Dates are in 1980 to 2199, a plan ends within 20 years of this one, and a lot or an order has at
   most a million spares.

@@ -58,7 +58,7 @@ makes a new one.
 | `PUT /lots/:id/use-by` | `use_by` |
 | `GET /parts/:id/last-order`, `PUT` **M** | The supplier's `deadline`, `delivery_on` and `pack_size` |
 | `PUT /parts/:id/last-order/packs` **M** | `packs`, `ordered_on?` |
-| `POST /parts/:id/last-order/delivery` | What arrived, as for a lot |
+| `POST /parts/:id/last-order/delivery`, `DELETE` **M** | What arrived, as for a lot. Deleting undoes a mistaken one |
 | `GET /parts/:id/failure-rates` | Gives repairs per handset-year, for each year of age |
 | `GET /parts/:id/projection` | Gives each month's demand and stock, and `cautions`. `?packs=3` tries another order |
 | `GET /parts/:id/recommendation` | Gives `packs`, `quantity` and their `projection` |
@@ -70,6 +70,11 @@ were already saved are the exception (see Upgrading).
 
 If no order avoids a shortage, the recommendation's `packs` is null, `first_shortage` says when it
 comes, and `projection.packs` is the fewest that do all that buying can.
+
+Undoing a delivery removes its lot, with any write-offs. The order is awaited again with the same terms
+and packs, can be changed through its deadline, and can be delivered again. An undo gets 409
+`not_delivered` if there's nothing to undo, and `lot_in_use` while a recorded repair has a spare from
+that lot.
 
 Set a part's `history_from` if its repairs have only been recorded since some date. Its `assumptions`:
 
@@ -151,8 +156,8 @@ time.
 **Checked by the database on every write** (src/database.stet): a handset yields each part at most
 once, and only after it has been retired, and that record can't be deleted or moved; no repair is
 added that's later than its lot's use-by date, and none from stock is moved to another lot or a
-later day; no date is stated that's earlier than a repair; and each lot's stock is what came in,
-less what was fitted or written off.
+later day; no date is stated that's earlier than a repair; each lot's stock is what came in,
+less what was fitted or written off; and a delivered order is awaited again only if its lot is gone.
 
 **Only tested:**
 
@@ -168,6 +173,8 @@ less what was fitted or written off.
 - That lots follow the assumptions in whatever order things are entered (src/stock_model.tests).
 - That a name is refused if it's another's in a different case or spacing, so that a handset can't yield
   one part under two spellings (src/catalog.tests). The routes check that, and the database doesn't.
+- That a projection counts the last order once, as awaited or as its lot, when any two of ordering,
+  delivering, undoing, fitting and writing off happen at once (src/order_model.tests).
 - The upgrades, who may do what, that a revoked token stops working, and races and retries.
 
 test/large_fleet.py, which needs Python and `psql`, plans 20 years for 100,000 phones, where a

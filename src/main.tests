@@ -19,7 +19,8 @@ fn register(boss: TestClient, model_id: Int, serial: Str) -> Int {
   boss.post("/handsets", phone.finish()).int_at("id")
 }
 
-// Takes a part from its first repair to a last order that's too small.
+// Takes a part from its first repair to a last order that's too small. Another's has been
+// delivered.
 fn set_up_team(name: Str) -> Customer {
   (boss, technician) = (new_account("{name} boss", :manager), new_account(name))
   named = json.object().text("name", name).finish()
@@ -39,9 +40,14 @@ fn set_up_team(name: Str) -> Customer {
   added(technician.post("/handsets/{donor}/retirement", `{"retired_on":"2027-03-01"}`))
   added(technician.post("/handsets/{donor}/salvage", json.object().int("part_id", part).finish()))
 
+  delivered = boss.post("/models/{model}/parts", `{"name":"delivered"}`).int_at("id")
   terms = `{"deadline":"2027-03-15","delivery_on":"2027-04-01","pack_size":2}`
-  expect boss.put("/parts/{part}/last-order", terms).status() == 200
-  expect boss.put("/parts/{part}/last-order/packs", `{"packs":1}`).status() == 200
+  for id in [part, delivered] {
+    expect boss.put("/parts/{id}/last-order", terms).status() == 200
+    expect boss.put("/parts/{id}/last-order/packs", `{"packs":1}`).status() == 200
+  }
+
+  added(technician.post("/parts/{delivered}/last-order/delivery", `{"quantity":2}`))
 
   for list in ["/repairs", "/parts/{part}/lots"] {
     _ = boss.get("{list}?after={boss.get("{list}?limit=1").text_at("next")}")
@@ -49,6 +55,7 @@ fn set_up_team(name: Str) -> Customer {
 
   Customer {
     people: [boss, technician],
+    refused: [(technician, "DELETE /parts/:id/last-order/delivery")],
     never_changes: [
       ([technician], "select id, role, token_hash::text from account"),
       ([technician], "select * from model"),

@@ -18,6 +18,7 @@ pub fn add_routes(edit router: http.Router<Text>) {
   router.change("PUT /parts/:id/last-order", set_terms)
   router.change("PUT /parts/:id/last-order/packs", place)
   router.change("POST /parts/:id/last-order/delivery", deliver)
+  router.change("DELETE /parts/:id/last-order/delivery", undo_delivery)
 }
 
 pub type Packs = Int where 0 <= it <= 1_000_000
@@ -104,4 +105,13 @@ fn deliver(user: User, edit tx: Tx, id: Id<Parts>, arrived: NewLot) -> Created<L
   lot = stock.receive(user, edit tx, part, arrived)
   access.mark_delivered(user, edit tx, id, lot.id)
   Created(lot)
+}
+
+// For one that was recorded by mistake. The order is awaited again, with its terms and packs.
+fn undo_delivery(manager: Manager, edit tx: Tx, id: Id<Parts>) {
+  order = error.found(find(edit tx, id))
+  lot_id = order.lot_id
+    else fail error.conflict("The last order hasn't been delivered.", code: "not_delivered")
+  tx.save(access.orders_to_change(manager), order, LastOrder { ..order, lot_id: none })
+  stock.remove_lot(manager, edit tx, lot_id)
 }

@@ -8,7 +8,7 @@ import server/http { Created }
 import server/row
 import server/row_ids { Id }
 import server/verbs { Verbs }
-import ./access { Handsets, Lots, Parts, User }
+import ./access { Handsets, Lots, Manager, Parts, User }
 import ./catalog { Part }
 import ./handsets
 import ./inputs { Day, Paging, Quantity }
@@ -90,6 +90,17 @@ pub fn receive(user: User, edit tx: Tx, part: Part, new: NewLot) -> Lot {
     returning id
     """))
   find_lot(edit tx, id)
+}
+
+// Its write-offs go with it. Fails while a recorded repair has one of its spares.
+pub fn remove_lot(manager: Manager, edit tx: Tx, id: Id<Lots>) {
+  if tx.one<Int>("select id from {access.repairs()} where lot_id = {id} limit 1") is not none {
+    fail error.conflict("A repair has a spare from that lot.", code: "lot_in_use")
+  }
+
+  tx.must_change(
+    "delete from {access.lots_to_change(http.caller_of_staff(manager))} where id = {id}"
+  )
 }
 
 data NewSalvage is Json { part_id: Id<Parts>, salvaged_on: Day? = none }
