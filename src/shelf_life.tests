@@ -4,12 +4,13 @@ import keys
 import sql
 import tasks
 import server/db { Schema }
-import server/scenarios
+import server/scenarios { TestClient }
 import server/test_db
 import ./database
 import ./main
 import ./scene {
-  add_handset, added, buy, conflict, fit, manager, retire_on, salvage_from, test_keys, with_catalog,
+  add_handset, added, buy, conflict, fit, manager, new_account, retire_on, salvage_from, test_keys,
+  with_catalog, with_open_order,
 }
 
 with scenarios
@@ -62,8 +63,8 @@ test "dead batteries don't count, whenever their shelf life was entered" {
   })
 }
 
-fn correct(lot_id: Int, day: Str) -> Int {
-  manager().put("/lots/{lot_id}/use-by", json.object().text("use_by", day).finish()).status()
+fn correct(lot_id: Int, day: Str, caller: TestClient = manager()) -> Int {
+  caller.put("/lots/{lot_id}/use-by", json.object().text("use_by", day).finish()).status()
 }
 
 test "a stated date never moves, and the rest follow as the shelf life is cut, raised or cleared" {
@@ -92,6 +93,26 @@ test "correcting a lot to the date that it already has states that date" {
     expect correct(1, "2028-08-31") == 200
     set_shelf_life(6)
     expect use_by_dates() == ["2028-08-31"]
+  })
+}
+
+test "only a manager can give a lot a later date, whether the one it has is stated or assumed" {
+  with_open_order(_ => {
+    ann = new_account("ann")
+    dead = `{"quantity":50,"received_on":"2024-04-13","use_by":"2025-10-13"}`
+    added(manager().post("/parts/1/lots", dead))
+    for day in ["2199-01-01", "2025-10-14"] { expect correct(1, day, ann) == 403 }
+    expect use_by_dates() == ["2025-10-13"]
+    expect manager().get("/parts/1/recommendation").int_at("packs") == 1
+    for day in ["2025-10-13", "2025-09-01"] { expect correct(1, day, ann) == 200 }
+    expect correct(1, "2028-01-01") == 200
+
+    for _ in 0..2 { added(buy(1, 5, "2026-08-31")) }
+    expect correct(2, "2030-01-01", ann) == 200
+    set_shelf_life(6)
+    expect correct(3, "2027-03-01", ann) == 403
+    expect use_by_dates() == ["2028-01-01", "2030-01-01", "2027-02-28"]
+    expect correct(4, "2027-03-01", ann) == 404
   })
 }
 
