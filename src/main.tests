@@ -32,6 +32,8 @@ fn set_up_team(name: Str) -> Customer {
   moves = [phone, donor].map(id => `{"retire_on":"2027-12-31","handset_id":` + "{id}}")
   expect boss.patch("/retirement-plan", `{"retirements":[` + moves.join(",") + "]}").status() == 204
 
+  expired = `{"quantity":2,"received_on":"2024-04-13","use_by":"2025-10-13"}`
+  dead = technician.post("/parts/{part}/lots", expired).int_at("id")
   lot = technician.post("/parts/{part}/lots", `{"quantity":3}`).int_at("id")
   for _ in 0..2 {
     added(technician.post("/handsets/{phone}/repairs", repair_body(part, lot)))
@@ -62,11 +64,12 @@ fn set_up_team(name: Str) -> Customer {
       ([technician], "select * from part"),
       ([technician], "select id, planned_retirement from handset"),
       ([technician], "select part_id, deadline, delivery_on, pack_size, packs from last_order"),
+      ([technician], "select id from lot where id = {dead} and stated_use_by <= '2025-10-13'"),
     ],
   }
 }
 
-test "no route lets a technician change the plan, the assumptions or the order" {
+test "no route lets a technician change the plan, the assumptions or the order, or revive a lot" {
   set_time_limit(5m)
   access_test.run(with_server, set_up_team, [:shared("/*")], read_rows: test_db.rows)
 }

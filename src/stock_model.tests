@@ -3,11 +3,12 @@
 import json { Json }
 import keys
 import time { Date }
-import server/scenarios
-import ./samples { on }
+import server/scenarios { TestClient }
+import ./access { Role }
+import ./samples { next_day, on }
 import ./scene {
-  add_handset, added, conflict, discontinue, fit, manager, order_packs, retire_on, salvage_from,
-  take_delivery, test_keys, with_catalog,
+  add_handset, added, conflict, discontinue, fit, manager, new_account, order_packs, retire_on,
+  salvage_from, take_delivery, test_keys, with_catalog,
 }
 
 with scenarios
@@ -43,7 +44,7 @@ type Arrival = bought(Day, Life) | delivered(Day, Life) | salvaged(Day, Day)
 type Step =
   | assume(Life, Life)
   | receive(Arrival)
-  | correct(Pick, Day)
+  | correct(Role, Pick, Day)
   | write_off(Pick)
   | fit(Pick, Day)
   | remove_repair(Pick)
@@ -130,8 +131,20 @@ fn Model.fit(edit self, at: Int, day: Date) {
   }
 }
 
+fn Model.correct(edit self, caller: TestClient, role: Role, at: Int, day: Date) {
+  reply = caller.put("/lots/{at + 1}/use-by", json.object().text("use_by", "{day}").finish())
+  if role == :technician and day > (@use_by(at) else day) {
+    expect reply.status() == 403
+  } else if @repairs.any(repair => repair.lot == at and repair.day > day) {
+    expect reply.status() == 409
+  } else {
+    expect reply.status() == 200
+    @lots[at].stated = day
+  }
+}
+
 // Takes the step on part 1 of the service too.
-fn Model.apply(edit self, step: Step) {
+fn Model.apply(edit self, step: Step, technician: TestClient) {
   match step {
     :assume(shelf_life, salvage_life) => {
       @shelf_life = shelf_life
@@ -139,13 +152,9 @@ fn Model.apply(edit self, step: Step) {
       expect manager().patch("/parts/1", @part_body("screen")).status() == 200
     }
     :receive(arrival) => @receive(arrival)
-    :correct(pick, day) => {
-      at = pick % @lots.size
-      reply =
-        manager().put("/lots/{at + 1}/use-by", json.object().text("use_by", day.text).finish())
-      is_too_early = @repairs.any(repair => repair.lot == at and repair.day > day.date())
-      expect reply.status() == if is_too_early { 409 } else { 200 }
-      if not is_too_early { @lots[at].stated = day.date() }
+    :correct(role, pick, day) => {
+      caller = if role == :manager { manager() } else { technician }
+      @correct(caller, role, pick % @lots.size, day.date())
     }
     :write_off(pick) => {
       at = pick % @lots.size
@@ -189,6 +198,13 @@ fn Model.check_lists(self) {
 
   expect json.decode<List<ListedRepair>>(manager().get("/repairs?handset_id=1").json_at("items"))
     == repairs
+}
+
+fn check_no_lot_lasts_longer(before: [ListedLot]) {
+  after = listed_lots("")
+  for at, lot in before {
+    if lot.use_by is some(was) { expect after[at].use_by is some(now) and now <= was }
+  }
 }
 
 // Gives the part some history, and an order that's small enough to be warned of.
@@ -248,12 +264,27 @@ test "the stock and the advice go by what was entered, and not by its order" (
     var model = Model {}
     model.receive(:bought(bought_on, :endless))
     model.receive(:salvaged(retired_on, :august))
+    technician = new_account("ann")
     for step in steps {
-      model.apply(step)
+      before = listed_lots("")
+      model.apply(step, technician)
       model.check_lists()
+
+      // Nothing that a technician may do makes a spare keep longer.
+      if step is not (:assume(_, _) | :correct(:manager, _, _)) {
+        check_no_lot_lasts_longer(before)
+      }
     }
 
     twin = model.add_twin()
     expect advice(1) == advice(twin)
+
+    // However a lot came by its date, that's the latest that a technician can give it.
+    for at in 0..model.lots.size {
+      day = model.use_by(at) else Day.today.date()
+      for tried in [next_day(day), day] { model.correct(technician, :technician, at, tried) }
+    }
+
+    model.check_lists()
   })
 }
