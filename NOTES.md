@@ -14,8 +14,6 @@
   70 spares may still be recommended. They could count at `salvage_percent`.
 - **Should a warning name as few phones as it can?** It retires them as late as it can. So a shortage
   of five parts moves 999 of 1,000 phones forward by up to six weeks, where retiring 160 now would do.
-- **Who may override a lot's date?** Any technician can give an expired lot a later date. That could be
-  left to managers.
 
 ## Rules that must always hold
 
@@ -37,6 +35,7 @@
 11. Advice never rests on an overdue phone, an overdue order or missing history without saying so.
 12. The last order is counted once, either as awaited or as its lot, even when an undo races a repair or
     a delivery.
+13. Only a manager gives a lot a later date than it has, whether that's stated or assumed.
 
 ## Other rules
 

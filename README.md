@@ -55,7 +55,7 @@ makes a new one.
 | `GET /repairs`, `DELETE /repairs/:id` | Filters by `handset_id` or `part_id`. Deleting puts the spare back |
 | `GET`, `POST /parts/:id/lots` | `quantity`, `received_on?`, `use_by?`. Filters by `usable` |
 | `POST /lots/:id/write-offs` | `quantity` |
-| `PUT /lots/:id/use-by` | `use_by` |
+| `PUT /lots/:id/use-by` | `use_by`. **M** if it's later than the date that the lot has |
 | `GET /parts/:id/last-order`, `PUT` **M** | The supplier's `deadline`, `delivery_on` and `pack_size` |
 | `PUT /parts/:id/last-order/packs` **M** | `packs`, `ordered_on?` |
 | `POST /parts/:id/last-order/delivery`, `DELETE` **M** | What arrived, as for a lot. Deleting undoes a mistaken one |
@@ -89,6 +89,9 @@ A lot's `use_by` never moves with the assumptions if somebody stated it, on rece
 the lot. Every other lot's date follows the part's current assumptions, and is null if they give it
 no life. Recorded repairs stand, so if a spare was fitted after the date that the assumptions give,
 its lot's date is the day of its latest fitting.
+
+Only a manager may correct a lot to a later date than it has, whether that's stated or assumed. A
+technician gets 403, but may give the same date or an earlier one, or date a lot that has none.
 
 ## Cautions
 
@@ -175,7 +178,7 @@ less what was fitted or written off; and a delivered order is awaited again only
   one part under two spellings (src/catalog.tests). The routes check that, and the database doesn't.
 - That a projection counts the last order once, as awaited or as its lot, when any two of ordering,
   delivering, undoing, fitting and writing off happen at once (src/order_model.tests).
-- The upgrades, who may do what, that a revoked token stops working, and races and retries.
+- The upgrades, who may do what (including who may give a lot a later date), that a revoked token stops working, and races and retries.
 
 test/large_fleet.py, which needs Python and `psql`, plans 20 years for 100,000 phones, where a
 recommendation takes a second or two, and warnings up to five for each part. It then changes the life

@@ -1,13 +1,14 @@
 // Who is calling, and which rows they may reach. A statement takes each table from one of these
 // functions, and those that allow a write ask for the caller who may make it.
 
+import error
 import json { Json }
 import keys
 import sql { Row }
 import time { Date }
 import server/auth
 import server/db { Tx }
-import server/http { SignedIn, Staff }
+import server/http { MaybeStaff, SignedIn, Staff }
 import server/row_ids { Id }
 import server/tables
 
@@ -16,6 +17,7 @@ import server/tables
 // Anyone with an account. A manager can do all that a technician can.
 pub type User = SignedIn<Text>
 pub type Manager = Staff<Text>
+pub type MaybeManager = MaybeStaff<Text>  // For a route where a manager may do more.
 
 // In order of rank, since the library knows a role by its number.
 pub type Role = technician | manager
@@ -117,6 +119,16 @@ pub Lots is row_ids.Table {
 
 pub fn lots() -> sql.Rows<Lots> { Lots.rows().read_only() }
 pub fn lots_to_change(_: User) -> Writable<Lots> { Lots.rows() }
+
+// A later date could bring dead spares back into the stock, so only a manager may give one.
+// `current` is the lot's date now, whether that's stated or assumed.
+pub fn state_use_by(caller: MaybeManager, edit tx: Tx, id: Id<Lots>, current: Date?, day: Date) {
+  if caller.staff is none and current is some(last_day) and day > last_day {
+    fail error.forbidden("Only a manager may give a lot a later date.")
+  }
+
+  tx.must_change("update {Lots.rows()} set stated_use_by = {day} where id = {id}")
+}
 
 pub type Repairs {}
 Repairs is tables.Shared { name = "repair" }

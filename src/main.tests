@@ -31,6 +31,8 @@ fn set_up_team(name: Str) -> Customer {
 
   moves = [phone, donor].map(id => `{"retire_on":"2027-12-31","handset_id":` + "{id}}")
   expect boss.patch("/retirement-plan", `{"retirements":[` + moves.join(",") + "]}").status() == 204
+  kept = `{"retire_on":"2027-12-31","instead_of":"2027-12-31","handset_id":` + "{phone}}"
+  expect boss.patch("/retirement-plan", `{"retirements":[` + kept + "]}").status() == 204
 
   expired = `{"quantity":2,"received_on":"2024-04-13","use_by":"2025-10-13"}`
   dead = technician.post("/parts/{part}/lots", expired).int_at("id")

@@ -116,6 +116,20 @@ test "only a manager can give a lot a later date, whether the one it has is stat
   })
 }
 
+test "a technician's correction can't undo an earlier date that a manager gives at the same time" {
+  turns = each([0, 1], [1, 0])
+  with_handset(() => {
+    ann = new_account("ann")
+    added(buy(1, 5, "2026-08-31"))
+    statuses = tasks.map(turns, turn => {
+      if turn == 0 { correct(1, "2026-12-31") } else { correct(1, "2030-01-01", ann) }
+    })
+
+    expect statuses[turns[0]] == 200
+    expect use_by_dates() == ["2026-12-31"]
+  })
+}
+
 test "salvage ages from the retirement, by the salvage life or else the shelf life" {
   with_handset(() => {
     added(add_handset("B"))

@@ -8,7 +8,7 @@ import server/http { Created }
 import server/row
 import server/row_ids { Id }
 import server/verbs { Verbs }
-import ./access { Handsets, Lots, Manager, Parts, User }
+import ./access { Handsets, Lots, Manager, MaybeManager, Parts, User }
 import ./catalog { Part }
 import ./handsets
 import ./inputs { Day, Paging, Quantity }
@@ -171,9 +171,8 @@ fn write_off(user: User, edit tx: Tx, id: Id<Lots>, lost: WriteOff) -> Lot {
 
 data UseBy is Json { use_by: Day }
 
-fn correct_use_by(user: User, edit tx: Tx, id: Id<Lots>, new: UseBy) -> Lot {
-  tx.must_change(
-    "update {access.lots_to_change(user)} set stated_use_by = {new.use_by} where id = {id}"
-  )
+fn correct_use_by(caller: MaybeManager, edit tx: Tx, id: Id<Lots>, new: UseBy) -> Lot {
+  lot = find_lot(edit tx, id)
+  access.state_use_by(caller, edit tx, id, lot.use_by, new.use_by)
   find_lot(edit tx, id)
 }
