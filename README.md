@@ -182,4 +182,4 @@ less what was fitted or written off; and a delivered order is awaited again only
 
 test/large_fleet.py, which needs Python and `psql`, plans 20 years for 100,000 phones, where a
 recommendation takes a second or two, and warnings up to five for each part. It then changes the life
-of 20,000 salvaged lots.
+of 20,000 salvaged lots, makes the plan and the order overdue, and undoes a delivery.

@@ -98,11 +98,33 @@ def check_redating():
     assert call("GET", "/parts/1/lots?usable=false")["items"] == []
 
 
+def check_stale_records():
+    """Makes the order and most phones overdue, and then delivers the order and undoes that."""
+    yesterday = str(TODAY - datetime.timedelta(days=1))
+    run_sql(f"""
+        update handset set planned_retirement = '{yesterday}' where in_service_on < '{TODAY}';
+        update handset set planned_retirement = date '{TODAY}' + 60 where in_service_on = '{TODAY}';
+        update last_order set delivery_on = '{yesterday}'""")
+    new = HANDSETS // 3650  # These entered service today.
+    stale = [
+        {"code": "plan_overdue", "handsets": HANDSETS - new},
+        {"code": "order_overdue", "part_id": 1},
+    ]
+    assert call("GET", "/models/1/warnings")["cautions"] == stale
+    assert len(call("GET", "/handsets?overdue=false&retired=false&limit=200")["items"]) == new
+
+    call("POST", "/parts/1/last-order/delivery", {"quantity": 1_000_000})
+    assert call("GET", "/parts/1/projection")["cautions"] == stale[:1]
+    call("DELETE", "/parts/1/last-order/delivery")
+    assert call("GET", "/parts/1/projection")["cautions"] == stale
+
+
 server = subprocess.Popen([os.environ["PROGRAM"]], env={**os.environ, "ADMIN_TOKEN": TOKEN})
 try:
     wait_until_up()
     check()
     check_redating()
+    check_stale_records()
 finally:
     server.terminate()
     server.wait()
