@@ -2,18 +2,12 @@
 
 ## Open questions
 
-- **How much history should it take to lower a failure rate?** It's assumed to be enough to expect ten
-  repairs, and a rise takes only 30 handset-years. Either way the oldest age on record sets the rate for
-  all later ones, and it usually has the least history. So luck can still move an order by a third or
-  more, and wear that hasn't begun isn't foreseen. A larger number would be steadier, and would buy more
-  of a part whose failures really are falling.
-- **Is the rest of a lot good until a late fitting?** It's assumed so: the day of that fitting is the
-  lot's date for every purpose. So another repair can be recorded on or before it, and if it's today,
-  the lot is usable until today ends.
-- **Should retired phones that haven't been stripped count?** They don't. With 500 of them in a drawer,
-  70 spares may still be recommended. They could count at `salvage_percent`.
-- **Should a warning name as few phones as it can?** It retires them as late as it can. So a shortage
-  of five parts moves 999 of 1,000 phones forward by up to six weeks, where retiring 160 now would do.
+- **Should a technician's date outlast a shorter shelf life?** It does, since every correction states the
+  date. A technician who dates an undated lot 2199, or confirms a lot's assumed date, takes that lot out
+  of reach of a shelf life that's entered or cut later. A technician can also give a new lot any date.
+  Such dates could be capped by the shelf life.
+- **Should a part's old name stay taken?** It doesn't. If "battery" is renamed "old battery" and a new
+  "battery" is added, a handset that yielded the first can yield the second.
 
 ## Rules that must always hold
 
@@ -61,6 +55,9 @@ Records:
 Use-by dates:
 
 - A spare may be fitted on its use-by date.
+- If a spare was fitted after its lot's assumed date, the day of that fitting is the lot's date for every
+  purpose. So another repair can be recorded on or before it, and if it's today, the lot is usable until
+  today ends.
 - A life that ends in a month too short for its day ends on that month's last day.
 - Correcting a lot states its date, even if that's the date it had. It's refused if a spare was fitted
   after it. A stated date can be corrected again, but not withdrawn.
@@ -74,6 +71,8 @@ Failure rates:
 - If a year's own rate is lower than the one that it would be topped up at, it also needs enough
   history to expect ten repairs at that rate, and is topped up to that. So a quiet spell lowers a rate
   only slowly.
+- The oldest age on record usually has the least history. So luck can still move an order by a third or
+  more, and wear that hasn't begun isn't foreseen.
 - There's no recommendation until some repair of the part has been recorded.
 
 The projection:
@@ -87,12 +86,13 @@ The projection:
 - A phone that has outstayed its plan is taken to retire at the end of this month.
 - Salvage is expected in the month after a planned retirement, and is taken to age from the first day
   of the retirement's month. So it may gain a month once it's recorded. Once a phone has retired,
-  only what's recorded as salvaged from it counts.
+  only what's recorded as salvaged from it counts, so one that hasn't been stripped counts for
+  nothing.
 - A recommendation sizes the whole order, in place of any packs that are already on order.
 
 Warnings:
 
 - They start once the packs have been decided or the deadline has passed.
-- Phones go at the end of the month before a shortage, beginning with those that were due to go
-  soonest. That may not be the fewest phones possible.
+- Phones go as late as they can, at the end of the month before a shortage, beginning with those that
+  were due to go soonest. That may be far more phones than if some went sooner.
 - Each part is advised on by itself, so ask again after changing the plan.
