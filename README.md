@@ -146,7 +146,7 @@ src/reports.stet, and src/meaning.stet says what their terms mean.
   falls in this month or before the order arrives, which stays as it was. It names none if that's
   all there is. It isn't proved that every phone it names has to go, or what that does to other parts.
 - A projection, a recommendation's projection and the warnings reply each have every caution that
-  applies, with the right count or part, and no other (src/cautions.stet).
+  applies, with the right count or part, and no other. src/cautions.stet says when each applies.
 
 Of the failure rates themselves, one thing is proved (src/wear.stet): if a year of age has so little
 history that fewer than three repairs were to be expected, its rate is at least two thirds of the
@@ -159,8 +159,8 @@ time.
 **Checked by the database on every write** (src/database.stet): a handset yields each part at most
 once, and only after it has been retired, and that record can't be deleted or moved; no repair is
 added that's later than its lot's use-by date, and none from stock is moved to another lot or a
-later day; no date is stated that's earlier than a repair; each lot's stock is what came in,
-less what was fitted or written off; and a delivered order is awaited again only if its lot is gone.
+later day; no date is stated that's earlier than a repair; each lot's stock is what came in, less
+what was fitted or written off; and a delivered order is awaited again only if its lot is gone.
 
 **Only tested:**
 
@@ -178,7 +178,8 @@ less what was fitted or written off; and a delivered order is awaited again only
   one part under two spellings (src/catalog.tests). The routes check that, and the database doesn't.
 - That a projection counts the last order once, as awaited or as its lot, when any two of ordering,
   delivering, undoing, fitting and writing off happen at once (src/order_model.tests).
-- The upgrades, who may do what (including who may give a lot a later date), that a revoked token stops working, and races and retries.
+- The upgrades, who may do what (including who may give a lot a later date), that a revoked token
+  stops working, and races and retries.
 
 test/large_fleet.py, which needs Python and `psql`, plans 20 years for 100,000 phones, where a
 recommendation takes a second or two, and warnings up to five for each part. It then changes the life
