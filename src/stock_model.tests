@@ -178,7 +178,7 @@ fn listed_lots(query: Str) -> List<ListedLot> {
   json.decode<List<ListedLot>>(manager().get("/parts/1/lots{query}").json_at("items"))
 }
 
-fn Model.check_lists(self) {
+fn Model.check_lots(self) {
   lots = List.filled_by(@lots.size, at => ListedLot {
     id: at + 1,
     use_by: @use_by(at),
@@ -189,7 +189,9 @@ fn Model.check_lists(self) {
   expect listed_lots("") == lots
   expect listed_lots("?usable=true")
     == lots.filter(lot => lot.remaining > 0 and (lot.use_by else today) >= today)
+}
 
+fn Model.check_repairs(self) {
   repairs = @repairs.map(repair => ListedRepair {
     id: repair.id,
     lot_id: repair.lot + 1,
@@ -268,7 +270,8 @@ test "the stock and the advice go by what was entered, and not by its order" (
     for step in steps {
       before = listed_lots("")
       model.apply(step, technician)
-      model.check_lists()
+      model.check_lots()
+      model.check_repairs()
 
       // Nothing that a technician may do makes a spare keep longer.
       if step is not (:assume(_, _) | :correct(:manager, _, _)) {
@@ -285,6 +288,6 @@ test "the stock and the advice go by what was entered, and not by its order" (
       for tried in [next_day(day), day] { model.correct(technician, :technician, at, tried) }
     }
 
-    model.check_lists()
+    model.check_lots()
   })
 }
