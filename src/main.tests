@@ -51,7 +51,10 @@ fn set_up_team(name: Str) -> Customer {
     expect boss.put("/parts/{id}/last-order/packs", `{"packs":1}`).status() == 200
   }
 
-  added(technician.post("/parts/{delivered}/last-order/delivery", `{"quantity":2}`))
+  delivery = "/parts/{delivered}/last-order/delivery"
+  added(technician.post(delivery, `{"quantity":3}`))
+  expect boss.delete(delivery).status() == 204
+  added(technician.post(delivery, `{"quantity":2}`))
 
   for list in ["/repairs", "/parts/{part}/lots"] {
     _ = boss.get("{list}?after={boss.get("{list}?limit=1").text_at("next")}")
