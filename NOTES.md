@@ -2,12 +2,9 @@
 
 ## Open questions
 
-- **Should a technician's date outlast a shorter shelf life?** It does, since every correction states the
-  date. A technician who dates an undated lot 2199, or confirms a lot's assumed date, takes that lot out
-  of reach of a shelf life that's entered or cut later. A technician can also give a new lot any date.
-  Such dates could be capped by the shelf life.
-- **Should a part's old name stay taken?** It doesn't. If "battery" is renamed "old battery" and a new
-  "battery" is added, a handset that yielded the first can yield the second.
+- **Should an alert leave out what no purchase could help?** It doesn't. The safe order holds
+  `too_few_percent` to the limit, but an alert goes by `run_out_percent`. So a part can be in `at_risk`
+  as soon as its safe order is placed, if it may run out before the order arrives or after it expires.
 
 ## Rules that must always hold
 
@@ -30,6 +27,11 @@
 12. The last order is counted once, either as awaited or as its lot, even when an undo races a repair or
     a delivery.
 13. Only a manager gives a lot a later date than it has, whether that's stated or assumed.
+14. The safe order is the fewest packs, and no fewer than the recommendation's projection has, for which
+    the risk route shows a `too_few_percent` at or under the limit.
+15. More packs never raise a chance that's shown, and an expired spare never lowers one.
+16. The same records and assumptions give exactly the same chances all day, whichever were entered first.
+17. The limit changes no figure of a projection, a recommendation or a warning.
 
 ## Other rules
 
@@ -44,6 +46,8 @@ Records:
   so "ecran" and "écran" are two names.
 - Changing only the case or spacing of a part's name is a renaming, so it's refused for either of a pair
   that an earlier build saved.
+- A part's old name is free. If "battery" is renamed and a new "battery" is added, a handset that yielded
+  the first can yield the second.
 - A retirement can't be undone once a part has been salvaged.
 - An order can be changed through its deadline, until it's delivered. It has one delivery at a time,
   and any later shipment is an ordinary lot.
@@ -61,6 +65,8 @@ Use-by dates:
 - A life that ends in a month too short for its day ends on that month's last day.
 - Correcting a lot states its date, even if that's the date it had. It's refused if a spare was fitted
   after it. A stated date can be corrected again, but not withdrawn.
+- A stated date stands whoever stated it, even if a shorter shelf life is entered later. A technician may
+  give any date to a new lot, or to one that has none.
 
 Failure rates:
 
@@ -96,3 +102,19 @@ Warnings:
 - Phones go as late as they can, at the end of the month before a shortage, beginning with those that
   were due to go soonest. That may be far more phones than if some went sooner.
 - Each part is advised on by itself, so ask again after changing the plan.
+
+Chances:
+
+- Failures are Poisson, at the failure rates with the margin, over the days that the projection counts.
+  They aren't rounded up, as its demand is.
+- Each year of age's rate is multiplied, for the whole future, by its own gamma-distributed factor with
+  mean 1. Its shape is that year's repairs, but at least 10, or at least the repairs of all years if
+  those are under 10. Ages past the record share the last year's factor.
+- Each retiring phone yields one whole part with a chance of `salvage_percent`. All else goes as in the
+  projection.
+- A chance is within 2 points of the true one, or within 1 where that's under 10. It's rounded to the
+  nearest tenth, and it's that figure which is compared with the limit.
+- `too_few_percent` counts a repair after the order expires if more packs would have saved a
+  longer-lasting spare for it.
+- The risk route refuses `?packs=` as `no_offer` before it refuses a part as `no_history`.
+- A safe order, like a recommendation, is given even if it's more than an order may have.
