@@ -93,13 +93,20 @@ fn add_part(manager: Manager, edit tx: Tx, id: Id<Models>, new: PartDetails) -> 
   model = find_model(edit tx, id)
   _ = inputs.past_day("history_from", new.history_from)
   check_part_name(edit tx, model.id, new.name)
-  Assumptions { shelf_life_months, salvage_life_months, salvage_percent, margin_percent } =
-    new.assumptions
+  Assumptions {
+    shelf_life_months,
+    salvage_life_months,
+    salvage_percent,
+    margin_percent,
+    max_risk_percent,
+  } = new.assumptions
+
   Created(row.required(tx.execute_one<Part>("""
     insert into {access.parts_to_change(manager)} (model_id, name, history_from,
-      shelf_life_months, salvage_life_months, salvage_percent, margin_percent)
+      shelf_life_months, salvage_life_months, salvage_percent, margin_percent, max_risk_percent)
     values ({model.id}, {new.name}, {new.history_from},
-      {shelf_life_months}, {salvage_life_months}, {salvage_percent}, {margin_percent})
+      {shelf_life_months}, {salvage_life_months}, {salvage_percent}, {margin_percent},
+      {max_risk_percent})
     returning *
     """)))
 }

@@ -9,8 +9,8 @@ import server/test_db
 import ./database
 import ./main
 import ./scene {
-  add_handset, added, bad_field, conflict, fit, manager, retire_on, salvage_from, test_keys,
-  with_catalog, with_open_order,
+  add_handset, added, bad_field, conflict, fit, manager, new_account, retire_on, salvage_from,
+  set_limit, test_keys, with_catalog, with_open_order,
 }
 
 with scenarios
@@ -37,6 +37,46 @@ test "changing one assumption keeps the others" {
     too_many = manager().patch("/parts/2", `{"assumptions":{"salvage_percent":101}}`)
     expect bad_field(too_many) == "assumptions.salvage_percent"
     expect bad_field(manager().patch("/parts/2", `{"history_from":"2027-03-02"}`)) == "history_from"
+  })
+}
+
+// ## The limit on risk
+
+fn limit_of(part: Reply) -> Text { part.json_at("assumptions.max_risk_percent") }
+
+test "a manager sets a limit of 1 to 50, or none" {
+  with_catalog(() => {
+    expect limit_of(manager().get("/parts/2")) == "null"
+    for limit in ["1", "50", "null", "5"] {
+      expect limit_of(set_limit(2, limit)) == limit
+      expect limit_of(manager().get("/parts/2")) == limit
+    }
+
+    for limit in ["0", "51", "2.5"] {
+      expect bad_field(set_limit(2, limit)) == "assumptions.max_risk_percent"
+    }
+
+    technician = new_account("tess")
+    for limit in ["5", "0", "null"] { expect set_limit(2, limit, technician).status() == 403 }
+
+    part = manager().patch("/parts/2", `{"assumptions":{"salvage_percent":40}}`)
+    expect limit_of(part) == "5" and part.int_at("assumptions.shelf_life_months") == 12
+
+    added(manager().post("/models/1/parts", `{"name":"lens","assumptions":{"max_risk_percent":7}}`))
+    expect limit_of(manager().get("/parts/4")) == "7"
+  })
+}
+
+const old_part: Sql = """
+  insert into model (name) values ('Finch 4');
+  insert into part (model_id, name, salvage_percent, margin_percent) values (1, 'battery', 30, 15)
+  """
+
+test "a part that was saved earlier has no limit" {
+  test_db.run(main.main, database.Migrations.steps[..22], inserts: [old_part], () => {
+    part = manager().get("/parts/1")
+    expect limit_of(part) == "null" and part.int_at("assumptions.margin_percent") == 15
+    expect limit_of(set_limit(1, "5")) == "5"
   })
 }
 

@@ -218,5 +218,9 @@ pub Migrations is db.Schema {
       "last_order",
       "new.lot_id = old.lot_id or not exists (select 1 from lot where id = old.lot_id)",
     ),
+    db.step(
+      "add_max_risk_percent",
+      "alter table part add column max_risk_percent bigint check (max_risk_percent between 1 and 50)",
+    ),
   ]
 }

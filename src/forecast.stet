@@ -10,13 +10,15 @@ import ./wear { Ages, Rate, Rates, days_in_year }
 pub type Life = Int where 1 <= it <= 1200
 pub type Percent = Int where 0 <= it <= 100
 pub type Margin = Int where 0 <= it <= 1000
+pub type RiskLimit = Int where 1 <= it <= 50
 
 // What the manager says about a part, which the history can't.
 pub data Assumptions {
-  shelf_life_months: Life? = none,    // From delivery. With none, the part doesn't age.
+  shelf_life_months: Life? = none,  // From delivery. With none, the part doesn't age.
   salvage_life_months: Life? = none,  // From the donor's retirement, if it's not the shelf life.
-  salvage_percent: Percent = 0,       // How many of the retiring handsets will yield a usable part.
-  margin_percent: Margin = 0,         // Added to the expected failures.
+  salvage_percent: Percent = 0,  // How many of the retiring handsets will yield a usable part.
+  margin_percent: Margin = 0,  // Added to the expected failures.
+  max_risk_percent: RiskLimit? = none,  // With none, there's no safe order and no alert.
 }
 
 pub Assumptions is Json { writes_null = true }

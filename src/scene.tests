@@ -58,6 +58,11 @@ pub fn with_catalog(scene: fn()) {
   })
 }
 
+// The limit is given as JSON.
+pub fn set_limit(part_id: Int, limit: Str, caller: TestClient = manager()) -> Reply {
+  caller.patch("/parts/{part_id}", `{"assumptions":{"max_risk_percent":` + limit + "}}")
+}
+
 // A handset of model 1.
 pub fn add_handset(serial: Str, since: Str = "2026-03-02", until: Str = "2028-02-29") -> Reply {
   body = json.object().int("model_id", 1).text("serial", serial).text("in_service_on", since)
