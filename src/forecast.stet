@@ -42,7 +42,7 @@ pub data FleetMonth { in_service: Size = 0, retiring: Size = 0, summed_rates: Ra
 pub type Forecast {
   pub readonly today: Date,
   pub readonly assumptions: Assumptions,
-  rates: Rates,
+  pub readonly rates: Rates,
   pub readonly phones: List<Phone>,
   stock: List<Spares>,
   pub readonly months: List<YearMonth>,
@@ -202,7 +202,7 @@ pub fn Forecast.arrivals(self, month: Int) -> List<Batch> {
   [@salvage(@fleet[month - 1].retiring, month - 1)]
 }
 
-fn Forecast.salvage(self, donors: Size, retired_in: Int) -> Batch {
+pub fn Forecast.salvage(self, donors: Size, retired_in: Int) -> Batch {
   claim result.amount == 10 * @assumptions.salvage_percent * donors
   claim result.expires == @facts().salvage_expiry(retired_in)
 

@@ -1,0 +1,64 @@
+import ./forecast { Assumptions, Phone }
+import ./samples { on, phones_until, steady_rates }
+import ./wear { Rates }
+
+// A hundred phones have been watched for a year for each item, which is that year's repairs.
+fn rates_from(repairs: [Int]) -> Rates {
+  var repair_ages = List<Size>()
+  for year, count in repairs { repair_ages.grow_by(count, year * 365) }
+  Rates(List.filled(100, Ages { first: 0, end: repairs.size * 365 }), repair_ages)
+}
+
+fn shapes(repairs: [Int]) -> List<Int> {
+  ahead = Forecast(on("2027-03-22"), Assumptions {}, rates_from(repairs), [], [])
+  Prospect(ahead).hazards.map(hazard => hazard.shape)
+}
+
+test "a shape is the year's repairs, but at least 10, or all the repairs if those are fewer" {
+  expect shapes([40, 6, 0, 11]) == [40, 10, 10, 11]
+  expect shapes([7, 4]) == [10, 10]
+  expect shapes([3, 0, 1]) == [4, 4, 4]
+}
+
+test "a phone's days go to the year of age that it has on each, or else to the last on record" {
+  phones = [
+    Phone { id: 1, in_service_on: on("2026-04-21"), retire_on: on("2027-05-10") },
+    Phone { id: 2, in_service_on: on("2019-01-01"), retire_on: on("2026-12-31") },
+  ]
+
+  ahead = Forecast(on("2027-03-22"), Assumptions {}, rates_from([5, 5, 5]), phones, [])
+  expect days_at_each_age(ahead) == [[10, 20, 0], [0, 10, 10], [10, 0, 0]]
+}
+
+type Days = Int where 0 <= it <= 1500
+
+test "the failures to expect are the projection's demand, before that's rounded up" (
+  careers: List<(Days, Days)>,
+  margin_percent: forecast.Margin,
+) {
+  today = on("2027-03-22")
+  phones = careers.map(((age, life)) => Phone {
+    id: 0,
+    in_service_on: today.plus_days(-age) else panic("it's a near date"),
+    retire_on: today.plus_days(life - age) else panic("it's a near date"),
+  })
+
+  ahead = Forecast(today, Assumptions { margin_percent }, rates_from([9, 70, 30]), phones, [])
+  hazards = Prospect(ahead).hazards
+  for month in 0..ahead.months.size {
+    rounded_off = F64(ahead.demand(month)) - 1000.0 * hazards.sum(hazard => hazard.failures[month])
+    expect -0.000001 < rounded_off < 1.000001
+  }
+}
+
+test "salvage comes in the month after the retirement, and expires as in the projection" (
+  seed: u32,
+) {
+  assumptions = Assumptions { salvage_percent: 100, salvage_life_months: 2 }
+  phones = phones_until(["2027-03-31", "2027-04-10", "2027-04-30", "2027-06-30"])
+  var rng = random.new(seed)
+  future =
+    Prospect(Forecast(on("2027-03-22"), assumptions, steady_rates(), phones, [])).draw(edit rng)
+  expect future.salvage.map(batch => (batch.amount, batch.expires))
+    == [(0, 0), (1000, 2), (2000, 3), (0, 4)]
+}
