@@ -8,12 +8,13 @@ import ./access { Models, Parts, User }
 import ./catalog
 import ./orders { Packs }
 import ./records { Fleet, PartRecords }
-import ./reports { FailureRates, Projection, Recommendation, Warnings }
+import ./reports { FailureRates, Projection, Recommendation, Risk, Warnings }
 
 pub fn add_routes(edit router: http.Router<Text>) {
   router.with(http.Options { cpu: 10s }, group => {
     group.read("GET /parts/:id/failure-rates", show_failure_rates)
     group.read("GET /parts/:id/projection", show_projection)
+    group.read("GET /parts/:id/risk", show_risk)
     group.read("GET /parts/:id/recommendation", show_recommendation)
     group.read("GET /models/:id/warnings", show_warnings)
   })
@@ -40,6 +41,11 @@ data Trial is http.Query { packs: Packs? = none }
 fn show_projection(_: User, request: http.Request, id: Id<Parts>, trial: Trial) -> Projection {
   (fleet, known) = read_records(id)
   request.compute(() => reports.stock_projection(fleet, known, trial.packs))
+}
+
+fn show_risk(_: User, request: http.Request, id: Id<Parts>, trial: Trial) -> Risk {
+  (fleet, known) = read_records(id)
+  request.compute(() => reports.stock_risk(fleet, known, trial.packs))
 }
 
 fn show_recommendation(_: User, request: http.Request, id: Id<Parts>) -> Recommendation {

@@ -4,6 +4,7 @@ import json { Json }
 import time { Date, YearMonth }
 import ./bridge
 import ./cautions { Caution }
+import ./chances { Chance, Chances }
 import ./early_retirement { Retirement }
 import ./forecast { Assumptions, Forecast }
 import ./meaning { Facts, Plan, calendar_month, has_unique_ids, month_of }
@@ -67,12 +68,23 @@ pub fn stock_projection(fleet: Fleet, known: PartRecords, trial_packs: Size?) ->
 
   claim if succeeds { is_candid(result, fleet, known) }
 
-  if trial_packs is not none and known.undelivered_order() is none { fail no_offer() }
-  packs = trial_packs else known.packs_on_order()
+  packs = packs_to_count(known, trial_packs)
   ahead = known.forecast(fleet)
   outlook = ahead.outlook(known.offer(ahead))
   proof bridge.figures_agree(outlook, plan, packs)
   tabulate(ahead, packs, project(outlook, packs), cautions_for(fleet, known, packs))
+}
+
+fn packs_to_count(known: PartRecords, trial_packs: Size?) -> Size {
+  if trial_packs is not none and known.undelivered_order() is none { fail no_offer() }
+  trial_packs else known.packs_on_order()
+}
+
+// "Buy none" or "no risk" would be the worst answer to give someone who has yet to enter it.
+fn check_history(known: PartRecords) {
+  if not known.has_history() {
+    fail error.conflict("No repair of this part has been recorded.", code: "no_history")
+  }
 }
 
 fn no_offer() -> error.Error {
@@ -118,6 +130,44 @@ fn tabulate(
   Projection { as_of: ahead.today, assumptions: ahead.assumptions, packs, cautions: noted, months }
 }
 
+pub data MonthRisk { month: YearMonth, run_out_percent: Chance }
+
+pub data Risk {
+  as_of: Date,
+  packs: Int,
+  cautions: List<Caution>,
+  run_out_percent: Chance,
+  too_few_percent: Chance?,  // None if no order is to come.
+  months: List<MonthRisk>,
+}
+
+pub Risk is Json { writes_null = true }
+
+// The chances with the packs that are on order, or with `trial_packs` in their place.
+pub fn stock_risk(fleet: Fleet, known: PartRecords, trial_packs: Size?) -> Risk {
+  packs = packs_to_count(known, trial_packs)
+  check_history(known)
+
+  ahead = known.forecast(fleet)
+  assess(fleet, known, ahead, Chances(ahead, known.offer(ahead)), packs)
+}
+
+fn assess(fleet: Fleet, known: PartRecords, ahead: Forecast, odds: Chances, packs: Int) -> Risk {
+  months = List.filled_by(ahead.months.size, number => MonthRisk {
+    month: ahead.months[number],
+    run_out_percent: odds.run_out_by(number, packs),
+  })
+
+  Risk {
+    as_of: ahead.today,
+    packs,
+    cautions: cautions_for(fleet, known, packs),
+    run_out_percent: months[months.size - 1].run_out_percent,
+    too_few_percent: known.undelivered_order().map(_ => odds.too_few(packs)),
+    months,
+  }
+}
+
 // If no number of packs avoids a shortage, `packs` and `quantity` are none. The projection then has
 // the fewest packs that do all that buying can.
 pub data Recommendation {
@@ -161,11 +211,7 @@ pub fn recommendation(fleet: Fleet, known: PartRecords) -> Recommendation {
 
   order = known.order else fail no_offer()
   order.check_open(fleet.today)
-
-  // "Buy none" would be the worst answer to give someone who has yet to enter the history.
-  if not known.has_history() {
-    fail error.conflict("No repair of this part has been recorded.", code: "no_history")
-  }
+  check_history(known)
 
   ahead = known.forecast(fleet)
   outlook = ahead.outlook(known.offer(ahead))

@@ -1,0 +1,200 @@
+// The chances that the routes show. Each expected percentage is the true chance.
+import json
+import keys
+import server/scenarios { Reply }
+import ./samples { on }
+import ./scene {
+  added, bad_field, conflict, manager, new_account, order_packs, set_limit, set_terms, set_today,
+  test_keys, with_server, write_directly,
+}
+
+with scenarios
+with Keys, keys.KeyChecks = test_keys()
+
+fn add_phones(model_id: Int, count: Int, since: Str = "2026-01-09", until: Str = "2028-01-07") {
+  write_directly("""
+    insert into handset (model_id, serial, in_service_on, planned_retirement)
+    select {model_id}, 'S' || (n + (select count(*) from handset)), {on(since)}, {on(until)}
+    from generate_series(1, {count}::int) n
+    """)
+}
+
+// They're all of the first phone of the part's model.
+fn add_repairs(part_id: Int, count: Int, day: Str = "2026-06-01") {
+  write_directly("""
+    insert into repair (handset_id, part_id, fitted_on)
+    select (select min(id) from handset where model_id = part.model_id), part.id, {on(day)}
+    from part, generate_series(1, {count}::int) where part.id = {part_id}
+    """)
+}
+
+// It's 2027-01-08. Model 1 has part 1, whose last order is open, for today in packs of 5.
+fn with_part(scene: fn()) {
+  with_server(() => {
+    set_today(on("2027-01-08"))
+    added(manager().post("/models", `{"name":"Finch"}`))
+    added(manager().post("/models/1/parts", `{"name":"screen"}`))
+    set_terms(1, deadline: "2027-03-01", delivery_on: "2027-01-08")
+    scene()
+  })
+}
+
+// A hundred phones needed 18 repairs in their first year, and have a year to go.
+fn with_fleet(scene: fn()) {
+  with_part(() => {
+    add_phones(1, 100)
+    add_repairs(1, 18)
+    scene()
+  })
+}
+
+fn assume(assumptions: Str, part_id: Int = 1) {
+  expect manager().patch("/parts/{part_id}", `{"assumptions":` + assumptions + "}").status() == 200
+}
+
+fn risk(packs: Int, part_id: Int = 1) -> Reply {
+  manager().get("/parts/{part_id}/risk?packs={packs}")
+}
+
+// Whether that field has one decimal place, and is as near the true chance as it has to be.
+fn shows(reply: Reply, field: Str, true_chance: F64) -> Bool {
+  text = reply.json_at(field)
+  shown = text.to_float() else return false
+  text == shown.to_fixed(1)
+    and (shown - true_chance).abs() <= if true_chance < 10.0 { 1.0 } else { 2.0 }
+}
+
+fn runs_out(reply: Reply, true_chance: F64) -> Bool { shows(reply, "run_out_percent", true_chance) }
+
+fn is_too_few(reply: Reply, true_chance: F64) -> Bool {
+  shows(reply, "too_few_percent", true_chance)
+}
+
+// ## The risk route
+
+test "any account can see the chance of running out, and how it grows by month" {
+  with_fleet(() => {
+    reply = new_account("tess").get("/parts/1/risk?packs=4")
+    expect reply.text_at("as_of") == "2027-01-08" and reply.int_at("packs") == 4
+    expect reply.json_at("cautions") == "[]" and reply.int_at("months.size") == 13
+    for (at, month, chance) in [(0, "2027-01", 0.0), (8, "2027-09", 7.1), (12, "2028-01", 31.4)] {
+      expect reply.text_at("months.{at}.month") == month
+      expect shows(reply, "months.{at}.run_out_percent", chance)
+    }
+
+    for (packs, chance) in [(4, 31.4), (5, 11.1), (6, 3.0)] {
+      tried = risk(packs)
+      expect runs_out(tried, chance) and is_too_few(tried, chance)
+    }
+
+    expect order_packs(1, 4).status() == 200
+    expect manager().get("/parts/1/risk").body == reply.body
+  })
+}
+
+test "the margin adds to the chance" {
+  with_fleet(() => {
+    assume(`{"margin_percent":50}`)
+    expect runs_out(risk(6), 31.1)
+  })
+}
+
+test "a rate that rests on four repairs is that much less sure" {
+  with_part(() => {
+    add_phones(1, 1)
+    add_repairs(1, 4)
+    expect runs_out(risk(1), 25.4) and runs_out(risk(2), 2.9)
+  })
+}
+
+test "ages past the record are as unsure as the last year on it" {
+  with_part(() => {
+    add_phones(1, 100, since: "2025-01-09")
+    add_repairs(1, 40, "2025-06-01")
+    add_repairs(1, 6, "2026-06-01")
+    expect runs_out(risk(1), 51.7) and runs_out(risk(2), 8.5)
+  })
+}
+
+// Forty of the phones go at the end of February.
+fn add_two_cohorts(model_id: Int, is_reversed: Bool = false) {
+  cohorts = [(40, "2027-02-28"), (60, "2028-01-07")]
+  for at in 0..2 {
+    (count, until) = cohorts[if is_reversed { 1 - at } else { at }]
+    add_phones(model_id, count, until: until)
+  }
+}
+
+test "salvage is left to chance too" {
+  with_part(() => {
+    add_two_cohorts(1)
+    add_repairs(1, 18)
+    assume(`{"salvage_percent":25}`)
+    expect manager().get("/parts/1/recommendation").int_at("packs") == 1
+    expect runs_out(risk(1), 25.0) and runs_out(risk(2), 5.5)
+  })
+}
+
+fn add_lot(part_id: Int, quantity: Int, use_by: Str) {
+  lot = json.object().int("quantity", quantity).text("received_on", "2026-01-09")
+  added(manager().post("/parts/{part_id}/lots", lot.text("use_by", use_by).finish()))
+}
+
+test "an expired lot changes nothing" {
+  with_fleet(() => {
+    before = risk(4).body
+    add_lot(1, 50, use_by: "2027-01-07")
+    expect risk(4).body == before
+  })
+}
+
+test "like records give the same chances all day, whichever were entered first" {
+  with_part(() => {
+    add_two_cohorts(1)
+    add_phones(1, 7, since: "2024-08-19")
+    add_repairs(1, 18)
+    add_lot(1, 3, use_by: "2027-05-31")
+    add_lot(1, 2, use_by: "2027-10-15")
+    assume(`{"salvage_percent":25,"salvage_life_months":4}`)
+    first = risk(2).body
+
+    added(manager().post("/models", `{"name":"Heron"}`))
+    added(manager().post("/models/2/parts", `{"name":"screen"}`))
+    assume(`{"salvage_percent":25,"salvage_life_months":4}`, part_id: 2)
+    add_lot(2, 2, use_by: "2027-10-15")
+    for _ in 0..3 { add_lot(2, 1, use_by: "2027-05-31") }
+    add_two_cohorts(2, is_reversed: true)
+    add_repairs(2, 18)
+    add_phones(2, 7, since: "2024-08-19")
+    set_terms(2, deadline: "2027-03-01", delivery_on: "2027-01-08")
+    expect risk(2, part_id: 2).body == first
+
+    scenarios.kill()
+    scenarios.wait(14h)
+    scenarios.start([])
+    expect risk(2).body == first
+  })
+}
+
+test "a risk has the projection's cautions" {
+  with_fleet(() => {
+    change = `{"retirements":[{"handset_id":7,"retire_on":"2027-01-07"}]}`
+    expect manager().patch("/retirement-plan", change).status() == 204
+    expect risk(4).json_at("cautions") == `[{"code":"plan_overdue","handsets":1}]`
+  })
+}
+
+test "a risk needs some history, and a trial needs an order that's to come" {
+  with_fleet(() => {
+    expect manager().get("/parts/9/risk").status() == 404
+    for packs in [-1, 1_000_001] { expect bad_field(risk(packs)) == "packs" }
+
+    added(manager().post("/models/1/parts", `{"name":"battery"}`))
+    expect conflict(risk(1, part_id: 2)) == "no_offer"
+    expect conflict(manager().get("/parts/2/risk")) == "no_history"
+
+    add_repairs(2, 18)
+    reply = manager().get("/parts/2/risk")
+    expect runs_out(reply, 100.0) and reply.json_at("too_few_percent") == "null"
+  })
+}
