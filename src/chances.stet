@@ -1,6 +1,6 @@
 // Estimates a part's chances of running out, by counting the futures in which it does.
 import random
-import ./forecast { Forecast }
+import ./forecast { Forecast, RiskLimit }
 import ./futures { Prospect }
 import ./outcome { Outcome, Stock }
 import ./projection { Offer }
@@ -33,6 +33,21 @@ pub fn Chances.run_out_by(self, month: Size, packs: Int) -> Chance {
 // That more packs would have served more repairs.
 pub fn Chances.too_few(self, packs: Int) -> Chance {
   chance_of(@outcomes.count(outcome => packs < outcome.packs_of_use))
+}
+
+// It goes by the chance as that's shown, so a rounded 5.0 is within a limit of 5.
+pub fn is_within(chance: Chance, limit: RiskLimit) -> Bool { chance.units <= 10 * limit }
+
+// The fewest packs, from `least` up, whose chance of being too few is within the limit.
+pub fn Chances.fewest_packs_within(self, limit: RiskLimit, least: Size) -> Size {
+  most_of_use = @outcomes.map(outcome => outcome.packs_of_use).max() else 0
+  var low = least, high = max(least, most_of_use)
+  while low < high {
+    middle = low + (high - low) / 2
+    if is_within(@too_few(middle), limit) { high = middle } else { low = middle + 1 }
+  }
+
+  high
 }
 
 // To the nearest tenth of a point.

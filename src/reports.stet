@@ -168,6 +168,8 @@ fn assess(fleet: Fleet, known: PartRecords, ahead: Forecast, odds: Chances, pack
   }
 }
 
+pub data SafeOrder { packs: Int, quantity: Int, risk: Risk }
+
 // If no number of packs avoids a shortage, `packs` and `quantity` are none. The projection then has
 // the fewest packs that do all that buying can.
 pub data Recommendation {
@@ -175,6 +177,8 @@ pub data Recommendation {
   quantity: Int?,
   first_shortage: YearMonth?,
   projection: Projection,
+  risk: Risk,              // With the projection's packs.
+  safe_order: SafeOrder?,  // None if the part has no limit.
 }
 
 pub Recommendation is Json { writes_null = true }
@@ -214,11 +218,23 @@ pub fn recommendation(fleet: Fleet, known: PartRecords) -> Recommendation {
   check_history(known)
 
   ahead = known.forecast(fleet)
-  outlook = ahead.outlook(known.offer(ahead))
+  offer = known.offer(ahead)
+  outlook = ahead.outlook(offer)
   sized = sizing.size_order(outlook)
   proof bridge.figures_agree(outlook, plan, sized.packs)
   proof bridge.sizes_agree(outlook, plan, sized.packs)
   packs: Int? = if sized.avoids_shortage { sized.packs } else { none }
+
+  odds = Chances(ahead, offer)
+  safe_order = ahead.assumptions.max_risk_percent.map(limit => {
+    safe = odds.fewest_packs_within(limit, sized.packs)
+    SafeOrder {
+      packs: safe,
+      quantity: safe * order.pack_size,
+      risk: assess(fleet, known, ahead, odds, safe),
+    }
+  })
+
   Recommendation {
     packs,
     quantity: packs.map(count => count * order.pack_size),
@@ -229,6 +245,8 @@ pub fn recommendation(fleet: Fleet, known: PartRecords) -> Recommendation {
       sized.balances,
       cautions_for(fleet, known, sized.packs),
     ),
+    risk: assess(fleet, known, ahead, odds, sized.packs),
+    safe_order,
   }
 }
 

@@ -198,3 +198,84 @@ test "a risk needs some history, and a trial needs an order that's to come" {
     expect runs_out(reply, 100.0) and reply.json_at("too_few_percent") == "null"
   })
 }
+
+// ## The safe order
+
+fn recommended() -> Reply { manager().get("/parts/1/recommendation") }
+
+fn limit_to(limit: Str, part_id: Int = 1) { expect set_limit(part_id, limit).status() == 200 }
+
+test "a recommendation has its risk, and with a limit, a safe order that changes no figure" {
+  with_fleet(() => {
+    plain = recommended()
+    expect plain.int_at("packs") == 4 and plain.json_at("safe_order") == "null"
+    expect plain.json_at("risk") == risk(4).body
+
+    limit_to("5")
+    limited = recommended()
+    for field in ["packs", "quantity", "first_shortage", "projection.months", "risk"] {
+      expect limited.json_at(field) == plain.json_at(field)
+    }
+
+    expect limited.int_at("safe_order.packs") == 6 and limited.int_at("safe_order.quantity") == 30
+    expect limited.json_at("safe_order.risk") == risk(6).body
+    expect manager().get("/parts/1/last-order").json_at("packs") == "null"
+
+    expect order_packs(1, 9).status() == 200
+    expect recommended().body == limited.body
+  })
+}
+
+test "a loose limit doesn't take the safe order under the recommendation" {
+  with_fleet(() => {
+    terms = `{"deadline":"2027-03-01","delivery_on":"2027-01-08","pack_size":1}`
+    expect manager().put("/parts/1/last-order", terms).status() == 200
+    limit_to("50")
+    reply = recommended()
+    expect reply.int_at("packs") == 19 and reply.int_at("safe_order.packs") == 19
+    expect is_too_few(risk(18), 43.4)
+  })
+}
+
+test "there's a safe order even if it will expire too soon" {
+  with_fleet(() => {
+    assume(`{"shelf_life_months":6,"max_risk_percent":5}`)
+    reply = recommended()
+    expect reply.json_at("packs") == "null" and reply.int_at("projection.packs") == 2
+    expect shows(reply, "risk.too_few_percent", 27.3)
+    expect reply.int_at("safe_order.packs") == 3
+    expect shows(reply, "safe_order.risk.too_few_percent", 3.8)
+    expect shows(reply, "safe_order.risk.run_out_percent", 100.0)
+  })
+}
+
+test "the safe order leaves out the chance of running out before it arrives" {
+  with_fleet(() => {
+    added(scene.buy(1, 4, "2027-01-08"))
+    set_terms(1, deadline: "2027-03-01", delivery_on: "2027-03-01")
+    limit_to("5")
+    reply = recommended()
+    expect reply.int_at("packs") == 3 and reply.int_at("safe_order.packs") == 5
+    expect shows(reply, "safe_order.risk.run_out_percent", 15.1)
+    expect shows(reply, "safe_order.risk.too_few_percent", 3.1)
+
+    four = risk(4)
+    expect runs_out(four, 21.9) and is_too_few(four, 12.6)
+    expect four.text_at("months.1.month") == "2027-02"
+    expect shows(four, "months.1.run_out_percent", 13.0)
+    for packs in [0, 1_000_000] {
+      expect risk(packs).json_at("months.1") == four.json_at("months.1")
+    }
+  })
+}
+
+test "the safe order's caution goes by its own packs" {
+  with_fleet(() => {
+    added(scene.buy(1, 20, "2027-01-08"))
+    set_terms(1, deadline: "2027-03-01", delivery_on: "2027-01-07")
+    limit_to("5")
+    reply = recommended()
+    expect reply.int_at("packs") == 0 and reply.json_at("risk.cautions") == "[]"
+    expect reply.json_at("safe_order.risk.cautions") == `[{"code":"order_overdue","part_id":1}]`
+  })
+}
