@@ -40,6 +40,9 @@ pub fn LastOrder.is_delivered(self) -> Bool { @lot_id is not none }
 // Whether the order can still be placed or changed on that day.
 pub fn LastOrder.is_open(self, day: Date) -> Bool { not @is_delivered() and day <= @deadline }
 
+// Whether its packs have been decided, or it's too late to decide them.
+pub fn LastOrder.is_settled(self, day: Date) -> Bool { @packs is not none or not @is_open(day) }
+
 pub fn LastOrder.check_open(self, day: Date) {
   if @is_delivered() { fail already_delivered() }
   if not @is_open(day) {

@@ -272,7 +272,10 @@ pub data Warning is Json {
   retirements: List<Retirement>,
 }
 
-pub data Warnings is Json { warnings: List<Warning>, cautions: List<Caution> }
+// `from` is the first month whose chance is above the part's limit.
+pub data Alert is Json { part_id: Int, part: Text, run_out_percent: Chance, from: YearMonth }
+
+pub data Warnings is Json { warnings: List<Warning>, at_risk: List<Alert>, cautions: List<Caution> }
 
 // A part that isn't warned of still has its cautions, since silence is advice too.
 pub fn warnings(fleet: Fleet, parts: [PartRecords]) -> Warnings {
@@ -285,6 +288,7 @@ pub fn warnings(fleet: Fleet, parts: [PartRecords]) -> Warnings {
 
   Warnings {
     warnings: parts.filter_map(known => warning(fleet, known)),
+    at_risk: parts.filter_map(known => alert(fleet, known)),
     cautions: cautions.about_plan(fleet)
       + parts.flat_map(known => cautions.about_part(fleet.today, known, known.packs_on_order())),
   }
@@ -316,7 +320,7 @@ fn warning(fleet: Fleet, known: PartRecords) -> Warning? {
   claim if result is some(warned) { warned.retirements.is_empty() or plan.needs_mending(awaited) }
 
   order = try known.order
-  if order.packs is none and order.is_open(fleet.today) { return none }
+  if not order.is_settled(fleet.today) { return none }
 
   ahead = known.forecast(fleet)
   (offer, packs) = (known.offer(ahead), known.packs_on_order())
@@ -334,6 +338,22 @@ fn warning(fleet: Fleet, known: PartRecords) -> Warning? {
     unavoidable_shortage: in_parts(too_soon.sum(month => month.shortage)),
     can_still_order: order.is_open(fleet.today),
     retirements: early_retirement.choose(ahead, offer, packs),
+  }
+}
+
+fn alert(fleet: Fleet, known: PartRecords) -> Alert? {
+  limit = try known.part.assumptions().max_risk_percent
+  order = try known.order
+  if not order.is_settled(fleet.today) or not known.has_history() { return none }
+
+  ahead = known.forecast(fleet)
+  risk = assess(fleet, known, ahead, Chances(ahead, known.offer(ahead)), known.packs_on_order())
+  first = try risk.months.first_where(month => not chances.is_within(month.run_out_percent, limit))
+  Alert {
+    part_id: known.part.id.value,
+    part: known.part.name(),
+    run_out_percent: risk.run_out_percent,
+    from: first.month,
   }
 }
 

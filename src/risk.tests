@@ -279,3 +279,55 @@ test "the safe order's caution goes by its own packs" {
     expect reply.json_at("safe_order.risk.cautions") == `[{"code":"order_overdue","part_id":1}]`
   })
 }
+
+// ## Alerts
+
+fn warnings() -> Reply { manager().get("/models/1/warnings") }
+
+test "a settled order that's over the limit brings an alert, before there's any warning" {
+  with_fleet(() => {
+    limit_to("5")
+    expect warnings().json_at("at_risk") == "[]"
+    expect order_packs(1, 6).status() == 200
+    expect warnings().json_at("at_risk") == "[]"
+
+    expect order_packs(1, 4).status() == 200
+    reply = warnings()
+    chance = risk(4).json_at("run_out_percent")
+    expect reply.json_at("warnings") == "[]" and shows(reply, "at_risk.0.run_out_percent", 31.4)
+    expect reply.json_at("at_risk")
+      == `[{"part_id":1,"part":"screen","run_out_percent":` + chance + `,"from":"2027-09"}]`
+
+    added(scene.take_delivery(1, 20))
+    expect warnings().json_at("at_risk") == reply.json_at("at_risk")
+    expect manager().get("/parts/1/risk").json_at("too_few_percent") == "null"
+    expect conflict(risk(5)) == "no_offer"
+
+    limit_to("null")
+    expect warnings().json_at("at_risk") == "[]"
+  })
+}
+
+test "a deadline that passes brings an alert, and the limit leaves the warning as it was" {
+  with_fleet(() => {
+    set_terms(1, deadline: "2027-01-07", delivery_on: "2027-01-08")
+    plain = warnings()
+    limit_to("50")
+    reply = warnings()
+    expect reply.int_at("warnings.size") == 1
+      and reply.json_at("warnings") == plain.json_at("warnings")
+    expect reply.text_at("at_risk.0.from") == "2027-01"
+  })
+}
+
+test "a part with no history gets a caution, and no alert" {
+  with_fleet(() => {
+    added(manager().post("/models/1/parts", `{"name":"battery"}`))
+    limit_to("5", part_id: 2)
+    set_terms(2, deadline: "2027-03-01", delivery_on: "2027-01-08")
+    expect order_packs(2, 0).status() == 200
+    expect conflict(manager().get("/parts/2/risk")) == "no_history"
+    expect warnings().json_at("at_risk") == "[]"
+    expect warnings().json_at("cautions") == `[{"code":"no_history","part_id":2}]`
+  })
+}
