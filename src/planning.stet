@@ -16,7 +16,11 @@ pub fn add_routes(edit router: http.Router<Text>) {
     group.read("GET /parts/:id/projection", show_projection)
     group.read("GET /parts/:id/risk", show_risk)
     group.read("GET /parts/:id/recommendation", show_recommendation)
-    group.read("GET /models/:id/warnings", show_warnings)
+
+    // Each of a large fleet's parts may take seconds, so the usual 30 wouldn't do for many of them.
+    group.with(http.Options { time_limit: 10m }, slow => {
+      slow.read("GET /models/:id/warnings", show_warnings)
+    })
   })
 }
 
