@@ -48,6 +48,7 @@ data Assumptions {
   salvage_life_months: Int?,
   salvage_percent: Int,
   margin_percent: Int,
+  max_risk_percent: Int?,
 }
 
 Assumptions is Json { writes_null = true }
@@ -57,6 +58,7 @@ Details is Json { writes_null = true }
 
 fn assume(edit rng: Rng, id: Int, model_id: Int, today: Date) -> Part {
   lives: List<Int?> = [none, none, 1, 2, 6, 12, 24]
+  limits: List<Int?> = [none, 1, 5, 20, 50]
   part = Part {
     id,
     model_id,
@@ -65,6 +67,7 @@ fn assume(edit rng: Rng, id: Int, model_id: Int, today: Date) -> Part {
     salvage_life: one_of(edit rng, lives),
     salvage_percent: one_of(edit rng, [0, 7, 33, 100]),
     margin_percent: one_of(edit rng, [0, 15, 250]),
+    max_risk_percent: one_of(edit rng, limits),
   }
 
   assumptions = Assumptions {
@@ -72,6 +75,7 @@ fn assume(edit rng: Rng, id: Int, model_id: Int, today: Date) -> Part {
     salvage_life_months: part.salvage_life,
     salvage_percent: part.salvage_percent,
     margin_percent: part.margin_percent,
+    max_risk_percent: part.max_risk_percent,
   }
 
   details = Details { history_from: part.history_from, assumptions }

@@ -1,6 +1,7 @@
 // A slow, plain model of the planning routes, written from NOTES.md. It goes by dates, a day at a
 // time, and calls none of the service's code.
 import json { Json }
+import random { Rng }
 import time { Date, YearMonth }
 import ./samples { months_after, next_day }
 
@@ -20,6 +21,7 @@ pub data Part {
   salvage_life: Int?,
   salvage_percent: Int,
   margin_percent: Int,
+  max_risk_percent: Int?,
   repairs: List<Repair> = [],
   stock: List<Pile> = [],
   order: Order? = none,
@@ -34,6 +36,8 @@ pub fn Part.aged_as_salvage(self, day: Date) -> Date? { aged(day, @salvage_life 
 fn Part.was_watched(self, day: Date) -> Bool { day >= (@history_from else day) }
 
 pub fn Part.has_history(self) -> Bool { @repairs.any(repair => @was_watched(repair.day)) }
+
+pub fn Part.is_to_come(self) -> Bool { @order is some(order) and not order.has_come }
 
 pub fn Part.packs_to_come(self) -> Int {
   if @order is some(order) and not order.has_come { order.packs else 0 } else { 0 }
@@ -74,15 +78,17 @@ pub fn Company.years_of_age(self, part: Part) -> List<Year> {
 
 pub data Need { month: YearMonth, in_service: Int, retiring: Int, demand: Int }
 
-pub fn Company.needs(self, part: Part) -> List<Need> {
-  years = @years_of_age(part)
-  phones = @phones
+fn Company.in_service(self, part: Part) -> List<Phone> {
+  @phones
     .filter(phone => phone.model_id == part.model_id and phone.retired_on is none)
     .map(phone => Phone {
       ..phone,
       planned: if phone.planned < @today { @today.year_month().last_day() } else { phone.planned },
     })
+}
 
+pub fn Company.needs(self, part: Part) -> List<Need> {
+  (years, phones) = (@years_of_age(part), @in_service(part))
   last_day = phones.map(phone => phone.planned).max() else @today
   @today.year_month().through(last_day.year_month()).map(month => {
     var rates = 0
@@ -150,6 +156,76 @@ pub fn Company.fewest_packs(self, part: Part, needs: [Need]) -> Int {
 
   shortages.find_min_by(shortage => shortage) else panic("some number was tried")
 }
+
+// ## Chances
+
+// The failures to expect in that month, for each year of age.
+fn Company.failures_by_age(self, part: Part, years: [Year], month: YearMonth) -> List<F64> {
+  var failures = List.filled(years.size, 0.0)
+  for phone in @in_service(part) {
+    for day in month.first_day().through(month.last_day()) {
+      if not (@today <= day <= phone.planned) { continue }
+      age = min(time.days_between(phone.since, day) / 365, years.size - 1)
+      failures[age] += F64(years[age].rate * (100 + part.margin_percent)) / 36_500_000_000.0
+    }
+  }
+
+  failures
+}
+
+// The time until the next of some events that come at random, at one per unit of time.
+fn wait_for_one(edit rng: Rng) -> F64 { -(1.0 - rng.float()).ln() }
+
+fn failures_within(edit rng: Rng, span: F64) -> Int {
+  var count = 0, elapsed = wait_for_one(edit rng)
+  while elapsed < span {
+    count += 1
+    elapsed += wait_for_one(edit rng)
+  }
+
+  count
+}
+
+// The time until the nth such event is gamma-distributed, with shape n.
+fn factor_for(edit rng: Rng, year: Year, all_repairs: Int) -> F64 {
+  shape = max(year.repairs, if all_repairs < 10 { all_repairs } else { 10 })
+  List.filled_by(shape, _ => wait_for_one(edit rng)).sum() / F64(shape)
+}
+
+// Each is a number of futures.
+pub data Tally { run_out_by: List<Int>, too_few: Int = 0 }
+
+pub fn Company.try_futures(self, edit rng: Rng, part: Part, packs: Int, futures: Int) -> Tally {
+  (years, needs) = (@years_of_age(part), @needs(part))
+  expected = needs.map(need => @failures_by_age(part, years, need.month))
+
+  // In a future, `retiring` counts only the phones that yield a part.
+  lucky_part = Part { ..part, salvage_percent: 100 }
+  var tally = Tally { run_out_by: List.filled(needs.size, 0) }
+  for _ in 0..futures {
+    factors = years.map(year => factor_for(edit rng, year, years.sum(each => each.repairs)))
+    var future = copy needs
+    for month, edit need in future {
+      span = List.filled_by(years.size, age => factors[age] * expected[month][age]).sum()
+      need.demand = 1000 * failures_within(edit rng, span)
+      need.retiring = List
+        .filled_by(need.retiring, _ => rng.below(100))
+        .count(roll => roll < part.salvage_percent)
+    }
+
+    lines = @project(lucky_part, future, packs)
+    first_short = lines.find_where(line => line.shortage > 0) else continue
+    for month in first_short..lines.size { tally.run_out_by[month] += 1 }
+    if not part.is_to_come() { continue }
+
+    with_more = @project(lucky_part, future, packs + 1_000_000)
+    if with_more.sum(line => line.used) > lines.sum(line => line.used) { tally.too_few += 1 }
+  }
+
+  tally
+}
+
+// ## Cautions
 
 pub data Caution is Json { code: Text, handsets: Int? = none, part_id: Int? = none }
 

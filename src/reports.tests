@@ -1,5 +1,6 @@
 // Compares every figure in the planning routes' replies with a plain model, on made-up companies.
 import keys
+import random
 import server/scenarios
 import ./companies { enter_company }
 import ./plain_plan { Company, Line, Need, Part }
@@ -202,6 +203,118 @@ test "following one part's warning after another ends every shortage that can be
         expect manager().patch("/retirement-plan", body).status() == 204
         company = company.following(asked)
       }
+    }
+  })
+}
+
+// ## Chances
+
+fn risk_of(part: Part, packs: Int? = none) -> Risk {
+  query = packs.map(count => "?packs={count}") else ""
+  json.decode<Risk>(manager().get("/parts/{part.id}/risk{query}").body)
+}
+
+const plain_futures = 3000
+
+// Both are estimates. They may differ by six standard errors, and by a few futures near 0 or 100.
+fn agrees(shown: Chance, futures: Int) -> Bool {
+  (served, plain) = (F64(shown) / 100.0, F64(futures) / F64(plain_futures))
+  middle = (served + plain) / 2.0
+  variance = middle * (1.0 - middle) * (1.0 / F64(plain_futures) + 1.0 / 25_000.0)
+  (served - plain).abs() <= 6.0 * variance.sqrt() + 0.002
+}
+
+test "the chances are the plain model's" (seed: u32) {
+  set_time_limit(120s)
+  with_catalog(() => {
+    company = enter_company(seed)
+    var rng = random.stream(seed, 1)
+    for part in company.parts {
+      if not part.has_history() {
+        expect conflict(manager().get("/parts/{part.id}/risk")) == "no_history"
+        continue
+      }
+
+      // The chances are furthest from 0 and 100 around the packs that would be recommended.
+      needs = company.needs(part)
+      trial: Int? = if part.is_to_come() { company.fewest_packs(part, needs) } else { none }
+      (risk, packs) = (risk_of(part, trial), trial else 0)
+      expect risk.as_of == company.today and risk.packs == packs
+      expect json.encode(risk.cautions)
+        == json.encode(company.cautions(part.model_id, [(part, packs)]))
+      expect risk.months.map(line => line.month) == needs.map(need => need.month)
+
+      tally = company.try_futures(edit rng, part, packs, plain_futures)
+      for at, line in risk.months { expect agrees(line.run_out_percent, tally.run_out_by[at]) }
+      expect agrees(risk.run_out_percent, tally.run_out_by[needs.size - 1])
+      expect (risk.too_few_percent is not none) == part.is_to_come()
+      expect agrees(risk.too_few_percent else 0, tally.too_few)
+    }
+  })
+}
+
+fn is_no_higher(risk: Risk, other: Risk) -> Bool {
+  risk.run_out_percent <= other.run_out_percent
+    and (risk.too_few_percent else 0) <= (other.too_few_percent else 0)
+    and every at, line in risk.months { line.run_out_percent <= other.months[at].run_out_percent }
+}
+
+fn check_safe_order(part: Part) {
+  advice = json.decode<Recommendation>(manager().get("/parts/{part.id}/recommendation").body)
+  expect advice.risk == risk_of(part, advice.projection.packs)
+  expect (advice.safe_order is none) == (part.max_risk_percent is none)
+
+  safe = advice.safe_order else return
+  limit = Chance.units(10 * (part.max_risk_percent else 0))
+  expect safe.risk == risk_of(part, safe.packs) and is_no_higher(safe.risk, advice.risk)
+  expect safe.quantity == safe.packs * (part.order?.pack_size else 0)
+  expect safe.packs >= advice.projection.packs
+  expect safe.risk.too_few_percent is some(chance) and chance <= limit
+  if safe.packs > advice.projection.packs {
+    fewer = risk_of(part, safe.packs - 1)
+    expect fewer.too_few_percent is some(higher) and higher > limit
+    expect is_no_higher(safe.risk, fewer)
+  }
+}
+
+// The part's id, its chance and the first month that's above its limit.
+fn Company.alert_for(self, part: Part) -> (Int, Chance, YearMonth)? {
+  limit = Chance.units(10 * try part.max_risk_percent)
+  if not part.has_history() or not part.is_settled(@today) { return none }
+  risk = risk_of(part)
+  if risk.run_out_percent <= limit { return none }
+  within = risk.months.count(line => line.run_out_percent <= limit)
+  (part.id, risk.run_out_percent, risk.months[within].month)
+}
+
+test "safe orders and alerts go by what the risk route shows" (seed: u32) {
+  set_time_limit(120s)
+  with_catalog(() => {
+    company = enter_company(seed)
+    for part in company.parts {
+      if refusal(company, part) is none { check_safe_order(part) }
+    }
+
+    for model_id in [1, 2] {
+      reply = json.decode<Warnings>(manager().get("/models/{model_id}/warnings").body)
+      parts = company.parts.filter(part => part.model_id == model_id)
+      expect reply.at_risk.map(entry => (entry.part_id, entry.run_out_percent, entry.from))
+        == parts.filter_map(part => company.alert_for(part))
+    }
+  })
+}
+
+test "expired spares change no chance" (seed: u32, days_ago: u8) {
+  set_time_limit(120s)
+  with_catalog(() => {
+    company = enter_company(seed)
+    use_by = company.today.plus_days(-1 - Int(days_ago)) else panic("it's a near date")
+    lot = json.object().int("quantity", 50).text("received_on", "2025-01-01")
+    body = lot.text("use_by", "{use_by}").finish()
+    for part in company.parts.filter(part => part.has_history()) {
+      before = risk_of(part)
+      scene.added(manager().post("/parts/{part.id}/lots", body))
+      expect risk_of(part) == before
     }
   })
 }
