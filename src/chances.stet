@@ -27,11 +27,15 @@ pub fn Chances.new(ahead: Forecast, offer: Offer?) -> Chances {
 
 // That some repair has found no spare by the end of that month.
 pub fn Chances.run_out_by(self, month: Size, packs: Int) -> Chance {
+  claim result.units == @tenths_run_out(month, packs)
+
   chance_of(@outcomes.count(outcome => outcome.runs_out_by(month, packs)))
 }
 
 // That more packs would have served more repairs.
 pub fn Chances.too_few(self, packs: Int) -> Chance {
+  claim result.units == @tenths_too_few(packs)
+
   chance_of(@outcomes.count(outcome => packs < outcome.packs_of_use))
 }
 
@@ -40,11 +44,21 @@ pub fn is_within(chance: Chance, limit: RiskLimit) -> Bool { chance.units <= 10 
 
 // The fewest packs, from `least` up, whose chance of being too few is within the limit.
 pub fn Chances.fewest_packs_within(self, limit: RiskLimit, least: Size) -> Size {
+  claim @is_safe_order(result, limit, least)
+
   most_of_use = @outcomes.map(outcome => outcome.packs_of_use).max() else 0
   var low = least, high = max(least, most_of_use)
   while low < high {
+    invariant least <= low <= high and @tenths_too_few(high) <= 10 * limit
+    invariant low == least or @tenths_too_few(low - 1) > 10 * limit
+
     middle = low + (high - low) / 2
     if is_within(@too_few(middle), limit) { high = middle } else { low = middle + 1 }
+  }
+
+  // One pack fewer is over the limit, and no smaller number does better than that.
+  prove every fewer in least..high { @tenths_too_few(high - 1) <= @tenths_too_few(fewer) } by {
+    more_packs_never_raise_a_chance(self, fewer, high - 1)
   }
 
   high
@@ -57,3 +71,30 @@ fn chance_of(futures: Size) -> Chance {
 
 expect [0, 12, 13, 7850, futures_drawn].map(futures => "{chance_of(futures)}")
   == ["0.0", "0.0", "0.1", "31.4", "100.0"]
+
+// ## What the claims mean
+// A chance is in tenths of a point.
+
+spec fn tenths(futures: Int) -> Int { (1000 * futures + futures_drawn / 2) / futures_drawn }
+
+pub spec fn Chances.tenths_run_out(self, month: Size, packs: Int) -> Int {
+  tenths(@outcomes.count(outcome => outcome.runs_out_by(month, packs)))
+}
+
+pub spec fn Chances.tenths_too_few(self, packs: Int) -> Int {
+  tenths(@outcomes.count(outcome => packs < outcome.packs_of_use))
+}
+
+pub spec fn Chances.is_safe_order(self, packs: Int, limit: Int, least: Int) -> Bool {
+  packs >= least
+    and @tenths_too_few(packs) <= 10 * limit
+    and every fewer in least..packs { @tenths_too_few(fewer) > 10 * limit }
+}
+
+pub proof fn more_packs_never_raise_a_chance(odds: Chances, few: Int, more: Int) {
+  require few <= more
+  claim odds.tenths_too_few(more) <= odds.tenths_too_few(few)
+  claim every month: Size {
+    odds.tenths_run_out(month, more) <= odds.tenths_run_out(month, few)
+  }
+}

@@ -66,7 +66,7 @@ pub fn stock_projection(fleet: Fleet, known: PartRecords, trial_packs: Size?) ->
     result.packs == (trial_packs else known.packs_awaited()) and shows(result, plan)
   }
 
-  claim if succeeds { is_candid(result, fleet, known) }
+  claim if succeeds { is_candid(result.cautions, fleet, known, result.packs) }
 
   packs = packs_to_count(known, trial_packs)
   ahead = known.forecast(fleet)
@@ -145,6 +145,14 @@ pub Risk is Json { writes_null = true }
 
 // The chances with the packs that are on order, or with `trial_packs` in their place.
 pub fn stock_risk(fleet: Fleet, known: PartRecords, trial_packs: Size?) -> Risk {
+  claim fails
+    == ((trial_packs is not none and known.awaited() is none) or known.repairs_counted() == 0)
+  claim if succeeds {
+    result.packs == (trial_packs else known.packs_awaited())
+      and shows_risk(result, fleet, known, chances_for(fleet, known))
+      and result.months.size == known.forecast(fleet).months.size
+  }
+
   packs = packs_to_count(known, trial_packs)
   check_history(known)
 
@@ -152,7 +160,17 @@ pub fn stock_risk(fleet: Fleet, known: PartRecords, trial_packs: Size?) -> Risk 
   assess(fleet, known, ahead, Chances(ahead, known.offer(ahead)), packs)
 }
 
+// It's for the claims. A reply that also needs the forecast keeps that, since it's slow to make.
+fn chances_for(fleet: Fleet, known: PartRecords) -> Chances {
+  ahead = known.forecast(fleet)
+  Chances(ahead, known.offer(ahead))
+}
+
 fn assess(fleet: Fleet, known: PartRecords, ahead: Forecast, odds: Chances, packs: Int) -> Risk {
+  proved require ahead.today == fleet.today
+  claim result.packs == packs and shows_risk(result, fleet, known, odds)
+  claim result.months.size == ahead.months.size
+
   months = List.filled_by(ahead.months.size, number => MonthRisk {
     month: ahead.months[number],
     run_out_percent: odds.run_out_by(number, packs),
@@ -189,7 +207,10 @@ pub fn recommendation(fleet: Fleet, known: PartRecords) -> Recommendation {
   claim succeeds
     == (known.awaited() is some(terms) and fleet.today <= terms.deadline and known.has_history())
   claim if succeeds { shows(result.projection, plan) }
-  claim if succeeds { is_candid(result.projection, fleet, known) }
+  claim if succeeds {
+    is_candid(result.projection.cautions, fleet, known, result.projection.packs)
+  }
+
   claim if succeeds {
     is_first_shortage(result.first_shortage, plan, result.projection.packs)
   }
@@ -211,6 +232,22 @@ pub fn recommendation(fleet: Fleet, known: PartRecords) -> Recommendation {
     } else {
       result.quantity is none
     }
+  }
+
+  // Its risks are the risk route's, and the safe order is the fewest packs within the limit.
+  claim if succeeds {
+    result.risk.packs == result.projection.packs
+      and shows_risk(result.risk, fleet, known, chances_for(fleet, known))
+  }
+
+  spec max_risk = plan.facts.assumptions.max_risk_percent
+  claim if succeeds { (result.safe_order is none) == (max_risk is none) }
+  claim if succeeds and result.safe_order is some(advised) and max_risk is some(most) {
+    chances_for(fleet, known).is_safe_order(advised.packs, most, result.projection.packs)
+      and advised.risk.packs == advised.packs
+      and shows_risk(advised.risk, fleet, known, chances_for(fleet, known))
+      and known.order is some(terms)
+      and advised.quantity == advised.packs * terms.pack_size
   }
 
   order = known.order else fail no_offer()
@@ -298,9 +335,7 @@ pub fn warnings(fleet: Fleet, parts: [PartRecords]) -> Warnings {
 fn warning(fleet: Fleet, known: PartRecords) -> Warning? {
   spec plan = known.plan(fleet, known.rates(fleet))
   spec awaited = known.packs_awaited()
-  spec is_settled = known.order is some(terms)
-    and (terms.packs is not none or terms.lot_id is not none or fleet.today > terms.deadline)
-  claim (result is not none) == (is_settled and not plan.is_enough(awaited))
+  claim (result is not none) == (is_settled(known, fleet.today) and not plan.is_enough(awaited))
   claim if result is some(warned) {
     warned.part_id == known.part.id.value
       and is_first_shortage(warned.first_shortage, plan, awaited)
@@ -342,18 +377,40 @@ fn warning(fleet: Fleet, known: PartRecords) -> Warning? {
 }
 
 fn alert(fleet: Fleet, known: PartRecords) -> Alert? {
+  spec max_risk = known.part.details.value.assumptions.max_risk_percent
+  spec awaited = known.packs_awaited()
+  spec odds = chances_for(fleet, known)
+  spec last = known.forecast(fleet).months.size - 1
+  claim (result is not none)
+    == (is_settled(known, fleet.today)
+      and known.repairs_counted() > 0
+      and max_risk is some(most)
+      and odds.tenths_run_out(last, awaited) > 10 * most)
+  claim if result is some(entry) and max_risk is some(most) {
+    first = month_of(fleet.today, entry.from.first_day())
+    entry.part_id == known.part.id.value
+      and entry.run_out_percent.units == odds.tenths_run_out(last, awaited)
+      and 0 <= first <= last
+      and odds.tenths_run_out(first, awaited) > 10 * most
+      and every month in 0..first { odds.tenths_run_out(month, awaited) <= 10 * most }
+  }
+
   limit = try known.part.assumptions().max_risk_percent
   order = try known.order
   if not order.is_settled(fleet.today) or not known.has_history() { return none }
 
   ahead = known.forecast(fleet)
   risk = assess(fleet, known, ahead, Chances(ahead, known.offer(ahead)), known.packs_on_order())
-  first = try risk.months.first_where(month => not chances.is_within(month.run_out_percent, limit))
+  if chances.is_within(risk.run_out_percent, limit) { return none }
+
+  first_above = risk.months.first_where(
+    month => not chances.is_within(month.run_out_percent, limit)
+  ) else panic("the last month is above the limit")
   Alert {
     part_id: known.part.id.value,
     part: known.part.name(),
     run_out_percent: risk.run_out_percent,
-    from: first.month,
+    from: first_above.month,
   }
 }
 
@@ -377,12 +434,33 @@ spec fn shows(shown: Projection, plan: Plan) -> Bool {
 }
 
 // It has each caution that applies, and no other.
-spec fn is_candid(shown: Projection, fleet: Fleet, known: PartRecords) -> Bool {
+spec fn is_candid(noted: [Caution], fleet: Fleet, known: PartRecords, packs: Int) -> Bool {
   every caution: Caution {
-    shown.cautions.has(caution)
-      == (caution.is_true_of_plan(fleet)
-        or caution.is_true_of_part(fleet.today, known, shown.packs))
+    noted.has(caution)
+      == (caution.is_true_of_plan(fleet) or caution.is_true_of_part(fleet.today, known, packs))
   }
+}
+
+// Every chance is the one that `odds` has for the packs shown.
+spec fn shows_risk(shown: Risk, fleet: Fleet, known: PartRecords, odds: Chances) -> Bool {
+  end = shown.months.size
+  shown.as_of == fleet.today
+    and is_candid(shown.cautions, fleet, known, shown.packs)
+    and end >= 1
+    and shown.run_out_percent == shown.months[end - 1].run_out_percent
+    and (shown.too_few_percent is none) == (known.awaited() is none)
+    and (if shown.too_few_percent is some(chance) {
+      chance.units == odds.tenths_too_few(shown.packs)
+    })
+    and every month, line in shown.months {
+      calendar_month(fleet.today, month) == line.month
+        and line.run_out_percent.units == odds.tenths_run_out(month, shown.packs)
+    }
+}
+
+spec fn is_settled(known: PartRecords, today: Date) -> Bool {
+  known.order is some(terms)
+    and (terms.packs is not none or terms.lot_id is not none or today > terms.deadline)
 }
 
 spec fn is_fleet_of(line: MonthLine, facts: Facts, month: Int) -> Bool {
