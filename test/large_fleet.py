@@ -57,6 +57,22 @@ def is_short(projection):
     return any(month["shortage"] > 0 for month in projection["months"])
 
 
+def check_risk():
+    """Orders to a limit, and then one pack fewer than that."""
+    call("PATCH", "/parts/1", {"assumptions": {"max_risk_percent": 5}})
+    advice = call("GET", "/parts/1/recommendation")
+    safe = advice["safe_order"]
+    assert safe["packs"] > advice["packs"] and safe["risk"]["too_few_percent"] <= 5
+
+    call("PUT", "/parts/1/last-order/packs", {"packs": safe["packs"] - 1})
+    fewer = call("GET", "/parts/1/risk")
+    reply = call("GET", "/models/1/warnings")
+    if call("GET", "/parts/1/failure-rates")["as_of"] == safe["risk"]["as_of"]:  # Same day.
+        assert fewer["too_few_percent"] > 5
+        [alert] = reply["at_risk"]
+        assert alert["run_out_percent"] == fewer["run_out_percent"] and reply["warnings"] == []
+
+
 def check():
     call("POST", "/models", {"name": "Finch"})
     assumptions = {"salvage_percent": 10, "salvage_life_months": 6}
@@ -75,6 +91,7 @@ def check():
     if fewer["as_of"] == enough["as_of"]:  # They can't be compared across midnight.
         assert is_short(fewer)
 
+    check_risk()
     call("PUT", "/parts/1/last-order/packs", {"packs": packs // 2})
     [warning] = call("GET", "/models/1/warnings")["warnings"]
     call("PATCH", "/retirement-plan", {"retirements": warning["retirements"]})
