@@ -3,7 +3,8 @@
 An HTTP service on Postgres that sizes the final purchase of a discontinued phone part. Technicians
 record parts fitted, phones retired and pieces salvaged. The service derives failure rates by handset
 age, projects the stock month by month against the retirement plan, recommends how many packs to buy,
-and later names the phones to retire early if the spares won't last. NOTES.md says how it counts.
+and later names the phones to retire early if the spares won't last. It also gives the chance of running
+out, and the order that holds that to a limit. NOTES.md says how it counts.
 
 ## Running it
 
@@ -61,8 +62,9 @@ makes a new one.
 | `POST /parts/:id/last-order/delivery`, `DELETE` **M** | What arrived, as for a lot. Deleting undoes a mistaken one |
 | `GET /parts/:id/failure-rates` | Gives repairs per handset-year, for each year of age |
 | `GET /parts/:id/projection` | Gives each month's demand and stock, and `cautions`. `?packs=3` tries another order |
-| `GET /parts/:id/recommendation` | Gives `packs`, `quantity` and their `projection` |
-| `GET /models/:id/warnings` | Gives each part that will run short, with `retirements` to send to the plan, and `cautions` |
+| `GET /parts/:id/risk` | Gives the chances of running out, and `cautions`. `?packs=3` tries another order |
+| `GET /parts/:id/recommendation` | Gives `packs`, `quantity`, their `projection` and `risk`, and the `safe_order` |
+| `GET /models/:id/warnings` | Gives each part that will run short, with `retirements` to send to the plan, and `at_risk` and `cautions` |
 
 No two models may have the same name, nor any two parts of one model, ignoring case, spaces at the ends
 and repeated spaces. Such a name gets 409 `name_taken`. Names are shown as they were typed. Pairs that
@@ -83,7 +85,8 @@ Set a part's `history_from` if its repairs have only been recorded since some da
 | `shelf_life_months` | How long a bought spare keeps, from delivery. **Set this for batteries** | It doesn't age |
 | `salvage_life_months` | How long a salvaged one keeps, from its donor's retirement | The shelf life |
 | `salvage_percent` | How many retiring phones will yield a usable part | 0 |
-| `margin_percent` | Added to the expected failures. With none, an order covers only average luck | 0 |
+| `margin_percent` | Added to the expected failures. With none, the recommendation covers only average luck | 0 |
+| `max_risk_percent` | The limit for the safe order and for alerts, from 1 to 50 | Null, so there are neither |
 
 A lot's `use_by` never moves with the assumptions if somebody stated it, on receipt or by correcting
 the lot. Every other lot's date follows the part's current assumptions, and is null if they give it
@@ -93,10 +96,51 @@ its lot's date is the day of its latest fitting.
 Only a manager may correct a lot to a later date than it has, whether that's stated or assumed. A
 technician gets 403, but may give the same date or an earlier one, or date a lot that has none.
 
+## Ordering to a limit
+
+The recommendation covers average luck, so it may well run out. A part's risk says how likely that is,
+allowing for luck in the failures and the salvage, and for rates that rest on few repairs.
+
+| Field | The chance, in percent |
+|-|-|
+| `run_out_percent` | That some repair finds no spare. Each of `months` has it up to that month's end |
+| `too_few_percent` | That more packs would have served more repairs. It leaves out what no purchase could help, before the order arrives or after it expires. It's null if no order is to come |
+
+Each is estimated from 25,000 possible futures, to within 2 points, or within 1 if it's under 10. So 0.0
+isn't a guarantee. A part with no history gets 409 `no_history`. **These chances don't foresee wear that
+hasn't begun, or a wrong assumption.** If you expect older phones to do worse than any have yet, add a
+`margin_percent`, which the chances include.
+
+To accept one chance in twenty of buying too few, go on from the example above:
+
+    api PATCH /parts/1 '{"assumptions": {"max_risk_percent": 5}}'
+    api GET /models/1/warnings                          # the battery is in at_risk
+    api GET /parts/1/recommendation                     # safe_order has 5 packs
+    api PUT /parts/1/last-order/packs '{"packs": 5}'
+
+`safe_order` has `packs`, `quantity` and their `risk`. It's the fewest packs whose `too_few_percent` is
+at or under the limit, and never fewer than the recommendation's projection has. It sizes the whole
+order, and places nothing. Look at its `run_out_percent` too. If that's still high, the danger is before
+the order arrives or after it expires, and more packs won't remove it.
+
+### Alerts
+
+Once a part's order is settled, the warnings reply lists it in `at_risk` if it has some history and its
+`run_out_percent` is above its limit, whether or not it's warned of. An entry has `part_id`, `part`,
+`run_out_percent`, and `from`, the first month that's above the limit. When you get one:
+
+1. Deal with any cautions, and check the part's stock and assumptions.
+2. If the order is still open, ask for the recommendation again, and raise the order to the safe one.
+3. If it's closed, or more packs wouldn't help, get spares elsewhere and record them as a lot, strip
+   the phones that have retired, or ask for an earlier delivery if the gap is before it.
+4. Otherwise retire some phones earlier, with `PATCH /retirement-plan`. Start with those that would
+   still be in service in `from`. An alert names no phones, so move some and ask again. A warning's
+   `retirements` cover only average luck.
+
 ## Cautions
 
-Every projection, including a recommendation's, and the warnings reply have a list, `cautions`. Each
-names records that can't settle what will happen. The figures still go by those records, so **don't
+Every projection and risk, including a recommendation's, and the warnings reply have a list, `cautions`.
+Each names records that can't settle what will happen. The figures still go by those records, so **don't
 take "0 packs" or "no warnings" as an all-clear until the list is empty.**
 
 | `code` | Meaning | What to do |
@@ -145,8 +189,14 @@ src/reports.stet, and src/meaning.stet says what their terms mean.
   month and amounts. Retiring the phones that it names ends that part's shortage, except for what
   falls in this month or before the order arrives, which stays as it was. It names none if that's
   all there is. It isn't proved that every phone it names has to go, or what that does to other parts.
-- A projection, a recommendation's projection and the warnings reply each have every caution that
-  applies, with the right count or part, and no other. src/cautions.stet says when each applies.
+- A projection, a risk and the warnings reply each have every caution that applies, with the right
+  count or part, and no other. So do those in a recommendation. src/cautions.stet says when each applies.
+- The risk route, a recommendation and an alert count the same futures, and among those, more packs
+  never raise a chance (src/chances.stet). That the futures are the right ones is only tested.
+- There's a safe order just when the part has a limit. It's the fewest packs, and no fewer than the
+  recommendation's projection has, whose `too_few_percent` is at or under that limit.
+- A part with some history has an alert just when it has a limit, its order is settled and its
+  `run_out_percent` is above the limit, and `from` is the first month that is.
 
 Of the failure rates themselves, one thing is proved (src/wear.stet): if a year of age has so little
 history that fewer than three repairs were to be expected, its rate is at least two thirds of the
@@ -171,6 +221,14 @@ what was fitted or written off; and a delivered order is awaited again only if i
 - On those companies, that the plan accepts a warning's retirements, that following one part's after
   another comes to an end, that the phones due soonest go first, and that no more go once a month is
   covered.
+- That the chances are near the true ones. They're compared with true chances in a few scenes
+  (src/risk.tests), and with the plain model's own futures on the made-up companies, which is a looser
+  check. Each kind of draw is compared with its distribution (src/draws.tests), and how a future goes
+  with the proved projection (src/outcome.tests). An estimate can miss its bounds by luck, about once
+  in two million.
+- That an expired spare changes no chance, that like records give exactly the same chances all day in
+  whatever order they were entered, that a limit changes no other figure, and that `at_risk` lists the
+  alerts by part id, and has no part without history.
 - That the forecast, the list of lots and the database give a spare the same last day, including in
   short months, and before and after an order's delivery (src/use_by.tests).
 - That lots follow the assumptions in whatever order things are entered (src/stock_model.tests).
@@ -182,5 +240,7 @@ what was fitted or written off; and a delivered order is awaited again only if i
   stops working, and races and retries.
 
 test/large_fleet.py, which needs Python and `psql`, plans 20 years for 100,000 phones, where a
-recommendation takes a second or two, and warnings up to five for each part. It then changes the life
-of 20,000 salvaged lots, makes the plan and the order overdue, and undoes a delivery.
+recommendation or a risk takes a second or two, and warnings up to five for each part. Of that, the
+chances take about a second and 50 MB. It then changes the life of 20,000 salvaged lots, makes the plan
+and the order overdue, and undoes a delivery. slow/many_parts.py, which is run by hand, asks for the
+alerts of 40 such parts. The warnings reply may take up to ten minutes.
