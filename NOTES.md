@@ -2,9 +2,13 @@
 
 ## Open questions
 
-- **Should an alert leave out what no purchase could help?** It doesn't. The safe order holds
-  `too_few_percent` to the limit, but an alert goes by `run_out_percent`. So a part can be in `at_risk`
-  as soon as its safe order is placed, if it may run out before the order arrives or after it expires.
+- **Should a technician's correction of a retirement be able to make a spare keep longer?** It can't.
+  The route is for any account, but rule 13 stands, so a technician gets 403 if the new day would give one
+  of the phone's lots a later date. One who corrects a stripped phone too far back needs a manager to mend
+  that.
+- **Should a retirement be movable to after the phone was stripped?** It isn't, for anyone, since that
+  would break rule 2. It gets 409 `salvaged_earlier`. A salvage's own day can't be corrected, so if that
+  was entered too early as well, the retirement can go no later than it.
 
 ## Rules that must always hold
 
@@ -26,12 +30,17 @@
 11. Advice never rests on an overdue phone, an overdue order or missing history without saying so.
 12. The last order is counted once, either as awaited or as its lot, even when an undo races a repair or
     a delivery.
-13. Only a manager gives a lot a later date than it has, whether that's stated or assumed.
+13. Only a manager gives a lot a later date than it has, whether that's stated or assumed, even by
+    correcting its donor's retirement.
 14. The safe order is the fewest packs, and no fewer than the recommendation's projection has, for which
     the risk route shows a `too_few_percent` at or under the limit.
 15. More packs never raise a chance that's shown, and an expired spare never lowers one.
 16. The same records and assumptions give exactly the same chances all day, whichever were entered first.
 17. The limit changes no figure of a projection, a recommendation or a warning.
+18. After a retirement is corrected, every figure is what the same records would give if that day had been
+    entered at first.
+19. Correcting a retirement alters no repair, no quantity, no stated date and no planned retirement, and a
+    refused correction alters nothing.
 
 ## Other rules
 
@@ -49,6 +58,8 @@ Records:
 - A part's old name is free. If "battery" is renamed and a new "battery" is added, a handset that yielded
   the first can yield the second.
 - A retirement can't be undone once a part has been salvaged.
+- If a retirement's correction has several faults, `not_retired` comes before the 400 for a day that's in
+  the future or before service, and `salvaged_earlier` comes before a technician's 403.
 - An order can be changed through its deadline, until it's delivered. It has one delivery at a time,
   and any later shipment is an ordinary lot.
 - A delivery can be undone after the deadline too. For a part with no last order, an undo gets 404.
@@ -116,5 +127,7 @@ Chances:
   nearest tenth, and it's that figure which is compared with the limit.
 - `too_few_percent` counts a repair after the order expires if more packs would have saved a
   longer-lasting spare for it.
+- An alert goes by `run_out_percent`, even when no purchase could help. So a part can be in `at_risk` as
+  soon as its safe order is placed.
 - The risk route refuses `?packs=` as `no_offer` before it refuses a part as `no_history`.
 - A safe order, like a recommendation, is given even if it's more than an order may have.
