@@ -51,6 +51,7 @@ makes a new one.
 | `GET /handsets/:id`, `DELETE` **M** | Only one with no repairs or salvage can be deleted |
 | `PATCH /retirement-plan` **M** | `retirements`: a list of `handset_id`, `retire_on`, `instead_of?` |
 | `POST /handsets/:id/retirement`, `DELETE` **M** | `retired_on?` |
+| `PATCH /handsets/:id/retirement` | `retired_on`. Corrects the day, and gives the handset. **M** if that gives a lot a later date |
 | `POST /handsets/:id/salvage` | `part_id`, `salvaged_on?`. Gives a lot of one |
 | `POST /handsets/:id/repairs` | `part_id`, `lot_id` (null if the spare wasn't from stock), `fitted_on?` |
 | `GET /repairs`, `DELETE /repairs/:id` | Filters by `handset_id` or `part_id`. Deleting puts the spare back |
@@ -72,6 +73,16 @@ were already saved are the exception (see Upgrading).
 
 If no order avoids a shortage, the recommendation's `packs` is null, `first_shortage` says when it
 comes, and `projection.packs` is the fewest that do all that buying can.
+
+A retirement can be corrected to an earlier or a later day, even once the phone has been stripped. The
+failure rates follow at once, as do the dates of its salvaged spares that have no stated date, and so all
+the advice. No repair, quantity, stated date or planned retirement changes. A correction is refused with:
+
+- 400 if the day is missing, null, in the future or before the phone entered service.
+- 409 `not_retired` if the phone is in service.
+- 409 if the day is before one of the phone's repairs, or 409 `salvaged_earlier` if it's after a part was
+  salvaged from it.
+- 403 if it's a technician's, and would give one of the phone's lots a later `use_by` than it has.
 
 Undoing a delivery removes its lot, with any write-offs. The order is awaited again with the same terms
 and packs, can be changed through its deadline, and can be delivered again. An undo gets 409

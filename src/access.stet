@@ -121,12 +121,28 @@ pub fn lots() -> sql.Rows<Lots> { Lots.rows().read_only() }
 pub fn lots_to_change(_: User) -> Writable<Lots> { Lots.rows() }
 
 // A later date could bring dead spares back into the stock, so only a manager may give one.
-// `current` is the lot's date now, whether that's stated or assumed.
-pub fn state_use_by(caller: MaybeManager, edit tx: Tx, id: Id<Lots>, current: Date?, day: Date) {
-  if caller.staff is none and current is some(last_day) and day > last_day {
-    fail error.forbidden("Only a manager may give a lot a later date.")
+// The lot's dates before and after a change may each be stated or assumed.
+pub fn check_redating(caller: MaybeManager, before: Date?, after: Date?) {
+  // A technician is refused just when a spare would be good on a day by which it had expired.
+  claim every day: Date {
+    if succeeds and caller.staff is none and is_good(after, day) { is_good(before, day) }
   }
 
+  claim if fails { caller.staff is none and before is not none }
+  claim if fails and after is some(day) { not is_good(before, day) }
+
+  last_day = before else return
+  keeps_longer = after.map(day => day > last_day) else true
+  if keeps_longer and caller.staff is none {
+    fail error.forbidden("Only a manager may give a lot a later date.")
+  }
+}
+
+spec fn is_good(use_by: Date?, day: Date) -> Bool { day <= (use_by else day) }
+
+// `current` is the lot's date now.
+pub fn state_use_by(caller: MaybeManager, edit tx: Tx, id: Id<Lots>, current: Date?, day: Date) {
+  check_redating(caller, current, day)
   tx.must_change("update {Lots.rows()} set stated_use_by = {day} where id = {id}")
 }
 

@@ -7,9 +7,10 @@ import server/db { Page, Tx }
 import server/http { Created }
 import server/row_ids { Id }
 import server/verbs { Verbs }
-import ./access { Handsets, Manager, Models, Parts, User }
+import ./access { Handsets, Manager, MaybeManager, Models, Parts, User }
 import ./catalog { Part }
 import ./inputs { Day, Paging }
+import ./stock
 
 pub fn add_routes(edit router: http.Router<Text>) {
   router.read("GET /handsets", list_handsets)
@@ -17,6 +18,7 @@ pub fn add_routes(edit router: http.Router<Text>) {
   router.query("GET /handsets/:id", show_handset)
   router.change("DELETE /handsets/:id", remove_handset)
   router.change("POST /handsets/:id/retirement", retire)
+  router.change("PATCH /handsets/:id/retirement", correct_retirement)
   router.change("DELETE /handsets/:id/retirement", return_to_service)
 
   // There's room for a warning's advice about 100,000 phones.
@@ -121,14 +123,45 @@ data NewRetirement is Json { retired_on: Day? = none }
 fn retire(user: User, edit tx: Tx, id: Id<Handsets>, new: NewRetirement) -> Created<Handset> {
   handset = find(edit tx, id)
   if handset.retired_on is not none { fail already_retired() }
-  day = inputs.past_day("retired_on", new.retired_on)
-  inputs.check(
-    "retired_on",
-    day >= handset.in_service_on,
-    "can't be before the handset entered service",
-  )
+  day = handset.retirement_day(new.retired_on)
   access.mark_retired(user, edit tx, id, day)
   Created(Handset { ..handset, retired_on: day })
+}
+
+// The database also refuses a day that's before one of the handset's repairs.
+fn Handset.retirement_day(self, given: Day?) -> Date {
+  day = inputs.past_day("retired_on", given)
+  inputs.check("retired_on", day >= @in_service_on, "can't be before the handset entered service")
+  day
+}
+
+data CorrectedRetirement is Json { retired_on: Day }
+
+fn correct_retirement(
+  caller: MaybeManager,
+  edit tx: Tx,
+  id: Id<Handsets>,
+  new: CorrectedRetirement,
+) -> Handset {
+  handset = find(edit tx, id)
+  if handset.retired_on is none {
+    fail error.conflict("The handset hasn't been retired.", code: "not_retired")
+  }
+
+  day = handset.retirement_day(new.retired_on)
+  salvage = stock.salvaged_from(edit tx, id)
+  if salvage.any(lot => lot.received_on < day) {
+    fail error.conflict("A part was salvaged before that day.", code: "salvaged_earlier")
+  }
+
+  access.mark_retired(caller.caller, edit tx, id, day)
+
+  // Salvage ages from that day, so its dates may have moved. A refusal rolls the change back.
+  for lot in salvage {
+    access.check_redating(caller, lot.use_by, stock.find_lot(edit tx, lot.id).use_by)
+  }
+
+  Handset { ..handset, retired_on: day }
 }
 
 fn already_retired() -> error.Error {

@@ -5,7 +5,7 @@ import server/access_test { Customer }
 import server/request_search
 import server/scenarios { TestClient }
 import server/test_db
-import ./scene { added, new_account, repair_body, test_keys, with_server }
+import ./scene { added, correct_retirement, new_account, repair_body, test_keys, with_server }
 
 with scenarios
 with Keys, keys.KeyChecks = test_keys()
@@ -42,7 +42,15 @@ fn set_up_team(name: Str) -> Customer {
   }
 
   added(technician.post("/handsets/{donor}/retirement", `{"retired_on":"2027-03-01"}`))
-  added(technician.post("/handsets/{donor}/salvage", json.object().int("part_id", part).finish()))
+  wanted = json.object().int("part_id", part).finish()
+  added(technician.post("/handsets/{donor}/salvage", wanted))
+
+  // This phone's spare ends up expired, and any later retirement would make it keep longer.
+  forgotten = register(boss, model, "{name}4")
+  added(technician.post("/handsets/{forgotten}/retirement", "\{}"))
+  salvaged = technician.post("/handsets/{forgotten}/salvage", wanted).int_at("id")
+  expect boss.patch("/parts/{part}", `{"assumptions":{"salvage_life_months":1}}`).status() == 200
+  expect correct_retirement(forgotten, "2027-01-15", technician).status() == 200
 
   delivered = boss.post("/models/{model}/parts", `{"name":"delivered"}`).int_at("id")
   terms = `{"deadline":"2027-03-15","delivery_on":"2027-04-01","pack_size":2}`
@@ -70,6 +78,13 @@ fn set_up_team(name: Str) -> Customer {
       ([technician], "select id, planned_retirement from handset"),
       ([technician], "select part_id, deadline, delivery_on, pack_size, packs from last_order"),
       ([technician], "select id from lot where id = {dead} and stated_use_by <= '2025-10-13'"),
+      (
+        [technician],
+        """
+          select lot.id from lot join handset on handset.id = lot.donor_id
+          where lot.id = {salvaged} and coalesce(stated_use_by, retired_on + 31) <= '2027-02-15'
+          """,
+      ),
     ],
   }
 }

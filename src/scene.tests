@@ -73,6 +73,10 @@ pub fn retire_on(id: Int, day: Str) -> Reply {
   manager().post("/handsets/{id}/retirement", json.object().text("retired_on", day).finish())
 }
 
+pub fn correct_retirement(id: Int, day: Str, caller: TestClient) -> Reply {
+  caller.patch("/handsets/{id}/retirement", json.object().text("retired_on", day).finish())
+}
+
 pub fn salvage_from(handset_id: Int, part_id: Int, day: Str = "2027-03-01") -> Reply {
   body = json.object().int("part_id", part_id).text("salvaged_on", day).finish()
   manager().post("/handsets/{handset_id}/salvage", body)

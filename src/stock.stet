@@ -61,6 +61,10 @@ pub fn dated_lots() -> sql.Rows<Lot> {
 
 pub fn find_lot(edit tx: Tx, id: Id<Lots>) -> Lot { error.found(tx.find<Lot>(dated_lots(), id)) }
 
+pub fn salvaged_from(edit tx: Tx, donor_id: Id<Handsets>) -> List<Lot> {
+  tx.all<Lot>("select * from {dated_lots()} where donor_id = {donor_id}")
+}
+
 data Filter is http.Query { usable: Bool? = none }
 
 fn list_lots(_: User, edit tx: Tx, id: Id<Parts>, filter: Filter, paging: Paging) -> Page<Lot> {

@@ -1,0 +1,216 @@
+// Correcting the day that a phone retired, and all that's worked out from it.
+import json
+import keys
+import server/scenarios { TestClient }
+import ./samples { on }
+import ./scene {
+  added, bad_field, conflict, correct_retirement, fit, manager, new_account, retire_on,
+  salvage_from, set_today, test_keys, with_server,
+}
+
+with scenarios
+with Keys, keys.KeyChecks = test_keys()
+
+const today: Str = "2027-01-08"
+
+fn add_part(model_id: Int, name: Str) {
+  part = json.object()
+    .text("name", name)
+    .object("assumptions", json.object().int("salvage_life_months", 6))
+  added(manager().post("/models/{model_id}/parts", part.finish()))
+}
+
+// Model 1 has part 1, whose salvage keeps for six months. The scene is given a technician.
+fn with_part(scene: fn(TestClient)) {
+  with_server(() => {
+    set_today(on(today))
+    added(manager().post("/models", `{"name":"Finch"}`))
+    add_part(1, "battery")
+    scene(new_account("ann"))
+  })
+}
+
+fn add_phone(serial: Str, model_id: Int = 1) -> Int {
+  phone = json.object()
+    .int("model_id", model_id)
+    .text("serial", serial)
+    .text("in_service_on", "2026-01-09")
+    .text("planned_retirement", "2028-01-07")
+  manager().post("/handsets", phone.finish()).int_at("id")
+}
+
+fn retire_with_no_day(id: Int) { added(manager().post("/handsets/{id}/retirement", "\{}")) }
+
+// Phone 1 was recorded as retired today, and lot 1 came from it.
+fn with_stripped_phone(scene: fn(TestClient)) {
+  with_part(ann => {
+    retire_with_no_day(add_phone("A"))
+    expect salvage_from(1, 1, today).text_at("use_by") == "2027-07-08"
+    scene(ann)
+  })
+}
+
+// Phone 1 was repaired on 2026-06-01, and retired on 2026-06-30.
+fn with_repaired_phone(scene: fn(TestClient)) {
+  with_part(ann => {
+    added(fit(add_phone("A"), 1, none, "2026-06-01"))
+    added(retire_on(1, "2026-06-30"))
+    scene(ann)
+  })
+}
+
+fn correct(day: Str, caller: TestClient) -> Int { correct_retirement(1, day, caller).status() }
+fn retired_on() -> Text { manager().get("/handsets/1").text_at("retired_on") }
+
+fn use_by(part_id: Int = 1) -> Text {
+  manager().get("/parts/{part_id}/lots").text_at("items.0.use_by")
+}
+
+fn state_use_by(day: Str, caller: TestClient) -> Int {
+  caller.put("/lots/1/use-by", json.object().text("use_by", day).finish()).status()
+}
+
+fn handset_days() -> Int {
+  manager().get("/parts/1/failure-rates").int_at("rates.0.handset_days")
+}
+
+fn records() -> List<Text> {
+  ["/handsets", "/parts/1/lots", "/repairs"].map(path => manager().get(path).body)
+}
+
+// ## What follows the day
+
+test "a stripped phone's spare ages from the corrected day" {
+  with_stripped_phone(ann => {
+    reply = correct_retirement(1, "2026-08-31", ann)
+    expect reply.status() == 200 and reply.body == ann.get("/handsets/1").body
+    expect reply.text_at("retired_on") == "2026-08-31"
+    expect reply.text_at("planned_retirement") == "2028-01-07"
+    lots = ann.get("/parts/1/lots?usable=true")
+    expect lots.text_at("items.0.use_by") == "2027-02-28"
+    expect lots.text_at("items.0.received_on") == today and lots.int_at("items.0.remaining") == 1
+
+    expect correct("2026-03-31", ann) == 200 and use_by() == "2026-09-30"
+    expect ann.get("/parts/1/lots?usable=true").int_at("items.size") == 0
+    expect conflict(fit(add_phone("B"), 1, 1, today)) == "expired"
+    before = records()
+    expect correct("2026-03-31", ann) == 200 and records() == before
+  })
+}
+
+test "a later day lengthens the phone's service, in which it can then have a repair" {
+  with_repaired_phone(ann => {
+    expect handset_days() == 173
+    expect conflict(fit(1, 1, none, "2026-08-01")) == "not_in_service"
+    expect correct("2026-09-30", ann) == 200 and handset_days() == 265
+    added(fit(1, 1, none, "2026-08-01"))
+  })
+}
+
+test "a stated date doesn't follow the retirement, whichever way a technician moves that" {
+  with_stripped_phone(ann => {
+    expect state_use_by("2027-03-01", ann) == 200
+    for day in ["2026-03-31", today] {
+      expect correct(day, ann) == 200 and use_by() == "2027-03-01"
+    }
+  })
+}
+
+test "a repair with the phone's spare stands, even if the spare turns out to have been too old" {
+  with_stripped_phone(ann => {
+    repair = fit(add_phone("B"), 1, 1, today).body
+    expect correct("2026-03-31", ann) == 200 and use_by() == today
+    expect ann.get("/repairs").json_at("items") == "[{repair}]"
+    expect ann.delete("/repairs/1").status() == 204 and use_by() == "2026-09-30"
+  })
+}
+
+// ## Refusals
+
+test "a corrected day has to be one on which the phone could have retired" {
+  with_repaired_phone(ann => {
+    before = records()
+    too_early = correct_retirement(1, "2026-05-31", ann)
+    expect too_early.status() == 409
+    expect too_early.text_at("error") == "The handset was repaired after that day."
+    for day in ["2027-01-09", "2026-01-08"] {
+      expect bad_field(correct_retirement(1, day, ann)) == "retired_on"
+    }
+
+    for body in [`{"retired_on":null}`, `{}`] {
+      expect bad_field(ann.patch("/handsets/1/retirement", body)) == "retired_on"
+    }
+
+    expect retired_on() == "2026-06-30" and records() == before
+    expect correct("2026-06-01", ann) == 200 and handset_days() == 144
+  })
+}
+
+test "only a retirement that's on record can be corrected, and only with an account" {
+  with_part(ann => {
+    retire_with_no_day(add_phone("A"))
+    expect manager().delete("/handsets/1/retirement").status() == 204
+    for id in [1, add_phone("B")] {
+      expect conflict(correct_retirement(id, "2026-08-31", ann)) == "not_retired"
+      expect ann.get("/handsets/{id}").json_at("retired_on") == "null"
+    }
+
+    expect correct_retirement(3, "2026-08-31", ann).status() == 404
+    expect correct("2026-08-31", scenarios.anonymous()) == 401
+  })
+}
+
+test "nobody can move a retirement past the first day that the phone yielded a part" {
+  with_repaired_phone(ann => {
+    add_part(1, "seal")
+    added(salvage_from(1, 1, "2026-10-01"))
+    added(salvage_from(1, 2, "2026-09-01"))
+    before = records()
+    for caller in [ann, manager()] {
+      expect conflict(correct_retirement(1, "2026-09-02", caller)) == "salvaged_earlier"
+    }
+
+    expect scene.database_refuses("update handset set retired_on = '2026-09-02'")
+    expect records() == before
+    expect correct("2026-09-01", manager()) == 200
+  })
+}
+
+test "only a manager's correction of a retirement can revive a spare" {
+  with_stripped_phone(ann => {
+    expect correct("2026-03-15", ann) == 200
+    before = records()
+    for day in ["2026-03-16", today] { expect correct(day, ann) == 403 }
+    expect records() == before
+    expect correct(today, manager()) == 200 and use_by() == "2027-07-08"
+  })
+}
+
+test "a technician is refused if any of the phone's lots would keep longer, even an empty one" {
+  with_stripped_phone(ann => {
+    add_part(1, "seal")
+    added(salvage_from(1, 2, today))
+    added(fit(add_phone("B"), 2, 2, today))
+    expect state_use_by("2027-03-01", ann) == 200 and correct("2026-12-01", ann) == 200
+    expect correct("2026-12-02", ann) == 403 and use_by(2) == "2027-06-01"
+  })
+}
+
+test "a technician may give a stripped phone a later day if no lot's date moves" {
+  with_stripped_phone(ann => {
+    for day in ["2026-08-28", "2026-08-31"] {
+      expect correct(day, ann) == 200 and use_by() == "2027-02-28"
+    }
+
+    added(fit(add_phone("B"), 1, 1, today))
+    for day in ["2026-03-31", "2026-07-08"] {
+      expect correct(day, ann) == 200 and use_by() == today
+    }
+
+    expect correct("2026-07-09", ann) == 403
+
+    no_life = `{"assumptions":{"salvage_life_months":null}}`
+    expect manager().patch("/parts/1", no_life).status() == 200
+    expect correct(today, ann) == 200 and retired_on() == today
+  })
+}
