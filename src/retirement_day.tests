@@ -1,6 +1,7 @@
 // Correcting the day that a phone retired, and all that's worked out from it.
 import json
 import keys
+import tasks
 import server/scenarios { TestClient }
 import ./samples { on }
 import ./scene {
@@ -125,6 +126,73 @@ test "a repair with the phone's spare stands, even if the spare turns out to hav
   })
 }
 
+// The model gets 100 phones in service, and ten more that are stripped today, which are returned.
+// Its one part has the same id as it does.
+fn add_fleet(model_id: Int, retire: fn(Int)) -> List<Int> {
+  scene.write_directly("""
+    insert into handset (model_id, serial, in_service_on, planned_retirement)
+    select {model_id}, 'S' || (n + (select count(*) from handset)), '2026-01-09', '2028-01-07'
+    from generate_series(1, 99) n
+    """)
+  repaired = add_phone("R{model_id}", model_id)
+  for _ in 0..18 { added(fit(repaired, model_id, none, "2026-06-01")) }
+  scene.set_terms(model_id, deadline: "2027-03-01", delivery_on: today)
+
+  donors = List.filled_by(10, number => add_phone("D{model_id}{number}", model_id))
+  for id in donors {
+    retire(id)
+    added(salvage_from(id, model_id, today))
+  }
+
+  donors
+}
+
+fn failure_rate() -> Text {
+  manager().get("/parts/1/failure-rates").json_at("rates.0.repairs_per_handset_year")
+}
+
+// The model's one warning and one alert, without the ids of their part and phones.
+fn warning_and_alert(model_id: Int) -> List<Text> {
+  expect scene.set_limit(model_id, "5").status() == 200
+  expect scene.order_packs(model_id, 2).status() == 200
+  reply = manager().get("/models/{model_id}/warnings")
+  expect reply.int_at("warnings.size") == 1 and reply.int_at("at_risk.size") == 1
+  figures = [
+    "warnings.0.first_shortage", "warnings.0.shortage", "warnings.0.unavoidable_shortage",
+    "at_risk.0.run_out_percent", "at_risk.0.from",
+  ]
+  retirements = json.parse(reply.json_at("warnings.0.retirements"))
+  figures.map(field => reply.json_at(field))
+    + retirements.root().items().map(phone => phone.at("retire_on").json())
+}
+
+test "once ten phones are corrected, the advice is as if their days had been right at first" {
+  with_part(ann => {
+    donors = add_fleet(1, id => retire_with_no_day(id))
+    expect handset_days() == 40150 and failure_rate() == "0.163637"
+    expect ann.get("/parts/1/recommendation").int_at("packs") == 2
+
+    for id in donors {
+      expect correct_retirement(id, "2026-03-31", ann).status() == 200
+    }
+
+    expect handset_days() == 37320 and failure_rate() == "0.176046"
+    advice = ann.get("/parts/1/recommendation")
+    expect advice.int_at("packs") == 4 and advice.text_at("projection.months.0.month") == "2027-01"
+    expect advice.json_at("projection.months.0.expired").to_float() == 10.0
+
+    added(manager().post("/models", `{"name":"Heron"}`))
+    add_part(2, "battery")
+    _ = add_fleet(2, id => added(retire_on(id, "2026-03-31")))
+    for report in ["failure-rates", "projection", "risk?packs=4", "recommendation"] {
+      reply = ann.get("/parts/1/{report}")
+      expect reply.status() == 200 and reply.body == ann.get("/parts/2/{report}").body
+    }
+
+    expect warning_and_alert(1) == warning_and_alert(2)
+  })
+}
+
 // ## Refusals
 
 test "a corrected day has to be one on which the phone could have retired" {
@@ -212,5 +280,57 @@ test "a technician may give a stripped phone a later day if no lot's date moves"
     no_life = `{"assumptions":{"salvage_life_months":null}}`
     expect manager().patch("/parts/1", no_life).status() == 200
     expect correct(today, ann) == 200 and retired_on() == today
+  })
+}
+
+// ## Races
+
+// Sends two requests at once, and returns their statuses.
+fn race(one: fn() -> Int, other: fn() -> Int, one_starts: Bool) -> List<Int> {
+  statuses = tasks.map_index(2, turn => if (turn == 0) == one_starts { one() } else { other() })
+  if one_starts { statuses } else { statuses.reversed() }
+}
+
+test "an earlier day and a repair after it can't both be recorded at once" {
+  starts = each(true, false)
+  with_repaired_phone(ann => {
+    statuses =
+      race(() => correct("2026-06-10", ann), () => fit(1, 1, none, "2026-06-20").status(), starts)
+    expect statuses == if retired_on() == "2026-06-10" { [200, 409] } else { [409, 201] }
+  })
+}
+
+test "a later day and a salvage before it can't both be recorded at once" {
+  starts = each(true, false)
+  with_repaired_phone(ann => {
+    statuses = race(
+      () => correct("2026-09-30", ann),
+      () => salvage_from(1, 1, "2026-08-01").status(),
+      starts,
+    )
+    expect statuses == if retired_on() == "2026-09-30" { [200, 409] } else { [409, 201] }
+  })
+}
+
+test "a correction doesn't retire a phone that's returned to service at the same time" {
+  starts = each(true, false)
+  with_repaired_phone(ann => {
+    statuses = race(
+      () => correct("2026-09-30", ann),
+      () => manager().delete("/handsets/1/retirement").status(),
+      starts,
+    )
+    expect statuses == [200, 204] or statuses == [409, 204]
+    expect ann.get("/handsets/1").json_at("retired_on") == "null"
+  })
+}
+
+test "a technician can't revive a spare that another's correction ends at the same time" {
+  starts = each(true, false)
+  with_stripped_phone(ann => {
+    bo = new_account("bo")
+    statuses = race(() => correct("2026-03-31", ann), () => correct("2026-08-31", bo), starts)
+    expect statuses == [200, 200] or statuses == [200, 403]
+    expect use_by() == "2026-09-30"
   })
 }
