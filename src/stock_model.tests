@@ -7,8 +7,8 @@ import server/scenarios { TestClient }
 import ./access { Role }
 import ./samples { next_day, on }
 import ./scene {
-  add_handset, added, conflict, discontinue, fit, manager, new_account, order_packs, retire_on,
-  salvage_from, take_delivery, test_keys, with_catalog,
+  add_handset, added, conflict, correct_retirement, discontinue, fit, manager, new_account,
+  order_packs, retire_on, salvage_from, take_delivery, test_keys, with_catalog,
 }
 
 with scenarios
@@ -45,6 +45,7 @@ type Step =
   | assume(Life, Life)
   | receive(Arrival)
   | correct(Role, Pick, Day)
+  | correct_retirement(Role, Pick, Day)
   | write_off(Pick)
   | fit(Pick, Day)
   | remove_repair(Pick)
@@ -52,7 +53,7 @@ type Step =
 type Steps = List<Step> where it.size <= 24
 
 data Lot {
-  is_salvaged: Bool = false,
+  donor: Int? = none,
   ages_from: Date,
   received_on: Date,
   stated: Date? = none,
@@ -73,7 +74,12 @@ data Model {
 fn Model.use_by(self, at: Int) -> Date? {
   lot = @lots[at]
   if lot.stated is some(stated) { return stated }
-  life = if lot.is_salvaged and @salvage_life != :endless { @salvage_life } else { @shelf_life }
+  life = if lot.donor is not none and @salvage_life != :endless {
+    @salvage_life
+  } else {
+    @shelf_life
+  }
+
   var last_day = try life.after(lot.ages_from)
   for repair in @repairs {
     if repair.lot == at and repair.day > last_day { last_day = repair.day }
@@ -112,7 +118,7 @@ fn Model.receive(edit self, arrival: Arrival) {
       donor = add_handset("D{@lots.size}", since: "2024-01-01").int_at("id")
       added(retire_on(donor, "{retired_on}"))
       added(salvage_from(donor, 1, "{day}"))
-      @lots.push(Lot { is_salvaged: true, ages_from: retired_on, received_on: day, remaining: 1 })
+      @lots.push(Lot { donor, ages_from: retired_on, received_on: day, remaining: 1 })
     }
   }
 }
@@ -143,6 +149,25 @@ fn Model.correct(edit self, caller: TestClient, role: Role, at: Int, day: Date) 
   }
 }
 
+fn Model.correct_retirement(edit self, caller: TestClient, role: Role, at: Int, day: Date) {
+  donor = @lots[at].donor else panic("the lot was salvaged")
+  var corrected = copy self
+  corrected.lots[at].ages_from = day
+  keeps_longer = @use_by(at) is some(was) and corrected.use_by(at) is some(now) and now > was
+
+  reply = correct_retirement(donor, "{day}", caller)
+  if day > @lots[at].received_on {
+    expect conflict(reply) == "salvaged_earlier"
+  } else if role == :technician and keeps_longer {
+    expect reply.status() == 403
+  } else {
+    expect reply.status() == 200
+    @lots[at].ages_from = day
+  }
+
+  expect caller.get("/handsets/{donor}").text_at("retired_on") == "{@lots[at].ages_from}"
+}
+
 // Takes the step on part 1 of the service too.
 fn Model.apply(edit self, step: Step, technician: TestClient) {
   match step {
@@ -155,6 +180,11 @@ fn Model.apply(edit self, step: Step, technician: TestClient) {
     :correct(role, pick, day) => {
       caller = if role == :manager { manager() } else { technician }
       @correct(caller, role, pick % @lots.size, day.date())
+    }
+    :correct_retirement(role, pick, day) => {
+      caller = if role == :manager { manager() } else { technician }
+      salvaged = List.filled_by(@lots.size, at => at).filter(at => @lots[at].donor is not none)
+      @correct_retirement(caller, role, salvaged[pick % salvaged.size], day.date())
     }
     :write_off(pick) => {
       at = pick % @lots.size
@@ -274,7 +304,9 @@ test "the stock and the advice go by what was entered, and not by its order" (
       model.check_repairs()
 
       // Nothing that a technician may do makes a spare keep longer.
-      if step is not (:assume(_, _) | :correct(:manager, _, _)) {
+      if step is not (:assume(_, _)
+          | :correct(:manager, _, _)
+          | :correct_retirement(:manager, _, _)) {
         check_no_lot_lasts_longer(before)
       }
     }
