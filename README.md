@@ -213,6 +213,10 @@ Of the failure rates themselves, one thing is proved (src/wear.stet): if a year 
 history that fewer than three repairs were to be expected, its rate is at least two thirds of the
 year before's.
 
+Given a lot's date before and after a correction, it's proved that a technician gets 403 just when the
+spare would keep longer, and that a manager never does (src/access.stet). That the routes ask, and with
+the right dates, is only tested.
+
 The proofs start from the rows that were read, and end at the reply before it's written as JSON.
 They take each handset's id to be unique, and say nothing of a request that panics or runs out of
 time.
@@ -242,7 +246,10 @@ what was fitted or written off; and a delivered order is awaited again only if i
   alerts by part id, and has no part without history.
 - That the forecast, the list of lots and the database give a spare the same last day, including in
   short months, and before and after an order's delivery (src/use_by.tests).
-- That lots follow the assumptions in whatever order things are entered (src/stock_model.tests).
+- That lots follow the assumptions and their donors' retirements, in whatever order things are entered
+  (src/stock_model.tests).
+- That a corrected retirement gives the figures that its day would have given at first, and alters no
+  other record (src/retirement_day.tests).
 - That a name is refused if it's another's in a different case or spacing, so that a handset can't yield
   one part under two spellings (src/catalog.tests). The routes check that, and the database doesn't.
 - That a projection counts the last order once, as awaited or as its lot, when any two of ordering,
@@ -252,6 +259,6 @@ what was fitted or written off; and a delivered order is awaited again only if i
 
 test/large_fleet.py, which needs Python and `psql`, plans 20 years for 100,000 phones, where a
 recommendation or a risk takes a second or two, and warnings up to five for each part. Of that, the
-chances take about a second and 50 MB. It then changes the life of 20,000 salvaged lots, makes the plan
-and the order overdue, and undoes a delivery. slow/many_parts.py, which is run by hand, asks for the
-alerts of 40 such parts. The warnings reply may take up to ten minutes.
+chances take about a second and 50 MB. It then changes the life of 20,000 salvaged lots, corrects a
+retirement, makes the plan and the order overdue, and undoes a delivery. slow/many_parts.py, which is run
+by hand, asks for the alerts of 40 such parts. The warnings reply may take up to ten minutes.

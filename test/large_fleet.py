@@ -115,6 +115,16 @@ def check_redating():
     assert call("GET", "/parts/1/lots?usable=false")["items"] == []
 
 
+def check_correction():
+    """Corrects one donor's retirement, so that its spare alone expires, and then puts it back."""
+    call("PATCH", "/parts/1", {"assumptions": {"salvage_life_months": 25}})
+    donor = call("GET", f"/handsets/{HANDSETS + 1}")
+    for day, dead in [(donor["in_service_on"], [donor["id"]]), (donor["retired_on"], [])]:
+        call("PATCH", f"/handsets/{donor['id']}/retirement", {"retired_on": day})
+        lots = call("GET", "/parts/1/lots?usable=false")["items"]
+        assert [lot["donor_id"] for lot in lots] == dead
+
+
 def check_stale_records():
     """Makes the order and most phones overdue, and then delivers the order and undoes that."""
     yesterday = str(TODAY - datetime.timedelta(days=1))
@@ -141,6 +151,7 @@ try:
     wait_until_up()
     check()
     check_redating()
+    check_correction()
     check_stale_records()
 finally:
     server.terminate()
