@@ -187,38 +187,47 @@ say to "old battery". A model can't be renamed.
 **Proved,** for any phones, stock, order, assumptions and failure rates. The claims are in
 src/reports.stet, and src/meaning.stet says what their terms mean.
 
-- Every figure of a projection is the one that those call for, from this month to the last planned
-  retirement.
+A shortage here means one in the projection, which takes average luck and counts whole months. An order
+that arrives in mid-month counts from the next, so **it isn't sized for the rest of the month in which it
+comes.**
+
+- Every figure of a projection follows from the records by the rules in NOTES.md, from this month to the
+  last planned retirement.
 - A spare counts only in months that it's good through, and an order only once it's due, though an
   overdue one still counts. If a phone retires when planned, its salvage isn't counted on for longer
-  than it will keep. In any run of months, no more repairs are served than there are spares which
-  arrive by its end and haven't expired at its start (src/laws.stet).
+  than it will keep. No spare is counted twice (src/laws.stet).
 - If some number of packs avoids a shortage, the recommended number does, and no smaller one does.
-  If none does, no other number does better than the projection's in any month, and each smaller one
-  does worse in some month. A recommendation is refused only if there's no open order or no history.
-- There's a warning just when the order is settled and a shortage is coming, and it has the right
-  month and amounts. Retiring the phones that it names ends that part's shortage, except for what
-  falls in this month or before the order arrives, which stays as it was. It names none if that's
-  all there is. It isn't proved that every phone it names has to go, or what that does to other parts.
-- A projection, a risk and the warnings reply each have every caution that applies, with the right
-  count or part, and no other. So do those in a recommendation. src/cautions.stet says when each applies.
-- The risk route, a recommendation and an alert count the same futures, and among those, more packs
-  never raise a chance (src/chances.stet). That the futures are the right ones is only tested.
-- There's a safe order just when the part has a limit. It's the fewest packs, and no fewer than the
-  recommendation's projection has, whose `too_few_percent` is at or under that limit.
-- A part with some history has an alert just when it has a limit, its order is settled and its
-  `run_out_percent` is above the limit, and `from` is the first month that is.
+  If none does, the projection has the fewest packs that do all that buying can. A recommendation is
+  refused only if there's no open order or no history.
+- A part has a warning just when a shortage is coming and its order is settled, which means that the packs
+  have been decided or the deadline has passed. The warning has the right month and amounts.
+- Retiring the phones that a warning names ends that part's shortage, except for what falls in this month
+  or before the order arrives, which stays as it was. It names none if that's all there is. It isn't
+  proved that every phone it names has to go, or what that does to other parts.
+- Each reply has just the cautions that the table above calls for, with the right count or part. An overdue
+  order has one only if the figures count some of its packs. So **advice to buy none can rest on a past
+  delivery date without saying so** (see REVIEWS.md).
+- The risk route, a recommendation and an alert give the same chances for the same packs, and more packs
+  never raise a chance (src/chances.stet).
+- A recommendation has a safe order just when the part has a limit. It's the fewest packs, and no fewer
+  than the recommendation's projection has, whose `too_few_percent` is at or under that limit.
+- A part has an alert just when it has some history and a limit, its order is settled, and its
+  `run_out_percent` is above the limit. `from` is the first month that's above it.
+- If a year of age has so little history that the year before's rate would give it fewer than three
+  repairs, its rate is at least two thirds of that one (src/wear.stet). Nothing else is proved of the rates.
+- Given a lot's date before and after a correction, a technician is refused just when the spare would
+  keep longer, and a manager never is (src/access.stet). That the routes make this check, with the right
+  dates, is only tested.
 
-Of the failure rates themselves, one thing is proved (src/wear.stet): if a year of age has so little
-history that fewer than three repairs were to be expected, its rate is at least two thirds of the
-year before's.
+Those rules share three gaps, which are only tested:
 
-Given a lot's date before and after a correction, it's proved that a technician gets 403 just when the
-spare would keep longer, and that a manager never does (src/access.stet). That the routes ask, and with
-the right dates, is only tested.
+- **That the chances are right.** The safe order and the alerts are proved to follow the chances that are
+  shown, whatever those are.
+- **That each part's warning and alert reach the warnings reply.** They're proved one part at a time, and
+  gathering them isn't. Nor is a warning's `can_still_order`.
+- **Reading the records and writing the JSON.** That includes working out each lot's use-by date.
 
-The proofs start from the rows that were read, and end at the reply before it's written as JSON.
-They take each handset's id to be unique, and say nothing of a request that panics or runs out of
+The proofs take each handset's id to be unique, and say nothing of a request that panics or runs out of
 time.
 
 **Checked by the database on every write** (src/database.stet): a handset yields each part at most
