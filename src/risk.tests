@@ -4,29 +4,12 @@ import keys
 import server/scenarios { Reply }
 import ./samples { on }
 import ./scene {
-  added, bad_field, conflict, manager, new_account, order_packs, set_limit, set_terms, set_today,
-  test_keys, with_server, write_directly,
+  add_phones, add_repairs, added, assume, bad_field, conflict, is_too_few, manager, new_account,
+  order_packs, risk, runs_out, set_limit, set_terms, set_today, shows, test_keys, with_server,
 }
 
 with scenarios
 with Keys, keys.KeyChecks = test_keys()
-
-fn add_phones(model_id: Int, count: Int, since: Str = "2026-01-09", until: Str = "2028-01-07") {
-  write_directly("""
-    insert into handset (model_id, serial, in_service_on, planned_retirement)
-    select {model_id}, 'S' || (n + (select count(*) from handset)), {on(since)}, {on(until)}
-    from generate_series(1, {count}::int) n
-    """)
-}
-
-// They're all of the first phone of the part's model.
-fn add_repairs(part_id: Int, count: Int, day: Str = "2026-06-01") {
-  write_directly("""
-    insert into repair (handset_id, part_id, fitted_on)
-    select (select min(id) from handset where model_id = part.model_id), part.id, {on(day)}
-    from part, generate_series(1, {count}::int) where part.id = {part_id}
-    """)
-}
 
 // It's 2027-01-08. Model 1 has part 1, whose last order is open, for today in packs of 5.
 fn with_part(scene: fn()) {
@@ -46,28 +29,6 @@ fn with_fleet(scene: fn()) {
     add_repairs(1, 18)
     scene()
   })
-}
-
-fn assume(assumptions: Str, part_id: Int = 1) {
-  expect manager().patch("/parts/{part_id}", `{"assumptions":` + assumptions + "}").status() == 200
-}
-
-fn risk(packs: Int, part_id: Int = 1) -> Reply {
-  manager().get("/parts/{part_id}/risk?packs={packs}")
-}
-
-// Whether that field has one decimal place, and is as near the true chance as it has to be.
-fn shows(reply: Reply, field: Str, true_chance: F64) -> Bool {
-  text = reply.json_at(field)
-  shown = text.to_float() else return false
-  text == shown.to_fixed(1)
-    and (shown - true_chance).abs() <= if true_chance < 10.0 { 1.0 } else { 2.0 }
-}
-
-fn runs_out(reply: Reply, true_chance: F64) -> Bool { shows(reply, "run_out_percent", true_chance) }
-
-fn is_too_few(reply: Reply, true_chance: F64) -> Bool {
-  shows(reply, "too_few_percent", true_chance)
 }
 
 // ## The risk route

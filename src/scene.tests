@@ -155,3 +155,44 @@ pub fn with_open_order(scene: fn(Str)) {
     scene(today)
   })
 }
+
+// ## Whole fleets, and their chances
+
+pub fn add_phones(model_id: Int, count: Int, since: Str = "2026-01-09", until: Str = "2028-01-07") {
+  write_directly("""
+    insert into handset (model_id, serial, in_service_on, planned_retirement)
+    select {model_id}, 'S' || (n + (select count(*) from handset)), {on(since)}, {on(until)}
+    from generate_series(1, {count}::int) n
+    """)
+}
+
+// They're all of the first phone of the part's model.
+pub fn add_repairs(part_id: Int, count: Int, day: Str = "2026-06-01") {
+  write_directly("""
+    insert into repair (handset_id, part_id, fitted_on)
+    select (select min(id) from handset where model_id = part.model_id), part.id, {on(day)}
+    from part, generate_series(1, {count}::int) where part.id = {part_id}
+    """)
+}
+
+pub fn assume(assumptions: Str, part_id: Int = 1) {
+  expect manager().patch("/parts/{part_id}", `{"assumptions":` + assumptions + "}").status() == 200
+}
+
+pub fn risk(packs: Int, part_id: Int = 1) -> Reply {
+  manager().get("/parts/{part_id}/risk?packs={packs}")
+}
+
+// Whether that field has one decimal place, and is as near the true chance as it has to be.
+pub fn shows(reply: Reply, field: Str, true_chance: F64) -> Bool {
+  text = reply.json_at(field)
+  shown = text.to_float() else return false
+  text == shown.to_fixed(1)
+    and (shown - true_chance).abs() <= if true_chance < 10.0 { 1.0 } else { 2.0 }
+}
+
+pub fn runs_out(reply: Reply, true_chance: F64) -> Bool { shows(reply, "run_out_percent", true_chance) }
+
+pub fn is_too_few(reply: Reply, true_chance: F64) -> Bool {
+  shows(reply, "too_few_percent", true_chance)
+}
