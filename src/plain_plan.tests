@@ -51,12 +51,13 @@ fn Year.topped_up(self, days: Int, rate: Int) -> Int {
 }
 
 pub fn Company.years_of_age(self, part: Part) -> List<Year> {
-  var years: List<Year> = [Year {}]
+  var years: List<Year> = [Year {}], seen = Set<(Int, Int)>()
   for phone in @phones.filter(phone => phone.model_id == part.model_id) {
     for age, day in phone.since.through(phone.retired_on else @today) {
       if not part.was_watched(day) { continue }
       years.grow_to(age / 365 + 1, Year {})
       years[age / 365].days += 1
+      seen.add((phone.id, age / 365))
     }
   }
 
@@ -66,9 +67,11 @@ pub fn Company.years_of_age(self, part: Part) -> List<Year> {
 
   (days, repairs) = (years.sum(year => year.days), years.sum(year => year.repairs))
   var before = if days == 0 { 0 } else { (repairs * 365_000_000).ceil_div(days) }
-  for edit year in years {
+  for age, edit year in years {
+    handsets = seen.count(((_, seen_at)) => seen_at == age)
     days_for_ten = if before == 0 { 0 } else { (10 * 365_000_000).ceil_div(before) }
-    lowest = min(before, year.topped_up(max(30 * 365, days_for_ten), before))
+    days_for_a_fall = max(max(30 * 365, days_for_ten), 180 * handsets)
+    lowest = min(before, year.topped_up(days_for_a_fall, before))
     year.rate = max(year.topped_up(30 * 365, before), lowest)
     before = year.rate
   }

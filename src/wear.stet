@@ -37,7 +37,21 @@ spec fn outlasts_luck(before: Rate, year: Year) -> Bool {
   }
 }
 
+// Whether no handset has been watched for more than 30 days of that year of age.
+spec fn has_just_begun(watched: [Ages], year: Int) -> Bool {
+  every ages in watched {
+    min(ages.end, (year + 1) * 365) - max(ages.first, year * 365) <= 30
+  }
+}
+
 pub fn Rates.new(watched: [Ages], repair_ages: [Size]) -> Rates {
+  // However large the fleet, a quiet month takes at most a sixth off the rate of the year before.
+  claim every age in 1..result.years.size {
+    if has_just_begun(watched, age) {
+      6 * result.years[age].rate.units >= 5 * result.years[age - 1].rate.units
+    }
+  }
+
   var years: List<Year> = [Year {}]
   for ages in watched {
     for year in ages.first / days_in_year..ages.end.ceil_div(days_in_year) {

@@ -1,3 +1,8 @@
+import random
+import time
+import ./plain_plan { Company, Part, Phone, Repair }
+import ./samples { on }
+
 fn watched(handsets: Size, first: Size, end: Size) -> List<Ages> {
   List.filled(handsets, Ages { first, end })
 }
@@ -59,4 +64,50 @@ test "matches counting a day at a time" (
   expect rates.years.map(year => Int(year.handset_days)) == days
   expect rates.years.sum(year => year.repairs) == repaired.size
   expect rates.sum_over(Ages { first, end }) == total
+}
+
+fn days_ago(days: Int) -> Date {
+  on("2027-01-09").plus_days(-days) else panic("it's a near date")
+}
+
+// The made-up companies are too small for 180 days a handset to come to 30 handset-years.
+test "the rates of large batches are the plain model's" (seed: u32) {
+  var rng = random.new(seed), fleet = List<Ages>(), repair_ages = List<Size>()
+  recorded_days = 1 + rng.below(500)
+  var company = Company { today: days_ago(0), phones: [] }
+  var part = Part {
+    id: 1,
+    model_id: 1,
+    history_from: days_ago(recorded_days - 1),
+    shelf_life: none,
+    salvage_life: none,
+    salvage_percent: 0,
+    margin_percent: 0,
+    max_risk_percent: none,
+  }
+
+  for _ in 0..1 + rng.below(3) {
+    (age, percent_repaired) = (rng.below(900), rng.below(2) * rng.below(100))
+    ages = Ages { first: max(age + 1 - recorded_days, 0), end: age + 1 }
+    for _ in 0..rng.below(250) {
+      id = company.phones.size
+      phone = Phone {
+        id,
+        model_id: 1,
+        since: days_ago(age),
+        planned: days_ago(0),
+        retired_on: none,
+      }
+
+      company.phones.push(phone)
+      fleet.push(ages)
+      if rng.below(100) < percent_repaired {
+        repair_ages.push(ages.first)
+        part.repairs.push(Repair { phone, day: days_ago(age - ages.first) })
+      }
+    }
+  }
+
+  expect Rates(fleet, repair_ages).years.map(year => year.rate.units)
+    == company.years_of_age(part).map(year => year.rate)
 }
