@@ -41,6 +41,7 @@
     entered at first.
 19. Correcting a retirement alters no repair, no quantity, no stated date and no planned retirement, and a
     refused correction alters nothing.
+20. In its first 30 days, a year of age keeps at least five sixths of the year before's rate.
 
 ## Other rules
 
@@ -85,9 +86,9 @@ Failure rates:
   ones, have spent at that age, rounded up to a millionth.
 - A year with under 30 handset-years of history is topped up to 30 at the rate of the year before, or
   for the first year, at the rate of all ages together. Ages past the record keep the last rate.
-- If a year's own rate is lower than the one that it would be topped up at, it also needs enough
-  history to expect ten repairs at that rate, and is topped up to that. So a quiet spell lowers a rate
-  only slowly.
+- If a year's own rate is lower than the one that it would be topped up at, even the first year's, it also
+  needs enough history to expect ten repairs at that rate, and 180 days for each handset that has any in
+  that year. It's topped up to the most of those. So a quiet spell lowers a rate only slowly.
 - The oldest age on record usually has the least history. So luck can still move an order by a third or
   more, and wear that hasn't begun isn't foreseen.
 - There's no recommendation until some repair of the part has been recorded.

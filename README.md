@@ -89,6 +89,9 @@ and packs, can be changed through its deadline, and can be delivered again. An u
 `not_delivered` if there's nothing to undo, and `lot_in_use` while a recorded repair has a spare from
 that lot.
 
+**Repairs that haven't been entered yet still lower the failure rates,** since their days count as days
+without one. Enter any backlog before you order.
+
 Set a part's `history_from` if its repairs have only been recorded since some date. Its `assumptions`:
 
 | Assumption | Meaning | Default |
@@ -214,7 +217,9 @@ comes.**
 - A part has an alert just when it has some history and a limit, its order is settled, and its
   `run_out_percent` is above the limit. `from` is the first month that's above it.
 - If a year of age has so little history that the year before's rate would give it fewer than three
-  repairs, its rate is at least two thirds of that one (src/wear.stet). Nothing else is proved of the rates.
+  repairs, its rate is at least two thirds of that one. If no handset has more than 30 days of history in
+  it, its rate is at least five sixths of that one (src/wear.stet). Nothing else is proved of the rates, so
+  the first year's is only tested.
 - Given a lot's date before and after a correction, a technician is refused just when the spare would
   keep longer, and a manager never is (src/access.stet). That the routes make this check, with the right
   dates, is only tested.

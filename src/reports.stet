@@ -25,7 +25,7 @@ pub data FailureRates is Json { as_of: Date, rates: List<YearOfAge> }
 pub fn failure_rates(fleet: Fleet, history: History) -> FailureRates {
   var rates = List<YearOfAge>()
   for age_years, year in history.rates(fleet).years {
-    wear.Year { handset_days, repairs, rate } = year
+    wear.Year { handset_days, repairs, rate, .. } = year
     rates.push(YearOfAge { age_years, handset_days, repairs, repairs_per_handset_year: rate })
   }
 

@@ -191,7 +191,9 @@ pub fn shows(reply: Reply, field: Str, true_chance: F64) -> Bool {
     and (shown - true_chance).abs() <= if true_chance < 10.0 { 1.0 } else { 2.0 }
 }
 
-pub fn runs_out(reply: Reply, true_chance: F64) -> Bool { shows(reply, "run_out_percent", true_chance) }
+pub fn runs_out(reply: Reply, true_chance: F64) -> Bool {
+  shows(reply, "run_out_percent", true_chance)
+}
 
 pub fn is_too_few(reply: Reply, true_chance: F64) -> Bool {
   shows(reply, "too_few_percent", true_chance)

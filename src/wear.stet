@@ -9,6 +9,9 @@ const enough_days = 30 * days_in_year
 // Where fewer repairs than this were to be expected, a lower rate may be only luck.
 const enough_repairs = 10
 
+// A large fleet piles up history in days, but a few quiet days may be only a holiday.
+const enough_days_each = 180
+
 // Repairs for each handset in a year.
 pub type Rate = Decimal(6)
 
@@ -23,7 +26,8 @@ pub fn Ages.between(in_service_on: Date, first_day: Date, last_day: Date) -> Age
   }
 }
 
-pub data Year { handset_days: Size = 0, repairs: Size = 0, rate: Rate = 0 }
+// `handsets` counts those that have any history at that age.
+pub data Year { handsets: Size = 0, handset_days: Size = 0, repairs: Size = 0, rate: Rate = 0 }
 
 // Handsets that are older than any on record fail at the last year's rate.
 pub type Rates { pub readonly years: List<Year> } where years.size >= 1
@@ -37,10 +41,20 @@ spec fn outlasts_luck(before: Rate, year: Year) -> Bool {
   }
 }
 
+spec fn outlasts_a_quiet_month(before: Rate, year: Year) -> Bool {
+  if year.handset_days <= 30 * year.handsets { 6 * year.rate.units >= 5 * before.units }
+}
+
 // Whether no handset has been watched for more than 30 days of that year of age.
 spec fn has_just_begun(watched: [Ages], year: Int) -> Bool {
   every ages in watched {
     min(ages.end, (year + 1) * 365) - max(ages.first, year * 365) <= 30
+  }
+}
+
+spec fn are_young_if_just_begun(watched: [Ages], years: [Year]) -> Bool {
+  every age, year in years {
+    if has_just_begun(watched, age) { year.handset_days <= 30 * year.handsets }
   }
 }
 
@@ -54,13 +68,21 @@ pub fn Rates.new(watched: [Ages], repair_ages: [Size]) -> Rates {
 
   var years: List<Year> = [Year {}]
   for ages in watched {
+    invariant are_young_if_just_begun(watched, years)
+
     for year in ages.first / days_in_year..ages.end.ceil_div(days_in_year) {
+      invariant are_young_if_just_begun(watched, years)
+
+      days = ages.days_in(year)
       years.grow_to(year + 1, Year {})
-      years[year].handset_days += ages.days_in(year)
+      years[year].handset_days += days
+      if days > 0 { years[year].handsets += 1 }
     }
   }
 
   for age in repair_ages {
+    invariant are_young_if_just_begun(watched, years)
+
     years.grow_to(age / days_in_year + 1, Year {})
     years[age / days_in_year].repairs += 1
   }
@@ -71,6 +93,8 @@ pub fn Rates.new(watched: [Ages], repair_ages: [Size]) -> Rates {
   for age in 0..years.size {
     invariant age == 0 or assumed == years[age - 1].rate
     invariant every done in 1..age { outlasts_luck(years[done - 1].rate, years[done]) }
+    invariant every done in 1..age { outlasts_a_quiet_month(years[done - 1].rate, years[done]) }
+    invariant are_young_if_just_begun(watched, years)
 
     assumed = years[age].blended_with(assumed)
     years[age].rate = assumed
@@ -88,10 +112,23 @@ fn Ages.days_in(self, year: Int) -> Size {
 fn Year.blended_with(self, assumed: Rate) -> Rate {
   require assumed >= 0
   claim outlasts_luck(assumed, Year { ..self, rate: result })
+  claim outlasts_a_quiet_month(assumed, Year { ..self, rate: result })
 
   missing_days = max(@days_needed(assumed) - @handset_days, 0)
   one: Rate = 1
-  (one * (@repairs * days_in_year) + assumed * missing_days).div(@handset_days + missing_days, :up)
+  days = @handset_days + missing_days
+  rate = (one * (@repairs * days_in_year) + assumed * missing_days).div(days, :up)
+
+  // A rate that's falling keeps the share of the assumed one that its missing days have.
+  prove rate.units * days >= assumed.units * missing_days
+  prove rate >= assumed or days >= enough_days_each * @handsets
+  proof keeps_its_share(rate.units, assumed.units, missing_days, days)
+  rate
+}
+
+proof fn keeps_its_share(rate: Int, assumed: Int, missing_days: Int, days: Int) {
+  require assumed >= 0, days > 0, rate * days >= assumed * missing_days
+  claim if 6 * missing_days >= 5 * days { 6 * rate >= 5 * assumed }
 }
 
 // A fall needs more history than a rise, since spares that weren't bought can't be had later.
@@ -99,7 +136,8 @@ fn Year.days_needed(self, assumed: Rate) -> Int {
   one: Rate = 1
   is_falling = one * (@repairs * days_in_year) < assumed * @handset_days
   if not is_falling { return enough_days }
-  max(enough_days, (one * (enough_repairs * days_in_year)).units.ceil_div(assumed.units))
+  days_for_repairs = (one * (enough_repairs * days_in_year)).units.ceil_div(assumed.units)
+  max(max(enough_days, days_for_repairs), enough_days_each * @handsets)
 }
 
 // Adds up the yearly rate of each of these days. Divide by `days_in_year` for the expected repairs,

@@ -22,7 +22,7 @@ test "each year of age has its own rate" {
 
 test "a handset counts only for the days that it was watched" {
   rates = Rates(watched(40, 0, 365) + watched(50, 292, 365), repairs(5, 300))
-  expect rates.years == [Year { handset_days: 50 * 365, repairs: 5, rate: 0.1 }]
+  expect rates.years == [Year { handsets: 90, handset_days: 50 * 365, repairs: 5, rate: 0.1 }]
 }
 
 test "a few days at a new age neither erase the rate nor inflate it" {
@@ -62,6 +62,11 @@ test "matches counting a day at a time" (
   }
 
   expect rates.years.map(year => Int(year.handset_days)) == days
+  for at, year in rates.years {
+    expect year.handsets
+      == fleet.count(ages => max(ages.first, at * 365) < min(ages.end, (at + 1) * 365))
+  }
+
   expect rates.years.sum(year => year.repairs) == repaired.size
   expect rates.sum_over(Ages { first, end }) == total
 }
