@@ -4,7 +4,10 @@ import json
 import keys
 import server/scenarios { Reply }
 import ./samples { on }
-import ./scene { add_phones, add_repairs, added, manager, set_today, test_keys, with_server }
+import ./scene {
+  add_phones, add_repairs, added, assume, buy, is_too_few, manager, order_packs, risk, runs_out,
+  set_today, test_keys, with_server,
+}
 
 with scenarios
 with Keys, keys.KeyChecks = test_keys()
@@ -81,5 +84,72 @@ test "a large new batch's quiet weeks don't erase the first year's rate" {
     add_repairs(1, 50)
     offer(10)
     expect rates() == [0.212056, 0.5] and recommended().int_at("packs") == 154
+  })
+}
+
+// ## An order that comes in mid-month
+
+// A hundred phones are a day short of a year old, and retire at the end of this year.
+fn with_hundred(repairs: Int, scene: fn()) {
+  with_part(() => {
+    add_phones(1, 100, since: "2026-01-10", until: "2027-12-31")
+    add_repairs(1, repairs)
+    scene()
+  })
+}
+
+fn warnings() -> Reply { manager().get("/models/1/warnings") }
+
+fn february(advice: Reply) -> List<Text> {
+  columns = ["demand", "arrived", "used", "shortage", "left"]
+  expect advice.text_at("projection.months.1.month") == "2027-02"
+  columns.map(column => advice.json_at("projection.months.1.{column}"))
+}
+
+test "an order that comes on the second serves the rest of its month" {
+  with_hundred(100, () => {
+    added(buy(1, 8, "2027-01-09"))
+    assume(`{"max_risk_percent":5}`)
+    offer(1, delivery_on: "2027-02-01")
+    expect recommended().int_at("packs") == 90
+
+    offer(1, delivery_on: "2027-02-02")
+    advice = recommended()
+    expect advice.json_at("packs") == "90"
+    expect february(advice) == ["7.672", "90.000", "7.672", "0.000", "84.026"]
+    expect runs_out(risk(105), 30.4) and is_too_few(risk(105), 12.1)
+    expect advice.int_at("safe_order.packs") >= 110
+  })
+}
+
+test "the days before a delivery have only the other spares, and their shortage costs no phone" {
+  with_hundred(100, () => {
+    added(buy(1, 8, "2027-01-09"))
+    offer(1, delivery_on: "2027-02-15")
+    advice = recommended()
+    expect advice.json_at("packs") == "null" and advice.text_at("first_shortage") == "2027-02"
+    expect advice.int_at("projection.packs") == 88
+    expect february(advice) == ["7.672", "88.000", "5.534", "2.138", "84.164"]
+    expect runs_out(risk(105), 68.8) and is_too_few(risk(105), 8.4)
+
+    expect order_packs(1, 90).status() == 200
+    reply = warnings()
+    expect reply.json_at("warnings.0.shortage") == "2.138"
+    expect reply.json_at("warnings.0.unavoidable_shortage") == "2.138"
+    expect reply.json_at("warnings.0.retirements") == "[]"
+  })
+}
+
+test "an order that runs out in the month of its mid-month delivery costs no phone until the next" {
+  with_hundred(100, () => {
+    added(buy(1, 8, "2027-01-09"))
+    offer(1, delivery_on: "2027-02-15")
+    expect order_packs(1, 1).status() == 200
+    reply = warnings()
+    expect reply.json_at("warnings.0.unavoidable_shortage") == "4.974"
+    expect reply.text_at("warnings.0.retirements.0.retire_on") == "2027-02-28"
+
+    expect order_packs(1, 0).status() == 200
+    expect warnings().text_at("warnings.0.retirements.0.retire_on") == "2027-01-31"
   })
 }
