@@ -79,7 +79,21 @@ pub fn Company.years_of_age(self, part: Part) -> List<Year> {
   years
 }
 
-pub data Need { month: YearMonth, in_service: Int, retiring: Int, demand: Int }
+// `before_order` is the part of the demand that falls before the order is due.
+pub data Need { month: YearMonth, in_service: Int, retiring: Int, demand: Int, before_order: Int }
+
+// The first day on which the order can be counted on.
+pub fn Order.due(self, today: Date) -> Date {
+  if @delivery_on < today { next_day(today.year_month().last_day()) } else { @delivery_on }
+}
+
+fn Company.is_waiting(self, part: Part, day: Date) -> Bool {
+  part.order is some(order) and not order.has_come and day < order.due(@today)
+}
+
+fn Part.demand_for(self, rates: Int) -> Int {
+  (rates * (100 + @margin_percent)).ceil_div(100 * 365 * 1000)
+}
 
 fn Company.in_service(self, part: Part) -> List<Phone> {
   @phones
@@ -94,58 +108,78 @@ pub fn Company.needs(self, part: Part) -> List<Need> {
   (years, phones) = (@years_of_age(part), @in_service(part))
   last_day = phones.map(phone => phone.planned).max() else @today
   @today.year_month().through(last_day.year_month()).map(month => {
-    var rates = 0
+    var rates = 0, rates_before_order = 0
     for day in month.first_day().through(month.last_day()) {
       for phone in phones {
         if not (@today <= day <= phone.planned) { continue }
         rates += years[min(time.days_between(phone.since, day) / 365, years.size - 1)].rate
       }
+
+      if @is_waiting(part, day) { rates_before_order = rates }
     }
 
     Need {
       month,
       in_service: phones.count(phone => phone.planned >= month.first_day()),
       retiring: phones.count(phone => phone.planned.year_month() == month),
-      demand: (rates * (100 + part.margin_percent)).ceil_div(100 * 365 * 1000),
+      demand: part.demand_for(rates),
+      before_order: part.demand_for(rates_before_order),
     }
   })
 }
 
-// The first day on which the order can be counted on.
-pub fn Order.due(self, today: Date) -> Date {
-  if @delivery_on < today { next_day(today.year_month().last_day()) } else { @delivery_on }
+pub data Line {
+  month: YearMonth,
+  in_service: Int,
+  retiring: Int,
+  demand: Int,
+  arrived: Int,
+  expired: Int,
+  used: Int,
+  shortage: Int,
+  left: Int,
 }
 
-pub data Line { need: Need, arrived: Int, expired: Int, used: Int, shortage: Int, left: Int }
+// Throws out what won't be good on `last_day`, and takes the repairs' spares from the rest.
+fn repair_from(edit shelf: List<Pile>, edit line: Line, demand: Int, last_day: Date) {
+  line.expired +=
+    shelf.sum(pile => if (pile.use_by else last_day) < last_day { pile.amount } else { 0 })
+  shelf.retain(pile => (pile.use_by else last_day) >= last_day)
+  shelf.sort_by(pile => (pile.use_by is none, pile.use_by else last_day))
+  var shortage = demand
+  for edit pile in shelf {
+    taken = min(pile.amount, shortage)
+    pile.amount -= taken
+    shortage -= taken
+  }
+
+  line.used += demand - shortage
+  line.shortage += shortage
+  line.left = shelf.sum(pile => pile.amount)
+}
 
 pub fn Company.project(self, part: Part, needs: [Need], packs: Int) -> List<Line> {
   var shelf = List<Pile>(), lines = List<Line>(), arrivals = copy part.stock
-  var awaited = part.order
   for need in needs {
-    if awaited is some(order) and order.due(@today) <= max(need.month.first_day(), @today) {
-      amount = 1000 * packs * order.pack_size
-      arrivals.push(Pile { amount, use_by: aged(order.delivery_on, part.shelf_life) })
-      awaited = none
+    Need { month, in_service, retiring, demand, before_order } = need
+    arrived = arrivals.sum(pile => pile.amount)
+    var line = Line {
+      month, in_service, retiring, demand, arrived, expired: 0, used: 0, shortage: 0, left: 0,
     }
 
     shelf.extend(arrivals)
-    last_day = need.month.last_day()
-    expired =
-      shelf.sum(pile => if (pile.use_by else last_day) < last_day { pile.amount } else { 0 })
-    shelf.retain(pile => (pile.use_by else last_day) >= last_day)
-    shelf.sort_by(pile => (pile.use_by is none, pile.use_by else last_day))
-    var shortage = need.demand
-    for edit pile in shelf {
-      taken = min(pile.amount, shortage)
-      pile.amount -= taken
-      shortage -= taken
+    repair_from(edit shelf, edit line, before_order, month.last_day())
+    if part.order is some(order) and order.due(@today).year_month() == month {
+      ordered = 1000 * packs * order.pack_size
+      shelf.push(Pile { amount: ordered, use_by: aged(order.delivery_on, part.shelf_life) })
+      line.arrived += ordered
     }
 
-    (arrived, left) = (arrivals.sum(pile => pile.amount), shelf.sum(pile => pile.amount))
-    lines.push(Line { need, arrived, expired, used: need.demand - shortage, shortage, left })
+    repair_from(edit shelf, edit line, demand - before_order, month.last_day())
+    lines.push(line)
 
-    amount = 10 * need.retiring * part.salvage_percent
-    arrivals = [Pile { amount, use_by: part.aged_as_salvage(need.month.first_day()) }]
+    amount = 10 * retiring * part.salvage_percent
+    arrivals = [Pile { amount, use_by: part.aged_as_salvage(month.first_day()) }]
   }
 
   lines
@@ -162,11 +196,11 @@ pub fn Company.fewest_packs(self, part: Part, needs: [Need]) -> Int {
 
 // ## Chances
 
-// The failures to expect in that month, for each year of age.
-fn Company.failures_by_age(self, part: Part, years: [Year], month: YearMonth) -> List<F64> {
+// The failures to expect on those days, for each year of age.
+fn Company.failures_by_age(self, part: Part, years: [Year], days: [Date]) -> List<F64> {
   var failures = List.filled(years.size, 0.0)
   for phone in @in_service(part) {
-    for day in month.first_day().through(month.last_day()) {
+    for day in days {
       if not (@today <= day <= phone.planned) { continue }
       age = min(time.days_between(phone.since, day) / 365, years.size - 1)
       failures[age] += F64(years[age].rate * (100 + part.margin_percent)) / 36_500_000_000.0
@@ -179,7 +213,8 @@ fn Company.failures_by_age(self, part: Part, years: [Year], month: YearMonth) ->
 // The time until the next of some events that come at random, at one per unit of time.
 fn wait_for_one(edit rng: Rng) -> F64 { -(1.0 - rng.float()).ln() }
 
-fn failures_within(edit rng: Rng, span: F64) -> Int {
+fn draw_failures(edit rng: Rng, factors: [F64], expected: [F64]) -> Int {
+  span = List.filled_by(factors.size, age => factors[age] * expected[age]).sum()
   var count = 0, elapsed = wait_for_one(edit rng)
   while elapsed < span {
     count += 1
@@ -200,7 +235,9 @@ pub data Tally { run_out_by: List<Int>, too_few: Int = 0 }
 
 pub fn Company.try_futures(self, edit rng: Rng, part: Part, packs: Int, futures: Int) -> Tally {
   (years, needs) = (@years_of_age(part), @needs(part))
-  expected = needs.map(need => @failures_by_age(part, years, need.month))
+  months = needs.map(need => need.month.first_day().through(need.month.last_day()))
+  before = months.map(days => @failures_by_age(part, years, days.filter(day => @is_waiting(part, day))))
+  after = months.map(days => @failures_by_age(part, years, days.filter(day => not @is_waiting(part, day))))
 
   // In a future, `retiring` counts only the phones that yield a part.
   lucky_part = Part { ..part, salvage_percent: 100 }
@@ -209,8 +246,8 @@ pub fn Company.try_futures(self, edit rng: Rng, part: Part, packs: Int, futures:
     factors = years.map(year => factor_for(edit rng, year, years.sum(each => each.repairs)))
     var future = copy needs
     for month, edit need in future {
-      span = List.filled_by(years.size, age => factors[age] * expected[month][age]).sum()
-      need.demand = 1000 * failures_within(edit rng, span)
+      need.before_order = 1000 * draw_failures(edit rng, factors, before[month])
+      need.demand = need.before_order + 1000 * draw_failures(edit rng, factors, after[month])
       need.retiring = List
         .filled_by(need.retiring, _ => rng.below(100))
         .count(roll => roll < part.salvage_percent)

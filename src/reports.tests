@@ -14,12 +14,10 @@ fn thousandths(month: json.Node, name: Str) -> Int { month.at(name).decode<PartC
 
 fn lines_in(projection: json.Node) -> List<Line> {
   projection.at("months").items().map(month => Line {
-    need: Need {
-      month: month.at("month").decode<YearMonth>(),
-      in_service: month.at("in_service").int(),
-      retiring: month.at("retiring").int(),
-      demand: thousandths(month, "demand"),
-    },
+    month: month.at("month").decode<YearMonth>(),
+    in_service: month.at("in_service").int(),
+    retiring: month.at("retiring").int(),
+    demand: thousandths(month, "demand"),
     arrived: thousandths(month, "arrived"),
     expired: thousandths(month, "expired"),
     used: thousandths(month, "used"),
@@ -69,7 +67,7 @@ fn refusal(company: Company, part: Part) -> Text? {
 }
 
 fn first_short_month(lines: [Line]) -> Text? {
-  lines.first_where(line => line.shortage > 0).map(line => "{line.need.month}")
+  lines.first_where(line => line.shortage > 0).map(line => "{line.month}")
 }
 
 fn check_recommendation(company: Company, part: Part, needs: [Need]) {
@@ -116,7 +114,7 @@ fn Company.lines(self, part: Part) -> List<Line> {
   @project(part, @needs(part), part.packs_to_come())
 }
 
-// What falls in this month, or before the order arrives.
+// What falls in this month, or in one that begins before the order arrives.
 fn Company.unavoidable_shortage(self, part: Part, lines: [Line]) -> Int {
   due = if part.order is some(order) and part.packs_to_come() > 0 {
     order.due(@today)
@@ -124,8 +122,7 @@ fn Company.unavoidable_shortage(self, part: Part, lines: [Line]) -> Int {
     @today
   }
 
-  too_soon =
-    lines.filter(line => line.need.month.first_day() <= @today or line.need.month.first_day() < due)
+  too_soon = lines.filter(line => line.month.first_day() <= @today or line.month.first_day() < due)
   too_soon.sum(line => line.shortage)
 }
 
@@ -154,7 +151,7 @@ fn check_retirements(company: Company, part: Part, retirements: [Retirement], un
     if retirements.get(at + 1)?.retire_on != early.retire_on {
       month = next_day(early.retire_on).year_month()
       lines = company.following(retirements[..at]).lines(part)
-      expect lines.any(line => line.need.month == month and line.shortage > 0)
+      expect lines.any(line => line.month == month and line.shortage > 0)
     }
   }
 }
