@@ -100,7 +100,7 @@ pub proof fn no_shortage_once_over(plan: Plan, packs: Size, month: Int) {
 
 pub proof fn never_below_nothing(plan: Plan, packs: Size, month: Int, later: Int) {
   require plan.terms.pack >= 0
-  claim plan.carried_into(packs, month, later) >= 0 and plan.arriving(packs, month, later) >= 0
+  claim plan.carried_into(packs, month, later) >= 0 and plan.facts.supply(month, later) >= 0
 
   if month > 0 { never_below_nothing(plan, packs, month - 1, later) }
 }
@@ -108,6 +108,9 @@ pub proof fn never_below_nothing(plan: Plan, packs: Size, month: Int, later: Int
 pub spec fn agree_before(one: Facts, other: Facts, end: Int) -> Bool {
   every month in 0..end {
     one.demand(month) == other.demand(month)
+      and (every days: Int {
+        one.early_demand(month, days) == other.early_demand(month, days)
+      })
       and every later: Int { one.supply(month, later) == other.supply(month, later) }
   }
 }

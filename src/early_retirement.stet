@@ -33,29 +33,28 @@ pub fn choose(take forecast: Forecast, offer: Offer?, packs: Size) -> List<Retir
 
     spec was = Plan { ..before, facts: forecast.facts() }
     spec had_chosen = chosen
-    if offer is some(order) and order.arrives == month { shelf.receive([order.batch(packs)]) }
-    prove every later, amount in shelf.lasting {
-      amount == before_salvage(was, packs, month, later)
-    }
-
+    delivered = projection.delivery(offer, packs, month)
     if month >= first_month_to_mend(offer, packs) {
-      on_shelf = shelf.good_in(month)
+      on_shelf = shelf.good_in(month) + projection.good_in(delivered, month)
       mend_month(edit forecast, edit chosen, queue, month, on_shelf, proof_only(before.facts))
     }
 
+    mended = forecast.month(month, offer)
     spec now = Plan { ..before, facts: forecast.facts() }
     proof one_month_more(before, was, now, packs, had_chosen, chosen, month)
-    shelf.receive(forecast.arrivals(month))
-    shelf.serve(month, forecast.demand(month))
+    _ = shelf.go_through(month, mended, delivered)
   }
 
   proof mended_for_good(before, forecast.facts(), packs, chosen, forecast.months.size)
   chosen
 }
 
-// It's too late to plan for this month, and no phone is given up over a wait for a delivery.
+// It's too late to plan for this month, and no phone is given up over a wait for a delivery, or for
+// the month in which that wait ends.
 pub fn first_month_to_mend(offer: Offer?, packs: Size) -> Int {
-  if offer is some(order) and packs > 0 { max(order.arrives, 1) } else { 1 }
+  order = offer else return 1
+  first_whole_month = if order.wait > 0 { order.arrives + 1 } else { order.arrives }
+  if packs > 0 { max(first_whole_month, 1) } else { 1 }
 }
 
 // Returns their places in `phones`.

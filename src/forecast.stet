@@ -3,7 +3,7 @@
 import json { Json }
 import sql { Row }
 import time { Date, YearMonth }
-import ./meaning { Facts, Terms, calendar_month, last_month, month_of, wear_in }
+import ./meaning { Facts, Plan, Terms, calendar_month, last_month, month_of, wear_in }
 import ./projection { Amount, Batch, Month, Offer, Outlook, one_part, unexpired }
 import ./wear { Ages, Rate, Rates, days_in_year }
 
@@ -179,11 +179,32 @@ fn Phone.ages_in(self, month: YearMonth, today: Date) -> Ages {
 pub fn Forecast.demand(self, month: Int) -> Amount {
   claim result == @facts().demand(month)
 
-  parts = @fleet[month].summed_rates.mul_div(
-    100 + @assumptions.margin_percent,
-    100 * days_in_year,
-    :up,
-  ) else panic("the fraction is less than one")
+  @demand_for(@fleet[month].summed_rates)
+}
+
+// The demand of no more than the first so many `days` that are left of that month.
+fn Forecast.early_demand(self, month: Int, days: Size) -> Amount {
+  require 0 <= month < @months.size
+  claim result == @facts().early_demand(month, days)
+
+  var summed_rates: Rate = 0
+  for at, phone in @phones {
+    invariant summed_rates.units
+      == @phones[..at].sum(each => @facts().early_wear(each, month, days))
+
+    if month > month_number(@today, phone.last_day(@today)) { continue }
+    Ages { first, end } = phone.ages_in(@months[month], @today)
+    summed_rates += @rates.sum_over(Ages { first, end: min(end, first + days) })
+  }
+
+  @demand_for(summed_rates)
+}
+
+fn Forecast.demand_for(self, summed_rates: Rate) -> Amount {
+  claim result == @facts().demand_for(summed_rates.units)
+
+  parts = summed_rates.mul_div(100 + @assumptions.margin_percent, 100 * days_in_year, :up)
+    else panic("the fraction is less than one")
   (parts * one_part).to_int(:up)
 }
 
@@ -214,25 +235,39 @@ pub fn Forecast.salvage(self, donors: Size, retired_in: Int) -> Batch {
 pub fn Forecast.offer(self, pack_size: Int, delivery_on: Date) -> Offer {
   claim terms_of(result) == @facts().terms(pack_size, delivery_on)
 
-  Offer {
-    pack: pack_size * one_part,
-    arrives: first_month_after_delivery(@today, delivery_on),
-    expires: @expiry(use_by(delivery_on, @assumptions.shelf_life_months)),
-  }
+  (arrives, wait) = arrival(@today, delivery_on)
+  expires = @expiry(use_by(delivery_on, @assumptions.shelf_life_months))
+  Offer { pack: pack_size * one_part, arrives, expires, wait }
 }
 
 pub spec fn terms_of(offer: Offer?) -> Terms {
   terms = offer else return meaning.no_terms()
-  Terms { pack: terms.pack, arrives: terms.arrives, expires: terms.expires }
+  Terms { pack: terms.pack, arrives: terms.arrives, expires: terms.expires, wait: terms.wait }
+}
+
+pub spec fn is_month_of(month: Month, plan: Plan, number: Int) -> Bool {
+  month.demand == plan.facts.demand(number)
+    and month.before_order == plan.before_order(number)
+    and month.arrivals.sum(batch => batch.amount) == plan.facts.all_supply(number)
+    and every later: Int {
+      unexpired(month.arrivals, later) == plan.facts.supply(number, later)
+    }
+}
+
+pub fn Forecast.month(self, number: Int, offer: Offer?) -> Month {
+  claim is_month_of(result, Plan { facts: @facts(), terms: terms_of(offer) }, number)
+
+  wait = if offer is some(order) and order.arrives == number { order.wait } else { 0 }
+  Month {
+    demand: @demand(number),
+    arrivals: @arrivals(number),
+    before_order: if wait > 0 { @early_demand(number, wait) } else { 0 },
+  }
 }
 
 pub spec fn is_outlook_of(outlook: Outlook, facts: Facts) -> Bool {
   every number, month in outlook.months {
-    month.demand == facts.demand(number)
-      and month.arrivals.sum(batch => batch.amount) == facts.all_supply(number)
-      and every later: Int {
-        unexpired(month.arrivals, later) == facts.supply(number, later)
-      }
+    is_month_of(month, Plan { facts, terms: terms_of(outlook.offer) }, number)
   }
 }
 
@@ -240,12 +275,7 @@ pub fn Forecast.outlook(self, offer: Offer?) -> Outlook {
   claim result.months.size == @months.size and result.offer == offer
   claim is_outlook_of(result, @facts())
 
-  months = List.filled_by(@months.size, month => Month {
-    demand: @demand(month),
-    arrivals: @arrivals(month),
-  })
-
-  Outlook { months, offer }
+  Outlook { months: List.filled_by(@months.size, number => @month(number, offer)), offer }
 }
 
 // It's later than any month of the calendar.
@@ -271,16 +301,10 @@ fn first_expired_month(today: Date, last_good_day: Date) -> Int {
   if last_good_day == last_good_day.year_month().last_day() { month + 1 } else { month }
 }
 
-// An order counts in a month only if it's there for all that's left of it. One that's overdue is
-// expected by next month.
-fn first_month_after_delivery(today: Date, delivery_on: Date) -> Int {
-  claim every day: Date {
-    if today <= day < delivery_on { month_of(today, day) < result }
-  }
-
-  claim 0 <= result <= max(month_of(today, delivery_on), 0) + 1
-
-  if delivery_on < today { return 1 }
+// The month in which an order comes, and how many of its days are still to pass before that. One
+// that's overdue is expected at the start of next month.
+fn arrival(today: Date, delivery_on: Date) -> (Int, Size) {
+  if delivery_on < today { return (1, 0) }
   month = month_number(today, delivery_on)
-  if delivery_on == today or delivery_on.day == 1 { month } else { month + 1 }
+  (month, delivery_on.day - if month == 0 { today.day } else { 1 })
 }

@@ -43,12 +43,20 @@ test "stock counts only in the months that it's good through" {
     == [-1, 1, 2, no_expiry]
 }
 
-test "an order counts from its first whole month, and ages from its delivery" {
+test "an order counts from its delivery day or else next month, and ages from its delivery" {
   forecast = forecast_of(["2028-12-31"], Assumptions { shelf_life_months: 12 })
   expect forecast.offer(5, on("2027-05-01")) == Offer { pack: 5000, arrives: 2, expires: 14 }
-  expect forecast.offer(5, on("2027-05-02")) == Offer { pack: 5000, arrives: 3, expires: 14 }
-  expect forecast.offer(5, on("2027-03-22")).arrives == 0
-  expect forecast.offer(5, on("2027-01-01")).arrives == 1
+  expect forecast.offer(5, on("2027-05-02"))
+    == Offer { pack: 5000, arrives: 2, expires: 14, wait: 1 }
+  for (day, arrives, wait) in [
+    ("2027-03-22", 0, 0),
+    ("2027-03-31", 0, 9),
+    ("2027-03-21", 1, 0),
+    ("2027-01-01", 1, 0),
+  ] {
+    offer = forecast.offer(5, on(day))
+    expect offer.arrives == arrives and offer.wait == wait
+  }
 }
 
 type Days = Int where 0 <= it <= 120

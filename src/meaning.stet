@@ -32,16 +32,28 @@ pub spec fn last_month(today: Date, phone: Phone) -> Int {
   max(month_of(today, phone.retire_on), 0)
 }
 
-// The yearly failure rate at the phone's age, added up over the days that it has yet to serve in
-// that month.
-pub spec fn wear_in(today: Date, rates: Rates, phone: Phone, month: Int) -> Int {
-  if month > last_month(today, phone) { return 0 }
-  calendar = calendar_month(today, month) else return 0
+// The phone's ages on the days that it has yet to serve in that month: the first, and one past the
+// last.
+pub spec fn ages_in(today: Date, phone: Phone, month: Int) -> (Int, Int) {
+  if month > last_month(today, phone) { return (0, 0) }
+  calendar = calendar_month(today, month) else return (0, 0)
   first_day = if month == 0 { today } else { calendar.first_day() }
   is_cut_short = month == last_month(today, phone) and phone.retire_on >= today
   last_day = if is_cut_short { phone.retire_on } else { calendar.last_day() }
   born = epoch_day(phone.in_service_on)
-  rates.added_up(epoch_day(first_day) - born, epoch_day(last_day) - born + 1)
+  (epoch_day(first_day) - born, epoch_day(last_day) - born + 1)
+}
+
+// The yearly failure rate at the phone's age, added up over those days.
+pub spec fn wear_in(today: Date, rates: Rates, phone: Phone, month: Int) -> Int {
+  (first, end) = ages_in(today, phone, month)
+  rates.added_up(first, end)
+}
+
+// The same, over no more than the first so many `days` of them.
+pub spec fn Facts.early_wear(self, phone: Phone, month: Int, days: Int) -> Int {
+  (first, end) = ages_in(@today, phone, month)
+  @rates.added_up(first, min(end, first + days))
 }
 
 pub spec fn Facts.in_service(self, month: Int) -> Int {
@@ -65,8 +77,14 @@ pub spec fn Facts.is_spared(self, phone: Phone, month: Int) -> Bool {
   wear_in(@today, @rates, phone, month) <= 0
 }
 
-pub spec fn Facts.demand(self, month: Int) -> Int {
-  (@wear(month) * (100 + @assumptions.margin_percent)).ceil_div(100 * 365 * 1000)
+pub spec fn Facts.demand_for(self, wear: Int) -> Int {
+  (wear * (100 + @assumptions.margin_percent)).ceil_div(100 * 365 * 1000)
+}
+
+pub spec fn Facts.demand(self, month: Int) -> Int { @demand_for(@wear(month)) }
+
+pub spec fn Facts.early_demand(self, month: Int, days: Int) -> Int {
+  @demand_for(@phones.sum(phone => @early_wear(phone, month, days)))
 }
 
 // ## Supply
@@ -108,21 +126,23 @@ pub spec fn Facts.supply(self, month: Int, later: Int) -> Int {
   }
 }
 
-// The last order's terms: the size of a pack, and the months in which it arrives and expires.
-pub spec data Terms { pack: Int, arrives: Int, expires: Int }
+// How many days of its month come before `day`, leaving out those that are before today.
+spec fn days_into_month(today: Date, day: Date) -> Int {
+  day.day - if month_of(today, day) == 0 { today.day } else { 1 }
+}
 
-pub spec fn no_terms() -> Terms { Terms { pack: 0, arrives: 0, expires: 0 } }
+// The last order's terms: the size of a pack, the months in which it arrives and expires, and how
+// many days of its first month are still to pass before it comes.
+pub spec data Terms { pack: Int, arrives: Int, expires: Int, wait: Int }
+
+pub spec fn no_terms() -> Terms { Terms { pack: 0, arrives: 0, expires: 0, wait: 0 } }
 
 pub spec fn Facts.terms(self, pack_size: Int, delivery_on: Date) -> Terms {
+  is_overdue = delivery_on < @today
   Terms {
     pack: 1000 * pack_size,
-    arrives: if delivery_on < @today {
-      1
-    } else if delivery_on == @today or delivery_on.day == 1 {
-      month_of(@today, delivery_on)
-    } else {
-      month_of(@today, delivery_on) + 1
-    },
+    arrives: if is_overdue { 1 } else { month_of(@today, delivery_on) },
+    wait: if is_overdue { 0 } else { days_into_month(@today, delivery_on) },
     expires: if @assumptions.shelf_life_months is some(life) {
       expiry(@today, delivery_on.plus_months(life))
     } else {
@@ -136,23 +156,43 @@ pub spec fn Facts.terms(self, pack_size: Int, delivery_on: Date) -> Terms {
 
 pub spec data Plan { facts: Facts, terms: Terms }
 
-// What comes in `month`, and is still good in `later`.
-pub spec fn Plan.arriving(self, packs: Int, month: Int, later: Int) -> Int {
-  has_order = month == @terms.arrives and later < @terms.expires
-  @facts.supply(month, later) + if has_order { packs * @terms.pack } else { 0 }
+// The part of the month's demand that falls before an order that comes in mid-month.
+pub spec fn Plan.before_order(self, month: Int) -> Int {
+  if month == @terms.arrives and @terms.wait > 0 {
+    @facts.early_demand(month, @terms.wait)
+  } else {
+    0
+  }
 }
 
-// What's left from before `month`, and is still good in `later`. Those that expire first go first.
+// What the order brings in `month` that's still good in `later`.
+pub spec fn Plan.ordered(self, packs: Int, month: Int, later: Int) -> Int {
+  if month == @terms.arrives and later < @terms.expires { packs * @terms.pack } else { 0 }
+}
+
+// What's left from before `month`, and is still good in `later`. The repairs before the order have
+// only the other spares, and the rest have all that are then there. Those that expire first go
+// first.
 pub spec fn Plan.carried_into(self, packs: Int, month: Int, later: Int) -> Int {
   if month <= 0 { return 0 }
   last = month - 1
-  available = @carried_into(packs, last, last) + @arriving(packs, last, last)
-  lasting = @carried_into(packs, last, later) + @arriving(packs, last, later)
-  min(lasting, max(available - @facts.demand(last), 0))
+  on_hand = @carried_into(packs, last, last) + @facts.supply(last, last)
+  lasting = @carried_into(packs, last, later) + @facts.supply(last, later)
+  spare = max(on_hand - @before_order(last), 0)
+  rest = @facts.demand(last) - @before_order(last)
+  min(
+    min(lasting, spare) + @ordered(packs, last, later),
+    max(spare + @ordered(packs, last, last) - rest, 0),
+  )
+}
+
+// What's on the shelf at the start of `month`, before any order comes in it.
+pub spec fn Plan.on_hand(self, packs: Int, month: Int) -> Int {
+  @carried_into(packs, month, month) + @facts.supply(month, month)
 }
 
 pub spec fn Plan.available(self, packs: Int, month: Int) -> Int {
-  @carried_into(packs, month, month) + @arriving(packs, month, month)
+  @on_hand(packs, month) + @ordered(packs, month, month)
 }
 
 pub spec fn Plan.arrived(self, packs: Int, month: Int) -> Int {
@@ -164,7 +204,8 @@ pub spec fn Plan.expired(self, packs: Int, month: Int) -> Int {
 }
 
 pub spec fn Plan.shortage(self, packs: Int, month: Int) -> Int {
-  max(@facts.demand(month) - @available(packs, month), 0)
+  short_before = max(@before_order(month) - @on_hand(packs, month), 0)
+  max(@facts.demand(month) - @available(packs, month), short_before)
 }
 
 pub spec fn Plan.shortage_before(self, packs: Int, end: Int) -> Int {
@@ -187,9 +228,14 @@ pub spec fn Plan.is_best_buy(self, packs: Int) -> Bool {
 
 // ## Retiring phones early
 
-// A shortage before this month is put up with: it's in this month, or before the order arrives.
+// A shortage before this month is put up with: it's in today's month, or in one that begins before
+// the order arrives.
 pub spec fn Plan.first_avoidable(self, packs: Int) -> Int {
-  if packs > 0 { max(@terms.arrives, 1) } else { 1 }
+  if packs > 0 {
+    max(@terms.arrives + if @terms.wait > 0 { 1 } else { 0 }, 1)
+  } else {
+    1
+  }
 }
 
 pub spec fn has_unique_ids(phones: [Phone]) -> Bool {
@@ -241,11 +287,17 @@ pub proof fn counts_only_while_good(today: Date, use_by: Date, day: Date) {
   claim if day > use_by { month_of(today, day) >= expiry(today, use_by) }
 }
 
-// An order that isn't overdue counts in a month just if it's there for all that's left of it.
+// An order that isn't overdue counts on a day just if it has been delivered by then, and it doesn't
+// expire in the month in which it comes.
 pub proof fn counts_only_once_delivered(facts: Facts, delivery_on: Date, day: Date) {
   require facts.today <= delivery_on, facts.today <= day
-  claim (month_of(facts.today, day) >= facts.terms(1, delivery_on).arrives)
-    == (delivery_on <= max(day.year_month().first_day(), facts.today))
+
+  spec terms = facts.terms(1, delivery_on)
+  spec month = month_of(facts.today, day)
+  claim (delivery_on <= day)
+    == (month > terms.arrives
+      or (month == terms.arrives and days_into_month(facts.today, day) >= terms.wait))
+  claim terms.arrives < terms.expires
 }
 
 // Whichever day of the month the donor retires on, its part isn't counted on for longer than it

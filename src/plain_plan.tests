@@ -142,8 +142,12 @@ pub data Line {
 
 // Throws out what won't be good on `last_day`, and takes the repairs' spares from the rest.
 fn repair_from(edit shelf: List<Pile>, edit line: Line, demand: Int, last_day: Date) {
-  line.expired +=
-    shelf.sum(pile => if (pile.use_by else last_day) < last_day { pile.amount } else { 0 })
+  line.expired += shelf.sum(pile => if (pile.use_by else last_day) < last_day {
+    pile.amount
+  } else {
+    0
+  })
+
   shelf.retain(pile => (pile.use_by else last_day) >= last_day)
   shelf.sort_by(pile => (pile.use_by is none, pile.use_by else last_day))
   var shortage = demand
@@ -164,7 +168,15 @@ pub fn Company.project(self, part: Part, needs: [Need], packs: Int) -> List<Line
     Need { month, in_service, retiring, demand, before_order } = need
     arrived = arrivals.sum(pile => pile.amount)
     var line = Line {
-      month, in_service, retiring, demand, arrived, expired: 0, used: 0, shortage: 0, left: 0,
+      month,
+      in_service,
+      retiring,
+      demand,
+      arrived,
+      expired: 0,
+      used: 0,
+      shortage: 0,
+      left: 0,
     }
 
     shelf.extend(arrivals)
@@ -236,8 +248,11 @@ pub data Tally { run_out_by: List<Int>, too_few: Int = 0 }
 pub fn Company.try_futures(self, edit rng: Rng, part: Part, packs: Int, futures: Int) -> Tally {
   (years, needs) = (@years_of_age(part), @needs(part))
   months = needs.map(need => need.month.first_day().through(need.month.last_day()))
-  before = months.map(days => @failures_by_age(part, years, days.filter(day => @is_waiting(part, day))))
-  after = months.map(days => @failures_by_age(part, years, days.filter(day => not @is_waiting(part, day))))
+  before =
+    months.map(days => @failures_by_age(part, years, days.filter(day => @is_waiting(part, day))))
+  after = months.map(
+    days => @failures_by_age(part, years, days.filter(day => not @is_waiting(part, day)))
+  )
 
   // In a future, `retiring` counts only the phones that yield a part.
   lucky_part = Part { ..part, salvage_percent: 100 }

@@ -8,14 +8,28 @@ pub const one_part = 1000
 // Spares that expire together. `expires` is the first month in which they don't count.
 pub data Batch { amount: Amount, expires: Int }
 
-// The arrivals are on the shelf from the start of the month.
-pub data Month { demand: Amount, arrivals: List<Batch> = [] }
+// The arrivals are on the shelf from the start of the month. If the order comes in mid-month,
+// `before_order` is the part of the demand that falls before it.
+pub data Month { demand: Amount, arrivals: List<Batch> = [], before_order: Amount = 0 }
+  where before_order <= demand
 
-// The terms of the last order: the size of a pack, and the months in which it arrives and expires.
-pub data Offer { pack: Amount, arrives: Int, expires: Int } where pack >= 1
+// The terms of the last order: the size of a pack, the months in which it arrives and expires, and
+// how many days of its first month are still to pass before it comes.
+pub data Offer { pack: Amount, arrives: Int, expires: Int, wait: Size = 0 } where pack >= 1
 
-pub fn Offer.batch(self, packs: Size) -> Batch {
-  Batch { amount: packs * @pack, expires: @expires }
+// What the order brings in that month, if that many packs are bought.
+pub fn delivery(offer: Offer?, packs: Size, month: Int) -> List<Batch> {
+  claim every later: Int {
+    unexpired(result, later) == ordered(offer, packs, month, later)
+  }
+
+  claim result.sum(batch => batch.amount) == all_ordered(offer, packs, month)
+
+  if offer is some(order) and order.arrives == month {
+    [Batch { amount: packs * order.pack, expires: order.expires }]
+  } else {
+    []
+  }
 }
 
 // All that a projection depends on, apart from how many packs are bought.
@@ -40,7 +54,7 @@ pub fn Shelf.new(months: Size) -> Shelf { Shelf { lasting: List.filled(months, 0
 
 pub fn Shelf.good_in(self, month: Int) -> Amount { @lasting[month] }
 
-pub fn Shelf.receive(edit self, batches: [Batch]) {
+fn Shelf.receive(edit self, batches: [Batch]) {
   claim @lasting.size == (old @lasting).size
   claim every month in 0..@lasting.size {
     @lasting[month] == (old @lasting)[month] + unexpired(batches, month)
@@ -50,28 +64,36 @@ pub fn Shelf.receive(edit self, batches: [Batch]) {
 }
 
 // The spares that expire first are taken first, so those that are left are the longest lasting.
-pub fn Shelf.serve(edit self, month: Int, demand: Amount) {
+// Returns how much of the demand found a spare.
+fn Shelf.serve(edit self, month: Int, demand: Amount) -> Amount {
+  claim result == min((old @lasting)[month], demand)
   claim @lasting.size == (old @lasting).size
   claim every later in 0..@lasting.size {
     @lasting[later] == min((old @lasting)[later], max((old @lasting)[month] - demand, 0))
   }
 
-  left = max(@lasting[month] - demand, 0)
+  used = min(@lasting[month], demand)
+  left = @lasting[month] - used
   for later in 0..@lasting.size { @lasting[later] = min(@lasting[later], left) }
+  used
 }
 
-// What reaches the shelf in this month, if that many packs are bought.
-pub fn Outlook.arrivals(self, packs: Size, month: Int) -> List<Batch> {
-  claim every later: Int {
-    unexpired(result, later) == arriving(self, packs, month, later)
+// Takes in a month's spares and serves its repairs, each in its turn. Returns how many were used.
+pub fn Shelf.go_through(edit self, number: Int, month: Month, delivered: [Batch]) -> Amount {
+  spec on_hand = (old @lasting)[number] + unexpired(month.arrivals, number)
+  spec spare = max(on_hand - month.before_order, 0)
+  spec left = max(spare + unexpired(delivered, number) - (month.demand - month.before_order), 0)
+  claim result == on_hand + unexpired(delivered, number) - left
+  claim @lasting.size == (old @lasting).size
+  claim every later in 0..@lasting.size {
+    lasting = (old @lasting)[later] + unexpired(month.arrivals, later)
+    @lasting[later] == min(min(lasting, spare) + unexpired(delivered, later), left)
   }
 
-  claim result.sum(batch => batch.amount) == all_arriving(self, packs, month)
-
-  var batches = copy @months[month].arrivals
-  if @offer is some(offer) and offer.arrives == month { batches.push(offer.batch(packs)) }
-
-  batches
+  @receive(month.arrivals)
+  used_before = @serve(number, month.before_order)
+  @receive(delivered)
+  used_before + @serve(number, month.demand - month.before_order)
 }
 
 pub fn project(outlook: Outlook, packs: Size) -> List<Balance> {
@@ -99,13 +121,10 @@ pub fn project(outlook: Outlook, packs: Size) -> List<Balance> {
         == left_before(balances, done) + balances[done].arrived - balances[done].expired
     }
 
-    arrivals = outlook.arrivals(packs, number)
-    arrived = arrivals.sum(batch => batch.amount)
-    shelf.receive(arrivals)
-    available = shelf.good_in(number)
-    shelf.serve(number, month.demand)
-
-    used = min(available, month.demand)
+    delivered = delivery(outlook.offer, packs, number)
+    arrived = month.arrivals.sum(batch => batch.amount) + delivered.sum(batch => batch.amount)
+    used = shelf.go_through(number, month, delivered)
+    available = shelf.good_in(number) + used
     expired = carried + arrived - available
     balances.push(Balance { arrived, expired, available, used, shortage: month.demand - used })
     carried = available - used
@@ -126,45 +145,65 @@ pub spec fn demand_in(outlook: Outlook, month: Int) -> Int {
   if 0 <= month < outlook.months.size { outlook.months[month].demand } else { 0 }
 }
 
+pub spec fn demand_before_order(outlook: Outlook, month: Int) -> Int {
+  if 0 <= month < outlook.months.size { outlook.months[month].before_order } else { 0 }
+}
+
+// All that the order brings in `month`, even if it has expired.
+spec fn all_ordered(offer: Offer?, packs: Int, month: Int) -> Int {
+  if offer is some(order) and order.arrives == month { packs * order.pack } else { 0 }
+}
+
+// What the order brings in `month` that's still good in `later`.
+pub spec fn ordered(offer: Offer?, packs: Int, month: Int, later: Int) -> Int {
+  if offer is some(order) and later < order.expires { all_ordered(offer, packs, month) } else { 0 }
+}
+
+// What comes in `month` apart from the order, and is still good in `later`.
+spec fn supply(outlook: Outlook, month: Int, later: Int) -> Int {
+  if 0 <= month < outlook.months.size {
+    unexpired(outlook.months[month].arrivals, later)
+  } else {
+    0
+  }
+}
+
 // All that arrives in `month`, even if it has expired.
 pub spec fn all_arriving(outlook: Outlook, packs: Int, month: Int) -> Int {
   if not (0 <= month < outlook.months.size) { return 0 }
-  others = outlook.months[month].arrivals.sum(batch => batch.amount)
-  if outlook.offer is some(offer) and offer.arrives == month {
-    others + packs * offer.pack
-  } else {
-    others
-  }
+  outlook.months[month].arrivals.sum(batch => batch.amount)
+    + all_ordered(outlook.offer, packs, month)
 }
 
 // What arrives in `month` and is still good in `later`.
 pub spec fn arriving(outlook: Outlook, packs: Int, month: Int, later: Int) -> Int {
-  if not (0 <= month < outlook.months.size) { return 0 }
-  others = unexpired(outlook.months[month].arrivals, later)
-  offer = outlook.offer else return others
-  if offer.arrives == month and later < offer.expires {
-    others + packs * offer.pack
-  } else {
-    others
-  }
+  if month < 0 { return 0 }
+  supply(outlook, month, later) + ordered(outlook.offer, packs, month, later)
 }
 
 // What's left from before `month` and is still good in `later`.
 pub spec fn carried_into(outlook: Outlook, packs: Int, month: Int, later: Int) -> Int {
   if month <= 0 { return 0 }
   last = month - 1
-  available = carried_into(outlook, packs, last, last) + arriving(outlook, packs, last, last)
-  lasting = carried_into(outlook, packs, last, later) + arriving(outlook, packs, last, later)
-  min(lasting, max(available - demand_in(outlook, last), 0))
+  on_hand = carried_into(outlook, packs, last, last) + supply(outlook, last, last)
+  lasting = carried_into(outlook, packs, last, later) + supply(outlook, last, later)
+  spare = max(on_hand - demand_before_order(outlook, last), 0)
+  rest = demand_in(outlook, last) - demand_before_order(outlook, last)
+  min(
+    min(lasting, spare) + ordered(outlook.offer, packs, last, later),
+    max(spare + ordered(outlook.offer, packs, last, last) - rest, 0),
+  )
 }
 
-// What's on the shelf in `month`, before its repairs, and is still good in `later`.
+// What's there for `month`'s repairs, sooner or later in it, and is still good in `later`.
 pub spec fn stock(outlook: Outlook, packs: Int, month: Int, later: Int) -> Int {
   carried_into(outlook, packs, month, later) + arriving(outlook, packs, month, later)
 }
 
 pub spec fn shortage(outlook: Outlook, packs: Int, month: Int) -> Int {
-  max(demand_in(outlook, month) - stock(outlook, packs, month, month), 0)
+  on_hand = carried_into(outlook, packs, month, month) + supply(outlook, month, month)
+  short_before = max(demand_before_order(outlook, month) - on_hand, 0)
+  max(demand_in(outlook, month) - stock(outlook, packs, month, month), short_before)
 }
 
 // What was left in the month before and is no longer good, and what was no good when it arrived.

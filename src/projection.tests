@@ -14,6 +14,13 @@ test "expired spares leave a shortage, however many there are" {
   expect project(outlook, 0).map(month => (month.expired, month.shortage)) == [(0, 0), (99, 1)]
 }
 
+test "repairs before the order take the other spares, even if those would have outlasted it" {
+  first = Month { demand: 3, before_order: 2, arrivals: [Batch { amount: 3, expires: 9 }] }
+  offer = Offer { pack: 10, arrives: 0, expires: 1 }
+  outlook = Outlook { months: [first, Month { demand: 3 }], offer }
+  expect project(outlook, 1).map(month => (month.expired, month.shortage)) == [(0, 0), (9, 2)]
+}
+
 test "matches a projection that follows each spare" (sample: Sample, packs: Few) {
   expect project(sample.outlook(), packs) == spare_by_spare(sample.outlook(), packs)
 }

@@ -304,7 +304,7 @@ pub data Warning is Json {
   part: Text,
   first_shortage: YearMonth,
   shortage: PartCount,
-  unavoidable_shortage: PartCount,  // What falls in this month, or before the order arrives.
+  unavoidable_shortage: PartCount,  // In this month, or one that begins before the order arrives.
   can_still_order: Bool,
   retirements: List<Retirement>,
 }

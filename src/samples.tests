@@ -5,14 +5,22 @@ import ./projection { Balance, Batch, Month, Offer, Outlook }
 import ./wear { Ages, Rates }
 
 pub type Few = Int where 0 <= it <= 7
-pub data Sample { months: List<(Few, List<(Few, Few)>)>, pack: Few, arrives: Few, life: Few }
+
+pub data Sample {
+  months: List<(Few, List<(Few, Few)>)>,
+  pack: Few,
+  arrives: Few,
+  life: Few,
+  before_order: Few,
+}
 
 pub fn Sample.outlook(self) -> Outlook {
   var months = List<Month>()
   for number, (demand, batches) in @months {
     arrivals =
       batches.first_items(2).map(((amount, life)) => Batch { amount, expires: number + life - 1 })
-    months.push(Month { demand, arrivals })
+    before_order = if number == @arrives { min(@before_order, demand) } else { 0 }
+    months.push(Month { demand, arrivals, before_order })
   }
 
   Outlook { months, offer: Offer { pack: @pack + 1, arrives: @arrives, expires: @arrives + @life } }
@@ -22,22 +30,26 @@ pub fn Sample.outlook(self) -> Outlook {
 pub fn spare_by_spare(outlook: Outlook, packs: Int) -> List<Balance> {
   var spares = List<Int>(), balances = List<Balance>()
   for number, month in outlook.months {
-    carried = spares.size
-    for batch in month.arrivals { spares.grow_by(batch.amount, batch.expires) }
-    if outlook.offer is some(offer) and offer.arrives == number {
-      for _ in 0..packs { spares.grow_by(offer.pack, offer.expires) }
+    var arrived = 0, expired = 0, used = 0, shortage = 0
+    for is_order_in in [false, true] {
+      carried = spares.size
+      if not is_order_in {
+        for batch in month.arrivals { spares.grow_by(batch.amount, batch.expires) }
+      } else if outlook.offer is some(offer) and offer.arrives == number {
+        for _ in 0..packs { spares.grow_by(offer.pack, offer.expires) }
+      }
+
+      arrived += spares.size - carried
+      expired += spares.count(expires => expires <= number)
+      spares.retain(expires => expires > number)
+      spares.sort_by(expires => -expires)
+      repairs = if is_order_in { month.demand - month.before_order } else { month.before_order }
+      for _ in 0..repairs {
+        if spares.pop() is none { shortage += 1 } else { used += 1 }
+      }
     }
 
-    arrived = spares.size - carried
-    expired = spares.count(expires => expires <= number)
-    spares.retain(expires => expires > number)
-    spares.sort_by(expires => -expires)
-    available = spares.size
-    var used = 0, shortage = 0
-    for _ in 0..month.demand {
-      if spares.pop() is none { shortage += 1 } else { used += 1 }
-    }
-
+    available = spares.size + used
     balances.push(Balance { arrived, expired, available, used, shortage })
   }
 

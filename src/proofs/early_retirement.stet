@@ -57,11 +57,9 @@ proof fn no_need_once_spared(facts: Facts, month: Int) {
 
 // ## One month
 
-// What's on the shelf in `month`, before its salvage comes, and is still good in `later`.
-spec fn before_salvage(plan: Plan, packs: Int, month: Int, later: Int) -> Int {
-  plan.carried_into(packs, month, later)
-    + plan.arriving(packs, month, later)
-    - plan.facts.supply(month, later)
+// What `month` has apart from its own salvage.
+spec fn before_salvage(plan: Plan, packs: Int, month: Int) -> Int {
+  plan.carried_into(packs, month, month) + plan.ordered(packs, month, month)
 }
 
 // No earlier month has changed, and phones have gone only if the shelf fell short of the need.
@@ -98,9 +96,10 @@ proof fn one_month_more(
   chosen: [Retirement],
   month: Size,
 ) {
-  spec on_shelf = before_salvage(was, packs, month, month)
+  spec on_shelf = before_salvage(was, packs, month)
 
   require was.terms == before.terms, now.terms == before.terms
+  require now.before_order(month) <= now.facts.demand(month)
   require is_mended_until(before, was.facts, packs, had_chosen, month)
   require if month < before.first_avoidable(packs) {
     now == was and chosen == had_chosen
@@ -111,7 +110,7 @@ proof fn one_month_more(
 
   claim is_mended_until(before, now.facts, packs, chosen, month + 1)
   claim every later: Int {
-    before_salvage(now, packs, month, later) == before_salvage(was, packs, month, later)
+    now.carried_into(packs, month, later) == was.carried_into(packs, month, later)
   }
 
   bridge.same_until(was, now, packs, month)
