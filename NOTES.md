@@ -21,7 +21,8 @@
    projection that comes with it.
 5. No spare is used twice: the stock is what came in, less what was fitted or written off.
 6. Once the order is settled, a coming shortage is warned of, and retiring the phones that the
-   warning names prevents it, unless it falls in this month or before the order arrives.
+   warning names prevents it, unless it falls in this month, before the order arrives, or in the month
+   of a mid-month delivery.
 7. Only a manager changes the retirement plan, the assumptions or the order, or undoes a delivery.
 8. The same records and assumptions give the same recommendation, whichever were entered first.
 9. Changing the assumptions alters no stated date, no quantity and no recorded repair, and no repair
@@ -42,6 +43,7 @@
 19. Correcting a retirement alters no repair, no quantity, no stated date and no planned retirement, and a
     refused correction alters nothing.
 20. In its first 30 days, a year of age keeps at least five sixths of the year before's rate.
+21. In its month, an order that isn't overdue counts from its delivery day on, and never before.
 
 ## Other rules
 
@@ -97,10 +99,12 @@ The projection:
 
 - It runs from today to the last planned retirement, in thousandths of a part, with demand rounded up.
   A shortage of any size counts, and isn't carried into the next month.
-- The spares that expire first are used first. A spare counts in a month only if it's there and good
-  for all that's left of that month. An overdue order counts from next month, and ages from the day
-  that it was due. It has its caution whenever the projection has a pack, even if every phone retires
-  before next month.
+- The spares that expire first are used first. A spare counts in a month only if it's good for all
+  that's left of that month.
+- An order shows as `arrived` in the month of its delivery. That month's demand before the day, rounded
+  up, has only the other spares.
+- An overdue order counts from next month, and ages from the day that it was due. It has its caution
+  whenever the projection has a pack, even if every phone retires before next month.
 - A phone that has outstayed its plan is taken to retire at the end of this month.
 - Salvage is expected in the month after a planned retirement, and is taken to age from the first day
   of the retirement's month. So it may gain a month once it's recorded. Once a phone has retired,
@@ -113,6 +117,8 @@ Warnings:
 - They start once the packs have been decided or the deadline has passed.
 - Phones go as late as they can, at the end of the month before a shortage, beginning with those that
   were due to go soonest. That may be far more phones than if some went sooner.
+- If some packs are to come in mid-month, all of that month's shortage is in `unavoidable_shortage`, even
+  what falls after they've come.
 - Each part is advised on by itself, so ask again after changing the plan.
 
 Chances:

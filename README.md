@@ -71,6 +71,9 @@ No two models may have the same name, nor any two parts of one model, ignoring c
 and repeated spaces. Such a name gets 409 `name_taken`. Names are shown as they were typed. Pairs that
 were already saved are the exception (see Upgrading).
 
+An order serves its month from its delivery day on, and the days before that have only the other spares.
+So a month can show both a `shortage` and spares `left`.
+
 If no order avoids a shortage, the recommendation's `packs` is null, `first_shortage` says when it
 comes, and `projection.packs` is the fewest that do all that buying can.
 
@@ -190,9 +193,7 @@ say to "old battery". A model can't be renamed.
 **Proved,** for any phones, stock, order, assumptions and failure rates. The claims are in
 src/reports.stet, and src/meaning.stet says what their terms mean.
 
-A shortage here means one in the projection, which takes average luck and counts whole months. An order
-that arrives in mid-month counts from the next, so **it isn't sized for the rest of the month in which it
-comes.**
+A shortage here means one in the projection, which takes average luck.
 
 - Every figure of a projection follows from the records by the rules in NOTES.md, from this month to the
   last planned retirement.

@@ -18,7 +18,7 @@ const seed = 1
 pub type Chances { outcomes: List<Outcome> }
 
 pub fn Chances.new(ahead: Forecast, offer: Offer?) -> Chances {
-  (prospect, stock) = (Prospect(ahead), Stock(ahead.arrivals(0), ahead.months.size))
+  (prospect, stock) = (Prospect(ahead, offer), Stock(ahead.arrivals(0), ahead.months.size))
   var rng = random.new(seed)
   Chances {
     outcomes: List.filled_by(futures_drawn, _ => Outcome(prospect.draw(edit rng), stock, offer)),

@@ -1,37 +1,54 @@
 // Draws ways in which a forecast could turn out: the failures and the salvage of each month. The
-// draws don't depend on the stock or the order, so every purchase is judged against the same luck.
+// draws don't depend on the stock or the packs, so every purchase is judged against the same luck.
 import random { Rng }
 import time
 import ./draws { Binomial }
 import ./forecast { Forecast }
-import ./projection { Amount, Batch, one_part }
+import ./projection { Amount, Batch, Offer, one_part }
 import ./wear { Ages, days_in_year }
 
-// Both have an item for each month. Its salvage is on the shelf from its start, and expires no
-// sooner than the month before's.
-pub data Future { demand: List<Amount>, salvage: List<Batch> }
+// Both lists have an item for each month. Its salvage is on the shelf from its start, and expires
+// no sooner than the month before's. If the order comes in mid-month, `before_order` is the part of
+// that month's demand that falls before it.
+pub data Future { demand: List<Amount>, salvage: List<Batch>, before_order: Amount = 0 }
 
-// One year of age: the shape of its rate's factor, and the failures to expect of it in each month.
+// One year of age: the shape of its rate's factor, and the failures to expect of it in each period.
 data Hazard { shape: Int, failures: List<F64> }
 
 // The phones that retired in the month before, and when what they yield expires.
 data Donors { yield: Binomial, expires: Int }
 
+// Each month is one period, except that a delivery in mid-month splits its month in two. `ends` has
+// the day after each period, and day 0 is today.
+data Periods { ends: List<Int>, split_month: Int? }
+
+fn Periods.new(ahead: Forecast, offer: Offer?) -> Periods {
+  var ends = ahead.months.map(month => time.days_between(ahead.today, month.last_day()) + 1)
+  if offer is some(order) and order.wait > 0 and order.arrives < ends.size {
+    start = if order.arrives == 0 { 0 } else { ends[order.arrives - 1] }
+    ends.insert(order.arrives, start + order.wait)
+    return Periods { ends, split_month: order.arrives }
+  }
+
+  Periods { ends, split_month: none }
+}
+
 // All that futures are drawn from.
-pub type Prospect { hazards: List<Hazard>, donors: List<Donors> }
+pub type Prospect { periods: Periods, hazards: List<Hazard>, donors: List<Donors> }
 
 // A year with few repairs mostly has the rate of other years, so it's surer than its own would say.
 const least_shape = 10
 
 // The part has to have some history, since its rates' uncertainty comes from that.
-pub fn Prospect.new(ahead: Forecast) -> Prospect {
+pub fn Prospect.new(ahead: Forecast, offer: Offer?) -> Prospect {
+  periods = Periods(ahead, offer)
   years = ahead.rates.years
   least = min(least_shape, years.sum(year => year.repairs))
   margin = F64(100 + ahead.assumptions.margin_percent) / 100.0
   var hazards = List<Hazard>()
-  for age, monthly_days in days_at_each_age(ahead) {
+  for age, by_period in days_at_each_age(ahead, periods) {
     daily_rate = F64(years[age].rate) * margin / F64(days_in_year)
-    failures = monthly_days.map(days => F64(days) * daily_rate)
+    failures = by_period.map(days => F64(days) * daily_rate)
     hazards.push(Hazard { shape: max(years[age].repairs, least), failures })
   }
 
@@ -44,18 +61,17 @@ pub fn Prospect.new(ahead: Forecast) -> Prospect {
     }
   })
 
-  Prospect { hazards, donors }
+  Prospect { periods, hazards, donors }
 }
 
-// For each year of age on record, the handset-days to be served at that age in each month. They're
+// For each year of age on record, the handset-days to be served at that age in each period. They're
 // whole numbers, so the order of the phones can't change them.
-fn days_at_each_age(ahead: Forecast) -> List<List<Int>> {
-  today = ahead.today
-  month_ends = ahead.months.map(month => time.days_between(today, month.last_day()) + 1)
+fn days_at_each_age(ahead: Forecast, periods: Periods) -> List<List<Int>> {
+  (today, ends) = (ahead.today, periods.ends)
   oldest = ahead.rates.years.size - 1
 
-  // How many more phones are of that age on each day than on the day before. Day 0 is today.
-  var changes = List.filled(oldest + 1, List.filled(month_ends[month_ends.size - 1] + 1, 0))
+  // How many more phones are of that age on each day than on the day before.
+  var changes = List.filled(oldest + 1, List.filled(ends[ends.size - 1] + 1, 0))
   for phone in ahead.phones {
     Ages { first, end } = Ages.between(phone.in_service_on, today, phone.last_day(today))
     for year in first / days_in_year..end.ceil_div(days_in_year) {
@@ -65,15 +81,15 @@ fn days_at_each_age(ahead: Forecast) -> List<List<Int>> {
     }
   }
 
-  changes.map(by_day => days_by_month(by_day, month_ends))
+  changes.map(by_day => days_by_period(by_day, ends))
 }
 
-fn days_by_month(changes: [Int], month_ends: [Int]) -> List<Int> {
-  var totals = List.filled(month_ends.size, 0), phones = 0, day = 0
-  for month, end in month_ends {
+fn days_by_period(changes: [Int], ends: [Int]) -> List<Int> {
+  var totals = List.filled(ends.size, 0), phones = 0, day = 0
+  for period, end in ends {
     while day < end {
       phones += changes[day]
-      totals[month] += phones
+      totals[period] += phones
       day += 1
     }
   }
@@ -82,14 +98,22 @@ fn days_by_month(changes: [Int], month_ends: [Int]) -> List<Int> {
 }
 
 pub fn Prospect.draw(self, edit rng: Rng) -> Future {
-  var means = List.filled(@donors.size, 0.0)
+  var means = List.filled(@periods.ends.size, 0.0)
   for hazard in @hazards {
     factor = draws.gamma_factor(edit rng, hazard.shape)
-    for month, failures in hazard.failures { means[month] += factor * failures }
+    for period, failures in hazard.failures { means[period] += factor * failures }
+  }
+
+  var demand: List<Amount> = means.map(mean => draws.poisson(edit rng, mean) * one_part)
+  var before_order = 0
+  if @periods.split_month is some(month) {
+    before_order = demand.remove(month)
+    demand[month] += before_order
   }
 
   Future {
-    demand: means.map(mean => draws.poisson(edit rng, mean) * one_part),
+    demand,
+    before_order,
     salvage: @donors.map(donors => Batch {
       amount: donors.yield.draw(edit rng) * one_part,
       expires: donors.expires,

@@ -11,7 +11,7 @@ fn rates_from(repairs: [Int]) -> Rates {
 
 fn shapes(repairs: [Int]) -> List<Int> {
   ahead = Forecast(on("2027-03-22"), Assumptions {}, rates_from(repairs), [], [])
-  Prospect(ahead).hazards.map(hazard => hazard.shape)
+  Prospect(ahead, none).hazards.map(hazard => hazard.shape)
 }
 
 test "a shape is the year's repairs, but at least 10, or all the repairs if those are fewer" {
@@ -27,14 +27,19 @@ test "a phone's days go to the year of age that it has on each, or else to the l
   ]
 
   ahead = Forecast(on("2027-03-22"), Assumptions {}, rates_from([5, 5, 5]), phones, [])
-  expect days_at_each_age(ahead) == [[10, 20, 0], [0, 10, 10], [10, 0, 0]]
+  expect days_at_each_age(ahead, Periods(ahead, none)) == [[10, 20, 0], [0, 10, 10], [10, 0, 0]]
 }
 
 type Days = Int where 0 <= it <= 1500
 
+fn rounds_up_to(failures: F64, demand: Amount) -> Bool {
+  -0.000001 < F64(demand) - 1000.0 * failures < 1.000001
+}
+
 test "the failures to expect are the projection's demand, before that's rounded up" (
   careers: List<(Days, Days)>,
   margin_percent: forecast.Margin,
+  delivery: Days,
 ) {
   today = on("2027-03-22")
   phones = careers.map(((age, life)) => Phone {
@@ -44,10 +49,19 @@ test "the failures to expect are the projection's demand, before that's rounded 
   })
 
   ahead = Forecast(today, Assumptions { margin_percent }, rates_from([9, 70, 30]), phones, [])
-  hazards = Prospect(ahead).hazards
-  for month in 0..ahead.months.size {
-    rounded_off = F64(ahead.demand(month)) - 1000.0 * hazards.sum(hazard => hazard.failures[month])
-    expect -0.000001 < rounded_off < 1.000001
+  offer = ahead.offer(1, today.plus_days(delivery / 4 - 30) else panic("it's a near date"))
+  hazards = Prospect(ahead, offer).hazards
+  var period = 0
+  for number, month in ahead.outlook(offer).months {
+    var expected = 0.0
+    if number == offer.arrives and offer.wait > 0 {
+      expected = hazards.sum(hazard => hazard.failures[period])
+      period += 1
+    }
+
+    expect rounds_up_to(expected, month.before_order)
+    expect rounds_up_to(expected + hazards.sum(hazard => hazard.failures[period]), month.demand)
+    period += 1
   }
 }
 
@@ -57,8 +71,8 @@ test "salvage comes in the month after the retirement, and expires as in the pro
   assumptions = Assumptions { salvage_percent: 100, salvage_life_months: 2 }
   phones = phones_until(["2027-03-31", "2027-04-10", "2027-04-30", "2027-06-30"])
   var rng = random.new(seed)
-  future =
-    Prospect(Forecast(on("2027-03-22"), assumptions, steady_rates(), phones, [])).draw(edit rng)
+  future = Prospect(Forecast(on("2027-03-22"), assumptions, steady_rates(), phones, []), none)
+    .draw(edit rng)
   expect future.salvage.map(batch => (batch.amount, batch.expires))
     == [(0, 0), (1000, 2), (2000, 3), (0, 4)]
 }

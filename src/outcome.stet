@@ -33,11 +33,13 @@ pub fn Stock.new(on_hand: [Batch], months: Size) -> Stock {
 }
 
 pub fn Outcome.new(future: Future, stock: Stock, offer: Offer?) -> Outcome {
-  // An endless order meets all of the demand while it's good, and takes none of the longer-lasting
-  // spares to do so.
+  // An endless order meets all of the demand from its delivery until it expires, and takes none of
+  // the longer-lasting spares to do so.
   var out_of_reach = copy future.demand
   if offer is some(order) {
-    for month in order.arrives..min(order.expires, out_of_reach.size) { out_of_reach[month] = 0 }
+    for month in order.arrives..min(order.expires, out_of_reach.size) {
+      out_of_reach[month] = if month == order.arrives { future.before_order } else { 0 }
+    }
   }
 
   with_none = shortages(future.demand, stock, future.salvage)

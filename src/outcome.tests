@@ -22,7 +22,7 @@ test "packs are of use after they expire, if they save spares that last longer" 
 // `on_hand` and the offer include spares that have expired, come too late or outlast the months.
 fn check_against_projection(edit rng: Rng) {
   (months, life) = (1 + rng.below(10), 1 + rng.below(12))
-  future = Future {
+  var future = Future {
     demand: List.filled_by(months, _ => Amount(rng.below(5))),
     salvage: List.filled_by(months, month => Batch {
       amount: rng.below(2) * rng.below(7),
@@ -38,6 +38,11 @@ fn check_against_projection(edit rng: Rng) {
   var outlook = Outlook { months: [], offer }
   for month, demand in future.demand {
     outlook.months.push(Month { demand, arrivals: [future.salvage[month]] })
+  }
+
+  if offer is some(order) and order.arrives < months {
+    future.before_order = rng.below(future.demand[order.arrives] + 1)
+    outlook.months[order.arrives].before_order = future.before_order
   }
 
   outlook.months[0].arrivals.extend(on_hand)
