@@ -197,17 +197,18 @@ A shortage here means one in the projection, which takes average luck.
 
 - Every figure of a projection follows from the records by the rules in NOTES.md, from this month to the
   last planned retirement.
-- A spare counts only in months that it's good through, and an order only once it's due, though an
-  overdue one still counts. If a phone retires when planned, its salvage isn't counted on for longer
-  than it will keep. No spare is counted twice (src/laws.stet).
+- A spare counts only in months that it's good through. An order that isn't overdue serves repairs from
+  its delivery day on, and none before. An overdue one counts from next month. If a phone retires when
+  planned, its salvage isn't counted on for longer than it will keep. No spare is counted twice
+  (src/laws.stet).
 - If some number of packs avoids a shortage, the recommended number does, and no smaller one does.
   If none does, the projection has the fewest packs that do all that buying can. A recommendation is
   refused only if there's no open order or no history.
 - A part has a warning just when a shortage is coming and its order is settled, which means that the packs
   have been decided or the deadline has passed. The warning has the right month and amounts.
-- Retiring the phones that a warning names ends that part's shortage, except for what falls in this month
-  or before the order arrives, which stays as it was. It names none if that's all there is. It isn't
-  proved that every phone it names has to go, or what that does to other parts.
+- Retiring the phones that a warning names ends that part's shortage, except for what falls in this month,
+  before the order arrives or in the month of a mid-month delivery, which stays as it was. It names none if
+  that's all there is. It isn't proved that every phone it names has to go, or what that does to other parts.
 - Each reply has just the cautions that the table above calls for, with the right count or part. An overdue
   order has one only if the figures count some of its packs. So **advice to buy none can rest on a past
   delivery date without saying so** (see REVIEWS.md).

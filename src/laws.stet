@@ -1,5 +1,5 @@
 // Facts about every projection, each proved by induction on the month. Nothing here runs.
-import ./projection { Outlook, arriving, demand_in, shortage, stock }
+import ./projection { Outlook, arriving, carried_into, demand_in, shortage, stock }
 
 // All that has arrived by `month` and hasn't expired in `later`, whether or not it has been used.
 spec fn unexpired_supply(outlook: Outlook, packs: Int, month: Int, later: Int) -> Int {
@@ -38,6 +38,9 @@ proof fn supply_covers_stock(outlook: Outlook, packs: Size, first: Int, month: I
 
 proof fn stock_only_expires(outlook: Outlook, packs: Int, month: Int, sooner: Int, later: Int) {
   require packs >= 0, sooner <= later
+  claim 0
+    <= carried_into(outlook, packs, month, later)
+    <= carried_into(outlook, packs, month, sooner)
   claim 0 <= stock(outlook, packs, month, later) <= stock(outlook, packs, month, sooner)
 
   if month > 0 { stock_only_expires(outlook, packs, month - 1, sooner, later) }
@@ -45,7 +48,10 @@ proof fn stock_only_expires(outlook: Outlook, packs: Int, month: Int, sooner: In
 
 pub proof fn more_packs_never_hurt(outlook: Outlook, few: Int, more: Int, month: Int, later: Int) {
   require few <= more
-  claim stock(outlook, few, month, later) <= stock(outlook, more, month, later)
+  claim carried_into(outlook, few, month, later) <= carried_into(outlook, more, month, later)
+  claim if later == month {
+    shortage(outlook, more, month) <= shortage(outlook, few, month)
+  }
 
   if month > 0 {
     more_packs_never_hurt(outlook, few, more, month - 1, month - 1)
@@ -81,6 +87,7 @@ pub proof fn more_than_plenty_is_no_help(outlook: Outlook, packs: Int, more: Int
   if outlook.offer is some(offer) and order_reaches(outlook, month, month) {
     plenty_lasts(outlook, packs, month, month, offer.expires)
     stock_only_expires(outlook, packs, month, month, offer.expires)
+    if month == offer.arrives { same_until_it_comes(outlook, packs, more, month, month) }
   } else {
     other_stock_is_the_same(outlook, packs, more, month, month)
   }
@@ -94,8 +101,10 @@ proof fn plenty_lasts(outlook: Outlook, packs: Int, month: Int, sooner: Int, lat
   claim stock(outlook, packs, month, sooner) - stock(outlook, packs, month, later)
     >= demand_from(outlook, month)
 
-  stock_only_expires(outlook, packs, month - 1, sooner, later)
+  stock_only_expires(outlook, packs, month, sooner, later)
   if order_reaches(outlook, month - 1, sooner) {
+    stock_only_expires(outlook, packs, month - 1, sooner, later)
+    stock_only_expires(outlook, packs, month - 1, month - 1, sooner)
     plenty_lasts(outlook, packs, month - 1, sooner, later)
   }
 }
@@ -111,8 +120,21 @@ proof fn other_stock_is_the_same(outlook: Outlook, packs: Int, more: Int, month:
     if order_reaches(outlook, last, last) {
       plenty_lasts(outlook, packs, last, last, later)
       plenty_lasts(outlook, more, last, last, later)
+      if not order_reaches(outlook, last - 1, last) {
+        same_until_it_comes(outlook, packs, more, last, last)
+      }
     } else {
       other_stock_is_the_same(outlook, packs, more, last, last)
     }
+  }
+}
+
+proof fn same_until_it_comes(outlook: Outlook, packs: Int, more: Int, month: Int, later: Int) {
+  require outlook.offer is some(offer) and month <= offer.arrives
+  claim carried_into(outlook, packs, month, later) == carried_into(outlook, more, month, later)
+
+  if month > 0 {
+    same_until_it_comes(outlook, packs, more, month - 1, month - 1)
+    same_until_it_comes(outlook, packs, more, month - 1, later)
   }
 }

@@ -300,6 +300,34 @@ pub proof fn counts_only_once_delivered(facts: Facts, delivery_on: Date, day: Da
   claim terms.arrives < terms.expires
 }
 
+// No number of packs helps an earlier month, or the repairs before the order in its own month. But
+// the rest of that month goes short only once the order's spares have all been used.
+pub proof fn serves_from_its_day_on(plan: Plan, packs: Size) {
+  spec month = plan.terms.arrives
+
+  require plan.terms.pack >= 0, 0 <= month < plan.terms.expires
+
+  claim every earlier in 0..month { plan.shortage(packs, earlier) == plan.shortage(0, earlier) }
+
+  spec short_before = max(plan.before_order(month) - plan.on_hand(0, month), 0)
+  claim plan.shortage(packs, month)
+    == max(plan.shortage(0, month) - packs * plan.terms.pack, short_before)
+
+  prove every earlier in 0..=month { plan.on_hand(packs, earlier) == plan.on_hand(0, earlier) } by {
+    nothing_comes_early(plan, packs, earlier, earlier)
+  }
+}
+
+proof fn nothing_comes_early(plan: Plan, packs: Int, month: Int, later: Int) {
+  require month <= plan.terms.arrives
+  claim plan.carried_into(packs, month, later) == plan.carried_into(0, month, later)
+
+  if month > 0 {
+    nothing_comes_early(plan, packs, month - 1, month - 1)
+    nothing_comes_early(plan, packs, month - 1, later)
+  }
+}
+
 // Whichever day of the month the donor retires on, its part isn't counted on for longer than it
 // will keep, and at most one month of its life goes unused.
 pub proof fn salvage_keeps_as_long_as_expected(facts: Facts, retired_on: Date, use_by: Date) {

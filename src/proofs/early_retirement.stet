@@ -98,7 +98,7 @@ proof fn one_month_more(
 ) {
   spec on_shelf = before_salvage(was, packs, month)
 
-  require was.terms == before.terms, now.terms == before.terms
+  require was.terms == before.terms, now.terms == before.terms, before.terms.pack >= 0
   require now.before_order(month) <= now.facts.demand(month)
   require is_mended_until(before, was.facts, packs, had_chosen, month)
   require if month < before.first_avoidable(packs) {
@@ -114,6 +114,7 @@ proof fn one_month_more(
   }
 
   bridge.same_until(was, now, packs, month)
+  bridge.never_below_nothing(now, packs, month, month)
 }
 
 // ## Every month
