@@ -153,3 +153,19 @@ test "an order that runs out in the month of its mid-month delivery costs no pho
     expect warnings().text_at("warnings.0.retirements.0.retire_on") == "2027-01-31"
   })
 }
+
+// ## Years of age with no repairs
+
+test "one old phone doesn't make the others' rate look surer" {
+  (since, chance) = each(("2026-07-01", 15.7), ("2022-07-01", 16.0))
+  with_part(() => {
+    start_history("2026-07-01")
+    assume(`{"max_risk_percent":5}`)
+    add_phones(1, 199, since: "2026-07-01", until: "2030-12-31")
+    add_phones(1, 1, since, until: "2030-12-31")
+    add_repairs(1, 10, "2026-10-01")
+    offer(25)
+    expect recommended().int_at("safe_order.packs") == 5
+    expect is_too_few(risk(4), chance)
+  })
+}
