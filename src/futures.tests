@@ -65,6 +65,28 @@ test "the failures to expect are the projection's demand, before that's rounded 
   }
 }
 
+// A rate that rests on n repairs has a relative variance of 1/n. However the years are weighed,
+// those with no repair add nothing to n, apart from the first, which has the rate of all ages.
+test "the failures to come are no surer than the years with repairs can make them" (seed: u32) {
+  var rng = random.new(seed)
+  var repairs = List.filled_by(1 + rng.below(6), _ => rng.below(2) * rng.below(30))
+  repairs[rng.below(repairs.size)] += 1
+  least = min(10, repairs.sum())
+  evidence = max(repairs[0], least)
+    + repairs[1..].sum(count => if count > 0 { max(count, least) } else { 0 })
+
+  // A single phone is watched, so each year's rate is near that of the year before.
+  var repair_ages = List<Size>()
+  for year, count in repairs { repair_ages.grow_by(count, year * 365) }
+  rates = Rates([Ages { first: 0, end: repairs.size * 365 }], repair_ages)
+  phones = phones_until(["{2028 + rng.below(6)}-12-31"])
+  hazards = Prospect(Forecast(on("2026-01-01"), Assumptions {}, rates, phones, []), none).hazards
+
+  mean = hazards.sum(hazard => hazard.failures.sum())
+  variance = hazards.sum(hazard => hazard.failures.sum().powi(2) / F64(hazard.shape))
+  expect variance >= 0.999999 * mean * mean / F64(evidence)
+}
+
 test "salvage comes in the month after the retirement, and expires as in the projection" (
   seed: u32,
 ) {

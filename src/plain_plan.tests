@@ -258,7 +258,11 @@ pub fn Company.try_futures(self, edit rng: Rng, part: Part, packs: Int, futures:
   lucky_part = Part { ..part, salvage_percent: 100 }
   var tally = Tally { run_out_by: List.filled(needs.size, 0) }
   for _ in 0..futures {
-    factors = years.map(year => factor_for(edit rng, year, years.sum(each => each.repairs)))
+    var factors = years.map(year => factor_for(edit rng, year, years.sum(each => each.repairs)))
+    for age in 1..years.size {
+      if years[age].repairs == 0 { factors[age] = factors[age - 1] }
+    }
+
     var future = copy needs
     for month, edit need in future {
       need.before_order = 1000 * draw_failures(edit rng, factors, before[month])
