@@ -125,9 +125,10 @@ Chances:
 
 - Failures are Poisson, at the failure rates with the margin, over the days that the projection counts.
   They aren't rounded up, as its demand is.
-- Each year of age's rate is multiplied, for the whole future, by its own gamma-distributed factor with
+- Each year of age's rate is multiplied, for the whole future, by a gamma-distributed factor with
   mean 1. Its shape is that year's repairs, but at least 10, or at least the repairs of all years if
-  those are under 10. Ages past the record share the last year's factor.
+  those are under 10. But a year with no repairs, other than the first, shares the factor of the year
+  before, as do ages past the record.
 - Each retiring phone yields one whole part with a chance of `salvage_percent`. All else goes as in the
   projection.
 - A chance is within 2 points of the true one, or within 1 where that's under 10. It's rounded to the

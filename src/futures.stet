@@ -12,7 +12,8 @@ import ./wear { Ages, days_in_year }
 // that month's demand that falls before it.
 pub data Future { demand: List<Amount>, salvage: List<Batch>, before_order: Amount = 0 }
 
-// One year of age: the shape of its rate's factor, and the failures to expect of it in each period.
+// The years of age that share a factor: its shape, and the failures to expect of them in each
+// period.
 data Hazard { shape: Int, failures: List<F64> }
 
 // The phones that retired in the month before, and when what they yield expires.
@@ -49,7 +50,13 @@ pub fn Prospect.new(ahead: Forecast, offer: Offer?) -> Prospect {
   for age, by_period in days_at_each_age(ahead, periods) {
     daily_rate = F64(years[age].rate) * margin / F64(days_in_year)
     failures = by_period.map(days => F64(days) * daily_rate)
-    hazards.push(Hazard { shape: max(years[age].repairs, least), failures })
+    if age == 0 or years[age].repairs > 0 {
+      hazards.push(Hazard { shape: max(years[age].repairs, least), failures })
+    } else {
+      // What there is of its rate comes from the year before, so it's wrong whenever that one is.
+      edit shared = hazards[hazards.size - 1].failures
+      for period, more in failures { shared[period] += more }
+    }
   }
 
   donors = List.filled_by(ahead.months.size, month => {

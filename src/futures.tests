@@ -15,9 +15,15 @@ fn shapes(repairs: [Int]) -> List<Int> {
 }
 
 test "a shape is the year's repairs, but at least 10, or all the repairs if those are fewer" {
-  expect shapes([40, 6, 0, 11]) == [40, 10, 10, 11]
+  expect shapes([40, 6, 11]) == [40, 10, 11]
   expect shapes([7, 4]) == [10, 10]
-  expect shapes([3, 0, 1]) == [4, 4, 4]
+  expect shapes([3, 1]) == [4, 4]
+}
+
+test "a year with no repair has no factor of its own, unless it's the first" {
+  expect shapes([40, 6, 0, 11]) == [40, 10, 11]
+  expect shapes([3, 0, 1]) == [4, 4]
+  expect shapes([0, 0, 25, 0]) == [10, 25]
 }
 
 test "a phone's days go to the year of age that it has on each, or else to the last on record" {
