@@ -169,3 +169,36 @@ test "one old phone doesn't make the others' rate look surer" {
     expect is_too_few(risk(4), chance)
   })
 }
+
+// ## An open order that needs attention
+
+const overdue: Str = `{"code":"order_overdue","part_id":1}`
+
+test "a delivery date that has passed on an open order brings a caution, whatever the packs" {
+  with_hundred(50, () => {
+    assume(`{"shelf_life_months":12,"max_risk_percent":5}`)
+    added(buy(1, 5, "2027-01-09"))
+    offer(5, delivery_on: "2026-02-01")
+    advice = recommended()
+    expect advice.json_at("packs") == "null" and advice.int_at("projection.packs") == 0
+    expect advice.int_at("safe_order.packs") == 0
+    for figures in ["projection", "risk", "safe_order.risk"] {
+      expect advice.json_at("{figures}.cautions") == "[{overdue}]"
+    }
+
+    for route in ["projection", "projection?packs=0", "risk", "risk?packs=0"] {
+      expect manager().get("/parts/1/{route}").json_at("cautions") == "[{overdue}]"
+    }
+
+    expect order_packs(1, 0).status() == 200
+    expect warnings().json_at("cautions") == "[{overdue}]"
+    offer(5, delivery_on: "2026-02-01", deadline: "2027-01-09")
+    expect warnings().json_at("cautions") == "[{overdue}]"
+    offer(5, delivery_on: "2026-02-01", deadline: "2027-01-08")
+    expect warnings().json_at("cautions") == "[]"
+
+    offer(5, delivery_on: "2027-02-01")
+    expect recommended().int_at("safe_order.packs") == 12
+    expect recommended().json_at("safe_order.risk.cautions") == "[]"
+  })
+}
