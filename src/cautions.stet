@@ -41,9 +41,9 @@ pub spec fn Caution.is_true_of_part(self, today: Date, known: PartRecords, packs
   match self {
     :plan_overdue(_) => false
     :order_overdue(about) => about.part_id == known.part.id.value
-      and packs > 0
       and known.awaited() is some(order)
       and order.delivery_on < today
+      and (packs > 0 or today <= order.deadline)
     :no_history(about) => about.part_id == known.part.id.value and known.repairs_counted() == 0
   }
 }

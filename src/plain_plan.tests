@@ -39,6 +39,10 @@ pub fn Part.has_history(self) -> Bool { @repairs.any(repair => @was_watched(repa
 
 pub fn Part.is_to_come(self) -> Bool { @order is some(order) and not order.has_come }
 
+fn Part.is_open(self, today: Date) -> Bool {
+  @order is some(order) and not order.has_come and today <= order.deadline
+}
+
 pub fn Part.packs_to_come(self) -> Int {
   if @order is some(order) and not order.has_come { order.packs else 0 } else { 0 }
 }
@@ -300,7 +304,8 @@ pub fn Company.cautions(self, model_id: Int, parts: [(Part, Int)]) -> List<Cauti
   handsets = @overdue_phones(model_id).size
   if handsets > 0 { cautions.push(Caution { code: "plan_overdue", handsets }) }
   for (part, packs) in parts {
-    if packs >= 1 and part.order is some(order) and order.delivery_on < @today {
+    is_late = part.order is some(order) and order.delivery_on < @today
+    if is_late and (packs >= 1 or part.is_open(@today)) {
       cautions.push(Caution { code: "order_overdue", part_id: part.id })
     }
 

@@ -234,6 +234,12 @@ pub fn recommendation(fleet: Fleet, known: PartRecords) -> Recommendation {
     }
   }
 
+  // Advice on what to buy never rests on a past delivery date without a caution, whatever it comes
+  // to.
+  claim if succeeds and known.order is some(terms) and terms.delivery_on < fleet.today {
+    not result.projection.cautions.is_empty()
+  }
+
   // Its risks are the risk route's, and the safe order is the fewest packs within the limit.
   claim if succeeds {
     result.risk.packs == result.projection.packs
