@@ -65,6 +65,7 @@ Records:
   the future or before service, and `salvaged_earlier` comes before a technician's 403.
 - An order can be changed through its deadline, until it's delivered. It has one delivery at a time,
   and any later shipment is an ordinary lot.
+- An order's `delivery_on` may be before its deadline.
 - A delivery can be undone after the deadline too. For a part with no last order, an undo gets 404.
 - A change to the plan is made wholly or not at all, and is refused if an `instead_of` is out of date.
 - Dates are in 1980 to 2199, a plan ends within 20 years of this one, and a lot or an order has at
@@ -104,7 +105,7 @@ The projection:
 - An order shows as `arrived` in the month of its delivery. That month's demand before the day, rounded
   up, has only the other spares.
 - An overdue order counts from next month, and ages from the day that it was due. It has its caution
-  whenever the projection has a pack, even if every phone retires before next month.
+  even if every phone retires before next month.
 - A phone that has outstayed its plan is taken to retire at the end of this month.
 - Salvage is expected in the month after a planned retirement, and is taken to age from the first day
   of the retirement's month. So it may gain a month once it's recorded. Once a phone has retired,

@@ -163,7 +163,7 @@ take "0 packs" or "no warnings" as an all-clear until the list is empty.**
 | `code` | Meaning | What to do |
 |-|-|-|
 | `plan_overdue` | That many `handsets` of the model haven't retired, and were planned to before today. The figures have them go at the end of this month | List them with `GET /handsets?model_id=1&overdue=true`. Record the retirement of those that have gone, and give the rest their real dates with `PATCH /retirement-plan` |
-| `order_overdue` | The figures count undelivered packs of `part_id` that were due before today, and expect them next month | If they've come, record the delivery. If they're late, give the new `delivery_on` with `PUT /parts/:id/last-order`. If they'll never come, set `packs` to 0, with an `ordered_on` no later than the deadline. `?packs=0` shows the projection without them |
+| `order_overdue` | The undelivered order of `part_id` was due before today, and either it's still open or the figures count some of its packs. They expect it next month, aged from the day that it was due | If the packs have come, record the delivery. If they're late or the date is wrong, give the right `delivery_on` with `PUT /parts/:id/last-order`. If they'll never come, set `packs` to 0, with an `ordered_on` no later than the deadline, which ends the caution once that has passed. `?packs=0` shows the projection without them |
 | `no_history` | No recorded repair counts toward the rates of `part_id`, so its demand is zero | Record its past repairs, with a null `lot_id`, and check that `history_from` doesn't leave them all out. If it really has never failed, judge its stock yourself |
 
 The plan's caution comes first, and then each part's by id, in the table's order. The warnings reply
@@ -209,9 +209,8 @@ A shortage here means one in the projection, which takes average luck.
 - Retiring the phones that a warning names ends that part's shortage, except for what falls in this month,
   before the order arrives or in the month of a mid-month delivery, which stays as it was. It names none if
   that's all there is. It isn't proved that every phone it names has to go, or what that does to other parts.
-- Each reply has just the cautions that the table above calls for, with the right count or part. An overdue
-  order has one only if the figures count some of its packs. So **advice to buy none can rest on a past
-  delivery date without saying so** (see REVIEWS.md).
+- Each reply has just the cautions that the table above calls for, with the right count or part. So no
+  recommendation rests on a past delivery date without a caution.
 - The risk route, a recommendation and an alert give the same chances for the same packs, and more packs
   never raise a chance (src/chances.stet).
 - A recommendation has a safe order just when the part has a limit. It's the fewest packs, and no fewer

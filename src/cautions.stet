@@ -23,7 +23,11 @@ pub fn about_part(today: Date, known: PartRecords, packs: Int) -> List<Caution> 
 
   part = AboutPart { part_id: known.part.id.value }
   var found = List<Caution>()
-  if packs > 0 and known.undelivered_order() is some(order) and order.delivery_on < today {
+
+  // While packs can still be bought, the date may be the very reason that the figures have none.
+  if known.undelivered_order() is some(order)
+      and order.delivery_on < today
+      and (packs > 0 or order.is_open(today)) {
     found.push(:order_overdue(part))
   }
 

@@ -86,16 +86,20 @@ test "an order that will never come can be set to no packs after its deadline" {
   })
 }
 
-test "a recommendation's caution goes by the packs that it recommends, and not those on order" {
+test "an open order that's overdue brings a caution, whatever is recommended or on order" {
   with_open_order(today => {
     added(buy(1, 1, today))
     set_terms(1, deadline: "2027-03-01", delivery_on: "2027-01-07")
     expect recommendation_cautions() == "[{order_overdue}]"
-    expect cautions_at("/parts/1/projection") == "[]"
+    expect cautions_at("/parts/1/projection") == "[{order_overdue}]"
 
     expect scene.order_packs(1, 2).status() == 200
     added(buy(1, 5, today))
-    expect recommendation_cautions() == "[]"
+    expect manager().get("/parts/1/recommendation").int_at("packs") == 0
+    expect recommendation_cautions() == "[{order_overdue}]"
+
+    added(scene.take_delivery(1, 10))
+    expect cautions_at("/parts/1/projection") == "[]"
   })
 }
 

@@ -230,14 +230,16 @@ test "the safe order leaves out the chance of running out before it arrives" {
   })
 }
 
-test "the safe order's caution goes by its own packs" {
+test "an overdue order's caution is in both of a recommendation's risks, even one with no packs" {
   with_fleet(() => {
     added(scene.buy(1, 20, "2027-01-08"))
     set_terms(1, deadline: "2027-03-01", delivery_on: "2027-01-07")
     limit_to("5")
     reply = recommended()
-    expect reply.int_at("packs") == 0 and reply.json_at("risk.cautions") == "[]"
-    expect reply.json_at("safe_order.risk.cautions") == `[{"code":"order_overdue","part_id":1}]`
+    expect reply.int_at("packs") == 0 and reply.int_at("safe_order.packs") > 0
+    for field in ["risk.cautions", "safe_order.risk.cautions"] {
+      expect reply.json_at(field) == `[{"code":"order_overdue","part_id":1}]`
+    }
   })
 }
 
