@@ -174,6 +174,11 @@ test "one old phone doesn't make the others' rate look surer" {
 
 const overdue: Str = `{"code":"order_overdue","part_id":1}`
 
+fn undecided(deadline: Str) -> Text {
+  caution = json.object().text("code", "order_undecided").int("part_id", 1)
+  caution.text("deadline", deadline).finish()
+}
+
 test "a delivery date that has passed on an open order brings a caution, whatever the packs" {
   with_hundred(50, () => {
     assume(`{"shelf_life_months":12,"max_risk_percent":5}`)
@@ -190,6 +195,7 @@ test "a delivery date that has passed on an open order brings a caution, whateve
       expect manager().get("/parts/1/{route}").json_at("cautions") == "[{overdue}]"
     }
 
+    expect warnings().json_at("cautions") == "[{overdue},{undecided("2027-01-20")}]"
     expect order_packs(1, 0).status() == 200
     expect warnings().json_at("cautions") == "[{overdue}]"
     offer(5, delivery_on: "2026-02-01", deadline: "2027-01-09")
@@ -200,5 +206,30 @@ test "a delivery date that has passed on an open order brings a caution, whateve
     offer(5, delivery_on: "2027-02-01")
     expect recommended().int_at("safe_order.packs") == 12
     expect recommended().json_at("safe_order.risk.cautions") == "[]"
+  })
+}
+
+type Settling = buy_none | buy_some | miss_the_deadline
+
+test "the warnings aren't an all-clear on the last day to buy, until the order is settled" {
+  settling = each(Settling.all)
+  with_hundred(50, () => {
+    added(manager().post("/models/1/parts", `{"name":"screen"}`))
+    offer(10, delivery_on: "2027-02-01", deadline: "2027-01-09")
+    reply = warnings()
+    expect reply.json_at("warnings") == "[]" and reply.json_at("at_risk") == "[]"
+    expect reply.json_at("cautions") == "[{undecided("2027-01-09")}]"
+    for route in ["projection", "risk"] {
+      expect manager().get("/parts/1/{route}").json_at("cautions") == "[]"
+      expect recommended().json_at("{route}.cautions") == "[]"
+    }
+
+    match settling {
+      :buy_none => expect order_packs(1, 0).status() == 200
+      :buy_some => expect order_packs(1, 6).status() == 200
+      :miss_the_deadline => offer(10, delivery_on: "2027-02-01", deadline: "2027-01-08")
+    }
+
+    expect warnings().json_at("cautions") == "[]"
   })
 }
