@@ -290,7 +290,12 @@ pub fn Company.try_futures(self, edit rng: Rng, part: Part, packs: Int, futures:
 
 // ## Cautions
 
-pub data Caution is Json { code: Text, handsets: Int? = none, part_id: Int? = none }
+pub data Caution is Json {
+  code: Text,
+  handsets: Int? = none,
+  part_id: Int? = none,
+  deadline: Date? = none,
+}
 
 pub fn Company.overdue_phones(self, model_id: Int) -> List<Phone> {
   @phones.filter(phone => {
@@ -315,4 +320,17 @@ pub fn Company.cautions(self, model_id: Int, parts: [(Part, Int)]) -> List<Cauti
   }
 
   cautions
+}
+
+pub fn Company.cautions_with_warnings(self, model_id: Int) -> List<Caution> {
+  var cautions = List<Caution>()
+  parts = @parts.filter(part => part.model_id == model_id and part.order is not none)
+  for part in parts {
+    if part.order is some(order) and order.packs is none and part.is_open(@today) {
+      cautions.push(Caution { code: "order_undecided", part_id: part.id, deadline: order.deadline })
+    }
+  }
+
+  others = @cautions(model_id, parts.map(part => (part, part.packs_to_come())))
+  (others + cautions).sorted_by(caution => caution.part_id else 0)
 }

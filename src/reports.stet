@@ -329,6 +329,15 @@ pub fn warnings(fleet: Fleet, parts: [PartRecords]) -> Warnings {
       })
   }
 
+  // It's never an all-clear while a part's warning is held back, or its open order is overdue.
+  claim every known in parts {
+    if known.awaited() is some(terms)
+        and (not is_settled(known, fleet.today)
+          or terms.delivery_on < fleet.today <= terms.deadline) {
+      not result.cautions.is_empty()
+    }
+  }
+
   Warnings {
     warnings: parts.filter_map(known => warning(fleet, known)),
     at_risk: parts.filter_map(known => alert(fleet, known)),

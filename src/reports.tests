@@ -159,9 +159,7 @@ fn check_retirements(company: Company, part: Part, retirements: [Retirement], un
 // Returns the retirements that each of the model's warnings asks for.
 fn check_warnings(company: Company, model_id: Int) -> List<List<Retirement>> {
   reply = json.parse(manager().get("/models/{model_id}/warnings").body)
-  discontinued = company.parts.filter(part => part.model_id == model_id and part.order is not none)
-  expect cautions_in(reply.root())
-    == company.cautions(model_id, discontinued.map(part => (part, part.packs_to_come())))
+  expect cautions_in(reply.root()) == company.cautions_with_warnings(model_id)
 
   listed = json.parse(manager().get("/handsets?overdue=true&model_id={model_id}&limit=200").body)
   expect listed.at("items").items().map(handset => handset.at("id").int())
