@@ -44,6 +44,7 @@
     refused correction alters nothing.
 20. In its first 30 days, a year of age keeps at least five sixths of the year before's rate.
 21. In its month, an order that isn't overdue counts from its delivery day on, and never before.
+22. An open order that's overdue or undecided never leaves the warnings reply without a caution.
 
 ## Other rules
 

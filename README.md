@@ -165,6 +165,7 @@ take "0 packs" or "no warnings" as an all-clear until the list is empty.**
 | `plan_overdue` | That many `handsets` of the model haven't retired, and were planned to before today. The figures have them go at the end of this month | List them with `GET /handsets?model_id=1&overdue=true`. Record the retirement of those that have gone, and give the rest their real dates with `PATCH /retirement-plan` |
 | `order_overdue` | The undelivered order of `part_id` was due before today, and either it's still open or the figures count some of its packs. They expect it next month, aged from the day that it was due | If the packs have come, record the delivery. If they're late or the date is wrong, give the right `delivery_on` with `PUT /parts/:id/last-order`. If they'll never come, set `packs` to 0, with an `ordered_on` no later than the deadline, which ends the caution once that has passed. `?packs=0` shows the projection without them |
 | `no_history` | No recorded repair counts toward the rates of `part_id`, so its demand is zero | Record its past repairs, with a null `lot_id`, and check that `history_from` doesn't leave them all out. If it really has never failed, judge its stock yourself |
+| `order_undecided` | Only in the warnings reply. The order of `part_id` is open until `deadline`, and its packs haven't been decided, so the part has no warning or alert yet, however short it will run | Ask for the recommendation, and set the packs with `PUT /parts/:id/last-order/packs` by that day. If you want none, set them to 0 |
 
 The plan's caution comes first, and then each part's by id, in the table's order. The warnings reply
 covers every part that has a last order, whether or not it's warned of.
@@ -209,8 +210,9 @@ A shortage here means one in the projection, which takes average luck.
 - Retiring the phones that a warning names ends that part's shortage, except for what falls in this month,
   before the order arrives or in the month of a mid-month delivery, which stays as it was. It names none if
   that's all there is. It isn't proved that every phone it names has to go, or what that does to other parts.
-- Each reply has just the cautions that the table above calls for, with the right count or part. So no
-  recommendation rests on a past delivery date without a caution.
+- Each reply has just the cautions that the table above calls for, with the right count, part or deadline.
+  So no recommendation rests on a past delivery date without a caution, and the warnings reply has one
+  whenever an open order is overdue or undecided.
 - The risk route, a recommendation and an alert give the same chances for the same packs, and more packs
   never raise a chance (src/chances.stet).
 - A recommendation has a safe order just when the part has a limit. It's the fewest packs, and no fewer

@@ -3,9 +3,15 @@ import json { Json }
 import time { Date }
 import ./records { Fleet, PartRecords }
 
-pub type Caution = plan_overdue(OverduePlan) | order_overdue(AboutPart) | no_history(AboutPart)
+pub type Caution =
+  | plan_overdue(OverduePlan)
+  | order_overdue(AboutPart)
+  | no_history(AboutPart)
+  | order_undecided(UndecidedOrder)
+
 pub data OverduePlan { handsets: Int }
 pub data AboutPart { part_id: Int }
+pub data UndecidedOrder { part_id: Int, deadline: Date }
 pub Caution is Json { tag = :member("code") }
 
 pub fn about_plan(fleet: Fleet) -> List<Caution> {
@@ -35,6 +41,23 @@ pub fn about_part(today: Date, known: PartRecords, packs: Int) -> List<Caution> 
   found
 }
 
+// For the warnings reply, which has no warning or alert for a part until its order is settled.
+pub fn about_warnings(today: Date, known: PartRecords) -> List<Caution> {
+  claim every caution: Caution {
+    result.has(caution) == caution.is_true_of_warnings(today, known)
+  }
+
+  var found = about_part(today, known, known.packs_on_order())
+  if known.order is some(order) and not order.is_settled(today) {
+    found.push(:order_undecided(UndecidedOrder {
+      part_id: known.part.id.value,
+      deadline: order.deadline,
+    }))
+  }
+
+  found
+}
+
 // ## What the claims mean
 
 pub spec fn Caution.is_true_of_plan(self, fleet: Fleet) -> Bool {
@@ -43,11 +66,22 @@ pub spec fn Caution.is_true_of_plan(self, fleet: Fleet) -> Bool {
 
 pub spec fn Caution.is_true_of_part(self, today: Date, known: PartRecords, packs: Int) -> Bool {
   match self {
-    :plan_overdue(_) => false
+    :plan_overdue(_) | :order_undecided(_) => false
     :order_overdue(about) => about.part_id == known.part.id.value
       and known.awaited() is some(order)
       and order.delivery_on < today
       and (packs > 0 or today <= order.deadline)
     :no_history(about) => about.part_id == known.part.id.value and known.repairs_counted() == 0
+  }
+}
+
+pub spec fn Caution.is_true_of_warnings(self, today: Date, known: PartRecords) -> Bool {
+  match self {
+    :order_undecided(about) => about.part_id == known.part.id.value
+      and known.awaited() is some(order)
+      and order.packs is none
+      and today <= order.deadline
+      and about.deadline == order.deadline
+    _ => @is_true_of_part(today, known, known.packs_awaited())
   }
 }

@@ -32,6 +32,10 @@ const order_overdue: Str = `{"code":"order_overdue","part_id":1}`
 
 fn no_history(part_id: Int) -> Text { `{"code":"no_history","part_id":` + "{part_id}}" }
 
+fn undecided(part_id: Int) -> Text {
+  `{"code":"order_undecided","part_id":` + "{part_id}" + `,"deadline":"2027-03-01"}`
+}
+
 test "a phone that has outstayed its plan brings a caution, and can be found" {
   with_open_order(today => {
     added(buy(1, 1, today))
@@ -42,7 +46,7 @@ test "a phone that has outstayed its plan brings a caution, and can be found" {
 
     expect cautions_at("/parts/1/projection") == "[{one_overdue}]"
     expect recommendation_cautions() == "[{one_overdue}]"
-    expect cautions_at("/models/1/warnings") == "[{one_overdue}]"
+    expect cautions_at("/models/1/warnings") == "[{one_overdue},{undecided(1)}]"
     expect listed_handsets("overdue=true") == [1]
     expect listed_handsets("overdue=false") == [2, 3]
     expect listed_handsets("overdue=false&retired=false") == [3]
@@ -51,7 +55,7 @@ test "a phone that has outstayed its plan brings a caution, and can be found" {
     plan_first_handset("2027-12-31")
     expect cautions_at("/parts/1/projection") == "[]"
     expect recommendation_cautions() == "[]"
-    expect cautions_at("/models/1/warnings") == "[]"
+    expect cautions_at("/models/1/warnings") == "[{undecided(1)}]"
   })
 }
 
@@ -109,10 +113,12 @@ test "a part with no history brings a caution, after the plan's and in order of 
     added(manager().post("/models/1/parts", `{"name":"screen"}`))
     added(manager().post("/models/1/parts", `{"name":"camera"}`))
     set_terms(2, deadline: "2027-03-01", delivery_on: today)
-    expect cautions_at("/models/1/warnings") == "[{one_overdue},{no_history(2)}]"
+    expect cautions_at("/models/1/warnings")
+      == "[{one_overdue},{undecided(1)},{no_history(2)},{undecided(2)}]"
     expect cautions_at("/parts/3/projection") == "[{one_overdue},{no_history(3)}]"
 
     expect manager().patch("/parts/1", `{"history_from":"2026-12-02"}`).status() == 200
-    expect cautions_at("/models/1/warnings") == "[{one_overdue},{no_history(1)},{no_history(2)}]"
+    expect cautions_at("/models/1/warnings")
+      == "[{one_overdue},{no_history(1)},{undecided(1)},{no_history(2)},{undecided(2)}]"
   })
 }

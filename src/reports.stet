@@ -324,9 +324,8 @@ pub data Warnings is Json { warnings: List<Warning>, at_risk: List<Alert>, cauti
 pub fn warnings(fleet: Fleet, parts: [PartRecords]) -> Warnings {
   claim every caution: Caution {
     result.cautions.has(caution)
-      == (caution.is_true_of_plan(fleet) or any known in parts {
-        caution.is_true_of_part(fleet.today, known, known.packs_awaited())
-      })
+      == (caution.is_true_of_plan(fleet)
+        or any known in parts { caution.is_true_of_warnings(fleet.today, known) })
   }
 
   // It's never an all-clear while a part's warning is held back, or its open order is overdue.
@@ -342,7 +341,7 @@ pub fn warnings(fleet: Fleet, parts: [PartRecords]) -> Warnings {
     warnings: parts.filter_map(known => warning(fleet, known)),
     at_risk: parts.filter_map(known => alert(fleet, known)),
     cautions: cautions.about_plan(fleet)
-      + parts.flat_map(known => cautions.about_part(fleet.today, known, known.packs_on_order())),
+      + parts.flat_map(known => cautions.about_warnings(fleet.today, known)),
   }
 }
 

@@ -291,6 +291,7 @@ test "a part with no history gets a caution, and no alert" {
     expect order_packs(2, 0).status() == 200
     expect conflict(manager().get("/parts/2/risk")) == "no_history"
     expect warnings().json_at("at_risk") == "[]"
-    expect warnings().json_at("cautions") == `[{"code":"no_history","part_id":2}]`
+    undecided = `{"code":"order_undecided","part_id":1,"deadline":"2027-03-01"}`
+    expect warnings().json_at("cautions") == "[{undecided}," + `{"code":"no_history","part_id":2}]`
   })
 }

@@ -84,6 +84,9 @@ def check():
     soon = str(TODAY + datetime.timedelta(days=7))
     call("POST", "/parts/1/lots", {"quantity": HANDSETS // 10})
     call("PUT", "/parts/1/last-order", {"deadline": soon, "delivery_on": soon, "pack_size": 1})
+    undecided = {"code": "order_undecided", "part_id": 1, "deadline": soon}
+    assert undecided in call("GET", "/models/1/warnings")["cautions"]
+
     advice = call("GET", "/parts/1/recommendation")
     packs, enough = advice["packs"], advice["projection"]
     fewer = call("GET", f"/parts/1/projection?packs={packs - 1}")
