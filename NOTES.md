@@ -2,13 +2,7 @@
 
 ## Open questions
 
-- **Should a technician's correction of a retirement be able to make a spare keep longer?** It can't.
-  The route is for any account, but rule 13 stands, so a technician gets 403 if the new day would give one
-  of the phone's lots a later date. One who corrects a stripped phone too far back needs a manager to mend
-  that.
-- **Should a retirement be movable to after the phone was stripped?** It isn't, for anyone, since that
-  would break rule 2. It gets 409 `salvaged_earlier`. A salvage's own day can't be corrected, so if that
-  was entered too early as well, the retirement can go no later than it.
+None.
 
 ## Rules that must always hold
 
@@ -61,7 +55,8 @@ Records:
   that an earlier build saved.
 - A part's old name is free. If "battery" is renamed and a new "battery" is added, a handset that yielded
   the first can yield the second.
-- A retirement can't be undone once a part has been salvaged.
+- A retirement can't be undone once a part has been salvaged. A salvage's own day can't be corrected, so
+  if that was entered too early, the retirement can go no later than it.
 - If a retirement's correction has several faults, `not_retired` comes before the 400 for a day that's in
   the future or before service, and `salvaged_earlier` comes before a technician's 403.
 - An order can be changed through its deadline, until it's delivered. It has one delivery at a time,
