@@ -1,5 +1,8 @@
 # Reviews
 
+Both bugs below have since been fixed, as have the points on one old phone, an undecided order and a delivery
+in mid-month. The owner has chosen to keep the other points as built.
+
 ## 2027-01-09, at 422c0ec (second review)
 
 One new bug, which takes only ordinary records. This review looked where the one below didn't. The code
