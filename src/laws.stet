@@ -103,8 +103,6 @@ proof fn plenty_lasts(outlook: Outlook, packs: Int, month: Int, sooner: Int, lat
 
   stock_only_expires(outlook, packs, month, sooner, later)
   if order_reaches(outlook, month - 1, sooner) {
-    stock_only_expires(outlook, packs, month - 1, sooner, later)
-    stock_only_expires(outlook, packs, month - 1, month - 1, sooner)
     plenty_lasts(outlook, packs, month - 1, sooner, later)
   }
 }

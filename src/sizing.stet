@@ -49,7 +49,6 @@ fn fewest_packs(outlook: Outlook) -> Size {
   best = project(outlook, most)
   var low = 0, high = most
   while low < high {
-    invariant 0 <= low <= high <= most
     invariant does_as_well(outlook, high, most)
     invariant low == 0 or not does_as_well(outlook, low - 1, most)
 
@@ -63,6 +62,7 @@ fn fewest_packs(outlook: Outlook) -> Size {
 
   // One pack fewer falls short, and no smaller number does better than that.
   prove every fewer in 0..high { does_as_well(outlook, high - 1, fewer) } by {
+    // More packs never hurt, which is why halving the range finds the fewest.
     no_better(outlook, high - 1, fewer)
   }
 

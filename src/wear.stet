@@ -71,8 +71,6 @@ pub fn Rates.new(watched: [Ages], repair_ages: [Size]) -> Rates {
     invariant are_young_if_just_begun(watched, years)
 
     for year in ages.first / days_in_year..ages.end.ceil_div(days_in_year) {
-      invariant are_young_if_just_begun(watched, years)
-
       days = ages.days_in(year)
       years.grow_to(year + 1, Year {})
       years[year].handset_days += days
@@ -94,7 +92,6 @@ pub fn Rates.new(watched: [Ages], repair_ages: [Size]) -> Rates {
     invariant age == 0 or assumed == years[age - 1].rate
     invariant every done in 1..age { outlasts_luck(years[done - 1].rate, years[done]) }
     invariant every done in 1..age { outlasts_a_quiet_month(years[done - 1].rate, years[done]) }
-    invariant are_young_if_just_begun(watched, years)
 
     assumed = years[age].blended_with(assumed)
     years[age].rate = assumed
@@ -122,13 +119,7 @@ fn Year.blended_with(self, assumed: Rate) -> Rate {
   // A rate that's falling keeps the share of the assumed one that its missing days have.
   prove rate.units * days >= assumed.units * missing_days
   prove rate >= assumed or days >= enough_days_each * @handsets
-  proof keeps_its_share(rate.units, assumed.units, missing_days, days)
   rate
-}
-
-proof fn keeps_its_share(rate: Int, assumed: Int, missing_days: Int, days: Int) {
-  require assumed >= 0, days > 0, rate * days >= assumed * missing_days
-  claim if 6 * missing_days >= 5 * days { 6 * rate >= 5 * assumed }
 }
 
 // A fall needs more history than a rise, since spares that weren't bought can't be had later.

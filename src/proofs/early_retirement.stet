@@ -133,6 +133,5 @@ proof fn mended_for_good(before: Plan, facts: Facts, packs: Size, chosen: [Retir
     }
   } by {
     bridge.no_shortage_once_over(after, packs, month)
-    bridge.no_shortage_once_over(before, packs, month)
   }
 }
