@@ -7,38 +7,32 @@ None.
 ## Rules that must always hold
 
 1. A handset gives up each of its parts at most once, whatever case or spacing a new part's name is
-   typed in.
-2. Nothing is salvaged from a handset until it has been retired.
-3. An expired spare is never fitted, and never counts toward a future repair, whenever its shelf life
-   was entered.
-4. The recommendation is the smallest whole number of packs that avoids a shortage in the
-   projection that comes with it.
-5. No spare is used twice: the stock is what came in, less what was fitted or written off.
-6. Once the order is settled, a coming shortage is warned of, and retiring the phones that the
-   warning names prevents it, unless it falls in this month, before the order arrives, or in the month
-   of a mid-month delivery.
-7. Only a manager changes the retirement plan, the assumptions or the order, or undoes a delivery.
-8. The same records and assumptions give the same recommendation, whichever were entered first.
-9. Changing the assumptions alters no stated date, no quantity and no recorded repair, and no repair
-   blocks it.
-10. A token stops working once a reply says that it has been revoked or replaced.
-11. Advice never rests on an overdue phone, an overdue order or missing history without saying so.
-12. The last order is counted once, either as awaited or as its lot, even when an undo races a repair or
-    a delivery.
-13. Only a manager gives a lot a later date than it has, whether that's stated or assumed, even by
-    correcting its donor's retirement.
-14. The safe order is the fewest packs, and no fewer than the recommendation's projection has, for which
-    the risk route shows a `too_few_percent` at or under the limit.
-15. More packs never raise a chance that's shown, and an expired spare never lowers one.
-16. The same records and assumptions give exactly the same chances all day, whichever were entered first.
-17. The limit changes no figure of a projection, a recommendation or a warning.
-18. After a retirement is corrected, every figure is what the same records would give if that day had been
-    entered at first.
-19. Correcting a retirement alters no repair, no quantity, no stated date and no planned retirement, and a
-    refused correction alters nothing.
-20. In its first 30 days, a year of age keeps at least five sixths of the year before's rate.
-21. In its month, an order that isn't overdue counts from its delivery day on, and never before.
-22. An open order that's overdue or undecided never leaves the warnings reply without a caution.
+   typed in, and only after it has been retired.
+2. An expired spare is never fitted, never counts toward a future repair and never lowers a chance,
+   whenever its shelf life was entered.
+3. No spare is used or counted twice. The stock is what came in, less what was fitted or written off.
+   The last order is either awaited or in its lot, even when an undo races a repair or a delivery.
+4. The recommendation is the smallest whole number of packs that avoids a shortage in the projection
+   that comes with it.
+5. The safe order is the fewest packs, and no fewer than the recommendation's projection has, for which
+   the risk route shows a `too_few_percent` at or under the limit.
+6. More packs never raise a chance that's shown.
+7. Once the order is settled, a coming shortage is warned of, and retiring the phones that the warning
+   names prevents it, unless it falls in this month, before the order arrives, or in the month of a
+   mid-month delivery.
+8. Advice never rests on an overdue phone, an overdue order or missing history without a caution, and
+   the warnings reply has one whenever an open order is overdue or undecided.
+9. In its month, an order that isn't overdue counts from its delivery day on, and never before.
+10. In its first 30 days, a year of age keeps at least five sixths of the year before's rate.
+11. The same records and assumptions give exactly the same figures and chances all day, whichever were
+    entered first, and whether a retirement's day was right at first or has been corrected.
+12. Changing the assumptions or correcting a retirement alters no repair, quantity, stated date or
+    planned retirement. No repair blocks a change of the assumptions, and a refused correction alters
+    nothing.
+13. Only a manager changes the retirement plan, the assumptions or the order, undoes a delivery, or
+    gives a lot a later date than it has. That goes for a stated or an assumed date, and for one that
+    moves when its donor's retirement is corrected.
+14. A token stops working once a reply says that it has been revoked or replaced.
 
 ## Other rules
 

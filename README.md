@@ -138,7 +138,8 @@ To accept one chance in twenty of buying too few, go on from the example above:
 `safe_order` has `packs`, `quantity` and their `risk`. It's the fewest packs whose `too_few_percent` is
 at or under the limit, and never fewer than the recommendation's projection has. It sizes the whole
 order, and places nothing. Look at its `run_out_percent` too. If that's still high, the danger is before
-the order arrives or after it expires, and more packs won't remove it.
+the order arrives or after it expires, and more packs won't remove it. The limit changes no figure of a
+projection, a recommendation or a warning.
 
 ### Alerts
 
