@@ -8,9 +8,10 @@ import server/scenarios { Reply }
 import server/test_db
 import ./database
 import ./main
+import ./requests { add_handset, fit, retire_on, salvage_from, set_limit }
 import ./scene {
-  add_handset, added, bad_field, conflict, fit, manager, new_account, retire_on, salvage_from,
-  set_limit, test_keys, with_catalog, with_open_order,
+  added, bad_field, conflict, manager, new_account, test_keys, with_catalog, with_open_order,
+  with_server,
 }
 
 with scenarios
@@ -189,7 +190,7 @@ test "a handset yields each thing once, however its model's parts are named and 
   first_part: Typed,
   namings: Namings,
 ) {
-  scene.with_server(() => {
+  with_server(() => {
     var models = List<Typed>(), parts = List<Typed>()
     try_adding("/models", edit models, first_model)
     try_adding("/models/1/parts", edit parts, first_part)

@@ -2,9 +2,8 @@
 import json
 import keys
 import server/scenarios
-import ./scene {
-  add_handset, added, buy, manager, retire_on, set_terms, test_keys, with_open_order,
-}
+import ./requests { add_handset, buy, order_packs, put_terms, retire_on, take_delivery }
+import ./scene { added, manager, ok, test_keys, with_open_order }
 
 with scenarios
 with Keys, keys.KeyChecks = test_keys()
@@ -62,16 +61,15 @@ test "a phone that has outstayed its plan brings a caution, and can be found" {
 test "an overdue order brings a caution wherever a pack of it is counted" {
   with_open_order(today => {
     added(buy(1, 1, today))
-    set_terms(1, deadline: "2025-12-01", delivery_on: "2026-01-08")
-    placing = `{"packs":2,"ordered_on":"2025-12-01"}`
-    expect manager().put("/parts/1/last-order/packs", placing).status() == 200
+    ok(put_terms(1, deadline: "2025-12-01", delivery_on: "2026-01-08", pack_size: 5))
+    ok(order_packs(1, 2, ordered_on: "2025-12-01"))
 
     expect manager().get("/models/1/warnings").json_at("warnings") == "[]"
     expect cautions_at("/models/1/warnings") == "[{order_overdue}]"
     expect cautions_at("/parts/1/projection") == "[{order_overdue}]"
     expect cautions_at("/parts/1/projection?packs=0") == "[]"
 
-    set_terms(1, deadline: "2025-12-01", delivery_on: today)
+    ok(put_terms(1, deadline: "2025-12-01", delivery_on: today, pack_size: 5))
     expect cautions_at("/models/1/warnings") == "[]"
     expect cautions_at("/parts/1/projection") == "[]"
   })
@@ -79,11 +77,8 @@ test "an overdue order brings a caution wherever a pack of it is counted" {
 
 test "an order that will never come can be set to no packs after its deadline" {
   with_open_order(_ => {
-    set_terms(1, deadline: "2025-12-01", delivery_on: "2026-01-08")
-    for packs in [2, 0] {
-      placing = json.object().int("packs", packs).text("ordered_on", "2025-12-01").finish()
-      expect manager().put("/parts/1/last-order/packs", placing).status() == 200
-    }
+    ok(put_terms(1, deadline: "2025-12-01", delivery_on: "2026-01-08", pack_size: 5))
+    for packs in [2, 0] { ok(order_packs(1, packs, ordered_on: "2025-12-01")) }
 
     expect cautions_at("/models/1/warnings") == "[]"
     expect manager().get("/models/1/warnings").int_at("warnings.0.retirements.size") == 1
@@ -93,16 +88,16 @@ test "an order that will never come can be set to no packs after its deadline" {
 test "an open order that's overdue brings a caution, whatever is recommended or on order" {
   with_open_order(today => {
     added(buy(1, 1, today))
-    set_terms(1, deadline: "2027-03-01", delivery_on: "2027-01-07")
+    ok(put_terms(1, deadline: "2027-03-01", delivery_on: "2027-01-07", pack_size: 5))
     expect recommendation_cautions() == "[{order_overdue}]"
     expect cautions_at("/parts/1/projection") == "[{order_overdue}]"
 
-    expect scene.order_packs(1, 2).status() == 200
+    ok(order_packs(1, 2))
     added(buy(1, 5, today))
     expect manager().get("/parts/1/recommendation").int_at("packs") == 0
     expect recommendation_cautions() == "[{order_overdue}]"
 
-    added(scene.take_delivery(1, 10))
+    added(take_delivery(1, 10))
     expect cautions_at("/parts/1/projection") == "[]"
   })
 }
@@ -112,7 +107,7 @@ test "a part with no history brings a caution, after the plan's and in order of 
     plan_first_handset("2027-01-07")
     added(manager().post("/models/1/parts", `{"name":"screen"}`))
     added(manager().post("/models/1/parts", `{"name":"camera"}`))
-    set_terms(2, deadline: "2027-03-01", delivery_on: today)
+    ok(put_terms(2, deadline: "2027-03-01", delivery_on: today, pack_size: 5))
     expect cautions_at("/models/1/warnings")
       == "[{one_overdue},{undecided(1)},{no_history(2)},{undecided(2)}]"
     expect cautions_at("/parts/3/projection") == "[{one_overdue},{no_history(3)}]"

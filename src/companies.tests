@@ -3,8 +3,9 @@ import json { Json }
 import random { Rng }
 import time { Date }
 import ./plain_plan { Company, Order, Part, Phone, Pile, Repair, aged }
+import ./requests { fit, order_packs, put_terms, salvage_from }
 import ./samples { on }
-import ./scene { added, fit, manager, salvage_from, set_today, write_directly }
+import ./scene { added, manager, ok, set_today, write_directly }
 
 // Half of the days are at the start or the end of a month, where the rounding is decided.
 fn day_between(edit rng: Rng, first: Date, last: Date) -> Date {
@@ -138,20 +139,15 @@ fn add_stock(edit rng: Rng, edit part: Part, phones: [Phone], today: Date) {
   }
 }
 
-data Terms is Json { deadline: Date, delivery_on: Date, pack_size: Int }
-data Placing is Json { packs: Int, ordered_on: Date }
-
 fn add_order(edit rng: Rng, edit part: Part, phones: [Phone], today: Date) {
   deadline = shifted(today, one_of(edit rng, [-1, 0, 0, 20]))
   delivery_on = if rng.below(4) == 0 { today } else { day_near(edit rng, today, 40, 100) }
   pack_size = one_of(edit rng, [1, 3, 10])
-  terms = Terms { deadline, delivery_on, pack_size }
-  expect manager().put("/parts/{part.id}/last-order", json.encode(terms)).status() == 200
+  ok(put_terms(part.id, "{deadline}", "{delivery_on}", pack_size))
 
   packs: Int? = if rng.below(4) == 0 { none } else { rng.below(4) }
   if packs is some(count) {
-    placing = Placing { packs: count, ordered_on: min(deadline, today) }
-    expect manager().put("/parts/{part.id}/last-order/packs", json.encode(placing)).status() == 200
+    ok(order_packs(part.id, count, ordered_on: "{min(deadline, today)}"))
   }
 
   has_come = (packs else 0) > 0 and rng.below(4) == 0

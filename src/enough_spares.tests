@@ -3,10 +3,11 @@
 import json
 import keys
 import server/scenarios { Reply }
+import ./requests { assume, buy, order_packs, put_terms, risk }
 import ./samples { on }
 import ./scene {
-  add_phones, add_repairs, added, assume, buy, is_too_few, manager, order_packs, risk, runs_out,
-  set_today, test_keys, with_server,
+  add_phones, add_repairs, added, is_too_few, manager, ok, runs_out, set_today, test_keys,
+  with_server,
 }
 
 with scenarios
@@ -20,12 +21,6 @@ fn with_part(scene: fn()) {
     added(manager().post("/models/1/parts", `{"name":"battery"}`))
     scene()
   })
-}
-
-fn offer(pack_size: Int, delivery_on: Str = "2027-01-09", deadline: Str = "2027-01-20") {
-  terms = json.object().text("deadline", deadline).text("delivery_on", delivery_on)
-  body = terms.int("pack_size", pack_size).finish()
-  expect manager().put("/parts/1/last-order", body).status() == 200
 }
 
 fn start_history(day: Str) {
@@ -47,7 +42,7 @@ fn with_batch(since: Str, scene: fn()) {
   with_part(() => {
     add_phones(1, 2000, since, until: "2028-12-31")
     add_repairs(1, 600)
-    offer(10)
+    ok(put_terms(1, deadline: "2027-01-20", delivery_on: "2027-01-09", pack_size: 10))
     scene()
   })
 }
@@ -82,7 +77,7 @@ test "a large new batch's quiet weeks don't erase the first year's rate" {
     add_phones(1, 100, since: "2025-01-10", until: "2028-12-31")
     add_phones(1, 2000, since: "2026-12-21", until: "2028-12-31")
     add_repairs(1, 50)
-    offer(10)
+    ok(put_terms(1, deadline: "2027-01-20", delivery_on: "2027-01-09", pack_size: 10))
     expect rates() == [0.212056, 0.5] and recommended().int_at("packs") == 154
   })
 }
@@ -110,10 +105,10 @@ test "an order that comes on the second serves the rest of its month" {
   with_hundred(100, () => {
     added(buy(1, 8, "2027-01-09"))
     assume(`{"max_risk_percent":5}`)
-    offer(1, delivery_on: "2027-02-01")
+    ok(put_terms(1, deadline: "2027-01-20", delivery_on: "2027-02-01", pack_size: 1))
     expect recommended().int_at("packs") == 90
 
-    offer(1, delivery_on: "2027-02-02")
+    ok(put_terms(1, deadline: "2027-01-20", delivery_on: "2027-02-02", pack_size: 1))
     advice = recommended()
     expect advice.json_at("packs") == "90"
     expect february(advice) == ["7.672", "90.000", "7.672", "0.000", "84.026"]
@@ -125,14 +120,14 @@ test "an order that comes on the second serves the rest of its month" {
 test "the days before a delivery have only the other spares, and their shortage costs no phone" {
   with_hundred(100, () => {
     added(buy(1, 8, "2027-01-09"))
-    offer(1, delivery_on: "2027-02-15")
+    ok(put_terms(1, deadline: "2027-01-20", delivery_on: "2027-02-15", pack_size: 1))
     advice = recommended()
     expect advice.json_at("packs") == "null" and advice.text_at("first_shortage") == "2027-02"
     expect advice.int_at("projection.packs") == 88
     expect february(advice) == ["7.672", "88.000", "5.534", "2.138", "84.164"]
     expect runs_out(risk(105), 68.8) and is_too_few(risk(105), 8.4)
 
-    expect order_packs(1, 90).status() == 200
+    ok(order_packs(1, 90))
     reply = warnings()
     expect reply.json_at("warnings.0.shortage") == "2.138"
     expect reply.json_at("warnings.0.unavoidable_shortage") == "2.138"
@@ -143,13 +138,13 @@ test "the days before a delivery have only the other spares, and their shortage 
 test "an order that runs out in the month of its mid-month delivery costs no phone until the next" {
   with_hundred(100, () => {
     added(buy(1, 8, "2027-01-09"))
-    offer(1, delivery_on: "2027-02-15")
-    expect order_packs(1, 1).status() == 200
+    ok(put_terms(1, deadline: "2027-01-20", delivery_on: "2027-02-15", pack_size: 1))
+    ok(order_packs(1, 1))
     reply = warnings()
     expect reply.json_at("warnings.0.unavoidable_shortage") == "4.974"
     expect reply.text_at("warnings.0.retirements.0.retire_on") == "2027-02-28"
 
-    expect order_packs(1, 0).status() == 200
+    ok(order_packs(1, 0))
     expect warnings().text_at("warnings.0.retirements.0.retire_on") == "2027-01-31"
   })
 }
@@ -164,7 +159,7 @@ test "one old phone doesn't make the others' rate look surer" {
     add_phones(1, 199, since: "2026-07-01", until: "2030-12-31")
     add_phones(1, 1, since, until: "2030-12-31")
     add_repairs(1, 10, "2026-10-01")
-    offer(25)
+    ok(put_terms(1, deadline: "2027-01-20", delivery_on: "2027-01-09", pack_size: 25))
     expect recommended().int_at("safe_order.packs") == 5
     expect is_too_few(risk(4), chance)
   })
@@ -183,7 +178,7 @@ test "a delivery date that has passed on an open order brings a caution, whateve
   with_hundred(50, () => {
     assume(`{"shelf_life_months":12,"max_risk_percent":5}`)
     added(buy(1, 5, "2027-01-09"))
-    offer(5, delivery_on: "2026-02-01")
+    ok(put_terms(1, deadline: "2027-01-20", delivery_on: "2026-02-01", pack_size: 5))
     advice = recommended()
     expect advice.json_at("packs") == "null" and advice.int_at("projection.packs") == 0
     expect advice.int_at("safe_order.packs") == 0
@@ -196,14 +191,14 @@ test "a delivery date that has passed on an open order brings a caution, whateve
     }
 
     expect warnings().json_at("cautions") == "[{overdue},{undecided("2027-01-20")}]"
-    expect order_packs(1, 0).status() == 200
+    ok(order_packs(1, 0))
     expect warnings().json_at("cautions") == "[{overdue}]"
-    offer(5, delivery_on: "2026-02-01", deadline: "2027-01-09")
+    ok(put_terms(1, deadline: "2027-01-09", delivery_on: "2026-02-01", pack_size: 5))
     expect warnings().json_at("cautions") == "[{overdue}]"
-    offer(5, delivery_on: "2026-02-01", deadline: "2027-01-08")
+    ok(put_terms(1, deadline: "2027-01-08", delivery_on: "2026-02-01", pack_size: 5))
     expect warnings().json_at("cautions") == "[]"
 
-    offer(5, delivery_on: "2027-02-01")
+    ok(put_terms(1, deadline: "2027-01-20", delivery_on: "2027-02-01", pack_size: 5))
     expect recommended().int_at("safe_order.packs") == 12
     expect recommended().json_at("safe_order.risk.cautions") == "[]"
   })
@@ -215,7 +210,7 @@ test "the warnings aren't an all-clear on the last day to buy, until the order i
   settling = each(Settling.all)
   with_hundred(50, () => {
     added(manager().post("/models/1/parts", `{"name":"screen"}`))
-    offer(10, delivery_on: "2027-02-01", deadline: "2027-01-09")
+    ok(put_terms(1, deadline: "2027-01-09", delivery_on: "2027-02-01", pack_size: 10))
     reply = warnings()
     expect reply.json_at("warnings") == "[]" and reply.json_at("at_risk") == "[]"
     expect reply.json_at("cautions") == "[{undecided("2027-01-09")}]"
@@ -225,9 +220,10 @@ test "the warnings aren't an all-clear on the last day to buy, until the order i
     }
 
     match settling {
-      :buy_none => expect order_packs(1, 0).status() == 200
-      :buy_some => expect order_packs(1, 6).status() == 200
-      :miss_the_deadline => offer(10, delivery_on: "2027-02-01", deadline: "2027-01-08")
+      :buy_none => ok(order_packs(1, 0))
+      :buy_some => ok(order_packs(1, 6))
+      :miss_the_deadline =>
+        ok(put_terms(1, deadline: "2027-01-08", delivery_on: "2027-02-01", pack_size: 10))
     }
 
     expect warnings().json_at("cautions") == "[]"

@@ -1,22 +1,21 @@
 import keys
 import server/scenarios { Reply }
-import ./samples
-import ./scene {
-  added, bad_field, conflict, manager, new_account, retire_on, test_keys, with_catalog,
-}
+import ./requests { retire_on }
+import ./samples { on }
+import ./scene { added, bad_field, conflict, manager, new_account, test_keys, with_catalog }
 
 with scenarios
 with Keys, keys.KeyChecks = test_keys()
 
 test "a phone can't be entered twice, or with impossible dates" {
   with_catalog(() => {
-    added(scene.add_handset("ab1"))
-    expect conflict(scene.add_handset("AB1")) == "serial_taken"
-    expect bad_field(scene.add_handset("AB-1")) == "serial"
-    expect bad_field(scene.add_handset("B", since: "2027-03-02")) == "in_service_on"
-    expect bad_field(scene.add_handset("B", since: "0026-03-02")) == "in_service_on"
-    expect bad_field(scene.add_handset("B", until: "2026-03-01")) == "planned_retirement"
-    expect bad_field(scene.add_handset("B", until: "2048-01-01")) == "planned_retirement"
+    added(requests.add_handset("ab1"))
+    expect conflict(requests.add_handset("AB1")) == "serial_taken"
+    expect bad_field(requests.add_handset("AB-1")) == "serial"
+    expect bad_field(requests.add_handset("B", since: "2027-03-02")) == "in_service_on"
+    expect bad_field(requests.add_handset("B", since: "0026-03-02")) == "in_service_on"
+    expect bad_field(requests.add_handset("B", until: "2026-03-01")) == "planned_retirement"
+    expect bad_field(requests.add_handset("B", until: "2048-01-01")) == "planned_retirement"
     expect manager().get("/handsets?serial=aB1&model_id=1").int_at("items.size") == 1
     expect manager().delete("/handsets/1").status() == 204
     expect manager().get("/handsets").int_at("items.size") == 0
@@ -25,7 +24,7 @@ test "a phone can't be entered twice, or with impossible dates" {
 
 test "a technician retires a phone once, and a manager can undo it" {
   with_catalog(() => {
-    added(scene.add_handset("A"))
+    added(requests.add_handset("A"))
     expect bad_field(retire_on(1, "2027-03-02")) == "retired_on"
     expect bad_field(retire_on(1, "2026-03-01")) == "retired_on"
     retired = new_account("ann").post("/handsets/1/retirement", "\{}")
@@ -39,14 +38,14 @@ test "a technician retires a phone once, and a manager can undo it" {
 }
 
 fn move_to_june(ids: [Int]) -> Reply {
-  (retire_on, instead_of) = (samples.on("2027-06-30"), samples.on("2028-02-29"))
+  (retire_on, instead_of) = (on("2027-06-30"), on("2028-02-29"))
   retirements = ids.map(handset_id => PlannedRetirement { handset_id, retire_on, instead_of })
   manager().patch("/retirement-plan", json.encode(PlanChanges { retirements }))
 }
 
 test "the plan changes wholly or not at all" {
   with_catalog(() => {
-    for serial in ["A", "B", "C"] { added(scene.add_handset(serial)) }
+    for serial in ["A", "B", "C"] { added(requests.add_handset(serial)) }
     added(retire_on(3, "2027-03-01"))
     expect conflict(move_to_june([1, 3])) == "already_retired"
     expect move_to_june([1, 9]).status() == 404

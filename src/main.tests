@@ -5,7 +5,8 @@ import server/access_test { Customer }
 import server/request_search
 import server/scenarios { TestClient }
 import server/test_db
-import ./scene { added, correct_retirement, new_account, repair_body, test_keys, with_server }
+import ./requests { correct_retirement, repair_body }
+import ./scene { added, new_account, test_keys, with_server }
 
 with scenarios
 with Keys, keys.KeyChecks = test_keys()

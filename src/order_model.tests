@@ -3,7 +3,8 @@ import json
 import keys
 import tasks
 import server/scenarios
-import ./scene { fit, manager, order_packs, take_delivery, test_keys, with_open_order }
+import ./requests { fit, order_packs, take_delivery }
+import ./scene { manager, ok, test_keys, with_open_order }
 
 with scenarios
 with Keys, keys.KeyChecks = test_keys()
@@ -118,7 +119,7 @@ fn race(steps: [Step], today: Str) {
 
 test "the last order is counted once, either as awaited or as its lot" (rounds: Rounds) {
   with_open_order(today => {
-    expect order_packs(1, 2).status() == 200
+    ok(order_packs(1, 2))
     for (one, other) in rounds { race([one, other], today) }
   })
 }
@@ -127,7 +128,7 @@ test "an undo may race any step, and the order is still counted once" {
   other = each(Step.order(1), :deliver, :undo, :fit, :write_off, :project)
   steps: [Step; 2] = if each(true, false) { [:undo, other] } else { [other, :undo] }
   with_open_order(today => {
-    expect order_packs(1, 2).status() == 200
+    ok(order_packs(1, 2))
     expect take_delivery(1, delivered).status() == 201
     race(steps, today)
   })

@@ -2,43 +2,47 @@ import json
 import keys
 import tasks
 import server/scenarios { Reply }
+import ./requests { add_handset, buy, fit, order_packs, put_terms, take_delivery }
 import ./scene {
-  added, bad_field, conflict, database_refuses, discontinue, fit, let_days_pass, manager,
-  new_account, order_packs, take_delivery, test_keys, with_catalog, with_open_order,
+  added, bad_field, conflict, database_refuses, let_days_pass, manager, new_account, ok, test_keys,
+  with_catalog, with_open_order,
 }
 
 with scenarios
 with Keys, keys.KeyChecks = test_keys()
 
 test "an order can be placed and changed through the day of the deadline" {
+  deadline = "2027-03-15"
   with_catalog(() => {
     expect order_packs(1, 3).status() == 404
-    expect discontinue(1, 10).json_at("packs") == "null"
+    offered = put_terms(1, deadline, delivery_on: "2027-04-01", pack_size: 10)
+    expect offered.json_at("packs") == "null"
     expect bad_field(order_packs(1, 100_001)) == "packs"
     expect order_packs(1, 3).int_at("packs") == 3
-    expect conflict(discontinue(1, 20)) == "already_ordered"
+    repacked = put_terms(1, deadline, delivery_on: "2027-04-01", pack_size: 20)
+    expect conflict(repacked) == "already_ordered"
 
     let_days_pass(14)
     expect order_packs(1, 4).int_at("packs") == 4
     let_days_pass(1)
     expect conflict(order_packs(1, 5)) == "too_late"
-    expect discontinue(1, 10, delivery_on: "2027-05-01").int_at("packs") == 4
-    late = manager().put("/parts/1/last-order/packs", `{"packs":5,"ordered_on":"2027-03-15"}`)
-    expect late.int_at("packs") == 5
+    expect put_terms(1, deadline, delivery_on: "2027-05-01", pack_size: 10).int_at("packs") == 4
+    expect order_packs(1, 5, ordered_on: deadline).int_at("packs") == 5
   })
 }
 
 test "an order is delivered once, even if two people record it at once" {
   with_catalog(() => {
-    _ = discontinue(2, 10)
+    ok(put_terms(2, deadline: "2027-03-15", delivery_on: "2027-04-01", pack_size: 10))
     expect conflict(take_delivery(2, 30)) == "not_ordered"
-    _ = order_packs(2, 3)
+    ok(order_packs(2, 3))
     expect tasks.map_index(2, _ => take_delivery(2, 29).status()).sorted() == [201, 409]
     lots = manager().get("/parts/2/lots")
     expect lots.int_at("items.size") == 1 and lots.int_at("items.0.remaining") == 29
     expect manager().get("/parts/2/last-order").int_at("lot_id") == lots.int_at("items.0.id")
     expect conflict(order_packs(2, 4)) == "already_delivered"
-    expect conflict(discontinue(2, 10)) == "already_delivered"
+    again = put_terms(2, deadline: "2027-03-15", delivery_on: "2027-04-01", pack_size: 10)
+    expect conflict(again) == "already_delivered"
   })
 }
 
@@ -72,7 +76,7 @@ test "a manager can undo a mistaken delivery, and the order is then as it was" {
     expect manager().get("/parts/1/recommendation").int_at("packs") == 1
     expect conflict(undo()) == "not_delivered"
 
-    expect order_packs(1, 1).status() == 200
+    ok(order_packs(1, 1))
     added(take_delivery(1, 5))
     expect remaining_in_lots() == [5]
   })
@@ -80,7 +84,7 @@ test "a manager can undo a mistaken delivery, and the order is then as it was" {
 
 test "a delivery can't be undone while a repair has one of its spares" {
   with_open_order(today => {
-    expect order_packs(1, 2).status() == 200
+    ok(order_packs(1, 2))
     added(take_delivery(1, 10))
     repair = fit(1, 1, 1, today).int_at("id")
     expect conflict(undo()) == "lot_in_use"
@@ -93,10 +97,10 @@ test "a delivery can't be undone while a repair has one of its spares" {
 test "an undo takes only the order's own lot, and doesn't extend the deadline" {
   with_catalog(() => {
     expect undo().status() == 404
-    _ = discontinue(1, 5)
-    _ = order_packs(1, 2)
-    added(scene.add_handset("A"))
-    added(scene.buy(1, 3))
+    ok(put_terms(1, deadline: "2027-03-15", delivery_on: "2027-04-01", pack_size: 5))
+    ok(order_packs(1, 2))
+    added(add_handset("A"))
+    added(buy(1, 3))
     added(fit(1, 1, 1))
     added(take_delivery(1, 10))
 
@@ -110,10 +114,10 @@ test "an undo takes only the order's own lot, and doesn't extend the deadline" {
 
 test "the database doesn't let a delivered order be counted twice, or not at all" {
   with_catalog(() => {
-    _ = discontinue(1, 5)
-    _ = order_packs(1, 2)
+    ok(put_terms(1, deadline: "2027-03-15", delivery_on: "2027-04-01", pack_size: 5))
+    ok(order_packs(1, 2))
     added(take_delivery(1, 10))
-    added(scene.buy(1, 3))
+    added(buy(1, 3))
     expect database_refuses("update last_order set lot_id = null")
     expect database_refuses("update last_order set lot_id = 2")
     expect database_refuses("delete from lot where id = 1")

@@ -1,9 +1,11 @@
 import json
 import keys
 import server/scenarios { Reply }
+import ./requests {
+  add_handset, buy, fit, order_packs, put_terms, retire_on, salvage_from, take_delivery,
+}
 import ./scene {
-  add_handset, added, buy, conflict, discontinue, fit, let_days_pass, manager, order_packs,
-  retire_on, salvage_from, take_delivery, test_keys, with_catalog, write_directly,
+  added, conflict, let_days_pass, manager, ok, test_keys, with_catalog, write_directly,
 }
 
 with scenarios
@@ -70,8 +72,8 @@ test "a retired phone's part counts once it's salvaged, and isn't expected again
 test "an order counts until it's delivered, and then only what arrived does" {
   with_fleet(() => {
     expect conflict(manager().get("/parts/2/projection?packs=1")) == "no_offer"
-    _ = discontinue(2, 3)
-    _ = order_packs(2, 2)
+    ok(put_terms(2, deadline: "2027-03-15", delivery_on: "2027-04-01", pack_size: 3))
+    ok(order_packs(2, 2))
     expect projected("arrived") == [0, 6, 0, 0]
     expect projected("arrived", "?packs=5") == [0, 15, 0, 0]
     added(take_delivery(2, 5))
@@ -84,13 +86,13 @@ fn recommended() -> Reply { manager().get("/parts/2/recommendation") }
 test "the recommendation avoids a shortage, and one pack fewer doesn't" {
   with_fleet(() => {
     added(buy(2, 6))
-    _ = discontinue(2, 3)
+    ok(put_terms(2, deadline: "2027-03-15", delivery_on: "2027-04-01", pack_size: 3))
     expect recommended().int_at("packs") == 2 and recommended().int_at("quantity") == 6
     expect recommended().json_at("projection") == manager().get("/parts/2/projection?packs=2").body
     expect projected("shortage", "?packs=2") == [0, 0, 0, 0]
     expect projected("shortage", "?packs=1") == [0, 0, 0, 0.15]
 
-    _ = order_packs(2, 7)
+    ok(order_packs(2, 7))
     expect recommended().int_at("packs") == 2
     change_battery(`{"assumptions":{"salvage_percent":15}}`)
     expect recommended().int_at("packs") == 1
@@ -103,7 +105,7 @@ test "nothing is recommended if the batteries would expire before the last phone
   with_fleet(() => {
     added(manager().post("/parts/2/lots", `{"quantity":4,"use_by":"2028-03-01"}`))
     change_battery(`{"assumptions":{"shelf_life_months":2}}`)
-    _ = discontinue(2, 1)
+    ok(put_terms(2, deadline: "2027-03-15", delivery_on: "2027-04-01", pack_size: 1))
     reply = recommended()
     expect reply.json_at("packs") == "null" and reply.text_at("first_shortage") == "2027-06"
     expect reply.int_at("projection.packs") == 5
@@ -113,7 +115,10 @@ test "nothing is recommended if the batteries would expire before the last phone
 test "a recommendation needs some history and an offer that's still open" {
   with_fleet(() => {
     expect conflict(recommended()) == "no_offer"
-    for part_id in [1, 2] { _ = discontinue(part_id, 3) }
+    for part_id in [1, 2] {
+      ok(put_terms(part_id, deadline: "2027-03-15", delivery_on: "2027-04-01", pack_size: 3))
+    }
+
     expect conflict(manager().get("/parts/1/recommendation")) == "no_history"
     let_days_pass(15)
     expect conflict(recommended()) == "too_late"
@@ -134,12 +139,12 @@ test "a few quiet days after a fleet's birthday don't cancel its last order" {
       """)
     change_battery(`{"assumptions":{"shelf_life_months":36}}`)
     added(buy(2, 10))
-    _ = discontinue(2, 10)
+    ok(put_terms(2, deadline: "2027-03-15", delivery_on: "2027-04-01", pack_size: 10))
     expect recommended().int_at("packs") == 11
 
     let_days_pass(11)
     expect recommended().int_at("packs") >= 8
-    _ = order_packs(2, 1)
+    ok(order_packs(2, 1))
     expect warnings().int_at("warnings.size") == 1
   })
 }
@@ -148,8 +153,8 @@ fn warnings() -> Reply { manager().get("/models/1/warnings") }
 
 test "losing spares brings a warning, and following its advice ends it" {
   with_fleet(() => {
-    _ = discontinue(2, 5)
-    _ = order_packs(2, 2)
+    ok(put_terms(2, deadline: "2027-03-15", delivery_on: "2027-04-01", pack_size: 5))
+    ok(order_packs(2, 2))
     added(take_delivery(2, 10))
     expect warnings().int_at("warnings.size") == 0
 
@@ -169,7 +174,7 @@ test "losing spares brings a warning, and following its advice ends it" {
 
 test "a deadline that passes with no order brings a warning" {
   with_fleet(() => {
-    _ = discontinue(2, 5)
+    ok(put_terms(2, deadline: "2027-03-15", delivery_on: "2027-04-01", pack_size: 5))
     expect warnings().int_at("warnings.size") == 0
     let_days_pass(15)
     expect warnings().int_at("warnings.0.retirements.size") == 2
@@ -178,8 +183,8 @@ test "a deadline that passes with no order brings a warning" {
 
 test "a gap before the delivery is warned of, but costs no phones" {
   with_fleet(() => {
-    _ = discontinue(2, 5, delivery_on: "2027-05-01")
-    _ = order_packs(2, 1)
+    ok(put_terms(2, deadline: "2027-03-15", delivery_on: "2027-05-01", pack_size: 5))
+    ok(order_packs(2, 1))
     reply = warnings()
     expect reply.json_at("warnings.0.unavoidable_shortage") == "6.100"
     expect reply.json_at("warnings.0.can_still_order") == "true"

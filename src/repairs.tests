@@ -1,11 +1,9 @@
 import keys
 import tasks
 import server/scenarios
+import ./requests { add_handset, buy, fit, repair_body, retire_on, salvage_from }
 import ./samples { on }
-import ./scene {
-  add_handset, added, bad_field, buy, conflict, database_refuses, fit, manager, repair_body,
-  retire_on, salvage_from, test_keys, with_catalog,
-}
+import ./scene { added, bad_field, conflict, database_refuses, manager, test_keys, with_catalog }
 
 with scenarios
 with Keys, keys.KeyChecks = test_keys()

@@ -5,7 +5,7 @@ import server/scenarios
 import ./companies { enter_company }
 import ./plain_plan { Company, Line, Need, Part }
 import ./samples { next_day }
-import ./scene { conflict, manager, test_keys, with_catalog }
+import ./scene { added, conflict, manager, test_keys, with_catalog }
 
 with scenarios
 with Keys, keys.KeyChecks = test_keys()
@@ -308,7 +308,7 @@ test "expired spares change no chance" (seed: u32, days_ago: u8) {
     body = lot.text("use_by", "{use_by}").finish()
     for part in company.parts.filter(part => part.has_history()) {
       before = risk_of(part)
-      scene.added(manager().post("/parts/{part.id}/lots", body))
+      added(manager().post("/parts/{part.id}/lots", body))
       expect risk_of(part) == before
     }
   })

@@ -3,10 +3,13 @@ import json
 import keys
 import tasks
 import server/scenarios { TestClient }
+import ./requests {
+  correct_retirement, fit, order_packs, put_terms, retire_on, salvage_from, set_limit,
+}
 import ./samples { on }
 import ./scene {
-  added, bad_field, conflict, correct_retirement, fit, manager, new_account, retire_on,
-  salvage_from, set_today, test_keys, with_server,
+  added, bad_field, conflict, database_refuses, manager, new_account, ok, set_today, test_keys,
+  with_server, write_directly,
 }
 
 with scenarios
@@ -129,14 +132,14 @@ test "a repair with the phone's spare stands, even if the spare turns out to hav
 // The model gets 100 phones in service, and ten more that are stripped today, which are returned.
 // Its one part has the same id as it does.
 fn add_fleet(model_id: Int, retire: fn(Int)) -> List<Int> {
-  scene.write_directly("""
+  write_directly("""
     insert into handset (model_id, serial, in_service_on, planned_retirement)
     select {model_id}, 'S' || (n + (select count(*) from handset)), '2026-01-09', '2028-01-07'
     from generate_series(1, 99) n
     """)
   repaired = add_phone("R{model_id}", model_id)
   for _ in 0..18 { added(fit(repaired, model_id, none, "2026-06-01")) }
-  scene.set_terms(model_id, deadline: "2027-03-01", delivery_on: today)
+  ok(put_terms(model_id, deadline: "2027-03-01", delivery_on: today, pack_size: 5))
 
   donors = List.filled_by(10, number => add_phone("D{model_id}{number}", model_id))
   for id in donors {
@@ -153,8 +156,8 @@ fn failure_rate() -> Text {
 
 // The model's one warning and one alert, without the ids of their part and phones.
 fn warning_and_alert(model_id: Int) -> List<Text> {
-  expect scene.set_limit(model_id, "5").status() == 200
-  expect scene.order_packs(model_id, 2).status() == 200
+  expect set_limit(model_id, "5").status() == 200
+  ok(order_packs(model_id, 2))
   reply = manager().get("/models/{model_id}/warnings")
   expect reply.int_at("warnings.size") == 1 and reply.int_at("at_risk.size") == 1
   figures = [
@@ -238,7 +241,7 @@ test "nobody can move a retirement past the first day that the phone yielded a p
       expect conflict(correct_retirement(1, "2026-09-02", caller)) == "salvaged_earlier"
     }
 
-    expect scene.database_refuses("update handset set retired_on = '2026-09-02'")
+    expect database_refuses("update handset set retired_on = '2026-09-02'")
     expect records() == before
     expect correct("2026-09-01", manager()) == 200
   })

@@ -2,10 +2,11 @@
 import json
 import keys
 import server/scenarios { Reply }
+import ./requests { assume, buy, order_packs, put_terms, risk, set_limit, take_delivery }
 import ./samples { on }
 import ./scene {
-  add_phones, add_repairs, added, assume, bad_field, conflict, is_too_few, manager, new_account,
-  order_packs, risk, runs_out, set_limit, set_terms, set_today, shows, test_keys, with_server,
+  add_phones, add_repairs, added, bad_field, conflict, is_too_few, manager, new_account, ok,
+  runs_out, set_today, shows, test_keys, with_server,
 }
 
 with scenarios
@@ -17,7 +18,7 @@ fn with_part(scene: fn()) {
     set_today(on("2027-01-08"))
     added(manager().post("/models", `{"name":"Finch"}`))
     added(manager().post("/models/1/parts", `{"name":"screen"}`))
-    set_terms(1, deadline: "2027-03-01", delivery_on: "2027-01-08")
+    ok(put_terms(1, deadline: "2027-03-01", delivery_on: "2027-01-08", pack_size: 5))
     scene()
   })
 }
@@ -48,7 +49,7 @@ test "any account can see the chance of running out, and how it grows by month" 
       expect runs_out(tried, chance) and is_too_few(tried, chance)
     }
 
-    expect order_packs(1, 4).status() == 200
+    ok(order_packs(1, 4))
     expect manager().get("/parts/1/risk").body == reply.body
   })
 }
@@ -127,7 +128,7 @@ test "like records give the same chances all day, whichever were entered first" 
     add_two_cohorts(2, is_reversed: true)
     add_repairs(2, 18)
     add_phones(2, 7, since: "2024-08-19")
-    set_terms(2, deadline: "2027-03-01", delivery_on: "2027-01-08")
+    ok(put_terms(2, deadline: "2027-03-01", delivery_on: "2027-01-08", pack_size: 5))
     expect risk(2, part_id: 2).body == first
 
     scenarios.kill()
@@ -182,15 +183,14 @@ test "a recommendation has its risk, and with a limit, a safe order that changes
     expect limited.json_at("safe_order.risk") == risk(6).body
     expect manager().get("/parts/1/last-order").json_at("packs") == "null"
 
-    expect order_packs(1, 9).status() == 200
+    ok(order_packs(1, 9))
     expect recommended().body == limited.body
   })
 }
 
 test "a loose limit doesn't take the safe order under the recommendation" {
   with_fleet(() => {
-    terms = `{"deadline":"2027-03-01","delivery_on":"2027-01-08","pack_size":1}`
-    expect manager().put("/parts/1/last-order", terms).status() == 200
+    ok(put_terms(1, deadline: "2027-03-01", delivery_on: "2027-01-08", pack_size: 1))
     limit_to("50")
     reply = recommended()
     expect reply.int_at("packs") == 19 and reply.int_at("safe_order.packs") == 19
@@ -212,8 +212,8 @@ test "there's a safe order even if it will expire too soon" {
 
 test "the safe order leaves out the chance of running out before it arrives" {
   with_fleet(() => {
-    added(scene.buy(1, 4, "2027-01-08"))
-    set_terms(1, deadline: "2027-03-01", delivery_on: "2027-03-01")
+    added(buy(1, 4, "2027-01-08"))
+    ok(put_terms(1, deadline: "2027-03-01", delivery_on: "2027-03-01", pack_size: 5))
     limit_to("5")
     reply = recommended()
     expect reply.int_at("packs") == 3 and reply.int_at("safe_order.packs") == 5
@@ -232,8 +232,8 @@ test "the safe order leaves out the chance of running out before it arrives" {
 
 test "an overdue order's caution is in both of a recommendation's risks, even one with no packs" {
   with_fleet(() => {
-    added(scene.buy(1, 20, "2027-01-08"))
-    set_terms(1, deadline: "2027-03-01", delivery_on: "2027-01-07")
+    added(buy(1, 20, "2027-01-08"))
+    ok(put_terms(1, deadline: "2027-03-01", delivery_on: "2027-01-07", pack_size: 5))
     limit_to("5")
     reply = recommended()
     expect reply.int_at("packs") == 0 and reply.int_at("safe_order.packs") > 0
@@ -251,17 +251,17 @@ test "a settled order that's over the limit brings an alert, before there's any 
   with_fleet(() => {
     limit_to("5")
     expect warnings().json_at("at_risk") == "[]"
-    expect order_packs(1, 6).status() == 200
+    ok(order_packs(1, 6))
     expect warnings().json_at("at_risk") == "[]"
 
-    expect order_packs(1, 4).status() == 200
+    ok(order_packs(1, 4))
     reply = warnings()
     chance = risk(4).json_at("run_out_percent")
     expect reply.json_at("warnings") == "[]" and shows(reply, "at_risk.0.run_out_percent", 31.4)
     expect reply.json_at("at_risk")
       == `[{"part_id":1,"part":"screen","run_out_percent":` + chance + `,"from":"2027-09"}]`
 
-    added(scene.take_delivery(1, 20))
+    added(take_delivery(1, 20))
     expect warnings().json_at("at_risk") == reply.json_at("at_risk")
     expect manager().get("/parts/1/risk").json_at("too_few_percent") == "null"
     expect conflict(risk(5)) == "no_offer"
@@ -273,7 +273,7 @@ test "a settled order that's over the limit brings an alert, before there's any 
 
 test "a deadline that passes brings an alert, and the limit leaves the warning as it was" {
   with_fleet(() => {
-    set_terms(1, deadline: "2027-01-07", delivery_on: "2027-01-08")
+    ok(put_terms(1, deadline: "2027-01-07", delivery_on: "2027-01-08", pack_size: 5))
     plain = warnings()
     limit_to("50")
     reply = warnings()
@@ -287,8 +287,8 @@ test "a part with no history gets a caution, and no alert" {
   with_fleet(() => {
     added(manager().post("/models/1/parts", `{"name":"battery"}`))
     limit_to("5", part_id: 2)
-    set_terms(2, deadline: "2027-03-01", delivery_on: "2027-01-08")
-    expect order_packs(2, 0).status() == 200
+    ok(put_terms(2, deadline: "2027-03-01", delivery_on: "2027-01-08", pack_size: 5))
+    ok(order_packs(2, 0))
     expect conflict(manager().get("/parts/2/risk")) == "no_history"
     expect warnings().json_at("at_risk") == "[]"
     undecided = `{"code":"order_undecided","part_id":1,"deadline":"2027-03-01"}`

@@ -10,6 +10,7 @@ import server/test_db
 import ./access { Role }
 import ./database
 import ./main
+import ./requests { add_handset, fit, put_terms }
 import ./samples { on }
 
 const admin_token: Str = "the admin's token for tests"
@@ -32,6 +33,8 @@ pub fn new_account(name: Str, role: Role = :technician) -> TestClient {
   id = manager().post("/accounts", body).int_at("id")
   with_token(name, manager().post("/accounts/{id}/token", "").text_at("token"))
 }
+
+pub fn ok(reply: Reply) { expect reply.status() == 200 }
 
 pub fn added(reply: Reply) { expect reply.status() == 201 }
 
@@ -58,35 +61,6 @@ pub fn with_catalog(scene: fn()) {
   })
 }
 
-// The limit is given as JSON.
-pub fn set_limit(part_id: Int, limit: Str, caller: TestClient = manager()) -> Reply {
-  caller.patch("/parts/{part_id}", `{"assumptions":{"max_risk_percent":` + limit + "}}")
-}
-
-// A handset of model 1.
-pub fn add_handset(serial: Str, since: Str = "2026-03-02", until: Str = "2028-02-29") -> Reply {
-  body = json.object().int("model_id", 1).text("serial", serial).text("in_service_on", since)
-  manager().post("/handsets", body.text("planned_retirement", until).finish())
-}
-
-pub fn retire_on(id: Int, day: Str) -> Reply {
-  manager().post("/handsets/{id}/retirement", json.object().text("retired_on", day).finish())
-}
-
-pub fn correct_retirement(id: Int, day: Str, caller: TestClient) -> Reply {
-  caller.patch("/handsets/{id}/retirement", json.object().text("retired_on", day).finish())
-}
-
-pub fn salvage_from(handset_id: Int, part_id: Int, day: Str = "2027-03-01") -> Reply {
-  body = json.object().int("part_id", part_id).text("salvaged_on", day).finish()
-  manager().post("/handsets/{handset_id}/salvage", body)
-}
-
-pub fn buy(part_id: Int, quantity: Int, day: Str = "2027-03-01") -> Reply {
-  body = json.object().int("quantity", quantity).text("received_on", day).finish()
-  manager().post("/parts/{part_id}/lots", body)
-}
-
 // Whether the database itself refuses a write that goes around the routes.
 pub fn database_refuses(write: sql.Statement) -> Bool {
   with db.Pool = db.new_pool(), db.Db = test_db.of_scene() {
@@ -98,30 +72,6 @@ pub fn database_refuses(write: sql.Statement) -> Bool {
 
 // For more rows than are worth a request each.
 pub fn write_directly(write: sql.Statement) { expect not database_refuses(write) }
-
-pub fn repair_body(part_id: Int, lot_id: Int?, day: Str = "2027-03-01") -> Text {
-  lot = lot_id.map(id => "{id}") else "null"
-  "\{\"part_id\":{part_id},\"lot_id\":{lot},\"fitted_on\":\"{day}\"}"
-}
-
-pub fn fit(handset_id: Int, part_id: Int, lot_id: Int?, day: Str = "2027-03-01") -> Reply {
-  manager().post("/handsets/{handset_id}/repairs", repair_body(part_id, lot_id, day))
-}
-
-// The deadline is 2027-03-15.
-pub fn discontinue(part_id: Int, pack_size: Int, delivery_on: Str = "2027-04-01") -> Reply {
-  terms = json.object().text("deadline", "2027-03-15").text("delivery_on", delivery_on)
-  manager().put("/parts/{part_id}/last-order", terms.int("pack_size", pack_size).finish())
-}
-
-pub fn order_packs(part_id: Int, packs: Int) -> Reply {
-  manager().put("/parts/{part_id}/last-order/packs", json.object().int("packs", packs).finish())
-}
-
-pub fn take_delivery(part_id: Int, quantity: Int) -> Reply {
-  body = json.object().int("quantity", quantity).finish()
-  manager().post("/parts/{part_id}/last-order/delivery", body)
-}
 
 // Time passes quickest while the server is off.
 pub fn let_days_pass(days: Int) {
@@ -135,12 +85,6 @@ pub fn set_today(day: Date) {
   scenarios.move_clock(scenarios.day * time.days_between(Date.of(2027, 3, 1) else never, day))
 }
 
-pub fn set_terms(part_id: Int, deadline: Str, delivery_on: Str) {
-  terms = json.object().text("deadline", deadline).text("delivery_on", delivery_on)
-  expect manager().put("/parts/{part_id}/last-order", terms.int("pack_size", 5).finish()).status()
-    == 200
-}
-
 // Model 1 has just a battery, and one handset, which needs four of them a year until December. The
 // last order is open, for delivery today in packs of 5. The scene is given today's date.
 pub fn with_open_order(scene: fn(Str)) {
@@ -151,7 +95,7 @@ pub fn with_open_order(scene: fn(Str)) {
     added(manager().post("/models/1/parts", `{"name":"battery"}`))
     added(add_handset("A", since: "2026-01-09", until: "2027-12-31"))
     for month in ["03", "06", "09", "12"] { added(fit(1, 1, none, "2026-{month}-01")) }
-    set_terms(1, deadline: "2027-03-01", delivery_on: today)
+    ok(put_terms(1, deadline: "2027-03-01", delivery_on: today, pack_size: 5))
     scene(today)
   })
 }
@@ -173,14 +117,6 @@ pub fn add_repairs(part_id: Int, count: Int, day: Str = "2026-06-01") {
     select (select min(id) from handset where model_id = part.model_id), part.id, {on(day)}
     from part, generate_series(1, {count}::int) where part.id = {part_id}
     """)
-}
-
-pub fn assume(assumptions: Str, part_id: Int = 1) {
-  expect manager().patch("/parts/{part_id}", `{"assumptions":` + assumptions + "}").status() == 200
-}
-
-pub fn risk(packs: Int, part_id: Int = 1) -> Reply {
-  manager().get("/parts/{part_id}/risk?packs={packs}")
 }
 
 // Whether that field has one decimal place, and is as near the true chance as it has to be.

@@ -8,9 +8,9 @@ import server/scenarios { TestClient }
 import server/test_db
 import ./database
 import ./main
+import ./requests { add_handset, buy, fit, order_packs, put_terms, retire_on, salvage_from }
 import ./scene {
-  add_handset, added, buy, conflict, fit, manager, new_account, retire_on, salvage_from, test_keys,
-  with_catalog, with_open_order,
+  added, conflict, manager, new_account, ok, test_keys, with_catalog, with_open_order,
 }
 
 with scenarios
@@ -41,12 +41,6 @@ fn record_four_repairs() {
   for month in ["03", "06", "09", "12"] { added(fit(1, 1, none, "2026-{month}-01")) }
 }
 
-// The deadline and the delivery are both on that day.
-fn offer_packs_of_five(day: Str) {
-  terms = json.object().text("deadline", day).text("delivery_on", day).int("pack_size", 5)
-  expect manager().put("/parts/1/last-order", terms.finish()).status() == 200
-}
-
 test "dead batteries don't count, whenever their shelf life was entered" {
   first_life: Int? = each(none, some(18), some(60))
   with_handset(() => {
@@ -54,7 +48,7 @@ test "dead batteries don't count, whenever their shelf life was entered" {
     added(buy(1, 50, "2024-04-13"))
     record_four_repairs()
     set_shelf_life(18)
-    offer_packs_of_five("2027-03-01")
+    ok(put_terms(1, deadline: "2027-03-01", delivery_on: "2027-03-01", pack_size: 5))
 
     expect manager().get("/parts/1/recommendation").int_at("packs") == 1
     expect use_by_dates() == ["2025-10-13"]
@@ -179,9 +173,8 @@ test "a repair that races a shorter shelf life either stands or is refused" {
 test "a shelf life that's entered after the last order's delivery brings a warning" {
   with_handset(() => {
     record_four_repairs()
-    offer_packs_of_five("2026-12-31")
-    placing = `{"packs":2,"ordered_on":"2026-12-01"}`
-    expect manager().put("/parts/1/last-order/packs", placing).status() == 200
+    ok(put_terms(1, deadline: "2026-12-31", delivery_on: "2026-12-31", pack_size: 5))
+    ok(order_packs(1, 2, ordered_on: "2026-12-01"))
     arrived = `{"quantity":10,"received_on":"2026-12-31"}`
     added(manager().post("/parts/1/last-order/delivery", arrived))
     expect manager().get("/models/1/warnings").int_at("warnings.size") == 0

@@ -1,10 +1,8 @@
 import keys
 import tasks
 import server/scenarios
-import ./scene {
-  add_handset, added, bad_field, buy, conflict, database_refuses, manager, retire_on, salvage_from,
-  test_keys, with_catalog,
-}
+import ./requests { add_handset, buy, retire_on, salvage_from }
+import ./scene { added, bad_field, conflict, database_refuses, manager, test_keys, with_catalog }
 
 with scenarios
 with Keys, keys.KeyChecks = test_keys()

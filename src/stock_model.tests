@@ -5,11 +5,12 @@ import keys
 import time { Date }
 import server/scenarios { TestClient }
 import ./access { Role }
-import ./samples { next_day, on }
-import ./scene {
-  add_handset, added, conflict, correct_retirement, discontinue, fit, manager, new_account,
-  order_packs, retire_on, salvage_from, take_delivery, test_keys, with_catalog,
+import ./requests {
+  add_handset, assume, correct_retirement, fit, order_packs, put_terms, retire_on, salvage_from,
+  take_delivery,
 }
+import ./samples { next_day, on }
+import ./scene { added, conflict, manager, new_account, ok, test_keys, with_catalog }
 
 with scenarios
 with Keys, keys.KeyChecks = test_keys()
@@ -242,8 +243,8 @@ fn check_no_lot_lasts_longer(before: [ListedLot]) {
 // Gives the part some history, and an order that's small enough to be warned of.
 fn begin_last_order(part_id: Int) {
   for _ in 0..4 { added(fit(2, part_id, none)) }
-  expect discontinue(part_id, 1, delivery_on: "2027-03-01").status() == 200
-  expect order_packs(part_id, 1).status() == 200
+  ok(put_terms(part_id, deadline: "2027-03-15", delivery_on: "2027-03-01", pack_size: 1))
+  ok(order_packs(part_id, 1))
 }
 
 // Adds a part that has had the assumptions from the start, and has the model's dates stated.

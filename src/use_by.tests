@@ -5,10 +5,10 @@ import keys
 import time { Date }
 import server/scenarios
 import ./forecast { Assumptions, Life }
+import ./requests { add_handset, order_packs, put_terms, take_delivery }
 import ./samples { months_after, next_day, on }
 import ./scene {
-  add_handset, added, database_refuses, discontinue, manager, order_packs, set_today, take_delivery,
-  test_keys, with_catalog, write_directly,
+  added, database_refuses, manager, ok, set_today, test_keys, with_catalog, write_directly,
 }
 
 with scenarios
@@ -90,8 +90,8 @@ test "an order expires in the same month before and after it's delivered" {
   day = on(each("2027-03-01", "2027-03-30", "2027-03-31", "2027-08-28", "2027-08-29", "2028-02-29"))
   with_catalog(() => {
     added(add_handset("A", until: "2030-12-31"))
-    expect discontinue(1, 5, delivery_on: "{day}").status() == 200
-    expect order_packs(1, 1).status() == 200
+    ok(put_terms(1, deadline: "2027-03-15", delivery_on: "{day}", pack_size: 5))
+    ok(order_packs(1, 1))
     check_expiry(day)
 
     set_today(day)
