@@ -2,7 +2,9 @@
 import json
 import keys
 import server/scenarios
-import ./requests { add_handset, buy, order_packs, put_terms, retire_on, take_delivery }
+import ./requests {
+  add_handset, add_part, buy, change_part, order_packs, put_terms, retire_on, take_delivery,
+}
 import ./scene { added, manager, ok, test_keys, with_open_order }
 
 with scenarios
@@ -105,14 +107,14 @@ test "an open order that's overdue brings a caution, whatever is recommended or 
 test "a part with no history brings a caution, after the plan's and in order of id" {
   with_open_order(today => {
     plan_first_handset("2027-01-07")
-    added(manager().post("/models/1/parts", `{"name":"screen"}`))
-    added(manager().post("/models/1/parts", `{"name":"camera"}`))
+    added(add_part(1, "screen"))
+    added(add_part(1, "camera"))
     ok(put_terms(2, deadline: "2027-03-01", delivery_on: today, pack_size: 5))
     expect cautions_at("/models/1/warnings")
       == "[{one_overdue},{undecided(1)},{no_history(2)},{undecided(2)}]"
     expect cautions_at("/parts/3/projection") == "[{one_overdue},{no_history(3)}]"
 
-    expect manager().patch("/parts/1", `{"history_from":"2026-12-02"}`).status() == 200
+    ok(change_part(1, `{"history_from":"2026-12-02"}`))
     expect cautions_at("/models/1/warnings")
       == "[{one_overdue},{no_history(1)},{undecided(1)},{no_history(2)},{undecided(2)}]"
   })

@@ -3,7 +3,7 @@ import json { Json }
 import random { Rng }
 import time { Date }
 import ./plain_plan { Company, Order, Part, Phone, Pile, Repair, aged }
-import ./requests { fit, order_packs, put_terms, salvage_from }
+import ./requests { change_part, fit, order_packs, put_terms, salvage_from }
 import ./samples { on }
 import ./scene { added, manager, ok, set_today, write_directly }
 
@@ -34,7 +34,7 @@ fn new_phone(edit rng: Rng, id: Int, today: Date) -> Phone {
   }
 }
 
-fn add_phones(phones: [Phone]) {
+fn enter_phones(phones: [Phone]) {
   write_directly("""
     insert into handset (model_id, serial, in_service_on, planned_retirement, retired_on)
     select model_id, 'S' || id, since, planned, retired_on
@@ -57,7 +57,7 @@ Assumptions is Json { writes_null = true }
 data Details { history_from: Date?, assumptions: Assumptions }
 Details is Json { writes_null = true }
 
-fn assume(edit rng: Rng, id: Int, model_id: Int, today: Date) -> Part {
+fn make_up_part(edit rng: Rng, id: Int, model_id: Int, today: Date) -> Part {
   lives: List<Int?> = [none, none, 1, 2, 6, 12, 24]
   limits: List<Int?> = [none, 1, 5, 20, 50]
   part = Part {
@@ -80,7 +80,7 @@ fn assume(edit rng: Rng, id: Int, model_id: Int, today: Date) -> Part {
   }
 
   details = Details { history_from: part.history_from, assumptions }
-  expect manager().patch("/parts/{id}", json.encode(details)).status() == 200
+  ok(change_part(id, json.encode(details)))
   part
 }
 
@@ -169,10 +169,10 @@ pub fn enter_company(seed: u32) -> Company {
     phones: List.filled_by(size, at => new_phone(edit rng, at + 1, today)),
   }
 
-  add_phones(company.phones)
+  enter_phones(company.phones)
   for (id, model_id) in [(1, 1), (2, 1), (3, 2)] {
     phones = company.phones.filter(phone => phone.model_id == model_id)
-    var part = assume(edit rng, id, model_id, today)
+    var part = make_up_part(edit rng, id, model_id, today)
     add_history(edit rng, edit part, phones, today)
     add_stock(edit rng, edit part, phones, today)
     if rng.below(10) > 0 { add_order(edit rng, edit part, phones, today) }

@@ -3,7 +3,7 @@
 import json
 import keys
 import server/scenarios { Reply }
-import ./requests { assume, buy, order_packs, put_terms, risk }
+import ./requests { add_part, assume, buy, change_part, order_packs, put_terms, risk }
 import ./samples { on }
 import ./scene {
   add_phones, add_repairs, added, is_too_few, manager, ok, runs_out, set_today, test_keys,
@@ -18,14 +18,9 @@ fn with_part(scene: fn()) {
   with_server(() => {
     set_today(on("2027-01-09"))
     added(manager().post("/models", `{"name":"Finch"}`))
-    added(manager().post("/models/1/parts", `{"name":"battery"}`))
+    added(add_part(1, "battery"))
     scene()
   })
-}
-
-fn start_history(day: Str) {
-  expect manager().patch("/parts/1", json.object().text("history_from", day).finish()).status()
-    == 200
 }
 
 fn recommended() -> Reply { manager().get("/parts/1/recommendation") }
@@ -73,7 +68,7 @@ test "a fall stands by itself after 180 days, and a rise doesn't wait for that" 
 
 test "a large new batch's quiet weeks don't erase the first year's rate" {
   with_part(() => {
-    start_history("2026-01-10")
+    ok(change_part(1, `{"history_from":"2026-01-10"}`))
     add_phones(1, 100, since: "2025-01-10", until: "2028-12-31")
     add_phones(1, 2000, since: "2026-12-21", until: "2028-12-31")
     add_repairs(1, 50)
@@ -104,7 +99,7 @@ fn february(advice: Reply) -> List<Text> {
 test "an order that comes on the second serves the rest of its month" {
   with_hundred(100, () => {
     added(buy(1, 8, "2027-01-09"))
-    assume(`{"max_risk_percent":5}`)
+    ok(assume(1, `{"max_risk_percent":5}`))
     ok(put_terms(1, deadline: "2027-01-20", delivery_on: "2027-02-01", pack_size: 1))
     expect recommended().int_at("packs") == 90
 
@@ -154,8 +149,8 @@ test "an order that runs out in the month of its mid-month delivery costs no pho
 test "one old phone doesn't make the others' rate look surer" {
   (since, chance) = each(("2026-07-01", 15.7), ("2022-07-01", 16.0))
   with_part(() => {
-    start_history("2026-07-01")
-    assume(`{"max_risk_percent":5}`)
+    ok(change_part(1, `{"history_from":"2026-07-01"}`))
+    ok(assume(1, `{"max_risk_percent":5}`))
     add_phones(1, 199, since: "2026-07-01", until: "2030-12-31")
     add_phones(1, 1, since, until: "2030-12-31")
     add_repairs(1, 10, "2026-10-01")
@@ -176,7 +171,7 @@ fn undecided(deadline: Str) -> Text {
 
 test "a delivery date that has passed on an open order brings a caution, whatever the packs" {
   with_hundred(50, () => {
-    assume(`{"shelf_life_months":12,"max_risk_percent":5}`)
+    ok(assume(1, `{"shelf_life_months":12,"max_risk_percent":5}`))
     added(buy(1, 5, "2027-01-09"))
     ok(put_terms(1, deadline: "2027-01-20", delivery_on: "2026-02-01", pack_size: 5))
     advice = recommended()
@@ -209,7 +204,7 @@ type Settling = buy_none | buy_some | miss_the_deadline
 test "the warnings aren't an all-clear on the last day to buy, until the order is settled" {
   settling = each(Settling.all)
   with_hundred(50, () => {
-    added(manager().post("/models/1/parts", `{"name":"screen"}`))
+    added(add_part(1, "screen"))
     ok(put_terms(1, deadline: "2027-01-09", delivery_on: "2027-02-01", pack_size: 10))
     reply = warnings()
     expect reply.json_at("warnings") == "[]" and reply.json_at("at_risk") == "[]"

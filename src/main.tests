@@ -1,24 +1,16 @@
 // These tests find every route by themselves, including any that's added later.
+import arrays
 import json
 import keys
 import server/access_test { Customer }
 import server/request_search
 import server/scenarios { TestClient }
 import server/test_db
-import ./requests { correct_retirement, repair_body }
+import ./requests { add_handset, correct_retirement, repair_body }
 import ./scene { added, new_account, test_keys, with_server }
 
 with scenarios
 with Keys, keys.KeyChecks = test_keys()
-
-fn register(boss: TestClient, model_id: Int, serial: Str) -> Int {
-  phone = json.object()
-    .int("model_id", model_id)
-    .text("serial", serial)
-    .text("in_service_on", "2027-01-01")
-    .text("planned_retirement", "2028-01-31")
-  boss.post("/handsets", phone.finish()).int_at("id")
-}
 
 // Takes a part from its first repair to a last order that's too small. Another's has been
 // delivered.
@@ -27,8 +19,12 @@ fn set_up_team(name: Str) -> Customer {
   named = json.object().text("name", name).finish()
   model = boss.post("/models", named).int_at("id")
   part = boss.post("/models/{model}/parts", named).int_at("id")
-  (phone, donor) = (register(boss, model, "{name}1"), register(boss, model, "{name}2"))
-  expect boss.delete("/handsets/{register(boss, model, "{name}3")}").status() == 204
+  [phone, donor, mistaken, forgotten] = arrays.map([1, 2, 3, 4], number => {
+    add_handset("{name}{number}", "2027-01-01", until: "2028-01-31", model_id: model, caller: boss)
+      .int_at("id")
+  })
+
+  expect boss.delete("/handsets/{mistaken}").status() == 204
 
   moves = [phone, donor].map(id => `{"retire_on":"2027-12-31","handset_id":` + "{id}}")
   expect boss.patch("/retirement-plan", `{"retirements":[` + moves.join(",") + "]}").status() == 204
@@ -47,7 +43,6 @@ fn set_up_team(name: Str) -> Customer {
   added(technician.post("/handsets/{donor}/salvage", wanted))
 
   // This phone's spare ends up expired, and any later retirement would make it keep longer.
-  forgotten = register(boss, model, "{name}4")
   added(technician.post("/handsets/{forgotten}/retirement", "\{}"))
   salvaged = technician.post("/handsets/{forgotten}/salvage", wanted).int_at("id")
   expect boss.patch("/parts/{part}", `{"assumptions":{"salvage_life_months":1}}`).status() == 200

@@ -105,7 +105,7 @@ fn send(steps: [Step], turn: Int, seen: Seen, today: Str) -> Text {
 }
 
 // The replies and the result have to be those of one step and then the other, in either order.
-fn race(steps: [Step], today: Str) {
+fn check_race(steps: [Step], today: Str) {
   before = look()
   replies = tasks.map_index(2, turn => send(steps, turn, before, today))
   outcomes = [[0, 1], [1, 0]].map(turns => {
@@ -120,7 +120,7 @@ fn race(steps: [Step], today: Str) {
 test "the last order is counted once, either as awaited or as its lot" (rounds: Rounds) {
   with_open_order(today => {
     ok(order_packs(1, 2))
-    for (one, other) in rounds { race([one, other], today) }
+    for (one, other) in rounds { check_race([one, other], today) }
   })
 }
 
@@ -130,6 +130,6 @@ test "an undo may race any step, and the order is still counted once" {
   with_open_order(today => {
     ok(order_packs(1, 2))
     expect take_delivery(1, delivered).status() == 201
-    race(steps, today)
+    check_race(steps, today)
   })
 }

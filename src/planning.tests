@@ -2,7 +2,8 @@ import json
 import keys
 import server/scenarios { Reply }
 import ./requests {
-  add_handset, buy, fit, order_packs, put_terms, retire_on, salvage_from, take_delivery,
+  add_handset, assume, buy, change_part, fit, order_packs, put_terms, retire_on, salvage_from,
+  take_delivery,
 }
 import ./scene {
   added, conflict, let_days_pass, manager, ok, test_keys, with_catalog, write_directly,
@@ -22,8 +23,6 @@ fn with_fleet(scene: fn()) {
   })
 }
 
-fn change_battery(patch: Str) { expect manager().patch("/parts/2", patch).status() == 200 }
-
 fn projected(column: Str, query: Str = "") -> List<F64> {
   reply = json.parse(manager().get("/parts/2/projection{query}").body)
   reply.at("months").items().map(month => month.at(column).float())
@@ -38,7 +37,7 @@ test "a failure rate counts the part's own repairs, over the days that have been
       == `{"age_years":0,"handset_days":200,"repairs":10,"repairs_per_handset_year":18.250000}`
 
     added(retire_on(1, "2027-02-19"))
-    change_battery(`{"history_from":"2027-01-11"}`)
+    ok(change_part(2, `{"history_from":"2027-01-11"}`))
     expect first_year()
       == `{"age_years":0,"handset_days":90,"repairs":9,"repairs_per_handset_year":36.500000}`
   })
@@ -46,7 +45,7 @@ test "a failure rate counts the part's own repairs, over the days that have been
 
 test "the projection follows the plan, the salvage and the aging of the stock" {
   with_fleet(() => {
-    change_battery(`{"assumptions":{"salvage_percent":50}}`)
+    ok(assume(2, `{"salvage_percent":50}`))
     added(buy(2, 100, "2026-01-01"))
     added(buy(2, 8, "2026-05-15"))
     expect projected("in_service") == [2, 2, 1, 1]
@@ -61,7 +60,7 @@ test "the projection follows the plan, the salvage and the aging of the stock" {
 
 test "a retired phone's part counts once it's salvaged, and isn't expected again" {
   with_fleet(() => {
-    change_battery(`{"assumptions":{"salvage_percent":100}}`)
+    ok(assume(2, `{"salvage_percent":100}`))
     added(retire_on(1, "2027-03-01"))
     expect projected("arrived") == [0, 0, 0, 0]
     added(salvage_from(1, 2))
@@ -94,7 +93,7 @@ test "the recommendation avoids a shortage, and one pack fewer doesn't" {
 
     ok(order_packs(2, 7))
     expect recommended().int_at("packs") == 2
-    change_battery(`{"assumptions":{"salvage_percent":15}}`)
+    ok(assume(2, `{"salvage_percent":15}`))
     expect recommended().int_at("packs") == 1
     added(buy(2, 3))
     expect recommended().int_at("packs") == 0
@@ -104,7 +103,7 @@ test "the recommendation avoids a shortage, and one pack fewer doesn't" {
 test "nothing is recommended if the batteries would expire before the last phone retires" {
   with_fleet(() => {
     added(manager().post("/parts/2/lots", `{"quantity":4,"use_by":"2028-03-01"}`))
-    change_battery(`{"assumptions":{"shelf_life_months":2}}`)
+    ok(assume(2, `{"shelf_life_months":2}`))
     ok(put_terms(2, deadline: "2027-03-15", delivery_on: "2027-04-01", pack_size: 1))
     reply = recommended()
     expect reply.json_at("packs") == "null" and reply.text_at("first_shortage") == "2027-06"
@@ -137,7 +136,7 @@ test "a few quiet days after a fleet's birthday don't cancel its last order" {
       insert into repair (handset_id, part_id, fitted_on)
       select id, 2, in_service_on + 6 * id::int + 3 from handset where id <= 120
       """)
-    change_battery(`{"assumptions":{"shelf_life_months":36}}`)
+    ok(assume(2, `{"shelf_life_months":36}`))
     added(buy(2, 10))
     ok(put_terms(2, deadline: "2027-03-15", delivery_on: "2027-04-01", pack_size: 10))
     expect recommended().int_at("packs") == 11

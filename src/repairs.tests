@@ -1,9 +1,13 @@
 import keys
 import tasks
 import server/scenarios
-import ./requests { add_handset, buy, fit, repair_body, retire_on, salvage_from }
+import ./requests {
+  add_handset, assume, buy, fit, repair_body, retire_on, salvage_from, state_use_by,
+}
 import ./samples { on }
-import ./scene { added, bad_field, conflict, database_refuses, manager, test_keys, with_catalog }
+import ./scene {
+  added, bad_field, conflict, database_refuses, manager, ok, test_keys, with_catalog,
+}
 
 with scenarios
 with Keys, keys.KeyChecks = test_keys()
@@ -26,7 +30,7 @@ test "a spare is fitted only while it's good" {
     expect conflict(fit(1, 1, 1, "2027-02-01")) == "wrong_part"
     added(fit(1, 2, 1, "2027-02-01"))
     expect batteries_left() == 1
-    expect manager().put("/lots/1/use-by", `{"use_by":"2027-01-31"}`).status() == 409
+    expect state_use_by(1, "2027-01-31").status() == 409
   })
 }
 
@@ -98,11 +102,11 @@ test "the database refuses an expired spare by itself, whether its date is state
     expect refuses_fitting(2, "2026-09-11") and not refuses_fitting(2, "2026-09-10")
 
     added(buy(2, 1, "2026-02-01"))
-    expect manager().put("/lots/3/use-by", `{"use_by":"2027-02-10"}`).status() == 200
+    ok(state_use_by(3, "2027-02-10"))
     expect refuses_fitting(3, "2027-02-11") and not refuses_fitting(3, "2027-02-10")
 
     // This leaves lot 1 with the date of its fitting.
-    expect manager().patch("/parts/2", `{"assumptions":{"shelf_life_months":6}}`).status() == 200
+    ok(assume(2, `{"shelf_life_months":6}`))
     expect refuses_fitting(1, "2027-02-02") and not refuses_fitting(1, "2027-02-01")
   })
 }

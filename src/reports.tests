@@ -4,6 +4,7 @@ import random
 import server/scenarios
 import ./companies { enter_company }
 import ./plain_plan { Company, Line, Need, Part }
+import ./requests { buy }
 import ./samples { next_day }
 import ./scene { added, conflict, manager, test_keys, with_catalog }
 
@@ -304,11 +305,9 @@ test "expired spares change no chance" (seed: u32, days_ago: u8) {
   with_catalog(() => {
     company = enter_company(seed)
     use_by = company.today.plus_days(-1 - Int(days_ago)) else panic("it's a near date")
-    lot = json.object().int("quantity", 50).text("received_on", "2025-01-01")
-    body = lot.text("use_by", "{use_by}").finish()
     for part in company.parts.filter(part => part.has_history()) {
       before = risk_of(part)
-      added(manager().post("/parts/{part.id}/lots", body))
+      added(buy(part.id, 50, "2025-01-01", use_by: "{use_by}"))
       expect risk_of(part) == before
     }
   })

@@ -3,15 +3,37 @@ import json
 import server/scenarios { Reply, TestClient }
 import ./scene { manager }
 
-// The limit is given as JSON.
-pub fn set_limit(part_id: Int, limit: Str, caller: TestClient = manager()) -> Reply {
-  caller.patch("/parts/{part_id}", `{"assumptions":{"max_risk_percent":` + limit + "}}")
+// ## Parts
+// A patch, some assumptions and a limit are each given as JSON.
+
+pub fn add_part(model_id: Int, name: Str) -> Reply {
+  manager().post("/models/{model_id}/parts", json.object().text("name", name).finish())
 }
 
-// A handset of model 1.
-pub fn add_handset(serial: Str, since: Str = "2026-03-02", until: Str = "2028-02-29") -> Reply {
-  body = json.object().int("model_id", 1).text("serial", serial).text("in_service_on", since)
-  manager().post("/handsets", body.text("planned_retirement", until).finish())
+pub fn change_part(part_id: Int, patch: Str, caller: TestClient = manager()) -> Reply {
+  caller.patch("/parts/{part_id}", patch)
+}
+
+pub fn assume(part_id: Int, assumptions: Str, caller: TestClient = manager()) -> Reply {
+  change_part(part_id, `{"assumptions":` + assumptions + "}", caller)
+}
+
+pub fn set_limit(part_id: Int, limit: Str, caller: TestClient = manager()) -> Reply {
+  assume(part_id, `{"max_risk_percent":` + limit + "}", caller)
+}
+
+// ## Handsets
+
+// The default dates are for a test that only needs a phone in service.
+pub fn add_handset(
+  serial: Str,
+  since: Str = "2026-03-02",
+  until: Str = "2028-02-29",
+  model_id: Int = 1,
+  caller: TestClient = manager(),
+) -> Reply {
+  body = json.object().int("model_id", model_id).text("serial", serial).text("in_service_on", since)
+  caller.post("/handsets", body.text("planned_retirement", until).finish())
 }
 
 pub fn retire_on(id: Int, day: Str) -> Reply {
@@ -22,14 +44,22 @@ pub fn correct_retirement(id: Int, day: Str, caller: TestClient) -> Reply {
   caller.patch("/handsets/{id}/retirement", json.object().text("retired_on", day).finish())
 }
 
+// ## Stock and repairs
+// The default day is the one on which the clock starts.
+
 pub fn salvage_from(handset_id: Int, part_id: Int, day: Str = "2027-03-01") -> Reply {
   body = json.object().int("part_id", part_id).text("salvaged_on", day).finish()
   manager().post("/handsets/{handset_id}/salvage", body)
 }
 
-pub fn buy(part_id: Int, quantity: Int, day: Str = "2027-03-01") -> Reply {
-  body = json.object().int("quantity", quantity).text("received_on", day).finish()
-  manager().post("/parts/{part_id}/lots", body)
+pub fn buy(part_id: Int, quantity: Int, day: Str = "2027-03-01", use_by: Str? = none) -> Reply {
+  var body = json.object().int("quantity", quantity).text("received_on", day)
+  if use_by is some(last_day) { body = body.text("use_by", last_day) }
+  manager().post("/parts/{part_id}/lots", body.finish())
+}
+
+pub fn state_use_by(lot_id: Int, day: Str, caller: TestClient = manager()) -> Reply {
+  caller.put("/lots/{lot_id}/use-by", json.object().text("use_by", day).finish())
 }
 
 pub fn repair_body(part_id: Int, lot_id: Int?, day: Str = "2027-03-01") -> Text {
@@ -59,9 +89,7 @@ pub fn take_delivery(part_id: Int, quantity: Int) -> Reply {
   manager().post("/parts/{part_id}/last-order/delivery", body)
 }
 
-pub fn assume(assumptions: Str, part_id: Int = 1) {
-  expect manager().patch("/parts/{part_id}", `{"assumptions":` + assumptions + "}").status() == 200
-}
+// ## Advice
 
 pub fn risk(packs: Int, part_id: Int = 1) -> Reply {
   manager().get("/parts/{part_id}/risk?packs={packs}")

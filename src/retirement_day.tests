@@ -2,14 +2,15 @@
 import json
 import keys
 import tasks
-import server/scenarios { TestClient }
+import server/scenarios { Reply, TestClient }
 import ./requests {
-  correct_retirement, fit, order_packs, put_terms, retire_on, salvage_from, set_limit,
+  add_handset, add_part, assume, correct_retirement, fit, order_packs, put_terms, retire_on,
+  salvage_from, set_limit, state_use_by,
 }
 import ./samples { on }
 import ./scene {
-  added, bad_field, conflict, database_refuses, manager, new_account, ok, set_today, test_keys,
-  with_server, write_directly,
+  add_phones, added, bad_field, conflict, database_refuses, manager, new_account, ok, set_today,
+  test_keys, with_server,
 }
 
 with scenarios
@@ -17,11 +18,8 @@ with Keys, keys.KeyChecks = test_keys()
 
 const today: Str = "2027-01-08"
 
-fn add_part(model_id: Int, name: Str) {
-  part = json.object()
-    .text("name", name)
-    .object("assumptions", json.object().int("salvage_life_months", 6))
-  added(manager().post("/models/{model_id}/parts", part.finish()))
+fn add_part_with_salvage_life(model_id: Int, name: Str) {
+  ok(assume(add_part(model_id, name).int_at("id"), `{"salvage_life_months":6}`))
 }
 
 // Model 1 has part 1, whose salvage keeps for six months. The scene is given a technician.
@@ -29,18 +27,9 @@ fn with_part(scene: fn(TestClient)) {
   with_server(() => {
     set_today(on(today))
     added(manager().post("/models", `{"name":"Finch"}`))
-    add_part(1, "battery")
+    add_part_with_salvage_life(1, "battery")
     scene(new_account("ann"))
   })
-}
-
-fn add_phone(serial: Str, model_id: Int = 1) -> Int {
-  phone = json.object()
-    .int("model_id", model_id)
-    .text("serial", serial)
-    .text("in_service_on", "2026-01-09")
-    .text("planned_retirement", "2028-01-07")
-  manager().post("/handsets", phone.finish()).int_at("id")
 }
 
 fn retire_with_no_day(id: Int) { added(manager().post("/handsets/{id}/retirement", "\{}")) }
@@ -48,7 +37,8 @@ fn retire_with_no_day(id: Int) { added(manager().post("/handsets/{id}/retirement
 // Phone 1 was recorded as retired today, and lot 1 came from it.
 fn with_stripped_phone(scene: fn(TestClient)) {
   with_part(ann => {
-    retire_with_no_day(add_phone("A"))
+    added(add_handset("A", since: "2026-01-09", until: "2028-01-07"))
+    retire_with_no_day(1)
     expect salvage_from(1, 1, today).text_at("use_by") == "2027-07-08"
     scene(ann)
   })
@@ -57,21 +47,17 @@ fn with_stripped_phone(scene: fn(TestClient)) {
 // Phone 1 was repaired on 2026-06-01, and retired on 2026-06-30.
 fn with_repaired_phone(scene: fn(TestClient)) {
   with_part(ann => {
-    added(fit(add_phone("A"), 1, none, "2026-06-01"))
+    added(add_handset("A", since: "2026-01-09", until: "2028-01-07"))
+    added(fit(1, 1, none, "2026-06-01"))
     added(retire_on(1, "2026-06-30"))
     scene(ann)
   })
 }
 
-fn correct(day: Str, caller: TestClient) -> Int { correct_retirement(1, day, caller).status() }
 fn retired_on() -> Text { manager().get("/handsets/1").text_at("retired_on") }
 
 fn use_by(part_id: Int = 1) -> Text {
   manager().get("/parts/{part_id}/lots").text_at("items.0.use_by")
-}
-
-fn state_use_by(day: Str, caller: TestClient) -> Int {
-  caller.put("/lots/1/use-by", json.object().text("use_by", day).finish()).status()
 }
 
 fn handset_days() -> Int {
@@ -94,11 +80,14 @@ test "a stripped phone's spare ages from the corrected day" {
     expect lots.text_at("items.0.use_by") == "2027-02-28"
     expect lots.text_at("items.0.received_on") == today and lots.int_at("items.0.remaining") == 1
 
-    expect correct("2026-03-31", ann) == 200 and use_by() == "2026-09-30"
+    ok(correct_retirement(1, "2026-03-31", ann))
+    expect use_by() == "2026-09-30"
     expect ann.get("/parts/1/lots?usable=true").int_at("items.size") == 0
-    expect conflict(fit(add_phone("B"), 1, 1, today)) == "expired"
+    added(add_handset("B"))
+    expect conflict(fit(2, 1, 1, today)) == "expired"
     before = records()
-    expect correct("2026-03-31", ann) == 200 and records() == before
+    ok(correct_retirement(1, "2026-03-31", ann))
+    expect records() == before
   })
 }
 
@@ -106,24 +95,28 @@ test "a later day lengthens the phone's service, in which it can then have a rep
   with_repaired_phone(ann => {
     expect handset_days() == 173
     expect conflict(fit(1, 1, none, "2026-08-01")) == "not_in_service"
-    expect correct("2026-09-30", ann) == 200 and handset_days() == 265
+    ok(correct_retirement(1, "2026-09-30", ann))
+    expect handset_days() == 265
     added(fit(1, 1, none, "2026-08-01"))
   })
 }
 
 test "a stated date doesn't follow the retirement, whichever way a technician moves that" {
   with_stripped_phone(ann => {
-    expect state_use_by("2027-03-01", ann) == 200
+    ok(state_use_by(1, "2027-03-01", ann))
     for day in ["2026-03-31", today] {
-      expect correct(day, ann) == 200 and use_by() == "2027-03-01"
+      ok(correct_retirement(1, day, ann))
+      expect use_by() == "2027-03-01"
     }
   })
 }
 
 test "a repair with the phone's spare stands, even if the spare turns out to have been too old" {
   with_stripped_phone(ann => {
-    repair = fit(add_phone("B"), 1, 1, today).body
-    expect correct("2026-03-31", ann) == 200 and use_by() == today
+    added(add_handset("B"))
+    repair = fit(2, 1, 1, today).body
+    ok(correct_retirement(1, "2026-03-31", ann))
+    expect use_by() == today
     expect ann.get("/repairs").json_at("items") == "[{repair}]"
     expect ann.delete("/repairs/1").status() == 204 and use_by() == "2026-09-30"
   })
@@ -132,16 +125,16 @@ test "a repair with the phone's spare stands, even if the spare turns out to hav
 // The model gets 100 phones in service, and ten more that are stripped today, which are returned.
 // Its one part has the same id as it does.
 fn add_fleet(model_id: Int, retire: fn(Int)) -> List<Int> {
-  write_directly("""
-    insert into handset (model_id, serial, in_service_on, planned_retirement)
-    select {model_id}, 'S' || (n + (select count(*) from handset)), '2026-01-09', '2028-01-07'
-    from generate_series(1, 99) n
-    """)
-  repaired = add_phone("R{model_id}", model_id)
+  (since, until) = ("2026-01-09", "2028-01-07")
+  add_phones(model_id, 99, since, until)
+  repaired = add_handset("R{model_id}", since, until, model_id).int_at("id")
   for _ in 0..18 { added(fit(repaired, model_id, none, "2026-06-01")) }
   ok(put_terms(model_id, deadline: "2027-03-01", delivery_on: today, pack_size: 5))
 
-  donors = List.filled_by(10, number => add_phone("D{model_id}{number}", model_id))
+  donors = List.filled_by(10, number => {
+    add_handset("D{model_id}{number}", since, until, model_id).int_at("id")
+  })
+
   for id in donors {
     retire(id)
     added(salvage_from(id, model_id, today))
@@ -185,7 +178,7 @@ test "once ten phones are corrected, the advice is as if their days had been rig
     expect advice.json_at("projection.months.0.expired").to_float() == 10.0
 
     added(manager().post("/models", `{"name":"Heron"}`))
-    add_part(2, "battery")
+    add_part_with_salvage_life(2, "battery")
     _ = add_fleet(2, id => added(retire_on(id, "2026-03-31")))
     for report in ["failure-rates", "projection", "risk?packs=4", "recommendation"] {
       reply = ann.get("/parts/1/{report}")
@@ -213,27 +206,30 @@ test "a corrected day has to be one on which the phone could have retired" {
     }
 
     expect retired_on() == "2026-06-30" and records() == before
-    expect correct("2026-06-01", ann) == 200 and handset_days() == 144
+    ok(correct_retirement(1, "2026-06-01", ann))
+    expect handset_days() == 144
   })
 }
 
 test "only a retirement that's on record can be corrected, and only with an account" {
   with_part(ann => {
-    retire_with_no_day(add_phone("A"))
+    added(add_handset("A"))
+    retire_with_no_day(1)
     expect manager().delete("/handsets/1/retirement").status() == 204
-    for id in [1, add_phone("B")] {
+    added(add_handset("B"))
+    for id in [1, 2] {
       expect conflict(correct_retirement(id, "2026-08-31", ann)) == "not_retired"
       expect ann.get("/handsets/{id}").json_at("retired_on") == "null"
     }
 
     expect correct_retirement(3, "2026-08-31", ann).status() == 404
-    expect correct("2026-08-31", scenarios.anonymous()) == 401
+    expect correct_retirement(1, "2026-08-31", scenarios.anonymous()).status() == 401
   })
 }
 
 test "nobody can move a retirement past the first day that the phone yielded a part" {
   with_repaired_phone(ann => {
-    add_part(1, "seal")
+    add_part_with_salvage_life(1, "seal")
     added(salvage_from(1, 1, "2026-10-01"))
     added(salvage_from(1, 2, "2026-09-01"))
     before = records()
@@ -243,62 +239,72 @@ test "nobody can move a retirement past the first day that the phone yielded a p
 
     expect database_refuses("update handset set retired_on = '2026-09-02'")
     expect records() == before
-    expect correct("2026-09-01", manager()) == 200
+    ok(correct_retirement(1, "2026-09-01", manager()))
   })
 }
 
 test "only a manager's correction of a retirement can revive a spare" {
   with_stripped_phone(ann => {
-    expect correct("2026-03-15", ann) == 200
+    ok(correct_retirement(1, "2026-03-15", ann))
     before = records()
-    for day in ["2026-03-16", today] { expect correct(day, ann) == 403 }
+    for day in ["2026-03-16", today] { expect correct_retirement(1, day, ann).status() == 403 }
     expect records() == before
-    expect correct(today, manager()) == 200 and use_by() == "2027-07-08"
+    ok(correct_retirement(1, today, manager()))
+    expect use_by() == "2027-07-08"
   })
 }
 
 test "a technician is refused if any of the phone's lots would keep longer, even an empty one" {
   with_stripped_phone(ann => {
-    add_part(1, "seal")
+    add_part_with_salvage_life(1, "seal")
     added(salvage_from(1, 2, today))
-    added(fit(add_phone("B"), 2, 2, today))
-    expect state_use_by("2027-03-01", ann) == 200 and correct("2026-12-01", ann) == 200
-    expect correct("2026-12-02", ann) == 403 and use_by(2) == "2027-06-01"
+    added(add_handset("B"))
+    added(fit(2, 2, 2, today))
+    ok(state_use_by(1, "2027-03-01", ann))
+    ok(correct_retirement(1, "2026-12-01", ann))
+    expect correct_retirement(1, "2026-12-02", ann).status() == 403 and use_by(2) == "2027-06-01"
   })
 }
 
 test "a technician may give a stripped phone a later day if no lot's date moves" {
   with_stripped_phone(ann => {
     for day in ["2026-08-28", "2026-08-31"] {
-      expect correct(day, ann) == 200 and use_by() == "2027-02-28"
+      ok(correct_retirement(1, day, ann))
+      expect use_by() == "2027-02-28"
     }
 
-    added(fit(add_phone("B"), 1, 1, today))
+    added(add_handset("B"))
+    added(fit(2, 1, 1, today))
     for day in ["2026-03-31", "2026-07-08"] {
-      expect correct(day, ann) == 200 and use_by() == today
+      ok(correct_retirement(1, day, ann))
+      expect use_by() == today
     }
 
-    expect correct("2026-07-09", ann) == 403
+    expect correct_retirement(1, "2026-07-09", ann).status() == 403
 
-    no_life = `{"assumptions":{"salvage_life_months":null}}`
-    expect manager().patch("/parts/1", no_life).status() == 200
-    expect correct(today, ann) == 200 and retired_on() == today
+    ok(assume(1, `{"salvage_life_months":null}`))
+    ok(correct_retirement(1, today, ann))
+    expect retired_on() == today
   })
 }
 
 // ## Races
 
 // Sends two requests at once, and returns their statuses.
-fn race(one: fn() -> Int, other: fn() -> Int, one_starts: Bool) -> List<Int> {
-  statuses = tasks.map_index(2, turn => if (turn == 0) == one_starts { one() } else { other() })
+fn race(one: fn() -> Reply, other: fn() -> Reply, one_starts: Bool) -> List<Int> {
+  replies = tasks.map_index(2, turn => if (turn == 0) == one_starts { one() } else { other() })
+  statuses = replies.map(reply => reply.status())
   if one_starts { statuses } else { statuses.reversed() }
 }
 
 test "an earlier day and a repair after it can't both be recorded at once" {
   starts = each(true, false)
   with_repaired_phone(ann => {
-    statuses =
-      race(() => correct("2026-06-10", ann), () => fit(1, 1, none, "2026-06-20").status(), starts)
+    statuses = race(
+      () => correct_retirement(1, "2026-06-10", ann),
+      () => fit(1, 1, none, "2026-06-20"),
+      starts,
+    )
     expect statuses == if retired_on() == "2026-06-10" { [200, 409] } else { [409, 201] }
   })
 }
@@ -307,8 +313,8 @@ test "a later day and a salvage before it can't both be recorded at once" {
   starts = each(true, false)
   with_repaired_phone(ann => {
     statuses = race(
-      () => correct("2026-09-30", ann),
-      () => salvage_from(1, 1, "2026-08-01").status(),
+      () => correct_retirement(1, "2026-09-30", ann),
+      () => salvage_from(1, 1, "2026-08-01"),
       starts,
     )
     expect statuses == if retired_on() == "2026-09-30" { [200, 409] } else { [409, 201] }
@@ -319,8 +325,8 @@ test "a correction doesn't retire a phone that's returned to service at the same
   starts = each(true, false)
   with_repaired_phone(ann => {
     statuses = race(
-      () => correct("2026-09-30", ann),
-      () => manager().delete("/handsets/1/retirement").status(),
+      () => correct_retirement(1, "2026-09-30", ann),
+      () => manager().delete("/handsets/1/retirement"),
       starts,
     )
     expect statuses == [200, 204] or statuses == [409, 204]
@@ -332,7 +338,11 @@ test "a technician can't revive a spare that another's correction ends at the sa
   starts = each(true, false)
   with_stripped_phone(ann => {
     bo = new_account("bo")
-    statuses = race(() => correct("2026-03-31", ann), () => correct("2026-08-31", bo), starts)
+    statuses = race(
+      () => correct_retirement(1, "2026-03-31", ann),
+      () => correct_retirement(1, "2026-08-31", bo),
+      starts,
+    )
     expect statuses == [200, 200] or statuses == [200, 403]
     expect use_by() == "2026-09-30"
   })

@@ -1,8 +1,7 @@
 // The chances that the routes show. Each expected percentage is the true chance.
-import json
 import keys
 import server/scenarios { Reply }
-import ./requests { assume, buy, order_packs, put_terms, risk, set_limit, take_delivery }
+import ./requests { add_part, assume, buy, order_packs, put_terms, risk, set_limit, take_delivery }
 import ./samples { on }
 import ./scene {
   add_phones, add_repairs, added, bad_field, conflict, is_too_few, manager, new_account, ok,
@@ -17,7 +16,7 @@ fn with_part(scene: fn()) {
   with_server(() => {
     set_today(on("2027-01-08"))
     added(manager().post("/models", `{"name":"Finch"}`))
-    added(manager().post("/models/1/parts", `{"name":"screen"}`))
+    added(add_part(1, "screen"))
     ok(put_terms(1, deadline: "2027-03-01", delivery_on: "2027-01-08", pack_size: 5))
     scene()
   })
@@ -56,7 +55,7 @@ test "any account can see the chance of running out, and how it grows by month" 
 
 test "the margin adds to the chance" {
   with_fleet(() => {
-    assume(`{"margin_percent":50}`)
+    ok(assume(1, `{"margin_percent":50}`))
     expect runs_out(risk(6), 31.1)
   })
 }
@@ -91,21 +90,16 @@ test "salvage is left to chance too" {
   with_part(() => {
     add_two_cohorts(1)
     add_repairs(1, 18)
-    assume(`{"salvage_percent":25}`)
+    ok(assume(1, `{"salvage_percent":25}`))
     expect manager().get("/parts/1/recommendation").int_at("packs") == 1
     expect runs_out(risk(1), 25.0) and runs_out(risk(2), 5.5)
   })
 }
 
-fn add_lot(part_id: Int, quantity: Int, use_by: Str) {
-  lot = json.object().int("quantity", quantity).text("received_on", "2026-01-09")
-  added(manager().post("/parts/{part_id}/lots", lot.text("use_by", use_by).finish()))
-}
-
 test "an expired lot changes nothing" {
   with_fleet(() => {
     before = risk(4).body
-    add_lot(1, 50, use_by: "2027-01-07")
+    added(buy(1, 50, "2026-01-09", use_by: "2027-01-07"))
     expect risk(4).body == before
   })
 }
@@ -115,16 +109,16 @@ test "like records give the same chances all day, whichever were entered first" 
     add_two_cohorts(1)
     add_phones(1, 7, since: "2024-08-19")
     add_repairs(1, 18)
-    add_lot(1, 3, use_by: "2027-05-31")
-    add_lot(1, 2, use_by: "2027-10-15")
-    assume(`{"salvage_percent":25,"salvage_life_months":4}`)
+    added(buy(1, 3, "2026-01-09", use_by: "2027-05-31"))
+    added(buy(1, 2, "2026-01-09", use_by: "2027-10-15"))
+    ok(assume(1, `{"salvage_percent":25,"salvage_life_months":4}`))
     first = risk(2).body
 
     added(manager().post("/models", `{"name":"Heron"}`))
-    added(manager().post("/models/2/parts", `{"name":"screen"}`))
-    assume(`{"salvage_percent":25,"salvage_life_months":4}`, part_id: 2)
-    add_lot(2, 2, use_by: "2027-10-15")
-    for _ in 0..3 { add_lot(2, 1, use_by: "2027-05-31") }
+    added(add_part(2, "screen"))
+    ok(assume(2, `{"salvage_percent":25,"salvage_life_months":4}`))
+    added(buy(2, 2, "2026-01-09", use_by: "2027-10-15"))
+    for _ in 0..3 { added(buy(2, 1, "2026-01-09", use_by: "2027-05-31")) }
     add_two_cohorts(2, is_reversed: true)
     add_repairs(2, 18)
     add_phones(2, 7, since: "2024-08-19")
@@ -151,7 +145,7 @@ test "a risk needs some history, and a trial needs an order that's to come" {
     expect manager().get("/parts/9/risk").status() == 404
     for packs in [-1, 1_000_001] { expect bad_field(risk(packs)) == "packs" }
 
-    added(manager().post("/models/1/parts", `{"name":"battery"}`))
+    added(add_part(1, "battery"))
     expect conflict(risk(1, part_id: 2)) == "no_offer"
     expect conflict(manager().get("/parts/2/risk")) == "no_history"
 
@@ -165,15 +159,13 @@ test "a risk needs some history, and a trial needs an order that's to come" {
 
 fn recommended() -> Reply { manager().get("/parts/1/recommendation") }
 
-fn limit_to(limit: Str, part_id: Int = 1) { expect set_limit(part_id, limit).status() == 200 }
-
 test "a recommendation has its risk, and with a limit, a safe order that changes no figure" {
   with_fleet(() => {
     plain = recommended()
     expect plain.int_at("packs") == 4 and plain.json_at("safe_order") == "null"
     expect plain.json_at("risk") == risk(4).body
 
-    limit_to("5")
+    ok(set_limit(1, "5"))
     limited = recommended()
     for field in ["packs", "quantity", "first_shortage", "projection.months", "risk"] {
       expect limited.json_at(field) == plain.json_at(field)
@@ -191,7 +183,7 @@ test "a recommendation has its risk, and with a limit, a safe order that changes
 test "a loose limit doesn't take the safe order under the recommendation" {
   with_fleet(() => {
     ok(put_terms(1, deadline: "2027-03-01", delivery_on: "2027-01-08", pack_size: 1))
-    limit_to("50")
+    ok(set_limit(1, "50"))
     reply = recommended()
     expect reply.int_at("packs") == 19 and reply.int_at("safe_order.packs") == 19
     expect is_too_few(risk(18), 43.4)
@@ -200,7 +192,7 @@ test "a loose limit doesn't take the safe order under the recommendation" {
 
 test "there's a safe order even if it will expire too soon" {
   with_fleet(() => {
-    assume(`{"shelf_life_months":6,"max_risk_percent":5}`)
+    ok(assume(1, `{"shelf_life_months":6,"max_risk_percent":5}`))
     reply = recommended()
     expect reply.json_at("packs") == "null" and reply.int_at("projection.packs") == 2
     expect shows(reply, "risk.too_few_percent", 27.3)
@@ -214,7 +206,7 @@ test "the safe order leaves out the chance of running out before it arrives" {
   with_fleet(() => {
     added(buy(1, 4, "2027-01-08"))
     ok(put_terms(1, deadline: "2027-03-01", delivery_on: "2027-03-01", pack_size: 5))
-    limit_to("5")
+    ok(set_limit(1, "5"))
     reply = recommended()
     expect reply.int_at("packs") == 3 and reply.int_at("safe_order.packs") == 5
     expect shows(reply, "safe_order.risk.run_out_percent", 15.1)
@@ -234,7 +226,7 @@ test "an overdue order's caution is in both of a recommendation's risks, even on
   with_fleet(() => {
     added(buy(1, 20, "2027-01-08"))
     ok(put_terms(1, deadline: "2027-03-01", delivery_on: "2027-01-07", pack_size: 5))
-    limit_to("5")
+    ok(set_limit(1, "5"))
     reply = recommended()
     expect reply.int_at("packs") == 0 and reply.int_at("safe_order.packs") > 0
     for field in ["risk.cautions", "safe_order.risk.cautions"] {
@@ -249,7 +241,7 @@ fn warnings() -> Reply { manager().get("/models/1/warnings") }
 
 test "a settled order that's over the limit brings an alert, before there's any warning" {
   with_fleet(() => {
-    limit_to("5")
+    ok(set_limit(1, "5"))
     expect warnings().json_at("at_risk") == "[]"
     ok(order_packs(1, 6))
     expect warnings().json_at("at_risk") == "[]"
@@ -266,7 +258,7 @@ test "a settled order that's over the limit brings an alert, before there's any 
     expect manager().get("/parts/1/risk").json_at("too_few_percent") == "null"
     expect conflict(risk(5)) == "no_offer"
 
-    limit_to("null")
+    ok(set_limit(1, "null"))
     expect warnings().json_at("at_risk") == "[]"
   })
 }
@@ -275,7 +267,7 @@ test "a deadline that passes brings an alert, and the limit leaves the warning a
   with_fleet(() => {
     ok(put_terms(1, deadline: "2027-01-07", delivery_on: "2027-01-08", pack_size: 5))
     plain = warnings()
-    limit_to("50")
+    ok(set_limit(1, "50"))
     reply = warnings()
     expect reply.int_at("warnings.size") == 1
       and reply.json_at("warnings") == plain.json_at("warnings")
@@ -285,8 +277,8 @@ test "a deadline that passes brings an alert, and the limit leaves the warning a
 
 test "a part with no history gets a caution, and no alert" {
   with_fleet(() => {
-    added(manager().post("/models/1/parts", `{"name":"battery"}`))
-    limit_to("5", part_id: 2)
+    added(add_part(1, "battery"))
+    ok(set_limit(2, "5"))
     ok(put_terms(2, deadline: "2027-03-01", delivery_on: "2027-01-08", pack_size: 5))
     ok(order_packs(2, 0))
     expect conflict(manager().get("/parts/2/risk")) == "no_history"

@@ -4,11 +4,13 @@ import keys
 import sql
 import tasks
 import server/db { Schema }
-import server/scenarios { TestClient }
+import server/scenarios
 import server/test_db
 import ./database
 import ./main
-import ./requests { add_handset, buy, fit, order_packs, put_terms, retire_on, salvage_from }
+import ./requests {
+  add_handset, assume, buy, fit, order_packs, put_terms, retire_on, salvage_from, state_use_by,
+}
 import ./scene {
   added, conflict, manager, new_account, ok, test_keys, with_catalog, with_open_order,
 }
@@ -24,13 +26,10 @@ fn with_handset(scene: fn()) {
   })
 }
 
-fn assume(name: Str, months: Int?, part_id: Int = 1) {
-  value = months.map(count => "{count}") else "null"
-  expect manager().patch("/parts/{part_id}", "\{\"assumptions\":\{\"{name}\":{value}}}").status()
-    == 200
+fn set_shelf_life(months: Int?) {
+  life = months.map(count => "{count}") else "null"
+  ok(assume(1, `{"shelf_life_months":` + life + "}"))
 }
-
-fn set_shelf_life(months: Int?) { assume("shelf_life_months", months) }
 
 fn use_by_dates(part_id: Int = 1) -> List<Text> {
   lots = json.parse(manager().get("/parts/{part_id}/lots").body)
@@ -57,18 +56,13 @@ test "dead batteries don't count, whenever their shelf life was entered" {
   })
 }
 
-fn correct(lot_id: Int, day: Str, caller: TestClient = manager()) -> Int {
-  caller.put("/lots/{lot_id}/use-by", json.object().text("use_by", day).finish()).status()
-}
-
 test "a stated date never moves, and the rest follow as the shelf life is cut, raised or cleared" {
   with_handset(() => {
     set_shelf_life(24)
     added(buy(1, 5, "2026-08-31"))
-    stated = `{"quantity":5,"received_on":"2026-08-31","use_by":"2028-08-31"}`
-    added(manager().post("/parts/1/lots", stated))
+    added(buy(1, 5, "2026-08-31", use_by: "2028-08-31"))
     added(buy(1, 5, "2026-08-31"))
-    expect correct(3, "2027-09-15") == 200
+    ok(state_use_by(3, "2027-09-15"))
 
     set_shelf_life(6)
     expect use_by_dates() == ["2027-02-28", "2028-08-31", "2027-09-15"]
@@ -82,9 +76,9 @@ test "a stated date never moves, and the rest follow as the shelf life is cut, r
 test "correcting a lot to the date that it already has states that date" {
   with_handset(() => {
     set_shelf_life(24)
-    expect correct(1, "2028-08-31") == 404
+    expect state_use_by(1, "2028-08-31").status() == 404
     expect buy(1, 5, "2026-08-31").text_at("use_by") == "2028-08-31"
-    expect correct(1, "2028-08-31") == 200
+    ok(state_use_by(1, "2028-08-31"))
     set_shelf_life(6)
     expect use_by_dates() == ["2028-08-31"]
   })
@@ -93,20 +87,19 @@ test "correcting a lot to the date that it already has states that date" {
 test "only a manager can give a lot a later date, whether the one it has is stated or assumed" {
   with_open_order(_ => {
     ann = new_account("ann")
-    dead = `{"quantity":50,"received_on":"2024-04-13","use_by":"2025-10-13"}`
-    added(manager().post("/parts/1/lots", dead))
-    for day in ["2199-01-01", "2025-10-14"] { expect correct(1, day, ann) == 403 }
+    added(buy(1, 50, "2024-04-13", use_by: "2025-10-13"))
+    for day in ["2199-01-01", "2025-10-14"] { expect state_use_by(1, day, ann).status() == 403 }
     expect use_by_dates() == ["2025-10-13"]
     expect manager().get("/parts/1/recommendation").int_at("packs") == 1
-    for day in ["2025-10-13", "2025-09-01"] { expect correct(1, day, ann) == 200 }
-    expect correct(1, "2028-01-01") == 200
+    for day in ["2025-10-13", "2025-09-01"] { ok(state_use_by(1, day, ann)) }
+    ok(state_use_by(1, "2028-01-01"))
 
     for _ in 0..2 { added(buy(1, 5, "2026-08-31")) }
-    expect correct(2, "2030-01-01", ann) == 200
+    ok(state_use_by(2, "2030-01-01", ann))
     set_shelf_life(6)
-    expect correct(3, "2027-03-01", ann) == 403
+    expect state_use_by(3, "2027-03-01", ann).status() == 403
     expect use_by_dates() == ["2028-01-01", "2030-01-01", "2027-02-28"]
-    expect correct(4, "2027-03-01", ann) == 404
+    expect state_use_by(4, "2027-03-01", ann).status() == 404
   })
 }
 
@@ -115,11 +108,11 @@ test "a technician's correction can't undo an earlier date that a manager gives 
   with_handset(() => {
     ann = new_account("ann")
     added(buy(1, 5, "2026-08-31"))
-    statuses = tasks.map(turns, turn => {
-      if turn == 0 { correct(1, "2026-12-31") } else { correct(1, "2030-01-01", ann) }
+    replies = tasks.map(turns, turn => {
+      if turn == 0 { state_use_by(1, "2026-12-31") } else { state_use_by(1, "2030-01-01", ann) }
     })
 
-    expect statuses[turns[0]] == 200
+    ok(replies[turns[0]])
     expect use_by_dates() == ["2026-12-31"]
   })
 }
@@ -131,7 +124,7 @@ test "salvage ages from the retirement, by the salvage life or else the shelf li
     added(salvage_from(2, 1, "2026-09-01"))
     set_shelf_life(18)
     expect use_by_dates() == ["2027-12-10"]
-    assume("salvage_life_months", 6)
+    ok(assume(1, `{"salvage_life_months":6}`))
     expect use_by_dates() == ["2026-12-10"]
     set_shelf_life(24)
     expect use_by_dates() == ["2026-12-10"]
@@ -159,7 +152,7 @@ test "a repair that races a shorter shelf life either stands or is refused" {
     added(buy(1, 10, "2024-04-13"))
     replies = tasks.map_index(2, turn => {
       if turn == 0 { return fit(1, 1, 1, "2026-03-01") }
-      manager().patch("/parts/1", `{"assumptions":{"shelf_life_months":18}}`)
+      assume(1, `{"shelf_life_months":18}`)
     })
 
     expect replies[1].status() == 200
@@ -217,9 +210,9 @@ test "after the upgrade, a lot follows the assumptions if it had no date, or jus
     set_shelf_life(12)
     expect use_by_dates() == ["2025-04-13", "2025-04-13", "2029-04-13", "2026-03-01", "2027-06-10"]
 
-    assume("salvage_life_months", 3, part_id: 2)
+    ok(assume(2, `{"salvage_life_months":3}`))
     expect use_by_dates(2) == ["2028-03-01", "2026-11-30"]
-    assume("shelf_life_months", 12, part_id: 3)
+    ok(assume(3, `{"shelf_life_months":12}`))
     expect use_by_dates(3) == ["2025-10-13"]
   })
 }

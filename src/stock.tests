@@ -1,8 +1,10 @@
 import keys
 import tasks
 import server/scenarios
-import ./requests { add_handset, buy, retire_on, salvage_from }
-import ./scene { added, bad_field, conflict, database_refuses, manager, test_keys, with_catalog }
+import ./requests { add_handset, buy, retire_on, salvage_from, state_use_by }
+import ./scene {
+  added, bad_field, conflict, database_refuses, manager, ok, test_keys, with_catalog,
+}
 
 with scenarios
 with Keys, keys.KeyChecks = test_keys()
@@ -89,7 +91,7 @@ test "bought spares age from their delivery, and can be written off" {
     expect buy(2, 5, "2026-03-01").text_at("use_by") == "2027-03-01"
     expect bad_field(buy(2, 0)) == "quantity"
     expect manager().get("/parts/2/lots?usable=true").int_at("items.size") == 1
-    expect manager().put("/lots/2/use-by", `{"use_by":"2027-06-30"}`).status() == 200
+    ok(state_use_by(2, "2027-06-30"))
     expect manager().get("/parts/2/lots?usable=true").int_at("items.size") == 2
 
     expect manager().post("/lots/1/write-offs", `{"quantity":3}`).int_at("remaining") == 2

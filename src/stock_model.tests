@@ -6,8 +6,8 @@ import time { Date }
 import server/scenarios { TestClient }
 import ./access { Role }
 import ./requests {
-  add_handset, assume, correct_retirement, fit, order_packs, put_terms, retire_on, salvage_from,
-  take_delivery,
+  add_handset, assume, change_part, correct_retirement, fit, order_packs, put_terms, retire_on,
+  salvage_from, state_use_by, take_delivery,
 }
 import ./samples { next_day, on }
 import ./scene { added, conflict, manager, new_account, ok, test_keys, with_catalog }
@@ -45,7 +45,7 @@ type Arrival = bought(Day, Life) | delivered(Day, Life) | salvaged(Day, Day)
 type Step =
   | assume(Life, Life)
   | receive(Arrival)
-  | correct(Role, Pick, Day)
+  | state_use_by(Role, Pick, Day)
   | correct_retirement(Role, Pick, Day)
   | write_off(Pick)
   | fit(Pick, Day)
@@ -138,8 +138,8 @@ fn Model.fit(edit self, at: Int, day: Date) {
   }
 }
 
-fn Model.correct(edit self, caller: TestClient, role: Role, at: Int, day: Date) {
-  reply = caller.put("/lots/{at + 1}/use-by", json.object().text("use_by", "{day}").finish())
+fn Model.state_use_by(edit self, caller: TestClient, role: Role, at: Int, day: Date) {
+  reply = state_use_by(at + 1, "{day}", caller)
   if role == :technician and day > (@use_by(at) else day) {
     expect reply.status() == 403
   } else if @repairs.any(repair => repair.lot == at and repair.day > day) {
@@ -175,12 +175,12 @@ fn Model.apply(edit self, step: Step, technician: TestClient) {
     :assume(shelf_life, salvage_life) => {
       @shelf_life = shelf_life
       @salvage_life = salvage_life
-      expect manager().patch("/parts/1", @part_body("screen")).status() == 200
+      ok(change_part(1, @part_body("screen")))
     }
     :receive(arrival) => @receive(arrival)
-    :correct(role, pick, day) => {
+    :state_use_by(role, pick, day) => {
       caller = if role == :manager { manager() } else { technician }
-      @correct(caller, role, pick % @lots.size, day.date())
+      @state_use_by(caller, role, pick % @lots.size, day.date())
     }
     :correct_retirement(role, pick, day) => {
       caller = if role == :manager { manager() } else { technician }
@@ -306,7 +306,7 @@ test "the stock and the advice go by what was entered, and not by its order" (
 
       // Nothing that a technician may do makes a spare keep longer.
       if step is not (:assume(_, _)
-          | :correct(:manager, _, _)
+          | :state_use_by(:manager, _, _)
           | :correct_retirement(:manager, _, _)) {
         check_no_lot_lasts_longer(before)
       }
@@ -318,7 +318,7 @@ test "the stock and the advice go by what was entered, and not by its order" (
     // However a lot came by its date, that's the latest that a technician can give it.
     for at in 0..model.lots.size {
       day = model.use_by(at) else Day.today.date()
-      for tried in [next_day(day), day] { model.correct(technician, :technician, at, tried) }
+      for tried in [next_day(day), day] { model.state_use_by(technician, :technician, at, tried) }
     }
 
     model.check_lots()

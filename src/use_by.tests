@@ -5,7 +5,7 @@ import keys
 import time { Date }
 import server/scenarios
 import ./forecast { Assumptions, Life }
-import ./requests { add_handset, order_packs, put_terms, take_delivery }
+import ./requests { add_handset, assume, order_packs, put_terms, take_delivery }
 import ./samples { months_after, next_day, on }
 import ./scene {
   added, database_refuses, manager, ok, set_today, test_keys, with_catalog, write_directly,
@@ -39,9 +39,8 @@ fn add_lots(source: Source, days: List<Date>) {
   }
 }
 
-fn assume(shelf_life_months: Life, salvage_life_months: Life? = none) {
-  patch = json.object().put("assumptions", Assumptions { shelf_life_months, salvage_life_months })
-  expect manager().patch("/parts/1", patch.finish()).status() == 200
+fn set_lives(shelf_life_months: Life, salvage_life_months: Life? = none) {
+  ok(assume(1, json.encode(Assumptions { shelf_life_months, salvage_life_months })))
 }
 
 fn listed_dates() -> List<Date> {
@@ -66,9 +65,9 @@ test "the forecast, the list of lots and the database give a spare the same last
   with_catalog(() => {
     add_lots(source, days)
     match source {
-      :bought => assume(life, 3)
-      :salvaged => assume(3, life)
-      :salvaged_with_no_life_of_its_own => assume(life)
+      :bought => set_lives(life, 3)
+      :salvaged => set_lives(3, life)
+      :salvaged_with_no_life_of_its_own => set_lives(life)
     }
 
     expect listed_dates() == last_days
@@ -103,7 +102,7 @@ test "an order expires in the same month before and after it's delivered" {
 
 fn check_expiry(delivery_on: Date) {
   for life in [1, 6, 11, 12, 18] {
-    assume(life)
+    set_lives(life)
     expect month_of_expiry() == "{next_day(months_after(delivery_on, life)).year_month()}"
   }
 }
