@@ -9,10 +9,8 @@ import server/test_db
 import ./database
 import ./main
 import ./requests { add_handset, fit, retire_on, salvage_from, set_limit }
-import ./scene {
-  added, bad_field, conflict, manager, new_account, test_keys, with_catalog, with_open_order,
-  with_server,
-}
+import ./scene { added, bad_field, conflict, manager, new_account, test_keys, with_server }
+import ./starts { with_catalog, with_open_order }
 
 with scenarios
 with Keys, keys.KeyChecks = test_keys()

@@ -3,18 +3,18 @@ import json
 import keys
 import server/scenarios
 import ./requests {
-  add_handset, add_part, buy, change_part, order_packs, put_terms, retire_on, take_delivery,
+  add_handset, add_part, buy, change_part, get_recommendation, get_warnings, order_packs, put_terms,
+  retire_on, take_delivery,
 }
-import ./scene { added, manager, ok, test_keys, with_open_order }
+import ./scene { added, manager, ok, test_keys }
+import ./starts { with_open_order }
 
 with scenarios
 with Keys, keys.KeyChecks = test_keys()
 
 fn cautions_at(path: Str) -> Text { manager().get(path).json_at("cautions") }
 
-fn recommendation_cautions() -> Text {
-  manager().get("/parts/1/recommendation").json_at("projection.cautions")
-}
+fn recommendation_cautions() -> Text { get_recommendation(1).json_at("projection.cautions") }
 
 fn plan_first_handset(day: Str) {
   change = json.object().int("handset_id", 1).text("retire_on", day).finish()
@@ -66,7 +66,7 @@ test "an overdue order brings a caution wherever a pack of it is counted" {
     ok(put_terms(1, deadline: "2025-12-01", delivery_on: "2026-01-08", pack_size: 5))
     ok(order_packs(1, 2, ordered_on: "2025-12-01"))
 
-    expect manager().get("/models/1/warnings").json_at("warnings") == "[]"
+    expect get_warnings(1).json_at("warnings") == "[]"
     expect cautions_at("/models/1/warnings") == "[{order_overdue}]"
     expect cautions_at("/parts/1/projection") == "[{order_overdue}]"
     expect cautions_at("/parts/1/projection?packs=0") == "[]"
@@ -83,7 +83,7 @@ test "an order that will never come can be set to no packs after its deadline" {
     for packs in [2, 0] { ok(order_packs(1, packs, ordered_on: "2025-12-01")) }
 
     expect cautions_at("/models/1/warnings") == "[]"
-    expect manager().get("/models/1/warnings").int_at("warnings.0.retirements.size") == 1
+    expect get_warnings(1).int_at("warnings.0.retirements.size") == 1
   })
 }
 
@@ -96,7 +96,7 @@ test "an open order that's overdue brings a caution, whatever is recommended or 
 
     ok(order_packs(1, 2))
     added(buy(1, 5, today))
-    expect manager().get("/parts/1/recommendation").int_at("packs") == 0
+    expect get_recommendation(1).int_at("packs") == 0
     expect recommendation_cautions() == "[{order_overdue}]"
 
     added(take_delivery(1, 10))

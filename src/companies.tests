@@ -4,21 +4,19 @@ import random { Rng }
 import time { Date }
 import ./plain_plan { Company, Order, Part, Phone, Pile, Repair, aged }
 import ./requests { change_part, fit, order_packs, put_terms, salvage_from }
-import ./samples { on }
+import ./samples { days_after, on }
 import ./scene { added, manager, ok, set_today, write_directly }
 
 // Half of the days are at the start or the end of a month, where the rounding is decided.
 fn day_between(edit rng: Rng, first: Date, last: Date) -> Date {
-  day = shifted(first, rng.below(time.days_between(first, last) + 1))
+  day = days_after(first, rng.below(time.days_between(first, last) + 1))
   month = day.year_month()
-  edges = [month.first_day(), month.last_day(), shifted(month.last_day(), -1)]
+  edges = [month.first_day(), month.last_day(), days_after(month.last_day(), -1)]
   max(first, min(last, edges.get(rng.below(6)) else day))
 }
 
-fn shifted(day: Date, days: Int) -> Date { day.plus_days(days) else panic("it's a near date") }
-
 fn day_near(edit rng: Rng, day: Date, before: Int, after: Int) -> Date {
-  day_between(edit rng, shifted(day, -before), shifted(day, after))
+  day_between(edit rng, days_after(day, -before), days_after(day, after))
 }
 
 fn one_of<T: Copy>(edit rng: Rng, choices: [T]) -> T { choices[rng.below(choices.size)] }
@@ -140,7 +138,7 @@ fn add_stock(edit rng: Rng, edit part: Part, phones: [Phone], today: Date) {
 }
 
 fn add_order(edit rng: Rng, edit part: Part, phones: [Phone], today: Date) {
-  deadline = shifted(today, one_of(edit rng, [-1, 0, 0, 20]))
+  deadline = days_after(today, one_of(edit rng, [-1, 0, 0, 20]))
   delivery_on = if rng.below(4) == 0 { today } else { day_near(edit rng, today, 40, 100) }
   pack_size = one_of(edit rng, [1, 3, 10])
   ok(put_terms(part.id, "{deadline}", "{delivery_on}", pack_size))

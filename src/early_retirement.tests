@@ -1,5 +1,5 @@
 import ./forecast { Assumptions, Spares }
-import ./samples { Few, on, phones_until, steady_rates }
+import ./samples { Few, days_after, on, phones_until, steady_rates }
 import ./wear { Ages, Rates }
 
 // Each phone needs 0.31 of a part in March, 0.3 in April and 0.31 in May.
@@ -37,10 +37,6 @@ test "a phone that neither needs nor yields the part is kept" {
 
 type Weeks = Int where 0 <= it <= 60
 
-fn weeks_ahead(weeks: Int) -> Date {
-  on("2027-03-10").plus_days(7 * weeks) else panic("it's a near date")
-}
-
 test "following the advice leaves no shortage" (
   plan: List<(Weeks, Weeks)>,
   lots: List<(Few, Weeks)>,
@@ -49,21 +45,22 @@ test "following the advice leaves no shortage" (
   delivery: Weeks,
   packs: Few,
 ) {
-  today = weeks_ahead(0)
+  today = on("2027-03-10")
   assumptions = Assumptions { salvage_percent, shelf_life_months: forecast.Life.of(life) }
   rates =
     Rates(List.filled(30, Ages { first: 0, end: 730 }), List.filled_by(60, n => Size(345 + n)))
-  stock = lots.map(((quantity, weeks)) => Spares { quantity, use_by: weeks_ahead(weeks - 4) })
+  stock =
+    lots.map(((quantity, weeks)) => Spares { quantity, use_by: days_after(today, 7 * (weeks - 4)) })
   var phones = List.filled_by(plan.size, id => {
     Phone {
       id,
-      in_service_on: weeks_ahead(-4 - plan[id].0),
-      retire_on: weeks_ahead(56 - plan[id].1),
+      in_service_on: days_after(today, 7 * (-4 - plan[id].0)),
+      retire_on: days_after(today, 7 * (56 - plan[id].1)),
     }
   })
 
   before = Forecast(today, assumptions, rates, phones, stock)
-  offer = before.offer(1, weeks_ahead(delivery - 4))
+  offer = before.offer(1, days_after(today, 7 * (delivery - 4)))
   chosen = choose(before, offer, packs)
   for early in chosen { phones[early.handset_id].retire_on = early.retire_on }
 

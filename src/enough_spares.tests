@@ -3,27 +3,15 @@
 import json
 import keys
 import server/scenarios { Reply }
-import ./requests { add_part, assume, buy, change_part, order_packs, put_terms, risk }
-import ./samples { on }
-import ./scene {
-  add_phones, add_repairs, added, is_too_few, manager, ok, runs_out, set_today, test_keys,
-  with_server,
+import ./requests {
+  add_part, assume, buy, change_part, get_recommendation, get_risk, get_warnings, order_packs,
+  put_terms,
 }
+import ./scene { added, is_too_few, manager, ok, runs_out, test_keys }
+import ./starts { add_phones, add_repairs, with_hundred_phones, with_one_part }
 
 with scenarios
 with Keys, keys.KeyChecks = test_keys()
-
-// It's 2027-01-09, and model 1 has part 1.
-fn with_part(scene: fn()) {
-  with_server(() => {
-    set_today(on("2027-01-09"))
-    added(manager().post("/models", `{"name":"Finch"}`))
-    added(add_part(1, "battery"))
-    scene()
-  })
-}
-
-fn recommended() -> Reply { manager().get("/parts/1/recommendation") }
 
 // ## A year of age that has hardly begun
 
@@ -34,9 +22,9 @@ fn rates() -> List<F64> {
 
 // Two thousand phones had 600 repairs in their first year.
 fn with_batch(since: Str, scene: fn()) {
-  with_part(() => {
+  with_one_part("2027-01-09", () => {
     add_phones(1, 2000, since, until: "2028-12-31")
-    add_repairs(1, 600)
+    add_repairs(1, 600, "2026-06-01")
     ok(put_terms(1, deadline: "2027-01-20", delivery_on: "2027-01-09", pack_size: 10))
     scene()
   })
@@ -50,7 +38,7 @@ test "a quiet week after a large batch's birthday hardly lowers its order" {
   )
 
   with_batch(since, () => {
-    expect rates() == expected and recommended().int_at("packs") == packs
+    expect rates() == expected and get_recommendation(1).int_at("packs") == packs
   })
 }
 
@@ -62,33 +50,22 @@ test "a fall stands by itself after 180 days, and a rise doesn't wait for that" 
 
   with_batch(since, () => {
     add_repairs(1, repairs, day)
-    expect rates() == [0.3, rate] and recommended().int_at("packs") == packs
+    expect rates() == [0.3, rate] and get_recommendation(1).int_at("packs") == packs
   })
 }
 
 test "a large new batch's quiet weeks don't erase the first year's rate" {
-  with_part(() => {
+  with_one_part("2027-01-09", () => {
     ok(change_part(1, `{"history_from":"2026-01-10"}`))
     add_phones(1, 100, since: "2025-01-10", until: "2028-12-31")
     add_phones(1, 2000, since: "2026-12-21", until: "2028-12-31")
-    add_repairs(1, 50)
+    add_repairs(1, 50, "2026-06-01")
     ok(put_terms(1, deadline: "2027-01-20", delivery_on: "2027-01-09", pack_size: 10))
-    expect rates() == [0.212056, 0.5] and recommended().int_at("packs") == 154
+    expect rates() == [0.212056, 0.5] and get_recommendation(1).int_at("packs") == 154
   })
 }
 
 // ## An order that comes in mid-month
-
-// A hundred phones are a day short of a year old, and retire at the end of this year.
-fn with_hundred(repairs: Int, scene: fn()) {
-  with_part(() => {
-    add_phones(1, 100, since: "2026-01-10", until: "2027-12-31")
-    add_repairs(1, repairs)
-    scene()
-  })
-}
-
-fn warnings() -> Reply { manager().get("/models/1/warnings") }
 
 fn february(advice: Reply) -> List<Text> {
   columns = ["demand", "arrived", "used", "shortage", "left"]
@@ -97,33 +74,33 @@ fn february(advice: Reply) -> List<Text> {
 }
 
 test "an order that comes on the second serves the rest of its month" {
-  with_hundred(100, () => {
+  with_hundred_phones(repairs: 100, () => {
     added(buy(1, 8, "2027-01-09"))
     ok(assume(1, `{"max_risk_percent":5}`))
     ok(put_terms(1, deadline: "2027-01-20", delivery_on: "2027-02-01", pack_size: 1))
-    expect recommended().int_at("packs") == 90
+    expect get_recommendation(1).int_at("packs") == 90
 
     ok(put_terms(1, deadline: "2027-01-20", delivery_on: "2027-02-02", pack_size: 1))
-    advice = recommended()
+    advice = get_recommendation(1)
     expect advice.json_at("packs") == "90"
     expect february(advice) == ["7.672", "90.000", "7.672", "0.000", "84.026"]
-    expect runs_out(risk(105), 30.4) and is_too_few(risk(105), 12.1)
+    expect runs_out(get_risk(1, packs: 105), 30.4) and is_too_few(get_risk(1, packs: 105), 12.1)
     expect advice.int_at("safe_order.packs") >= 110
   })
 }
 
 test "the days before a delivery have only the other spares, and their shortage costs no phone" {
-  with_hundred(100, () => {
+  with_hundred_phones(repairs: 100, () => {
     added(buy(1, 8, "2027-01-09"))
     ok(put_terms(1, deadline: "2027-01-20", delivery_on: "2027-02-15", pack_size: 1))
-    advice = recommended()
+    advice = get_recommendation(1)
     expect advice.json_at("packs") == "null" and advice.text_at("first_shortage") == "2027-02"
     expect advice.int_at("projection.packs") == 88
     expect february(advice) == ["7.672", "88.000", "5.534", "2.138", "84.164"]
-    expect runs_out(risk(105), 68.8) and is_too_few(risk(105), 8.4)
+    expect runs_out(get_risk(1, packs: 105), 68.8) and is_too_few(get_risk(1, packs: 105), 8.4)
 
     ok(order_packs(1, 90))
-    reply = warnings()
+    reply = get_warnings(1)
     expect reply.json_at("warnings.0.shortage") == "2.138"
     expect reply.json_at("warnings.0.unavoidable_shortage") == "2.138"
     expect reply.json_at("warnings.0.retirements") == "[]"
@@ -131,16 +108,16 @@ test "the days before a delivery have only the other spares, and their shortage 
 }
 
 test "an order that runs out in the month of its mid-month delivery costs no phone until the next" {
-  with_hundred(100, () => {
+  with_hundred_phones(repairs: 100, () => {
     added(buy(1, 8, "2027-01-09"))
     ok(put_terms(1, deadline: "2027-01-20", delivery_on: "2027-02-15", pack_size: 1))
     ok(order_packs(1, 1))
-    reply = warnings()
+    reply = get_warnings(1)
     expect reply.json_at("warnings.0.unavoidable_shortage") == "4.974"
     expect reply.text_at("warnings.0.retirements.0.retire_on") == "2027-02-28"
 
     ok(order_packs(1, 0))
-    expect warnings().text_at("warnings.0.retirements.0.retire_on") == "2027-01-31"
+    expect get_warnings(1).text_at("warnings.0.retirements.0.retire_on") == "2027-01-31"
   })
 }
 
@@ -148,15 +125,15 @@ test "an order that runs out in the month of its mid-month delivery costs no pho
 
 test "one old phone doesn't make the others' rate look surer" {
   (since, chance) = each(("2026-07-01", 15.7), ("2022-07-01", 16.0))
-  with_part(() => {
+  with_one_part("2027-01-09", () => {
     ok(change_part(1, `{"history_from":"2026-07-01"}`))
     ok(assume(1, `{"max_risk_percent":5}`))
     add_phones(1, 199, since: "2026-07-01", until: "2030-12-31")
     add_phones(1, 1, since, until: "2030-12-31")
     add_repairs(1, 10, "2026-10-01")
     ok(put_terms(1, deadline: "2027-01-20", delivery_on: "2027-01-09", pack_size: 25))
-    expect recommended().int_at("safe_order.packs") == 5
-    expect is_too_few(risk(4), chance)
+    expect get_recommendation(1).int_at("safe_order.packs") == 5
+    expect is_too_few(get_risk(1, packs: 4), chance)
   })
 }
 
@@ -170,11 +147,11 @@ fn undecided(deadline: Str) -> Text {
 }
 
 test "a delivery date that has passed on an open order brings a caution, whatever the packs" {
-  with_hundred(50, () => {
+  with_hundred_phones(repairs: 50, () => {
     ok(assume(1, `{"shelf_life_months":12,"max_risk_percent":5}`))
     added(buy(1, 5, "2027-01-09"))
     ok(put_terms(1, deadline: "2027-01-20", delivery_on: "2026-02-01", pack_size: 5))
-    advice = recommended()
+    advice = get_recommendation(1)
     expect advice.json_at("packs") == "null" and advice.int_at("projection.packs") == 0
     expect advice.int_at("safe_order.packs") == 0
     for figures in ["projection", "risk", "safe_order.risk"] {
@@ -185,17 +162,17 @@ test "a delivery date that has passed on an open order brings a caution, whateve
       expect manager().get("/parts/1/{route}").json_at("cautions") == "[{overdue}]"
     }
 
-    expect warnings().json_at("cautions") == "[{overdue},{undecided("2027-01-20")}]"
+    expect get_warnings(1).json_at("cautions") == "[{overdue},{undecided("2027-01-20")}]"
     ok(order_packs(1, 0))
-    expect warnings().json_at("cautions") == "[{overdue}]"
+    expect get_warnings(1).json_at("cautions") == "[{overdue}]"
     ok(put_terms(1, deadline: "2027-01-09", delivery_on: "2026-02-01", pack_size: 5))
-    expect warnings().json_at("cautions") == "[{overdue}]"
+    expect get_warnings(1).json_at("cautions") == "[{overdue}]"
     ok(put_terms(1, deadline: "2027-01-08", delivery_on: "2026-02-01", pack_size: 5))
-    expect warnings().json_at("cautions") == "[]"
+    expect get_warnings(1).json_at("cautions") == "[]"
 
     ok(put_terms(1, deadline: "2027-01-20", delivery_on: "2027-02-01", pack_size: 5))
-    expect recommended().int_at("safe_order.packs") == 12
-    expect recommended().json_at("safe_order.risk.cautions") == "[]"
+    expect get_recommendation(1).int_at("safe_order.packs") == 12
+    expect get_recommendation(1).json_at("safe_order.risk.cautions") == "[]"
   })
 }
 
@@ -203,15 +180,15 @@ type Settling = buy_none | buy_some | miss_the_deadline
 
 test "the warnings aren't an all-clear on the last day to buy, until the order is settled" {
   settling = each(Settling.all)
-  with_hundred(50, () => {
+  with_hundred_phones(repairs: 50, () => {
     added(add_part(1, "screen"))
     ok(put_terms(1, deadline: "2027-01-09", delivery_on: "2027-02-01", pack_size: 10))
-    reply = warnings()
+    reply = get_warnings(1)
     expect reply.json_at("warnings") == "[]" and reply.json_at("at_risk") == "[]"
     expect reply.json_at("cautions") == "[{undecided("2027-01-09")}]"
     for route in ["projection", "risk"] {
       expect manager().get("/parts/1/{route}").json_at("cautions") == "[]"
-      expect recommended().json_at("{route}.cautions") == "[]"
+      expect get_recommendation(1).json_at("{route}.cautions") == "[]"
     }
 
     match settling {
@@ -221,6 +198,6 @@ test "the warnings aren't an all-clear on the last day to buy, until the order i
         ok(put_terms(1, deadline: "2027-01-08", delivery_on: "2027-02-01", pack_size: 10))
     }
 
-    expect warnings().json_at("cautions") == "[]"
+    expect get_warnings(1).json_at("cautions") == "[]"
   })
 }

@@ -1,4 +1,4 @@
-import ./samples { on, phones_until, steady_rates }
+import ./samples { Few, days_after, on, phones_until, steady_rates }
 
 fn forecast_of(
   retire_on: [Str],
@@ -61,26 +61,23 @@ test "an order counts from its delivery day or else next month, and ages from it
 
 type Days = Int where 0 <= it <= 120
 
-fn days_ahead(days: Int) -> Date {
-  on("2027-03-22").plus_days(days) else panic("it's a near date")
-}
-
 // Nothing expires, and each phone needs 10 thousandths a day, so this needs no months or rounding.
 test "an order serves every repair from its delivery day on, and none before" (
   last_days: List<Days>,
   delivery: Days,
-  on_hand: samples.Few,
-  packs: samples.Few,
+  on_hand: Few,
+  packs: Few,
 ) {
+  today = on("2027-03-22")
   phones = last_days.map(last => Phone {
     id: 0,
     in_service_on: on("2026-01-01"),
-    retire_on: days_ahead(last),
+    retire_on: days_after(today, last),
   })
 
   stock = [Spares { quantity: on_hand, use_by: none }]
-  ahead = Forecast(days_ahead(0), Assumptions {}, steady_rates(), phones, stock)
-  balances = projection.project(ahead.outlook(ahead.offer(1, days_ahead(delivery))), packs)
+  ahead = Forecast(today, Assumptions {}, steady_rates(), phones, stock)
+  balances = projection.project(ahead.outlook(ahead.offer(1, days_after(today, delivery))), packs)
 
   short_before = last_days.sum(last => 10 * min(last + 1, delivery)) - 1000 * on_hand
   short_in_all = last_days.sum(last => 10 * (last + 1)) - 1000 * (on_hand + packs)

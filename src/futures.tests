@@ -1,5 +1,5 @@
 import ./forecast { Assumptions, Phone }
-import ./samples { on, phones_until, steady_rates }
+import ./samples { days_after, on, phones_until, steady_rates }
 import ./wear { Rates }
 
 // A hundred phones have been watched for a year for each item, which is that year's repairs.
@@ -50,12 +50,12 @@ test "the failures to expect are the projection's demand, before that's rounded 
   today = on("2027-03-22")
   phones = careers.map(((age, life)) => Phone {
     id: 0,
-    in_service_on: today.plus_days(-age) else panic("it's a near date"),
-    retire_on: today.plus_days(life - age) else panic("it's a near date"),
+    in_service_on: days_after(today, -age),
+    retire_on: days_after(today, life - age),
   })
 
   ahead = Forecast(today, Assumptions { margin_percent }, rates_from([9, 70, 30]), phones, [])
-  offer = ahead.offer(1, today.plus_days(delivery / 4 - 30) else panic("it's a near date"))
+  offer = ahead.offer(1, days_after(today, delivery / 4 - 30))
   hazards = Prospect(ahead, offer).hazards
   var period = 0
   for number, month in ahead.outlook(offer).months {

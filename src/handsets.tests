@@ -2,7 +2,8 @@ import keys
 import server/scenarios { Reply }
 import ./requests { retire_on }
 import ./samples { on }
-import ./scene { added, bad_field, conflict, manager, new_account, test_keys, with_catalog }
+import ./scene { added, bad_field, conflict, manager, new_account, test_keys }
+import ./starts { with_catalog }
 
 with scenarios
 with Keys, keys.KeyChecks = test_keys()

@@ -4,7 +4,8 @@ import keys
 import tasks
 import server/scenarios
 import ./requests { fit, order_packs, take_delivery }
-import ./scene { manager, ok, test_keys, with_open_order }
+import ./scene { manager, ok, test_keys }
+import ./starts { with_open_order }
 
 with scenarios
 with Keys, keys.KeyChecks = test_keys()

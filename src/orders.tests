@@ -2,11 +2,13 @@ import json
 import keys
 import tasks
 import server/scenarios { Reply }
-import ./requests { add_handset, buy, fit, order_packs, put_terms, take_delivery }
+import ./requests {
+  add_handset, buy, fit, get_recommendation, order_packs, put_terms, take_delivery,
+}
 import ./scene {
   added, bad_field, conflict, database_refuses, let_days_pass, manager, new_account, ok, test_keys,
-  with_catalog, with_open_order,
 }
+import ./starts { with_catalog, with_open_order }
 
 with scenarios
 with Keys, keys.KeyChecks = test_keys()
@@ -73,7 +75,7 @@ test "a manager can undo a mistaken delivery, and the order is then as it was" {
     expect order.int_at("packs") == 2
       and order.json_at("lot_id") == "null"
       and order.body == awaited
-    expect manager().get("/parts/1/recommendation").int_at("packs") == 1
+    expect get_recommendation(1).int_at("packs") == 1
     expect conflict(undo()) == "not_delivered"
 
     ok(order_packs(1, 1))

@@ -1,27 +1,15 @@
 import json
 import keys
-import server/scenarios { Reply }
+import server/scenarios
 import ./requests {
-  add_handset, assume, buy, change_part, fit, order_packs, put_terms, retire_on, salvage_from,
-  take_delivery,
+  assume, buy, change_part, fit, get_recommendation, get_warnings, order_packs, put_terms,
+  retire_on, salvage_from, take_delivery,
 }
-import ./scene {
-  added, conflict, let_days_pass, manager, ok, test_keys, with_catalog, write_directly,
-}
+import ./scene { added, conflict, let_days_pass, manager, ok, test_keys, write_directly }
+import ./starts { with_catalog, with_two_phones }
 
 with scenarios
 with Keys, keys.KeyChecks = test_keys()
-
-// Two phones have each served 100 days, and needed 5 batteries. So each needs one every 20 days
-// until it retires, which is 3.1 in March, 3 in April, 1.55 in May and 1.5 in June, or 9.15 in all.
-fn with_fleet(scene: fn()) {
-  with_catalog(() => {
-    added(add_handset("A", since: "2026-11-22", until: "2027-04-30"))
-    added(add_handset("B", since: "2026-11-22", until: "2027-06-30"))
-    for repair in 0..10 { added(fit(1 + repair % 2, 2, none, "2027-01-{10 + repair}")) }
-    scene()
-  })
-}
 
 fn projected(column: Str, query: Str = "") -> List<F64> {
   reply = json.parse(manager().get("/parts/2/projection{query}").body)
@@ -31,7 +19,7 @@ fn projected(column: Str, query: Str = "") -> List<F64> {
 fn first_year() -> Text { manager().get("/parts/2/failure-rates").json_at("rates.0") }
 
 test "a failure rate counts the part's own repairs, over the days that have been recorded" {
-  with_fleet(() => {
+  with_two_phones(() => {
     added(fit(2, 1, none))
     expect first_year()
       == `{"age_years":0,"handset_days":200,"repairs":10,"repairs_per_handset_year":18.250000}`
@@ -44,7 +32,7 @@ test "a failure rate counts the part's own repairs, over the days that have been
 }
 
 test "the projection follows the plan, the salvage and the aging of the stock" {
-  with_fleet(() => {
+  with_two_phones(() => {
     ok(assume(2, `{"salvage_percent":50}`))
     added(buy(2, 100, "2026-01-01"))
     added(buy(2, 8, "2026-05-15"))
@@ -59,7 +47,7 @@ test "the projection follows the plan, the salvage and the aging of the stock" {
 }
 
 test "a retired phone's part counts once it's salvaged, and isn't expected again" {
-  with_fleet(() => {
+  with_two_phones(() => {
     ok(assume(2, `{"salvage_percent":100}`))
     added(retire_on(1, "2027-03-01"))
     expect projected("arrived") == [0, 0, 0, 0]
@@ -69,7 +57,7 @@ test "a retired phone's part counts once it's salvaged, and isn't expected again
 }
 
 test "an order counts until it's delivered, and then only what arrived does" {
-  with_fleet(() => {
+  with_two_phones(() => {
     expect conflict(manager().get("/parts/2/projection?packs=1")) == "no_offer"
     ok(put_terms(2, deadline: "2027-03-15", delivery_on: "2027-04-01", pack_size: 3))
     ok(order_packs(2, 2))
@@ -80,47 +68,47 @@ test "an order counts until it's delivered, and then only what arrived does" {
   })
 }
 
-fn recommended() -> Reply { manager().get("/parts/2/recommendation") }
-
 test "the recommendation avoids a shortage, and one pack fewer doesn't" {
-  with_fleet(() => {
+  with_two_phones(() => {
     added(buy(2, 6))
     ok(put_terms(2, deadline: "2027-03-15", delivery_on: "2027-04-01", pack_size: 3))
-    expect recommended().int_at("packs") == 2 and recommended().int_at("quantity") == 6
-    expect recommended().json_at("projection") == manager().get("/parts/2/projection?packs=2").body
+    expect get_recommendation(2).int_at("packs") == 2
+      and get_recommendation(2).int_at("quantity") == 6
+    expect get_recommendation(2).json_at("projection")
+      == manager().get("/parts/2/projection?packs=2").body
     expect projected("shortage", "?packs=2") == [0, 0, 0, 0]
     expect projected("shortage", "?packs=1") == [0, 0, 0, 0.15]
 
     ok(order_packs(2, 7))
-    expect recommended().int_at("packs") == 2
+    expect get_recommendation(2).int_at("packs") == 2
     ok(assume(2, `{"salvage_percent":15}`))
-    expect recommended().int_at("packs") == 1
+    expect get_recommendation(2).int_at("packs") == 1
     added(buy(2, 3))
-    expect recommended().int_at("packs") == 0
+    expect get_recommendation(2).int_at("packs") == 0
   })
 }
 
 test "nothing is recommended if the batteries would expire before the last phone retires" {
-  with_fleet(() => {
+  with_two_phones(() => {
     added(manager().post("/parts/2/lots", `{"quantity":4,"use_by":"2028-03-01"}`))
     ok(assume(2, `{"shelf_life_months":2}`))
     ok(put_terms(2, deadline: "2027-03-15", delivery_on: "2027-04-01", pack_size: 1))
-    reply = recommended()
+    reply = get_recommendation(2)
     expect reply.json_at("packs") == "null" and reply.text_at("first_shortage") == "2027-06"
     expect reply.int_at("projection.packs") == 5
   })
 }
 
 test "a recommendation needs some history and an offer that's still open" {
-  with_fleet(() => {
-    expect conflict(recommended()) == "no_offer"
+  with_two_phones(() => {
+    expect conflict(get_recommendation(2)) == "no_offer"
     for part_id in [1, 2] {
       ok(put_terms(part_id, deadline: "2027-03-15", delivery_on: "2027-04-01", pack_size: 3))
     }
 
-    expect conflict(manager().get("/parts/1/recommendation")) == "no_history"
+    expect conflict(get_recommendation(1)) == "no_history"
     let_days_pass(15)
-    expect conflict(recommended()) == "too_late"
+    expect conflict(get_recommendation(2)) == "too_late"
   })
 }
 
@@ -139,26 +127,24 @@ test "a few quiet days after a fleet's birthday don't cancel its last order" {
     ok(assume(2, `{"shelf_life_months":36}`))
     added(buy(2, 10))
     ok(put_terms(2, deadline: "2027-03-15", delivery_on: "2027-04-01", pack_size: 10))
-    expect recommended().int_at("packs") == 11
+    expect get_recommendation(2).int_at("packs") == 11
 
     let_days_pass(11)
-    expect recommended().int_at("packs") >= 8
+    expect get_recommendation(2).int_at("packs") >= 8
     ok(order_packs(2, 1))
-    expect warnings().int_at("warnings.size") == 1
+    expect get_warnings(1).int_at("warnings.size") == 1
   })
 }
 
-fn warnings() -> Reply { manager().get("/models/1/warnings") }
-
 test "losing spares brings a warning, and following its advice ends it" {
-  with_fleet(() => {
+  with_two_phones(() => {
     ok(put_terms(2, deadline: "2027-03-15", delivery_on: "2027-04-01", pack_size: 5))
     ok(order_packs(2, 2))
     added(take_delivery(2, 10))
-    expect warnings().int_at("warnings.size") == 0
+    expect get_warnings(1).int_at("warnings.size") == 0
 
     _ = manager().post("/lots/1/write-offs", `{"quantity":2}`)
-    reply = warnings()
+    reply = get_warnings(1)
     retirements = reply.json_at("warnings.0.retirements")
     expect reply.text_at("warnings.0.first_shortage") == "2027-06"
     expect reply.json_at("warnings.0.shortage") == "1.150"
@@ -167,24 +153,24 @@ test "losing spares brings a warning, and following its advice ends it" {
 
     expect manager().patch("/retirement-plan", `{"retirements":` + retirements + "}").status()
       == 204
-    expect warnings().int_at("warnings.size") == 0
+    expect get_warnings(1).int_at("warnings.size") == 0
   })
 }
 
 test "a deadline that passes with no order brings a warning" {
-  with_fleet(() => {
+  with_two_phones(() => {
     ok(put_terms(2, deadline: "2027-03-15", delivery_on: "2027-04-01", pack_size: 5))
-    expect warnings().int_at("warnings.size") == 0
+    expect get_warnings(1).int_at("warnings.size") == 0
     let_days_pass(15)
-    expect warnings().int_at("warnings.0.retirements.size") == 2
+    expect get_warnings(1).int_at("warnings.0.retirements.size") == 2
   })
 }
 
 test "a gap before the delivery is warned of, but costs no phones" {
-  with_fleet(() => {
+  with_two_phones(() => {
     ok(put_terms(2, deadline: "2027-03-15", delivery_on: "2027-05-01", pack_size: 5))
     ok(order_packs(2, 1))
-    reply = warnings()
+    reply = get_warnings(1)
     expect reply.json_at("warnings.0.unavoidable_shortage") == "6.100"
     expect reply.json_at("warnings.0.can_still_order") == "true"
     expect reply.int_at("warnings.0.retirements.size") == 0

@@ -4,10 +4,10 @@ import server/scenarios
 import ./requests {
   add_handset, assume, buy, fit, repair_body, retire_on, salvage_from, state_use_by,
 }
-import ./samples { on }
 import ./scene {
-  added, bad_field, conflict, database_refuses, manager, ok, test_keys, with_catalog,
+  added, bad_field, conflict, database_refuses, manager, ok, refuses_fitting, test_keys,
 }
+import ./starts { with_catalog }
 
 with scenarios
 with Keys, keys.KeyChecks = test_keys()
@@ -83,13 +83,6 @@ test "the database refuses stock that doesn't add up" {
     added(fit(1, 2, 1, "2026-06-01"))
     expect database_refuses("delete from repair")
   })
-}
-
-fn refuses_fitting(lot_id: Int, day: Str) -> Bool {
-  database_refuses("""
-    with taken as (update lot set remaining = remaining - 1 where id = {lot_id})
-    insert into repair (handset_id, part_id, lot_id, fitted_on) values (1, 2, {lot_id}, {on(day)})
-    """)
 }
 
 test "the database refuses an expired spare by itself, whether its date is stated or assumed" {

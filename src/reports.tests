@@ -4,9 +4,10 @@ import random
 import server/scenarios
 import ./companies { enter_company }
 import ./plain_plan { Company, Line, Need, Part }
-import ./requests { buy }
-import ./samples { next_day }
-import ./scene { added, conflict, manager, test_keys, with_catalog }
+import ./requests { buy, get_recommendation, get_risk, get_warnings }
+import ./samples { days_after, next_day }
+import ./scene { added, conflict, manager, test_keys }
+import ./starts { with_catalog }
 
 with scenarios
 with Keys, keys.KeyChecks = test_keys()
@@ -72,7 +73,7 @@ fn first_short_month(lines: [Line]) -> Text? {
 }
 
 fn check_recommendation(company: Company, part: Part, needs: [Need]) {
-  sent = manager().get("/parts/{part.id}/recommendation")
+  sent = get_recommendation(part.id)
   if refusal(company, part) is some(code) {
     expect conflict(sent) == code
     return
@@ -159,7 +160,7 @@ fn check_retirements(company: Company, part: Part, retirements: [Retirement], un
 
 // Returns the retirements that each of the model's warnings asks for.
 fn check_warnings(company: Company, model_id: Int) -> List<List<Retirement>> {
-  reply = json.parse(manager().get("/models/{model_id}/warnings").body)
+  reply = json.parse(get_warnings(model_id).body)
   expect cautions_in(reply.root()) == company.cautions_with_warnings(model_id)
 
   listed = json.parse(manager().get("/handsets?overdue=true&model_id={model_id}&limit=200").body)
@@ -206,8 +207,7 @@ test "following one part's warning after another ends every shortage that can be
 // ## Chances
 
 fn risk_of(part: Part, packs: Int? = none) -> Risk {
-  query = packs.map(count => "?packs={count}") else ""
-  json.decode<Risk>(manager().get("/parts/{part.id}/risk{query}").body)
+  json.decode<Risk>(get_risk(part.id, packs).body)
 }
 
 const plain_futures = 3000
@@ -227,7 +227,7 @@ test "the chances are the plain model's" (seed: u32) {
     var rng = random.stream(seed, 1)
     for part in company.parts {
       if not part.has_history() {
-        expect conflict(manager().get("/parts/{part.id}/risk")) == "no_history"
+        expect conflict(get_risk(part.id)) == "no_history"
         continue
       }
 
@@ -256,7 +256,7 @@ fn is_no_higher(risk: Risk, other: Risk) -> Bool {
 }
 
 fn check_safe_order(part: Part) {
-  advice = json.decode<Recommendation>(manager().get("/parts/{part.id}/recommendation").body)
+  advice = json.decode<Recommendation>(get_recommendation(part.id).body)
   expect advice.risk == risk_of(part, advice.projection.packs)
   expect (advice.safe_order is none) == (part.max_risk_percent is none)
 
@@ -292,7 +292,7 @@ test "safe orders and alerts go by what the risk route shows" (seed: u32) {
     }
 
     for model_id in [1, 2] {
-      reply = json.decode<Warnings>(manager().get("/models/{model_id}/warnings").body)
+      reply = json.decode<Warnings>(get_warnings(model_id).body)
       parts = company.parts.filter(part => part.model_id == model_id)
       expect reply.at_risk.map(entry => (entry.part_id, entry.run_out_percent, entry.from))
         == parts.filter_map(part => company.alert_for(part))
@@ -304,7 +304,7 @@ test "expired spares change no chance" (seed: u32, days_ago: u8) {
   set_time_limit(120s)
   with_catalog(() => {
     company = enter_company(seed)
-    use_by = company.today.plus_days(-1 - Int(days_ago)) else panic("it's a near date")
+    use_by = days_after(company.today, -1 - Int(days_ago))
     for part in company.parts.filter(part => part.has_history()) {
       before = risk_of(part)
       added(buy(part.id, 50, "2025-01-01", use_by: "{use_by}"))

@@ -91,6 +91,13 @@ pub fn take_delivery(part_id: Int, quantity: Int) -> Reply {
 
 // ## Advice
 
-pub fn risk(packs: Int, part_id: Int = 1) -> Reply {
-  manager().get("/parts/{part_id}/risk?packs={packs}")
+// With no `packs`, it's for those that are on order.
+pub fn get_risk(part_id: Int, packs: Int? = none) -> Reply {
+  manager().get("/parts/{part_id}/risk{packs.map(count => "?packs={count}") else ""}")
 }
+
+pub fn get_recommendation(part_id: Int) -> Reply {
+  manager().get("/parts/{part_id}/recommendation")
+}
+
+pub fn get_warnings(model_id: Int) -> Reply { manager().get("/models/{model_id}/warnings") }

@@ -4,30 +4,26 @@ import keys
 import tasks
 import server/scenarios { Reply, TestClient }
 import ./requests {
-  add_handset, add_part, assume, correct_retirement, fit, order_packs, put_terms, retire_on,
-  salvage_from, set_limit, state_use_by,
+  add_handset, add_part, assume, correct_retirement, fit, get_warnings, order_packs, put_terms,
+  retire_on, salvage_from, set_limit, state_use_by,
 }
-import ./samples { on }
-import ./scene {
-  add_phones, added, bad_field, conflict, database_refuses, manager, new_account, ok, set_today,
-  test_keys, with_server,
-}
+import ./scene { added, bad_field, conflict, database_refuses, manager, new_account, ok, test_keys }
+import ./starts { add_phones, with_one_part }
 
 with scenarios
 with Keys, keys.KeyChecks = test_keys()
 
 const today: Str = "2027-01-08"
 
+// Its salvage keeps for six months, like part 1's.
 fn add_part_with_salvage_life(model_id: Int, name: Str) {
   ok(assume(add_part(model_id, name).int_at("id"), `{"salvage_life_months":6}`))
 }
 
 // Model 1 has part 1, whose salvage keeps for six months. The scene is given a technician.
-fn with_part(scene: fn(TestClient)) {
-  with_server(() => {
-    set_today(on(today))
-    added(manager().post("/models", `{"name":"Finch"}`))
-    add_part_with_salvage_life(1, "battery")
+fn with_technician(scene: fn(TestClient)) {
+  with_one_part(today, () => {
+    ok(assume(1, `{"salvage_life_months":6}`))
     scene(new_account("ann"))
   })
 }
@@ -36,7 +32,7 @@ fn retire_with_no_day(id: Int) { added(manager().post("/handsets/{id}/retirement
 
 // Phone 1 was recorded as retired today, and lot 1 came from it.
 fn with_stripped_phone(scene: fn(TestClient)) {
-  with_part(ann => {
+  with_technician(ann => {
     added(add_handset("A", since: "2026-01-09", until: "2028-01-07"))
     retire_with_no_day(1)
     expect salvage_from(1, 1, today).text_at("use_by") == "2027-07-08"
@@ -46,7 +42,7 @@ fn with_stripped_phone(scene: fn(TestClient)) {
 
 // Phone 1 was repaired on 2026-06-01, and retired on 2026-06-30.
 fn with_repaired_phone(scene: fn(TestClient)) {
-  with_part(ann => {
+  with_technician(ann => {
     added(add_handset("A", since: "2026-01-09", until: "2028-01-07"))
     added(fit(1, 1, none, "2026-06-01"))
     added(retire_on(1, "2026-06-30"))
@@ -151,7 +147,7 @@ fn failure_rate() -> Text {
 fn warning_and_alert(model_id: Int) -> List<Text> {
   expect set_limit(model_id, "5").status() == 200
   ok(order_packs(model_id, 2))
-  reply = manager().get("/models/{model_id}/warnings")
+  reply = get_warnings(model_id)
   expect reply.int_at("warnings.size") == 1 and reply.int_at("at_risk.size") == 1
   figures = [
     "warnings.0.first_shortage", "warnings.0.shortage", "warnings.0.unavoidable_shortage",
@@ -163,7 +159,7 @@ fn warning_and_alert(model_id: Int) -> List<Text> {
 }
 
 test "once ten phones are corrected, the advice is as if their days had been right at first" {
-  with_part(ann => {
+  with_technician(ann => {
     donors = add_fleet(1, id => retire_with_no_day(id))
     expect handset_days() == 40150 and failure_rate() == "0.163637"
     expect ann.get("/parts/1/recommendation").int_at("packs") == 2
@@ -212,7 +208,7 @@ test "a corrected day has to be one on which the phone could have retired" {
 }
 
 test "only a retirement that's on record can be corrected, and only with an account" {
-  with_part(ann => {
+  with_technician(ann => {
     added(add_handset("A"))
     retire_with_no_day(1)
     expect manager().delete("/handsets/1/retirement").status() == 204

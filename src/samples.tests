@@ -58,7 +58,11 @@ pub fn spare_by_spare(outlook: Outlook, packs: Int) -> List<Balance> {
 
 pub fn on(date: Str) -> Date { Date.parse(date) else panic("the test's date is valid") }
 
-pub fn next_day(day: Date) -> Date { day.plus_days(1) else panic("the test's date is near") }
+pub fn days_after(day: Date, days: Int) -> Date {
+  day.plus_days(days) else panic("the test's date is near")
+}
+
+pub fn next_day(day: Date) -> Date { days_after(day, 1) }
 
 // Turns the calendar's pages, and goes back to the last day that the month has.
 pub fn months_after(day: Date, months: Int) -> Date {

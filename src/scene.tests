@@ -1,5 +1,6 @@
 // Helpers for tests that run the real server beside an empty database, on a simulated network and
-// clock. The clock starts on 2027-03-01.
+// clock. The clock starts on 2027-03-01. starts.tests has the records that tests start from, and
+// requests.tests has what they send.
 import json
 import keys { FakeKeys }
 import sql
@@ -10,7 +11,6 @@ import server/test_db
 import ./access { Role }
 import ./database
 import ./main
-import ./requests { add_handset, fit, put_terms }
 import ./samples { on }
 
 const admin_token: Str = "the admin's token for tests"
@@ -48,19 +48,6 @@ pub fn bad_field(reply: Reply) -> Text {
   reply.text_at("field")
 }
 
-// Model 1 has a screen, which is part 1, and a battery, which is part 2. Model 2 has part 3.
-pub fn with_catalog(scene: fn()) {
-  with_server(() => {
-    added(manager().post("/models", `{"name":"Finch"}`))
-    added(manager().post("/models/1/parts", `{"name":"screen"}`))
-    lives = `{"shelf_life_months":12,"salvage_life_months":3}`
-    added(manager().post("/models/1/parts", `{"name":"battery","assumptions":` + lives + "}"))
-    added(manager().post("/models", `{"name":"Heron"}`))
-    added(manager().post("/models/2/parts", `{"name":"screen"}`))
-    scene()
-  })
-}
-
 // Whether the database itself refuses a write that goes around the routes.
 pub fn database_refuses(write: sql.Statement) -> Bool {
   with db.Pool = db.new_pool(), db.Db = test_db.of_scene() {
@@ -70,7 +57,15 @@ pub fn database_refuses(write: sql.Statement) -> Bool {
   false
 }
 
-// For more rows than are worth a request each.
+// Whether it refuses a repair of handset 1 on that day, with a spare from the lot.
+pub fn refuses_fitting(lot_id: Int, day: Str) -> Bool {
+  database_refuses("""
+    with taken as (update lot set remaining = remaining - 1 where id = {lot_id})
+    insert into repair (handset_id, part_id, lot_id, fitted_on)
+    values (1, (select part_id from lot where id = {lot_id}), {lot_id}, {on(day)})
+    """)
+}
+
 pub fn write_directly(write: sql.Statement) { expect not database_refuses(write) }
 
 // Time passes quickest while the server is off.
@@ -85,39 +80,7 @@ pub fn set_today(day: Date) {
   scenarios.move_clock(scenarios.day * time.days_between(Date.of(2027, 3, 1) else never, day))
 }
 
-// Model 1 has just a battery, and one handset, which needs four of them a year until December. The
-// last order is open, for delivery today in packs of 5. The scene is given today's date.
-pub fn with_open_order(scene: fn(Str)) {
-  today = each("2027-01-08", "2027-03-01")
-  with_server(() => {
-    set_today(on(today))
-    added(manager().post("/models", `{"name":"Finch 4"}`))
-    added(manager().post("/models/1/parts", `{"name":"battery"}`))
-    added(add_handset("A", since: "2026-01-09", until: "2027-12-31"))
-    for month in ["03", "06", "09", "12"] { added(fit(1, 1, none, "2026-{month}-01")) }
-    ok(put_terms(1, deadline: "2027-03-01", delivery_on: today, pack_size: 5))
-    scene(today)
-  })
-}
-
-// ## Whole fleets, and their chances
-
-pub fn add_phones(model_id: Int, count: Int, since: Str = "2026-01-09", until: Str = "2028-01-07") {
-  write_directly("""
-    insert into handset (model_id, serial, in_service_on, planned_retirement)
-    select {model_id}, 'S' || (n + (select count(*) from handset)), {on(since)}, {on(until)}
-    from generate_series(1, {count}::int) n
-    """)
-}
-
-// They're all of the first phone of the part's model.
-pub fn add_repairs(part_id: Int, count: Int, day: Str = "2026-06-01") {
-  write_directly("""
-    insert into repair (handset_id, part_id, fitted_on)
-    select (select min(id) from handset where model_id = part.model_id), part.id, {on(day)}
-    from part, generate_series(1, {count}::int) where part.id = {part_id}
-    """)
-}
+// ## Chances
 
 // Whether that field has one decimal place, and is as near the true chance as it has to be.
 pub fn shows(reply: Reply, field: Str, true_chance: F64) -> Bool {

@@ -9,11 +9,11 @@ import server/test_db
 import ./database
 import ./main
 import ./requests {
-  add_handset, assume, buy, fit, order_packs, put_terms, retire_on, salvage_from, state_use_by,
+  add_handset, assume, buy, fit, get_recommendation, get_warnings, order_packs, put_terms,
+  retire_on, salvage_from, state_use_by,
 }
-import ./scene {
-  added, conflict, manager, new_account, ok, test_keys, with_catalog, with_open_order,
-}
+import ./scene { added, conflict, manager, new_account, ok, test_keys }
+import ./starts { with_catalog, with_open_order }
 
 with scenarios
 with Keys, keys.KeyChecks = test_keys()
@@ -49,7 +49,7 @@ test "dead batteries don't count, whenever their shelf life was entered" {
     set_shelf_life(18)
     ok(put_terms(1, deadline: "2027-03-01", delivery_on: "2027-03-01", pack_size: 5))
 
-    expect manager().get("/parts/1/recommendation").int_at("packs") == 1
+    expect get_recommendation(1).int_at("packs") == 1
     expect use_by_dates() == ["2025-10-13"]
     expect manager().get("/parts/1/lots?usable=true").int_at("items.size") == 0
     expect conflict(fit(1, 1, 1)) == "expired"
@@ -90,7 +90,7 @@ test "only a manager can give a lot a later date, whether the one it has is stat
     added(buy(1, 50, "2024-04-13", use_by: "2025-10-13"))
     for day in ["2199-01-01", "2025-10-14"] { expect state_use_by(1, day, ann).status() == 403 }
     expect use_by_dates() == ["2025-10-13"]
-    expect manager().get("/parts/1/recommendation").int_at("packs") == 1
+    expect get_recommendation(1).int_at("packs") == 1
     for day in ["2025-10-13", "2025-09-01"] { ok(state_use_by(1, day, ann)) }
     ok(state_use_by(1, "2028-01-01"))
 
@@ -170,11 +170,11 @@ test "a shelf life that's entered after the last order's delivery brings a warni
     ok(order_packs(1, 2, ordered_on: "2026-12-01"))
     arrived = `{"quantity":10,"received_on":"2026-12-31"}`
     added(manager().post("/parts/1/last-order/delivery", arrived))
-    expect manager().get("/models/1/warnings").int_at("warnings.size") == 0
+    expect get_warnings(1).int_at("warnings.size") == 0
 
     set_shelf_life(6)
     expect use_by_dates() == ["2027-06-30"]
-    reply = manager().get("/models/1/warnings")
+    reply = get_warnings(1)
     expect reply.text_at("warnings.0.first_shortage") == "2027-07"
     expect reply.json_at("warnings.0.retirements")
       == `[{"handset_id":1,"retire_on":"2027-06-30","instead_of":"2027-12-31"}]`

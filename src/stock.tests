@@ -2,9 +2,8 @@ import keys
 import tasks
 import server/scenarios
 import ./requests { add_handset, buy, retire_on, salvage_from, state_use_by }
-import ./scene {
-  added, bad_field, conflict, database_refuses, manager, ok, test_keys, with_catalog,
-}
+import ./scene { added, bad_field, conflict, database_refuses, manager, ok, test_keys }
+import ./starts { with_catalog }
 
 with scenarios
 with Keys, keys.KeyChecks = test_keys()

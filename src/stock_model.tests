@@ -6,11 +6,12 @@ import time { Date }
 import server/scenarios { TestClient }
 import ./access { Role }
 import ./requests {
-  add_handset, assume, change_part, correct_retirement, fit, order_packs, put_terms, retire_on,
-  salvage_from, state_use_by, take_delivery,
+  add_handset, assume, change_part, correct_retirement, fit, get_recommendation, get_warnings,
+  order_packs, put_terms, retire_on, salvage_from, state_use_by, take_delivery,
 }
 import ./samples { next_day, on }
-import ./scene { added, conflict, manager, new_account, ok, test_keys, with_catalog }
+import ./scene { added, conflict, manager, new_account, ok, test_keys }
+import ./starts { with_catalog }
 
 with scenarios
 with Keys, keys.KeyChecks = test_keys()
@@ -269,12 +270,12 @@ fn Model.add_twin(self) -> Int {
 
 // The part's projection, its recommendation or the reason for none, and any warning.
 fn advice(part_id: Int) -> List<Text> {
-  reply = manager().get("/parts/{part_id}/recommendation")
+  reply = get_recommendation(part_id)
   var said: List<Text> = [
     manager().get("/parts/{part_id}/projection").json_at("months"),
     if reply.status() == 200 { reply.body } else { conflict(reply) },
   ]
-  warnings = json.parse(manager().get("/models/1/warnings").body)
+  warnings = json.parse(get_warnings(1).body)
   for warning in warnings.at("warnings").items() {
     if warning.at("part_id").int() != part_id { continue }
     for field in ["first_shortage", "shortage", "retirements"] {

@@ -7,9 +7,8 @@ import server/scenarios
 import ./forecast { Assumptions, Life }
 import ./requests { add_handset, assume, order_packs, put_terms, take_delivery }
 import ./samples { months_after, next_day, on }
-import ./scene {
-  added, database_refuses, manager, ok, set_today, test_keys, with_catalog, write_directly,
-}
+import ./scene { added, manager, ok, refuses_fitting, set_today, test_keys, write_directly }
+import ./starts { with_catalog }
 
 with scenarios
 with Keys, keys.KeyChecks = test_keys()
@@ -48,13 +47,6 @@ fn listed_dates() -> List<Date> {
   lots.at("items").items().map(lot => on(lot.at("use_by").text()))
 }
 
-fn refuses_fitting(lot_id: Int, day: Date) -> Bool {
-  database_refuses("""
-    with taken as (update lot set remaining = 0 where id = {lot_id})
-    insert into repair (handset_id, part_id, lot_id, fitted_on) values (1, 1, {lot_id}, {day})
-    """)
-}
-
 test "the forecast, the list of lots and the database give a spare the same last day" {
   // 912 months lead from a leap year to 2100, which isn't one.
   (source, life) = (each(Source.all), each(1, 6, 912))
@@ -72,7 +64,8 @@ test "the forecast, the list of lots and the database give a spare the same last
 
     expect listed_dates() == last_days
     for at, last_day in last_days {
-      expect refuses_fitting(at + 1, next_day(last_day)) and not refuses_fitting(at + 1, last_day)
+      expect refuses_fitting(at + 1, "{next_day(last_day)}")
+      expect not refuses_fitting(at + 1, "{last_day}")
     }
   })
 }

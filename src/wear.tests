@@ -1,7 +1,6 @@
 import random
-import time
 import ./plain_plan { Company, Part, Phone, Repair }
-import ./samples { on }
+import ./samples { days_after, on }
 
 fn watched(handsets: Size, first: Size, end: Size) -> List<Ages> {
   List.filled(handsets, Ages { first, end })
@@ -71,19 +70,16 @@ test "matches counting a day at a time" (
   expect rates.sum_over(Ages { first, end }) == total
 }
 
-fn days_ago(days: Int) -> Date {
-  on("2027-01-09").plus_days(-days) else panic("it's a near date")
-}
-
 // The made-up companies are too small for 180 days a handset to come to 30 handset-years.
 test "the rates of large batches are the plain model's" (seed: u32) {
   var rng = random.new(seed), fleet = List<Ages>(), repair_ages = List<Size>()
+  today = on("2027-01-09")
   recorded_days = 1 + rng.below(500)
-  var company = Company { today: days_ago(0), phones: [] }
+  var company = Company { today, phones: [] }
   var part = Part {
     id: 1,
     model_id: 1,
-    history_from: days_ago(recorded_days - 1),
+    history_from: days_after(today, 1 - recorded_days),
     shelf_life: none,
     salvage_life: none,
     salvage_percent: 0,
@@ -99,8 +95,8 @@ test "the rates of large batches are the plain model's" (seed: u32) {
       phone = Phone {
         id,
         model_id: 1,
-        since: days_ago(age),
-        planned: days_ago(0),
+        since: days_after(today, -age),
+        planned: today,
         retired_on: none,
       }
 
@@ -108,7 +104,7 @@ test "the rates of large batches are the plain model's" (seed: u32) {
       fleet.push(ages)
       if rng.below(100) < percent_repaired {
         repair_ages.push(ages.first)
-        part.repairs.push(Repair { phone, day: days_ago(age - ages.first) })
+        part.repairs.push(Repair { phone, day: days_after(today, ages.first - age) })
       }
     }
   }
