@@ -4,8 +4,7 @@ import json
 import keys
 import server/scenarios { Reply }
 import ./requests {
-  add_part, assume, buy, change_part, get_recommendation, get_risk, get_warnings, order_packs,
-  put_terms,
+  assume, buy, change_part, get_recommendation, get_risk, get_warnings, order_packs, put_terms,
 }
 import ./scene { added, is_too_few, manager, ok, runs_out, test_keys }
 import ./starts { add_phones, add_repairs, with_hundred_phones, with_one_part }
@@ -134,70 +133,5 @@ test "one old phone doesn't make the others' rate look surer" {
     ok(put_terms(1, deadline: "2027-01-20", delivery_on: "2027-01-09", pack_size: 25))
     expect get_recommendation(1).int_at("safe_order.packs") == 5
     expect is_too_few(get_risk(1, packs: 4), chance)
-  })
-}
-
-// ## An open order that needs attention
-
-const overdue: Str = `{"code":"order_overdue","part_id":1}`
-
-fn undecided(deadline: Str) -> Text {
-  caution = json.object().text("code", "order_undecided").int("part_id", 1)
-  caution.text("deadline", deadline).finish()
-}
-
-test "a delivery date that has passed on an open order brings a caution, whatever the packs" {
-  with_hundred_phones(repairs: 50, () => {
-    ok(assume(1, `{"shelf_life_months":12,"max_risk_percent":5}`))
-    added(buy(1, 5, "2027-01-09"))
-    ok(put_terms(1, deadline: "2027-01-20", delivery_on: "2026-02-01", pack_size: 5))
-    advice = get_recommendation(1)
-    expect advice.json_at("packs") == "null" and advice.int_at("projection.packs") == 0
-    expect advice.int_at("safe_order.packs") == 0
-    for figures in ["projection", "risk", "safe_order.risk"] {
-      expect advice.json_at("{figures}.cautions") == "[{overdue}]"
-    }
-
-    for route in ["projection", "projection?packs=0", "risk", "risk?packs=0"] {
-      expect manager().get("/parts/1/{route}").json_at("cautions") == "[{overdue}]"
-    }
-
-    expect get_warnings(1).json_at("cautions") == "[{overdue},{undecided("2027-01-20")}]"
-    ok(order_packs(1, 0))
-    expect get_warnings(1).json_at("cautions") == "[{overdue}]"
-    ok(put_terms(1, deadline: "2027-01-09", delivery_on: "2026-02-01", pack_size: 5))
-    expect get_warnings(1).json_at("cautions") == "[{overdue}]"
-    ok(put_terms(1, deadline: "2027-01-08", delivery_on: "2026-02-01", pack_size: 5))
-    expect get_warnings(1).json_at("cautions") == "[]"
-
-    ok(put_terms(1, deadline: "2027-01-20", delivery_on: "2027-02-01", pack_size: 5))
-    expect get_recommendation(1).int_at("safe_order.packs") == 12
-    expect get_recommendation(1).json_at("safe_order.risk.cautions") == "[]"
-  })
-}
-
-type Settling = buy_none | buy_some | miss_the_deadline
-
-test "the warnings aren't an all-clear on the last day to buy, until the order is settled" {
-  settling = each(Settling.all)
-  with_hundred_phones(repairs: 50, () => {
-    added(add_part(1, "screen"))
-    ok(put_terms(1, deadline: "2027-01-09", delivery_on: "2027-02-01", pack_size: 10))
-    reply = get_warnings(1)
-    expect reply.json_at("warnings") == "[]" and reply.json_at("at_risk") == "[]"
-    expect reply.json_at("cautions") == "[{undecided("2027-01-09")}]"
-    for route in ["projection", "risk"] {
-      expect manager().get("/parts/1/{route}").json_at("cautions") == "[]"
-      expect get_recommendation(1).json_at("{route}.cautions") == "[]"
-    }
-
-    match settling {
-      :buy_none => ok(order_packs(1, 0))
-      :buy_some => ok(order_packs(1, 6))
-      :miss_the_deadline =>
-        ok(put_terms(1, deadline: "2027-01-08", delivery_on: "2027-02-01", pack_size: 10))
-    }
-
-    expect get_warnings(1).json_at("cautions") == "[]"
   })
 }

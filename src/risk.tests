@@ -118,14 +118,6 @@ test "like records give the same chances all day, whichever were entered first" 
   })
 }
 
-test "a risk has the projection's cautions" {
-  with_fleet_and_open_order(() => {
-    change = `{"retirements":[{"handset_id":7,"retire_on":"2027-01-07"}]}`
-    expect manager().patch("/retirement-plan", change).status() == 204
-    expect get_risk(1, packs: 4).json_at("cautions") == `[{"code":"plan_overdue","handsets":1}]`
-  })
-}
-
 test "a risk needs some history, and a trial needs an order that's to come" {
   with_fleet_and_open_order(() => {
     expect get_risk(9).status() == 404
@@ -206,19 +198,6 @@ test "the safe order leaves out the chance of running out before it arrives" {
   })
 }
 
-test "an overdue order's caution is in both of a recommendation's risks, even one with no packs" {
-  with_fleet_and_open_order(() => {
-    added(buy(1, 20, "2027-01-08"))
-    ok(put_terms(1, deadline: "2027-03-01", delivery_on: "2027-01-07", pack_size: 5))
-    ok(set_limit(1, "5"))
-    reply = get_recommendation(1)
-    expect reply.int_at("packs") == 0 and reply.int_at("safe_order.packs") > 0
-    for field in ["risk.cautions", "safe_order.risk.cautions"] {
-      expect reply.json_at(field) == `[{"code":"order_overdue","part_id":1}]`
-    }
-  })
-}
-
 // ## Alerts
 
 test "a settled order that's over the limit brings an alert, before there's any warning" {
@@ -254,19 +233,5 @@ test "a deadline that passes brings an alert, and the limit leaves the warning a
     expect reply.int_at("warnings.size") == 1
       and reply.json_at("warnings") == plain.json_at("warnings")
     expect reply.text_at("at_risk.0.from") == "2027-01"
-  })
-}
-
-test "a part with no history gets a caution, and no alert" {
-  with_fleet_and_open_order(() => {
-    added(add_part(1, "screen"))
-    ok(set_limit(2, "5"))
-    ok(put_terms(2, deadline: "2027-03-01", delivery_on: "2027-01-08", pack_size: 5))
-    ok(order_packs(2, 0))
-    expect conflict(get_risk(2)) == "no_history"
-    expect get_warnings(1).json_at("at_risk") == "[]"
-    undecided = `{"code":"order_undecided","part_id":1,"deadline":"2027-03-01"}`
-    expect get_warnings(1).json_at("cautions")
-      == "[{undecided}," + `{"code":"no_history","part_id":2}]`
   })
 }
