@@ -21,6 +21,18 @@ test "only managers hand out tokens, and a new token ends the last one" {
   })
 }
 
+test "issuing a token again with the same idempotency key makes a new one, and ends the first" {
+  with_server(() => {
+    _ = new_account("ann")
+    repeater = manager().with_header("idempotency-key", "k")
+    first = repeater.post("/accounts/2/token", "").text_at("token")
+    second = repeater.post("/accounts/2/token", "").text_at("token")
+    expect first != second
+    expect with_token("ann", first).get("/models").status() == 401
+    expect with_token("ann", second).get("/models").status() == 200
+  })
+}
+
 test "a manager can find someone who has left, and shut them out" {
   with_server(() => {
     ann = new_account("ann")

@@ -3,10 +3,12 @@ import keys
 import server/scenarios
 import ./requests {
   assume, buy, change_part, fit, get_recommendation, get_warnings, order_packs, put_terms,
-  retire_on, salvage_from, take_delivery,
+  retire_on, salvage_from, state_use_by, take_delivery,
 }
 import ./scene { added, conflict, let_days_pass, manager, ok, test_keys, write_directly }
-import ./starts { with_catalog, with_two_phones }
+import ./starts {
+  add_phones, add_repairs, with_catalog, with_hundred_phones, with_one_part, with_two_phones,
+}
 
 with scenarios
 with Keys, keys.KeyChecks = test_keys()
@@ -174,5 +176,62 @@ test "a gap before the delivery is warned of, but costs no phones" {
     expect reply.json_at("warnings.0.unavoidable_shortage") == "6.100"
     expect reply.json_at("warnings.0.can_still_order") == "true"
     expect reply.int_at("warnings.0.retirements.size") == 0
+  })
+}
+
+// ## Shipments and dates that mislead, as README.md says
+
+test "a part shipment that's recorded as the delivery drops the rest of the order" {
+  with_hundred_phones(repairs: 50, () => {
+    added(buy(1, 5, "2027-01-09"))
+    ok(put_terms(1, deadline: "2027-01-20", delivery_on: "2027-02-01", pack_size: 10))
+    ok(order_packs(1, 6))
+    expect get_warnings(1).json_at("warnings") == "[]"
+
+    added(take_delivery(1, 10))
+    reply = get_warnings(1)
+    expect reply.text_at("warnings.0.first_shortage") == "2027-04"
+    expect reply.json_at("warnings.0.shortage") == "33.909"
+
+    added(buy(1, 50, "2027-01-09"))
+    expect get_warnings(1).json_at("warnings") == "[]"
+  })
+}
+
+test "a shipment that's recorded as a lot counts twice" {
+  with_hundred_phones(repairs: 50, () => {
+    added(buy(1, 5, "2027-01-09"))
+    ok(put_terms(1, deadline: "2027-01-20", delivery_on: "2027-02-01", pack_size: 10))
+    ok(order_packs(1, 3))
+    reply = get_warnings(1)
+    expect reply.text_at("warnings.0.first_shortage") == "2027-09"
+    expect reply.json_at("warnings.0.shortage") == "13.909"
+
+    added(buy(1, 30, "2027-01-09"))
+    expect get_warnings(1).json_at("warnings") == "[]"
+    projection = manager().get("/parts/1/projection")
+    for at, (month, arrived) in [("2027-01", "35.000"), ("2027-02", "30.000")] {
+      expect projection.text_at("months.{at}.month") == month
+      expect projection.json_at("months.{at}.arrived") == arrived
+    }
+  })
+}
+
+test "spares that expire during the last month don't count in it, though they outlast the phones" {
+  with_one_part("2027-01-09", () => {
+    add_phones(1, 100, since: "2026-01-10", until: "2028-01-05")
+    add_repairs(1, 50, "2026-06-01")
+    added(buy(1, 100, "2027-01-09", use_by: "2028-01-30"))
+    ok(put_terms(1, deadline: "2027-01-08", delivery_on: "2027-01-09", pack_size: 10))
+    reply = get_warnings(1)
+    expect reply.text_at("warnings.0.first_shortage") == "2028-01"
+    expect reply.json_at("warnings.0.shortage") == "0.685"
+    expect reply.int_at("warnings.0.retirements.size") == 100
+    for at in 0..100 {
+      expect reply.text_at("warnings.0.retirements.{at}.retire_on") == "2027-12-31"
+    }
+
+    ok(state_use_by(1, "2028-01-31"))
+    expect get_warnings(1).json_at("warnings") == "[]"
   })
 }

@@ -223,6 +223,13 @@ test "only a retirement that's on record can be corrected, and only with an acco
   })
 }
 
+test "a phone in service is refused as not retired, even for a day in the future" {
+  with_one_part("2027-01-09", () => {
+    added(add_handset("A"))
+    expect conflict(correct_retirement(1, "2027-01-10", manager())) == "not_retired"
+  })
+}
+
 test "nobody can move a retirement past the first day that the phone yielded a part" {
   with_repaired_phone(ann => {
     add_part_with_salvage_life(1, "seal")

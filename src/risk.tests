@@ -8,7 +8,9 @@ import ./requests {
 import ./scene {
   added, bad_field, conflict, is_too_few, manager, new_account, ok, runs_out, shows, test_keys,
 }
-import ./starts { add_phones, add_repairs, with_fleet_and_open_order, with_one_part }
+import ./starts {
+  add_phones, add_repairs, with_fleet_and_open_order, with_hundred_phones, with_one_part,
+}
 
 with scenarios
 with Keys, keys.KeyChecks = test_keys()
@@ -133,6 +135,16 @@ test "a risk needs some history, and a trial needs an order that's to come" {
   })
 }
 
+test "an order that was never placed still has a chance of being too few" {
+  with_hundred_phones(repairs: 50, () => {
+    added(buy(1, 55, "2027-01-09"))
+    ok(put_terms(1, deadline: "2027-01-08", delivery_on: "2027-01-09", pack_size: 10))
+    reply = get_risk(1)
+    expect reply.int_at("packs") == 0 and runs_out(reply, 24.2)
+    expect reply.json_at("too_few_percent") == reply.json_at("run_out_percent")
+  })
+}
+
 // ## The safe order
 
 test "a recommendation has its risk, and with a limit, a safe order that changes no figure" {
@@ -195,6 +207,34 @@ test "the safe order leaves out the chance of running out before it arrives" {
     for packs in [0, 1_000_000] {
       expect get_risk(1, packs: packs).json_at("months.1") == four.json_at("months.1")
     }
+  })
+}
+
+test "a pack is of use if it comes on the phones' last day, and not if it comes after that" {
+  with_hundred_phones(repairs: 50, () => {
+    ok(set_limit(1, "5"))
+    ok(put_terms(1, deadline: "2027-01-20", delivery_on: "2027-12-31", pack_size: 10))
+    advice = get_recommendation(1)
+    expect advice.json_at("packs") == "null" and advice.text_at("first_shortage") == "2027-01"
+    expect advice.int_at("projection.packs") == 1 and advice.int_at("safe_order.packs") == 1
+
+    ok(put_terms(1, deadline: "2027-01-20", delivery_on: "2028-01-15", pack_size: 10))
+    too_late = get_recommendation(1)
+    expect too_late.int_at("projection.packs") == 0 and too_late.int_at("safe_order.packs") == 0
+    expect too_late.json_at("safe_order.risk.too_few_percent") == "0.0"
+    expect too_late.json_at("safe_order.risk.run_out_percent") == "100.0"
+  })
+}
+
+test "a recommendation and a safe order are given even if they're more than an order may have" {
+  with_one_part("2027-01-09", () => {
+    add_phones(1, 1, since: "2027-01-09", until: "2046-12-31")
+    add_repairs(1, 20, "2027-01-09")
+    ok(assume(1, `{"margin_percent":1000,"max_risk_percent":5}`))
+    ok(put_terms(1, deadline: "2027-01-20", delivery_on: "2027-01-09", pack_size: 100_000))
+    advice = get_recommendation(1)
+    expect advice.int_at("packs") == 17 and advice.int_at("safe_order.packs") > 17
+    expect bad_field(order_packs(1, 17)) == "packs"
   })
 }
 

@@ -1,9 +1,9 @@
 import keys
 import tasks
 import server/scenarios
-import ./requests { add_handset, buy, retire_on, salvage_from, state_use_by }
+import ./requests { add_handset, add_part, buy, change_part, retire_on, salvage_from, state_use_by }
 import ./scene { added, bad_field, conflict, database_refuses, manager, ok, test_keys }
-import ./starts { with_catalog }
+import ./starts { with_catalog, with_one_part }
 
 with scenarios
 with Keys, keys.KeyChecks = test_keys()
@@ -23,6 +23,18 @@ test "a handset yields each part once, and only after it has been retired" {
     expect manager().delete("/handsets/1/retirement").status() == 409
     expect manager().delete("/handsets/1").status() == 409
     expect conflict(salvage_from(1, 1)) == "already_salvaged"
+  })
+}
+
+test "a renamed part has still been taken, and a new part with its old name hasn't" {
+  with_one_part("2027-01-09", () => {
+    added(add_handset("A"))
+    added(retire_on(1, "2027-01-09"))
+    added(salvage_from(1, 1, "2027-01-09"))
+    ok(change_part(1, `{"name":"old battery"}`))
+    added(add_part(1, "battery"))
+    added(salvage_from(1, 2, "2027-01-09"))
+    expect conflict(salvage_from(1, 1, "2027-01-09")) == "already_salvaged"
   })
 }
 
