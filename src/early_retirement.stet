@@ -5,8 +5,10 @@ part proofs/early_retirement
 import json { Json }
 import time { Date }
 import ./bridge { agree_before }
-import ./forecast { Forecast, Phone, terms_of }
-import ./meaning { Facts, Plan, calendar_month, has_unique_ids, last_month, month_of, replanned }
+import ./forecast { Forecast, Phone, offer_facts }
+import ./meaning {
+  Facts, Situation, calendar_month, has_unique_ids, last_month, month_of, replanned,
+}
 import ./projection { Amount, Offer, Shelf }
 
 pub data Retirement is Json { handset_id: Int, retire_on: Date, instead_of: Date }
@@ -15,7 +17,7 @@ pub data Retirement is Json { handset_id: Int, retire_on: Date, instead_of: Date
 // Those that were due to go soonest go first, since they lose the least service. `packs` of the
 // offer are on their way.
 pub fn choose(take forecast: Forecast, offer: Offer?, packs: Size) -> List<Retirement> {
-  spec before = Plan { facts: (old forecast).facts(), terms: terms_of(offer) }
+  spec before = Situation { facts: (old forecast).facts(), offer: offer_facts(offer) }
   claim if has_unique_ids(before.facts.phones) { before.is_mended_by(packs, result) }
   claim result.is_empty() or before.needs_mending(packs)
 
@@ -28,10 +30,10 @@ pub fn choose(take forecast: Forecast, offer: Offer?, packs: Size) -> List<Retir
     // They have mended each month before this one.
     invariant is_mended_until(before, forecast.facts(), packs, chosen, month)
     invariant every later, amount in shelf.lasting {
-      amount == Plan { ..before, facts: forecast.facts() }.carried_into(packs, month, later)
+      amount == Situation { ..before, facts: forecast.facts() }.carried_into(packs, month, later)
     }
 
-    spec was = Plan { ..before, facts: forecast.facts() }
+    spec was = Situation { ..before, facts: forecast.facts() }
     spec had_chosen = chosen
     delivered = projection.delivery(offer, packs, month)
     if month >= first_month_to_mend(offer, packs) {
@@ -40,7 +42,7 @@ pub fn choose(take forecast: Forecast, offer: Offer?, packs: Size) -> List<Retir
     }
 
     mended = forecast.month(month, offer)
-    spec now = Plan { ..before, facts: forecast.facts() }
+    spec now = Situation { ..before, facts: forecast.facts() }
     proof one_month_more(before, was, now, packs, had_chosen, chosen, month)
     _ = shelf.go_through(month, mended, delivered)
   }

@@ -3,7 +3,7 @@
 import json { Json }
 import sql { Row }
 import time { Date, YearMonth }
-import ./meaning { Facts, Plan, Terms, calendar_month, last_month, month_of, wear_in }
+import ./meaning { Facts, Situation, OfferFacts, calendar_month, last_month, month_of, wear_in }
 import ./projection { Amount, Batch, Month, Offer, Outlook, one_part, unexpired }
 import ./wear { Ages, Rate, Rates, days_in_year }
 
@@ -233,29 +233,29 @@ pub fn Forecast.salvage(self, donors: Size, retired_in: Int) -> Batch {
 }
 
 pub fn Forecast.offer(self, pack_size: Int, delivery_on: Date) -> Offer {
-  claim terms_of(result) == @facts().terms(pack_size, delivery_on)
+  claim offer_facts(result) == @facts().offer(pack_size, delivery_on)
 
   (arrives, wait) = arrival(@today, delivery_on)
   expires = @expiry(use_by(delivery_on, @assumptions.shelf_life_months))
   Offer { pack: pack_size * one_part, arrives, expires, wait }
 }
 
-pub spec fn terms_of(offer: Offer?) -> Terms {
-  terms = offer else return meaning.no_terms()
-  Terms { pack: terms.pack, arrives: terms.arrives, expires: terms.expires, wait: terms.wait }
+pub spec fn offer_facts(offer: Offer?) -> OfferFacts {
+  order = offer else return meaning.no_offer()
+  OfferFacts { pack: order.pack, arrives: order.arrives, expires: order.expires, wait: order.wait }
 }
 
-pub spec fn is_month_of(month: Month, plan: Plan, number: Int) -> Bool {
-  month.demand == plan.facts.demand(number)
-    and month.before_order == plan.before_order(number)
-    and month.arrivals.sum(batch => batch.amount) == plan.facts.all_supply(number)
+pub spec fn is_month_of(month: Month, situation: Situation, number: Int) -> Bool {
+  month.demand == situation.facts.demand(number)
+    and month.before_order == situation.before_order(number)
+    and month.arrivals.sum(batch => batch.amount) == situation.facts.all_supply(number)
     and every later: Int {
-      unexpired(month.arrivals, later) == plan.facts.supply(number, later)
+      unexpired(month.arrivals, later) == situation.facts.supply(number, later)
     }
 }
 
 pub fn Forecast.month(self, number: Int, offer: Offer?) -> Month {
-  claim is_month_of(result, Plan { facts: @facts(), terms: terms_of(offer) }, number)
+  claim is_month_of(result, Situation { facts: @facts(), offer: offer_facts(offer) }, number)
 
   wait = if offer is some(order) and order.arrives == number { order.wait } else { 0 }
   Month {
@@ -267,7 +267,7 @@ pub fn Forecast.month(self, number: Int, offer: Offer?) -> Month {
 
 pub spec fn is_outlook_of(outlook: Outlook, facts: Facts) -> Bool {
   every number, month in outlook.months {
-    is_month_of(month, Plan { facts, terms: terms_of(outlook.offer) }, number)
+    is_month_of(month, Situation { facts, offer: offer_facts(outlook.offer) }, number)
   }
 }
 

@@ -131,15 +131,15 @@ spec fn days_into_month(today: Date, day: Date) -> Int {
   day.day - if month_of(today, day) == 0 { today.day } else { 1 }
 }
 
-// The last order's terms: the size of a pack, the months in which it arrives and expires, and how
-// many days of its first month are still to pass before it comes.
-pub spec data Terms { pack: Int, arrives: Int, expires: Int, wait: Int }
+// What an `Offer` stands for: the size of a pack, the months in which it arrives and expires, and
+// how many days of its first month are still to pass before it comes.
+pub spec data OfferFacts { pack: Int, arrives: Int, expires: Int, wait: Int }
 
-pub spec fn no_terms() -> Terms { Terms { pack: 0, arrives: 0, expires: 0, wait: 0 } }
+pub spec fn no_offer() -> OfferFacts { OfferFacts { pack: 0, arrives: 0, expires: 0, wait: 0 } }
 
-pub spec fn Facts.terms(self, pack_size: Int, delivery_on: Date) -> Terms {
+pub spec fn Facts.offer(self, pack_size: Int, delivery_on: Date) -> OfferFacts {
   is_overdue = delivery_on < @today
-  Terms {
+  OfferFacts {
     pack: 1000 * pack_size,
     arrives: if is_overdue { 1 } else { month_of(@today, delivery_on) },
     wait: if is_overdue { 0 } else { days_into_month(@today, delivery_on) },
@@ -154,26 +154,27 @@ pub spec fn Facts.terms(self, pack_size: Int, delivery_on: Date) -> Terms {
 // ## The shelf, if that many packs are bought
 // These are projection.stet's figures, with no end to the months.
 
-pub spec data Plan { facts: Facts, terms: Terms }
+// The facts, together with the last order that may be added to them.
+pub spec data Situation { facts: Facts, offer: OfferFacts }
 
 // The part of the month's demand that falls before an order that comes in mid-month.
-pub spec fn Plan.before_order(self, month: Int) -> Int {
-  if month == @terms.arrives and @terms.wait > 0 {
-    @facts.early_demand(month, @terms.wait)
+pub spec fn Situation.before_order(self, month: Int) -> Int {
+  if month == @offer.arrives and @offer.wait > 0 {
+    @facts.early_demand(month, @offer.wait)
   } else {
     0
   }
 }
 
 // What the order brings in `month` that's still good in `later`.
-pub spec fn Plan.ordered(self, packs: Int, month: Int, later: Int) -> Int {
-  if month == @terms.arrives and later < @terms.expires { packs * @terms.pack } else { 0 }
+pub spec fn Situation.ordered(self, packs: Int, month: Int, later: Int) -> Int {
+  if month == @offer.arrives and later < @offer.expires { packs * @offer.pack } else { 0 }
 }
 
 // What's left from before `month`, and is still good in `later`. The repairs before the order have
 // only the other spares, and the rest have all that are then there. Those that expire first go
 // first.
-pub spec fn Plan.carried_into(self, packs: Int, month: Int, later: Int) -> Int {
+pub spec fn Situation.carried_into(self, packs: Int, month: Int, later: Int) -> Int {
   if month <= 0 { return 0 }
   last = month - 1
   on_hand = @carried_into(packs, last, last) + @facts.supply(last, last)
@@ -187,41 +188,41 @@ pub spec fn Plan.carried_into(self, packs: Int, month: Int, later: Int) -> Int {
 }
 
 // What's on the shelf at the start of `month`, before any order comes in it.
-pub spec fn Plan.on_hand(self, packs: Int, month: Int) -> Int {
+pub spec fn Situation.on_hand(self, packs: Int, month: Int) -> Int {
   @carried_into(packs, month, month) + @facts.supply(month, month)
 }
 
-pub spec fn Plan.available(self, packs: Int, month: Int) -> Int {
+pub spec fn Situation.available(self, packs: Int, month: Int) -> Int {
   @on_hand(packs, month) + @ordered(packs, month, month)
 }
 
-pub spec fn Plan.arrived(self, packs: Int, month: Int) -> Int {
-  @facts.all_supply(month) + if month == @terms.arrives { packs * @terms.pack } else { 0 }
+pub spec fn Situation.arrived(self, packs: Int, month: Int) -> Int {
+  @facts.all_supply(month) + if month == @offer.arrives { packs * @offer.pack } else { 0 }
 }
 
-pub spec fn Plan.expired(self, packs: Int, month: Int) -> Int {
+pub spec fn Situation.expired(self, packs: Int, month: Int) -> Int {
   @carried_into(packs, month, month - 1) + @arrived(packs, month) - @available(packs, month)
 }
 
-pub spec fn Plan.shortage(self, packs: Int, month: Int) -> Int {
+pub spec fn Situation.shortage(self, packs: Int, month: Int) -> Int {
   short_before = max(@before_order(month) - @on_hand(packs, month), 0)
   max(@facts.demand(month) - @available(packs, month), short_before)
 }
 
-pub spec fn Plan.shortage_before(self, packs: Int, end: Int) -> Int {
+pub spec fn Situation.shortage_before(self, packs: Int, end: Int) -> Int {
   if end <= 0 { 0 } else { @shortage_before(packs, end - 1) + @shortage(packs, end - 1) }
 }
 
-pub spec fn Plan.is_enough(self, packs: Int) -> Bool {
+pub spec fn Situation.is_enough(self, packs: Int) -> Bool {
   every month: Size { @shortage(packs, month) == 0 }
 }
 
-pub spec fn Plan.does_as_well(self, packs: Int, other: Int) -> Bool {
+pub spec fn Situation.does_as_well(self, packs: Int, other: Int) -> Bool {
   every month: Size { @shortage(packs, month) <= @shortage(other, month) }
 }
 
 // No number does better in any month, and each smaller one does worse in some month.
-pub spec fn Plan.is_best_buy(self, packs: Int) -> Bool {
+pub spec fn Situation.is_best_buy(self, packs: Int) -> Bool {
   (every other: Size { @does_as_well(packs, other) })
     and every fewer in 0..packs { not @does_as_well(fewer, packs) }
 }
@@ -230,9 +231,9 @@ pub spec fn Plan.is_best_buy(self, packs: Int) -> Bool {
 
 // A shortage before this month is put up with: it's in today's month, or in one that begins before
 // the order arrives.
-pub spec fn Plan.first_avoidable(self, packs: Int) -> Int {
+pub spec fn Situation.first_avoidable(self, packs: Int) -> Int {
   if packs > 0 {
-    max(@terms.arrives + if @terms.wait > 0 { 1 } else { 0 }, 1)
+    max(@offer.arrives + if @offer.wait > 0 { 1 } else { 0 }, 1)
   } else {
     1
   }
@@ -260,20 +261,20 @@ pub spec fn replanned(phone: Phone, retirements: [Retirement]) -> Phone {
   Phone { ..phone, retire_on: early.retire_on }
 }
 
-pub spec fn Plan.following(self, retirements: [Retirement]) -> Plan {
+pub spec fn Situation.following(self, retirements: [Retirement]) -> Situation {
   phones = @facts.phones.map(phone => replanned(phone, retirements))
-  Plan { ..self, facts: Facts { ..@facts, phones } }
+  Situation { ..self, facts: Facts { ..@facts, phones } }
 }
 
 // No shortage that can be avoided is left, and the others are no worse.
-pub spec fn Plan.is_mended_by(self, packs: Int, retirements: [Retirement]) -> Bool {
+pub spec fn Situation.is_mended_by(self, packs: Int, retirements: [Retirement]) -> Bool {
   @facts.can_follow(retirements) and every month: Size {
     @following(retirements).shortage(packs, month)
       == if month < @first_avoidable(packs) { @shortage(packs, month) } else { 0 }
   }
 }
 
-pub spec fn Plan.needs_mending(self, packs: Int) -> Bool {
+pub spec fn Situation.needs_mending(self, packs: Int) -> Bool {
   any month: Size {
     month >= @first_avoidable(packs) and @shortage(packs, month) > 0
   }
@@ -292,39 +293,43 @@ pub proof fn counts_only_while_good(today: Date, use_by: Date, day: Date) {
 pub proof fn counts_only_once_delivered(facts: Facts, delivery_on: Date, day: Date) {
   require facts.today <= delivery_on, facts.today <= day
 
-  spec terms = facts.terms(1, delivery_on)
+  spec offer = facts.offer(1, delivery_on)
   spec month = month_of(facts.today, day)
   claim (delivery_on <= day)
-    == (month > terms.arrives
-      or (month == terms.arrives and days_into_month(facts.today, day) >= terms.wait))
-  claim terms.arrives < terms.expires
+    == (month > offer.arrives
+      or (month == offer.arrives and days_into_month(facts.today, day) >= offer.wait))
+  claim offer.arrives < offer.expires
 }
 
 // No number of packs helps an earlier month, or the repairs before the order in its own month. But
 // the rest of that month goes short only once the order's spares have all been used.
-pub proof fn serves_from_its_day_on(plan: Plan, packs: Size) {
-  spec month = plan.terms.arrives
+pub proof fn serves_from_its_day_on(situation: Situation, packs: Size) {
+  spec month = situation.offer.arrives
 
-  require plan.terms.pack >= 0, 0 <= month < plan.terms.expires
+  require situation.offer.pack >= 0, 0 <= month < situation.offer.expires
 
-  claim every earlier in 0..month { plan.shortage(packs, earlier) == plan.shortage(0, earlier) }
+  claim every earlier in 0..month {
+    situation.shortage(packs, earlier) == situation.shortage(0, earlier)
+  }
 
-  spec short_before = max(plan.before_order(month) - plan.on_hand(0, month), 0)
-  claim plan.shortage(packs, month)
-    == max(plan.shortage(0, month) - packs * plan.terms.pack, short_before)
+  spec short_before = max(situation.before_order(month) - situation.on_hand(0, month), 0)
+  claim situation.shortage(packs, month)
+    == max(situation.shortage(0, month) - packs * situation.offer.pack, short_before)
 
-  prove every earlier in 0..=month { plan.on_hand(packs, earlier) == plan.on_hand(0, earlier) } by {
-    nothing_comes_early(plan, packs, earlier, earlier)
+  prove every earlier in 0..=month {
+    situation.on_hand(packs, earlier) == situation.on_hand(0, earlier)
+  } by {
+    nothing_comes_early(situation, packs, earlier, earlier)
   }
 }
 
-proof fn nothing_comes_early(plan: Plan, packs: Int, month: Int, later: Int) {
-  require month <= plan.terms.arrives
-  claim plan.carried_into(packs, month, later) == plan.carried_into(0, month, later)
+proof fn nothing_comes_early(situation: Situation, packs: Int, month: Int, later: Int) {
+  require month <= situation.offer.arrives
+  claim situation.carried_into(packs, month, later) == situation.carried_into(0, month, later)
 
   if month > 0 {
-    nothing_comes_early(plan, packs, month - 1, month - 1)
-    nothing_comes_early(plan, packs, month - 1, later)
+    nothing_comes_early(situation, packs, month - 1, month - 1)
+    nothing_comes_early(situation, packs, month - 1, later)
   }
 }
 

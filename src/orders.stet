@@ -60,9 +60,9 @@ pub fn find(edit tx: Tx, part_id: Id<Parts>) -> LastOrder? {
 
 fn show_order(_: User, edit tx: Tx, id: Id<Parts>) -> LastOrder { error.found(find(edit tx, id)) }
 
-data Terms is Json { deadline: Day, delivery_on: Day, pack_size: Quantity }
+data NewTerms is Json { deadline: Day, delivery_on: Day, pack_size: Quantity }
 
-fn set_terms(manager: Manager, edit tx: Tx, id: Id<Parts>, terms: Terms) -> LastOrder {
+fn set_terms(manager: Manager, edit tx: Tx, id: Id<Parts>, terms: NewTerms) -> LastOrder {
   part = catalog.find_part(edit tx, id)
   if find(edit tx, id) is some(order) {
     if order.is_delivered() { fail already_delivered() }

@@ -32,8 +32,8 @@ fn check_against_projection(edit rng: Rng) {
 
   on_hand =
     List.filled_by(rng.below(5), _ => Batch { amount: rng.below(9), expires: rng.below(14) - 1 })
-  terms = Offer { pack: 1 + rng.below(3), arrives: rng.below(months + 1), expires: rng.below(14) }
-  offer: Offer? = if rng.below(8) == 0 { none } else { terms }
+  drawn = Offer { pack: 1 + rng.below(3), arrives: rng.below(months + 1), expires: rng.below(14) }
+  offer: Offer? = if rng.below(8) == 0 { none } else { drawn }
 
   var outlook = Outlook { months: [], offer }
   for month, demand in future.demand {

@@ -13,8 +13,8 @@ pub data Batch { amount: Amount, expires: Int }
 pub data Month { demand: Amount, arrivals: List<Batch> = [], before_order: Amount = 0 }
   where before_order <= demand
 
-// The terms of the last order: the size of a pack, the months in which it arrives and expires, and
-// how many days of its first month are still to pass before it comes.
+// The last order that's to come: the size of a pack, the months in which it arrives and expires,
+// and how many days of its first month are still to pass before it comes.
 pub data Offer { pack: Amount, arrives: Int, expires: Int, wait: Size = 0 } where pack >= 1
 
 // What the order brings in that month, if that many packs are bought.

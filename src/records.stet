@@ -5,9 +5,9 @@ import server/db { Tx }
 import server/row_ids { Id }
 import ./access { Models }
 import ./catalog { Part }
-import ./forecast { Forecast, Phone, Spares, terms_of }
+import ./forecast { Forecast, Phone, Spares, offer_facts }
 import ./inputs
-import ./meaning { Facts, Plan, Terms }
+import ./meaning { Facts, Situation, OfferFacts }
 import ./orders { LastOrder }
 import ./projection { Offer }
 import ./stock { dated_lots }
@@ -95,7 +95,7 @@ fn Career.ages_watched(self, history_from: Date?, today: Date) -> Ages? {
 pub fn PartRecords.rates(self, fleet: Fleet) -> Rates { @history.rates(fleet) }
 
 pub fn PartRecords.forecast(self, fleet: Fleet) -> Forecast {
-  claim result.facts() == @plan(fleet, @rates(fleet)).facts
+  claim result.facts() == @situation(fleet, @rates(fleet)).facts
 
   Forecast(fleet.today, @part.assumptions(), @rates(fleet), fleet.in_service(), @stock)
 }
@@ -109,14 +109,14 @@ pub fn PartRecords.undelivered_order(self) -> LastOrder? {
 pub fn PartRecords.packs_on_order(self) -> Size { @undelivered_order()?.packs else 0 }
 
 pub fn PartRecords.offer(self, ahead: Forecast) -> Offer? {
-  claim terms_of(result) == @terms(ahead.facts())
+  claim offer_facts(result) == @offer_facts(ahead.facts())
 
   @undelivered_order().map(order => ahead.offer(order.pack_size, order.delivery_on))
 }
 
 // ## What the claims mean by these records
 
-pub spec fn PartRecords.plan(self, fleet: Fleet, rates: Rates) -> Plan {
+pub spec fn PartRecords.situation(self, fleet: Fleet, rates: Rates) -> Situation {
   phones = fleet.careers.filter(career => career.retired_on is none).map(career => {
     Phone {
       id: career.id,
@@ -127,12 +127,12 @@ pub spec fn PartRecords.plan(self, fleet: Fleet, rates: Rates) -> Plan {
 
   assumptions = @part.details.value.assumptions
   facts = Facts { today: fleet.today, assumptions, rates, phones, stock: @stock }
-  Plan { facts, terms: @terms(facts) }
+  Situation { facts, offer: @offer_facts(facts) }
 }
 
-spec fn PartRecords.terms(self, facts: Facts) -> Terms {
-  order = @awaited() else return meaning.no_terms()
-  facts.terms(order.pack_size, order.delivery_on)
+spec fn PartRecords.offer_facts(self, facts: Facts) -> OfferFacts {
+  order = @awaited() else return meaning.no_offer()
+  facts.offer(order.pack_size, order.delivery_on)
 }
 
 pub spec fn PartRecords.awaited(self) -> LastOrder? {

@@ -7,7 +7,7 @@ import ./cautions { Caution }
 import ./chances { Chance, Chances }
 import ./early_retirement { Retirement }
 import ./forecast { Assumptions, Forecast }
-import ./meaning { Facts, Plan, calendar_month, has_unique_ids, month_of }
+import ./meaning { Facts, Situation, calendar_month, has_unique_ids, month_of }
 import ./projection { Amount, Balance, project }
 import ./records { Fleet, History, PartRecords }
 import ./sizing
@@ -60,10 +60,10 @@ pub data Projection is Json {
 
 // Projects with the packs that are on order, or with `trial_packs` in their place.
 pub fn stock_projection(fleet: Fleet, known: PartRecords, trial_packs: Size?) -> Projection {
-  spec plan = known.plan(fleet, known.rates(fleet))
+  spec situation = known.situation(fleet, known.rates(fleet))
   claim fails == (trial_packs is not none and known.awaited() is none)
   claim if succeeds {
-    result.packs == (trial_packs else known.packs_awaited()) and shows(result, plan)
+    result.packs == (trial_packs else known.packs_awaited()) and shows(result, situation)
   }
 
   claim if succeeds { is_candid(result.cautions, fleet, known, result.packs) }
@@ -71,7 +71,7 @@ pub fn stock_projection(fleet: Fleet, known: PartRecords, trial_packs: Size?) ->
   packs = packs_to_count(known, trial_packs)
   ahead = known.forecast(fleet)
   outlook = ahead.outlook(known.offer(ahead))
-  proof bridge.figures_agree(outlook, plan, packs)
+  proof bridge.figures_agree(outlook, situation, packs)
   tabulate(ahead, packs, project(outlook, packs), cautions_for(fleet, known, packs))
 }
 
@@ -203,32 +203,32 @@ pub Recommendation is Json { writes_null = true }
 
 // Sizes the whole order, so it's in place of any packs that are already on order.
 pub fn recommendation(fleet: Fleet, known: PartRecords) -> Recommendation {
-  spec plan = known.plan(fleet, known.rates(fleet))
+  spec situation = known.situation(fleet, known.rates(fleet))
   claim succeeds
-    == (known.awaited() is some(terms) and fleet.today <= terms.deadline and known.has_history())
-  claim if succeeds { shows(result.projection, plan) }
+    == (known.awaited() is some(order) and fleet.today <= order.deadline and known.has_history())
+  claim if succeeds { shows(result.projection, situation) }
   claim if succeeds {
     is_candid(result.projection.cautions, fleet, known, result.projection.packs)
   }
 
   claim if succeeds {
-    is_first_shortage(result.first_shortage, plan, result.projection.packs)
+    is_first_shortage(result.first_shortage, situation, result.projection.packs)
   }
 
   // It's enough whenever any number is, and no smaller number is.
   claim if succeeds and result.packs is some(count) {
-    count == result.projection.packs and plan.is_enough(count)
+    count == result.projection.packs and situation.is_enough(count)
   }
 
   claim every other: Size {
-    if succeeds and plan.is_enough(other) { result.packs is some(count) and count <= other }
+    if succeeds and situation.is_enough(other) { result.packs is some(count) and count <= other }
   }
 
   // Even if no number is enough, the projection's does all that buying can, and no pack is wasted.
-  claim if succeeds { plan.is_best_buy(result.projection.packs) }
-  claim if succeeds and known.order is some(terms) {
+  claim if succeeds { situation.is_best_buy(result.projection.packs) }
+  claim if succeeds and known.order is some(order) {
     if result.packs is some(count) {
-      result.quantity == count * terms.pack_size
+      result.quantity == count * order.pack_size
     } else {
       result.quantity is none
     }
@@ -236,7 +236,7 @@ pub fn recommendation(fleet: Fleet, known: PartRecords) -> Recommendation {
 
   // Advice on what to buy never rests on a past delivery date without a caution, whatever it comes
   // to.
-  claim if succeeds and known.order is some(terms) and terms.delivery_on < fleet.today {
+  claim if succeeds and known.order is some(order) and order.delivery_on < fleet.today {
     not result.projection.cautions.is_empty()
   }
 
@@ -246,14 +246,14 @@ pub fn recommendation(fleet: Fleet, known: PartRecords) -> Recommendation {
       and shows_risk(result.risk, fleet, known, chances_for(fleet, known))
   }
 
-  spec max_risk = plan.facts.assumptions.max_risk_percent
+  spec max_risk = situation.facts.assumptions.max_risk_percent
   claim if succeeds { (result.safe_order is none) == (max_risk is none) }
   claim if succeeds and result.safe_order is some(advised) and max_risk is some(most) {
     chances_for(fleet, known).is_safe_order(advised.packs, most, result.projection.packs)
       and advised.risk.packs == advised.packs
       and shows_risk(advised.risk, fleet, known, chances_for(fleet, known))
-      and known.order is some(terms)
-      and advised.quantity == advised.packs * terms.pack_size
+      and known.order is some(order)
+      and advised.quantity == advised.packs * order.pack_size
   }
 
   order = known.order else fail no_offer()
@@ -264,8 +264,8 @@ pub fn recommendation(fleet: Fleet, known: PartRecords) -> Recommendation {
   offer = known.offer(ahead)
   outlook = ahead.outlook(offer)
   sized = sizing.size_order(outlook)
-  proof bridge.figures_agree(outlook, plan, sized.packs)
-  proof bridge.sizes_agree(outlook, plan, sized.packs)
+  proof bridge.figures_agree(outlook, situation, sized.packs)
+  proof bridge.sizes_agree(outlook, situation, sized.packs)
   packs: Int? = if sized.avoids_shortage { sized.packs } else { none }
 
   odds = Chances(ahead, offer)
@@ -330,9 +330,9 @@ pub fn warnings(fleet: Fleet, parts: [PartRecords]) -> Warnings {
 
   // It's never an all-clear while a part's warning is held back, or its open order is overdue.
   claim every known in parts {
-    if known.awaited() is some(terms)
+    if known.awaited() is some(order)
         and (not is_settled(known, fleet.today)
-          or terms.delivery_on < fleet.today <= terms.deadline) {
+          or order.delivery_on < fleet.today <= order.deadline) {
       not result.cautions.is_empty()
     }
   }
@@ -347,26 +347,29 @@ pub fn warnings(fleet: Fleet, parts: [PartRecords]) -> Warnings {
 
 // Until the last order is settled, a shortage calls for a purchase and not for a warning.
 fn warning(fleet: Fleet, known: PartRecords) -> Warning? {
-  spec plan = known.plan(fleet, known.rates(fleet))
+  spec situation = known.situation(fleet, known.rates(fleet))
   spec awaited = known.packs_awaited()
-  claim (result is not none) == (is_settled(known, fleet.today) and not plan.is_enough(awaited))
+  claim (result is not none)
+    == (is_settled(known, fleet.today) and not situation.is_enough(awaited))
   claim if result is some(warned) {
     warned.part_id == known.part.id.value
-      and is_first_shortage(warned.first_shortage, plan, awaited)
+      and is_first_shortage(warned.first_shortage, situation, awaited)
   }
 
   claim if result is some(warned) {
     warned.unavoidable_shortage.units
-        == plan.shortage_before(awaited, plan.first_avoidable(awaited))
-      and warned.shortage.units == plan.shortage_before(awaited, forecast.no_expiry)
+        == situation.shortage_before(awaited, situation.first_avoidable(awaited))
+      and warned.shortage.units == situation.shortage_before(awaited, forecast.no_expiry)
   }
 
   // Following it ends the shortage, and it names no phone if none of that can be avoided.
-  claim if result is some(warned) and has_unique_ids(plan.facts.phones) {
-    plan.is_mended_by(awaited, warned.retirements)
+  claim if result is some(warned) and has_unique_ids(situation.facts.phones) {
+    situation.is_mended_by(awaited, warned.retirements)
   }
 
-  claim if result is some(warned) { warned.retirements.is_empty() or plan.needs_mending(awaited) }
+  claim if result is some(warned) {
+    warned.retirements.is_empty() or situation.needs_mending(awaited)
+  }
 
   order = try known.order
   if not order.is_settled(fleet.today) { return none }
@@ -374,10 +377,10 @@ fn warning(fleet: Fleet, known: PartRecords) -> Warning? {
   ahead = known.forecast(fleet)
   (offer, packs) = (known.offer(ahead), known.packs_on_order())
   outlook = ahead.outlook(offer)
-  proof bridge.figures_agree(outlook, plan, packs)
+  proof bridge.figures_agree(outlook, situation, packs)
   balances = project(outlook, packs)
-  proof bridge.totals_agree(balances, plan, packs, plan.first_avoidable(packs))
-  proof bridge.totals_agree(balances, plan, packs, forecast.no_expiry)
+  proof bridge.totals_agree(balances, situation, packs, situation.first_avoidable(packs))
+  proof bridge.totals_agree(balances, situation, packs, forecast.no_expiry)
   too_soon = balances.first_items(early_retirement.first_month_to_mend(offer, packs))
   Warning {
     part_id: known.part.id.value,
@@ -431,19 +434,19 @@ fn alert(fleet: Fleet, known: PartRecords) -> Alert? {
 // ## What the claims mean
 
 // Every figure is the one that the records call for, and the months end with the last retirement.
-spec fn shows(shown: Projection, plan: Plan) -> Bool {
-  (facts, packs, end) = (plan.facts, shown.packs, shown.months.size)
+spec fn shows(shown: Projection, situation: Situation) -> Bool {
+  (facts, packs, end) = (situation.facts, shown.packs, shown.months.size)
   shown.as_of == facts.today
     and shown.assumptions == facts.assumptions
     and facts.is_over_by(end)
     and (end == 1 or not facts.is_over_by(end - 1))
     and every month, line in shown.months {
       is_fleet_of(line, facts, month)
-        and line.arrived.units == plan.arrived(packs, month)
-        and line.expired.units == plan.expired(packs, month)
-        and line.shortage.units == plan.shortage(packs, month)
-        and line.used.units == facts.demand(month) - plan.shortage(packs, month)
-        and line.left.units == plan.available(packs, month) - line.used.units
+        and line.arrived.units == situation.arrived(packs, month)
+        and line.expired.units == situation.expired(packs, month)
+        and line.shortage.units == situation.shortage(packs, month)
+        and line.used.units == facts.demand(month) - situation.shortage(packs, month)
+        and line.left.units == situation.available(packs, month) - line.used.units
     }
 }
 
@@ -473,8 +476,8 @@ spec fn shows_risk(shown: Risk, fleet: Fleet, known: PartRecords, odds: Chances)
 }
 
 spec fn is_settled(known: PartRecords, today: Date) -> Bool {
-  known.order is some(terms)
-    and (terms.packs is not none or terms.lot_id is not none or today > terms.deadline)
+  known.order is some(order)
+    and (order.packs is not none or order.lot_id is not none or today > order.deadline)
 }
 
 spec fn is_fleet_of(line: MonthLine, facts: Facts, month: Int) -> Bool {
@@ -493,10 +496,10 @@ spec fn is_line_of(line: MonthLine, facts: Facts, month: Int, balance: Balance) 
     and line.left.units == balance.available - balance.used
 }
 
-spec fn is_first_shortage(named: YearMonth?, plan: Plan, packs: Int) -> Bool {
-  calendar = named else return plan.is_enough(packs)
-  first = month_of(plan.facts.today, calendar.first_day())
+spec fn is_first_shortage(named: YearMonth?, situation: Situation, packs: Int) -> Bool {
+  calendar = named else return situation.is_enough(packs)
+  first = month_of(situation.facts.today, calendar.first_day())
   first >= 0
-    and plan.shortage(packs, first) > 0
-    and every month in 0..first { plan.shortage(packs, month) == 0 }
+    and situation.shortage(packs, first) > 0
+    and every month in 0..first { situation.shortage(packs, month) == 0 }
 }

@@ -58,8 +58,8 @@ proof fn no_need_once_spared(facts: Facts, month: Int) {
 // ## One month
 
 // What `month` has apart from its own salvage.
-spec fn before_salvage(plan: Plan, packs: Int, month: Int) -> Int {
-  plan.carried_into(packs, month, month) + plan.ordered(packs, month, month)
+spec fn before_salvage(situation: Situation, packs: Int, month: Int) -> Int {
+  situation.carried_into(packs, month, month) + situation.ordered(packs, month, month)
 }
 
 // No earlier month has changed, and phones have gone only if the shelf fell short of the need.
@@ -69,7 +69,7 @@ spec fn is_retiring_for(month: Int, on_shelf: Int, was: Facts, now: Facts, gone:
 }
 
 spec fn is_mended_until(
-  before: Plan,
+  before: Situation,
   facts: Facts,
   packs: Int,
   chosen: [Retirement],
@@ -82,15 +82,15 @@ spec fn is_mended_until(
     end > first and before.needs_mending(packs)
   })
     and every month in 0..end {
-      Plan { ..before, facts }.shortage(packs, month)
+      Situation { ..before, facts }.shortage(packs, month)
         == if month < first { before.shortage(packs, month) } else { 0 }
     }
 }
 
 proof fn one_month_more(
-  before: Plan,
-  was: Plan,
-  now: Plan,
+  before: Situation,
+  was: Situation,
+  now: Situation,
   packs: Size,
   had_chosen: [Retirement],
   chosen: [Retirement],
@@ -98,7 +98,7 @@ proof fn one_month_more(
 ) {
   spec on_shelf = before_salvage(was, packs, month)
 
-  require was.terms == before.terms, now.terms == before.terms, before.terms.pack >= 0
+  require was.offer == before.offer, now.offer == before.offer, before.offer.pack >= 0
   require now.before_order(month) <= now.facts.demand(month)
   require is_mended_until(before, was.facts, packs, had_chosen, month)
   require if month < before.first_avoidable(packs) {
@@ -119,13 +119,19 @@ proof fn one_month_more(
 
 // ## Every month
 
-proof fn mended_for_good(before: Plan, facts: Facts, packs: Size, chosen: [Retirement], end: Size) {
-  require before.terms.pack >= 0, before.facts.is_over_by(end), facts.is_over_by(end)
+proof fn mended_for_good(
+  before: Situation,
+  facts: Facts,
+  packs: Size,
+  chosen: [Retirement],
+  end: Size,
+) {
+  require before.offer.pack >= 0, before.facts.is_over_by(end), facts.is_over_by(end)
   require has_followed(before.facts, facts, chosen, end),
     is_mended_until(before, facts, packs, chosen, end)
   claim if has_unique_ids(before.facts.phones) { before.is_mended_by(packs, chosen) }
 
-  after = Plan { ..before, facts }
+  after = Situation { ..before, facts }
   prove if has_unique_ids(before.facts.phones) { before.following(chosen) == after }
   prove every month: Size {
     if month >= end {
