@@ -10,7 +10,7 @@ import server/row
 import server/row_ids { Id }
 import server/verbs { Verbs }
 import ./access { Manager, Models, Parts, User }
-import ./forecast { Assumptions }
+import ./assumptions { Assumptions }
 import ./inputs { Day, Name, Paging }
 
 pub fn add_routes(edit router: http.Router<Text>) {

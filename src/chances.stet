@@ -1,6 +1,7 @@
 // Estimates a part's chances of running out, by counting the futures in which it does.
 import random
-import ./forecast { Forecast, RiskLimit }
+import ./assumptions { RiskLimit }
+import ./forecast { Forecast }
 import ./futures { Prospect }
 import ./outcome { Outcome, Stock }
 import ./projection { Offer }

@@ -1,9 +1,10 @@
-import ./forecast { Assumptions, Spares }
+import ./assumptions { Assumptions, Life, Percent }
+import ./forecast { Spares }
 import ./samples { Few, days_after, on, phones_until, steady_rates }
 import ./wear { Ages, Rates }
 
 // Each phone needs 0.31 of a part in March, 0.3 in April and 0.31 in May.
-fn chosen_with(spares: Size, plan: [Str], salvage_percent: forecast.Percent = 0) -> List<Text> {
+fn chosen_with(spares: Size, plan: [Str], salvage_percent: Percent = 0) -> List<Text> {
   phones = phones_until(plan)
   stock = [Spares { quantity: spares, use_by: none }]
   ahead = Forecast(on("2027-03-01"), Assumptions { salvage_percent }, steady_rates(), phones, stock)
@@ -40,13 +41,13 @@ type Weeks = Int where 0 <= it <= 60
 test "following the advice leaves no shortage" (
   plan: List<(Weeks, Weeks)>,
   lots: List<(Few, Weeks)>,
-  salvage_percent: forecast.Percent,
+  salvage_percent: Percent,
   life: Few,
   delivery: Weeks,
   packs: Few,
 ) {
   today = on("2027-03-10")
-  assumptions = Assumptions { salvage_percent, shelf_life_months: forecast.Life.of(life) }
+  assumptions = Assumptions { salvage_percent, shelf_life_months: Life.of(life) }
   rates =
     Rates(List.filled(30, Ages { first: 0, end: 730 }), List.filled_by(60, n => Size(345 + n)))
   stock =

@@ -1,36 +1,11 @@
 // Turns the fleet, its retirement plan and the stock, which go by dates, into a projection's
 // numbered months. Whatever has to be rounded is rounded toward a shortage.
-import json { Json }
 import sql { Row }
 import time { Date, YearMonth }
+import ./assumptions { Assumptions, use_by }
 import ./meaning { Facts, Situation, OfferFacts, calendar_month, last_month, month_of, wear_in }
 import ./projection { Amount, Batch, Month, Offer, Outlook, one_part, unexpired }
 import ./wear { Ages, Rate, Rates, days_in_year }
-
-pub type Life = Int where 1 <= it <= 1200
-pub type Percent = Int where 0 <= it <= 100
-pub type Margin = Int where 0 <= it <= 1000
-pub type RiskLimit = Int where 1 <= it <= 50
-
-// What the manager says about a part, which the history can't.
-pub data Assumptions {
-  shelf_life_months: Life? = none,  // From delivery. With none, the part doesn't age.
-  salvage_life_months: Life? = none,  // From the donor's retirement, if it's not the shelf life.
-  salvage_percent: Percent = 0,  // How many of the retiring handsets will yield a usable part.
-  margin_percent: Margin = 0,  // Added to the expected failures.
-  max_risk_percent: RiskLimit? = none,  // With none, there's no safe order and no alert.
-}
-
-pub Assumptions is Json { writes_null = true }
-pub Assumptions is Row
-
-fn Assumptions.salvage_life(self) -> Life? { @salvage_life_months else @shelf_life_months }
-
-// The last day on which a spare that's yet to come may be fitted, or none if it doesn't age.
-// Once it has come, stock.dated_lots and a rule of the database have to give it the same day.
-pub fn use_by(aging_from: Date, life: Life?) -> Date? {
-  some(aging_from.plus_months(try life) else panic("the service takes no date near the year 9999"))
-}
 
 // A handset in service. `retire_on` is the last day of service in the plan.
 pub data Phone is Row { id: Int, in_service_on: Date, retire_on: Date }

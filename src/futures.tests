@@ -1,4 +1,5 @@
-import ./forecast { Assumptions, Phone }
+import ./assumptions { Assumptions, Margin }
+import ./forecast { Phone }
 import ./samples { days_after, on, phones_until, steady_rates }
 import ./wear { Rates }
 
@@ -44,7 +45,7 @@ fn rounds_up_to(failures: F64, demand: Amount) -> Bool {
 
 test "the failures to expect are the projection's demand, before that's rounded up" (
   careers: List<(Days, Days)>,
-  margin_percent: forecast.Margin,
+  margin_percent: Margin,
   delivery: Days,
 ) {
   today = on("2027-03-22")

@@ -3,8 +3,9 @@
 //
 // Months are numbered from 0, which is today's. Amounts are in thousandths of a part.
 import time { Date, YearMonth, epoch_day, month_length }
+import ./assumptions { Assumptions, Life }
 import ./early_retirement { Retirement }
-import ./forecast { Assumptions, Life, Phone, Spares, no_expiry }
+import ./forecast { Phone, Spares, no_expiry }
 import ./wear { Rates }
 
 pub spec data Facts {

@@ -2,11 +2,12 @@
 import error
 import json { Json }
 import time { Date, YearMonth }
+import ./assumptions { Assumptions }
 import ./bridge
 import ./cautions { Caution }
 import ./chances { Chance, Chances }
 import ./early_retirement { Retirement }
-import ./forecast { Assumptions, Forecast }
+import ./forecast { Forecast }
 import ./meaning { Facts, Situation, calendar_month, has_unique_ids, month_of }
 import ./projection { Amount, Balance, project }
 import ./records { Fleet, History, PartRecords }

@@ -4,7 +4,7 @@ import json
 import keys
 import time { Date }
 import server/scenarios
-import ./forecast { Assumptions, Life }
+import ./assumptions { Assumptions, Life, use_by }
 import ./requests { add_handset, assume, order_packs, put_terms, take_delivery }
 import ./samples { months_after, next_day, on }
 import ./scene { added, manager, ok, refuses_fitting, set_today, test_keys, write_directly }
@@ -52,7 +52,7 @@ test "the forecast, the list of lots and the database give a spare the same last
   (source, life) = (each(Source.all), each(1, 6, 912))
   days = on("2023-12-01").through(on("2024-12-31")).filter(day => day.day == 1 or day.day >= 28)
   last_days = days.map(day => months_after(day, life))
-  for at, day in days { expect forecast.use_by(day, life) == last_days[at] }
+  for at, day in days { expect use_by(day, life) == last_days[at] }
 
   with_catalog(() => {
     add_lots(source, days)
