@@ -29,27 +29,6 @@ pub type Forecast {
   // The totals never fall out of step with the plan.
   claim every month in 0..@fleet.size { adds_up(@fleet[month], @today, @rates, @phones, month) }
 
-pub spec fn Forecast.facts(self) -> Facts {
-  Facts { today: @today, assumptions: @assumptions, rates: @rates, phones: @phones, stock: @stock }
-}
-
-spec fn are_months_from(today: Date, months: [YearMonth]) -> Bool {
-  1 <= months.size <= no_expiry
-    and every month in 0..months.size { calendar_month(today, month) == months[month] }
-}
-
-spec fn adds_up(
-  totals: FleetMonth,
-  today: Date,
-  rates: Rates,
-  phones: [Phone],
-  month: Int,
-) -> Bool {
-  totals.in_service == phones.count(phone => month <= last_month(today, phone))
-    and totals.retiring == phones.count(phone => month == last_month(today, phone))
-    and totals.summed_rates.units == phones.sum(phone => wear_in(today, rates, phone, month))
-}
-
 pub fn Forecast.new(
   today: Date,
   assumptions: Assumptions,
@@ -215,20 +194,6 @@ pub fn Forecast.offer(self, pack_size: Int, delivery_on: Date) -> Offer {
   Offer { pack: pack_size * one_part, arrives, expires, wait }
 }
 
-pub spec fn offer_facts(offer: Offer?) -> OfferFacts {
-  order = offer else return meaning.no_offer()
-  OfferFacts { pack: order.pack, arrives: order.arrives, expires: order.expires, wait: order.wait }
-}
-
-pub spec fn is_month_of(month: Month, situation: Situation, number: Int) -> Bool {
-  month.demand == situation.facts.demand(number)
-    and month.before_order == situation.before_order(number)
-    and month.arrivals.sum(batch => batch.amount) == situation.facts.all_supply(number)
-    and every later: Int {
-      unexpired(month.arrivals, later) == situation.facts.supply(number, later)
-    }
-}
-
 pub fn Forecast.month(self, number: Int, offer: Offer?) -> Month {
   claim is_month_of(result, Situation { facts: @facts(), offer: offer_facts(offer) }, number)
 
@@ -237,12 +202,6 @@ pub fn Forecast.month(self, number: Int, offer: Offer?) -> Month {
     demand: @demand(number),
     arrivals: @arrivals(number),
     before_order: if wait > 0 { @early_demand(number, wait) } else { 0 },
-  }
-}
-
-pub spec fn is_outlook_of(outlook: Outlook, facts: Facts) -> Bool {
-  every number, month in outlook.months {
-    is_month_of(month, Situation { facts, offer: offer_facts(outlook.offer) }, number)
   }
 }
 
@@ -282,4 +241,47 @@ fn arrival(today: Date, delivery_on: Date) -> (Int, Size) {
   if delivery_on < today { return (1, 0) }
   month = month_number(today, delivery_on)
   (month, delivery_on.day - if month == 0 { today.day } else { 1 })
+}
+
+// ## What the claims mean
+
+pub spec fn Forecast.facts(self) -> Facts {
+  Facts { today: @today, assumptions: @assumptions, rates: @rates, phones: @phones, stock: @stock }
+}
+
+pub spec fn offer_facts(offer: Offer?) -> OfferFacts {
+  order = offer else return meaning.no_offer()
+  OfferFacts { pack: order.pack, arrives: order.arrives, expires: order.expires, wait: order.wait }
+}
+
+spec fn are_months_from(today: Date, months: [YearMonth]) -> Bool {
+  1 <= months.size <= no_expiry
+    and every month in 0..months.size { calendar_month(today, month) == months[month] }
+}
+
+spec fn adds_up(
+  totals: FleetMonth,
+  today: Date,
+  rates: Rates,
+  phones: [Phone],
+  month: Int,
+) -> Bool {
+  totals.in_service == phones.count(phone => month <= last_month(today, phone))
+    and totals.retiring == phones.count(phone => month == last_month(today, phone))
+    and totals.summed_rates.units == phones.sum(phone => wear_in(today, rates, phone, month))
+}
+
+pub spec fn is_month_of(month: Month, situation: Situation, number: Int) -> Bool {
+  month.demand == situation.facts.demand(number)
+    and month.before_order == situation.before_order(number)
+    and month.arrivals.sum(batch => batch.amount) == situation.facts.all_supply(number)
+    and every later: Int {
+      unexpired(month.arrivals, later) == situation.facts.supply(number, later)
+    }
+}
+
+pub spec fn is_outlook_of(outlook: Outlook, facts: Facts) -> Bool {
+  every number, month in outlook.months {
+    is_month_of(month, Situation { facts, offer: offer_facts(outlook.offer) }, number)
+  }
 }

@@ -8,16 +8,6 @@ pub data Sizing {
   balances: List<Balance>,  // The projection with that many packs.
 }
 
-pub spec fn is_enough(outlook: Outlook, packs: Int) -> Bool {
-  every month in 0..outlook.months.size { shortage(outlook, packs, month) == 0 }
-}
-
-pub spec fn does_as_well(outlook: Outlook, packs: Int, other: Int) -> Bool {
-  every month in 0..outlook.months.size {
-    shortage(outlook, packs, month) <= shortage(outlook, other, month)
-  }
-}
-
 pub fn size_order(outlook: Outlook) -> Sizing {
   // It's enough whenever any number is, and no smaller number is.
   claim result.avoids_shortage == is_enough(outlook, result.packs)
@@ -69,6 +59,32 @@ fn fewest_packs(outlook: Outlook) -> Size {
   high
 }
 
+// Enough packs to meet all of the demand by themselves.
+fn plenty(outlook: Outlook) -> Size {
+  claim is_plenty(outlook, result)
+
+  offer = outlook.offer else return 0
+  outlook.months.sum(month => month.demand).ceil_div(offer.pack)
+}
+
+fn is_as_good(tried: [Balance], best: [Balance]) -> Bool {
+  require tried.size == best.size
+
+  every month in 0..best.size { tried[month].shortage <= best[month].shortage }
+}
+
+// ## What the claims mean
+
+pub spec fn is_enough(outlook: Outlook, packs: Int) -> Bool {
+  every month in 0..outlook.months.size { shortage(outlook, packs, month) == 0 }
+}
+
+pub spec fn does_as_well(outlook: Outlook, packs: Int, other: Int) -> Bool {
+  every month in 0..outlook.months.size {
+    shortage(outlook, packs, month) <= shortage(outlook, other, month)
+  }
+}
+
 proof fn no_better(outlook: Outlook, packs: Int, other: Int) {
   require packs >= 0, other >= 0, other <= packs or is_plenty(outlook, packs)
   claim does_as_well(outlook, packs, other)
@@ -82,18 +98,4 @@ proof fn no_better(outlook: Outlook, packs: Int, other: Int) {
       laws.more_than_plenty_is_no_help(outlook, packs, other, month)
     }
   }
-}
-
-// Enough packs to meet all of the demand by themselves.
-fn plenty(outlook: Outlook) -> Size {
-  claim is_plenty(outlook, result)
-
-  offer = outlook.offer else return 0
-  outlook.months.sum(month => month.demand).ceil_div(offer.pack)
-}
-
-fn is_as_good(tried: [Balance], best: [Balance]) -> Bool {
-  require tried.size == best.size
-
-  every month in 0..best.size { tried[month].shortage <= best[month].shortage }
 }

@@ -33,31 +33,6 @@ pub data Year { handsets: Size = 0, handset_days: Size = 0, repairs: Size = 0, r
 pub type Rates { pub readonly years: List<Year> } where years.size >= 1
   claim every age in 1..@years.size { outlasts_luck(@years[age - 1].rate, @years[age]) }
 
-// Where fewer than three repairs were to be expected, seeing none is ordinary luck. So a history
-// that short takes at most a third off the rate of the year before.
-spec fn outlasts_luck(before: Rate, year: Year) -> Bool {
-  if before.units * year.handset_days < 3 * 365 * 1_000_000 {
-    3 * year.rate.units >= 2 * before.units
-  }
-}
-
-spec fn outlasts_a_quiet_month(before: Rate, year: Year) -> Bool {
-  if year.handset_days <= 30 * year.handsets { 6 * year.rate.units >= 5 * before.units }
-}
-
-// Whether no handset has been watched for more than 30 days of that year of age.
-spec fn has_just_begun(watched: [Ages], year: Int) -> Bool {
-  every ages in watched {
-    min(ages.end, (year + 1) * 365) - max(ages.first, year * 365) <= 30
-  }
-}
-
-spec fn are_young_if_just_begun(watched: [Ages], years: [Year]) -> Bool {
-  every age, year in years {
-    if has_just_begun(watched, age) { year.handset_days <= 30 * year.handsets }
-  }
-}
-
 pub fn Rates.new(watched: [Ages], repair_ages: [Size]) -> Rates {
   // However large the fleet, a quiet month takes at most a sixth off the rate of the year before.
   claim every age in 1..result.years.size {
@@ -145,6 +120,33 @@ pub fn Rates.sum_over(self, ages: Ages) -> Rate {
   }
 
   total
+}
+
+// ## What the claims mean
+
+// Where fewer than three repairs were to be expected, seeing none is ordinary luck. So a history
+// that short takes at most a third off the rate of the year before.
+spec fn outlasts_luck(before: Rate, year: Year) -> Bool {
+  if before.units * year.handset_days < 3 * 365 * 1_000_000 {
+    3 * year.rate.units >= 2 * before.units
+  }
+}
+
+spec fn outlasts_a_quiet_month(before: Rate, year: Year) -> Bool {
+  if year.handset_days <= 30 * year.handsets { 6 * year.rate.units >= 5 * before.units }
+}
+
+// Whether no handset has been watched for more than 30 days of that year of age.
+spec fn has_just_begun(watched: [Ages], year: Int) -> Bool {
+  every ages in watched {
+    min(ages.end, (year + 1) * 365) - max(ages.first, year * 365) <= 30
+  }
+}
+
+spec fn are_young_if_just_begun(watched: [Ages], years: [Year]) -> Bool {
+  every age, year in years {
+    if has_just_begun(watched, age) { year.handset_days <= 30 * year.handsets }
+  }
 }
 
 // In millionths, a day at a time.
