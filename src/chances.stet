@@ -4,7 +4,6 @@ import ./assumptions { RiskLimit }
 import ./forecast { Forecast }
 import ./futures { Prospect }
 import ./outcome { Outcome, Stock }
-import ./projection { Offer }
 
 // In percent.
 pub type Chance = Decimal(1)
@@ -18,11 +17,14 @@ const seed = 1
 
 pub type Chances { outcomes: List<Outcome> }
 
-pub fn Chances.new(ahead: Forecast, offer: Offer?) -> Chances {
-  (prospect, stock) = (Prospect(ahead, offer), Stock(ahead.arrivals(0), ahead.months.size))
+pub fn Chances.new(ahead: Forecast) -> Chances {
+  (prospect, stock) = (Prospect(ahead), Stock(ahead.arrivals(0), ahead.months.size))
   var rng = random.new(seed)
   Chances {
-    outcomes: List.filled_by(futures_drawn, _ => Outcome(prospect.draw(edit rng), stock, offer)),
+    outcomes: List.filled_by(
+      futures_drawn,
+      _ => Outcome(prospect.draw(edit rng), stock, ahead.offer),
+    ),
   }
 }
 

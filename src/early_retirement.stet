@@ -5,7 +5,7 @@ part proofs/early_retirement
 import json { Json }
 import time { Date }
 import ./bridge { agree_before }
-import ./forecast { Forecast, Phone, offer_facts }
+import ./forecast { Forecast, Phone }
 import ./meaning {
   Facts, Situation, calendar_month, has_unique_ids, last_month, month_of, replanned,
 }
@@ -16,8 +16,8 @@ pub data Retirement is Json { handset_id: Int, retire_on: Date, instead_of: Date
 // Goes through the months, and retires phones on the eve of each one that's short, until it isn't.
 // Those that were due to go soonest go first, since they lose the least service. `packs` of the
 // offer are on their way.
-pub fn choose(take forecast: Forecast, offer: Offer?, packs: Size) -> List<Retirement> {
-  spec before = Situation { facts: (old forecast).facts(), offer: offer_facts(offer) }
+pub fn choose(take forecast: Forecast, packs: Size) -> List<Retirement> {
+  spec before = (old forecast).situation()
   claim if has_unique_ids(before.facts.phones) { before.is_mended_by(packs, result) }
   claim result.is_empty() or before.needs_mending(packs)
 
@@ -30,19 +30,19 @@ pub fn choose(take forecast: Forecast, offer: Offer?, packs: Size) -> List<Retir
     // They have mended each month before this one.
     invariant is_mended_until(before, forecast.facts(), packs, chosen, month)
     invariant every later, amount in shelf.lasting {
-      amount == Situation { ..before, facts: forecast.facts() }.carried_into(packs, month, later)
+      amount == forecast.situation().carried_into(packs, month, later)
     }
 
-    spec was = Situation { ..before, facts: forecast.facts() }
+    spec was = forecast.situation()
     spec had_chosen = chosen
-    delivered = projection.delivery(offer, packs, month)
-    if month >= first_month_to_mend(offer, packs) {
+    delivered = projection.delivery(forecast.offer, packs, month)
+    if month >= first_month_to_mend(forecast.offer, packs) {
       on_shelf = shelf.good_in(month) + projection.good_in(delivered, month)
       mend_month(edit forecast, edit chosen, queue, month, on_shelf, proof_only(before.facts))
     }
 
-    mended = forecast.month(month, offer)
-    spec now = Situation { ..before, facts: forecast.facts() }
+    mended = forecast.month(month)
+    spec now = forecast.situation()
     proof one_month_more(before, was, now, packs, had_chosen, chosen, month)
     _ = shelf.go_through(month, mended, delivered)
   }
@@ -80,7 +80,7 @@ fn mend_month(
   proved require every at in 0..forecast.phones.size { queue.has(at) }
   proved require has_followed(original, forecast.facts(), chosen, month)
   claim has_followed(original, forecast.facts(), chosen, month)
-  claim forecast.months == (old forecast).months
+  claim forecast.months == (old forecast).months and forecast.offer == (old forecast).offer
   claim is_retiring_for(month, on_shelf, start, forecast.facts(), chosen.size - (old chosen).size)
   claim need(forecast.facts(), month) <= on_shelf
 

@@ -8,7 +8,7 @@ fn chosen_with(spares: Size, plan: [Str], salvage_percent: Percent = 0) -> List<
   phones = phones_until(plan)
   stock = [Spares { quantity: spares, use_by: none }]
   ahead = Forecast(on("2027-03-01"), Assumptions { salvage_percent }, steady_rates(), phones, stock)
-  choose(ahead, none, 0).map(early => "{early.handset_id} on {early.retire_on}")
+  choose(ahead, 0).map(early => "{early.handset_id} on {early.retire_on}")
 }
 
 test "phones go as late as they can, and those that were nearly due go first" {
@@ -24,8 +24,9 @@ test "a donor's part keeps other phones going" {
 
 test "no phone is given up over a wait for a delivery" {
   phones = phones_until(["2027-12-31"])
-  ahead = Forecast(on("2027-03-01"), Assumptions {}, steady_rates(), phones, [])
-  expect choose(ahead, ahead.offer(5, on("2027-06-01")), 1) == []
+  var ahead = Forecast(on("2027-03-01"), Assumptions {}, steady_rates(), phones, [])
+  ahead.set_offer(5, on("2027-06-01"))
+  expect choose(ahead, 1) == []
 }
 
 test "a phone that neither needs nor yields the part is kept" {
@@ -33,7 +34,7 @@ test "a phone that neither needs nor yields the part is kept" {
   young = Phone { id: 1, in_service_on: on("2027-01-01"), retire_on: on("2027-04-10") }
   phones = phones_until(["2027-04-30"]) + [young]
   ahead = Forecast(on("2027-03-01"), Assumptions {}, rates, phones, [])
-  expect choose(ahead, none, 0).map(early => early.handset_id) == [0]
+  expect choose(ahead, 0).map(early => early.handset_id) == [0]
 }
 
 type Weeks = Int where 0 <= it <= 60
@@ -60,18 +61,23 @@ test "following the advice leaves no shortage" (
     }
   })
 
-  before = Forecast(today, assumptions, rates, phones, stock)
-  offer = before.offer(1, days_after(today, 7 * (delivery - 4)))
-  chosen = choose(before, offer, packs)
+  delivery_on = days_after(today, 7 * (delivery - 4))
+  var before = Forecast(today, assumptions, rates, phones, stock)
+  before.set_offer(1, delivery_on)
+  chosen = choose(before, packs)
   for early in chosen { phones[early.handset_id].retire_on = early.retire_on }
+  var after = Forecast(today, assumptions, rates, phones, stock)
+  after.set_offer(1, delivery_on)
 
   expect chosen.all(early => today <= early.retire_on < early.instead_of)
   expect Set.of(chosen.map(early => early.handset_id)).size == chosen.size
-  expect chosen.is_empty() == is_covered(before, offer, packs)
-  expect is_covered(Forecast(today, assumptions, rates, phones, stock), offer, packs)
+  expect chosen.is_empty() == is_covered(before, packs)
+  expect is_covered(after, packs)
 }
 
-fn is_covered(ahead: Forecast, offer: Offer, packs: Size) -> Bool {
-  balances = projection.project(ahead.outlook(offer), packs)
-  every month in first_month_to_mend(offer, packs)..balances.size { balances[month].shortage == 0 }
+fn is_covered(ahead: Forecast, packs: Size) -> Bool {
+  balances = projection.project(ahead.outlook(), packs)
+  every month in first_month_to_mend(ahead.offer, packs)..balances.size {
+    balances[month].shortage == 0
+  }
 }

@@ -1,4 +1,4 @@
-// Turns the fleet, its retirement plan and the stock, which go by dates, into a projection's
+// Turns the fleet, its retirement plan, the stock and the last order, which go by dates, into
 // numbered months. Whatever has to be rounded is rounded toward a shortage.
 import sql { Row }
 import time { Date, YearMonth }
@@ -22,6 +22,7 @@ pub type Forecast {
   stock: List<Spares>,
   pub readonly months: List<YearMonth>,
   pub readonly fleet: List<FleetMonth>,
+  pub readonly offer: Offer? = none,  // None unless the part has a last order that's undelivered.
 }
   claim @fleet.size == @months.size and are_months_from(@today, @months)
   claim every phone in @phones { last_month(@today, phone) < @months.size }
@@ -37,6 +38,7 @@ pub fn Forecast.new(
   stock: [Spares],
 ) -> Forecast {
   claim result.facts() == Facts { today, assumptions, rates, phones, stock }
+  claim result.offer is none
   claim result.months.size == 1 or not result.facts().is_over_by(result.months.size - 1)
 
   last_day = phones.map(phone => phone.last_day(today)).max() else today
@@ -85,7 +87,7 @@ pub fn Forecast.retire_early(edit self, at: Int, retire_on: Date) {
     phones: (old @phones).with_item_at(at, Phone { ..(old @phones)[at], retire_on }),
   }
 
-  claim @months == old @months
+  claim @months == old @months and @offer == old @offer
 
   count(edit @fleet, @today, @months, @rates, @phones[at], -1)
   @phones[at].retire_on = retire_on
@@ -186,18 +188,19 @@ pub fn Forecast.salvage(self, donors: Size, retired_in: Int) -> Batch {
   Batch { amount, expires: @expiry(earliest_use_by) }
 }
 
-pub fn Forecast.offer(self, pack_size: Int, delivery_on: Date) -> Offer {
-  claim offer_facts(result) == @facts().offer(pack_size, delivery_on)
+pub fn Forecast.set_offer(edit self, pack_size: Int, delivery_on: Date) {
+  claim offer_facts(@offer) == @facts().offer(pack_size, delivery_on)
+  claim @facts() == (old self).facts() and @months == old @months
 
   (arrives, wait) = arrival(@today, delivery_on)
   expires = @expiry(use_by(delivery_on, @assumptions.shelf_life_months))
-  Offer { pack: pack_size * one_part, arrives, expires, wait }
+  @offer = Offer { pack: pack_size * one_part, arrives, expires, wait }
 }
 
-pub fn Forecast.month(self, number: Int, offer: Offer?) -> Month {
-  claim is_month_of(result, Situation { facts: @facts(), offer: offer_facts(offer) }, number)
+pub fn Forecast.month(self, number: Int) -> Month {
+  claim is_month_of(result, @situation(), number)
 
-  wait = if offer is some(order) and order.arrives == number { order.wait } else { 0 }
+  wait = if @offer is some(order) and order.arrives == number { order.wait } else { 0 }
   Month {
     demand: @demand(number),
     arrivals: @arrivals(number),
@@ -205,11 +208,11 @@ pub fn Forecast.month(self, number: Int, offer: Offer?) -> Month {
   }
 }
 
-pub fn Forecast.outlook(self, offer: Offer?) -> Outlook {
-  claim result.months.size == @months.size and result.offer == offer
+pub fn Forecast.outlook(self) -> Outlook {
+  claim result.months.size == @months.size and result.offer == @offer
   claim is_outlook_of(result, @facts())
 
-  Outlook { months: List.filled_by(@months.size, number => @month(number, offer)), offer }
+  Outlook { months: List.filled_by(@months.size, number => @month(number)), offer: @offer }
 }
 
 // It's later than any month of the calendar.
@@ -247,6 +250,10 @@ fn arrival(today: Date, delivery_on: Date) -> (Int, Size) {
 
 pub spec fn Forecast.facts(self) -> Facts {
   Facts { today: @today, assumptions: @assumptions, rates: @rates, phones: @phones, stock: @stock }
+}
+
+pub spec fn Forecast.situation(self) -> Situation {
+  Situation { facts: @facts(), offer: offer_facts(@offer) }
 }
 
 pub spec fn offer_facts(offer: Offer?) -> OfferFacts {

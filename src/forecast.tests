@@ -8,7 +8,7 @@ fn forecast_of(
   Forecast(on("2027-03-22"), assumptions, steady_rates(), phones_until(retire_on), stock)
 }
 
-fn Forecast.demands(self) -> List<Amount> { @outlook(none).months.map(month => month.demand) }
+fn Forecast.demands(self) -> List<Amount> { @outlook().months.map(month => month.demand) }
 
 test "demand covers each day from today to a phone's retirement" {
   plan: List<Str> = ["2027-04-30", "2027-05-03"]
@@ -31,7 +31,7 @@ test "demand rises on the day that a phone reaches a worse age" {
 
 test "salvage is expected once, in the month after the retirement, and ages from the retirement" {
   assumptions = Assumptions { salvage_percent: 60, shelf_life_months: 24, salvage_life_months: 2 }
-  months = forecast_of(["2027-04-10", "2027-06-30"], assumptions).outlook(none).months
+  months = forecast_of(["2027-04-10", "2027-06-30"], assumptions).outlook().months
   expect months.map(month => month.arrivals.sum(batch => batch.amount)) == [0, 0, 600, 0]
   expect months[2].arrivals[0].expires == 3
 }
@@ -43,18 +43,23 @@ test "stock counts only in the months that it's good through" {
     == [-1, 1, 2, no_expiry]
 }
 
+// For packs of 5, which keep for a year.
+fn offer_due(delivery_on: Str) -> Offer {
+  var ahead = forecast_of(["2028-12-31"], Assumptions { shelf_life_months: 12 })
+  ahead.set_offer(5, on(delivery_on))
+  ahead.offer else panic("it has just been set")
+}
+
 test "an order counts from its delivery day or else next month, and ages from its delivery" {
-  forecast = forecast_of(["2028-12-31"], Assumptions { shelf_life_months: 12 })
-  expect forecast.offer(5, on("2027-05-01")) == Offer { pack: 5000, arrives: 2, expires: 14 }
-  expect forecast.offer(5, on("2027-05-02"))
-    == Offer { pack: 5000, arrives: 2, expires: 14, wait: 1 }
+  expect offer_due("2027-05-01") == Offer { pack: 5000, arrives: 2, expires: 14 }
+  expect offer_due("2027-05-02") == Offer { pack: 5000, arrives: 2, expires: 14, wait: 1 }
   for (day, arrives, wait) in [
     ("2027-03-22", 0, 0),
     ("2027-03-31", 0, 9),
     ("2027-03-21", 1, 0),
     ("2027-01-01", 1, 0),
   ] {
-    offer = forecast.offer(5, on(day))
+    offer = offer_due(day)
     expect offer.arrives == arrives and offer.wait == wait
   }
 }
@@ -76,8 +81,9 @@ test "an order serves every repair from its delivery day on, and none before" (
   })
 
   stock = [Spares { quantity: on_hand, use_by: none }]
-  ahead = Forecast(today, Assumptions {}, steady_rates(), phones, stock)
-  balances = projection.project(ahead.outlook(ahead.offer(1, days_after(today, delivery))), packs)
+  var ahead = Forecast(today, Assumptions {}, steady_rates(), phones, stock)
+  ahead.set_offer(1, days_after(today, delivery))
+  balances = projection.project(ahead.outlook(), packs)
 
   short_before = last_days.sum(last => 10 * min(last + 1, delivery)) - 1000 * on_hand
   short_in_all = last_days.sum(last => 10 * (last + 1)) - 1000 * (on_hand + packs)

@@ -4,7 +4,7 @@ import random { Rng }
 import time
 import ./draws { Binomial }
 import ./forecast { Forecast }
-import ./projection { Amount, Batch, Offer, one_part }
+import ./projection { Amount, Batch, one_part }
 import ./wear { Ages, days_in_year }
 
 // Both lists have an item for each month. Its salvage is on the shelf from its start, and expires
@@ -23,9 +23,9 @@ data Donors { yield: Binomial, expires: Int }
 // the day after each period, and day 0 is today.
 data Periods { ends: List<Int>, split_month: Int? }
 
-fn Periods.new(ahead: Forecast, offer: Offer?) -> Periods {
+fn Periods.new(ahead: Forecast) -> Periods {
   var ends = ahead.months.map(month => time.days_between(ahead.today, month.last_day()) + 1)
-  if offer is some(order) and order.wait > 0 and order.arrives < ends.size {
+  if ahead.offer is some(order) and order.wait > 0 and order.arrives < ends.size {
     start = if order.arrives == 0 { 0 } else { ends[order.arrives - 1] }
     ends.insert(order.arrives, start + order.wait)
     return Periods { ends, split_month: order.arrives }
@@ -41,8 +41,8 @@ pub type Prospect { periods: Periods, hazards: List<Hazard>, donors: List<Donors
 const least_shape = 10
 
 // The part has to have some history, since its rates' uncertainty comes from that.
-pub fn Prospect.new(ahead: Forecast, offer: Offer?) -> Prospect {
-  periods = Periods(ahead, offer)
+pub fn Prospect.new(ahead: Forecast) -> Prospect {
+  periods = Periods(ahead)
   years = ahead.rates.years
   least = min(least_shape, years.sum(year => year.repairs))
   margin = F64(100 + ahead.assumptions.margin_percent) / 100.0

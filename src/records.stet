@@ -5,11 +5,10 @@ import server/db { Tx }
 import server/row_ids { Id }
 import ./access { Models }
 import ./catalog { Part }
-import ./forecast { Forecast, Phone, Spares, offer_facts }
+import ./forecast { Forecast, Phone, Spares }
 import ./inputs
 import ./meaning { Facts, Situation, OfferFacts }
 import ./orders { LastOrder }
-import ./projection { Offer }
 import ./stock { dated_lots }
 import ./wear { Ages, Rates }
 
@@ -94,10 +93,13 @@ fn Career.ages_watched(self, history_from: Date?, today: Date) -> Ages? {
 
 pub fn PartRecords.rates(self, fleet: Fleet) -> Rates { @history.rates(fleet) }
 
+// Every reply that looks ahead starts here. It's slow for a large fleet, so keep the result.
 pub fn PartRecords.forecast(self, fleet: Fleet) -> Forecast {
-  claim result.facts() == @situation(fleet, @rates(fleet)).facts
+  claim result.situation() == @situation(fleet, @rates(fleet))
 
-  Forecast(fleet.today, @part.assumptions(), @rates(fleet), fleet.in_service(), @stock)
+  var ahead = Forecast(fleet.today, @part.assumptions(), @rates(fleet), fleet.in_service(), @stock)
+  if @undelivered_order() is some(order) { ahead.set_offer(order.pack_size, order.delivery_on) }
+  ahead
 }
 
 // An order that has been delivered is in the stock, and mustn't be counted again.
@@ -107,12 +109,6 @@ pub fn PartRecords.undelivered_order(self) -> LastOrder? {
 }
 
 pub fn PartRecords.packs_on_order(self) -> Size { @undelivered_order()?.packs else 0 }
-
-pub fn PartRecords.offer(self, ahead: Forecast) -> Offer? {
-  claim offer_facts(result) == @offer_facts(ahead.facts())
-
-  @undelivered_order().map(order => ahead.offer(order.pack_size, order.delivery_on))
-}
 
 // ## What the claims mean by these records
 

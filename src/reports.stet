@@ -71,7 +71,7 @@ pub fn stock_projection(fleet: Fleet, known: PartRecords, trial_packs: Size?) ->
 
   packs = packs_to_count(known, trial_packs)
   ahead = known.forecast(fleet)
-  outlook = ahead.outlook(known.offer(ahead))
+  outlook = ahead.outlook()
   proof bridge.figures_agree(outlook, situation, packs)
   tabulate(ahead, packs, project(outlook, packs), cautions_for(fleet, known, packs))
 }
@@ -150,7 +150,7 @@ pub fn stock_risk(fleet: Fleet, known: PartRecords, trial_packs: Size?) -> Risk 
     == ((trial_packs is not none and known.awaited() is none) or known.repairs_counted() == 0)
   claim if succeeds {
     result.packs == (trial_packs else known.packs_awaited())
-      and shows_risk(result, fleet, known, chances_for(fleet, known))
+      and shows_risk(result, fleet, known, Chances(known.forecast(fleet)))
       and result.months.size == known.forecast(fleet).months.size
   }
 
@@ -158,13 +158,7 @@ pub fn stock_risk(fleet: Fleet, known: PartRecords, trial_packs: Size?) -> Risk 
   check_history(known)
 
   ahead = known.forecast(fleet)
-  assess(fleet, known, ahead, Chances(ahead, known.offer(ahead)), packs)
-}
-
-// It's for the claims. A reply that also needs the forecast keeps that, since it's slow to make.
-fn chances_for(fleet: Fleet, known: PartRecords) -> Chances {
-  ahead = known.forecast(fleet)
-  Chances(ahead, known.offer(ahead))
+  assess(fleet, known, ahead, Chances(ahead), packs)
 }
 
 fn assess(fleet: Fleet, known: PartRecords, ahead: Forecast, odds: Chances, packs: Int) -> Risk {
@@ -244,15 +238,15 @@ pub fn recommendation(fleet: Fleet, known: PartRecords) -> Recommendation {
   // Its risks are the risk route's, and the safe order is the fewest packs within the limit.
   claim if succeeds {
     result.risk.packs == result.projection.packs
-      and shows_risk(result.risk, fleet, known, chances_for(fleet, known))
+      and shows_risk(result.risk, fleet, known, Chances(known.forecast(fleet)))
   }
 
   spec max_risk = situation.facts.assumptions.max_risk_percent
   claim if succeeds { (result.safe_order is none) == (max_risk is none) }
   claim if succeeds and result.safe_order is some(advised) and max_risk is some(most) {
-    chances_for(fleet, known).is_safe_order(advised.packs, most, result.projection.packs)
+    Chances(known.forecast(fleet)).is_safe_order(advised.packs, most, result.projection.packs)
       and advised.risk.packs == advised.packs
-      and shows_risk(advised.risk, fleet, known, chances_for(fleet, known))
+      and shows_risk(advised.risk, fleet, known, Chances(known.forecast(fleet)))
       and known.order is some(order)
       and advised.quantity == advised.packs * order.pack_size
   }
@@ -262,14 +256,13 @@ pub fn recommendation(fleet: Fleet, known: PartRecords) -> Recommendation {
   check_history(known)
 
   ahead = known.forecast(fleet)
-  offer = known.offer(ahead)
-  outlook = ahead.outlook(offer)
+  outlook = ahead.outlook()
   sized = sizing.size_order(outlook)
   proof bridge.figures_agree(outlook, situation, sized.packs)
   proof bridge.sizes_agree(outlook, situation, sized.packs)
   packs: Int? = if sized.avoids_shortage { sized.packs } else { none }
 
-  odds = Chances(ahead, offer)
+  odds = Chances(ahead)
   safe_order = ahead.assumptions.max_risk_percent.map(limit => {
     safe = odds.fewest_packs_within(limit, sized.packs)
     SafeOrder {
@@ -376,13 +369,13 @@ fn warning(fleet: Fleet, known: PartRecords) -> Warning? {
   if not order.is_settled(fleet.today) { return none }
 
   ahead = known.forecast(fleet)
-  (offer, packs) = (known.offer(ahead), known.packs_on_order())
-  outlook = ahead.outlook(offer)
+  packs = known.packs_on_order()
+  outlook = ahead.outlook()
   proof bridge.figures_agree(outlook, situation, packs)
   balances = project(outlook, packs)
   proof bridge.totals_agree(balances, situation, packs, situation.first_avoidable(packs))
   proof bridge.totals_agree(balances, situation, packs, forecast.no_expiry)
-  too_soon = balances.first_items(early_retirement.first_month_to_mend(offer, packs))
+  too_soon = balances.first_items(early_retirement.first_month_to_mend(ahead.offer, packs))
   Warning {
     part_id: known.part.id.value,
     part: known.part.name(),
@@ -390,14 +383,14 @@ fn warning(fleet: Fleet, known: PartRecords) -> Warning? {
     shortage: in_parts(balances.sum(month => month.shortage)),
     unavoidable_shortage: in_parts(too_soon.sum(month => month.shortage)),
     can_still_order: order.is_open(fleet.today),
-    retirements: early_retirement.choose(ahead, offer, packs),
+    retirements: early_retirement.choose(ahead, packs),
   }
 }
 
 fn alert(fleet: Fleet, known: PartRecords) -> Alert? {
   spec max_risk = known.part.details.value.assumptions.max_risk_percent
   spec awaited = known.packs_awaited()
-  spec odds = chances_for(fleet, known)
+  spec odds = Chances(known.forecast(fleet))
   spec last = known.forecast(fleet).months.size - 1
   claim (result is not none)
     == (is_settled(known, fleet.today)
@@ -418,7 +411,7 @@ fn alert(fleet: Fleet, known: PartRecords) -> Alert? {
   if not order.is_settled(fleet.today) or not known.has_history() { return none }
 
   ahead = known.forecast(fleet)
-  risk = assess(fleet, known, ahead, Chances(ahead, known.offer(ahead)), known.packs_on_order())
+  risk = assess(fleet, known, ahead, Chances(ahead), known.packs_on_order())
   if chances.is_within(risk.run_out_percent, limit) { return none }
 
   first_above = risk.months.first_where(
