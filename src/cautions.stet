@@ -22,7 +22,7 @@ pub fn about_plan(fleet: Fleet) -> List<Caution> {
 }
 
 // For figures that count that many `packs` of the part's last order.
-pub fn about_part(today: Date, known: PartRecords, packs: Int) -> List<Caution> {
+fn about_part(today: Date, known: PartRecords, packs: Int) -> List<Caution> {
   claim every caution: Caution {
     result.has(caution) == caution.is_true_of_part(today, known, packs)
   }
@@ -39,6 +39,11 @@ pub fn about_part(today: Date, known: PartRecords, packs: Int) -> List<Caution> 
 
   if not known.has_history() { found.push(:no_history(part)) }
   found
+}
+
+// For a projection or a risk that counts that many `packs`.
+pub fn about_figures(fleet: Fleet, known: PartRecords, packs: Int) -> List<Caution> {
+  about_plan(fleet) + about_part(fleet.today, known, packs)
 }
 
 // For the warnings reply, which has no warning or alert for a part until its order is settled.
@@ -59,6 +64,14 @@ pub fn about_warnings(today: Date, known: PartRecords) -> List<Caution> {
 }
 
 // ## What the claims mean
+
+// It has each caution that applies, and no other.
+pub spec fn is_candid(noted: [Caution], fleet: Fleet, known: PartRecords, packs: Int) -> Bool {
+  every caution: Caution {
+    noted.has(caution)
+      == (caution.is_true_of_plan(fleet) or caution.is_true_of_part(fleet.today, known, packs))
+  }
+}
 
 pub spec fn Caution.is_true_of_plan(self, fleet: Fleet) -> Bool {
   self is :plan_overdue(plan) and plan.handsets > 0 and plan.handsets == fleet.phones_overdue()

@@ -1,5 +1,5 @@
 // The routes that look ahead. Each reads its records at one moment, and gives its connection back
-// before it computes.
+// before it computes. Each reply has a module in reports/, and is worked out afresh every time.
 import server/db
 import server/http
 import server/row_ids { Id }
@@ -8,7 +8,11 @@ import ./access { Models, Parts, User }
 import ./catalog
 import ./orders { Packs }
 import ./records { Fleet, PartRecords }
-import ./reports { FailureRates, Projection, Recommendation, Risk, Warnings }
+import ./reports/failure_rates { FailureRates }
+import ./reports/recommendation { Recommendation }
+import ./reports/stock_projection { Projection }
+import ./reports/stock_risk { Risk }
+import ./reports/warnings { Warnings }
 
 pub fn add_routes(edit router: http.Router<Text>) {
   router.with(http.Options { cpu: 10s }, group => {
@@ -37,24 +41,24 @@ fn show_failure_rates(_: User, request: http.Request, id: Id<Parts>) -> FailureR
     (records.read_fleet(edit tx, part.model_id), records.read_history(edit tx, part))
   })
 
-  request.compute(() => reports.failure_rates(fleet, history))
+  request.compute(() => FailureRates(fleet, history))
 }
 
 data Trial is http.Query { packs: Packs? = none }
 
 fn show_projection(_: User, request: http.Request, id: Id<Parts>, trial: Trial) -> Projection {
   (fleet, known) = read_records(id)
-  request.compute(() => reports.stock_projection(fleet, known, trial.packs))
+  request.compute(() => Projection(fleet, known, trial.packs))
 }
 
 fn show_risk(_: User, request: http.Request, id: Id<Parts>, trial: Trial) -> Risk {
   (fleet, known) = read_records(id)
-  request.compute(() => reports.stock_risk(fleet, known, trial.packs))
+  request.compute(() => Risk(fleet, known, trial.packs))
 }
 
 fn show_recommendation(_: User, request: http.Request, id: Id<Parts>) -> Recommendation {
   (fleet, known) = read_records(id)
-  request.compute(() => reports.recommendation(fleet, known))
+  request.compute(() => Recommendation(fleet, known))
 }
 
 fn show_warnings(_: User, request: http.Request, id: Id<Models>) -> Warnings {
@@ -63,5 +67,5 @@ fn show_warnings(_: User, request: http.Request, id: Id<Models>) -> Warnings {
     (records.read_fleet(edit tx, model.id), records.read_discontinued_parts(edit tx, model.id))
   })
 
-  request.compute(() => reports.warnings(fleet, parts))
+  request.compute(() => Warnings(fleet, parts))
 }

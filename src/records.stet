@@ -137,6 +137,11 @@ pub spec fn PartRecords.awaited(self) -> LastOrder? {
 
 pub spec fn PartRecords.packs_awaited(self) -> Int { @awaited()?.packs else 0 }
 
+pub spec fn PartRecords.has_settled_order(self, today: Date) -> Bool {
+  @order is some(order)
+    and (order.packs is not none or order.lot_id is not none or today > order.deadline)
+}
+
 pub spec fn PartRecords.repairs_counted(self) -> Int { @history.repair_ages.size }
 
 pub spec fn Fleet.phones_overdue(self) -> Int {

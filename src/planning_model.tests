@@ -1,13 +1,22 @@
 // Compares every figure in the planning routes' replies with a plain model, on made-up companies.
+import json
 import keys
 import random
+import time { Date, YearMonth }
 import server/scenarios
+import ./chances { Chance }
 import ./companies { enter_company }
+import ./early_retirement { Retirement }
 import ./plain_plan { Company, Line, Need, Part }
+import ./reports/recommendation { Recommendation }
+import ./reports/stock_projection { PartCount }
+import ./reports/stock_risk { Risk }
+import ./reports/warnings { Warning, Warnings }
 import ./requests { buy, get_recommendation, get_risk, get_warnings }
 import ./samples { days_after, next_day }
 import ./scene { added, conflict, manager, test_keys }
 import ./starts { with_catalog }
+import ./wear { Rate }
 
 with scenarios
 with Keys, keys.KeyChecks = test_keys()
