@@ -6,6 +6,8 @@ None.
 
 ## Rules that must always hold
 
+Comments in src/reports/ cite these by number.
+
 1. A handset gives up each of its parts at most once, whatever case or spacing a new part's name is
    typed in, and only after it has been retired.
 2. An expired spare is never fitted, never counts toward a future repair and never lowers a chance,

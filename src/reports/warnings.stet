@@ -29,6 +29,7 @@ pub data Warnings is Json { warnings: List<Warning>, at_risk: List<Alert>, cauti
 
 // A part that isn't warned of still has its cautions, since silence is advice too.
 pub fn Warnings.new(fleet: Fleet, parts: [PartRecords]) -> Warnings {
+  // Rule 8: it has each caution that applies, and no other.
   claim every caution: Caution {
     result.cautions.has(caution)
       == (caution.is_true_of_plan(fleet)
@@ -56,6 +57,8 @@ pub fn Warnings.new(fleet: Fleet, parts: [PartRecords]) -> Warnings {
 fn warning(fleet: Fleet, known: PartRecords) -> Warning? {
   spec situation = known.situation(fleet, known.rates(fleet))
   spec awaited = known.packs_awaited()
+
+  // Rule 7: once the order is settled, a coming shortage is warned of, with its month and amounts.
   claim (result is not none)
     == (known.has_settled_order(fleet.today) and not situation.is_enough(awaited))
   claim if result is some(warned) {
