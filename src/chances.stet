@@ -43,7 +43,22 @@ pub fn Chances.too_few(self, packs: Int) -> Chance {
 }
 
 // It goes by the chance as that's shown, so a rounded 5.0 is within a limit of 5.
-pub fn is_within(chance: Chance, limit: RiskLimit) -> Bool { chance.units <= 10 * limit }
+fn is_within(chance: Chance, limit: RiskLimit) -> Bool { chance.units <= 10 * limit }
+
+// The first month whose chance of running out is above the limit, or none if even the last's isn't.
+pub fn Chances.first_month_above(self, limit: RiskLimit, packs: Int, last_month: Size) -> Size? {
+  claim (result is none) == (@tenths_run_out(last_month, packs) <= 10 * limit)
+  claim if result is some(first) {
+    first <= last_month and @is_first_month_above(first, limit, packs)
+  }
+
+  if is_within(@run_out_by(last_month, packs), limit) { return none }
+  for month in 0..last_month {
+    if not is_within(@run_out_by(month, packs), limit) { return month }
+  }
+
+  last_month
+}
 
 // The fewest packs, from `least` up, whose chance of being too few is within the limit.
 pub fn Chances.fewest_packs_within(self, limit: RiskLimit, least: Size) -> Size {
@@ -86,6 +101,12 @@ pub spec fn Chances.tenths_run_out(self, month: Size, packs: Int) -> Int {
 
 pub spec fn Chances.tenths_too_few(self, packs: Int) -> Int {
   tenths(@outcomes.count(outcome => packs < outcome.packs_of_use))
+}
+
+pub spec fn Chances.is_first_month_above(self, first: Int, limit: Int, packs: Int) -> Bool {
+  first >= 0
+    and @tenths_run_out(first, packs) > 10 * limit
+    and every month in 0..first { @tenths_run_out(month, packs) <= 10 * limit }
 }
 
 pub spec fn Chances.is_safe_order(self, packs: Int, limit: Int, least: Int) -> Bool {

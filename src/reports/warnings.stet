@@ -10,7 +10,6 @@ import ../meaning { has_unique_ids, month_of }
 import ../projection { project }
 import ../records { Fleet, PartRecords }
 import ./stock_projection { PartCount, first_shortage, in_parts, is_first_shortage }
-import ./stock_risk { assess }
 
 pub data Warning is Json {
   part_id: Int,
@@ -106,20 +105,24 @@ fn warning(fleet: Fleet, known: PartRecords) -> Warning? {
 fn alert(fleet: Fleet, known: PartRecords) -> Alert? {
   spec max_risk = known.part.details.value.assumptions.max_risk_percent
   spec awaited = known.packs_awaited()
-  spec odds = Chances(known.forecast(fleet))
+  spec true_odds = Chances(known.forecast(fleet))
   spec last = known.forecast(fleet).months.size - 1
-  claim (result is not none)
-    == (known.has_settled_order(fleet.today)
-      and known.repairs_counted() > 0
-      and max_risk is some(most)
-      and odds.tenths_run_out(last, awaited) > 10 * most)
-  claim if result is some(entry) and max_risk is some(most) {
-    first = month_of(fleet.today, entry.from.first_day())
-    entry.part_id == known.part.id.value
-      and entry.run_out_percent.units == odds.tenths_run_out(last, awaited)
-      and 0 <= first <= last
-      and odds.tenths_run_out(first, awaited) > 10 * most
-      and every month in 0..first { odds.tenths_run_out(month, awaited) <= 10 * most }
+  spec is_watched = known.has_settled_order(fleet.today) and known.repairs_counted() > 0
+
+  // It takes a settled order, some history and a limit.
+  claim if not is_watched or max_risk is none { result is none }
+
+  // Then there's one just when the risk route's chance is above the limit, from the month named.
+  claim if is_watched and max_risk is some(most) {
+    tenths = true_odds.tenths_run_out(last, awaited)
+    (result is not none) == (tenths > 10 * most)
+      and if result is some(entry) {
+        first = month_of(fleet.today, entry.from.first_day())
+        entry.part_id == known.part.id.value
+          and entry.run_out_percent.units == tenths
+          and first <= last
+          and true_odds.is_first_month_above(first, most, awaited)
+      }
   }
 
   limit = try known.part.assumptions().max_risk_percent
@@ -127,16 +130,13 @@ fn alert(fleet: Fleet, known: PartRecords) -> Alert? {
   if not order.is_settled(fleet.today) or not known.has_history() { return none }
 
   ahead = known.forecast(fleet)
-  risk = assess(fleet, known, ahead, Chances(ahead), known.packs_on_order())
-  if chances.is_within(risk.run_out_percent, limit) { return none }
-
-  first_above = risk.months.first_where(
-    month => not chances.is_within(month.run_out_percent, limit)
-  ) else panic("the last month is above the limit")
+  odds = Chances(ahead)
+  (packs, last_month) = (known.packs_on_order(), ahead.months.size - 1)
+  first_above = try odds.first_month_above(limit, packs, last_month)
   Alert {
     part_id: known.part.id.value,
     part: known.part.name(),
-    run_out_percent: risk.run_out_percent,
-    from: first_above.month,
+    run_out_percent: odds.run_out_by(last_month, packs),
+    from: ahead.months[first_above],
   }
 }
