@@ -117,7 +117,7 @@ pub spec fn agree_before(one: Facts, other: Facts, end: Int) -> Bool {
   every month in 0..end {
     one.demand(month) == other.demand(month)
       and (every days: Int {
-        one.early_demand(month, days) == other.early_demand(month, days)
+        one.demand_of_first_days(month, days) == other.demand_of_first_days(month, days)
       })
       and every later: Int { one.supply(month, later) == other.supply(month, later) }
   }

@@ -35,7 +35,7 @@ pub fn choose(take forecast: Forecast, packs: Size) -> List<Retirement> {
 
     spec was = forecast.situation()
     spec had_chosen = chosen
-    delivered = projection.delivery(forecast.offer, packs, month)
+    delivered = projection.delivered_in(forecast.offer, packs, month)
     if month >= first_month_to_mend(forecast.offer, packs) {
       on_shelf = shelf.good_in(month) + projection.good_in(delivered, month)
       mend_month(edit forecast, edit chosen, queue, month, on_shelf, proof_only(before.facts))
@@ -55,8 +55,7 @@ pub fn choose(take forecast: Forecast, packs: Size) -> List<Retirement> {
 // the month in which that wait ends.
 pub fn first_month_to_mend(offer: Offer?, packs: Size) -> Int {
   order = offer else return 1
-  first_whole_month = if order.wait > 0 { order.arrives + 1 } else { order.arrives }
-  if packs > 0 { max(first_whole_month, 1) } else { 1 }
+  if packs > 0 { max(order.delivery.first_whole_month(), 1) } else { 1 }
 }
 
 // Returns their places in `phones`.

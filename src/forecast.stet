@@ -3,6 +3,7 @@
 import sql { Row }
 import time { Date, YearMonth }
 import ./assumptions { Assumptions, use_by }
+import ./delivery { Delivery }
 import ./meaning { Facts, Situation, OfferFacts, calendar_month, last_month, month_of, wear_in }
 import ./projection { Amount, Batch, Month, Offer, Outlook, one_part, unexpired }
 import ./wear { Ages, Rate, Rates, days_in_year }
@@ -139,14 +140,14 @@ pub fn Forecast.demand(self, month: Int) -> Amount {
 }
 
 // The demand of no more than the first so many `days` that are left of that month.
-fn Forecast.early_demand(self, month: Int, days: Size) -> Amount {
+fn Forecast.demand_of_first_days(self, month: Int, days: Size) -> Amount {
   require 0 <= month < @months.size
-  claim result == @facts().early_demand(month, days)
+  claim result == @facts().demand_of_first_days(month, days)
 
   var summed_rates: Rate = 0
   for at, phone in @phones {
     invariant summed_rates.units
-      == @phones[..at].sum(each => @facts().early_wear(each, month, days))
+      == @phones[..at].sum(each => @facts().wear_of_first_days(each, month, days))
 
     if month > month_number(@today, phone.last_day(@today)) { continue }
     Ages { first, end } = phone.ages_in(@months[month], @today)
@@ -192,19 +193,23 @@ pub fn Forecast.set_offer(edit self, pack_size: Int, delivery_on: Date) {
   claim offer_facts(@offer) == @facts().offer(pack_size, delivery_on)
   claim @facts() == (old self).facts() and @months == old @months
 
-  (arrives, wait) = arrival(@today, delivery_on)
   expires = @expiry(use_by(delivery_on, @assumptions.shelf_life_months))
-  @offer = Offer { pack: pack_size * one_part, arrives, expires, wait }
+  @offer = Offer { pack: pack_size * one_part, delivery: Delivery(@today, delivery_on), expires }
+}
+
+// How many of the month's days pass before the order comes, or none unless it comes in mid-month.
+pub fn Forecast.days_before_order(self, month: Int) -> Size? {
+  (try @offer).delivery.splits_after(month)
 }
 
 pub fn Forecast.month(self, number: Int) -> Month {
   claim is_month_of(result, @situation(), number)
 
-  wait = if @offer is some(order) and order.arrives == number { order.wait } else { 0 }
   Month {
     demand: @demand(number),
     arrivals: @arrivals(number),
-    before_order: if wait > 0 { @early_demand(number, wait) } else { 0 },
+    before_order: @days_before_order(number).map(days => @demand_of_first_days(number, days))
+      else 0,
   }
 }
 
@@ -238,14 +243,6 @@ fn first_expired_month(today: Date, last_good_day: Date) -> Int {
   if last_good_day == last_good_day.year_month().last_day() { month + 1 } else { month }
 }
 
-// The month in which an order comes, and how many of its days are still to pass before that. One
-// that's overdue is expected at the start of next month.
-fn arrival(today: Date, delivery_on: Date) -> (Int, Size) {
-  if delivery_on < today { return (1, 0) }
-  month = month_number(today, delivery_on)
-  (month, delivery_on.day - if month == 0 { today.day } else { 1 })
-}
-
 // ## What the claims mean
 
 pub spec fn Forecast.facts(self) -> Facts {
@@ -258,7 +255,12 @@ pub spec fn Forecast.situation(self) -> Situation {
 
 pub spec fn offer_facts(offer: Offer?) -> OfferFacts {
   order = offer else return meaning.no_offer()
-  OfferFacts { pack: order.pack, arrives: order.arrives, expires: order.expires, wait: order.wait }
+  OfferFacts {
+    pack: order.pack,
+    arrives: order.delivery.month,
+    days_before: order.delivery.days_before,
+    expires: order.expires,
+  }
 }
 
 spec fn are_months_from(today: Date, months: [YearMonth]) -> Bool {

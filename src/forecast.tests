@@ -51,16 +51,17 @@ fn offer_due(delivery_on: Str) -> Offer {
 }
 
 test "an order counts from its delivery day or else next month, and ages from its delivery" {
-  expect offer_due("2027-05-01") == Offer { pack: 5000, arrives: 2, expires: 14 }
-  expect offer_due("2027-05-02") == Offer { pack: 5000, arrives: 2, expires: 14, wait: 1 }
-  for (day, arrives, wait) in [
+  expect offer_due("2027-05-01")
+    == Offer { pack: 5000, delivery: Delivery { month: 2 }, expires: 14 }
+  expect offer_due("2027-05-02")
+    == Offer { pack: 5000, delivery: Delivery { month: 2, days_before: 1 }, expires: 14 }
+  for (day, month, days_before) in [
     ("2027-03-22", 0, 0),
     ("2027-03-31", 0, 9),
     ("2027-03-21", 1, 0),
     ("2027-01-01", 1, 0),
   ] {
-    offer = offer_due(day)
-    expect offer.arrives == arrives and offer.wait == wait
+    expect offer_due(day).delivery == Delivery { month, days_before }
   }
 }
 

@@ -19,30 +19,34 @@ data Hazard { shape: Int, failures: List<F64> }
 // The phones that retired in the month before, and when what they yield expires.
 data Donors { yield: Binomial, expires: Int }
 
-// Each month is one period, except that a delivery in mid-month splits its month in two. `ends` has
-// the day after each period, and day 0 is today.
-data Periods { ends: List<Int>, split_month: Int? }
+// Failures are drawn for each period. That's a whole month, or one side of a delivery in mid-month,
+// since the order can serve only the failures after it. `end` is the day after the period, and day
+// 0 is today.
+data Period { month: Int, end: Int, is_before_order: Bool = false }
 
-fn Periods.new(ahead: Forecast) -> Periods {
-  var ends = ahead.months.map(month => time.days_between(ahead.today, month.last_day()) + 1)
-  if ahead.offer is some(order) and order.wait > 0 and order.arrives < ends.size {
-    start = if order.arrives == 0 { 0 } else { ends[order.arrives - 1] }
-    ends.insert(order.arrives, start + order.wait)
-    return Periods { ends, split_month: order.arrives }
+fn periods_of(ahead: Forecast) -> List<Period> {
+  var periods = List<Period>(), start = 0
+  for month, calendar in ahead.months {
+    if ahead.days_before_order(month) is some(days) {
+      periods.push(Period { month, end: start + days, is_before_order: true })
+    }
+
+    start = time.days_between(ahead.today, calendar.last_day()) + 1
+    periods.push(Period { month, end: start })
   }
 
-  Periods { ends, split_month: none }
+  periods
 }
 
 // All that futures are drawn from.
-pub type Prospect { periods: Periods, hazards: List<Hazard>, donors: List<Donors> }
+pub type Prospect { periods: List<Period>, hazards: List<Hazard>, donors: List<Donors> }
 
 // A year with few repairs mostly has the rate of other years, so it's surer than its own would say.
 const least_shape = 10
 
 // The part has to have some history, since its rates' uncertainty comes from that.
 pub fn Prospect.new(ahead: Forecast) -> Prospect {
-  periods = Periods(ahead)
+  periods = periods_of(ahead)
   years = ahead.rates.years
   least = min(least_shape, years.sum(year => year.repairs))
   margin = F64(100 + ahead.assumptions.margin_percent) / 100.0
@@ -73,8 +77,8 @@ pub fn Prospect.new(ahead: Forecast) -> Prospect {
 
 // For each year of age on record, the handset-days to be served at that age in each period. They're
 // whole numbers, so the order of the phones can't change them.
-fn days_at_each_age(ahead: Forecast, periods: Periods) -> List<List<Int>> {
-  (today, ends) = (ahead.today, periods.ends)
+fn days_at_each_age(ahead: Forecast, periods: [Period]) -> List<List<Int>> {
+  (today, ends) = (ahead.today, periods.map(period => period.end))
   oldest = ahead.rates.years.size - 1
 
   // How many more phones are of that age on each day than on the day before.
@@ -105,17 +109,17 @@ fn days_by_period(changes: [Int], ends: [Int]) -> List<Int> {
 }
 
 pub fn Prospect.draw(self, edit rng: Rng) -> Future {
-  var means = List.filled(@periods.ends.size, 0.0)
+  var means = List.filled(@periods.size, 0.0)
   for hazard in @hazards {
     factor = draws.gamma_factor(edit rng, hazard.shape)
     for period, failures in hazard.failures { means[period] += factor * failures }
   }
 
-  var demand: List<Amount> = means.map(mean => draws.poisson(edit rng, mean) * one_part)
-  var before_order = 0
-  if @periods.split_month is some(month) {
-    before_order = demand.remove(month)
-    demand[month] += before_order
+  var demand: List<Amount> = List.filled(@donors.size, 0), before_order = 0
+  for at, period in @periods {
+    failures = draws.poisson(edit rng, means[at]) * one_part
+    demand[period.month] += failures
+    if period.is_before_order { before_order = failures }
   }
 
   Future {

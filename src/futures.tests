@@ -34,7 +34,7 @@ test "a phone's days go to the year of age that it has on each, or else to the l
   ]
 
   ahead = Forecast(on("2027-03-22"), Assumptions {}, rates_from([5, 5, 5]), phones, [])
-  expect days_at_each_age(ahead, Periods(ahead)) == [[10, 20, 0], [0, 10, 10], [10, 0, 0]]
+  expect days_at_each_age(ahead, periods_of(ahead)) == [[10, 20, 0], [0, 10, 10], [10, 0, 0]]
 }
 
 type Days = Int where 0 <= it <= 1500
@@ -61,7 +61,9 @@ test "the failures to expect are the projection's demand, before that's rounded 
   var period = 0
   for number, month in ahead.outlook().months {
     var expected = 0.0
-    if ahead.offer is some(offer) and number == offer.arrives and offer.wait > 0 {
+    if ahead.offer is some(offer)
+        and number == offer.delivery.month
+        and offer.delivery.days_before > 0 {
       expected = hazards.sum(hazard => hazard.failures[period])
       period += 1
     }

@@ -77,7 +77,7 @@ spec fn demand_from(outlook: Outlook, first: Int) -> Int {
 
 // Whether the order has arrived by `month` and is still good in `later`.
 spec fn order_reaches(outlook: Outlook, month: Int, later: Int) -> Bool {
-  outlook.offer is some(offer) and 0 <= offer.arrives <= month and later < offer.expires
+  outlook.offer is some(offer) and 0 <= offer.delivery.month <= month and later < offer.expires
 }
 
 pub proof fn more_than_plenty_is_no_help(outlook: Outlook, packs: Int, more: Int, month: Int) {
@@ -87,7 +87,7 @@ pub proof fn more_than_plenty_is_no_help(outlook: Outlook, packs: Int, more: Int
   if outlook.offer is some(offer) and order_reaches(outlook, month, month) {
     plenty_lasts(outlook, packs, month, month, offer.expires)
     stock_only_expires(outlook, packs, month, month, offer.expires)
-    if month == offer.arrives { same_until_it_comes(outlook, packs, more, month, month) }
+    if month == offer.delivery.month { same_until_it_comes(outlook, packs, more, month, month) }
   } else {
     other_stock_is_the_same(outlook, packs, more, month, month)
   }
@@ -128,7 +128,7 @@ proof fn other_stock_is_the_same(outlook: Outlook, packs: Int, more: Int, month:
 }
 
 proof fn same_until_it_comes(outlook: Outlook, packs: Int, more: Int, month: Int, later: Int) {
-  require outlook.offer is some(offer) and month <= offer.arrives
+  require outlook.offer is some(offer) and month <= offer.delivery.month
   claim carried_into(outlook, packs, month, later) == carried_into(outlook, more, month, later)
 
   if month > 0 {

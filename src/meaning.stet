@@ -52,7 +52,7 @@ pub spec fn wear_in(today: Date, rates: Rates, phone: Phone, month: Int) -> Int 
 }
 
 // The same, over no more than the first so many `days` of them.
-pub spec fn Facts.early_wear(self, phone: Phone, month: Int, days: Int) -> Int {
+pub spec fn Facts.wear_of_first_days(self, phone: Phone, month: Int, days: Int) -> Int {
   (first, end) = ages_in(@today, phone, month)
   @rates.added_up(first, min(end, first + days))
 }
@@ -84,8 +84,8 @@ pub spec fn Facts.demand_for(self, wear: Int) -> Int {
 
 pub spec fn Facts.demand(self, month: Int) -> Int { @demand_for(@wear(month)) }
 
-pub spec fn Facts.early_demand(self, month: Int, days: Int) -> Int {
-  @demand_for(@phones.sum(phone => @early_wear(phone, month, days)))
+pub spec fn Facts.demand_of_first_days(self, month: Int, days: Int) -> Int {
+  @demand_for(@phones.sum(phone => @wear_of_first_days(phone, month, days)))
 }
 
 // ## Supply
@@ -134,16 +134,18 @@ spec fn days_into_month(today: Date, day: Date) -> Int {
 
 // What an `Offer` stands for: the size of a pack, the months in which it arrives and expires, and
 // how many days of its first month are still to pass before it comes.
-pub spec data OfferFacts { pack: Int, arrives: Int, expires: Int, wait: Int }
+pub spec data OfferFacts { pack: Int, arrives: Int, expires: Int, days_before: Int }
 
-pub spec fn no_offer() -> OfferFacts { OfferFacts { pack: 0, arrives: 0, expires: 0, wait: 0 } }
+pub spec fn no_offer() -> OfferFacts {
+  OfferFacts { pack: 0, arrives: 0, expires: 0, days_before: 0 }
+}
 
 pub spec fn Facts.offer(self, pack_size: Int, delivery_on: Date) -> OfferFacts {
   is_overdue = delivery_on < @today
   OfferFacts {
     pack: 1000 * pack_size,
     arrives: if is_overdue { 1 } else { month_of(@today, delivery_on) },
-    wait: if is_overdue { 0 } else { days_into_month(@today, delivery_on) },
+    days_before: if is_overdue { 0 } else { days_into_month(@today, delivery_on) },
     expires: if @assumptions.shelf_life_months is some(life) {
       expiry(@today, delivery_on.plus_months(life))
     } else {
@@ -160,8 +162,8 @@ pub spec data Situation { facts: Facts, offer: OfferFacts }
 
 // The part of the month's demand that falls before an order that comes in mid-month.
 pub spec fn Situation.before_order(self, month: Int) -> Int {
-  if month == @offer.arrives and @offer.wait > 0 {
-    @facts.early_demand(month, @offer.wait)
+  if month == @offer.arrives and @offer.days_before > 0 {
+    @facts.demand_of_first_days(month, @offer.days_before)
   } else {
     0
   }
@@ -234,7 +236,7 @@ pub spec fn Situation.is_best_buy(self, packs: Int) -> Bool {
 // the order arrives.
 pub spec fn Situation.first_avoidable(self, packs: Int) -> Int {
   if packs > 0 {
-    max(@offer.arrives + if @offer.wait > 0 { 1 } else { 0 }, 1)
+    max(@offer.arrives + if @offer.days_before > 0 { 1 } else { 0 }, 1)
   } else {
     1
   }
@@ -298,7 +300,7 @@ pub proof fn counts_only_once_delivered(facts: Facts, delivery_on: Date, day: Da
   spec month = month_of(facts.today, day)
   claim (delivery_on <= day)
     == (month > offer.arrives
-      or (month == offer.arrives and days_into_month(facts.today, day) >= offer.wait))
+      or (month == offer.arrives and days_into_month(facts.today, day) >= offer.days_before))
   claim offer.arrives < offer.expires
 }
 

@@ -37,8 +37,8 @@ pub fn Outcome.new(future: Future, stock: Stock, offer: Offer?) -> Outcome {
   // the longer-lasting spares to do so.
   var out_of_reach = copy future.demand
   if offer is some(order) {
-    for month in order.arrives..min(order.expires, out_of_reach.size) {
-      out_of_reach[month] = if month == order.arrives { future.before_order } else { 0 }
+    for month in order.delivery.month..min(order.expires, out_of_reach.size) {
+      out_of_reach[month] = if month == order.delivery.month { future.before_order } else { 0 }
     }
   }
 

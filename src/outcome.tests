@@ -1,4 +1,5 @@
 import random { Rng }
+import ./delivery { Delivery }
 import ./projection { Month, Outlook, project }
 
 fn outcome_of(demand: List<Amount>, on_hand: [Batch], offer: Offer?) -> Outcome {
@@ -7,14 +8,14 @@ fn outcome_of(demand: List<Amount>, on_hand: [Batch], offer: Offer?) -> Outcome 
 }
 
 test "no packs are of use for the months that they can't reach" {
-  offer = Offer { pack: 10, arrives: 1, expires: 3 }
+  offer = Offer { pack: 10, delivery: Delivery { month: 1 }, expires: 3 }
   expect outcome_of([0, 12, 9, 50], [], offer)
     == Outcome { packs_to_last: [0, 2, 3], packs_of_use: 3 }
   expect outcome_of([50, 12, 9, 0], [], offer) == Outcome { packs_to_last: [], packs_of_use: 3 }
 }
 
 test "packs are of use after they expire, if they save spares that last longer" {
-  offer = Offer { pack: 1, arrives: 0, expires: 1 }
+  offer = Offer { pack: 1, delivery: Delivery { month: 0 }, expires: 1 }
   expect outcome_of([3, 5], [Batch { amount: 4, expires: 9 }], offer)
     == Outcome { packs_to_last: [0], packs_of_use: 3 }
 }
@@ -32,7 +33,12 @@ fn check_against_projection(edit rng: Rng) {
 
   on_hand =
     List.filled_by(rng.below(5), _ => Batch { amount: rng.below(9), expires: rng.below(14) - 1 })
-  drawn = Offer { pack: 1 + rng.below(3), arrives: rng.below(months + 1), expires: rng.below(14) }
+  drawn = Offer {
+    pack: 1 + rng.below(3),
+    delivery: Delivery { month: rng.below(months + 1) },
+    expires: rng.below(14),
+  }
+
   offer: Offer? = if rng.below(8) == 0 { none } else { drawn }
 
   var outlook = Outlook { months: [], offer }
@@ -40,9 +46,9 @@ fn check_against_projection(edit rng: Rng) {
     outlook.months.push(Month { demand, arrivals: [future.salvage[month]] })
   }
 
-  if offer is some(order) and order.arrives < months {
-    future.before_order = rng.below(future.demand[order.arrives] + 1)
-    outlook.months[order.arrives].before_order = future.before_order
+  if offer is some(order) and order.delivery.month < months {
+    future.before_order = rng.below(future.demand[order.delivery.month] + 1)
+    outlook.months[order.delivery.month].before_order = future.before_order
   }
 
   outlook.months[0].arrivals.extend(on_hand)

@@ -1,5 +1,6 @@
 // Projects one part's stock month by month. Months are numbered from 0, which is the current one.
 // Repairs take the spares that expire first, and a repair that finds no spare isn't carried over.
+import ./delivery { Delivery }
 
 // Thousandths of a part, since the failures expected in a month are seldom a whole number.
 pub type Amount = Int where it >= 0
@@ -13,19 +14,19 @@ pub data Batch { amount: Amount, expires: Int }
 pub data Month { demand: Amount, arrivals: List<Batch> = [], before_order: Amount = 0 }
   where before_order <= demand
 
-// The last order that's to come: the size of a pack, the months in which it arrives and expires,
-// and how many days of its first month are still to pass before it comes.
-pub data Offer { pack: Amount, arrives: Int, expires: Int, wait: Size = 0 } where pack >= 1
+// The last order that's to come: the size of a pack, when it comes, and the month in which it
+// expires.
+pub data Offer { pack: Amount, delivery: Delivery, expires: Int } where pack >= 1
 
 // What the order brings in that month, if that many packs are bought.
-pub fn delivery(offer: Offer?, packs: Size, month: Int) -> List<Batch> {
+pub fn delivered_in(offer: Offer?, packs: Size, month: Int) -> List<Batch> {
   claim every later: Int {
     unexpired(result, later) == ordered(offer, packs, month, later)
   }
 
   claim result.sum(batch => batch.amount) == all_ordered(offer, packs, month)
 
-  if offer is some(order) and order.arrives == month {
+  if offer is some(order) and order.delivery.month == month {
     [Batch { amount: packs * order.pack, expires: order.expires }]
   } else {
     []
@@ -121,7 +122,7 @@ pub fn project(outlook: Outlook, packs: Size) -> List<Balance> {
         == left_before(balances, done) + balances[done].arrived - balances[done].expired
     }
 
-    delivered = delivery(outlook.offer, packs, number)
+    delivered = delivered_in(outlook.offer, packs, number)
     arrived = month.arrivals.sum(batch => batch.amount) + delivered.sum(batch => batch.amount)
     used = shelf.go_through(number, month, delivered)
     available = shelf.good_in(number) + used
@@ -151,7 +152,7 @@ pub spec fn demand_before_order(outlook: Outlook, month: Int) -> Int {
 
 // All that the order brings in `month`, even if it has expired.
 spec fn all_ordered(offer: Offer?, packs: Int, month: Int) -> Int {
-  if offer is some(order) and order.arrives == month { packs * order.pack } else { 0 }
+  if offer is some(order) and order.delivery.month == month { packs * order.pack } else { 0 }
 }
 
 // What the order brings in `month` that's still good in `later`.

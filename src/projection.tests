@@ -16,7 +16,7 @@ test "expired spares leave a shortage, however many there are" {
 
 test "repairs before the order take the other spares, even if those would have outlasted it" {
   first = Month { demand: 3, before_order: 2, arrivals: [Batch { amount: 3, expires: 9 }] }
-  offer = Offer { pack: 10, arrives: 0, expires: 1 }
+  offer = Offer { pack: 10, delivery: Delivery { month: 0 }, expires: 1 }
   outlook = Outlook { months: [first, Month { demand: 3 }], offer }
   expect project(outlook, 1).map(month => (month.expired, month.shortage)) == [(0, 0), (9, 2)]
 }

@@ -1,5 +1,6 @@
 // Inputs for tests of the planning code, and a slow projection to compare the real one with.
 import time { Date }
+import ./delivery { Delivery }
 import ./forecast { Phone }
 import ./projection { Balance, Batch, Month, Offer, Outlook }
 import ./wear { Ages, Rates }
@@ -23,7 +24,14 @@ pub fn Sample.outlook(self) -> Outlook {
     months.push(Month { demand, arrivals, before_order })
   }
 
-  Outlook { months, offer: Offer { pack: @pack + 1, arrives: @arrives, expires: @arrives + @life } }
+  Outlook {
+    months,
+    offer: Offer {
+      pack: @pack + 1,
+      delivery: Delivery { month: @arrives },
+      expires: @arrives + @life,
+    },
+  }
 }
 
 // Keeps each spare by itself, as the month in which it expires.
@@ -35,7 +43,7 @@ pub fn spare_by_spare(outlook: Outlook, packs: Int) -> List<Balance> {
       carried = spares.size
       if not is_order_in {
         for batch in month.arrivals { spares.grow_by(batch.amount, batch.expires) }
-      } else if outlook.offer is some(offer) and offer.arrives == number {
+      } else if outlook.offer is some(offer) and offer.delivery.month == number {
         for _ in 0..packs { spares.grow_by(offer.pack, offer.expires) }
       }
 

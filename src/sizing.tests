@@ -1,9 +1,14 @@
+import ./delivery { Delivery }
 import ./projection { Month, Offer }
 import ./samples { Sample, spare_by_spare }
 
 fn in_packs_of_ten(demands: [Int], arrives: Int = 0, expires: Int = 99) -> (Int, Bool) {
   months = demands.map(demand => Month { demand })
-  sizing = size_order(Outlook { months, offer: Offer { pack: 10, arrives, expires } })
+  sizing = size_order(Outlook {
+    months,
+    offer: Offer { pack: 10, delivery: Delivery { month: arrives }, expires },
+  })
+
   (sizing.packs, sizing.avoids_shortage)
 }
 
