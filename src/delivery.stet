@@ -2,6 +2,7 @@
 // mid-month splits that month in two: the days before it have only the other spares, and the rest
 // have the order too.
 import time { Date }
+import ./projection { Amount }
 
 // The month in which it comes, and how many of that month's days are still to pass before it does.
 pub data Delivery { month: Int, days_before: Size = 0 }
@@ -22,3 +23,6 @@ pub fn Delivery.splits_after(self, month: Int) -> Size? {
 pub fn Delivery.first_whole_month(self) -> Int {
   if @splits_after(@month) is none { @month } else { @month + 1 }
 }
+
+// A month's repairs. If a delivery splits the month, `before_order` is those that come before it.
+pub data Demand { total: Amount, before_order: Amount = 0 } where before_order <= total

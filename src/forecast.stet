@@ -3,7 +3,7 @@
 import sql { Row }
 import time { Date, YearMonth }
 import ./assumptions { Assumptions, use_by }
-import ./delivery { Delivery }
+import ./delivery { Delivery, Demand }
 import ./meaning { Facts, Situation, OfferFacts, calendar_month, last_month, month_of, wear_in }
 import ./projection { Amount, Batch, Month, Offer, Outlook, one_part, unexpired }
 import ./wear { Ages, Rate, Rates, days_in_year }
@@ -205,12 +205,9 @@ pub fn Forecast.days_before_order(self, month: Int) -> Size? {
 pub fn Forecast.month(self, number: Int) -> Month {
   claim is_month_of(result, @situation(), number)
 
-  Month {
-    demand: @demand(number),
-    arrivals: @arrivals(number),
-    before_order: @days_before_order(number).map(days => @demand_of_first_days(number, days))
-      else 0,
-  }
+  days = @days_before_order(number)
+  before_order = days.map(count => @demand_of_first_days(number, count)) else 0
+  Month { demand: Demand { total: @demand(number), before_order }, arrivals: @arrivals(number) }
 }
 
 pub fn Forecast.outlook(self) -> Outlook {
@@ -281,8 +278,8 @@ spec fn adds_up(
 }
 
 pub spec fn is_month_of(month: Month, situation: Situation, number: Int) -> Bool {
-  month.demand == situation.facts.demand(number)
-    and month.before_order == situation.before_order(number)
+  month.demand.total == situation.facts.demand(number)
+    and month.demand.before_order == situation.before_order(number)
     and month.arrivals.sum(batch => batch.amount) == situation.facts.all_supply(number)
     and every later: Int {
       unexpired(month.arrivals, later) == situation.facts.supply(number, later)

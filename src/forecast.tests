@@ -8,7 +8,7 @@ fn forecast_of(
   Forecast(on("2027-03-22"), assumptions, steady_rates(), phones_until(retire_on), stock)
 }
 
-fn Forecast.demands(self) -> List<Amount> { @outlook().months.map(month => month.demand) }
+fn Forecast.demands(self) -> List<Amount> { @outlook().months.map(month => month.demand.total) }
 
 test "demand covers each day from today to a phone's retirement" {
   plan: List<Str> = ["2027-04-30", "2027-05-03"]

@@ -2,15 +2,15 @@
 // draws don't depend on the stock or the packs, so every purchase is judged against the same luck.
 import random { Rng }
 import time
+import ./delivery { Demand }
 import ./draws { Binomial }
 import ./forecast { Forecast }
-import ./projection { Amount, Batch, one_part }
+import ./projection { Batch, one_part }
 import ./wear { Ages, days_in_year }
 
 // Both lists have an item for each month. Its salvage is on the shelf from its start, and expires
-// no sooner than the month before's. If the order comes in mid-month, `before_order` is the part of
-// that month's demand that falls before it.
-pub data Future { demand: List<Amount>, salvage: List<Batch>, before_order: Amount = 0 }
+// no sooner than the month before's.
+pub data Future { demand: List<Demand>, salvage: List<Batch> }
 
 // The years of age that share a factor: its shape, and the failures to expect of them in each
 // period.
@@ -115,16 +115,16 @@ pub fn Prospect.draw(self, edit rng: Rng) -> Future {
     for period, failures in hazard.failures { means[period] += factor * failures }
   }
 
-  var demand: List<Amount> = List.filled(@donors.size, 0), before_order = 0
+  months = @donors.size
+  var demand = List.filled(months, Demand { total: 0 })
   for at, period in @periods {
     failures = draws.poisson(edit rng, means[at]) * one_part
-    demand[period.month] += failures
-    if period.is_before_order { before_order = failures }
+    demand[period.month].total += failures
+    if period.is_before_order { demand[period.month].before_order = failures }
   }
 
   Future {
     demand,
-    before_order,
     salvage: @donors.map(donors => Batch {
       amount: donors.yield.draw(edit rng) * one_part,
       expires: donors.expires,

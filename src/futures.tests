@@ -1,5 +1,6 @@
 import ./assumptions { Assumptions, Margin }
 import ./forecast { Phone }
+import ./projection { Amount }
 import ./samples { days_after, on, phones_until, steady_rates }
 import ./wear { Rates }
 
@@ -68,8 +69,9 @@ test "the failures to expect are the projection's demand, before that's rounded 
       period += 1
     }
 
-    expect rounds_up_to(expected, month.before_order)
-    expect rounds_up_to(expected + hazards.sum(hazard => hazard.failures[period]), month.demand)
+    expect rounds_up_to(expected, month.demand.before_order)
+    expected += hazards.sum(hazard => hazard.failures[period])
+    expect rounds_up_to(expected, month.demand.total)
     period += 1
   }
 }

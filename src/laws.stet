@@ -62,14 +62,14 @@ pub proof fn more_packs_never_hurt(outlook: Outlook, few: Int, more: Int, month:
 // Whether that many packs could meet all of the demand by themselves.
 pub spec fn is_plenty(outlook: Outlook, packs: Int) -> Bool {
   offer = outlook.offer else return true
-  packs * offer.pack >= outlook.months.sum(month => month.demand)
+  packs * offer.pack >= outlook.months.sum(month => month.demand.total)
 }
 
 spec fn demand_from(outlook: Outlook, first: Int) -> Int {
   claim result >= 0
 
   if 0 <= first < outlook.months.size {
-    outlook.months[first..].sum(month => month.demand)
+    outlook.months[first..].sum(month => month.demand.total)
   } else {
     0
   }

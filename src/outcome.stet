@@ -33,16 +33,18 @@ pub fn Stock.new(on_hand: [Batch], months: Size) -> Stock {
 }
 
 pub fn Outcome.new(future: Future, stock: Stock, offer: Offer?) -> Outcome {
+  demand = future.demand.map(month => month.total)
+
   // An endless order meets all of the demand from its delivery until it expires, and takes none of
   // the longer-lasting spares to do so.
-  var out_of_reach = copy future.demand
+  var out_of_reach = copy demand
   if offer is some(order) {
     for month in order.delivery.month..min(order.expires, out_of_reach.size) {
-      out_of_reach[month] = if month == order.delivery.month { future.before_order } else { 0 }
+      out_of_reach[month] = future.demand[month].before_order
     }
   }
 
-  with_none = shortages(future.demand, stock, future.salvage)
+  with_none = shortages(demand, stock, future.salvage)
   with_endless = shortages(out_of_reach, stock, future.salvage)
 
   pack = offer?.pack else one_part

@@ -1,8 +1,9 @@
 import random { Rng }
-import ./delivery { Delivery }
+import ./delivery { Delivery, Demand }
 import ./projection { Month, Outlook, project }
 
-fn outcome_of(demand: List<Amount>, on_hand: [Batch], offer: Offer?) -> Outcome {
+fn outcome_of(totals: List<Amount>, on_hand: [Batch], offer: Offer?) -> Outcome {
+  demand = totals.map(total => Demand { total })
   salvage = List.filled(demand.size, Batch { amount: 0, expires: 0 })
   Outcome(Future { demand, salvage }, Stock(on_hand, demand.size), offer)
 }
@@ -24,7 +25,7 @@ test "packs are of use after they expire, if they save spares that last longer" 
 fn check_against_projection(edit rng: Rng) {
   (months, life) = (1 + rng.below(10), 1 + rng.below(12))
   var future = Future {
-    demand: List.filled_by(months, _ => Amount(rng.below(5))),
+    demand: List.filled_by(months, _ => Demand { total: rng.below(5) }),
     salvage: List.filled_by(months, month => Batch {
       amount: rng.below(2) * rng.below(7),
       expires: month - 1 + life,
@@ -41,20 +42,20 @@ fn check_against_projection(edit rng: Rng) {
 
   offer: Offer? = if rng.below(8) == 0 { none } else { drawn }
 
+  if offer is some(order) and order.delivery.month < months {
+    edit split = future.demand[order.delivery.month]
+    split.before_order = rng.below(split.total + 1)
+  }
+
   var outlook = Outlook { months: [], offer }
   for month, demand in future.demand {
     outlook.months.push(Month { demand, arrivals: [future.salvage[month]] })
   }
 
-  if offer is some(order) and order.delivery.month < months {
-    future.before_order = rng.below(future.demand[order.delivery.month] + 1)
-    outlook.months[order.delivery.month].before_order = future.before_order
-  }
-
   outlook.months[0].arrivals.extend(on_hand)
   outcome = Outcome(future, Stock(on_hand, months), offer)
   most_served = project(outlook, 40).sum(month => month.used)
-  for packs in 0..=future.demand.sum() {
+  for packs in 0..=future.demand.sum(month => month.total) {
     balances = project(outlook, packs)
     expect (packs < outcome.packs_of_use) == (balances.sum(month => month.used) < most_served)
     for month in 0..months {

@@ -1,6 +1,6 @@
 // Projects one part's stock month by month. Months are numbered from 0, which is the current one.
 // Repairs take the spares that expire first, and a repair that finds no spare isn't carried over.
-import ./delivery { Delivery }
+import ./delivery { Delivery, Demand }
 
 // Thousandths of a part, since the failures expected in a month are seldom a whole number.
 pub type Amount = Int where it >= 0
@@ -9,10 +9,8 @@ pub const one_part = 1000
 // Spares that expire together. `expires` is the first month in which they don't count.
 pub data Batch { amount: Amount, expires: Int }
 
-// The arrivals are on the shelf from the start of the month. If the order comes in mid-month,
-// `before_order` is the part of the demand that falls before it.
-pub data Month { demand: Amount, arrivals: List<Batch> = [], before_order: Amount = 0 }
-  where before_order <= demand
+// The arrivals are on the shelf from the start of the month.
+pub data Month { demand: Demand, arrivals: List<Batch> = [] }
 
 // The last order that's to come: the size of a pack, when it comes, and the month in which it
 // expires.
@@ -82,8 +80,9 @@ fn Shelf.serve(edit self, month: Int, demand: Amount) -> Amount {
 // Takes in a month's spares and serves its repairs, each in its turn. Returns how many were used.
 pub fn Shelf.go_through(edit self, number: Int, month: Month, delivered: [Batch]) -> Amount {
   spec on_hand = (old @lasting)[number] + unexpired(month.arrivals, number)
-  spec spare = max(on_hand - month.before_order, 0)
-  spec left = max(spare + unexpired(delivered, number) - (month.demand - month.before_order), 0)
+  spec rest = month.demand.total - month.demand.before_order
+  spec spare = max(on_hand - month.demand.before_order, 0)
+  spec left = max(spare + unexpired(delivered, number) - rest, 0)
   claim result == on_hand + unexpired(delivered, number) - left
   claim @lasting.size == (old @lasting).size
   claim every later in 0..@lasting.size {
@@ -92,9 +91,9 @@ pub fn Shelf.go_through(edit self, number: Int, month: Month, delivered: [Batch]
   }
 
   @receive(month.arrivals)
-  used_before = @serve(number, month.before_order)
+  used_before = @serve(number, month.demand.before_order)
   @receive(delivered)
-  used_before + @serve(number, month.demand - month.before_order)
+  used_before + @serve(number, month.demand.total - month.demand.before_order)
 }
 
 pub fn project(outlook: Outlook, packs: Size) -> List<Balance> {
@@ -127,7 +126,14 @@ pub fn project(outlook: Outlook, packs: Size) -> List<Balance> {
     used = shelf.go_through(number, month, delivered)
     available = shelf.good_in(number) + used
     expired = carried + arrived - available
-    balances.push(Balance { arrived, expired, available, used, shortage: month.demand - used })
+    balances.push(Balance {
+      arrived,
+      expired,
+      available,
+      used,
+      shortage: month.demand.total - used,
+    })
+
     carried = available - used
   }
 
@@ -143,11 +149,11 @@ pub spec fn unexpired(batches: [Batch], month: Int) -> Int {
 }
 
 pub spec fn demand_in(outlook: Outlook, month: Int) -> Int {
-  if 0 <= month < outlook.months.size { outlook.months[month].demand } else { 0 }
+  if 0 <= month < outlook.months.size { outlook.months[month].demand.total } else { 0 }
 }
 
 pub spec fn demand_before_order(outlook: Outlook, month: Int) -> Int {
-  if 0 <= month < outlook.months.size { outlook.months[month].before_order } else { 0 }
+  if 0 <= month < outlook.months.size { outlook.months[month].demand.before_order } else { 0 }
 }
 
 // All that the order brings in `month`, even if it has expired.

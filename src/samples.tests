@@ -1,6 +1,6 @@
 // Inputs for tests of the planning code, and a slow projection to compare the real one with.
 import time { Date }
-import ./delivery { Delivery }
+import ./delivery { Delivery, Demand }
 import ./forecast { Phone }
 import ./projection { Balance, Batch, Month, Offer, Outlook }
 import ./wear { Ages, Rates }
@@ -17,11 +17,11 @@ pub data Sample {
 
 pub fn Sample.outlook(self) -> Outlook {
   var months = List<Month>()
-  for number, (demand, batches) in @months {
+  for number, (total, batches) in @months {
     arrivals =
       batches.first_items(2).map(((amount, life)) => Batch { amount, expires: number + life - 1 })
-    before_order = if number == @arrives { min(@before_order, demand) } else { 0 }
-    months.push(Month { demand, arrivals, before_order })
+    before_order = if number == @arrives { min(@before_order, total) } else { 0 }
+    months.push(Month { demand: Demand { total, before_order }, arrivals })
   }
 
   Outlook {
@@ -51,7 +51,8 @@ pub fn spare_by_spare(outlook: Outlook, packs: Int) -> List<Balance> {
       expired += spares.count(expires => expires <= number)
       spares.retain(expires => expires > number)
       spares.sort_by(expires => -expires)
-      repairs = if is_order_in { month.demand - month.before_order } else { month.before_order }
+      Demand { total, before_order } = month.demand
+      repairs = if is_order_in { total - before_order } else { before_order }
       for _ in 0..repairs {
         if spares.pop() is none { shortage += 1 } else { used += 1 }
       }

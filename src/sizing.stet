@@ -64,7 +64,7 @@ fn plenty(outlook: Outlook) -> Size {
   claim is_plenty(outlook, result)
 
   offer = outlook.offer else return 0
-  outlook.months.sum(month => month.demand).ceil_div(offer.pack)
+  outlook.months.sum(month => month.demand.total).ceil_div(offer.pack)
 }
 
 fn is_as_good(tried: [Balance], best: [Balance]) -> Bool {

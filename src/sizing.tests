@@ -1,9 +1,9 @@
-import ./delivery { Delivery }
+import ./delivery { Delivery, Demand }
 import ./projection { Month, Offer }
 import ./samples { Sample, spare_by_spare }
 
 fn in_packs_of_ten(demands: [Int], arrives: Int = 0, expires: Int = 99) -> (Int, Bool) {
-  months = demands.map(demand => Month { demand })
+  months = demands.map(total => Month { demand: Demand { total } })
   sizing = size_order(Outlook {
     months,
     offer: Offer { pack: 10, delivery: Delivery { month: arrives }, expires },
