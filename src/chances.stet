@@ -2,7 +2,7 @@
 import random
 import ./assumptions { RiskLimit }
 import ./forecast { Forecast }
-import ./futures { Prospect }
+import ./futures { Sampler }
 import ./outcome { Outcome, Stock }
 
 // In percent.
@@ -18,12 +18,12 @@ const seed = 1
 pub type Chances { outcomes: List<Outcome> }
 
 pub fn Chances.new(ahead: Forecast) -> Chances {
-  (prospect, stock) = (Prospect(ahead), Stock(ahead.arrivals(0), ahead.months.size))
+  (sampler, stock) = (Sampler(ahead), Stock(ahead.arrivals(0), ahead.months.size))
   var rng = random.new(seed)
   Chances {
     outcomes: List.filled_by(
       futures_drawn,
-      _ => Outcome(prospect.draw(edit rng), stock, ahead.offer),
+      _ => Outcome(sampler.draw(edit rng), stock, ahead.offer),
     ),
   }
 }

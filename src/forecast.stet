@@ -1,5 +1,13 @@
 // Turns the fleet, its retirement plan, the stock and the last order, which go by dates, into
 // numbered months. Whatever has to be rounded is rounded toward a shortage.
+//
+// All of the advice about a part starts from its Forecast, which `PartRecords.forecast` makes. It
+// still knows the phones, so it can try retiring some early. From there, it goes two ways:
+// - For average luck, an Outlook keeps just each month's demand and spares, and the offer. With a
+//   number of packs, `projection.project` turns that into a Balance for each month.
+// - For the chances, a Sampler keeps the odds of the failures and the salvage. Each Future that it
+//   draws is one way that those could turn out, and has an Outcome, which says how many packs it
+//   would take. Chances counts the outcomes.
 import sql { Row }
 import time { Date, YearMonth }
 import ./assumptions { Assumptions, use_by }

@@ -38,14 +38,14 @@ fn periods_of(ahead: Forecast) -> List<Period> {
   periods
 }
 
-// All that futures are drawn from.
-pub type Prospect { periods: List<Period>, hazards: List<Hazard>, donors: List<Donors> }
+// What a forecast says about luck, in a form that's quick to draw thousands of futures from.
+pub type Sampler { periods: List<Period>, hazards: List<Hazard>, donors: List<Donors> }
 
 // A year with few repairs mostly has the rate of other years, so it's surer than its own would say.
 const least_shape = 10
 
 // The part has to have some history, since its rates' uncertainty comes from that.
-pub fn Prospect.new(ahead: Forecast) -> Prospect {
+pub fn Sampler.new(ahead: Forecast) -> Sampler {
   periods = periods_of(ahead)
   years = ahead.rates.years
   least = min(least_shape, years.sum(year => year.repairs))
@@ -72,7 +72,7 @@ pub fn Prospect.new(ahead: Forecast) -> Prospect {
     }
   })
 
-  Prospect { periods, hazards, donors }
+  Sampler { periods, hazards, donors }
 }
 
 // For each year of age on record, the handset-days to be served at that age in each period. They're
@@ -108,7 +108,7 @@ fn days_by_period(changes: [Int], ends: [Int]) -> List<Int> {
   totals
 }
 
-pub fn Prospect.draw(self, edit rng: Rng) -> Future {
+pub fn Sampler.draw(self, edit rng: Rng) -> Future {
   var means = List.filled(@periods.size, 0.0)
   for hazard in @hazards {
     factor = draws.gamma_factor(edit rng, hazard.shape)

@@ -13,7 +13,7 @@ fn rates_from(repairs: [Int]) -> Rates {
 
 fn shapes(repairs: [Int]) -> List<Int> {
   ahead = Forecast(on("2027-03-22"), Assumptions {}, rates_from(repairs), [], [])
-  Prospect(ahead).hazards.map(hazard => hazard.shape)
+  Sampler(ahead).hazards.map(hazard => hazard.shape)
 }
 
 test "a shape is the year's repairs, but at least 10, or all the repairs if those are fewer" {
@@ -58,7 +58,7 @@ test "the failures to expect are the projection's demand, before that's rounded 
 
   var ahead = Forecast(today, Assumptions { margin_percent }, rates_from([9, 70, 30]), phones, [])
   ahead.set_offer(1, days_after(today, delivery / 4 - 30))
-  hazards = Prospect(ahead).hazards
+  hazards = Sampler(ahead).hazards
   var period = 0
   for number, month in ahead.outlook().months {
     var expected = 0.0
@@ -91,7 +91,7 @@ test "the failures to come are no surer than the years with repairs can make the
   for year, count in repairs { repair_ages.grow_by(count, year * 365) }
   rates = Rates([Ages { first: 0, end: repairs.size * 365 }], repair_ages)
   phones = phones_until(["{2028 + rng.below(6)}-12-31"])
-  hazards = Prospect(Forecast(on("2026-01-01"), Assumptions {}, rates, phones, [])).hazards
+  hazards = Sampler(Forecast(on("2026-01-01"), Assumptions {}, rates, phones, [])).hazards
 
   mean = hazards.sum(hazard => hazard.failures.sum())
   variance = hazards.sum(hazard => hazard.failures.sum().powi(2) / F64(hazard.shape))
@@ -105,7 +105,7 @@ test "salvage comes in the month after the retirement, and expires as in the pro
   phones = phones_until(["2027-03-31", "2027-04-10", "2027-04-30", "2027-06-30"])
   var rng = random.new(seed)
   future =
-    Prospect(Forecast(on("2027-03-22"), assumptions, steady_rates(), phones, [])).draw(edit rng)
+    Sampler(Forecast(on("2027-03-22"), assumptions, steady_rates(), phones, [])).draw(edit rng)
   expect future.salvage.map(batch => (batch.amount, batch.expires))
     == [(0, 0), (1000, 2), (2000, 3), (0, 4)]
 }

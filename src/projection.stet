@@ -31,7 +31,8 @@ pub fn delivered_in(offer: Offer?, packs: Size, month: Int) -> List<Batch> {
   }
 }
 
-// All that a projection depends on, apart from how many packs are bought.
+// What's kept of a forecast: all that a projection depends on, apart from how many packs are
+// bought.
 pub data Outlook { months: List<Month>, offer: Offer? = none }
 
 pub data Balance {
