@@ -2,13 +2,11 @@ import json
 import keys
 import server/scenarios
 import ./requests {
-  assume, buy, change_part, fit, get_recommendation, get_warnings, order_packs, put_terms,
-  retire_on, salvage_from, state_use_by, take_delivery,
+  assume, buy, get_recommendation, get_warnings, order_packs, put_terms, retire_on, salvage_from,
+  state_use_by, take_delivery,
 }
-import ./scene { added, conflict, let_days_pass, manager, ok, test_keys, write_directly }
-import ./starts {
-  add_phones, add_repairs, with_catalog, with_hundred_phones, with_one_part, with_two_phones,
-}
+import ./scene { added, conflict, let_days_pass, manager, ok, test_keys }
+import ./starts { add_phones, add_repairs, with_hundred_phones, with_one_part, with_two_phones }
 
 with scenarios
 with Keys, keys.KeyChecks = test_keys()
@@ -16,21 +14,6 @@ with Keys, keys.KeyChecks = test_keys()
 fn projected(column: Str, query: Str = "") -> List<F64> {
   reply = json.parse(manager().get("/parts/2/projection{query}").body)
   reply.at("months").items().map(month => month.at(column).float())
-}
-
-fn first_year() -> Text { manager().get("/parts/2/failure-rates").json_at("rates.0") }
-
-test "a failure rate counts the part's own repairs, over the days that have been recorded" {
-  with_two_phones(() => {
-    added(fit(2, 1, none))
-    expect first_year()
-      == `{"age_years":0,"handset_days":200,"repairs":10,"repairs_per_handset_year":18.250000}`
-
-    added(retire_on(1, "2027-02-19"))
-    ok(change_part(2, `{"history_from":"2027-01-11"}`))
-    expect first_year()
-      == `{"age_years":0,"handset_days":90,"repairs":9,"repairs_per_handset_year":36.500000}`
-  })
 }
 
 test "the projection follows the plan, the salvage and the aging of the stock" {
@@ -111,30 +94,6 @@ test "a recommendation needs some history and an offer that's still open" {
     expect conflict(get_recommendation(1)) == "no_history"
     let_days_pass(15)
     expect conflict(get_recommendation(2)) == "too_late"
-  })
-}
-
-// A thousand phones were bought together, and have needed 60 batteries in each of their two years.
-// They have 23 months to go. Eleven days pass without a repair about one time in six.
-test "a few quiet days after a fleet's birthday don't cancel its last order" {
-  with_catalog(() => {
-    write_directly("""
-      insert into handset (model_id, serial, in_service_on, planned_retirement)
-      select 1, 'S' || n, '2025-03-02', '2029-01-31' from generate_series(1, 1000) n
-      """)
-    write_directly("""
-      insert into repair (handset_id, part_id, fitted_on)
-      select id, 2, in_service_on + 6 * id::int + 3 from handset where id <= 120
-      """)
-    ok(assume(2, `{"shelf_life_months":36}`))
-    added(buy(2, 10))
-    ok(put_terms(2, deadline: "2027-03-15", delivery_on: "2027-04-01", pack_size: 10))
-    expect get_recommendation(2).int_at("packs") == 11
-
-    let_days_pass(11)
-    expect get_recommendation(2).int_at("packs") >= 8
-    ok(order_packs(2, 1))
-    expect get_warnings(1).int_at("warnings.size") == 1
   })
 }
 

@@ -2,8 +2,8 @@
 import keys
 import server/scenarios
 import ./requests {
-  add_part, assume, buy, get_recommendation, get_risk, get_warnings, order_packs, put_terms,
-  set_limit, take_delivery,
+  add_part, assume, buy, change_part, get_recommendation, get_risk, get_warnings, order_packs,
+  put_terms, set_limit, take_delivery,
 }
 import ./scene {
   added, bad_field, conflict, is_too_few, manager, new_account, ok, runs_out, shows, test_keys,
@@ -60,6 +60,20 @@ test "ages past the record are as unsure as the last year on it" {
     add_repairs(1, 40, "2025-06-01")
     add_repairs(1, 6, "2026-06-01")
     expect runs_out(get_risk(1, packs: 1), 51.7) and runs_out(get_risk(1, packs: 2), 8.5)
+  })
+}
+
+test "one old phone doesn't make the others' rate look surer" {
+  (since, chance) = each(("2026-07-01", 15.7), ("2022-07-01", 16.0))
+  with_one_part("2027-01-09", () => {
+    ok(change_part(1, `{"history_from":"2026-07-01"}`))
+    ok(assume(1, `{"max_risk_percent":5}`))
+    add_phones(1, 199, since: "2026-07-01", until: "2030-12-31")
+    add_phones(1, 1, since, until: "2030-12-31")
+    add_repairs(1, 10, "2026-10-01")
+    ok(put_terms(1, deadline: "2027-01-20", delivery_on: "2027-01-09", pack_size: 25))
+    expect get_recommendation(1).int_at("safe_order.packs") == 5
+    expect is_too_few(get_risk(1, packs: 4), chance)
   })
 }
 
