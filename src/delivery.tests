@@ -11,9 +11,9 @@ with scenarios
 with Keys, keys.KeyChecks = test_keys()
 
 fn february(advice: Reply) -> List<Text> {
-  columns = ["demand", "arrived", "used", "shortage", "left"]
+  fields = ["demand", "arrived", "used", "shortage", "left"]
   expect advice.text_at("projection.months.1.month") == "2027-02"
-  columns.map(column => advice.json_at("projection.months.1.{column}"))
+  fields.map(field => advice.json_at("projection.months.1.{field}"))
 }
 
 test "an order that comes on the second serves the rest of its month" {

@@ -91,13 +91,19 @@ pub fn take_delivery(part_id: Int, quantity: Int) -> Reply {
 
 // ## Advice
 
-// With no `packs`, it's for those that are on order.
-pub fn get_risk(part_id: Int, packs: Int? = none) -> Reply {
-  manager().get("/parts/{part_id}/risk{packs.map(count => "?packs={count}") else ""}")
-}
-
 pub fn get_recommendation(part_id: Int) -> Reply {
   manager().get("/parts/{part_id}/recommendation")
 }
 
 pub fn get_warnings(model_id: Int) -> Reply { manager().get("/models/{model_id}/warnings") }
+
+pub fn get_projection(part_id: Int, packs: Int? = none) -> Reply {
+  manager().get("/parts/{part_id}/projection{trial_query(packs)}")
+}
+
+pub fn get_risk(part_id: Int, packs: Int? = none) -> Reply {
+  manager().get("/parts/{part_id}/risk{trial_query(packs)}")
+}
+
+// With no `packs`, the figures are for those that are on order.
+fn trial_query(packs: Int?) -> Text { packs.map(count => "?packs={count}") else "" }

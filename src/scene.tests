@@ -80,10 +80,15 @@ pub fn set_today(day: Date) {
   scenarios.move_clock(scenarios.day * time.days_between(Date.of(2027, 3, 1) else never, day))
 }
 
-// ## Chances
+// ## Reading the advice
+
+// That field of each of a projection's months.
+pub fn column(projection: Reply, field: Str) -> List<F64> {
+  json.parse(projection.body).at("months").items().map(month => month.at(field).float())
+}
 
 // Whether that field has one decimal place, and is as near the true chance as it has to be.
-pub fn shows(reply: Reply, field: Str, true_chance: F64) -> Bool {
+pub fn shows_chance(reply: Reply, field: Str, true_chance: F64) -> Bool {
   text = reply.json_at(field)
   shown = text.to_float() else return false
   text == shown.to_fixed(1)
@@ -91,9 +96,9 @@ pub fn shows(reply: Reply, field: Str, true_chance: F64) -> Bool {
 }
 
 pub fn runs_out(reply: Reply, true_chance: F64) -> Bool {
-  shows(reply, "run_out_percent", true_chance)
+  shows_chance(reply, "run_out_percent", true_chance)
 }
 
 pub fn is_too_few(reply: Reply, true_chance: F64) -> Bool {
-  shows(reply, "too_few_percent", true_chance)
+  shows_chance(reply, "too_few_percent", true_chance)
 }
