@@ -1,5 +1,9 @@
 #!/usr/bin/env python3
-"""Runs the built server on a large fleet, whose plan is as long as a plan may be."""
+"""Runs the built server on a large fleet, whose plan is as long as a plan may be.
+
+The records are slow to load, so the checks share them. Before each check, `reset` undoes what the
+others change, so they can run alone or in any order.
+"""
 import datetime
 import json
 import os
@@ -11,6 +15,8 @@ HANDSETS = 100_000
 DONORS = 20_000
 TOKEN = "the-admin-token-for-this-script"
 TODAY = datetime.datetime.now(datetime.timezone.utc).date()
+SOON = str(TODAY + datetime.timedelta(days=7))
+PLANNED_RETIREMENT = f"date '{TODAY}' + (id * 7 % 7300)::int"  # In SQL, for a handset's id.
 
 
 def call(method, path, body=None):
@@ -40,51 +46,65 @@ def run_sql(statements):
     subprocess.run(["psql", os.environ["DATABASE_URL"], "-qc", statements], check=True)
 
 
-def load_history():
-    """Adds phones of every age up to ten years, and one repair for each."""
-    statements = f"""
+# Setting up
+
+
+def load_records():
+    """Model 1 gets part 1, phones of every age up to ten years, one repair for each, and a lot of
+    spares for a tenth of them. More phones retired one to two years ago, and each gave a lot."""
+    call("POST", "/models", {"name": "Finch"})
+    call("POST", "/models/1/parts", {"name": "screen"})
+    call("POST", "/parts/1/lots", {"quantity": HANDSETS // 10})
+    run_sql(f"""
         insert into handset (model_id, serial, in_service_on, planned_retirement)
-        select 1, 'S' || n, date '{TODAY}' - n % 3650, date '{TODAY}' + n * 7 % 7300
-        from generate_series(1, {HANDSETS}) n;
+        select 1, 'S' || id, date '{TODAY}' - id % 3650, {PLANNED_RETIREMENT}
+        from generate_series(1, {HANDSETS}) id;
         insert into repair (handset_id, part_id, fitted_on)
         select id, 1, in_service_on + (id * 31 % (date '{TODAY}' - in_service_on + 1))::int
         from handset;
-        analyze handset, repair"""
-    run_sql(statements)
+        insert into handset (model_id, serial, in_service_on, planned_retirement, retired_on)
+        select 1, 'D' || n, date '{TODAY}' - 800, date '{TODAY}', date '{TODAY}' - 365 - n % 365
+        from generate_series(1, {DONORS}) n;
+        insert into lot (part_id, donor_id, received_on, quantity, remaining)
+        select 1, id, retired_on, 1, 1 from handset where retired_on is not null;
+        analyze handset, repair, lot""")
+
+
+def reset():
+    """Leaves the plan as it was loaded, no last order, no limit, and every salvaged lot expired."""
+    run_sql(f"""
+        update handset set planned_retirement = {PLANNED_RETIREMENT}
+        where retired_on is null and planned_retirement <> {PLANNED_RETIREMENT};
+        delete from last_order""")
+    assume(salvage_percent=10, salvage_life_months=6, max_risk_percent=None)
+
+
+def assume(**assumptions):
+    call("PATCH", "/parts/1", {"assumptions": assumptions})
+
+
+def open_order():
+    call("PUT", "/parts/1/last-order", {"deadline": SOON, "delivery_on": SOON, "pack_size": 1})
+
+
+def order_packs(packs):
+    call("PUT", "/parts/1/last-order/packs", {"packs": packs})
+
+
+# The checks
 
 
 def is_short(projection):
     return any(month["shortage"] > 0 for month in projection["months"])
 
 
-def check_risk():
-    """Orders to a limit, and then one pack fewer than that."""
-    call("PATCH", "/parts/1", {"assumptions": {"max_risk_percent": 5}})
-    advice = call("GET", "/parts/1/recommendation")
-    safe = advice["safe_order"]
-    assert safe["packs"] > advice["packs"] and safe["risk"]["too_few_percent"] <= 5
+def check_recommendation():
+    """Every repair counts, and the recommended packs are enough, where one fewer isn't."""
+    open_order()
 
-    call("PUT", "/parts/1/last-order/packs", {"packs": safe["packs"] - 1})
-    fewer = call("GET", "/parts/1/risk")
-    reply = call("GET", "/models/1/warnings")
-    if call("GET", "/parts/1/failure-rates")["as_of"] == safe["risk"]["as_of"]:  # Same day.
-        assert fewer["too_few_percent"] > 5
-        [alert] = reply["at_risk"]
-        assert alert["run_out_percent"] == fewer["run_out_percent"] and reply["warnings"] == []
-
-
-def check():
-    call("POST", "/models", {"name": "Finch"})
-    assumptions = {"salvage_percent": 10, "salvage_life_months": 6}
-    call("POST", "/models/1/parts", {"name": "screen", "assumptions": assumptions})
-    load_history()
     rates = call("GET", "/parts/1/failure-rates")["rates"]
     assert sum(year["repairs"] for year in rates) == HANDSETS
-
-    soon = str(TODAY + datetime.timedelta(days=7))
-    call("POST", "/parts/1/lots", {"quantity": HANDSETS // 10})
-    call("PUT", "/parts/1/last-order", {"deadline": soon, "delivery_on": soon, "pack_size": 1})
-    undecided = {"code": "order_undecided", "part_id": 1, "deadline": soon}
+    undecided = {"code": "order_undecided", "part_id": 1, "deadline": SOON}
     assert undecided in call("GET", "/models/1/warnings")["cautions"]
 
     advice = call("GET", "/parts/1/recommendation")
@@ -94,33 +114,50 @@ def check():
     if fewer["as_of"] == enough["as_of"]:  # They can't be compared across midnight.
         assert is_short(fewer)
 
-    check_risk()
-    call("PUT", "/parts/1/last-order/packs", {"packs": packs // 2})
+
+def check_risk():
+    """The safe order is within the limit, and one pack fewer brings an alert."""
+    assume(max_risk_percent=5)
+    open_order()
+
+    advice = call("GET", "/parts/1/recommendation")
+    safe = advice["safe_order"]
+    assert safe["packs"] > advice["packs"] and safe["risk"]["too_few_percent"] <= 5
+
+    order_packs(safe["packs"] - 1)
+    fewer = call("GET", "/parts/1/risk")
+    reply = call("GET", "/models/1/warnings")
+    if call("GET", "/parts/1/failure-rates")["as_of"] == safe["risk"]["as_of"]:  # Same day.
+        assert fewer["too_few_percent"] > 5
+        [alert] = reply["at_risk"]
+        assert alert["run_out_percent"] == fewer["run_out_percent"] and reply["warnings"] == []
+
+
+def check_warning():
+    """Half of the recommended packs bring a warning, and following it ends the shortage."""
+    assume(max_risk_percent=5)
+    open_order()
+    order_packs(call("GET", "/parts/1/recommendation")["packs"] // 2)
+
     [warning] = call("GET", "/models/1/warnings")["warnings"]
     call("PATCH", "/retirement-plan", {"retirements": warning["retirements"]})
     assert call("GET", "/models/1/warnings")["warnings"] == []
 
 
 def check_redating():
-    """Salvages some more phones, and then lengthens the life of all those lots at once."""
-    run_sql(f"""
-        insert into handset (model_id, serial, in_service_on, planned_retirement, retired_on)
-        select 1, 'D' || n, date '{TODAY}' - 800, date '{TODAY}', date '{TODAY}' - 365 - n % 365
-        from generate_series(1, {DONORS}) n;
-        insert into lot (part_id, donor_id, received_on, quantity, remaining)
-        select 1, id, retired_on, 1, 1 from handset where retired_on is not null;
-        analyze handset, lot""")
+    """A longer life revives all of the salvaged lots at once."""
     assert call("GET", "/parts/1/projection")["months"][0]["expired"] == DONORS
     assert len(call("GET", "/parts/1/lots?usable=true")["items"]) == 1
 
-    call("PATCH", "/parts/1", {"assumptions": {"salvage_life_months": 1200}})
+    assume(salvage_life_months=1200)
     assert call("GET", "/parts/1/projection")["months"][0]["expired"] == 0
     assert call("GET", "/parts/1/lots?usable=false")["items"] == []
 
 
 def check_correction():
-    """Corrects one donor's retirement, so that its spare alone expires, and then puts it back."""
-    call("PATCH", "/parts/1", {"assumptions": {"salvage_life_months": 25}})
+    """Correcting one donor's retirement expires its spare alone, and putting it back revives it."""
+    assume(salvage_life_months=25)
+
     donor = call("GET", f"/handsets/{HANDSETS + 1}")
     for day, dead in [(donor["in_service_on"], [donor["id"]]), (donor["retired_on"], [])]:
         call("PATCH", f"/handsets/{donor['id']}/retirement", {"retired_on": day})
@@ -129,12 +166,16 @@ def check_correction():
 
 
 def check_stale_records():
-    """Makes the order and most phones overdue, and then delivers the order and undoes that."""
+    """Overdue phones and an overdue order have cautions. Undoing a delivery brings one back."""
+    assume(salvage_life_months=25, max_risk_percent=5)
+    open_order()
+    order_packs(HANDSETS)
     yesterday = str(TODAY - datetime.timedelta(days=1))
     run_sql(f"""
         update handset set planned_retirement = '{yesterday}' where in_service_on < '{TODAY}';
         update handset set planned_retirement = date '{TODAY}' + 60 where in_service_on = '{TODAY}';
         update last_order set delivery_on = '{yesterday}'""")
+
     new = HANDSETS // 3650  # These entered service today.
     stale = [
         {"code": "plan_overdue", "handsets": HANDSETS - new},
@@ -149,13 +190,23 @@ def check_stale_records():
     assert call("GET", "/parts/1/projection")["cautions"] == stale
 
 
+CHECKS = [
+    check_recommendation,
+    check_risk,
+    check_warning,
+    check_redating,
+    check_correction,
+    check_stale_records,
+]
+
 server = subprocess.Popen([os.environ["PROGRAM"]], env={**os.environ, "ADMIN_TOKEN": TOKEN})
 try:
     wait_until_up()
-    check()
-    check_redating()
-    check_correction()
-    check_stale_records()
+    load_records()
+    for check in CHECKS:
+        print(f"{check.__name__}:")
+        reset()
+        check()
 finally:
     server.terminate()
     server.wait()
