@@ -15,7 +15,8 @@ test "a phone can't be entered twice, or with impossible dates" {
     expect bad_field(requests.add_handset("AB-1")) == "serial"
     expect bad_field(requests.add_handset("B", since: "2027-03-02")) == "in_service_on"
     expect bad_field(requests.add_handset("B", since: "0026-03-02")) == "in_service_on"
-    expect bad_field(requests.add_handset("B", until: "2026-03-01")) == "planned_retirement"
+    expect bad_field(requests.add_handset("B", "2026-03-02", until: "2026-03-01"))
+      == "planned_retirement"
     expect bad_field(requests.add_handset("B", until: "2048-01-01")) == "planned_retirement"
     expect manager().get("/handsets?serial=aB1&model_id=1").int_at("items.size") == 1
     expect manager().delete("/handsets/1").status() == 204
@@ -25,7 +26,7 @@ test "a phone can't be entered twice, or with impossible dates" {
 
 test "a technician retires a phone once, and a manager can undo it" {
   with_catalog(() => {
-    added(requests.add_handset("A"))
+    added(requests.add_handset("A", since: "2026-03-02"))
     expect bad_field(retire_on(1, "2027-03-02")) == "retired_on"
     expect bad_field(retire_on(1, "2026-03-01")) == "retired_on"
     retired = new_account("ann").post("/handsets/1/retirement", "\{}")
@@ -46,7 +47,7 @@ fn move_to_june(ids: [Int]) -> Reply {
 
 test "the plan changes wholly or not at all" {
   with_catalog(() => {
-    for serial in ["A", "B", "C"] { added(requests.add_handset(serial)) }
+    for serial in ["A", "B", "C"] { added(requests.add_handset(serial, until: "2028-02-29")) }
     added(retire_on(3, "2027-03-01"))
     expect conflict(move_to_june([1, 3])) == "already_retired"
     expect move_to_june([1, 9]).status() == 404
