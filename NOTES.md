@@ -38,6 +38,8 @@ Comments in src/reports/ cite these by number.
 
 ## Other rules
 
+These are the ones that neither SPEC.md nor README.md gives.
+
 Records:
 
 - It serves one company: every account sees the whole fleet.
@@ -51,12 +53,10 @@ Records:
   that an earlier build saved.
 - A part's old name is free. If "battery" is renamed and a new "battery" is added, a handset that yielded
   the first can yield the second.
-- A retirement can't be undone once a part has been salvaged. A salvage's own day can't be corrected, so
-  if that was entered too early, the retirement can go no later than it.
+- A salvage's own day can't be corrected, so if that was entered too early, the retirement can go no later
+  than it.
 - If a retirement's correction has several faults, `not_retired` comes before the 400 for a day that's in
   the future or before service, and `salvaged_earlier` comes before a technician's 403.
-- An order can be changed through its deadline, until it's delivered. It has one delivery at a time,
-  and any later shipment is an ordinary lot.
 - An order's `delivery_on` may be before its deadline.
 - A delivery can be undone after the deadline too. For a part with no last order, an undo gets 404.
 - A change to the plan is made wholly or not at all, and is refused if an `instead_of` is out of date.
@@ -66,14 +66,11 @@ Records:
 Use-by dates:
 
 - A spare may be fitted on its use-by date.
-- If a spare was fitted after its lot's assumed date, the day of that fitting is the lot's date for every
-  purpose. So another repair can be recorded on or before it, and if it's today, the lot is usable until
-  today ends.
+- A lot that has its date from a late fitting can take another repair on or before that day. If that's
+  today, the lot is usable until today ends.
 - A life that ends in a month too short for its day ends on that month's last day.
 - Correcting a lot states its date, even if that's the date it had. It's refused if a spare was fitted
   after it. A stated date can be corrected again, but not withdrawn.
-- A stated date stands whoever stated it, even if a shorter shelf life is entered later. A technician may
-  give any date to a new lot, or to one that has none.
 
 Failure rates:
 
@@ -85,8 +82,7 @@ Failure rates:
   needs enough history to expect ten repairs at that rate, and 180 days for each handset that has any in
   that year. It's topped up to the most of those. So a quiet spell lowers a rate only slowly.
 - The oldest age on record usually has the least history. So luck can still move an order by a third or
-  more, and wear that hasn't begun isn't foreseen.
-- There's no recommendation until some repair of the part has been recorded.
+  more.
 
 The projection:
 
@@ -94,20 +90,16 @@ The projection:
   A shortage of any size counts, and isn't carried into the next month.
 - The spares that expire first are used first. A spare counts in a month only if it's good for all
   that's left of that month.
-- An order shows as `arrived` in the month of its delivery. That month's demand before the day, rounded
-  up, has only the other spares.
-- An overdue order counts from next month, and ages from the day that it was due. It has its caution
-  even if every phone retires before next month.
-- A phone that has outstayed its plan is taken to retire at the end of this month.
+- An order shows as `arrived` in the month of its delivery. That month's demand before the day is rounded
+  up by itself.
+- An overdue order has its caution even if every phone retires before next month.
 - Salvage is expected in the month after a planned retirement, and is taken to age from the first day
   of the retirement's month. So it may gain a month once it's recorded. Once a phone has retired,
   only what's recorded as salvaged from it counts, so one that hasn't been stripped counts for
   nothing.
-- A recommendation sizes the whole order, in place of any packs that are already on order.
 
 Warnings:
 
-- They start once the packs have been decided or the deadline has passed.
 - Phones go as late as they can, at the end of the month before a shortage, beginning with those that
   were due to go soonest. That may be far more phones than if some went sooner.
 - If some packs are to come in mid-month, all of that month's shortage is in `unavoidable_shortage`, even
@@ -124,8 +116,7 @@ Chances:
   before, as do ages past the record.
 - Each retiring phone yields one whole part with a chance of `salvage_percent`. All else goes as in the
   projection.
-- A chance is within 2 points of the true one, or within 1 where that's under 10. It's rounded to the
-  nearest tenth, and it's that figure which is compared with the limit.
+- A chance is rounded to the nearest tenth, and it's that figure which is compared with the limit.
 - `too_few_percent` counts a repair after the order expires if more packs would have saved a
   longer-lasting spare for it.
 - An alert goes by `run_out_percent`, even when no purchase could help. So a part can be in `at_risk` as

@@ -1,5 +1,6 @@
-// What the records say about each month ahead, as NOTES.md has it. The claims of the forecast and
-// the reports are in these terms. Nothing here runs, and it calls none of the service's code.
+// What the records say about each month ahead, as README.md and NOTES.md have it. The claims of the
+// forecast and the reports are in these terms. Nothing here runs, and it calls none of the
+// service's code.
 //
 // Months are numbered from 0, which is today's. Amounts are in thousandths of a part.
 import time { Date, YearMonth, epoch_day, month_length }

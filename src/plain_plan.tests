@@ -1,5 +1,5 @@
-// A slow, plain model of the planning routes, written from NOTES.md. It goes by dates, a day at a
-// time, and calls none of the service's code.
+// A slow, plain model of the planning routes, written from README.md and NOTES.md. It goes by
+// dates, a day at a time, and calls none of the service's code.
 import json { Json }
 import random { Rng }
 import time { Date, YearMonth }
