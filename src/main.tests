@@ -1,5 +1,4 @@
 // These tests find every route by themselves, including any that's added later.
-import arrays
 import json
 import keys
 import server/access_test { Customer }
@@ -19,11 +18,12 @@ fn set_up_team(name: Str) -> Customer {
   named = json.object().text("name", name).finish()
   model = boss.post("/models", named).int_at("id")
   part = boss.post("/models/{model}/parts", named).int_at("id")
-  [phone, donor, mistaken, forgotten] = arrays.map([1, 2, 3, 4], number => {
+  ids = List.filled_by(4, number => {
     add_handset("{name}{number}", "2027-01-01", until: "2028-01-31", model_id: model, caller: boss)
       .int_at("id")
   })
 
+  (phone, donor, mistaken, forgotten) = (ids[0], ids[1], ids[2], ids[3])
   expect boss.delete("/handsets/{mistaken}").status() == 204
 
   moves = [phone, donor].map(id => `{"retire_on":"2027-12-31","handset_id":` + "{id}}")
